@@ -1,0 +1,76 @@
+// Small lumps of sand in the air, from a few trickling grains to the rubble of a fallen tower.
+import shading { Vec2, vec2 }
+import ./cell { Load }
+import ./grid { Grid, Line }
+
+// Places are measured in cells, and time in steps.
+pub const gravity: F32 = 0.02
+
+// Nothing moves a whole cell in a step, so nothing can pass through a thin wall.
+pub const top_speed: F32 = 0.95
+
+pub data Clod { at: Vec2, velocity: Vec2, load: Load }
+
+pub spec fn grains_in(sand: Grid, clods: [Clod]) -> Int {
+  sand.total.grains + clods.sum(clod => clod.load.grains)
+}
+
+// The column or row that a place is in.
+pub fn line(place: F32) -> Line { place.floor().to_int_clamped(-500, 500) }
+
+pub fn center(x: Line, y: Line) -> Vec2 { vec2(F32(x) + 0.5, F32(y) + 0.5) }
+
+// Knocks up to `most` grains out of a cell and into the air.
+pub fn knock_loose(
+  edit sand: Grid,
+  edit clods: List<Clod>,
+  x: Line,
+  y: Line,
+  most: cell.Grains,
+  velocity: Vec2,
+) {
+  claim grains_in(sand, clods) == old grains_in(sand, clods)
+
+  var load = Load {}
+  sand.dig(x, y, most, edit load)
+  clods.push(Clod { at: center(x, y), velocity, load })
+}
+
+// Moves every clod on by a step, and puts those that land back in the grid.
+pub fn fly(edit sand: Grid, edit clods: List<Clod>) {
+  claim grains_in(sand, clods) == old grains_in(sand, clods)
+
+  for edit clod in clods {
+    invariant grains_in(sand, clods) == old grains_in(sand, clods)
+
+    clod.move(sand)
+    if clod.has_landed(sand) {
+      heap_up(edit sand, line(clod.at.x), line(clod.at.y), edit clod.load)
+    }
+  }
+
+  clods.retain(clod => not clod.load.is_empty())
+}
+
+fn Clod.move(edit self, sand: Grid) {
+  is_in_water = sand.at(line(@at.x), line(@at.y)).free_water() > cell.volume / 2
+  drag: F32 = if is_in_water { 0.88 } else { 0.995 }
+  @velocity = (@velocity * drag - vec2(0, gravity)).map(speed => speed.clamp(-top_speed, top_speed))
+  if sand.is_solid(line(@at.x + @velocity.x), line(@at.y)) { @velocity.x *= -0.2 }
+  if sand.is_solid(line(@at.x + @velocity.x), line(@at.y)) { @velocity.x = 0 }
+  @at.x += @velocity.x
+  if sand.is_solid(line(@at.x), line(@at.y + @velocity.y)) { @velocity.y = min(@velocity.y, 0) }
+  @at.y += @velocity.y
+}
+
+fn Clod.has_landed(self, sand: Grid) -> Bool { sand.is_solid(line(@at.x), line(@at.y)) }
+
+// Fills the column from this cell up. If it's full to the sky, the rest stays in the load.
+fn heap_up(edit sand: Grid, x: Line, from: Line, edit load: Load) {
+  claim sand.total.grains + load.grains == old (sand.total.grains + load.grains)
+
+  for y in from..grid.height {
+    if load.is_empty() { return }
+    if not sand.is_solid(x, y) { sand.fill(x, y, cell.loose_grains, edit load) }
+  }
+}
