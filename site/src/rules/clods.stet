@@ -53,6 +53,9 @@ pub fn fly(edit sand: Grid, edit clods: List<Clod>) {
 }
 
 fn Clod.move(edit self, sand: Grid) {
+  // A chunk may have been poking through an end of the beach when it crumbled.
+  @at.x = @at.x.clamp(0, F32(sand.width) - 0.01)
+
   is_in_water = sand.at(line(@at.x), line(@at.y)).free_water() > cell.volume / 2
   drag: F32 = if is_in_water { 0.88 } else { 0.995 }
   @velocity = (@velocity * drag - vec2(0, gravity)).map(speed => speed.clamp(-top_speed, top_speed))

@@ -59,7 +59,7 @@ fn grips_of(sand: Grid, ground: Survey, position: Size) -> List<Grip> {
   var grips = List<Grip>()
   for y in stack.bottom..=stack.top {
     for side in [stack.x - 1, stack.x + 1] {
-      if ground.owner(sand, side, y) is some(support) and support < position {
+      if ground.owner(side, y) is some(support) and support < position {
         bond = min(sand.at(stack.x, y).bond(), sand.at(side, y).bond())
         grips.push(Grip { y, is_on_left: side < stack.x, support, bond })
       }

@@ -45,5 +45,5 @@ test "a crack cuts a ledge off from the ground" (seed: u32) {
   var sand = sandbox(30, [pier, block(4, 10, 20, 6, packed(40))])
   var falling = List<Clod>(), dice = Dice(seed)
   crack(edit sand, edit falling, edit dice, Joint { x: 4, bottom: 10, top: 15, strain: 200 })
-  expect sand.is_solid(20, 12) and Survey(sand).owner(sand, 20, 12) is none
+  expect sand.is_solid(20, 12) and Survey(sand).owner(20, 12) is none
 }

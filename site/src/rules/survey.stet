@@ -54,12 +54,17 @@ const unreached: i32 = -1
 
 // `stacks` starts with those that stand on the bedrock, and every later one touches an earlier one.
 // `owners` has each cell's position in that list.
-pub type Survey { pub readonly stacks: List<Stack>, owners: List<i32> }
+pub type Survey { pub readonly stacks: List<Stack>, owners: List<i32>, width: grid.Width }
 
 pub fn Survey.new(sand: Grid) -> Survey {
   claim result.is_true_of(sand)
 
-  var survey = Survey { stacks: [], owners: List.filled(sand.cells.size, unreached) }
+  var survey = Survey {
+    stacks: [],
+    owners: List.filled(sand.cells.size, unreached),
+    width: sand.width,
+  }
+
   for x in 0..sand.width {
     invariant survey.is_true_of(sand)
 
@@ -79,18 +84,24 @@ pub fn Survey.new(sand: Grid) -> Survey {
 }
 
 // The position of the stack that a cell is in, if the cell is connected to the ground.
-pub fn Survey.owner(self, sand: Grid, x: Line, y: Line) -> Size? {
-  claim if @is_true_of(sand) and result is not none { is_grounded(sand, x, y) }
-
-  if sand.has(x, y) { Size.of(@owners[index(x, y)]) } else { none }
+pub fn Survey.owner(self, x: Line, y: Line) -> Size? {
+  if 0 <= x < @width and 0 <= y < grid.height { Size.of(@owners[index(x, y)]) } else { none }
 }
 
 pub spec fn Survey.is_true_of(self, sand: Grid) -> Bool {
-  @owners.size == sand.cells.size
+  @width == sand.width
+    and @owners.size == sand.cells.size
     and (every stack in @stacks { stack.is_all_grounded(sand) })
     and every x in 0..sand.width {
       every y in 0..grid.height { @owners[index(x, y)] == unreached or is_grounded(sand, x, y) }
     }
+}
+
+// Whether the survey reached all of the solid cells among the grid's first `count`.
+pub spec fn Survey.covers(self, sand: Grid, count: Int) -> Bool {
+  every i in 0..count {
+    if sand.cells[i].is_solid() { @owners[i] >= 0 }
+  }
 }
 
 spec fn Stack.is_all_grounded(self, sand: Grid) -> Bool {

@@ -11,6 +11,6 @@ test "sand is reached upward, sideways and downward, but not across a corner" {
   survey = Survey(sand)
   expect survey.stacks.map(stack => (stack.x, stack.bottom, stack.top))
     == [(0, 0, 5), (1, 5, 5), (2, 3, 5)]
-  expect survey.owner(sand, 2, 3) == 2
-  expect survey.owner(sand, 3, 6) is none
+  expect survey.owner(2, 3) == 2
+  expect survey.owner(3, 6) is none
 }

@@ -1,0 +1,184 @@
+// Sand that has lost its connection to the ground. It falls and tumbles as one rigid body, until
+// the knocks that it has taken break it into clods.
+import shading { Vec2, direction, vec2 }
+import ./cell { Load }
+import ./clods { Clod, center, line }
+import ./dice { Dice }
+import ./grid { Grid, Line }
+import ./survey { Survey, is_grounded }
+
+// A chunk crumbles once the ground has changed its speed by this much in all. That's one fall of
+// twenty cells, or about a second of lying still.
+const toughness: F32 = 0.9
+
+// Anything smaller than this is only crumbs.
+const fewest_pieces = 5
+
+// One cell of a chunk. `offset` is its place before the chunk turned, measured from the center.
+pub data Piece { offset: Vec2, load: Load }
+
+pub data Body {
+  at: Vec2,
+  inertia: F32,
+  velocity: Vec2 = Vec2.zero(),
+  angle: F32 = 0,
+  spin: F32 = 0,
+  damage: F32 = 0,
+}
+
+pub data Chunk { body: Body, pieces: List<Piece> }
+
+spec fn grains_of(pieces: [Piece]) -> Int { pieces.sum(piece => piece.load.grains) }
+
+pub spec fn grains_in(chunks: [Chunk]) -> Int { chunks.sum(chunk => grains_of(chunk.pieces)) }
+
+spec fn has_no_new_solids(after: Grid, before: Grid) -> Bool {
+  after.width == before.width and every i in 0..after.cells.size {
+    if after.cells[i].is_solid() { before.cells[i].is_solid() }
+  }
+}
+
+// Takes all the solid sand that the survey didn't reach out of the grid, and sets it falling.
+pub fn release(edit sand: Grid, edit chunks: List<Chunk>, ground: Survey) {
+  proved require ground.is_true_of(sand)
+  claim sand.total.grains + grains_in(chunks) == old (sand.total.grains + grains_in(chunks))
+  claim sand.width == old sand.width
+  claim every x in 0..sand.width {
+    every y in 0..grid.height {
+      if sand.is_solid(x, y) { is_grounded(old sand, x, y) }
+    }
+  }
+
+  for x in 0..sand.width {
+    invariant sand.total.grains + grains_in(chunks) == old (sand.total.grains + grains_in(chunks))
+    invariant sand.width == old sand.width and ground.covers(sand, grid.index(x, 0))
+
+    for y in 0..grid.height {
+      invariant sand.total.grains + grains_in(chunks) == old (sand.total.grains + grains_in(chunks))
+      invariant sand.width == old sand.width and ground.covers(sand, grid.index(x, y))
+
+      if ground.owner(x, y) is none and sand.is_solid(x, y) { chunks.push(lift(edit sand, x, y)) }
+    }
+  }
+}
+
+// Digs out a solid cell, and all those that are joined to it.
+fn lift(edit sand: Grid, x: Line, y: Line) -> Chunk {
+  claim sand.total.grains + grains_of(result.pieces) == old sand.total.grains
+  claim has_no_new_solids(sand, old sand)
+  claim if sand.has(x, y) { not sand.is_solid(x, y) }
+
+  var pieces: List<Piece> = [dig_piece(edit sand, x, y)], edges: List<(Line, Line)> = [(x, y)]
+  spec first_dug = sand
+  while edges.pop() is some((at_x, at_y)) {
+    invariant sand.total.grains + grains_of(pieces) == old sand.total.grains
+    invariant has_no_new_solids(sand, first_dug)
+
+    for (next_x, next_y) in [
+      (at_x - 1, at_y),
+      (at_x + 1, at_y),
+      (at_x, at_y - 1),
+      (at_x, at_y + 1),
+    ] {
+      invariant sand.total.grains + grains_of(pieces) == old sand.total.grains
+      invariant has_no_new_solids(sand, first_dug)
+
+      if sand.has(next_x, next_y) and sand.is_solid(next_x, next_y) {
+        pieces.push(dig_piece(edit sand, next_x, next_y))
+        edges.push((next_x, next_y))
+      }
+    }
+  }
+
+  body = Body(pieces, sand)
+  Chunk { body, pieces: pieces.map(piece => Piece { ..piece, offset: piece.offset - body.at }) }
+}
+
+fn dig_piece(edit sand: Grid, x: Line, y: Line) -> Piece {
+  claim sand.total.grains + result.load.grains == old sand.total.grains
+  claim has_no_new_solids(sand, old sand)
+  claim if sand.has(x, y) { not sand.is_solid(x, y) }
+
+  var load = Load {}
+  sand.dig(x, y, cell.packed_grains, edit load)
+  Piece { offset: center(x, y), load }
+}
+
+// A new chunk starts to tip away from the wall that it has cracked off.
+fn Body.new(pieces: [Piece], sand: Grid) -> Body {
+  var at = Vec2.zero(), inertia: F32 = 1, lean: F32 = 0
+  for piece in pieces { at += piece.offset / F32(pieces.size) }
+  for piece in pieces {
+    inertia += (piece.offset - at).length_squared() / F32(pieces.size)
+    (x, y) = (line(piece.offset.x), line(piece.offset.y))
+    lean += solidity(sand, x - 2, y) - solidity(sand, x + 2, y)
+  }
+
+  push = lean.clamp(-4, 4) * 0.035
+  Body { at, inertia, velocity: vec2(push, 0), spin: -push / (2 * inertia.sqrt()) }
+}
+
+fn solidity(sand: Grid, x: Line, y: Line) -> F32 {
+  if sand.is_solid(x, y) { 1 } else { 0 }
+}
+
+// Moves every chunk on by a step, and turns those that break into clods.
+pub fn tumble(sand: Grid, edit chunks: List<Chunk>, edit falling: List<Clod>, edit dice: Dice) {
+  claim grains_in(chunks) + clods.grains_in(sand, falling)
+    == old (grains_in(chunks) + clods.grains_in(sand, falling))
+
+  for i in reverse 0..chunks.size {
+    invariant grains_in(chunks) + clods.grains_in(sand, falling)
+      == old (grains_in(chunks) + clods.grains_in(sand, falling))
+
+    chunks[i].fall(sand)
+    if chunks[i].is_broken() { crumble(chunks.remove(i), edit falling, edit dice) }
+  }
+}
+
+fn Chunk.is_broken(self) -> Bool { @body.damage > toughness or @pieces.size < fewest_pieces }
+
+fn Chunk.fall(edit self, sand: Grid) {
+  @body.velocity.y = max(@body.velocity.y - clods.gravity, -clods.top_speed)
+  @body.at += @body.velocity
+  @body.angle += @body.spin
+
+  turn = direction(@body.angle)
+  for piece in @pieces {
+    arm = piece.offset.rotate(turn)
+    (x, y) = (line(@body.at.x + arm.x), line(@body.at.y + arm.y))
+    if sand.is_solid(x, y) { @body.strike(arm, way_out(sand, x, y)) }
+  }
+}
+
+fn way_out(sand: Grid, x: Line, y: Line) -> Vec2 {
+  sideways = solidity(sand, x - 1, y) - solidity(sand, x + 1, y)
+  upward = solidity(sand, x, y - 1) - solidity(sand, x, y + 1)
+  vec2(sideways, upward).normalize() else vec2(0, 1)
+}
+
+fn Body.velocity_at(self, arm: Vec2) -> Vec2 { @velocity + vec2(-arm.y, arm.x) * @spin }
+
+// Stops the point at `arm` from moving any farther into the sand. Sand doesn't bounce.
+fn Body.strike(edit self, arm: Vec2, normal: Vec2) {
+  approach = -@velocity_at(arm).dot(normal)
+  if approach <= 0 { return }
+  leverage = arm.cross(normal)
+  impulse = approach / (1 + leverage * leverage / @inertia)
+  @velocity += normal * impulse
+  @spin += leverage * impulse / @inertia
+  @damage += impulse
+}
+
+fn crumble(chunk: Chunk, edit falling: List<Clod>, edit dice: Dice) {
+  claim falling.sum(clod => clod.load.grains)
+    == (old falling).sum(clod => clod.load.grains) + grains_of(chunk.pieces)
+
+  turn = direction(chunk.body.angle)
+  for piece in chunk.pieces {
+    arm = piece.offset.rotate(turn)
+    scatter = vec2(dice.between(-0.2, 0.2), dice.between(0, 0.25))
+    velocity = chunk.body.velocity_at(arm) + scatter
+    falling.push(Clod { at: chunk.body.at + arm, velocity, load: piece.load })
+  }
+}
