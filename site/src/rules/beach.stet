@@ -1,0 +1,66 @@
+// All of the sand, wherever it is, and the order in which the rules act on it.
+import ./chunks { Chunk }
+import ./clods { Clod }
+import ./currents { Currents }
+import ./day { Weather }
+import ./dice { Dice }
+import ./grid { Grid }
+import ./moisture
+import ./overhangs { Joint }
+import ./sea
+import ./sliding
+import ./survey { Survey, is_grounded }
+
+// `supply` is the number of grains that the beach began with, and nothing ever writes it.
+pub type Beach {
+  pub readonly sand: Grid,
+  pub readonly falling: List<Clod> = [],
+  pub readonly tumbling: List<Chunk> = [],
+  pub readonly water: Currents,
+  pub readonly joints: List<Joint> = [],
+  pub readonly steps: Size,
+  pub readonly supply: Size,
+  dice: Dice,
+}
+  // No grain is ever created or lost.
+  claim clods.grains_in(@sand, @falling) + chunks.grains_in(@tumbling) == @supply
+
+// `steps` is the time since the first noon.
+pub fn Beach.new(take sand: Grid, steps: Size = 0) -> Beach {
+  Beach { water: Currents(sand), supply: sand.total.grains, sand, steps, dice: Dice(1) }
+}
+
+pub fn Beach.weather(self) -> Weather { Weather.at(@steps) }
+
+pub fn Beach.step(edit self) {
+  claim @supply == old @supply
+
+  @steps += 1
+  @move_water()
+  sliding.slide(edit @sand, edit @falling, edit @dice)
+  chunks.tumble(@sand, edit @tumbling, edit @falling, edit @dice)
+  clods.fly(edit @sand, edit @falling)
+  @break_off()
+}
+
+fn Beach.move_water(edit self) {
+  (weather, turn) = (@weather(), @steps % moisture.turns)
+  sea.surge(edit @sand, weather, @steps)
+  @water.flow(edit @sand, edit @dice)
+  sea.seep(edit @sand, turn, weather.tide)
+  moisture.wick(edit @sand, turn)
+  moisture.evaporate(edit @sand, turn, weather.sunshine())
+}
+
+// Cracks the most overloaded joint, and then drops whatever isn't connected to the ground. This
+// comes last in a step, so that no step ends with sand hanging in the air.
+fn Beach.break_off(edit self) {
+  var ground = Survey(@sand)
+  @joints = overhangs.joints(@sand, ground)
+  if overhangs.failing(@joints) is some(joint) {
+    overhangs.crack(edit @sand, edit @falling, edit @dice, joint)
+    ground = Survey(@sand)
+  }
+
+  chunks.release(edit @sand, edit @tumbling, ground)
+}
