@@ -1,4 +1,3 @@
-import ./cell
 import ./sandbox { air, block, loose, packed, sandbox }
 
 fn Beach.run(edit self, seconds: Int) {

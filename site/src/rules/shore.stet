@@ -5,18 +5,29 @@ import ./grid { Grid, Line }
 // From left to right, there's a dune, a flat place to build on, and a slope down into the sea.
 pub const dune_end = 30
 pub const slope_start = 140
+const steepness = 0.19
 
 // The height of the untouched sand, in cells.
 pub fn height_at(x: F32) -> F32 {
   dune = max(dune_end - x, 0).powi(2) * 0.008
-  35.5 + min(dune, 9) - x.clamp(0, slope_start) * 0.018 - max(x - slope_start, 0) * 0.19
+  35.5 + min(dune, 9) - x.clamp(0, slope_start) * 0.018 - max(x - slope_start, 0) * steepness
 }
 
-// The sand is soaked up to the tide, and damp above it.
+// The column where a calm sea meets the slope.
+pub fn waterline(tide: F32) -> F32 { slope_start + (height_at(slope_start) - tide) / steepness }
+
+// The beach is full of water up to the tide, and damp above it.
 pub fn untouched(tide: F32) -> Grid {
-  Grid(grid.max_width, (x, y) => Cell.sand(grains_at(x, y), if F32(y) < tide { 100 } else { 36 }))
+  Grid(grid.max_width, (x, y) => {
+    grains = grains_at(x, y)
+    if F32(y) < tide {
+      Cell { grains, water: cell.space_beside(grains) }
+    } else {
+      Cell.sand(grains, 36)
+    }
+  })
 }
 
-fn grains_at(x: Line, y: Line) -> cell.Grains {
+pub fn grains_at(x: Line, y: Line) -> cell.Grains {
   ((height_at(F32(x) + 0.5) - F32(y)) * cell.loose_grains).to_int_clamped(0, cell.loose_grains)
 }

@@ -1,0 +1,47 @@
+import test_tabs { BrowserTab, TestColor, css, open_blank_tab, open_tab, wait }
+
+with test_tabs
+
+const window_width = 720
+const window_height = 450
+
+// Drawing is slow without a real GPU, so it's only on while a test looks.
+fn open_beach() -> BrowserTab {
+  tab = open_blank_tab()
+  tab.add_gpu()
+  tab.resize(window_width, window_height)
+  tab.visit("/")
+  tab.set_gpu_drawing(false)
+  tab
+}
+
+fn look(tab: BrowserTab) {
+  tab.set_gpu_drawing(true)
+  wait(40ms)
+  tab.set_gpu_drawing(false)
+}
+
+// Where a place on the beach is in the window, which shows 240 by 150 cells at 3 pixels each.
+fn in_window(x: F64, y: F64) -> (F64, F64) { (x * 3.0, (137.5 - y) * 3.0) }
+
+fn color(tab: BrowserTab, x: F64, y: F64) -> TestColor {
+  (left, top) = in_window(x, y)
+  tab.color_at(css("canvas"), left, top)
+}
+
+fn is_sky(color: TestColor) -> Bool { color.b > 200 and Int(color.b) > Int(color.r) + 40 }
+
+test "a browser with no GPU is told so" {
+  expect open_tab("/").is_visible("This page needs a browser that has WebGPU.")
+}
+
+test "the first screen shows the bay at noon" {
+  set_time_limit(120s)
+  tab = open_beach()
+  look(tab)
+  expect is_sky(color(tab, 160, 95))
+  (sun, bay, headland) = (color(tab, 103, 123.5), color(tab, 220, 52), color(tab, 6, 64))
+  expect sun.r > 230 and sun.g > 230
+  expect Int(bay.b) > Int(bay.r) + 60 and bay.b < 200
+  expect headland.g > headland.r and headland.g > headland.b
+}

@@ -1,0 +1,31 @@
+// Draws the world, from far to near.
+import browser
+import graphics { Frame }
+import shading { Rgb, Vec2, black, exp }
+import ../rules/day
+import ../world { World }
+import ./backdrop
+import ./light { Light }
+import ./view
+
+pub fn draw(world: World, canvas: HTMLCanvasElement) {
+  var frame = Frame.new(canvas)
+  camera = view.camera(F32(frame.width) / F32(frame.height))
+  seconds = F32(world.beach.steps) / day.steps_per_second
+  light = Light(world.beach.weather(), seconds, camera.size.x / F32(frame.width))
+
+  scene = frame.render_to_texture(frame.width, frame.height, black.opaque(), (edit pass) => {
+    pass.camera = camera
+    pass.fill(pixel => backdrop.color_at(pixel.position_2d(), light))
+  })
+
+  frame.render_to_screen(black, (edit pass) => {
+    pass.fill(pixel => develop(pixel.sample(scene, pixel.uv).rgb(), pixel.uv))
+  })
+}
+
+// Darkens the corners a little, and lets bright colors ease into white.
+fn develop(color: Rgb, uv: Vec2) -> Rgb {
+  shaded = color * (1.03 - (uv - 0.5).length_squared() * 0.35)
+  shaded.map(amount => if amount < 0.7 { amount } else { 1 - 0.3 * exp((0.7 - amount) / 0.3) })
+}
