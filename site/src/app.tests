@@ -30,6 +30,7 @@ fn color(tab: BrowserTab, x: F64, y: F64) -> TestColor {
 }
 
 fn is_sky(color: TestColor) -> Bool { color.b > 200 and Int(color.b) > Int(color.r) + 40 }
+fn is_sand(color: TestColor) -> Bool { color.r > 125 and Int(color.r) > Int(color.b) + 35 }
 
 test "a browser with no GPU is told so" {
   expect open_tab("/").is_visible("This page needs a browser that has WebGPU.")
@@ -44,4 +45,13 @@ test "the first screen shows the bay at noon" {
   expect sun.r > 230 and sun.g > 230
   expect Int(bay.b) > Int(bay.r) + 60 and bay.b < 200
   expect headland.g > headland.r and headland.g > headland.b
+}
+
+test "the slice shows damp sand over soaked sand, and the sea beside them" {
+  set_time_limit(120s)
+  tab = open_beach()
+  look(tab)
+  (damp, soaked, sea) = (color(tab, 20, 30), color(tab, 20, 18), color(tab, 230, 12))
+  expect is_sand(damp) and is_sand(soaked) and Int(damp.r) > Int(soaked.r) + 40
+  expect sea.r < 70 and sea.b > 110
 }

@@ -12,7 +12,7 @@ const top_speed: F32 = 0.45
 const bed_friction: F32 = 0.008
 
 // Moving water wears the sand down to this slope, in grains from one column to the next.
-pub const washed_slope = 8
+const washed_slope = 12
 
 // A place where water can pass from column x to the next. y is the lowest row that's open in both.
 // A positive speed is toward the sea, and `depth` is that of the water that's crossing.

@@ -67,7 +67,7 @@ pub fn evaporate(edit sand: Grid, turn: Turn, sun: Sunshine) {
 
   for x in turn..sand.width by turns {
     for y in 0..grid.height {
-      if sand.at(x, y).water == 0 { continue }
+      if sand.at(x, y).water == 0 or is_air(sand.at(x, y)) { continue }
       var drops = 0
       if is_air(sand.at(x - 1, y)) { drops += sun.left }
       if is_air(sand.at(x, y + 1)) { drops += sun.top }

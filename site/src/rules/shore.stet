@@ -4,8 +4,8 @@ import ./grid { Grid, Line }
 
 // From left to right, there's a dune, a flat place to build on, and a slope down into the sea.
 pub const dune_end = 30
-pub const slope_start = 140
-const steepness = 0.19
+pub const slope_start = 134
+const steepness = 0.27
 
 // The height of the untouched sand, in cells.
 pub fn height_at(x: F32) -> F32 {

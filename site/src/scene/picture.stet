@@ -5,18 +5,24 @@ import shading { Rgb, Vec2, black, exp }
 import ../rules/day
 import ../world { World }
 import ./backdrop
+import ./field { Field }
 import ./light { Light }
+import ./sand
 import ./view
+import ./water
 
 pub fn draw(world: World, canvas: HTMLCanvasElement) {
   var frame = Frame.new(canvas)
   camera = view.camera(F32(frame.width) / F32(frame.height))
   seconds = F32(world.beach.steps) / day.steps_per_second
   light = Light(world.beach.weather(), seconds, camera.size.x / F32(frame.width))
+  field = Field(edit frame, world.beach, light)
 
   scene = frame.render_to_texture(frame.width, frame.height, black.opaque(), (edit pass) => {
     pass.camera = camera
     pass.fill(pixel => backdrop.color_at(pixel.position_2d(), light))
+    pass.fill_with_alpha(:alpha, pixel => water.color_at(pixel.position_2d(), field, light))
+    pass.fill_with_alpha(:alpha, pixel => sand.color_at(pixel.position_2d(), field, light))
   })
 
   frame.render_to_screen(black, (edit pass) => {

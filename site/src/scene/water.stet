@@ -1,0 +1,42 @@
+// How the water in the slice looks, from the open sea to a puddle in a moat.
+import shading {
+  Rgba, Vec2, abs, exp, noise, rgb, saturate, sin, smoothstep, transparent, vec2, white,
+}
+import ./field { Field, deepest, look_up }
+import ./light { Light }
+
+pub fn color_at(at: Vec2, field: Field, light: Light) -> Rgba {
+  // Ripples are too small to simulate. They only show where there's water under them.
+  ripple = sin(at.x * 0.7 + light.time * 3.1) + sin(at.x * 0.31 - light.time * 1.9) * 1.3
+  here =
+    look_up(field.water, at + vec2(0, ripple * 0.15 * look_up(field.water, at - vec2(0, 1.5)).g))
+  coverage = light.coverage(0.5 - here.r) * smoothstep(0.005, 0.06, here.g)
+  if coverage == 0 { return transparent }
+
+  depth = here.a * deepest
+  body = rgb(0.05, 0.52, 0.5).mix(rgb(0.004, 0.09, 0.22), 1 - exp(-depth / 6))
+  lit = light.flat(body) + light.direct * rgb(0.1, 0.3, 0.26) * beams(at, depth, light)
+  foam = foam_at(at, depth, here.b, light.time)
+
+  // At night, plankton light up the breaking water.
+  white_water = light.flat(white) * 0.9 + rgb(0.03, 0.55, 0.8) * (light.night * (0.2 + here.b))
+  lit.mix(white_water, foam).with_alpha(coverage * 0.95)
+}
+
+fn beams(at: Vec2, depth: F32, light: Light) -> F32 {
+  slant = at.x - at.y * light.toward.x * 0.6
+  shafts =
+    noise(vec2(slant * 0.22, light.time * 0.6)) * noise(vec2(slant * 0.6, light.time * 0.9 + 5))
+  drift = vec2(0.5, 0.25) * light.time
+  net = (1 - abs(noise(at * vec2(0.25, 0.5) + drift) - noise(at * vec2(0.33, 0.6) - drift))).powi(
+    12
+  )
+  (shafts * 0.9 + net * 0.25) * exp(-depth / 7)
+}
+
+fn foam_at(at: Vec2, depth: F32, froth: F32, time: F32) -> F32 {
+  bubbles = noise(at * 0.8 + vec2(time * 2, time * -0.7)) * 0.55
+    + noise(at * 2.6 - vec2(0, time * 2)) * 0.45
+  churned = smoothstep(0, 0.2, froth * 1.25 * exp(-depth / 2.2) - bubbles)
+  saturate(churned * 0.9 + smoothstep(0.95, 0.6, depth) * (0.5 + froth))
+}
