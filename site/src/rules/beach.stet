@@ -1,19 +1,24 @@
 // All of the sand, wherever it is, and the order in which the rules act on it.
+import shading { Vec2 }
+import ./cell { Drops, Grains, Load }
 import ./chunks { Chunk }
 import ./clods { Clod }
 import ./currents { Currents }
 import ./day { Weather }
 import ./dice { Dice }
 import ./grid { Grid }
+import ./handling { Spot }
 import ./moisture
 import ./overhangs { Joint }
 import ./sea
 import ./sliding
 import ./survey { Survey, is_grounded }
 
-// `supply` is the number of grains that the beach began with, and nothing ever writes it.
+// `supply` is the number of grains that the beach began with, and every method claims to
+// leave it alone.
 pub type Beach {
   pub readonly sand: Grid,
+  pub readonly pail: Load,
   pub readonly falling: List<Clod> = [],
   pub readonly tumbling: List<Chunk> = [],
   pub readonly water: Currents,
@@ -23,14 +28,51 @@ pub type Beach {
   dice: Dice,
 }
   // No grain is ever created or lost.
-  claim clods.grains_in(@sand, @falling) + chunks.grains_in(@tumbling) == @supply
+  claim clods.grains_in(@sand, @falling) + chunks.grains_in(@tumbling) + @pail.grains == @supply
 
 // `steps` is the time since the first noon.
-pub fn Beach.new(take sand: Grid, steps: Size = 0) -> Beach {
-  Beach { water: Currents(sand), supply: sand.total.grains, sand, steps, dice: Dice(1) }
+pub fn Beach.new(take sand: Grid, pail: Load = Load {}, steps: Size = 0) -> Beach {
+  supply = sand.total.grains + pail.grains
+  Beach { water: Currents(sand), sand, pail, supply, steps, dice: Dice(1) }
 }
 
 pub fn Beach.weather(self) -> Weather { Weather.at(@steps) }
+
+// ## What a builder does
+
+pub fn Beach.dig(edit self, spots: [Spot], most: Grains) {
+  claim @supply == old @supply
+
+  handling.dig(edit @sand, edit @pail, spots, most)
+}
+
+pub fn Beach.press(edit self, spots: [Spot], limit: Grains) {
+  claim @supply == old @supply
+
+  handling.press(edit @sand, edit @pail, spots, limit)
+}
+
+pub fn Beach.pack(edit self, spots: [Spot]) {
+  claim @supply == old @supply
+
+  handling.pack(edit @sand, spots)
+}
+
+pub fn Beach.drop_handful(edit self, at: Vec2, velocity: Vec2) {
+  claim @supply == old @supply
+
+  load = handling.handful(edit @pail, cell.loose_grains / 2)
+  if load.grains > 0 { @falling.push(Clod { at, velocity, load }) }
+}
+
+// Mist only settles in the pores, so it never makes a puddle.
+pub fn Beach.moisten(edit self, spot: Spot, most: Drops) {
+  claim @supply == old @supply
+
+  @sand.add_water(spot.x, spot.y, min(most, @sand.at(spot.x, spot.y).empty_pores()))
+}
+
+// ## What time does
 
 pub fn Beach.step(edit self) {
   claim @supply == old @supply
@@ -50,6 +92,7 @@ fn Beach.move_water(edit self) {
   sea.seep(edit @sand, turn, weather.tide)
   moisture.wick(edit @sand, turn)
   moisture.evaporate(edit @sand, turn, weather.sunshine())
+  handling.drip(edit @pail)
 }
 
 // Cracks the most overloaded joint, and then drops whatever isn't connected to the ground. This

@@ -43,6 +43,8 @@ pub fn Cell.room_for_water(self) -> Drops { space_beside(@grains) - @water }
 
 pub fn Cell.pore_water(self) -> Drops { min(@water, @pores()) }
 
+pub fn Cell.empty_pores(self) -> Drops { @pores() - @pore_water() }
+
 // The water that stands above the sand, and is free to flow.
 pub fn Cell.free_water(self) -> Drops { @water - @pore_water() }
 

@@ -135,8 +135,7 @@ fn wash(edit sand: Grid, stream: Stream) {
 }
 
 fn roll_grain(edit sand: Grid, x: Line, floor: Line, to_x: Line, to_y: Line) {
-  y = if sand.at(x, floor).grains > 0 { floor } else { floor - 1 }
-  sand.move_sand(x, y, to_x, to_y, 1)
+  sand.move_sand(x, sand.top_grains_row(x, floor), to_x, to_y, 1)
 }
 
 // Pours water from outside onto the pool that covers a cell. A negative amount drains the pool.

@@ -43,10 +43,18 @@ pub fn Grid.is_solid(self, x: Line, y: Line) -> Bool { @at(x, y).is_solid() }
 // The lowest open cell that something dropped from (x, y) would reach. From inside the sand, it's
 // the first open cell above.
 pub fn Grid.floor_at(self, x: Line, y: Line) -> Line {
+  require 0 <= x < @width
+
   var floor = y
   while @is_solid(x, floor) { floor += 1 }
   while not @is_solid(x, floor - 1) { floor -= 1 }
   floor
+}
+
+// The row of the grains that lie on top of that floor.
+pub fn Grid.top_grains_row(self, x: Line, y: Line) -> Line {
+  floor = @floor_at(x, y)
+  if @at(x, floor).grains > 0 { floor } else { floor - 1 }
 }
 
 fn Grid.set(edit self, x: Line, y: Line, after: Cell) {
@@ -87,14 +95,22 @@ pub fn Grid.fill(edit self, x: Line, y: Line, limit: Grains, edit load: Load) {
   @set(x, y, Cell { grains, water })
 }
 
-// Moves up to `most` grains to another cell, where they lie loose. They change places with any
+// Moves up to `most` grains to another cell, until that has `limit`. They change places with any
 // water that's in their way.
-pub fn Grid.move_sand(edit self, x: Line, y: Line, to_x: Line, to_y: Line, most: Grains) {
+pub fn Grid.move_sand(
+  edit self,
+  x: Line,
+  y: Line,
+  to_x: Line,
+  to_y: Line,
+  most: Grains,
+  limit: Grains = cell.loose_grains,
+) {
   claim @total == old @total
 
   if not @has(x, y) or not @has(to_x, to_y) or (x == to_x and y == to_y) { return }
   (from, to) = (@at(x, y), @at(to_x, to_y))
-  moved = min(min(most, from.grains), cell.loose_grains - to.grains)
+  moved = min(min(most, from.grains), limit - to.grains)
   if moved <= 0 { return }
   clinging = from.pore_water() * moved / from.grains
   carried = min(clinging, cell.space_beside(to.grains + moved) - to.water)

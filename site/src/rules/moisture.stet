@@ -39,7 +39,7 @@ fn pull(from: Cell, to: Cell) -> Drops {
   claim if result > 0 { from.wetness() >= to.wetness() }
 
   if from.free_water() > 0 {
-    return min(min(from.free_water(), empty_pores(to)), soak_rate)
+    return min(min(from.free_water(), to.empty_pores()), soak_rate)
   }
 
   difference = from.wetness() - to.wetness()
@@ -48,11 +48,9 @@ fn pull(from: Cell, to: Cell) -> Drops {
 }
 
 fn drain(edit sand: Grid, x: Line, y: Line) {
-  sinking = min(excess(sand.at(x, y)) / 12, empty_pores(sand.at(x, y - 1)))
+  sinking = min(excess(sand.at(x, y)) / 12, sand.at(x, y - 1).empty_pores())
   if sinking > 0 { _ = sand.move_water(x, y, x, y - 1, sinking) }
 }
-
-fn empty_pores(here: Cell) -> Drops { here.pores() - here.pore_water() }
 
 // The water among a cell's grains that they can't hold on to.
 pub fn excess(here: Cell) -> Drops {
