@@ -44,9 +44,12 @@ pub fn fly(edit sand: Grid, edit clods: List<Clod>) {
     invariant grains_in(sand, clods) == old grains_in(sand, clods)
 
     clod.move(sand)
-    if clod.has_landed(sand) {
-      heap_up(edit sand, line(clod.at.x), line(clod.at.y), edit clod.load)
-    }
+    if not clod.has_landed(sand) { continue }
+    x = line(clod.at.x)
+    heap_up(edit sand, x, line(clod.at.y), edit clod.load)
+
+    // If that column was full to the sky, what's left tries the next one.
+    if not clod.load.is_empty() { clod.at = center((x + 1) % sand.width, grid.height) }
   }
 
   clods.retain(clod => not clod.load.is_empty())
@@ -68,7 +71,7 @@ fn Clod.move(edit self, sand: Grid) {
 
 fn Clod.has_landed(self, sand: Grid) -> Bool { sand.is_solid(line(@at.x), line(@at.y)) }
 
-// Fills the column from this cell up. If it's full to the sky, the rest stays in the load.
+// Fills the column from this cell up.
 fn heap_up(edit sand: Grid, x: Line, from: Line, edit load: Load) {
   claim sand.total.grains + load.grains == old (sand.total.grains + load.grains)
 

@@ -28,3 +28,9 @@ test "a clod that has nowhere to land is kept" {
   var sand = sandbox(1, [block(0, 0, 1, grid.height, loose(0))])
   expect throw(edit sand, vec2(0.5, 125), vec2(0, 0), 9).map(clod => clod.load.grains) == [9]
 }
+
+test "a clod that lands on a tower as tall as the sky falls off it" {
+  var sand = sandbox(4, [block(0, 0, 3, grid.height, loose(0))])
+  expect throw(edit sand, vec2(0.5, 60), vec2(0, 0), 9).is_empty()
+  expect sand.at(3, 0).grains == 9
+}
