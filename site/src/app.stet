@@ -2,8 +2,12 @@
 import browser
 import gpu
 import graphics
+import widgets/toasts
+import ./page/controls
+import ./page/toolbar { Toolbar }
 import ./rules/day
 import ./scene/picture
+import ./scene/view
 import ./world { World }
 
 const step_ms = 1000.0 / day.steps_per_second
@@ -38,25 +42,42 @@ task play {
     last_frame = now
     if @has_gpu != true { continue }
 
+    graphics.resize_to_display(canvas, most_pixels: 2_500_000)
+    camera = view.camera(F32(canvas.width) / F32(max(canvas.height, 1)))
     while unspent >= step_ms {
-      world.step()
+      world.step(controls.next_hand(camera))
+      if world.outcome == :needs_sand { ask_for_sand() }
       unspent -= step_ms
     }
 
-    graphics.resize_to_display(canvas, most_pixels: 2_500_000)
     picture.draw(world, canvas)
   }
 }
 
+// This waits for its toast to go, so that a held button doesn't pile up more.
+action ask_for_sand() {
+  skip if running
+
+  toasts.show("There's too little sand in your pail. Scoop up some more.", duration: 4s)
+  await sleep(4s)
+}
+
 view Page() {
-  <main>
+  <main class="light">
     <canvas
       role="img"
       aria-label="A sandcastle on a beach, seen from the side"
       on.mount={@screen = element}
+      on.pointerdown={controls.press(event)}
+      on.pointermove={controls.point(event)}
+      on.pointerup={controls.release(event)}
+      on.pointercancel={controls.release(event)}
+      on.pointerleave={controls.leave()}
     ></canvas>
+    <Toolbar/>
     if @has_gpu == false {
-      <p class="notice">"This page needs a browser that has WebGPU."</p>
+      <p class="panel notice">"This page needs a browser that has WebGPU."</p>
     }
+    <toasts.ToastList/>
   </main>
 }

@@ -29,6 +29,20 @@ fn color(tab: BrowserTab, x: F64, y: F64) -> TestColor {
   tab.color_at(css("canvas"), left, top)
 }
 
+fn point(tab: BrowserTab, x: F64, y: F64) {
+  (left, top) = in_window(x, y)
+  tab.point_at(css("canvas"), left, top)
+}
+
+fn use_tool(tab: BrowserTab, tool: Str, x: F64, y: F64, hold: Duration = 0s) {
+  tab.click(tool)
+  point(tab, x, y)
+  tab.pointer_down()
+  wait(hold)
+  tab.pointer_up()
+  wait(40ms)
+}
+
 fn is_sky(color: TestColor) -> Bool { color.b > 200 and Int(color.b) > Int(color.r) + 40 }
 fn is_sand(color: TestColor) -> Bool { color.r > 125 and Int(color.r) > Int(color.b) + 35 }
 
@@ -54,4 +68,31 @@ test "the slice shows damp sand over soaked sand, and the sea beside them" {
   (damp, soaked, sea) = (color(tab, 20, 30), color(tab, 20, 18), color(tab, 230, 12))
   expect is_sand(damp) and is_sand(soaked) and Int(damp.r) > Int(soaked.r) + 40
   expect sea.r < 70 and sea.b > 110
+}
+
+test "a mold shows its ghost, turns out a tower, and asks for sand when the pail runs low" {
+  set_time_limit(180s)
+  tab = open_beach()
+  look(tab)
+  bay = color(tab, 150, 55)
+  point(tab, 150, 80)
+  look(tab)
+  expect Int(color(tab, 150, 55).r) > Int(bay.r) + 50 and not is_sand(color(tab, 150, 55))
+
+  use_tool(tab, "Tower", 150, 80)
+  look(tab)
+  expect is_sand(color(tab, 150, 55)) and not is_sand(color(tab, 162, 55))
+
+  plea = "There's too little sand in your pail. Scoop up some more."
+  expect not tab.is_visible(plea)
+  for x in [175.0, 195.0, 215.0] { use_tool(tab, "Tower", x, 80) }
+  expect tab.is_visible(plea)
+}
+
+test "sand that's let go in the air is seen falling" {
+  set_time_limit(120s)
+  tab = open_beach()
+  use_tool(tab, "Heap", 160, 90, hold: 600ms)
+  look(tab)
+  expect is_sand(color(tab, 160, 88)) and is_sky(color(tab, 160, 96))
 }

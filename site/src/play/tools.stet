@@ -19,8 +19,20 @@ pub table Tool | radius: F32 | mold: Mold? {
   spray        | 12          | none
 }
 
+pub data Hand { tool: Tool, at: Vec2, is_pressed: Bool }
+
 // One step's worth of a drag. `is_new` is true in the step when the tool is first pressed.
 pub data Stroke { tool: Tool, from: Vec2, to: Vec2, is_new: Bool }
+
+pub fn Stroke.between(before: Hand?, after: Hand?) -> Stroke? {
+  hand = try after
+  if not hand.is_pressed { return none }
+  if before is some(last) and last.is_pressed and last.tool == hand.tool {
+    return Stroke { tool: hand.tool, from: last.at, to: hand.at, is_new: false }
+  }
+
+  Stroke { tool: hand.tool, from: hand.at, to: hand.at, is_new: true }
+}
 
 pub type Outcome = worked | did_nothing | needs_sand
 

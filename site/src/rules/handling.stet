@@ -45,12 +45,15 @@ pub fn handful(edit pail: Load, most: Grains) -> Load {
 }
 
 // Sand in the pail drains until it's this wet, which is just right once it has been packed.
-pub const drained = 32
+const drained = 32
+
+pub fn damp_sand(grains: Size) -> Load {
+  Load { grains, water: grains * cell.grain_volume * drained / 100 }
+}
 
 pub fn drip(edit pail: Load) {
   claim pail.grains == old pail.grains
 
-  pores = pail.grains * cell.grain_volume
-  excess = max(pail.water - pores * drained / 100, 0)
-  pail.water = min(pail.water - excess / 500, pores)
+  excess = max(pail.water - damp_sand(pail.grains).water, 0)
+  pail.water = min(pail.water - excess / 500, pail.grains * cell.grain_volume)
 }

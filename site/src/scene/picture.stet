@@ -5,9 +5,11 @@ import shading { Rgb, Vec2, black, exp }
 import ../rules/day
 import ../world { World }
 import ./backdrop
+import ./cursor
 import ./field { Field }
 import ./light { Light }
 import ./sand
+import ./specks
 import ./view
 import ./water
 
@@ -23,6 +25,8 @@ pub fn draw(world: World, canvas: HTMLCanvasElement) {
     pass.fill(pixel => backdrop.color_at(pixel.position_2d(), light))
     pass.fill_with_alpha(:alpha, pixel => water.color_at(pixel.position_2d(), field, light))
     pass.fill_with_alpha(:alpha, pixel => sand.color_at(pixel.position_2d(), field, light))
+    specks.draw(edit pass, world.beach.falling, light)
+    if world.hand is some(hand) { cursor.draw(edit pass, hand, world.beach, light) }
   })
 
   frame.render_to_screen(black, (edit pass) => {
