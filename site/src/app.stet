@@ -32,7 +32,7 @@ task find_gpu {
 task play {
   run while @screen is some(canvas)
 
-  var world = World()
+  var world = World.with_castle()
   var last_frame = await Window.next_frame(), unspent = step_ms / 4.0
   loop {
     now = await Window.next_frame()
@@ -46,7 +46,7 @@ task play {
     camera = view.camera(F32(canvas.width) / F32(max(canvas.height, 1)))
     while unspent >= step_ms {
       world.step(controls.next_hand(camera))
-      if world.outcome == :needs_sand { ask_for_sand() }
+      if world.person.outcome == :needs_sand { ask_for_sand() }
       unspent -= step_ms
     }
 

@@ -10,8 +10,8 @@ fn open_beach() -> BrowserTab {
   tab = open_blank_tab()
   tab.add_gpu()
   tab.resize(window_width, window_height)
-  tab.visit("/")
   tab.set_gpu_drawing(false)
+  tab.visit("/")
   tab
 }
 
@@ -50,11 +50,12 @@ test "a browser with no GPU is told so" {
   expect open_tab("/").is_visible("This page needs a browser that has WebGPU.")
 }
 
-test "the first screen shows the bay at noon" {
+test "the first screen shows a castle and the bay at noon" {
   set_time_limit(120s)
   tab = open_beach()
   look(tab)
   expect is_sky(color(tab, 160, 95))
+  expect is_sand(color(tab, 76, 102)) and is_sand(color(tab, 122, 55))
   (sun, bay, headland) = (color(tab, 103, 123.5), color(tab, 220, 52), color(tab, 6, 64))
   expect sun.r > 230 and sun.g > 230
   expect Int(bay.b) > Int(bay.r) + 60 and bay.b < 200
@@ -74,25 +75,25 @@ test "a mold shows its ghost, turns out a tower, and asks for sand when the pail
   set_time_limit(180s)
   tab = open_beach()
   look(tab)
-  bay = color(tab, 150, 55)
-  point(tab, 150, 80)
+  bay = color(tab, 180, 48)
+  point(tab, 180, 80)
   look(tab)
-  expect Int(color(tab, 150, 55).r) > Int(bay.r) + 50 and not is_sand(color(tab, 150, 55))
+  expect Int(color(tab, 180, 48).r) > Int(bay.r) + 50 and not is_sand(color(tab, 180, 48))
 
-  use_tool(tab, "Tower", 150, 80)
+  use_tool(tab, "Tower", 180, 80)
   look(tab)
-  expect is_sand(color(tab, 150, 55)) and not is_sand(color(tab, 162, 55))
+  expect is_sand(color(tab, 180, 48)) and not is_sand(color(tab, 192, 48))
 
   plea = "There's too little sand in your pail. Scoop up some more."
   expect not tab.is_visible(plea)
-  for x in [175.0, 195.0, 215.0] { use_tool(tab, "Tower", x, 80) }
+  for x in [200.0, 220.0] { use_tool(tab, "Tower", x, 80) }
   expect tab.is_visible(plea)
 }
 
 test "sand that's let go in the air is seen falling" {
   set_time_limit(120s)
   tab = open_beach()
-  use_tool(tab, "Heap", 160, 90, hold: 600ms)
+  use_tool(tab, "Heap", 175, 90, hold: 600ms)
   look(tab)
-  expect is_sand(color(tab, 160, 88)) and is_sky(color(tab, 160, 96))
+  expect is_sand(color(tab, 175, 88)) and is_sky(color(tab, 175, 96))
 }

@@ -1,4 +1,6 @@
 // The beach, and all that goes on around it.
+import ./play/friend { Friend }
+import ./play/plans { Castle }
 import ./play/tools { Hand, Outcome, Stroke }
 import ./rules/beach { Beach }
 import ./rules/day { Weather }
@@ -6,34 +8,66 @@ import ./rules/dice { Dice }
 import ./rules/handling
 import ./rules/shore
 
-// The builder arrives with enough sand for a few towers.
-const first_pail = 75_000
+// This is enough for the first castle, with a few towers to spare.
+const first_pail = 210_000
 
-// `hand` is the one that acted in the last step, and `outcome` is what came of that.
-pub type World {
-  pub readonly beach: Beach,
-  pub readonly hand: Hand? = none,
-  pub readonly outcome: Outcome = :did_nothing,
-  dice: Dice,
+// The friend only comes back to a beach that nobody has touched for this long.
+const patience = 240 * day.steps_per_second
+
+// A builder's hand in the last step, and what came of what it did.
+pub data Builder { hand: Hand? = none, outcome: Outcome = :did_nothing }
+
+fn Builder.work(edit self, hand: Hand?, edit beach: Beach, edit dice: Dice) {
+  claim beach.supply == old beach.supply
+
+  stroke = Stroke.between(@hand, hand)
+  self = Builder { hand }
+  if stroke is some(made) { @outcome = tools.apply(edit beach, edit dice, made) }
 }
 
-pub fn World.new() -> World {
+pub type World {
+  pub readonly beach: Beach,
+  pub readonly person: Builder = Builder {},
+  pub readonly helper: Builder = Builder {},
+  friend: Friend = Friend(),
+  idle_steps: Size = 0,
+  dice: Dice = Dice(2),
+}
+
+pub fn World.empty() -> World {
   sand = shore.untouched(Weather.at(0).tide)
-  World { beach: Beach(sand, pail: handling.damp_sand(first_pail)), dice: Dice(2) }
+  World { beach: Beach(sand, pail: handling.damp_sand(first_pail)) }
+}
+
+// The friend has been building all morning, and is just finishing.
+pub fn World.with_castle() -> World {
+  var world = World.empty()
+  world.friend.build(:citadel)
+  while world.friend.moves_left() > 17 { world.let_friend_work() }
+  world
 }
 
 // Moves the world on by a sixtieth of a second.
 pub fn World.step(edit self, hand: Hand?) {
   claim @beach.supply == old @beach.supply
 
-  @work(hand)
+  @take_turns(is_person_working: hand?.is_pressed == true)
+  @person.work(hand, edit @beach, edit @dice)
+  @let_friend_work()
   @beach.step()
 }
 
-fn World.work(edit self, hand: Hand?) {
+fn World.let_friend_work(edit self) {
   claim @beach.supply == old @beach.supply
 
-  stroke = Stroke.between(@hand, hand)
-  (@hand, @outcome) = (hand, :did_nothing)
-  if stroke is some(made) { @outcome = tools.apply(edit @beach, edit @dice, made) }
+  hand = @friend.next_hand(@beach)
+  @helper.work(hand, edit @beach, edit @dice)
+}
+
+fn World.take_turns(edit self, is_person_working: Bool = false) {
+  @idle_steps = if is_person_working { 0 } else { @idle_steps + 1 }
+  if is_person_working { @friend.stand_back() }
+  if day.is_at(@beach.steps, day.sunrise_second) and @idle_steps > patience {
+    @friend.start_over(Castle.all[(day.number(@beach.steps) - 1) % Castle.all.size])
+  }
 }

@@ -42,5 +42,9 @@ pub fn leave() { @has_left = @pressed_by is none }
 pub fn next_hand(camera: Camera2d) -> Hand? {
   was_clicked = replace(edit @has_new_press, false)
   if @has_left and not was_clicked { return none }
-  Hand { tool: @tool, at: view.place_under(camera, @pointer), is_pressed: @pressed_by is not none or was_clicked }
+  Hand {
+    tool: @tool,
+    at: view.place_under(camera, @pointer),
+    is_pressed: @pressed_by is not none or was_clicked,
+  }
 }

@@ -5,33 +5,33 @@ import ./controls
 
 pub table label(tool: Tool) -> Str {
   :scoop => "Scoop"
-  :heap => "Heap"
+  :heap  => "Heap"
   :tower => "Tower"
-  :wall => "Wall"
+  :wall  => "Wall"
   :spire => "Spire"
-  :pack => "Pack"
+  :pack  => "Pack"
   :carve => "Carve"
   :spray => "Spray"
 }
 
 table hint(tool: Tool) -> Str {
-  :scoop => "Drag to fill your pail. A moat on the seaward side swallows the waves."
-  :heap => "Drag out from the castle to shape ledges and bridges, or let sand fall from the air."
+  :scoop => "Drag to fill your pail. A wide, shallow moat, well clear of the walls, swallows the waves."
+  :heap  => "Drag out from the castle to shape ledges and bridges, or let sand fall from the air."
   :tower => "Click to turn out a tower. It stands on whatever is below."
-  :wall => "Click to turn out a wall, and then carve a gate in it."
+  :wall  => "Click to turn out a wall, and then carve a gate in it."
   :spire => "Click to turn out a spire. Thin parts are the first to dry."
-  :pack => "Hold to pack the sand. It settles, and grows far stronger."
+  :pack  => "Hold to pack the sand. It settles, and grows far stronger."
   :carve => "Drag to cut windows and arches. Cracks warn that one is near its limit."
   :spray => "Mist pale sand until it's golden again. Stop before it turns dark!"
 }
 
 table icon(tool: Tool) -> icons.Drawing {
   :scoop => icons.shovel
-  :heap => icons.hand
+  :heap  => icons.hand
   :tower => icons.chess_rook
-  :wall => icons.brick_wall
+  :wall  => icons.brick_wall
   :spire => icons.cone
-  :pack => icons.arrow_down_to_line
+  :pack  => icons.arrow_down_to_line
   :carve => icons.slice
   :spray => icons.spray_can
 }

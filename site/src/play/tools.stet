@@ -15,7 +15,7 @@ pub table Tool | radius: F32 | mold: Mold? {
   wall         | 0           | :wall
   spire        | 0           | :spire
   pack         | 6           | none
-  carve        | 1.5         | none
+  carve        | 1.4         | none
   spray        | 12          | none
 }
 

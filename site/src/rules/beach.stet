@@ -89,9 +89,11 @@ fn Beach.move_water(edit self) {
   (weather, turn) = (@weather(), @steps % moisture.turns)
   sea.surge(edit @sand, weather, @steps)
   @water.flow(edit @sand, edit @dice)
+  sea.undertow(edit @sand, @water.streams)
   sea.seep(edit @sand, turn, weather.tide)
+  sea.drain_moats(edit @sand, turn, weather.tide)
   moisture.wick(edit @sand, turn)
-  moisture.evaporate(edit @sand, turn, weather.sunshine())
+  moisture.evaporate(edit @sand, @steps, weather.sunshine())
   handling.drip(edit @pail)
 }
 

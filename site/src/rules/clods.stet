@@ -76,6 +76,8 @@ fn heap_up(edit sand: Grid, x: Line, from: Line, edit load: Load) {
   claim sand.total.grains + load.grains == old (sand.total.grains + load.grains)
 
   for y in from..grid.height {
+    // Water that's pushed up against the roof of a cave runs out of the slice.
+    if load.grains == 0 and sand.is_solid(x, y) { load.water = 0 }
     if load.is_empty() { return }
     if not sand.is_solid(x, y) { sand.fill(x, y, cell.loose_grains, edit load) }
   }

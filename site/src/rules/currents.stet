@@ -9,7 +9,7 @@ import ./grid { Grid, Line, index }
 pub const gravity: F32 = 0.009
 
 const top_speed: F32 = 0.45
-const bed_friction: F32 = 0.008
+const bed_friction: F32 = 0.005
 
 // Moving water wears the sand down to this slope, in grains from one column to the next.
 const washed_slope = 12
@@ -32,7 +32,7 @@ pub fn Currents.flow(edit self, edit sand: Grid, edit dice: Dice) {
   @accelerate(sand)
   for stream in @streams {
     carry_water(edit sand, stream)
-    if dice.between(0, 1) < stream.speed.abs() { wash(edit sand, stream) }
+    if dice.between(0, 1) < stream.speed.abs() / top_speed { wash(edit sand, stream) }
   }
 }
 
@@ -121,21 +121,15 @@ fn carry_water(edit sand: Grid, stream: Stream) {
   }
 }
 
-// Rolls one grain down the bed, if that's steeper than moving water leaves it.
+// Rolls a few grains down the bed, if that's steeper than moving water leaves it.
 fn wash(edit sand: Grid, stream: Stream) {
   claim sand.total == old sand.total
 
   (left, right) = (stream.x, stream.x + 1)
-  (left_y, right_y) = (sand.floor_at(left, stream.y), sand.floor_at(right, stream.y))
-  fall = (left_y - right_y) * cell.loose_grains
-    + sand.at(left, left_y).grains
-    - sand.at(right, right_y).grains
-  if fall > washed_slope { roll_grain(edit sand, left, left_y, right, right_y) }
-  if -fall > washed_slope { roll_grain(edit sand, right, right_y, left, left_y) }
-}
-
-fn roll_grain(edit sand: Grid, x: Line, floor: Line, to_x: Line, to_y: Line) {
-  sand.move_sand(x, sand.top_grains_row(x, floor), to_x, to_y, 1)
+  fall = sand.bed_height(left, stream.y) - sand.bed_height(right, stream.y)
+  if fall.abs() <= washed_slope { return }
+  (from, to) = if fall > 0 { (left, right) } else { (right, left) }
+  sand.move_sand(from, sand.top_grains_row(from, stream.y), to, sand.floor_at(to, stream.y), 2)
 }
 
 // Pours water from outside onto the pool that covers a cell. A negative amount drains the pool.

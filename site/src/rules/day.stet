@@ -19,16 +19,24 @@ data Milestone { second: Int, weather: Weather }
 // The afternoon takes most of the time, and the night and the morning hurry by.
 const milestones = [
   Milestone { second: 0, weather: Weather { hour: 12, tide: 23, swell: 2 } },
-  Milestone { second: 90, weather: Weather { hour: 15, tide: 27.5, swell: 2.6 } },
-  Milestone { second: 150, weather: Weather { hour: 17, tide: 29.9, swell: 3.2 } },
-  Milestone { second: sunset_second, weather: Weather { hour: 19, tide: 29.9, swell: 3.2 } },
-  Milestone { second: 222, weather: Weather { hour: 20, tide: 29, swell: 3 } },
+  Milestone { second: 75, weather: Weather { hour: 14.5, tide: 30, swell: 4 } },
+  Milestone { second: 135, weather: Weather { hour: 16.5, tide: 32.6, swell: 4.6 } },
+  Milestone { second: sunset_second, weather: Weather { hour: 19, tide: 32.6, swell: 4.6 } },
+  Milestone { second: 222, weather: Weather { hour: 20, tide: 32, swell: 4 } },
   Milestone { second: 255, weather: Weather { hour: 29, tide: 24, swell: 2 } },
   Milestone { second: sunrise_second, weather: Weather { hour: 30, tide: 23, swell: 1.6 } },
   Milestone { second: seconds_per_day, weather: Weather { hour: 36, tide: 23, swell: 2 } },
 ]
 
 pub fn second_of_day(step: Size) -> Size { step % steps_per_day / steps_per_second }
+
+// Whether this is the step that begins that second of the day.
+pub fn is_at(step: Size, second: Size) -> Bool { step % steps_per_day == second * steps_per_second }
+
+// Days are counted from 1, and a new one begins at each sunrise.
+pub fn number(step: Size) -> Size {
+  (step + (seconds_per_day - sunrise_second) * steps_per_second) / steps_per_day + 1
+}
 
 pub fn Weather.at(step: Size) -> Weather {
   next = milestones.partition_point(milestone => milestone.second <= second_of_day(step))
@@ -63,5 +71,5 @@ pub fn Weather.sunshine(self) -> Sunshine {
 }
 
 fn drying(warmth: F32, facing: F32) -> Int {
-  (warmth * (2.2 + 2.6 * max(facing, 0))).round().to_int_clamped(0, 9)
+  (warmth * (11 + 18 * max(facing, 0))).round().to_int_clamped(0, 99)
 }

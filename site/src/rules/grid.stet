@@ -57,6 +57,12 @@ pub fn Grid.top_grains_row(self, x: Line, y: Line) -> Line {
   if @at(x, floor).grains > 0 { floor } else { floor - 1 }
 }
 
+// How high that floor and the grains on it stand, in grains.
+pub fn Grid.bed_height(self, x: Line, y: Line) -> Int {
+  floor = @floor_at(x, y)
+  floor * cell.loose_grains + @at(x, floor).grains
+}
+
 fn Grid.set(edit self, x: Line, y: Line, after: Cell) {
   require @has(x, y)
 

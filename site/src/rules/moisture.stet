@@ -57,20 +57,25 @@ pub fn excess(here: Cell) -> Drops {
   max(here.pore_water() - here.pores() * field_capacity / 100, 0)
 }
 
-// How many drops the sun takes in a turn from each face of a cell that's open to the air.
+// The sun works more slowly still, and only visits one column in this many.
+const drying_turns = 48
+
+// How many drops the sun takes at a visit from each face of a damp cell that's open to the air.
 pub data Sunshine { left: Drops = 0, top: Drops = 0, right: Drops = 0 }
 
-pub fn evaporate(edit sand: Grid, turn: Turn, sun: Sunshine) {
+pub fn evaporate(edit sand: Grid, step: Size, sun: Sunshine) {
   claim sand.total.grains == old sand.total.grains
 
-  for x in turn..sand.width by turns {
+  for x in step % drying_turns..sand.width by drying_turns {
     for y in 0..grid.height {
       if sand.at(x, y).water == 0 or is_air(sand.at(x, y)) { continue }
       var drops = 0
       if is_air(sand.at(x - 1, y)) { drops += sun.left }
       if is_air(sand.at(x, y + 1)) { drops += sun.top }
       if is_air(sand.at(x + 1, y)) { drops += sun.right }
-      if drops > 0 { sand.add_water(x, y, -drops) }
+
+      // The last of the water clings hardest, so sand turns pale well before it fails.
+      sand.add_water(x, y, -drops * min(sand.at(x, y).wetness() + 8, 36) / 36)
     }
   }
 }

@@ -3,7 +3,7 @@ import ./sandbox { block, loose, packed, sandbox, water }
 fn leave(edit sand: Grid, seconds: Int, sun: Sunshine = Sunshine {}) {
   for step in 0..seconds * 60 {
     wick(edit sand, step % turns)
-    evaporate(edit sand, step % turns, sun)
+    evaporate(edit sand, step, sun)
   }
 }
 
@@ -33,7 +33,7 @@ test "a soaked tower drains to its foot, and is left damp" {
 
 test "the sun dries the side that faces it before the core or the shaded side" {
   var sand = sandbox(12, [block(1, 0, 10, 4, packed(40))])
-  leave(edit sand, 15, sun: Sunshine { right: 5 })
+  leave(edit sand, 15, sun: Sunshine { right: 60 })
   (shaded, core, sunny) = (sand.at(1, 1), sand.at(5, 1), sand.at(10, 1))
   expect sunny.wetness() + 8 < core.wetness() < shaded.wetness()
 }

@@ -28,6 +28,10 @@ pub fn untouched(tide: F32) -> Grid {
   })
 }
 
-pub fn grains_at(x: Line, y: Line) -> cell.Grains {
-  ((height_at(F32(x) + 0.5) - F32(y)) * cell.loose_grains).to_int_clamped(0, cell.loose_grains)
+pub fn grains_high(x: Line) -> Int {
+  (height_at(F32(x) + 0.5) * cell.loose_grains).to_int_clamped(0, grid.height * cell.loose_grains)
+}
+
+fn grains_at(x: Line, y: Line) -> cell.Grains {
+  (grains_high(x) - y * cell.loose_grains).clamp(0, cell.loose_grains)
 }

@@ -20,14 +20,17 @@ table repose(dampness: Dampness) -> Grains {
 table pace(dampness: Dampness) -> Grains {
   :dry or :drying => 5
   :damp or :wet   => 8
-  :soaked         => 1
+  :soaked         => 2
 }
 
 // Packed grains are locked together, so they only work free in one step out of this many.
-const packed_patience = 16
+table patience(dampness: Dampness) -> dice.Sides {
+  :soaked => 4
+  else    => 16
+}
 
 // Whether a cell keeps its shape with this many cells standing on it.
-pub fn can_bear(here: Cell, burden: Line) -> Bool { here.bond() > burden * 10 }
+pub fn can_bear(here: Cell, burden: Line) -> Bool { here.is_solid() and here.bond() > burden * 10 }
 
 pub fn slide(edit sand: Grid, edit falling: List<Clod>, edit dice: Dice) {
   claim grains_in(sand, falling) == old grains_in(sand, falling)
@@ -38,22 +41,23 @@ pub fn slide(edit sand: Grid, edit falling: List<Clod>, edit dice: Dice) {
     invariant grains_in(sand, falling) == old grains_in(sand, falling)
 
     x = if is_leftward { sand.width - 1 - column } else { column }
-    var burden: Line = 0
-    for y in reverse 0..grid.height {
+
+    // Going upward lets a whole column settle in one step when sand leaves its foot.
+    for y in 0..grid.height {
       invariant grains_in(sand, falling) == old grains_in(sand, falling)
 
-      if sand.at(x, y).grains == 0 {
-        burden = 0
-        continue
-      }
-
-      if is_exposed(sand, x, y) and not can_bear(sand.at(x, y), burden) {
+      if sand.at(x, y).grains == 0 or not is_exposed(sand, x, y) { continue }
+      if is_settling(sand.at(x, y), sand.at(x, y - 1)) {
+        sand.move_sand(x, y, x, y - 1, cell.loose_grains)
+      } else if not can_bear(sand.at(x, y), sand.top_grains_row(x, y) - y) {
         give_way(edit sand, edit falling, edit dice, x, y)
       }
-
-      burden += 1
     }
   }
+}
+
+fn is_settling(here: Cell, below: Cell) -> Bool {
+  here.packing() == 0 and below.grains > 0 and not below.is_solid()
 }
 
 fn is_exposed(sand: Grid, x: Line, y: Line) -> Bool {
@@ -64,8 +68,8 @@ fn give_way(edit sand: Grid, edit falling: List<Clod>, edit dice: Dice, x: Line,
   claim grains_in(sand, falling) == old grains_in(sand, falling)
 
   is_packed = sand.at(x, y).packing() > 0
-  if is_packed and not dice.one_in(packed_patience) { return }
   dampness = cell.dampness(sand.at(x, y).wetness())
+  if is_packed and not dice.one_in(patience(dampness)) { return }
   most: Grains = if is_packed { 1 } else { pace(dampness) }
 
   if sand.is_solid(x, y - 1) {

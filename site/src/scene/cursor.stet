@@ -26,8 +26,13 @@ fn draw_ghost(edit pass: RenderPass, mold: Mold, hand: Hand, beach: Beach) {
 
 fn draw_ring(edit pass: RenderPass, hand: Hand, light: Light) {
   radius = hand.tool.radius
-  pass.draw_quads(Buffer.of([hand.at]), :alpha, at => Quad.square(at, radius + 1), (pixel, at) => {
-    outside = (pixel.position_2d() - at).length() - radius
-    white.with_alpha(light.coverage(abs(outside) - 0.15) * 0.75 + light.coverage(outside) * 0.05)
-  })
+  pass.draw_quads(
+    Buffer.of([hand.at]),
+    :alpha,
+    at => Quad.square(at, radius + 1),
+    (pixel, at) => {
+      outside = (pixel.position_2d() - at).length() - radius
+      white.with_alpha(light.coverage(abs(outside) - 0.15) * 0.75 + light.coverage(outside) * 0.05)
+    },
+  )
 }

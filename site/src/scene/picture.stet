@@ -26,7 +26,9 @@ pub fn draw(world: World, canvas: HTMLCanvasElement) {
     pass.fill_with_alpha(:alpha, pixel => water.color_at(pixel.position_2d(), field, light))
     pass.fill_with_alpha(:alpha, pixel => sand.color_at(pixel.position_2d(), field, light))
     specks.draw(edit pass, world.beach.falling, light)
-    if world.hand is some(hand) { cursor.draw(edit pass, hand, world.beach, light) }
+    for builder in [world.helper, world.person] {
+      if builder.hand is some(hand) { cursor.draw(edit pass, hand, world.beach, light) }
+    }
   })
 
   frame.render_to_screen(black, (edit pass) => {

@@ -11,13 +11,18 @@ data Speck { at: Vec2, radius: F32, color: Rgba }
 
 pub fn draw(edit pass: RenderPass, clods: [Clod], light: Light) {
   specks = clods.map(speck_of_clod)
-  pass.draw_quads(Buffer.of(specks), :alpha, speck => Quad.square(speck.at, speck.radius + light.pixel), (pixel, speck) => {
-    offset = pixel.position_2d() - speck.at
-    lumps = noise(offset * 2 + speck.at.x * 0.3)
-    relief = 0.85 + lumps * 0.2 + offset.dot(light.toward.xy()) * 0.3
-    coverage = light.coverage(offset.length() - speck.radius * (1 - lumps * 0.3))
-    (light.flat(speck.color.rgb()) * relief).with_alpha(coverage * speck.color.a)
-  })
+  pass.draw_quads(
+    Buffer.of(specks),
+    :alpha,
+    speck => Quad.square(speck.at, speck.radius + light.pixel),
+    (pixel, speck) => {
+      offset = pixel.position_2d() - speck.at
+      lumps = noise(offset * 2 + speck.at.x * 0.3)
+      relief = 0.85 + lumps * 0.2 + offset.dot(light.toward.xy()) * 0.3
+      coverage = light.coverage(offset.length() - speck.radius * (1 - lumps * 0.3))
+      (light.flat(speck.color.rgb()) * relief).with_alpha(coverage * speck.color.a)
+    },
+  )
 }
 
 fn speck_of_clod(clod: Clod) -> Speck {

@@ -1,0 +1,71 @@
+// A friend who builds when nobody else does. They have only the tools that a person has.
+import shading { vec2 }
+import ../rules/beach { Beach }
+import ../rules/day
+import ./plans { Castle, Move }
+import ./tools { Hand }
+
+// How far the hand travels between moves in a step, in cells.
+const reach: F32 = 1.2
+
+type Chore = clearing | building | keeping | resting
+
+pub type Friend {
+  chore: Chore = :resting,
+  castle: Castle = :citadel,
+  moves: List<Move> = [],
+  progress: Int = 0,
+  held: Hand = Hand { tool: :scoop, at: vec2(20, 70), is_pressed: false },
+}
+
+pub fn Friend.new() -> Friend { Friend {} }
+
+pub fn Friend.build(edit self, castle: Castle) {
+  (@chore, @castle, @moves, @progress) = (:building, castle, castle.moves(), 0)
+}
+
+pub fn Friend.stand_back(edit self) { self = Friend {} }
+
+// They level what's left of yesterday's castle, and then build this one.
+pub fn Friend.start_over(edit self, castle: Castle) { self = Friend { chore: :clearing, castle } }
+
+pub fn Friend.moves_left(self) -> Size { @moves.size }
+
+// Their hand in the next step, unless they have nothing to do.
+pub fn Friend.next_hand(edit self, beach: Beach) -> Hand? {
+  if @moves.is_empty() { @find_work(beach) }
+  move = copy try @moves.first()
+  @held.tool = move.tool
+  if @progress == 0 { @travel_to(move) } else { @carry_out(move) }
+  @held
+}
+
+fn Friend.travel_to(edit self, move: Move) {
+  way = move.from - @held.at
+  @held.is_pressed = false
+  @held.at += way.normalize_or_zero() * min(way.length(), reach)
+  if way.length() <= reach { @progress = 1 }
+}
+
+fn Friend.carry_out(edit self, move: Move) {
+  @held.is_pressed = true
+  @held.at = move.from.mix(move.to, F32(@progress - 1) / F32(move.steps))
+  @progress += 1
+  if @progress > move.steps + 1 {
+    _ = @moves.remove(0)
+    @progress = 0
+  }
+}
+
+fn Friend.find_work(edit self, beach: Beach) {
+  match @chore {
+    :clearing => (@chore, @moves) = (:building, plans.clear_ruins(beach.sand) + @castle.moves())
+    :building if @castle.has_keeper => (@chore, @moves) = (:keeping, plans.moat())
+    :building => @chore = :resting
+    :keeping => {
+      is_time_to_look = beach.steps % day.steps_per_second == 0
+      if is_time_to_look and plans.rescue(beach.sand) is some(move) { @moves.push(move) }
+    }
+    :resting => {}
+  }
+}

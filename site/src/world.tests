@@ -1,0 +1,70 @@
+import shading { vec2 }
+import ./rules/grid
+
+fn World.leave(edit self, seconds: Int) {
+  for _ in 0..seconds * day.steps_per_second { @step(none) }
+}
+
+fn empty_at(second: Size) -> World {
+  steps = second * day.steps_per_second
+  sand = shore.untouched(Weather.at(steps).tide)
+  World { beach: Beach(sand, pail: handling.damp_sand(first_pail), steps: steps) }
+}
+
+fn World.click(edit self, tool: tools.Tool, x: F32, y: F32) {
+  @step(Hand { tool, at: vec2(x, y), is_pressed: true })
+  @step(none)
+}
+
+test "each of the friend's castles goes up without a collapse" {
+  set_time_limit(120s)
+  var world = World.empty()
+  world.friend.build(each(:citadel, :twin_towers, :viaduct))
+  while world.friend.moves_left() > 0 {
+    world.step(none)
+    expect world.beach.tumbling.all(chunk => chunk.pieces.size < 5)
+    expect world.helper.outcome != :needs_sand
+  }
+
+  expect world.beach.pail.grains < first_pail - 100_000
+}
+
+// How many cells of a tower's foot are still packed hard after half a minute of high tide.
+fn foot_after_high_tide(has_moat: Bool) -> Int {
+  var world = empty_at(140)
+  world.click(:tower, 100, 50)
+  if has_moat {
+    for step in 0..60 {
+      world.step(Hand { tool: :scoop, at: vec2(120 + F32(step) / 4, 35), is_pressed: true })
+    }
+  }
+
+  world.leave(30)
+  List
+    .filled_by(16, across => world.beach.sand.at(92 + across, 34))
+    .count(each => each.packing() == 100)
+}
+
+test "the tide eats into a tower's foot, unless a moat stops it" {
+  set_time_limit(120s)
+  expect foot_after_high_tide(has_moat: false) <= 13
+  expect foot_after_high_tide(has_moat: true) == 16
+}
+
+test "the friend stands back when a person presses, but not when they only point" {
+  var world = World.with_castle()
+  world.step(Hand { tool: :spray, at: vec2(200, 100), is_pressed: false })
+  expect world.helper.hand is not none
+  world.click(:spray, 200, 100)
+  expect world.helper.hand is none
+}
+
+test "at sunrise the friend clears a beach that's been abandoned, but not one that's in use" {
+  set_time_limit(120s)
+  is_abandoned = each(false, true)
+  var world = empty_at(day.sunrise_second - 1)
+  world.click(:wall, 60, 50)
+  if is_abandoned { world.idle_steps = patience }
+  world.leave(9)
+  expect (world.beach.sand.floor_at(60, grid.height) < 37) == is_abandoned
+}
