@@ -63,6 +63,8 @@ pub fn Grid.bed_height(self, x: Line, y: Line) -> Int {
   floor * cell.loose_grains + @at(x, floor).grains
 }
 
+// Cells are always replaced whole. If one were ever edited in place, the page would have to copy
+// every cell that it reads.
 fn Grid.set(edit self, x: Line, y: Line, after: Cell) {
   require @has(x, y)
 
@@ -130,8 +132,9 @@ pub fn Grid.move_water(edit self, x: Line, y: Line, to_x: Line, to_y: Line, most
 
   if not @has(x, y) or not @has(to_x, to_y) { return 0 }
   moved = min(min(most, @at(x, y).water), @at(to_x, to_y).room_for_water())
-  @cells[index(x, y)].water -= moved
-  @cells[index(to_x, to_y)].water += moved
+  if moved == 0 { return 0 }
+  @set(x, y, Cell { ..@at(x, y), water: @at(x, y).water - moved })
+  @set(to_x, to_y, Cell { ..@at(to_x, to_y), water: @at(to_x, to_y).water + moved })
   moved
 }
 

@@ -27,7 +27,7 @@ pub fn wick(edit sand: Grid, turn: Turn) {
 
 fn share(edit sand: Grid, x: Line, y: Line, other_x: Line, other_y: Line) {
   (here, other) = (sand.at(x, y), sand.at(other_x, other_y))
-  if here.grains == 0 and other.grains == 0 { return }
+  if here.empty_pores() == 0 and other.empty_pores() == 0 { return }
   (given, taken) = (pull(here, other), pull(other, here))
   if given > 0 { _ = sand.move_water(x, y, other_x, other_y, given) }
   if taken > 0 { _ = sand.move_water(other_x, other_y, x, y, taken) }
