@@ -33,3 +33,39 @@ canvas { position: fixed; inset: 0; width: 100%; height: 100%; touch-action: non
 .panel button[aria-pressed="true"] { background: var(--primary); color: var(--primary-foreground); }
 
 .toasts { --toasts-inset: auto 1rem 7.5rem auto; }
+
+.conditions { position: fixed; top: 12px; left: 12px; width: 13.5rem; padding: 10px 14px; pointer-events: none; user-select: none; }
+.conditions h1 { margin: 0 0 4px; color: inherit; font-size: 1.15rem; font-style: italic; }
+.conditions ul { margin: 0; padding: 0; list-style: none; font-size: 0.82rem; font-variant-numeric: tabular-nums; }
+.conditions li { display: flex; align-items: center; gap: 8px; margin: 0; white-space: nowrap; }
+.conditions svg { flex: none; color: var(--primary); }
+
+.corner { position: fixed; top: 12px; right: 12px; display: grid; justify-items: end; gap: 10px; pointer-events: none; user-select: none; }
+
+.postcard {
+  display: grid;
+  width: 11rem;
+  padding: 6px 6px 2px;
+  border-radius: 4px;
+  background: #fffaee;
+  color: #4a3420;
+  box-shadow: 0 2px 12px rgb(30 20 10 / 0.3);
+  font: italic 0.85rem/1.7 var(--font-heading);
+  text-align: center;
+  rotate: 2deg;
+  pointer-events: auto;
+}
+
+.postcard img, .keepsake img { width: 100%; aspect-ratio: 2; }
+.keepsake { width: min(46rem, 94vw); max-width: none; pointer-events: auto; }
+.keepsake img { border-radius: 6px; }
+
+@media (width < 640px), (height < 500px) {
+  .conditions { top: 6px; left: 6px; width: auto; padding: 6px 10px; }
+  .conditions h1 { margin: 0; font-size: 0.9rem; }
+  .conditions ul, .postcard, .hint { font-size: 0.7rem; }
+  .corner { top: 6px; right: 6px; }
+  .postcard { width: 8rem; }
+  .tools button { padding-top: 4px; font-size: 0.65rem; }
+  .tools svg { width: 18px; height: 18px; }
+}

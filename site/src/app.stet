@@ -4,7 +4,10 @@ import gpu
 import graphics
 import widgets/toasts
 import ./page/controls
+import ./page/postcard { Postcard }
+import ./page/status { Status, StatusPanel }
 import ./page/toolbar { Toolbar }
+import ./play/silhouette { Silhouette }
 import ./rules/day
 import ./scene/picture
 import ./scene/view
@@ -14,6 +17,8 @@ const step_ms = 1000.0 / day.steps_per_second
 
 var screen: HTMLCanvasElement? = none
 var has_gpu: Bool? = none
+var conditions = Status {}
+var finest = Silhouette {}
 
 // A browser may take its GPU away, as after a long sleep, and then have none for a while.
 task find_gpu {
@@ -51,7 +56,13 @@ task play {
     }
 
     picture.draw(world, canvas)
+    report(world)
   }
+}
+
+fn report(world: World) {
+  @conditions = Status.of(world.beach, world.person.hand)
+  if world.finest.step != @finest.step { @finest = world.finest }
 }
 
 // This waits for its toast to go, so that a held button doesn't pile up more.
@@ -74,6 +85,10 @@ view Page() {
       on.pointercancel={controls.release(event)}
       on.pointerleave={controls.leave()}
     ></canvas>
+    <StatusPanel status={@conditions}/>
+    <aside class="corner">
+      if @finest.grandeur > 0 { <Postcard finest={@finest}/> }
+    </aside>
     <Toolbar/>
     if @has_gpu == false {
       <p class="panel notice">"This page needs a browser that has WebGPU."</p>

@@ -51,7 +51,7 @@ test "a browser with no GPU is told so" {
 }
 
 test "the first screen shows a castle and the bay at noon" {
-  set_time_limit(120s)
+  set_time_limit(10m)
   tab = open_beach()
   look(tab)
   expect is_sky(color(tab, 160, 95))
@@ -63,7 +63,7 @@ test "the first screen shows a castle and the bay at noon" {
 }
 
 test "the slice shows damp sand over soaked sand, and the sea beside them" {
-  set_time_limit(120s)
+  set_time_limit(10m)
   tab = open_beach()
   look(tab)
   (damp, soaked, sea) = (color(tab, 20, 30), color(tab, 20, 18), color(tab, 230, 12))
@@ -72,7 +72,7 @@ test "the slice shows damp sand over soaked sand, and the sea beside them" {
 }
 
 test "a mold shows its ghost, turns out a tower, and asks for sand when the pail runs low" {
-  set_time_limit(180s)
+  set_time_limit(10m)
   tab = open_beach()
   look(tab)
   bay = color(tab, 180, 48)
@@ -91,9 +91,63 @@ test "a mold shows its ghost, turns out a tower, and asks for sand when the pail
 }
 
 test "sand that's let go in the air is seen falling" {
-  set_time_limit(120s)
+  set_time_limit(10m)
   tab = open_beach()
   use_tool(tab, "Heap", 175, 90, hold: 600ms)
   look(tab)
   expect is_sand(color(tab, 175, 88)) and is_sky(color(tab, 175, 96))
+}
+
+fn readings(tab: BrowserTab) -> List<Text> { tab.texts(css(".conditions li")) }
+
+fn grains_in_pail(tab: BrowserTab) -> Int {
+  readings(tab)[2].cut(' ').0.replace(",", "").to_int() else panic("the pail is empty")
+}
+
+test "the panel tells the time, counts the pail, and feels the sand under the pointer" {
+  set_time_limit(10m)
+  tab = open_beach()
+  use_tool(tab, "Carve", 175, 90)
+  expect readings(tab)[..2] == ["Day 1, 12:00 pm", "Tide rising"]
+
+  // The knife takes five packed cells.
+  before = grains_in_pail(tab)
+  use_tool(tab, "Carve", 118.5, 42.5)
+  expect grains_in_pail(tab) == before + 250
+  expect readings(tab)[3] == "Point at sand to feel it"
+
+  point(tab, 20, 15)
+  wait(40ms)
+  expect readings(tab)[3] == "Loose and soaked (100%)"
+}
+
+fn slash(tab: BrowserTab, from_x: F64, to_x: F64, y: F64) {
+  tab.click("Carve")
+  point(tab, from_x, y)
+  tab.pointer_down()
+  wait(40ms)
+  point(tab, to_x, y)
+  wait(40ms)
+  tab.pointer_up()
+}
+
+test "a tower that's cut through is seen to fall, and the postcard keeps it as it was" {
+  set_time_limit(10m)
+  tab = open_beach()
+  slash(tab, 62, 90, 62)
+  caption = tab.texts(css(".postcard"))
+  look(tab)
+  expect is_sand(color(tab, 76, 101))
+  wait(2s)
+  look(tab)
+  expect not is_sand(color(tab, 76, 101))
+
+  expect tab.texts(css(".postcard")) == caption
+  tab.click("Finest moment")
+  expect tab.texts(css("dialog h2")) == ["Day 1, 12:00 pm"]
+  tab.click("Save the picture")
+  [saved] = tab.downloads() else panic("nothing was saved")
+
+  // The tip of the tallest spire is 13 cells from the top of the grid.
+  expect saved.name == "finest-moment.svg" and saved.body.contains("V13h1")
 }

@@ -1,6 +1,7 @@
 // The beach, and all that goes on around it.
 import ./play/friend { Friend }
 import ./play/plans { Castle }
+import ./play/silhouette { Silhouette }
 import ./play/tools { Hand, Outcome, Stroke }
 import ./rules/beach { Beach }
 import ./rules/day { Weather }
@@ -13,6 +14,8 @@ const first_pail = 210_000
 
 // The friend only comes back to a beach that nobody has touched for this long.
 const patience = 240 * day.steps_per_second
+
+const steps_between_tracings = 30
 
 // A builder's hand in the last step, and what came of what it did.
 pub data Builder { hand: Hand? = none, outcome: Outcome = :did_nothing }
@@ -29,6 +32,7 @@ pub type World {
   pub readonly beach: Beach,
   pub readonly person: Builder = Builder {},
   pub readonly helper: Builder = Builder {},
+  pub readonly finest: Silhouette = Silhouette {},
   friend: Friend = Friend(),
   idle_steps: Size = 0,
   dice: Dice = Dice(2),
@@ -55,6 +59,9 @@ pub fn World.step(edit self, hand: Hand?) {
   @person.work(hand, edit @beach, edit @dice)
   @let_friend_work()
   @beach.step()
+  if @beach.steps % steps_between_tracings == 1 {
+    @finest.keep_finer(Silhouette.of(@beach.sand, @beach.steps))
+  }
 }
 
 fn World.let_friend_work(edit self) {

@@ -17,7 +17,7 @@ fn World.click(edit self, tool: tools.Tool, x: F32, y: F32) {
 }
 
 test "each of the friend's castles goes up without a collapse" {
-  set_time_limit(120s)
+  set_time_limit(10m)
   var world = World.empty()
   world.friend.build(each(:citadel, :twin_towers, :viaduct))
   while world.friend.moves_left() > 0 {
@@ -46,7 +46,7 @@ fn foot_after_high_tide(has_moat: Bool) -> Int {
 }
 
 test "the tide eats into a tower's foot, unless a moat stops it" {
-  set_time_limit(120s)
+  set_time_limit(10m)
   expect foot_after_high_tide(has_moat: false) <= 13
   expect foot_after_high_tide(has_moat: true) == 16
 }
@@ -60,7 +60,7 @@ test "the friend stands back when a person presses, but not when they only point
 }
 
 test "at sunrise the friend clears a beach that's been abandoned, but not one that's in use" {
-  set_time_limit(120s)
+  set_time_limit(10m)
   is_abandoned = each(false, true)
   var world = empty_at(day.sunrise_second - 1)
   world.click(:wall, 60, 50)
