@@ -151,3 +151,16 @@ test "a tower that's cut through is seen to fall, and the postcard keeps it as i
   // The tip of the tallest spire is 13 cells from the top of the grid.
   expect saved.name == "finest-moment.svg" and saved.body.contains("V13h1")
 }
+
+fn is_red(color: TestColor) -> Bool { color.r > 170 and color.g < 110 and color.b < 110 }
+
+test "a flag flies where it's planted, and the tool in hand is drawn at the pointer" {
+  set_time_limit(10m)
+  tab = open_beach()
+  use_tool(tab, "Flag", 125.5, 90)
+  tab.click("Scoop")
+  point(tab, 170, 80)
+  look(tab)
+  expect is_red(color(tab, 124.3, 71.3)) and not is_red(color(tab, 127, 71.3))
+  expect is_red(color(tab, 170, 80))
+}

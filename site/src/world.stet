@@ -1,4 +1,5 @@
 // The beach, and all that goes on around it.
+import ./life/flags { Flag }
 import ./play/friend { Friend }
 import ./play/plans { Castle }
 import ./play/silhouette { Silhouette }
@@ -15,16 +16,17 @@ const first_pail = 210_000
 // The friend only comes back to a beach that nobody has touched for this long.
 const patience = 240 * day.steps_per_second
 
+const moves_left_to_watch = 18
 const steps_between_tracings = 30
 
 // A builder's hand in the last step, and what came of what it did.
-pub data Builder { hand: Hand? = none, outcome: Outcome = :did_nothing }
+pub data Builder { hand: Hand? = none, stroke: Stroke? = none, outcome: Outcome = :did_nothing }
 
 fn Builder.work(edit self, hand: Hand?, edit beach: Beach, edit dice: Dice) {
   claim beach.supply == old beach.supply
 
   stroke = Stroke.between(@hand, hand)
-  self = Builder { hand }
+  self = Builder { hand, stroke }
   if stroke is some(made) { @outcome = tools.apply(edit beach, edit dice, made) }
 }
 
@@ -33,6 +35,7 @@ pub type World {
   pub readonly person: Builder = Builder {},
   pub readonly helper: Builder = Builder {},
   pub readonly finest: Silhouette = Silhouette {},
+  pub readonly flags: List<Flag> = [],
   friend: Friend = Friend(),
   idle_steps: Size = 0,
   dice: Dice = Dice(2),
@@ -47,7 +50,7 @@ pub fn World.empty() -> World {
 pub fn World.with_castle() -> World {
   var world = World.empty()
   world.friend.build(:citadel)
-  while world.friend.moves_left() > 17 { world.let_friend_work() }
+  while world.friend.moves_left() > moves_left_to_watch { world.let_friend_work() }
   world
 }
 
@@ -57,8 +60,10 @@ pub fn World.step(edit self, hand: Hand?) {
 
   @take_turns(is_person_working: hand?.is_pressed == true)
   @person.work(hand, edit @beach, edit @dice)
+  @follow_through(copy @person)
   @let_friend_work()
   @beach.step()
+  for edit flag in @flags { flag.settle(@beach.sand) }
   if @beach.steps % steps_between_tracings == 1 {
     @finest.keep_finer(Silhouette.of(@beach.sand, @beach.steps))
   }
@@ -69,6 +74,13 @@ fn World.let_friend_work(edit self) {
 
   hand = @friend.next_hand(@beach)
   @helper.work(hand, edit @beach, edit @dice)
+  @follow_through(copy @helper)
+}
+
+// What a stroke does besides moving sand.
+fn World.follow_through(edit self, builder: Builder) {
+  stroke = builder.stroke else return
+  if stroke.tool == :flag and stroke.is_new { flags.plant(edit @flags, @beach.sand, stroke.to) }
 }
 
 fn World.take_turns(edit self, is_person_working: Bool = false) {

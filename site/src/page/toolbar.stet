@@ -12,6 +12,7 @@ pub table label(tool: Tool) -> Str {
   :pack  => "Pack"
   :carve => "Carve"
   :spray => "Spray"
+  :flag  => "Flag"
 }
 
 table hint(tool: Tool) -> Str {
@@ -23,6 +24,7 @@ table hint(tool: Tool) -> Str {
   :pack  => "Hold to pack the sand. It settles, and grows far stronger."
   :carve => "Drag to cut windows and arches. Cracks warn that one is near its limit."
   :spray => "Mist pale sand until it's golden again. Stop before it turns dark!"
+  :flag  => "Click to plant a flag on whatever is below."
 }
 
 table icon(tool: Tool) -> icons.Drawing {
@@ -34,6 +36,7 @@ table icon(tool: Tool) -> icons.Drawing {
   :pack  => icons.arrow_down_to_line
   :carve => icons.slice
   :spray => icons.spray_can
+  :flag  => icons.flag_triangle_left
 }
 
 pub fn key_for(tool: Tool) -> Text { "{Int(tool) + 1}" }

@@ -79,6 +79,9 @@ fn citadel() -> List<List<Move>> {
     set(:spire, 76, 53),
     set(:spire, 47, 32),
     set(:spire, 150, 0),
+    set(:flag, 76, 75),
+    set(:flag, 47, 58),
+    set(:flag, 150, 26),
     window(150, 7),
     arch(76, 5, 13),
     window(76, 32),
@@ -91,6 +94,7 @@ fn citadel() -> List<List<Move>> {
     arch(103, 3, 8),
     set(:spire, 98, 21),
     window(98, 26),
+    set(:flag, 98, 44),
   ]
 }
 
@@ -108,6 +112,8 @@ fn twin_towers() -> List<List<Move>> {
     window(96, 14),
     window(56, 44),
     window(96, 44),
+    set(:flag, 58.5, 62),
+    set(:flag, 98.5, 62),
   ]
 }
 
@@ -125,6 +131,9 @@ fn viaduct() -> List<List<Move>> {
     arch(82, 3, 9),
     window(120, 12),
     window(82, 43),
+    set(:flag, 44, 58),
+    set(:flag, 84.5, 62),
+    set(:flag, 120, 58),
   ]
 }
 

@@ -17,6 +17,7 @@ pub table Tool | radius: F32 | mold: Mold? {
   pack         | 6           | none
   carve        | 1.4         | none
   spray        | 12          | none
+  flag         | 0           | none
 }
 
 pub data Hand { tool: Tool, at: Vec2, is_pressed: Bool }
@@ -58,7 +59,7 @@ pub fn apply(edit beach: Beach, edit dice: Dice, stroke: Stroke) -> Outcome {
     :heap if beach.pail.grains == 0 => return :needs_sand
     :heap if touches_sand => beach.press(open_among(beach.sand, spots), hand_pressed)
     :heap => sprinkle(edit beach, edit dice, stroke.to)
-    :tower | :wall | :spire => {}
+    :tower | :wall | :spire | :flag => {}
   }
 
   if touches_sand { :worked } else { :did_nothing }

@@ -9,10 +9,9 @@ import ../rules/clods { center }
 import ./light { Light }
 
 pub fn draw(edit pass: RenderPass, hand: Hand, beach: Beach, light: Light) {
-  if hand.tool.mold is some(mold) {
-    if not hand.is_pressed { draw_ghost(edit pass, mold, hand, beach) }
-  } else {
-    draw_ring(edit pass, hand, light)
+  if hand.tool.radius > 0 { draw_ring(edit pass, hand, light) }
+  if hand.tool.mold is some(mold) and not hand.is_pressed {
+    draw_ghost(edit pass, mold, hand, beach)
   }
 }
 

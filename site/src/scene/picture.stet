@@ -1,14 +1,17 @@
 // Draws the world, from far to near.
 import browser
-import graphics { Frame }
+import graphics { Frame, RenderPass }
 import shading { Rgb, Vec2, black, exp }
+import ../life/flags
 import ../rules/day
 import ../world { World }
 import ./backdrop
 import ./cursor
 import ./field { Field }
 import ./light { Light }
+import ./props
 import ./sand
+import ./shapes { Sketch }
 import ./specks
 import ./view
 import ./water
@@ -26,14 +29,27 @@ pub fn draw(world: World, canvas: HTMLCanvasElement) {
     pass.fill_with_alpha(:alpha, pixel => water.color_at(pixel.position_2d(), field, light))
     pass.fill_with_alpha(:alpha, pixel => sand.color_at(pixel.position_2d(), field, light))
     specks.draw(edit pass, world.beach.falling, light)
-    for builder in [world.helper, world.person] {
-      if builder.hand is some(hand) { cursor.draw(edit pass, hand, world.beach, light) }
-    }
+    draw_props(edit pass, world, light)
   })
 
   frame.render_to_screen(black, (edit pass) => {
     pass.fill(pixel => develop(pixel.sample(scene, pixel.uv).rgb(), pixel.uv))
   })
+}
+
+fn draw_props(edit pass: RenderPass, world: World, light: Light) {
+  var sketch = Sketch()
+  for flag in world.flags { props.flag(edit sketch, flag, light.time) }
+  for builder in [world.helper, world.person] {
+    hand = builder.hand else continue
+    cursor.draw(edit pass, hand, world.beach, light)
+    props.tool(edit sketch, hand, light.time)
+    if hand.tool == :flag and not hand.is_pressed {
+      props.flag(edit sketch, flags.next(world.flags, hand.at), light.time)
+    }
+  }
+
+  sketch.draw(edit pass, light)
 }
 
 // Darkens the corners a little, and lets bright colors ease into white.
