@@ -164,3 +164,16 @@ test "a flag flies where it's planted, and the tool in hand is drawn at the poin
   expect is_red(color(tab, 124.3, 71.3)) and not is_red(color(tab, 127, 71.3))
   expect is_red(color(tab, 170, 80))
 }
+
+test "the bottle throws a mist, which darkens the sand" {
+  set_time_limit(10m)
+  tab = open_beach()
+  use_tool(tab, "Spray", 120, 58)
+  wait(1s)
+  look(tab)
+  (wall, air) = (color(tab, 120, 58), color(tab, 129, 58.5))
+  use_tool(tab, "Spray", 120, 58, hold: 1.5s)
+  look(tab)
+  expect Int(color(tab, 120, 58).r) < Int(wall.r) - 15
+  expect Int(color(tab, 129, 58.5).r) > Int(air.r) + 15
+}

@@ -1,5 +1,6 @@
 // The beach, and all that goes on around it.
 import ./life/flags { Flag }
+import ./life/motes { Motes }
 import ./play/friend { Friend }
 import ./play/plans { Castle }
 import ./play/silhouette { Silhouette }
@@ -36,6 +37,7 @@ pub type World {
   pub readonly helper: Builder = Builder {},
   pub readonly finest: Silhouette = Silhouette {},
   pub readonly flags: List<Flag> = [],
+  pub readonly motes: Motes = Motes(),
   friend: Friend = Friend(),
   idle_steps: Size = 0,
   dice: Dice = Dice(2),
@@ -63,6 +65,7 @@ pub fn World.step(edit self, hand: Hand?) {
   @follow_through(copy @person)
   @let_friend_work()
   @beach.step()
+  @motes.step(@beach)
   for edit flag in @flags { flag.settle(@beach.sand) }
   if @beach.steps % steps_between_tracings == 1 {
     @finest.keep_finer(Silhouette.of(@beach.sand, @beach.steps))
@@ -80,6 +83,7 @@ fn World.let_friend_work(edit self) {
 // What a stroke does besides moving sand.
 fn World.follow_through(edit self, builder: Builder) {
   stroke = builder.stroke else return
+  @motes.stir_up(stroke, builder.outcome == :worked)
   if stroke.tool == :flag and stroke.is_new { flags.plant(edit @flags, @beach.sand, stroke.to) }
 }
 

@@ -175,5 +175,5 @@ pub fn rescue(sand: Grid) -> Move? {
     }
   }
 
-  hold(:spray, try driest, 20)
+  hold(:spray, try driest, 45)
 }

@@ -40,7 +40,7 @@ pub type Outcome = worked | did_nothing | needs_sand
 // Sand that's pressed on by hand is only partly packed.
 const hand_pressed = 46
 
-const mist_per_step = 16
+const mist_per_step = 8
 
 pub fn apply(edit beach: Beach, edit dice: Dice, stroke: Stroke) -> Outcome {
   claim beach.supply == old beach.supply

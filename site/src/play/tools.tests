@@ -79,9 +79,9 @@ test "sand that's let go in the air falls in a heap, which can be scooped up aga
 
 test "a short spray saves a drying tower, and a long one soaks it" {
   var beach = with_tower(wetness: 9)
-  drag(edit beach, :spray, vec2(12, 55), vec2(12, 55), 30)
+  drag(edit beach, :spray, vec2(12, 55), vec2(12, 55), 60)
   expect cell.dampness(beach.sand.at(12, 55).wetness()) == :damp
-  drag(edit beach, :spray, vec2(12, 55), vec2(12, 55), 150)
+  drag(edit beach, :spray, vec2(12, 55), vec2(12, 55), 300)
   expect cell.dampness(beach.sand.at(12, 55).wetness()) == :soaked
 }
 

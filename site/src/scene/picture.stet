@@ -28,7 +28,8 @@ pub fn draw(world: World, canvas: HTMLCanvasElement) {
     pass.fill(pixel => backdrop.color_at(pixel.position_2d(), light))
     pass.fill_with_alpha(:alpha, pixel => water.color_at(pixel.position_2d(), field, light))
     pass.fill_with_alpha(:alpha, pixel => sand.color_at(pixel.position_2d(), field, light))
-    specks.draw(edit pass, world.beach.falling, light)
+    specks.draw_clods(edit pass, world.beach.falling, light)
+    specks.draw_motes(edit pass, world.motes.all, light)
     draw_props(edit pass, world, light)
   })
 

@@ -1,6 +1,7 @@
 // Sketches of the things that a builder brings to the beach.
 import shading { Vec2, sin, vec2 }
 import ../life/flags { Flag }
+import ../life/motes { nozzle }
 import ../play/tools { Hand }
 import ./shapes { Sketch, blue, cream, red, wood, yellow }
 
@@ -25,9 +26,6 @@ pub fn flag(edit sketch: Sketch, flag: Flag, time: F32) {
 
   sketch.line(vec2(0, -0.4), vec2(0, 8.3), 0.17, wood)
 }
-
-// The bottle is held off to one side, so that its mist blows across the sand that it wets.
-pub const nozzle = vec2(14, 3)
 
 pub fn tool(edit sketch: Sketch, hand: Hand, time: F32) {
   jiggle: F32 = if hand.is_pressed { sin(time * 22) } else { 0 }
