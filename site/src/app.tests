@@ -177,3 +177,11 @@ test "the bottle throws a mist, which darkens the sand" {
   expect Int(color(tab, 120, 58).r) < Int(wall.r) - 15
   expect Int(color(tab, 129, 58.5).r) > Int(air.r) + 15
 }
+
+test "the crab and the sailboat are in sight" {
+  set_time_limit(10m)
+  tab = open_beach()
+  look(tab)
+  expect is_red(color(tab, 135, 34.2))
+  expect is_red(color(tab, 206.3, 59.5)) and color(tab, 203.5, 59.5).g > 200
+}

@@ -1,4 +1,6 @@
 // The beach, and all that goes on around it.
+import shading { vec2 }
+import ./life/crab { Crab }
 import ./life/flags { Flag }
 import ./life/motes { Motes }
 import ./play/friend { Friend }
@@ -38,6 +40,7 @@ pub type World {
   pub readonly finest: Silhouette = Silhouette {},
   pub readonly flags: List<Flag> = [],
   pub readonly motes: Motes = Motes(),
+  pub readonly crab: Crab = Crab { at: vec2(135, shore.height_at(135)) },
   friend: Friend = Friend(),
   idle_steps: Size = 0,
   dice: Dice = Dice(2),
@@ -53,6 +56,7 @@ pub fn World.with_castle() -> World {
   var world = World.empty()
   world.friend.build(:citadel)
   while world.friend.moves_left() > moves_left_to_watch { world.let_friend_work() }
+  world.motes = Motes()
   world
 }
 
@@ -66,6 +70,7 @@ pub fn World.step(edit self, hand: Hand?) {
   @let_friend_work()
   @beach.step()
   @motes.step(@beach)
+  @crab.step(@beach.sand, edit @dice)
   for edit flag in @flags { flag.settle(@beach.sand) }
   if @beach.steps % steps_between_tracings == 1 {
     @finest.keep_finer(Silhouette.of(@beach.sand, @beach.steps))

@@ -1,4 +1,3 @@
-import shading { vec2 }
 import ./rules/grid
 
 fn World.leave(edit self, seconds: Int) {

@@ -1,7 +1,7 @@
 // Paper flags, which stand wherever they're planted for as long as the sand does.
 import shading { Vec2, vec2 }
-import ../rules/cell
-import ../rules/clods { line }
+import ../rules/clods
+import ../rules/places { ground_under }
 import ../rules/grid { Grid }
 
 // There are only this many, so planting another pulls up the oldest.
@@ -9,11 +9,6 @@ const in_packet = 12
 
 // `number` counts the flags that came before, and chooses this one's color.
 pub data Flag { number: Size, foot: Vec2, speed: F32 = 0, tilt: F32 = 0 }
-
-// The height of the sand that something at this place would stand on.
-pub fn ground_under(sand: Grid, at: Vec2) -> F32 {
-  F32(sand.bed_height(line(at.x).clamp(0, sand.width - 1), line(at.y))) / cell.loose_grains
-}
 
 pub fn next(flags: [Flag], foot: Vec2) -> Flag {
   number = flags.last().map(last => last.number + 1) else 0

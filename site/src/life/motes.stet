@@ -2,7 +2,7 @@
 import shading { Vec2, direction, vec2 }
 import ../play/tools { Stroke }
 import ../rules/beach { Beach }
-import ../rules/clods { line }
+import ../rules/places { line }
 import ../rules/currents
 import ../rules/dice { Dice }
 

@@ -3,7 +3,7 @@ import icons { Icon }
 import ../play/tools { Hand }
 import ../rules/beach { Beach }
 import ../rules/cell { Cell, Load }
-import ../rules/clods { line }
+import ../rules/places { line }
 import ../rules/day { Weather }
 
 pub data Status { time: Text = "", tide: Text = "", pail: Text = "", feel: Text = "" }

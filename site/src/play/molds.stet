@@ -1,6 +1,6 @@
 // Buckets that turn out a whole piece of a castle at once.
 import shading { Vec2 }
-import ../rules/clods { line }
+import ../rules/places { line }
 import ../rules/grid { Grid }
 import ../rules/handling { Spot }
 

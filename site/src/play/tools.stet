@@ -2,7 +2,7 @@
 import shading { Vec2, vec2 }
 import ../rules/beach { Beach }
 import ../rules/cell
-import ../rules/clods { center, line }
+import ../rules/places { center, line }
 import ../rules/dice { Dice }
 import ../rules/grid { Grid }
 import ../rules/handling { Spot }

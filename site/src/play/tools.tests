@@ -1,5 +1,6 @@
 import ../rules/cell { Load }
 import ../rules/chunks
+import ../rules/clods
 import ../rules/sandbox { block, loose, sandbox }
 
 const ground = 34

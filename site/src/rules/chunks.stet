@@ -2,9 +2,10 @@
 // the knocks that it has taken break it into clods.
 import shading { Vec2, direction, vec2 }
 import ./cell { Load }
-import ./clods { Clod, center, line }
+import ./clods { Clod }
 import ./dice { Dice }
 import ./grid { Grid, Line }
+import ./places { center, line }
 import ./survey { Survey, is_grounded }
 
 // A chunk crumbles once the ground has changed its speed by this much in all. That's one fall of

@@ -2,6 +2,7 @@
 import shading { Vec2, vec2 }
 import ./cell { Load }
 import ./grid { Grid, Line }
+import ./places { center, line }
 
 // Places are measured in cells, and time in steps.
 pub const gravity: F32 = 0.02
@@ -14,11 +15,6 @@ pub data Clod { at: Vec2, velocity: Vec2, load: Load }
 pub spec fn grains_in(sand: Grid, clods: [Clod]) -> Int {
   sand.total.grains + clods.sum(clod => clod.load.grains)
 }
-
-// The column or row that a place is in.
-pub fn line(place: F32) -> Line { place.floor().to_int_clamped(-500, 500) }
-
-pub fn center(x: Line, y: Line) -> Vec2 { vec2(F32(x) + 0.5, F32(y) + 0.5) }
 
 // Knocks up to `most` grains out of a cell and into the air.
 pub fn knock_loose(

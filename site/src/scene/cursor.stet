@@ -5,7 +5,7 @@ import shading { Quad, abs, rgb, white }
 import ../play/molds { Mold }
 import ../play/tools { Hand }
 import ../rules/beach { Beach }
-import ../rules/clods { center }
+import ../rules/places { center }
 import ./light { Light }
 
 pub fn draw(edit pass: RenderPass, hand: Hand, beach: Beach, light: Light) {

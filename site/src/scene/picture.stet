@@ -11,6 +11,7 @@ import ./field { Field }
 import ./light { Light }
 import ./props
 import ./sand
+import ./seaside
 import ./shapes { Sketch }
 import ./specks
 import ./view
@@ -26,6 +27,7 @@ pub fn draw(world: World, canvas: HTMLCanvasElement) {
   scene = frame.render_to_texture(frame.width, frame.height, black.opaque(), (edit pass) => {
     pass.camera = camera
     pass.fill(pixel => backdrop.color_at(pixel.position_2d(), light))
+    seaside.scenery(world.beach.sand, light).draw(edit pass, light)
     pass.fill_with_alpha(:alpha, pixel => water.color_at(pixel.position_2d(), field, light))
     pass.fill_with_alpha(:alpha, pixel => sand.color_at(pixel.position_2d(), field, light))
     specks.draw_clods(edit pass, world.beach.falling, light)
@@ -40,6 +42,9 @@ pub fn draw(world: World, canvas: HTMLCanvasElement) {
 
 fn draw_props(edit pass: RenderPass, world: World, light: Light) {
   var sketch = Sketch()
+  seaside.shells(edit sketch, world.beach.sand)
+  seaside.minnows(edit sketch, world.beach.sand, light)
+  seaside.crab(edit sketch, world.crab, light.time)
   for flag in world.flags { props.flag(edit sketch, flag, light.time) }
   for builder in [world.helper, world.person] {
     hand = builder.hand else continue
