@@ -1,4 +1,4 @@
-import ./sandbox { air, block, loose, packed, sandbox }
+import ./sandbox { air, block, loose, packed, sandbox, water }
 
 fn Beach.run(edit self, seconds: Int) {
   for _ in 0..seconds * day.steps_per_second { @step() }
@@ -19,7 +19,8 @@ test "a ledge that's too long cracks off whole, and ends as rubble with every gr
 }
 
 test "a hole that's dug below the water table fills up to it" {
-  var beach = Beach(sandbox(12, [block(0, 0, 12, 26, packed(40)), block(0, 21, 8, 5, air)]))
+  var beach = Beach(sandbox(40, [block(0, 0, 40, 26, packed(40)), block(0, 21, 36, 5, air)]))
   beach.run(8)
-  expect 22 < currents.level_over(beach.sand, 2, beach.sand.floor_at(2, 30)) < 23.5
+  expect beach.sand.at(2, 21) == water and beach.sand.at(2, 22) == water
+  expect beach.sand.at(2, 24) == air
 }

@@ -40,7 +40,7 @@ pub fn fly(edit sand: Grid, edit clods: List<Clod>) {
     invariant grains_in(sand, clods) == old grains_in(sand, clods)
 
     clod.move(sand)
-    if not clod.has_landed(sand) { continue }
+    if not clod.has_landed(sand) or clod.roll_off(sand) { continue }
     x = line(clod.at.x)
     heap_up(edit sand, x, line(clod.at.y), edit clod.load)
 
@@ -66,6 +66,23 @@ fn Clod.move(edit self, sand: Grid) {
 }
 
 fn Clod.has_landed(self, sand: Grid) -> Bool { sand.is_solid(line(@at.x), line(@at.y)) }
+
+// A clod that has landed rolls down any steep slope, or a shower of them would build a needle.
+// Returns true if that takes it over a cliff, and into the air again.
+fn Clod.roll_off(edit self, sand: Grid) -> Bool {
+  while @has_landed(sand) {
+    (x, top) = (line(@at.x), sand.floor_at(line(@at.x), line(@at.y)) - 1)
+    ways = if @velocity.x < 0 { [-1, 1] } else { [1, -1] }
+    way = ways.first_where(side => is_drop(sand, x + side, top)) else return false
+    (@at, @velocity.x) = (center(x + way, top - 2), F32(way) * 0.15)
+  }
+
+  true
+}
+
+fn is_drop(sand: Grid, x: Line, y: Line) -> Bool {
+  not sand.is_solid(x, y) and not sand.is_solid(x, y - 1)
+}
 
 // Fills the column from this cell up.
 fn heap_up(edit sand: Grid, x: Line, from: Line, edit load: Load) {

@@ -14,7 +14,8 @@ test "a clod that falls from the sky lands on a ledge that's one cell thick" {
 
 test "a clod can't be thrown off either end of the beach" {
   var sand = sandbox(3, [])
-  expect throw(edit sand, vec2(1.5, 50), vec2(each(-5.0, 5.0), 0), 7).is_empty()
+  expect throw(edit sand, vec2(1.5, each(50.0, 120.1, 120.2)), vec2(each(-5.0, 5.0), 0), 7)
+    .is_empty()
   expect sand.total.grains == 7
 }
 
@@ -33,4 +34,16 @@ test "a clod that lands on a tower as tall as the sky falls off it" {
   var sand = sandbox(4, [block(0, 0, 3, grid.height, loose(0))])
   expect throw(edit sand, vec2(0.5, 60), vec2(0, 0), 9).is_empty()
   expect sand.at(3, 0).grains == 9
+}
+
+test "a shower of clods on one spot makes a heap, and not a needle" {
+  var sand = sandbox(21, [])
+  var clods = List.filled_by(30, k => Clod {
+    at: vec2(10.5, F32(k)),
+    velocity: vec2(0, 0),
+    load: Load { grains: 40 },
+  })
+
+  for _ in 0..300 { fly(edit sand, edit clods) }
+  expect clods.is_empty() and sand.floor_at(10, 50) <= 7
 }

@@ -35,7 +35,8 @@ pub fn index(x: Line, y: Line) -> Int { x * height + y }
 pub fn Grid.has(self, x: Line, y: Line) -> Bool { 0 <= x < @width and 0 <= y < height }
 
 pub fn Grid.at(self, x: Line, y: Line) -> read Cell {
-  if @has(x, y) { @cells[index(x, y)] } else if y >= height { air } else { wall }
+  if @has(x, y) { return @cells[index(x, y)] }
+  if y >= height and 0 <= x < @width { air } else { wall }
 }
 
 pub fn Grid.is_solid(self, x: Line, y: Line) -> Bool { @at(x, y).is_solid() }
