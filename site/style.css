@@ -3,7 +3,7 @@
 
 :root { --radius: 12px; --font-heading: Georgia, "Iowan Old Style", serif; }
 html, body { margin: 0; height: 100%; overflow: hidden; background: #7db4e6; }
-canvas { position: fixed; inset: 0; width: 100%; height: 100%; touch-action: none; cursor: crosshair; }
+#beach { position: fixed; inset: 0; width: 100%; height: 100%; touch-action: none; cursor: crosshair; }
 
 .panel {
   border-radius: 16px;
@@ -43,7 +43,7 @@ canvas { position: fixed; inset: 0; width: 100%; height: 100%; touch-action: non
 .corner { position: fixed; top: 12px; right: 12px; display: grid; justify-items: end; gap: 10px; pointer-events: none; user-select: none; }
 
 .postcard {
-  display: grid;
+  display: block;
   width: 11rem;
   padding: 6px 6px 2px;
   border-radius: 4px;
@@ -56,9 +56,9 @@ canvas { position: fixed; inset: 0; width: 100%; height: 100%; touch-action: non
   pointer-events: auto;
 }
 
-.postcard img, .keepsake img { width: 100%; aspect-ratio: 2; }
+.postcard canvas, .keepsake canvas { display: block; width: 100%; }
 .keepsake { width: min(46rem, 94vw); max-width: none; pointer-events: auto; }
-.keepsake img { border-radius: 6px; }
+.keepsake canvas { border-radius: 6px; }
 
 @media (width < 640px), (height < 500px) {
   .conditions { top: 6px; left: 6px; width: auto; padding: 6px 10px; }

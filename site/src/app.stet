@@ -76,6 +76,7 @@ action ask_for_sand() {
 view Page() {
   <main class="light">
     <canvas
+      id="beach"
       role="img"
       aria-label="A sandcastle on a beach, seen from the side"
       on.mount={@screen = element}

@@ -1,4 +1,4 @@
-import test_tabs { BrowserTab, TestColor, css, open_blank_tab, open_tab, wait }
+import test_tabs { BrowserTab, TestColor, becomes_true, css, open_blank_tab, open_tab, wait }
 
 with test_tabs
 
@@ -26,12 +26,12 @@ fn in_window(x: F64, y: F64) -> (F64, F64) { (x * 3.0, (137.5 - y) * 3.0) }
 
 fn color(tab: BrowserTab, x: F64, y: F64) -> TestColor {
   (left, top) = in_window(x, y)
-  tab.color_at(css("canvas"), left, top)
+  tab.color_at(css("#beach"), left, top)
 }
 
 fn point(tab: BrowserTab, x: F64, y: F64) {
   (left, top) = in_window(x, y)
-  tab.point_at(css("canvas"), left, top)
+  tab.point_at(css("#beach"), left, top)
 }
 
 fn use_tool(tab: BrowserTab, tool: Str, x: F64, y: F64, hold: Duration = 0s) {
@@ -145,11 +145,14 @@ test "a tower that's cut through is seen to fall, and the postcard keeps it as i
   expect tab.texts(css(".postcard")) == caption
   tab.click("Finest moment")
   expect tab.texts(css("dialog h2")) == ["Day 1, 12:00 pm"]
-  tab.click("Save the picture")
-  [saved] = tab.downloads() else panic("nothing was saved")
 
-  // The tip of the tallest spire is 13 cells from the top of the grid.
-  expect saved.name == "finest-moment.svg" and saved.body.contains("V13h1")
+  // The fallen spire is still dark against the sky.
+  cell = tab.bounding_box(css("#enlarged")).width / 240.0
+  expect tab.color_at(css("#enlarged"), 76.0 * cell, 25.0 * cell).r < 50
+  expect tab.color_at(css("#enlarged"), 76.0 * cell, 17.0 * cell).r > 120
+
+  tab.click("Save the picture")
+  expect becomes_true(10s, () => tab.downloads().map(file => file.name) == ["finest-moment.png"])
 }
 
 fn is_red(color: TestColor) -> Bool { color.r > 170 and color.g < 110 and color.b < 110 }

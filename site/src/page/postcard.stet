@@ -1,54 +1,74 @@
 // The castle's finest moment, as a silhouette against the sunset.
 import browser
+import math { tau }
 import widgets/dialog { Dialog }
 import ../play/silhouette { Silhouette }
+import ../rules/grid
 import ./status
 
-fn picture(finest: Silhouette) -> File {
-  svg = """
-    <svg xmlns="http://www.w3.org/2000/svg" viewBox="0 -14 240 120" width="1200" height="600">
-      <linearGradient id="sky" x2="0" y2="1">
-        <stop stop-color="#54468f"/>
-        <stop offset="0.55" stop-color="#ee7f77"/>
-        <stop offset="1" stop-color="#ffd27d"/>
-      </linearGradient>
-      <rect y="-14" width="240" height="106" fill="url(#sky)"/>
-      <circle cx="190" cy="84" r="17" fill="#fff3c9"/>
-      <rect y="91" width="240" height="15" fill="#7d4a7c"/>
-      <path d="M176 93h28M181 96h18M186 99h8" stroke="#ffd9a0" stroke-linecap="round"/>
-      <path d="{finest.path()}" fill="#23162e" stroke="#23162e" stroke-width="0.4" stroke-linejoin="round"/>
-    </svg>
-    """
-  File([svg], "finest-moment.svg", type: "image/svg+xml")
+// The picture is measured in cells, with y running down, and each cell is this many pixels.
+const scale = 5
+const height = 112
+const horizon = 96
+
+// The row of the beach that's at the top of the picture.
+const top_row = 126
+
+fn paint(canvas: HTMLCanvasElement, finest: Silhouette) {
+  pen = canvas.get_context("2d") else return
+  pen.scale(scale, scale)
+  paint_sunset(pen)
+  pen.fill_style = "#23162e"
+  for stack in finest.stacks {
+    pen.fill_rect(stack.x, top_row - stack.top - 1, 1, stack.top + 1 - stack.bottom)
+  }
+}
+
+fn paint_sunset(pen: CanvasRenderingContext2D) {
+  sky = pen.create_linear_gradient(0, 0, 0, horizon)
+  sky.add_color_stop(0, "#6a56a6")
+  sky.add_color_stop(0.55, "#ee7f77")
+  sky.add_color_stop(1, "#ffd27d")
+  pen.fill_style = sky
+  pen.fill_rect(0, 0, grid.max_width, horizon)
+
+  pen.fill_style = "#7d4a7c"
+  pen.fill_rect(0, horizon, grid.max_width, height - horizon)
+
+  pen.fill_style = "#fff3c9"
+  pen.arc(195, horizon, 19, tau / 2, tau)
+  pen.fill()
+  for glint in 1..=4 { pen.fill_rect(175 + glint * 4, horizon + glint * 3 - 1, 40 - glint * 8, 0.8) }
+}
+
+action save() {
+  skip if running
+
+  canvas = document.element("canvas#enlarged")
+  png = await canvas.blob("image/png") else return
+  Files.download(File([png], "finest-moment.png"))
+}
+
+view Picture(finest: Silhouette, ...canvas) {
+  <canvas key={finest.step} width={grid.max_width * scale} height={height * scale} on.mount={paint(element, finest)} ...></canvas>
 }
 
 pub view Postcard(finest: Silhouette) {
   var is_open = false
-  var file: File? = none
 
-  task develop {
-    restart on finest
-
-    @file = picture(finest)
-  }
-
-  if @file is some(file) {
-    <button class="plain postcard" aria-label="Finest moment" on.click={@is_open = true}>
-      <img file={file} alt=""/>
-      <span>"Finest moment: {finest.grandeur.with_commas()}"</span>
-    </button>
-    if @is_open {
-      <Dialog class="keepsake" aria-label="The finest moment" on.close={@is_open = false}>
-        <img file={file} alt="The castle's silhouette against a sunset"/>
-        <h2>{status.describe_time(finest.step)}</h2>
-        <p>
-          "Its grandeur was {finest.grandeur.with_commas()}. Height, arches and windows all add to that."
-        </p>
-        <div class="row">
-          <button class="primary" on.click={Files.download(file)}>"Save the picture"</button>
-          <button on.click={@is_open = false}>"Back to the beach"</button>
-        </div>
-      </Dialog>
-    }
+  <button class="plain postcard" aria-label="Finest moment" on.click={@is_open = true}>
+    <Picture finest={finest} aria-hidden="true"/>
+    <span>"Finest moment: {finest.grandeur.with_commas()}"</span>
+  </button>
+  if @is_open {
+    <Dialog class="keepsake" aria-label="The finest moment" on.close={@is_open = false}>
+      <Picture finest={finest} id="enlarged" role="img" aria-label="The castle's silhouette against a sunset"/>
+      <h2>{status.describe_time(finest.step)}</h2>
+      <p>"Its grandeur was {finest.grandeur.with_commas()}. Height, arches and windows add to that."</p>
+      <div class="row">
+        <button class="primary" on.click={save()}>"Save the picture"</button>
+        <button on.click={@is_open = false}>"Back to the beach"</button>
+      </div>
+    </Dialog>
   }
 }

@@ -35,15 +35,3 @@ pub fn Silhouette.keep_finer(edit self, take other: Silhouette) {
 
   if other.grandeur > @grandeur { self = other }
 }
-
-// The outline as an SVG path, with y running down from the top of the grid.
-pub fn Silhouette.path(self) -> Text {
-  var path = ""
-  for stack in @stacks {
-    path.add(
-      "M{stack.x} {grid.height - stack.bottom}V{grid.height - 1 - stack.top}h1V{grid.height - stack.bottom}z"
-    )
-  }
-
-  path
-}
