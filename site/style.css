@@ -42,6 +42,15 @@ html, body { margin: 0; height: 100%; overflow: hidden; background: #7db4e6; }
 
 .corner { position: fixed; top: 12px; right: 12px; display: grid; justify-items: end; gap: 10px; pointer-events: none; user-select: none; }
 
+.options { display: flex; gap: 2px; padding: 4px; }
+.options button { color: inherit; }
+
+.legend { margin: 0; padding: 8px 12px; list-style: none; font-size: 0.8rem; }
+.legend li::before { content: "●"; margin-right: 6px; }
+.legend .dry::before { color: #ec5a3c; }
+.legend .damp::before { color: #9cc850; }
+.legend .soaked::before { color: #2f4fb8; }
+
 .postcard {
   display: block;
   width: 11rem;

@@ -2,12 +2,16 @@
 import browser
 import gpu
 import graphics
+import widgets/dialog
 import widgets/toasts
+import widgets/tooltips
 import ./page/controls
+import ./page/options { Options }
 import ./page/postcard { Postcard }
 import ./page/status { Status, StatusPanel }
 import ./page/toolbar { Toolbar }
 import ./play/silhouette { Silhouette }
+import ./play/tools { Hand }
 import ./rules/day
 import ./scene/picture
 import ./scene/view
@@ -36,8 +40,9 @@ task find_gpu {
 // The world keeps nothing on the GPU, so if that's lost, the castle just waits for the next one.
 task play {
   run while @screen is some(canvas)
+  restart on options.fresh_beaches
 
-  var world = World.with_castle()
+  var world = if options.fresh_beaches == 0 { World.with_castle() } else { World.empty() }
   var last_frame = await Window.next_frame(), unspent = step_ms / 4.0
   loop {
     now = await Window.next_frame()
@@ -50,14 +55,19 @@ task play {
     graphics.resize_to_display(canvas, most_pixels: 2_500_000)
     camera = view.camera(F32(canvas.width) / F32(max(canvas.height, 1)))
     while unspent >= step_ms {
-      world.step(controls.next_hand(camera))
-      if world.person.outcome == :needs_sand { ask_for_sand() }
+      step(edit world, controls.next_hand(camera))
       unspent -= step_ms
     }
 
-    picture.draw(world, canvas)
+    picture.draw(world, canvas, shows_moisture: options.shows_moisture)
     report(world)
   }
+}
+
+fn step(edit world: World, hand: Hand?) {
+  if options.is_paused { return }
+  world.step(hand)
+  if world.person.outcome == :needs_sand { ask_for_sand() }
 }
 
 fn report(world: World) {
@@ -74,7 +84,7 @@ action ask_for_sand() {
 }
 
 view Page() {
-  <main class="light">
+  <main class="light" on.keydown={options.hear(event)}>
     <canvas
       id="beach"
       role="img"
@@ -89,11 +99,14 @@ view Page() {
     <StatusPanel status={@conditions}/>
     <aside class="corner">
       if @finest.grandeur > 0 { <Postcard finest={@finest}/> }
+      <Options/>
     </aside>
     <Toolbar/>
     if @has_gpu == false {
       <p class="panel notice">"This page needs a browser that has WebGPU."</p>
     }
     <toasts.ToastList/>
+    <tooltips.Tooltips/>
+    <dialog.ConfirmDialog/>
   </main>
 }

@@ -188,3 +188,33 @@ test "the crab and the sailboat are in sight" {
   expect is_red(color(tab, 135, 34.2))
   expect is_red(color(tab, 206.3, 59.5)) and color(tab, 203.5, 59.5).g > 200
 }
+
+test "keys choose a tool, and show the moisture in false colors" {
+  set_time_limit(10m)
+  tab = open_beach()
+  tab.press("8")
+  expect tab.texts(css(".tools [aria-pressed=true]")) == ["Spray"]
+  expect tab.is_visible("Mist pale sand until it's golden again. Stop before it turns dark!")
+
+  tab.press("m")
+  look(tab)
+  (damp, soaked) = (color(tab, 122, 55), color(tab, 20, 18))
+  expect damp.g > damp.r > damp.b and Int(soaked.b) > Int(soaked.r) + 90
+  expect tab.texts(css(".legend li")) == ["Too dry", "Just damp enough", "Too wet"]
+}
+
+test "pausing stops the tools, and an empty beach has all the sand back in the pail" {
+  set_time_limit(10m)
+  tab = open_beach()
+  wait(40ms)
+  tab.click("Pause")
+  before = grains_in_pail(tab)
+  use_tool(tab, "Scoop", 100, 30, hold: 100ms)
+  expect grains_in_pail(tab) == before and tab.is_visible("Finest moment")
+
+  tab.click("Empty beach")
+  tab.click("Start over")
+  look(tab)
+  expect readings(tab)[2] == "210,000 grains, damp"
+  expect not is_sand(color(tab, 122, 55)) and not tab.is_visible("Finest moment")
+}

@@ -17,7 +17,7 @@ import ./specks
 import ./view
 import ./water
 
-pub fn draw(world: World, canvas: HTMLCanvasElement) {
+pub fn draw(world: World, canvas: HTMLCanvasElement, shows_moisture: Bool = false) {
   var frame = Frame.new(canvas)
   camera = view.camera(F32(frame.width) / F32(frame.height))
   seconds = F32(world.beach.steps) / day.steps_per_second
@@ -29,7 +29,7 @@ pub fn draw(world: World, canvas: HTMLCanvasElement) {
     pass.fill(pixel => backdrop.color_at(pixel.position_2d(), light))
     seaside.scenery(world.beach.sand, light).draw(edit pass, light)
     pass.fill_with_alpha(:alpha, pixel => water.color_at(pixel.position_2d(), field, light))
-    pass.fill_with_alpha(:alpha, pixel => sand.color_at(pixel.position_2d(), field, light))
+    pass.fill_with_alpha(:alpha, pixel => sand.color_at(pixel.position_2d(), field, light, shows_moisture))
     specks.draw_clods(edit pass, world.beach.falling, light)
     specks.draw_motes(edit pass, world.motes.all, light)
     draw_props(edit pass, world, light)

@@ -13,7 +13,14 @@ pub fn tint(wetness: F32) -> Rgb {
     .mix(rgb(0.31, 0.2, 0.11), smoothstep(0.62, 1, wetness))
 }
 
-pub fn color_at(at: Vec2, field: Field, light: Light) -> Rgba {
+// False colors, which change just where the sand's strength does.
+fn gauge(wetness: F32) -> Rgb {
+  rgb(0.85, 0.1, 0.04)
+    .mix(rgb(0.45, 0.66, 0.14), smoothstep(0.04, 0.26, wetness))
+    .mix(rgb(0.03, 0.08, 0.48), smoothstep(0.6, 0.92, wetness))
+}
+
+pub fn color_at(at: Vec2, field: Field, light: Light, shows_moisture: Bool) -> Rgba {
   here = look_up(field.sand, at)
   if here.r < 0.05 { return transparent }
   (wetness, packing, strain) = (wetness_at(at, here, field), here.b / here.r, here.a / here.r)
@@ -25,6 +32,7 @@ pub fn color_at(at: Vec2, field: Field, light: Light) -> Rgba {
   blotches = (noise(at * 0.45) + noise(at * 1.7) - 1) * 0.22 * wetness * saturate(1.1 - wetness)
   marks = layers(at, packing) * masonry(at, packing * smoothstep(0.03, 0.15, wetness))
     * cracks(at, strain)
+  if shows_moisture { return (gauge(wetness) * marks).with_alpha(coverage) }
   color = tint(wetness + blotches) * ((1 + grain) * marks)
 
   normal = normal_at(at, field)
