@@ -61,7 +61,6 @@ html, body { margin: 0; height: 100%; overflow: hidden; background: #7db4e6; }
   box-shadow: 0 2px 12px rgb(30 20 10 / 0.3);
   font: italic 0.85rem/1.7 var(--font-heading);
   text-align: center;
-  rotate: 2deg;
   pointer-events: auto;
 }
 

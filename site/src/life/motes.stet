@@ -56,7 +56,7 @@ fn Motes.rise_from_waves(edit self, beach: Beach) {
     crest = currents.level_over(beach.sand, stream.x + 1, stream.y)
     steepness = crest - currents.level_over(beach.sand, stream.x, stream.y)
     for _ in 0..(steepness * 2.5).to_int_clamped(0, 4) {
-      @add(:spray, vec2(F32(stream.x) + 1, crest), vec2(stream.speed - 0.15, 0.16), 0.16)
+      @add(:spray, vec2(F32(stream.x) + 1, crest), vec2(stream.speed - 0.3, 0.2), 0.18)
     }
   }
 }

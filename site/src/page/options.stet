@@ -17,7 +17,12 @@ type Shortcut = choose(Tool) | moisture | pause
 var listener = shortcuts.Listener()
 
 fn commands() -> List<Command<Shortcut>> {
-  var all = Tool.all.map(tool => Command { id: Shortcut.choose(tool), label: toolbar.label(tool), keys: toolbar.key_for(tool) })
+  var all = Tool.all.map(tool => Command {
+    id: Shortcut.choose(tool),
+    label: toolbar.label(tool),
+    keys: toolbar.key_for(tool),
+  })
+
   all.push(Command { id: :moisture, label: "Show moisture", keys: "m" })
   all.push(Command { id: :pause, label: "Pause", keys: "p" })
   all
@@ -44,8 +49,20 @@ action ask_for_fresh_beach() {
 
 pub view Options() {
   <div class="panel options">
-    <IconButton label="Show moisture" icon={icons.droplets} data-tip-keys="M" aria-pressed={@shows_moisture} on.click={@shows_moisture = not @shows_moisture}/>
-    <IconButton label="Pause" icon={icons.pause} data-tip-keys="P" aria-pressed={@is_paused} on.click={@is_paused = not @is_paused}/>
+    <IconButton
+      label="Show moisture"
+      icon={icons.droplets}
+      data-tip-keys="M"
+      aria-pressed={@shows_moisture}
+      on.click={@shows_moisture = not @shows_moisture}
+    />
+    <IconButton
+      label="Pause"
+      icon={icons.pause}
+      data-tip-keys="P"
+      aria-pressed={@is_paused}
+      on.click={@is_paused = not @is_paused}
+    />
     <IconButton label="Empty beach" icon={icons.rotate_ccw} on.click={ask_for_fresh_beach()}/>
   </div>
   if @shows_moisture {

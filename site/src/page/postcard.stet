@@ -38,7 +38,9 @@ fn paint_sunset(pen: CanvasRenderingContext2D) {
   pen.fill_style = "#fff3c9"
   pen.arc(195, horizon, 19, tau / 2, tau)
   pen.fill()
-  for glint in 1..=4 { pen.fill_rect(175 + glint * 4, horizon + glint * 3 - 1, 40 - glint * 8, 0.8) }
+  for glint in 1..=4 {
+    pen.fill_rect(175 + glint * 4, horizon + glint * 3 - 1, 40 - glint * 8, 0.8)
+  }
 }
 
 action save() {
@@ -50,7 +52,13 @@ action save() {
 }
 
 view Picture(finest: Silhouette, ...canvas) {
-  <canvas key={finest.step} width={grid.max_width * scale} height={height * scale} on.mount={paint(element, finest)} ...></canvas>
+  <canvas
+    key={finest.step}
+    width={grid.max_width * scale}
+    height={height * scale}
+    on.mount={paint(element, finest)}
+    ...
+  ></canvas>
 }
 
 pub view Postcard(finest: Silhouette) {
@@ -62,9 +70,16 @@ pub view Postcard(finest: Silhouette) {
   </button>
   if @is_open {
     <Dialog class="keepsake" aria-label="The finest moment" on.close={@is_open = false}>
-      <Picture finest={finest} id="enlarged" role="img" aria-label="The castle's silhouette against a sunset"/>
+      <Picture
+        finest={finest}
+        id="enlarged"
+        role="img"
+        aria-label="The castle's silhouette against a sunset"
+      />
       <h2>{status.describe_time(finest.step)}</h2>
-      <p>"Its grandeur was {finest.grandeur.with_commas()}. Height, arches and windows add to that."</p>
+      <p>
+        "Its grandeur was {finest.grandeur.with_commas()}. Height, arches and windows add to that."
+      </p>
       <div class="row">
         <button class="primary" on.click={save()}>"Save the picture"</button>
         <button on.click={@is_open = false}>"Back to the beach"</button>

@@ -46,7 +46,13 @@ pub view Toolbar() {
     <p class="hint">{hint(controls.tool)}</p>
     <div class="panel tools" role="group" aria-label="Tools">
       for tool in Tool.all {
-        <button class="ghost" data-tip={label(tool)} data-tip-keys={key_for(tool)} aria-pressed={tool == controls.tool} on.click={controls.choose(tool)}>
+        <button
+          class="ghost"
+          data-tip={label(tool)}
+          data-tip-keys={key_for(tool)}
+          aria-pressed={tool == controls.tool}
+          on.click={controls.choose(tool)}
+        >
           <Icon name={icon(tool)}/>
           <span>{label(tool)}</span>
         </button>

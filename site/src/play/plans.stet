@@ -23,12 +23,13 @@ fn window(x: F32, height: F32) -> List<Move> {
   [drag(:carve, sill, sill + vec2(0, 3))]
 }
 
-// Carves a round-topped opening, in upright cuts from left to right.
+// Carves a pointed opening, in upright cuts from left to right.
 fn arch(x: F32, half_width: Int, height: F32) -> List<Move> {
   List.filled_by(half_width * 2 - 1, cut => {
     across = F32(cut + 1 - half_width)
     radius = F32(half_width) - 0.9
-    top = place(x, height - radius) + vec2(across, (radius * radius - across * across).sqrt())
+    rise = (radius * radius - across * across).sqrt() - radius - across.abs() * 0.5
+    top = place(x, height) + vec2(across, rise)
     Move { tool: :carve, from: place(x + across, 2), to: top, steps: 5 }
   })
 }

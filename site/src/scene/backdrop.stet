@@ -8,7 +8,8 @@ import ./view { horizon }
 pub fn color_at(at: Vec2, light: Light) -> Rgb {
   if at.y >= horizon { return with_headland(sky.color_at(at, light), at, light) }
   depth = shore.height_at(at.x) - at.y
-  bay(at, light).mix(wall_of_hole(at, depth, light), smoothstep(0, 0.6, depth))
+  if depth > 0.6 { return wall_of_hole(at, depth, light) }
+  bay(at, light).mix(wall_of_hole(at, 0.6, light), smoothstep(0, 0.6, depth))
 }
 
 // What's seen where sand has been dug away.
@@ -19,12 +20,12 @@ fn wall_of_hole(at: Vec2, depth: F32, light: Light) -> Rgb {
 
 fn bay(at: Vec2, light: Light) -> Rgb {
   // `far` runs from 0 at the slice to 1 at the horizon, and `ground` is a place on the bay's map.
-  far = saturate((at.y - light.tide) / (horizon - light.tide))
+  far = (at.y - light.tide) / (horizon - light.tide)
   ground = vec2(at.x - 120, 60) / (1.08 - far)
   near_edge = shore.waterline(light.tide)
   swash = sin(light.time * 0.9 + ground.y * 0.12) * 4 + noise(ground * 0.1) * 8 - 4
-  edge = mix(near_edge, 6, smoothstep(0.04, 0.62, far) * 0.75 + far * 0.25)
-    + (swash + sin(far * 14) * 6) * (1 - far)
+  sweep = smoothstep(0.04, mix(0.85, 0.48, smoothstep(23, 33, light.tide)), far) * 0.75 + far * 0.25
+  edge = mix(near_edge, 6, sweep) + (swash + sin(far * 14) * 6) * (1 - far)
   offshore = (at.x - edge) / (1.1 - far).powi(2)
 
   wet = smoothstep(-42, -8, offshore)

@@ -19,6 +19,9 @@ pub data Light {
   night: F32,
 }
 
+// Without this, yellow sand under blue moonlight would be a dead gray.
+const night_air = rgb(0, 0.003, 0.028)
+
 pub const moon_at = vec2(150, 102)
 
 pub fn Light.new(weather: Weather, time: F32, pixel: F32) -> Light {
@@ -47,7 +50,7 @@ pub fn Light.new(weather: Weather, time: F32, pixel: F32) -> Light {
 // How a matte surface of this color looks. z points at the viewer.
 pub fn Light.on(self, color: Rgb, normal: Vec3, exposure: F32 = 1) -> Rgb {
   facing = saturate(normal.dot(@toward) * 0.9 + 0.1)
-  color * (@ambient * (1 + 0.2 * normal.y) + @direct * (facing * exposure))
+  color * (@ambient * (1 + 0.2 * normal.y) + @direct * (facing * exposure)) + night_air * @night
 }
 
 // The same for small things, and for level ground.

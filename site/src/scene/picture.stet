@@ -29,7 +29,10 @@ pub fn draw(world: World, canvas: HTMLCanvasElement, shows_moisture: Bool = fals
     pass.fill(pixel => backdrop.color_at(pixel.position_2d(), light))
     seaside.scenery(world.beach.sand, light).draw(edit pass, light)
     pass.fill_with_alpha(:alpha, pixel => water.color_at(pixel.position_2d(), field, light))
-    pass.fill_with_alpha(:alpha, pixel => sand.color_at(pixel.position_2d(), field, light, shows_moisture))
+    pass.fill_with_alpha(
+      :alpha,
+      pixel => sand.color_at(pixel.position_2d(), field, light, shows_moisture),
+    )
     specks.draw_clods(edit pass, world.beach.falling, light)
     specks.draw_motes(edit pass, world.motes.all, light)
     draw_props(edit pass, world, light)

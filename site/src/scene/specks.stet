@@ -48,7 +48,7 @@ fn speck_of_mote(mote: Mote) -> Speck {
   (radius, color) = match mote.kind {
     :mist => (0.35 + age * 0.2, rgb(0.7, 0.9, 1).with_alpha(0.75 * (1 - age)))
     :dust => (1.5 + age * 4, sand.tint(0.1).with_alpha(0.2 * (1 - age)))
-    :spray => (0.75 - age * 0.5, rgb(0.95, 1, 1).with_alpha(1 - age * age))
+    :spray => (0.65 - age * 0.45, rgb(0.95, 1, 1).with_alpha(1 - age * age))
   }
 
   Speck { at: mote.at, radius: radius * mote.size, color }
