@@ -1,5 +1,5 @@
 import ./cell { Cell }
-import ./sandbox { Block, block, loose, packed, sandbox }
+import ./sandbox { Block, air, block, loose, packed, sandbox }
 
 fn weakest(blocks: [Block]) -> Joint? {
   sand = sandbox(70, blocks)
@@ -35,6 +35,12 @@ test "an arch spans more than two ledges could, but not any distance" {
   expect weakest([pier, block(4, 10, 44, 6, packed(40)), block(48, 0, 4, 16, packed(40))]) is none
   expect weakest([pier, block(4, 10, 56, 6, packed(40)), block(60, 0, 4, 16, packed(40))])
     is not none
+}
+
+test "a ledge snaps a pillar that's been carved thin" {
+  ledge = block(4, 10, 10, 6, packed(40))
+  expect weakest([pier, ledge]) is none
+  expect weakest([pier, ledge, block(0, 5, 2, 1, air)]).map(joint => (joint.x, joint.top)) == (3, 5)
 }
 
 test "a ledge cracks where it has dried out" {
