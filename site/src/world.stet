@@ -8,6 +8,7 @@ import ./play/plans { Castle }
 import ./play/silhouette { Silhouette }
 import ./play/tools { Hand, Outcome, Stroke }
 import ./rules/beach { Beach }
+import ./rules/connection { nothing_floats }
 import ./rules/day { Weather }
 import ./rules/dice { Dice }
 import ./rules/handling
@@ -63,6 +64,7 @@ pub fn World.with_castle() -> World {
 // Moves the world on by a sixtieth of a second.
 pub fn World.step(edit self, hand: Hand?) {
   claim @beach.supply == old @beach.supply
+  claim nothing_floats(@beach.sand)
 
   @take_turns(is_person_working: hand?.is_pressed == true)
   @person.work(hand, edit @beach, edit @dice)

@@ -3,6 +3,7 @@ import shading { Vec2 }
 import ./cell { Drops, Grains, Load }
 import ./chunks { Chunk }
 import ./clods { Clod }
+import ./connection { nothing_floats }
 import ./currents { Currents }
 import ./day { Weather }
 import ./dice { Dice }
@@ -12,7 +13,7 @@ import ./moisture
 import ./overhangs { Joint }
 import ./sea
 import ./sliding
-import ./survey { Survey, is_grounded }
+import ./survey { Survey }
 
 // `supply` is the number of grains that the beach began with, and every method claims to
 // leave it alone.
@@ -76,6 +77,7 @@ pub fn Beach.moisten(edit self, spot: Spot, most: Drops) {
 
 pub fn Beach.step(edit self) {
   claim @supply == old @supply
+  claim nothing_floats(@sand)
 
   @steps += 1
   @move_water()
@@ -100,6 +102,9 @@ fn Beach.move_water(edit self) {
 // Cracks the most overloaded joint, and then drops whatever isn't connected to the ground. This
 // comes last in a step, so that no step ends with sand hanging in the air.
 fn Beach.break_off(edit self) {
+  claim @supply == old @supply
+  claim nothing_floats(@sand)
+
   var ground = Survey(@sand)
   @joints = overhangs.joints(@sand, ground)
   if overhangs.failing(@joints) is some(joint) {

@@ -3,10 +3,11 @@
 import shading { Vec2, direction, vec2 }
 import ./cell { Load }
 import ./clods { Clod }
+import ./connection { nothing_floats }
 import ./dice { Dice }
 import ./grid { Grid, Line }
 import ./places { center, line }
-import ./survey { Survey, is_grounded }
+import ./survey { Survey }
 
 // A chunk crumbles once the ground has changed its speed by this much in all. That's one fall of
 // twenty cells, or about a second of lying still.
@@ -43,37 +44,41 @@ spec fn has_no_new_solids(after: Grid, before: Grid) -> Bool {
 pub fn release(edit sand: Grid, edit chunks: List<Chunk>, ground: Survey) {
   proved require ground.is_true_of(sand)
   claim sand.total.grains + grains_in(chunks) == old (sand.total.grains + grains_in(chunks))
-  claim sand.width == old sand.width
-  claim every x in 0..sand.width {
-    every y in 0..grid.height {
-      if sand.is_solid(x, y) { is_grounded(old sand, x, y) }
-    }
-  }
+  claim nothing_floats(sand)
+  claim ground.is_true_of(sand)  // So none of the sand that it did reach is taken.
 
   for x in 0..sand.width {
     invariant sand.total.grains + grains_in(chunks) == old (sand.total.grains + grains_in(chunks))
-    invariant sand.width == old sand.width and ground.covers(sand, grid.index(x, 0))
+    invariant ground.is_true_of(sand) and ground.covers(sand, grid.index(x, 0))
 
     for y in 0..grid.height {
       invariant sand.total.grains + grains_in(chunks) == old (sand.total.grains + grains_in(chunks))
-      invariant sand.width == old sand.width and ground.covers(sand, grid.index(x, y))
+      invariant ground.is_true_of(sand) and ground.covers(sand, grid.index(x, y))
 
-      if ground.owner(x, y) is none and sand.is_solid(x, y) { chunks.push(lift(edit sand, x, y)) }
+      if is_adrift(sand, ground, x, y) { chunks.push(lift(edit sand, ground, x, y)) }
     }
   }
+
+  proof survey.nothing_floats_if_covered(ground, sand)
+}
+
+fn is_adrift(sand: Grid, ground: Survey, x: Line, y: Line) -> Bool {
+  sand.is_solid(x, y) and ground.owner(x, y) is none and sand.has(x, y)
 }
 
 // Digs out a solid cell, and all those that are joined to it.
-fn lift(edit sand: Grid, x: Line, y: Line) -> Chunk {
+fn lift(edit sand: Grid, ground: Survey, x: Line, y: Line) -> Chunk {
+  proved require ground.is_true_of(sand) and is_adrift(sand, ground, x, y)
+  claim ground.is_true_of(sand)
   claim sand.total.grains + grains_of(result.pieces) == old sand.total.grains
   claim has_no_new_solids(sand, old sand)
-  claim if sand.has(x, y) { not sand.is_solid(x, y) }
+  claim not sand.is_solid(x, y)
 
   var pieces: List<Piece> = [dig_piece(edit sand, x, y)], edges: List<(Line, Line)> = [(x, y)]
   spec first_dug = sand
   while edges.pop() is some((at_x, at_y)) {
     invariant sand.total.grains + grains_of(pieces) == old sand.total.grains
-    invariant has_no_new_solids(sand, first_dug)
+    invariant has_no_new_solids(sand, first_dug) and ground.is_true_of(sand)
 
     for (next_x, next_y) in [
       (at_x - 1, at_y),
@@ -82,9 +87,9 @@ fn lift(edit sand: Grid, x: Line, y: Line) -> Chunk {
       (at_x, at_y + 1),
     ] {
       invariant sand.total.grains + grains_of(pieces) == old sand.total.grains
-      invariant has_no_new_solids(sand, first_dug)
+      invariant has_no_new_solids(sand, first_dug) and ground.is_true_of(sand)
 
-      if sand.has(next_x, next_y) and sand.is_solid(next_x, next_y) {
+      if is_adrift(sand, ground, next_x, next_y) {
         pieces.push(dig_piece(edit sand, next_x, next_y))
         edges.push((next_x, next_y))
       }
@@ -96,9 +101,10 @@ fn lift(edit sand: Grid, x: Line, y: Line) -> Chunk {
 }
 
 fn dig_piece(edit sand: Grid, x: Line, y: Line) -> Piece {
+  proved require sand.has(x, y)
   claim sand.total.grains + result.load.grains == old sand.total.grains
-  claim has_no_new_solids(sand, old sand)
-  claim if sand.has(x, y) { not sand.is_solid(x, y) }
+  claim sand.width == old sand.width and not sand.is_solid(x, y)
+  claim every i, each in sand.cells { i == grid.index(x, y) or each == (old sand.cells)[i] }
 
   var load = Load {}
   sand.dig(x, y, cell.packed_grains, edit load)

@@ -1,82 +1,52 @@
 // Finds the sand that's connected to the ground.
+import ./connection { is_grounded, nothing_floats }
 import ./grid { Grid, Line, index }
 
-// Whether at most this many steps up, down or sideways lead from a cell to the bedrock, through
-// nothing but solid sand.
-spec fn reaches_bedrock(sand: Grid, x: Line, y: Line, steps: Int) -> Bool {
-  decreases steps
+// An unbroken run of solid cells in one column, from `bottom` to `top`, including both. Unless it
+// stands on the bedrock, `parent` is the position of the stack from which it was reached.
+pub data Stack { x: Line, bottom: Line, top: Line, parent: Size }
+  where 0 <= bottom <= top < grid.height
 
-  if steps <= 0 or not sand.has(x, y) or not sand.is_solid(x, y) { return false }
-  y == 0
-    or reaches_bedrock(sand, x - 1, y, steps - 1)
-    or reaches_bedrock(sand, x + 1, y, steps - 1)
-    or reaches_bedrock(sand, x, y - 1, steps - 1)
-    or reaches_bedrock(sand, x, y + 1, steps - 1)
+spec fn Stack.has(self, x: Int, y: Int) -> Bool { x == @x and @bottom <= y <= @top }
+
+spec fn Stack.touches(self, other: Stack) -> Bool {
+  (@x - other.x).abs() == 1 and @bottom <= other.top and other.bottom <= @top
 }
-
-spec data Steps { count: Int }
-
-pub spec fn is_grounded(sand: Grid, x: Line, y: Line) -> Bool {
-  any steps: Steps { reaches_bedrock(sand, x, y, steps.count) }
-}
-
-proof fn bedrock_grounds(sand: Grid, x: Line) {
-  claim if sand.has(x, 0) and sand.is_solid(x, 0) { is_grounded(sand, x, 0) }
-
-  path_grounds(sand, x, 0, Steps { count: 1 })
-}
-
-proof fn path_grounds(sand: Grid, x: Line, y: Line, steps: Steps) {
-  claim if reaches_bedrock(sand, x, y, steps.count) { is_grounded(sand, x, y) }
-}
-
-proof fn neighbor_grounds(sand: Grid, x: Line, y: Line, next_x: Line, next_y: Line) {
-  require is_grounded(sand, x, y) and (x - next_x).abs() + (y - next_y).abs() == 1
-  claim if sand.has(next_x, next_y) and sand.is_solid(next_x, next_y) {
-    is_grounded(sand, next_x, next_y)
-  }
-
-  prove every steps: Steps {
-    if reaches_bedrock(sand, x, y, steps.count)
-        and sand.has(next_x, next_y)
-        and sand.is_solid(next_x, next_y) {
-      is_grounded(sand, next_x, next_y)
-    }
-  } by {
-    path_grounds(sand, next_x, next_y, Steps { count: steps.count + 1 })
-  }
-}
-
-// An unbroken run of solid cells in one column, from `bottom` to `top`, including both.
-pub data Stack { x: Line, bottom: Line, top: Line }
 
 const unreached: i32 = -1
 
-// `stacks` starts with those that stand on the bedrock, and every later one touches an earlier one.
-// `owners` has each cell's position in that list.
+// `owners` has each cell's position in `stacks`.
 pub type Survey { pub readonly stacks: List<Stack>, owners: List<i32>, width: grid.Width }
+  where owners.size == width * grid.height
+  // Every stack stands on the bedrock, or touches an earlier one.
+  claim every position, stack in @stacks {
+    stack.bottom == 0 or (stack.parent < position and stack.touches(@stacks[stack.parent]))
+  }
+  // The cells that have owners are exactly those of the stacks.
+  claim every stack in @stacks {
+    0 <= stack.x < @width
+      and every y in stack.bottom..=stack.top { @owners[index(stack.x, y)] >= 0 }
+  }
+  claim every i, owner in @owners {
+    owner < 0 or (owner < @stacks.size and @stacks[owner].has(i / grid.height, i % grid.height))
+  }
 
 pub fn Survey.new(sand: Grid) -> Survey {
   claim result.is_true_of(sand)
 
-  var survey = Survey {
-    stacks: [],
-    owners: List.filled(sand.cells.size, unreached),
-    width: sand.width,
-  }
-
+  owners = List.filled(sand.cells.size, unreached)
+  var survey = Survey { stacks: [], owners, width: sand.width }
   for x in 0..sand.width {
     invariant survey.is_true_of(sand)
 
-    proof bedrock_grounds(sand, x)
-    survey.reach(sand, x, 0)
+    survey.reach(sand, x, 0, 0)
   }
 
   var next: Size = 0
   while next < survey.stacks.size {
     invariant survey.is_true_of(sand)
 
-    survey.spread_from(sand, copy survey.stacks[next])
+    survey.spread_from(sand, next)
     next += 1
   }
 
@@ -88,13 +58,60 @@ pub fn Survey.owner(self, x: Line, y: Line) -> Size? {
   if 0 <= x < @width and 0 <= y < grid.height { Size.of(@owners[index(x, y)]) } else { none }
 }
 
+fn Survey.spread_from(edit self, sand: Grid, parent: Size) {
+  proved require @is_true_of(sand) and parent < @stacks.size
+  claim @is_true_of(sand)
+
+  stack = copy @stacks[parent]
+  for y in stack.bottom..=stack.top {
+    invariant @is_true_of(sand) and @stacks.get(parent) == stack
+
+    @reach(sand, stack.x - 1, y, parent)
+    @reach(sand, stack.x + 1, y, parent)
+  }
+}
+
+fn Survey.reach(edit self, sand: Grid, x: Line, y: Line, parent: Size) {
+  proved require @is_true_of(sand)
+  proved require y == 0
+    or (parent < @stacks.size and (@stacks[parent].has(x - 1, y) or @stacks[parent].has(x + 1, y)))
+  claim @is_true_of(sand)
+  claim if parent < old @stacks.size { @stacks.get(parent) == (old @stacks)[parent] }
+
+  if not sand.has(x, y) or @owners[index(x, y)] != unreached or not sand.is_solid(x, y) { return }
+  stack = stack_through(sand, x, y, parent)
+  @owners[index(x, stack.bottom)..index(x, stack.top) + 1].fill(i32(@stacks.size))
+  @stacks.push(stack)
+}
+
+fn stack_through(sand: Grid, x: Line, y: Line, parent: Size) -> Stack {
+  proved require sand.has(x, y) and sand.is_solid(x, y)
+  claim result.has(x, y) and result.parent == parent
+  claim every i in index(x, result.bottom)..=index(x, result.top) { sand.cells[i].is_solid() }
+
+  var bottom = y, top = y
+  while bottom > 0 and sand.is_solid(x, bottom - 1) {
+    invariant 0 <= bottom <= y
+      and every i in index(x, bottom)..=index(x, y) { sand.cells[i].is_solid() }
+
+    bottom -= 1
+  }
+
+  while sand.is_solid(x, top + 1) {
+    invariant y <= top < grid.height
+      and every i in index(x, y)..=index(x, top) { sand.cells[i].is_solid() }
+
+    top += 1
+  }
+
+  Stack { x, bottom, top, parent }
+}
+
+// ## Why what it reaches is connected to the ground
+
+// Whether every cell that the survey reached is solid.
 pub spec fn Survey.is_true_of(self, sand: Grid) -> Bool {
-  @width == sand.width
-    and @owners.size == sand.cells.size
-    and (every stack in @stacks { stack.is_all_grounded(sand) })
-    and every x in 0..sand.width {
-      every y in 0..grid.height { @owners[index(x, y)] == unreached or is_grounded(sand, x, y) }
-    }
+  @width == sand.width and every i, owner in @owners { owner < 0 or sand.cells[i].is_solid() }
 }
 
 // Whether the survey reached all of the solid cells among the grid's first `count`.
@@ -104,55 +121,34 @@ pub spec fn Survey.covers(self, sand: Grid, count: Int) -> Bool {
   }
 }
 
-spec fn Stack.is_all_grounded(self, sand: Grid) -> Bool {
-  sand.has(@x, @bottom)
-    and sand.has(@x, @top)
-    and every y in @bottom..=@top { is_grounded(sand, @x, y) }
-}
+pub proof fn nothing_floats_if_covered(survey: Survey, sand: Grid) {
+  require survey.is_true_of(sand) and survey.covers(sand, sand.cells.size)
+  claim nothing_floats(sand)
 
-fn Survey.spread_from(edit self, sand: Grid, stack: Stack) {
-  proved require @is_true_of(sand) and stack.is_all_grounded(sand)
-  claim @is_true_of(sand)
-
-  for y in stack.bottom..=stack.top {
-    invariant @is_true_of(sand)
-
-    proof neighbor_grounds(sand, stack.x, y, stack.x - 1, y)
-    @reach(sand, stack.x - 1, y)
-    proof neighbor_grounds(sand, stack.x, y, stack.x + 1, y)
-    @reach(sand, stack.x + 1, y)
+  prove every x in 0..sand.width {
+    every y in 0..grid.height {
+      if sand.is_solid(x, y) { is_grounded(sand, x, y) }
+    }
+  } by {
+    stack_is_grounded(survey, sand, Size(survey.owners[index(x, y)]), y)
   }
 }
 
-fn Survey.reach(edit self, sand: Grid, x: Line, y: Line) {
-  proved require @is_true_of(sand)
-  proved require if sand.has(x, y) and sand.is_solid(x, y) { is_grounded(sand, x, y) }
-  claim @is_true_of(sand)
+proof fn stack_is_grounded(survey: Survey, sand: Grid, position: Size, y: Line) {
+  require survey.is_true_of(sand) and position < survey.stacks.size
+  require survey.stacks[position].bottom <= y <= survey.stacks[position].top
+  decreases position
+  claim is_grounded(sand, survey.stacks[position].x, y)
 
-  if not sand.has(x, y) or @owners[index(x, y)] != unreached or not sand.is_solid(x, y) { return }
-  stack = stack_through(sand, x, y)
-  @owners[index(x, stack.bottom)..index(x, stack.top) + 1].fill(i32(@stacks.size))
-  @stacks.push(stack)
-}
-
-fn stack_through(sand: Grid, x: Line, y: Line) -> Stack {
-  proved require sand.has(x, y) and is_grounded(sand, x, y)
-  claim result.x == x and result.is_all_grounded(sand)
-
-  var stack = Stack { x, bottom: y, top: y }
-  while stack.bottom > 0 and sand.is_solid(x, stack.bottom - 1) {
-    invariant stack.x == x and stack.bottom <= stack.top and stack.is_all_grounded(sand)
-
-    proof neighbor_grounds(sand, x, stack.bottom, x, stack.bottom - 1)
-    stack.bottom -= 1
+  stack = survey.stacks[position]
+  if stack.bottom == 0 {
+    connection.bedrock_grounds(sand, stack.x)
+    connection.column_grounds(sand, stack.x, 0, y)
+  } else {
+    parent = survey.stacks[stack.parent]
+    shared_row = max(stack.bottom, parent.bottom)
+    stack_is_grounded(survey, sand, stack.parent, shared_row)
+    connection.neighbor_grounds(sand, parent.x, shared_row, stack.x, shared_row)
+    connection.column_grounds(sand, stack.x, shared_row, y)
   }
-
-  while sand.is_solid(x, stack.top + 1) {
-    invariant stack.x == x and stack.bottom <= stack.top and stack.is_all_grounded(sand)
-
-    proof neighbor_grounds(sand, x, stack.top, x, stack.top + 1)
-    stack.top += 1
-  }
-
-  stack
 }
