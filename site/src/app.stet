@@ -59,7 +59,8 @@ task play {
       unspent -= step_ms
     }
 
-    picture.draw(world, canvas, shows_moisture: options.shows_moisture)
+    overlays = picture.Overlays { moisture: options.shows_moisture, ghost: postcard.is_pointed_at }
+    picture.draw(world, canvas, overlays)
     report(world)
   }
 }

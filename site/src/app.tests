@@ -143,6 +143,11 @@ test "a tower that's cut through is seen to fall, and the postcard keeps it as i
   expect not is_sand(color(tab, 76, 101))
 
   expect tab.texts(css(".postcard")) == caption
+  sky = color(tab, 76, 101)
+  tab.hover("Finest moment")
+  look(tab)
+  expect Int(color(tab, 76, 101).r) > Int(sky.r) + 10
+
   tab.click("Finest moment")
   expect tab.texts(css("dialog h2")) == ["Day 1, 12:00 pm"]
 
@@ -177,8 +182,12 @@ test "the bottle throws a mist, which darkens the sand" {
   (wall, air) = (color(tab, 120, 58), color(tab, 129, 58.5))
   use_tool(tab, "Spray", 120, 58, hold: 1.5s)
   look(tab)
-  expect Int(color(tab, 120, 58).r) < Int(wall.r) - 15
   expect Int(color(tab, 129, 58.5).r) > Int(air.r) + 15
+
+  // The mist hides the wall until it has cleared.
+  wait(1s)
+  look(tab)
+  expect Int(color(tab, 120, 58).r) < Int(wall.r) - 15
 }
 
 test "the crab and the sailboat are in sight" {
@@ -217,4 +226,21 @@ test "pausing stops the tools, and an empty beach has all the sand back in the p
   look(tab)
   expect readings(tab)[2] == "210,000 grains, damp"
   expect not is_sand(color(tab, 122, 55)) and not tab.is_visible("Finest moment")
+}
+
+test "the castle outlasts the loss of the GPU" {
+  set_time_limit(10m)
+  tab = open_beach()
+  use_tool(tab, "Tower", 20, 80)
+  tab.lose_gpu(missing_for: 1s)
+  wait(2.5s)
+  look(tab)
+  expect is_sand(color(tab, 16, 64)) and is_sky(color(tab, 160, 95))
+}
+
+test "the panels fit a phone" {
+  tab = open_tab("/")
+  tab.resize(360, 740)
+  tools = tab.bounding_box(css(".tools"))
+  expect tools.width <= 360 and not tab.overflows_horizontally(css(".tools"))
 }

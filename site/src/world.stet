@@ -98,6 +98,7 @@ fn World.take_turns(edit self, is_person_working: Bool = false) {
   @idle_steps = if is_person_working { 0 } else { @idle_steps + 1 }
   if is_person_working { @friend.stand_back() }
   if day.is_at(@beach.steps, day.sunrise_second) and @idle_steps > patience {
+    @flags.clear()
     @friend.start_over(Castle.all[(day.number(@beach.steps) - 1) % Castle.all.size])
   }
 }

@@ -14,6 +14,8 @@ const horizon = 96
 // The row of the beach that's at the top of the picture.
 const top_row = 126
 
+pub var is_pointed_at = false
+
 fn paint(canvas: HTMLCanvasElement, finest: Silhouette) {
   pen = canvas.get_context("2d") else return
   pen.scale(scale, scale)
@@ -64,7 +66,13 @@ view Picture(finest: Silhouette, ...canvas) {
 pub view Postcard(finest: Silhouette) {
   var is_open = false
 
-  <button class="plain postcard" aria-label="Finest moment" on.click={@is_open = true}>
+  <button
+    class="plain postcard"
+    aria-label="Finest moment"
+    on.click={@is_open = true}
+    on.pointerenter={@is_pointed_at = true}
+    on.pointerleave={@is_pointed_at = false}
+  >
     <Picture finest={finest} aria-hidden="true"/>
     <span>"Finest moment: {finest.grandeur.with_commas()}"</span>
   </button>

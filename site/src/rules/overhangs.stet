@@ -30,6 +30,18 @@ fn strength(bond: cell.Bond, depth: Size, is_in_arch: Bool) -> Int {
   bond * beam * beam * (if is_in_arch { arch_advantage } else { 1 })
 }
 
+pub proof fn better_sand_bears_more(
+  weaker: cell.Bond,
+  stronger: cell.Bond,
+  depth: Size,
+  is_in_arch: Bool,
+) {
+  claim strength(0, depth, is_in_arch) == 0
+  claim if weaker < stronger and depth > 0 {
+    strength(weaker, depth, is_in_arch) < strength(stronger, depth, is_in_arch)
+  }
+}
+
 pub fn joints(sand: Grid, ground: Survey) -> List<Joint> {
   var burdens = List.filled(ground.stacks.size, Burden {}), found = List<Joint>()
   for position, stack in reverse ground.stacks {

@@ -9,6 +9,7 @@ import ./backdrop
 import ./cursor
 import ./field { Field }
 import ./light { Light }
+import ./memory
 import ./props
 import ./sand
 import ./seaside
@@ -17,25 +18,35 @@ import ./specks
 import ./view
 import ./water
 
-pub fn draw(world: World, canvas: HTMLCanvasElement, shows_moisture: Bool = false) {
+// The scenery's clock starts over after this many steps, before an F32 gets too coarse to tell one
+// frame from the next.
+const clock_period = 10 * day.steps_per_day
+
+// The castle's ghost always comes out at night, and `ghost` calls it up by day.
+pub data Overlays { moisture: Bool, ghost: Bool }
+
+pub fn draw(world: World, canvas: HTMLCanvasElement, overlays: Overlays) {
   var frame = Frame.new(canvas)
   camera = view.camera(F32(frame.width) / F32(frame.height))
-  seconds = F32(world.beach.steps) / day.steps_per_second
+  seconds = F32(world.beach.steps % clock_period) / day.steps_per_second
   light = Light(world.beach.weather(), seconds, camera.size.x / F32(frame.width))
   field = Field(edit frame, world.beach, light)
+  tracing = memory.trace(edit frame, world.finest)
+  ghostliness = if overlays.ghost { 1.5 } else { light.night }
 
   scene = frame.render_to_texture(frame.width, frame.height, black.opaque(), (edit pass) => {
     pass.camera = camera
     pass.fill(pixel => backdrop.color_at(pixel.position_2d(), light))
     seaside.scenery(world.beach.sand, light).draw(edit pass, light)
-    pass.fill_with_alpha(:alpha, pixel => water.color_at(pixel.position_2d(), field, light))
-    pass.fill_with_alpha(
-      :alpha,
-      pixel => sand.color_at(pixel.position_2d(), field, light, shows_moisture),
-    )
-    specks.draw_clods(edit pass, world.beach.falling, light)
-    specks.draw_motes(edit pass, world.motes.all, light)
-    draw_props(edit pass, world, light)
+    if ghostliness > 0 {
+      pass.fill_with_alpha(
+        :alpha,
+        pixel => memory.color_at(pixel.position_2d(), tracing, ghostliness, seconds),
+      )
+    }
+
+    draw_slice(edit pass, field, light, overlays.moisture)
+    draw_small_things(edit pass, world, light)
   })
 
   frame.render_to_screen(black, (edit pass) => {
@@ -43,7 +54,18 @@ pub fn draw(world: World, canvas: HTMLCanvasElement, shows_moisture: Bool = fals
   })
 }
 
-fn draw_props(edit pass: RenderPass, world: World, light: Light) {
+fn draw_slice(edit pass: RenderPass, field: Field, light: Light, shows_moisture: Bool) {
+  pass.fill_with_alpha(:alpha, pixel => water.color_at(pixel.position_2d(), field, light))
+  pass.fill_with_alpha(
+    :alpha,
+    pixel => sand.color_at(pixel.position_2d(), field, light, shows_moisture),
+  )
+}
+
+fn draw_small_things(edit pass: RenderPass, world: World, light: Light) {
+  specks.draw_clods(edit pass, world.beach.falling, light)
+  specks.draw_motes(edit pass, world.motes.all, light)
+
   var sketch = Sketch()
   seaside.shells(edit sketch, world.beach.sand)
   seaside.minnows(edit sketch, world.beach.sand, light)
