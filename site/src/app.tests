@@ -56,7 +56,7 @@ test "the first screen shows a castle and the bay at noon" {
   look(tab)
   expect is_sky(color(tab, 160, 95))
   expect is_sand(color(tab, 76, 102)) and is_sand(color(tab, 122, 55))
-  (sun, bay, headland) = (color(tab, 103, 123.5), color(tab, 220, 52), color(tab, 6, 64))
+  (sun, bay, headland) = (color(tab, 103, 111.5), color(tab, 220, 52), color(tab, 6, 64))
   expect sun.r > 230 and sun.g > 230
   expect Int(bay.b) > Int(bay.r) + 60 and bay.b < 200
   expect headland.g > headland.r and headland.g > headland.b

@@ -3,14 +3,14 @@ import ./cell { Cell }
 import ./grid { Grid, Line }
 
 // From left to right, there's a dune, a flat place to build on, and a slope down into the sea.
-pub const dune_end = 30
-pub const slope_start = 134
+const dune_end = 30
+const slope_start = 134
 const steepness = 0.27
 
 // The height of the untouched sand, in cells.
 pub fn height_at(x: F32) -> F32 {
-  dune = max(dune_end - x, 0).powi(2) * 0.008
-  35.5 + min(dune, 9) - x.clamp(0, slope_start) * 0.018 - max(x - slope_start, 0) * steepness
+  dune = (dune_end - x).clamp(0, dune_end).powi(2) * 0.008
+  35.5 + dune - x.clamp(0, slope_start) * 0.018 - max(x - slope_start, 0) * steepness
 }
 
 // The column where a calm sea meets the slope.

@@ -34,7 +34,7 @@ pub fn Light.new(weather: Weather, time: F32, pixel: F32) -> Light {
     time,
     tide: weather.tide,
     pixel,
-    sun_at: vec2(112 + sun.x * 74, horizon + sun.y * 64),
+    sun_at: vec2(112 + sun.x * 74, horizon + sun.y * 52),
     toward: toward_sun.mix(vec3(0.6, 0.7, 0.3), night).normalize_or_zero(),
     direct: rgb(0.92, 0.84, 0.68).mix(rgb(1.5, 0.6, 0.2), dusk).mix(rgb(0.1, 0.16, 0.32), night),
     ambient: rgb(0.4, 0.43, 0.54).mix(rgb(0.2, 0.15, 0.27), dusk).mix(rgb(0.04, 0.06, 0.16), night),

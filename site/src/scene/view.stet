@@ -18,7 +18,9 @@ pub fn camera(aspect: F32) -> Camera2d {
   height = max(wanted / aspect, least_height)
   width = height * aspect
   spare = grid.max_width - width
-  left = if spare < 0 { spare / 2 } else { (middle - width / 2).clamp(0, spare) }
+
+  // A very wide window shows more of the dune, since there are no waves beyond the grid.
+  left = if spare < 0 { spare } else { (middle - width / 2).clamp(0, spare) }
   bottom = lowest - (height - least_height) * 0.25
   Camera2d { top_left: vec2(left, bottom + height), size: vec2(width, -height) }
 }
