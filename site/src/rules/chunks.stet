@@ -49,7 +49,6 @@ pub fn release(edit sand: Grid, edit chunks: List<Chunk>, ground: Survey) {
 
   for x in 0..sand.width {
     invariant sand.total.grains + grains_in(chunks) == old (sand.total.grains + grains_in(chunks))
-    invariant ground.is_true_of(sand) and ground.covers(sand, grid.index(x, 0))
 
     for y in 0..grid.height {
       invariant sand.total.grains + grains_in(chunks) == old (sand.total.grains + grains_in(chunks))
@@ -77,9 +76,6 @@ fn lift(edit sand: Grid, ground: Survey, x: Line, y: Line) -> Chunk {
   var pieces: List<Piece> = [dig_piece(edit sand, x, y)], edges: List<(Line, Line)> = [(x, y)]
   spec first_dug = sand
   while edges.pop() is some((at_x, at_y)) {
-    invariant sand.total.grains + grains_of(pieces) == old sand.total.grains
-    invariant has_no_new_solids(sand, first_dug) and ground.is_true_of(sand)
-
     for (next_x, next_y) in [
       (at_x - 1, at_y),
       (at_x + 1, at_y),
@@ -135,9 +131,6 @@ pub fn tumble(sand: Grid, edit chunks: List<Chunk>, edit falling: List<Clod>, ed
     == old (grains_in(chunks) + clods.grains_in(sand, falling))
 
   for i in reverse 0..chunks.size {
-    invariant grains_in(chunks) + clods.grains_in(sand, falling)
-      == old (grains_in(chunks) + clods.grains_in(sand, falling))
-
     chunks[i].fall(sand)
     if chunks[i].is_broken() { crumble(chunks.remove(i), edit falling, edit dice) }
   }

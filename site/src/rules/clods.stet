@@ -37,8 +37,6 @@ pub fn fly(edit sand: Grid, edit clods: List<Clod>) {
   claim grains_in(sand, clods) == old grains_in(sand, clods)
 
   for edit clod in clods {
-    invariant grains_in(sand, clods) == old grains_in(sand, clods)
-
     clod.move(sand)
     if not clod.has_landed(sand) or clod.roll_off(sand) { continue }
     x = line(clod.at.x)

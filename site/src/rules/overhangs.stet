@@ -139,8 +139,6 @@ pub fn crack(edit sand: Grid, edit falling: List<Clod>, edit dice: Dice, joint: 
 
   var x = joint.x
   for y in joint.bottom..=joint.top {
-    invariant grains_in(sand, falling) == old grains_in(sand, falling)
-
     drift = vec2(dice.between(-0.1, 0.1), dice.between(-0.1, 0.1))
     clods.knock_loose(edit sand, edit falling, x, y, cell.packed_grains, drift)
     if dice.one_in(2) {

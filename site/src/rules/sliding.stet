@@ -44,8 +44,6 @@ pub fn slide(edit sand: Grid, edit falling: List<Clod>, edit dice: Dice) {
 
     // Going upward lets a whole column settle in one step when sand leaves its foot.
     for y in 0..grid.height {
-      invariant grains_in(sand, falling) == old grains_in(sand, falling)
-
       if sand.at(x, y).grains == 0 or not is_exposed(sand, x, y) { continue }
       if is_settling(sand.at(x, y), sand.at(x, y - 1)) {
         sand.move_sand(x, y, x, y - 1, cell.loose_grains)

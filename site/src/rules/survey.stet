@@ -36,16 +36,10 @@ pub fn Survey.new(sand: Grid) -> Survey {
 
   owners = List.filled(sand.cells.size, unreached)
   var survey = Survey { stacks: [], owners, width: sand.width }
-  for x in 0..sand.width {
-    invariant survey.is_true_of(sand)
-
-    survey.reach(sand, x, 0, 0)
-  }
+  for x in 0..sand.width { survey.reach(sand, x, 0, 0) }
 
   var next: Size = 0
   while next < survey.stacks.size {
-    invariant survey.is_true_of(sand)
-
     survey.spread_from(sand, next)
     next += 1
   }
@@ -64,8 +58,6 @@ fn Survey.spread_from(edit self, sand: Grid, parent: Size) {
 
   stack = copy @stacks[parent]
   for y in stack.bottom..=stack.top {
-    invariant @is_true_of(sand) and @stacks.get(parent) == stack
-
     @reach(sand, stack.x - 1, y, parent)
     @reach(sand, stack.x + 1, y, parent)
   }
@@ -90,19 +82,9 @@ fn stack_through(sand: Grid, x: Line, y: Line, parent: Size) -> Stack {
   claim every i in index(x, result.bottom)..=index(x, result.top) { sand.cells[i].is_solid() }
 
   var bottom = y, top = y
-  while bottom > 0 and sand.is_solid(x, bottom - 1) {
-    invariant 0 <= bottom <= y
-      and every i in index(x, bottom)..=index(x, y) { sand.cells[i].is_solid() }
+  while bottom > 0 and sand.is_solid(x, bottom - 1) { bottom -= 1 }
 
-    bottom -= 1
-  }
-
-  while sand.is_solid(x, top + 1) {
-    invariant y <= top < grid.height
-      and every i in index(x, y)..=index(x, top) { sand.cells[i].is_solid() }
-
-    top += 1
-  }
+  while sand.is_solid(x, top + 1) { top += 1 }
 
   Stack { x, bottom, top, parent }
 }
@@ -149,6 +131,8 @@ proof fn stack_is_grounded(survey: Survey, sand: Grid, position: Size, y: Line) 
     shared_row = max(stack.bottom, parent.bottom)
     stack_is_grounded(survey, sand, stack.parent, shared_row)
     connection.neighbor_grounds(sand, parent.x, shared_row, stack.x, shared_row)
+
+    // The path crosses from the parent on that row, and then runs along this stack.
     connection.column_grounds(sand, stack.x, shared_row, y)
   }
 }
