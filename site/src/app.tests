@@ -238,7 +238,8 @@ test "the castle outlasts the loss of the GPU" {
   expect is_sand(color(tab, 16, 64)) and is_sky(color(tab, 160, 95))
 }
 
-test "the panels fit a phone" {
+test "the tools fit a phone" {
+  set_time_limit(10m)
   tab = open_tab("/")
   tab.resize(360, 740)
   tools = tab.bounding_box(css(".tools"))

@@ -18,11 +18,15 @@ pub data Mote { kind: Kind, at: Vec2, velocity: Vec2, size: F32, age: Int = 0 }
 // The bottle is held off to one side, so that its mist blows across the sand that it wets.
 pub const nozzle = vec2(14, 3)
 
+// A big collapse in rough water would make thousands more, which only slow the page.
+const most_motes = 2500
+
 pub type Motes { pub readonly all: List<Mote> = [], dice: Dice = Dice(3) }
 
 pub fn Motes.new() -> Motes { Motes {} }
 
 fn Motes.add(edit self, kind: Kind, at: Vec2, velocity: Vec2, scatter: F32) {
+  if @all.size >= most_motes { return }
   nudge = direction(@dice.between(0, 6.3)) * @dice.between(0, scatter)
   @all.push(Mote { kind, at, velocity: velocity + nudge, size: @dice.between(0.5, 1) })
 }
