@@ -1,3 +1,4 @@
+import shading { Vec2 }
 import ./rules/grid
 
 fn World.leave(edit self, seconds: Int) {
@@ -15,6 +16,15 @@ fn World.click(edit self, tool: tools.Tool, x: F32, y: F32) {
   @step(none)
 }
 
+// One drag of the knife, which lasts for half a second.
+fn World.carve(edit self, from: Vec2, to: Vec2) {
+  for step in 0..=30 {
+    @step(Hand { tool: :carve, at: from.mix(to, F32(step) / 30), is_pressed: true })
+  }
+
+  @step(none)
+}
+
 test "each of the friend's castles goes up without a collapse" {
   set_time_limit(10m)
   var world = World.empty()
@@ -26,6 +36,62 @@ test "each of the friend's castles goes up without a collapse" {
   }
 
   expect world.beach.pail.grains < first_pail - 100_000
+}
+
+// The window, if there is one, is in the wall.
+fn tower_on_wall(window: F32?) -> World {
+  var world = World.empty()
+  world.click(:wall, 80, 110)
+  world.click(:tower, 80, 110)
+  if window is some(x) { world.carve(vec2(x, 39), vec2(x, 43)) }
+  world
+}
+
+test "a tower that's cut almost through from the right falls, with or without a window below" {
+  set_time_limit(10m)
+  var world = tower_on_wall(window: each(none, 74))
+  expect world.beach.sand.is_solid(87, 80)
+  world.carve(vec2(92, 72.5), vec2(76, 72.5))
+  world.leave(3)
+  expect world.beach.sand.at(87, 80).grains == 0
+}
+
+test "a tower that's cut almost through from the left falls, with or without a window below" {
+  set_time_limit(10m)
+  var world = tower_on_wall(window: each(none, 86))
+  expect world.beach.sand.is_solid(72, 80)
+  world.carve(vec2(68, 72.5), vec2(84, 72.5))
+  world.leave(3)
+  expect world.beach.sand.at(72, 80).grains == 0
+}
+
+test "a tower with a modest notch stands, with or without a window below" {
+  set_time_limit(10m)
+  var world = tower_on_wall(window: each(none, 74))
+  world.carve(vec2(92, 72.5), vec2(80, 72.5))
+  world.leave(10)
+  expect world.beach.sand.is_solid(87, 80)
+}
+
+test "the opening castle's tallest spire loses its cap to a deep cut, but not to a shallow one" {
+  set_time_limit(10m)
+  var shallow = World.with_castle()
+  shallow.leave(20)
+  var deep = copy shallow
+  deep.carve(vec2(85, 94.5), vec2(74, 94.5))
+  deep.leave(3)
+  expect deep.beach.sand.at(76, 105).grains == 0
+
+  shallow.carve(vec2(85, 94.5), vec2(78, 94.5))
+  shallow.leave(3)
+  expect shallow.beach.sand.is_solid(76, 105)
+}
+
+test "the opening castle's tallest spire keeps its full height for a minute" {
+  set_time_limit(10m)
+  var world = World.with_castle()
+  world.leave(60)
+  expect world.beach.sand.is_solid(76, 106)
 }
 
 // How many cells of a tower's foot are still packed hard after half a minute of high tide.

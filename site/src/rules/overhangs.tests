@@ -43,6 +43,12 @@ test "a ledge snaps a pillar that's been carved thin" {
   expect weakest([pier, ledge, block(0, 5, 2, 1, air)]).map(joint => (joint.x, joint.top)) == (3, 5)
 }
 
+test "a window above a neck doesn't save it" {
+  (neck, head) = (block(20, 0, 2, 5, packed(40)), block(16, 5, 13, 14, packed(40)))
+  expect weakest([neck, head])?.x == 21
+  expect weakest([neck, head, block(20, 11, 2, 2, air)])?.x == 21
+}
+
 test "a ledge cracks where it has dried out" {
   expect weakest([pier, block(4, 10, 10, 6, packed(40)), block(9, 10, 1, 6, packed(6))])?.x == 9
 }
