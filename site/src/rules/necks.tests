@@ -1,0 +1,122 @@
+import ./cell { Cell }
+import ./grid { Grid }
+import ./overhangs { Joint }
+import ./sandbox { Block, air, block, packed, sandbox }
+import ./survey { Survey }
+
+const firm = packed(40)
+
+fn all_joints(sand: Grid) -> List<Joint> { overhangs.joints(sand, Survey(sand)) }
+
+// ## One neck, on any footing
+
+// Each of these is level on top, at row 20, from column 14 to column 45.
+type Footing = solid | window | gate | bridge | ledge_from_left | ledge_from_right
+
+fn Footing.blocks(self, under: Int) -> List<Block> {
+  opening = match self {
+    :solid => block(0, 0, 0, 0, air)
+    :window => block(under - 1, 6, 3, 6, air)
+    :gate => block(under - 4, 0, 10, 13, air)
+    :bridge => block(14, 0, 32, 12, air)
+    :ledge_from_left => block(14, 0, 46, 12, air)
+    :ledge_from_right => block(0, 0, 46, 12, air)
+  }
+
+  [block(4, 0, 52, 20, firm), opening]
+}
+
+type Column = Int where 20 <= it <= 33
+type Thinness = Int where 1 <= it <= 7
+type Reach = Int where 0 <= it <= 12
+type Packed = Int where 45 <= it <= 50
+type Moist = Int where 10 <= it <= 80
+
+// A neck in rows 20 to 23, under a head that reaches out to each side and may have a window.
+data Figure {
+  x: Column,
+  width: Thinness,
+  grains: Packed,
+  wetness: Moist,
+  left: Reach,
+  right: Reach,
+  window: Column?,
+}
+
+fn Figure.neck_sand(self) -> Cell { Cell.sand(@grains, @wetness) }
+
+fn Figure.blocks(self) -> List<Block> {
+  var blocks: List<Block> = [
+    block(@x, 20, @width, 4, @neck_sand()),
+    block(@x - @left, 24, @left + @width + @right, 10, firm),
+  ]
+  if @window is some(x) and @x - @left < x < @x + @width + @right - 2 {
+    blocks.push(block(x, 27, 2, 4, air))
+  }
+
+  blocks
+}
+
+// A slow model. Each cell of the head weighs 54, and bends the nearer edge of the neck by that
+// times how far it's out. A neck of one cell is both of its own edges.
+fn Figure.expected_strain(self) -> Int {
+  sand = sandbox(60, @blocks())
+  var leftward = 0, rightward = 0
+  for x in 0..60 {
+    for y in 24..34 {
+      if not sand.is_solid(x, y) { continue }
+      leftward += 54 * max(@x - x, 0)
+      rightward += 54 * max(x - (@x + @width - 1), 0)
+    }
+  }
+
+  bending = if @width == 1 { leftward + rightward } else { max(leftward, rightward) }
+  bending * 100 / (@neck_sand().bond() * @width * @width)
+}
+
+test "a neck's strain comes from its own width and sand, and what it carries" (figure: Figure) {
+  for footing in Footing.all {
+    found = all_joints(sandbox(60, footing.blocks(under: figure.x) + figure.blocks()))
+    in_neck = found.filter(joint => 20 <= joint.bottom and joint.top < 24)
+    strain = in_neck.map(joint => joint.strain).max() else 0
+    expect (footing, strain) == (footing, figure.expected_strain())
+  }
+}
+
+// ## Any castle, over any openings
+
+type Height = Int where 0 <= it <= 10
+type Span = Int where 1 <= it <= 12
+type Across = Int where 12 <= it <= 40
+
+// These often overlap, which makes arches, twin necks and ledges at several heights.
+data Pillar { x: Across, width: Thinness, height: Span, left: Reach, right: Reach, depth: Span }
+data Opening { x: Across, y: Height, width: Span, height: Span }
+
+test "no opening lower down eases the strain on a neck" (
+  pillars: [Pillar; 3],
+  carvings: [Opening; 2],
+  openings: [Opening; 4],
+) {
+  var castle: List<Block> = [block(0, 0, 60, 12, firm)]
+  for each in pillars {
+    head_width = each.left + each.width + each.right
+    castle.push(block(each.x, 12, each.width, each.height, firm))
+    castle.push(block(each.x - each.left, 12 + each.height, head_width, each.depth, firm))
+  }
+
+  for each in carvings {
+    castle.push(block(each.x, 13 + each.y, each.width, each.height, air))
+  }
+
+  // The top row of the base is left, so that the castle still has something to stand on.
+  holes =
+    openings.map(each => block(each.x, each.y, each.width, min(each.height, 11 - each.y), air))
+  (solid, pierced) = (sandbox(60, castle), sandbox(60, castle + holes))
+  over_openings = all_joints(pierced)
+  for joint in all_joints(solid) {
+    // A joint of any other kind hangs by its side, over open air.
+    is_in_neck = every y in 0..joint.bottom { solid.is_solid(joint.x, y) }
+    if is_in_neck { expect over_openings.has(joint) }
+  }
+}
