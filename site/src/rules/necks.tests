@@ -120,3 +120,46 @@ test "no opening lower down eases the strain on a neck" (
     if is_in_neck { expect over_openings.has(joint) }
   }
 }
+
+// ## Odd shapes
+
+const pier = block(0, 0, 10, 30, firm)
+
+// The strain on a neck's cell. In these shapes, no joint that hangs by its side is just that cell.
+fn strain_at(blocks: [Block], x: Int, y: Int) -> Int {
+  found = all_joints(sandbox(60, blocks))
+  found.first_where(joint => joint.x == x and joint.bottom == y and joint.top == y)?.strain else 0
+}
+
+// A head that's four cells deep, and reaches out by five, bends its neck by 216 * 15 = 3,240.
+test "a neck is strained just the same with a hole right under its edge" {
+  tower: List<Block> = [pier, block(4, 30, 3, 1, firm), block(4, 31, 8, 4, firm)]
+  expect strain_at(tower, 6, 30) == 36
+  expect strain_at(tower + [block(6, 27, 2, 3, air)], 6, 30) == 36
+}
+
+test "a second neck doesn't help with what leans out beyond the first" {
+  twins = [pier, block(1, 30, 1, 3, firm), block(4, 30, 2, 3, firm), block(1, 33, 10, 4, firm)]
+  expect (strain_at(twins, 1, 31), strain_at(twins, 5, 31)) == (0, 81)
+}
+
+test "a neck carries only the ledges that are above it" {
+  (lower, upper) = (block(8, 10, 5, 4, firm), block(8, 20, 5, 4, firm))
+  post = [block(5, 0, 3, 24, firm), lower, upper]
+  expect (strain_at(post, 7, 5), strain_at(post, 7, 16)) == (72, 36)
+}
+
+// The upright bends it by 54 * 7, and the arm that comes back over it by 54 * 15.
+test "a neck carries a head that doubles back over it" {
+  hook = [block(10, 0, 2, 6, firm), block(12, 4, 1, 7, firm), block(6, 10, 6, 1, firm)]
+  expect strain_at(hook, 11, 2) == (378 + 810) * 100 / 4000
+}
+
+test "sand that dangles under a ledge doesn't carry the ledge" {
+  expect strain_at([pier, block(10, 20, 12, 6, firm), block(12, 15, 1, 5, firm)], 12, 17) == 0
+}
+
+test "an arch doesn't bend its piers, however thin they are" {
+  arch = [block(5, 0, 1, 16, firm), block(6, 10, 30, 6, firm), block(36, 0, 1, 16, firm)]
+  expect (strain_at(arch, 5, 3), strain_at(arch, 36, 3)) == (0, 0)
+}

@@ -5,27 +5,28 @@ import ./cell
 import ./clods { Clod, grains_in }
 import ./dice { Dice }
 import ./grid { Grid, Line }
+import ./necks
 import ./survey { Stack, Survey }
 
 // Only this many cells of a beam's depth add to its strength. The rest is just weight.
-const deepest_beam = 8
+pub const deepest_beam = 8
 
 // The halves of an arch lean on each other, so it carries this many times what a ledge does.
 const arch_advantage = 3
 
-// Where a stack hangs from its neighbors. `strain` is the bending that it bears, as a percentage of
-// what would crack it.
+// Where a stack hangs from its neighbors, or one cell of a neck. `strain` is the bending that it
+// bears, as a percentage of what would crack it.
 pub data Joint { x: Line, bottom: Line, top: Line, strain: Int }
 
 // What a stack has to pass on toward the ground. `weight` is in grains, and `bending` is the sum of
-// each grain's distance from the joint. `row` is the highest one where any of it hangs.
-data Burden { weight: Int = 0, bending: Int = 0, is_in_arch: Bool = false, row: Line = 0 }
+// each grain's distance from the joint.
+data Burden { weight: Int = 0, bending: Int = 0, is_in_arch: Bool = false }
 
 // One cell's hold on the cell beside it, which is part of the stack `support`.
 data Grip { y: Line, is_on_left: Bool, support: Size, bond: cell.Bond }
 
 // The bending that a joint of this many cells can bear.
-fn strength(bond: cell.Bond, depth: Size, is_in_arch: Bool) -> Int {
+pub fn strength(bond: cell.Bond, depth: Size, is_in_arch: Bool) -> Int {
   beam = min(depth, deepest_beam)
   bond * beam * beam * (if is_in_arch { arch_advantage } else { 1 })
 }
@@ -45,11 +46,7 @@ pub proof fn better_sand_bears_more(
 pub fn joints(sand: Grid, ground: Survey) -> List<Joint> {
   var burdens = List.filled(ground.stacks.size, Burden {}), found = List<Joint>()
   for position, stack in reverse ground.stacks {
-    if stack.bottom == 0 {
-      if weakest_neck(sand, stack.x, burdens[position]) is some(neck) { found.push(neck) }
-      continue
-    }
-
+    if stack.bottom == 0 { continue }
     grips = grips_of(sand, ground, position)
     weight = burdens[position].weight + weight_of(sand, stack)
     bending = burdens[position].bending + weight
@@ -59,7 +56,6 @@ pub fn joints(sand: Grid, ground: Survey) -> List<Joint> {
       passed.weight += weight / grips.size
       passed.bending += bending / grips.size
       passed.is_in_arch = passed.is_in_arch or is_in_arch
-      passed.row = max(passed.row, grips[0].y)
     }
 
     limit = strength(grips.sum(grip => grip.bond) / grips.size, grips.size, is_in_arch)
@@ -67,30 +63,7 @@ pub fn joints(sand: Grid, ground: Survey) -> List<Joint> {
     found.push(Joint { x: stack.x, bottom: grips[0].y, top: grips[grips.size - 1].y, strain })
   }
 
-  found
-}
-
-// A ledge also bends the pillar that it hangs from, which matters wherever that's thin. The pillar
-// loses one cell there at a time, and so grows thinner still, until it snaps.
-fn weakest_neck(sand: Grid, x: Line, burden: Burden) -> Joint? {
-  if burden.is_in_arch { return none }
-  var weakest: Joint? = none
-  for y in 0..burden.row {
-    width = width_at(sand, x, y)
-    if width == deepest_beam { continue }
-    strain = burden.bending * 100 / max(strength(sand.at(x, y).bond(), width, false), 1)
-    if strain > (weakest?.strain else 0) { weakest = Joint { x, bottom: y, top: y, strain } }
-  }
-
-  weakest
-}
-
-// How wide the sand is at a solid cell, up to the most that matters.
-fn width_at(sand: Grid, x: Line, y: Line) -> Size {
-  var left = x, right = x + 1
-  while right - left < deepest_beam and sand.is_solid(left - 1, y) { left -= 1 }
-  while right - left < deepest_beam and sand.is_solid(right, y) { right += 1 }
-  right - left
+  found + necks.joints(sand, ground)
 }
 
 // A stack's holds on the stacks that the survey reached before it, from the bottom up.
@@ -116,7 +89,7 @@ fn is_keystone(grips: [Grip]) -> Bool {
 // Quartz is two and a half times as dense as water.
 const drops_per_grain = cell.grain_volume * 5 / 2
 
-fn weight_of(sand: Grid, stack: Stack) -> Int {
+pub fn weight_of(sand: Grid, stack: Stack) -> Int {
   var weight = 0
   for y in stack.bottom..=stack.top {
     weight += sand.at(stack.x, y).grains + sand.at(stack.x, y).water / drops_per_grain

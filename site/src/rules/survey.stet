@@ -52,6 +52,25 @@ pub fn Survey.owner(self, x: Line, y: Line) -> Size? {
   if 0 <= x < @width and 0 <= y < grid.height { Size.of(@owners[index(x, y)]) } else { none }
 }
 
+// The positions of the stacks that touch the one at `position`.
+pub fn Survey.neighbors(self, position: Size) -> List<Size> {
+  stack = @stacks[position]
+  var found = List<Size>()
+  for side in [stack.x - 1, stack.x + 1] {
+    var y = stack.bottom
+    while y <= stack.top {
+      if @owner(side, y) is some(neighbor) {
+        found.push(neighbor)
+        y = @stacks[neighbor].top
+      }
+
+      y += 1
+    }
+  }
+
+  found
+}
+
 fn Survey.spread_from(edit self, sand: Grid, parent: Size) {
   proved require @is_true_of(sand) and parent < @stacks.size
   claim @is_true_of(sand)
