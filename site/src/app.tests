@@ -160,6 +160,19 @@ test "a tower that's cut through is seen to fall, and the postcard keeps it as i
   expect becomes_true(10s, () => tab.downloads().map(file => file.name) == ["finest-moment.png"])
 }
 
+test "a spire that's cut almost through, above its window, is seen to lose its cap" {
+  set_time_limit(10m)
+  tab = open_beach()
+  slash(tab, 85, 78, 94.5)
+  wait(1s)
+  look(tab)
+  expect is_sand(color(tab, 76, 101))
+  slash(tab, 85, 74, 94.5)
+  wait(3s)
+  look(tab)
+  expect not is_sand(color(tab, 76, 101))
+}
+
 fn is_red(color: TestColor) -> Bool { color.r > 170 and color.g < 110 and color.b < 110 }
 
 test "a flag flies where it's planted, and the tool in hand is drawn at the pointer" {

@@ -60,10 +60,13 @@ fn sand_bytes(beach: Beach) -> List<u32> {
     bytes[i] = pack(full, here.wetness() * full / 100, here.packing() * full / 100, 0)
   }
 
+  // A cell of a neck may also hang by its side, and then it shows the worse of the two strains.
   for joint in beach.joints {
+    strain = pack(0, 0, 0, min(joint.strain, 100) * whole / 100)
     for y in joint.bottom..=joint.top {
       if beach.sand.is_solid(joint.x, y) {
-        bytes[index(joint.x, y)] |= pack(0, 0, 0, min(joint.strain, 100) * whole / 100)
+        i = index(joint.x, y)
+        bytes[i] = max(bytes[i], (bytes[i] & pack(255, 255, 255, 0)) | strain)
       }
     }
   }

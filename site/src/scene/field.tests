@@ -1,0 +1,20 @@
+import ../rules/sandbox { air, block, packed, sandbox }
+
+// The strain that's drawn as hairline cracks, as a percentage.
+fn drawn_strain(beach: Beach, x: Int, y: Int) -> Int {
+  Int(sand_bytes(beach)[index(x, y)] >> 24) * 100 / whole
+}
+
+// The head bends its neck by 7,560, and that can bear 9,000. Over an opening, the neck's columns
+// are also strained where they hang by their sides.
+test "hairline cracks warn of a neck in the same way, whatever it stands over" {
+  opening = each(block(0, 0, 0, 0, air), block(18, 40, 5, 6, air), block(8, 34, 30, 12, air))
+  var beach = Beach(sandbox(44, [
+    block(0, 0, 44, 54, packed(40)),
+    opening,
+    block(19, 54, 3, 4, packed(40)),
+    block(19, 58, 10, 5, packed(40)),
+  ]))
+  beach.step()
+  expect [54, 55, 56, 57].map(y => drawn_strain(beach, 21, y)) == [84, 84, 84, 84]
+}
