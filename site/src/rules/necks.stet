@@ -27,9 +27,12 @@ pub fn joints(sand: Grid, ground: Survey) -> List<Joint> {
     if bendings.all(bending => bending == 0) or not neck.is_standing(ground, branches) { continue }
     for across, bending in bendings {
       x = neck.left + across
+      (more_on_left, more_on_right) = (across, neck.columns.size - 1 - across)
       for y in neck.bottom..=neck.top {
         strain = bending * 100 / max(strength(sand.at(x, y).bond(), neck.columns.size, false), 1)
-        if strain > 0 { found.push(Joint { x, bottom: y, top: y, strain }) }
+        if strain > 0 {
+          found.push(Joint { x, bottom: y, top: y, strain, more_on_left, more_on_right })
+        }
       }
     }
   }

@@ -15,8 +15,15 @@ pub const deepest_beam = 8
 const arch_advantage = 3
 
 // Where a stack hangs from its neighbors, or one cell of a neck. `strain` is the bending that it
-// bears, as a percentage of what would crack it.
-pub data Joint { x: Line, bottom: Line, top: Line, strain: Int }
+// bears, as a percentage of what would crack it. A neck goes on for more cells to each side.
+pub data Joint {
+  x: Line,
+  bottom: Line,
+  top: Line,
+  strain: Int,
+  more_on_left: Size = 0,
+  more_on_right: Size = 0,
+}
 
 // What a stack has to pass on toward the ground. `weight` is in grains, and `bending` is the sum of
 // each grain's distance from the joint.

@@ -60,12 +60,14 @@ fn sand_bytes(beach: Beach) -> List<u32> {
     bytes[i] = pack(full, here.wetness() * full / 100, here.packing() * full / 100, 0)
   }
 
-  // A cell of a neck may also hang by its side, and then it shows the worse of the two strains.
+  // A neck shows its strain right across, since one column could fall between the hairlines. A cell
+  // that's in several joints shows the worst.
   for joint in beach.joints {
     strain = pack(0, 0, 0, min(joint.strain, 100) * whole / 100)
-    for y in joint.bottom..=joint.top {
-      if beach.sand.is_solid(joint.x, y) {
-        i = index(joint.x, y)
+    for x in joint.x - joint.more_on_left..=joint.x + joint.more_on_right {
+      for y in joint.bottom..=joint.top {
+        if not beach.sand.is_solid(x, y) { continue }
+        i = index(x, y)
         bytes[i] = max(bytes[i], (bytes[i] & pack(255, 255, 255, 0)) | strain)
       }
     }

@@ -16,5 +16,7 @@ test "hairline cracks warn of a neck in the same way, whatever it stands over" {
     block(19, 58, 10, 5, packed(40)),
   ]))
   beach.step()
-  expect [54, 55, 56, 57].map(y => drawn_strain(beach, 21, y)) == [84, 84, 84, 84]
+  for y in 54..58 {
+    expect [18, 19, 20, 21, 22].map(x => drawn_strain(beach, x, y)) == [0, 84, 84, 84, 0]
+  }
 }
