@@ -1,5 +1,6 @@
 import shading { Vec2 }
 import ./rules/grid
+import ./rules/landing
 
 fn World.leave(edit self, seconds: Int) {
   for _ in 0..seconds * day.steps_per_second { @step(none) }
@@ -132,4 +133,57 @@ test "at sunrise the friend clears a beach that's been abandoned, but not one th
   if is_abandoned { world.idle_steps = patience }
   world.leave(9)
   expect (world.beach.sand.floor_at(60, grid.height) < 37) == is_abandoned
+}
+
+// ## What's cut off comes down
+
+type Across = Int where -5 <= it <= 245
+type Up = Int where -5 <= it <= 125
+type Second = Int where 0 <= it < day.seconds_per_day
+data Gesture { tool: tools.Tool, x: Across, y: Up, to_x: Across, to_y: Up }
+
+fn World.drag(edit self, gesture: Gesture) {
+  (from, to) = (vec2(F32(gesture.x), F32(gesture.y)), vec2(F32(gesture.to_x), F32(gesture.to_y)))
+  @step(none)
+  for at in [from, to] { @step(Hand { tool: gesture.tool, at, is_pressed: true }) }
+}
+
+// One slash from end to end, which cuts off all that's above it.
+fn World.slash(edit self, y: Up, to_y: Up) {
+  @drag(Gesture { tool: :carve, x: -5, y, to_x: 245, to_y })
+}
+
+fn World.raise_keep(edit self, x: Across) {
+  for tool in [tools.Tool.tower, :tower, :spire] { @click(tool, F32(x), 119) }
+}
+
+test "whatever is cut off comes down, anywhere on the real beach and at any time of day" (
+  second: Second,
+  keep: Across,
+  gestures: [Gesture; 4],
+  cut: (Up, Up),
+) {
+  set_time_limit(10m)
+  var world = empty_at(second)
+  world.raise_keep(keep)
+  for gesture in gestures { world.drag(gesture) }
+  world.slash(cut.0, cut.1)
+  landing.expect_all_to_land(edit world.beach)
+}
+
+test "a keep that's cut off comes down, at either end of the beach and in the sea at high tide" {
+  set_time_limit(10m)
+  var world = empty_at(150)
+  world.raise_keep(each(0, 100, 200, 239))
+  world.slash(60, 60)
+  expect world.beach.tumbling.any(chunk => chunk.pieces.size > 60)
+  landing.expect_all_to_land(edit world.beach)
+}
+
+test "the whole beach comes down, castle and all, when it's cut off the bedrock" {
+  set_time_limit(10m)
+  var world = World.with_castle()
+  world.slash(2, 2)
+  expect world.beach.tumbling.any(chunk => chunk.pieces.size > 7000)
+  landing.expect_all_to_land(edit world.beach)
 }

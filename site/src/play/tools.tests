@@ -1,6 +1,5 @@
 import ../rules/cell { Load }
-import ../rules/chunks
-import ../rules/clods
+import ../rules/landing
 import ../rules/sandbox { block, loose, sandbox }
 
 const ground = 34
@@ -102,13 +101,10 @@ test "whatever is done with the tools, the falling sand all comes down" (gesture
     )
   }
 
-  // The sun would keep loosening more, so only the sand that's in the air now is followed.
-  var sand = copy beach.sand, tumbling = copy beach.tumbling, falling = copy beach.falling
-  var dice = Dice(1)
-  for _ in 0..600 {
-    chunks.tumble(sand, edit tumbling, edit falling, edit dice)
-    clods.fly(edit sand, edit falling)
-  }
+  landing.expect_all_to_land(edit beach)
 
-  expect sand.cells.sum(each => each.grains) + beach.pail.grains == 50 * ground * 40 + 60_000
+  in_the_air = beach.falling.sum(clod => clod.load.grains)
+    + beach.tumbling.sum(chunk => chunk.pieces.sum(piece => piece.load.grains))
+  expect beach.sand.cells.sum(each => each.grains) + in_the_air + beach.pail.grains
+    == 50 * ground * 40 + 60_000
 }
