@@ -3,7 +3,7 @@
 import shading { Vec2, direction, vec2 }
 import ./cell { Load }
 import ./clods { Clod }
-import ./connection { nothing_floats }
+import ./connection { is_grounded, nothing_floats }
 import ./dice { Dice }
 import ./grid { Grid, Line }
 import ./places { center, line }
@@ -34,31 +34,55 @@ spec fn grains_of(pieces: [Piece]) -> Int { pieces.sum(piece => piece.load.grain
 
 pub spec fn grains_in(chunks: [Chunk]) -> Int { chunks.sum(chunk => grains_of(chunk.pieces)) }
 
-spec fn has_no_new_solids(after: Grid, before: Grid) -> Bool {
-  after.width == before.width and every i in 0..after.cells.size {
-    if after.cells[i].is_solid() { before.cells[i].is_solid() }
+// Whether the cells that were cut off from the ground have lost all of their sand, and no other
+// cell has changed at all.
+pub spec fn is_what_stood(after: Grid, before: Grid) -> Bool {
+  after.width == before.width and every x in 0..before.width {
+    every y in 0..grid.height {
+      if before.is_solid(x, y) and not is_grounded(before, x, y) {
+        after.at(x, y).grains == 0
+      } else {
+        after.at(x, y) == before.at(x, y)
+      }
+    }
+  }
+}
+
+// Whether the only change is that some solid cells have been emptied.
+spec fn is_dug_from(after: Grid, before: Grid) -> Bool {
+  after.width == before.width and every i, each in after.cells {
+    each == before.cells[i] or (before.cells[i].is_solid() and each.grains == 0)
   }
 }
 
 // Takes all the solid sand that the survey didn't reach out of the grid, and sets it falling.
 pub fn release(edit sand: Grid, edit chunks: List<Chunk>, ground: Survey) {
-  proved require ground.is_true_of(sand)
+  proved require ground.is_true_of(sand) and ground.is_complete(sand)
   claim sand.total.grains + grains_in(chunks) == old (sand.total.grains + grains_in(chunks))
   claim nothing_floats(sand)
-  claim ground.is_true_of(sand)  // So none of the sand that it did reach is taken.
+  claim is_what_stood(sand, old sand)
 
   for x in 0..sand.width {
     invariant sand.total.grains + grains_in(chunks) == old (sand.total.grains + grains_in(chunks))
+    invariant is_dug_from(sand, old sand)
 
     for y in 0..grid.height {
       invariant sand.total.grains + grains_in(chunks) == old (sand.total.grains + grains_in(chunks))
       invariant ground.is_true_of(sand) and ground.covers(sand, grid.index(x, y))
+      invariant is_dug_from(sand, old sand)
 
       if is_adrift(sand, ground, x, y) { chunks.push(lift(edit sand, ground, x, y)) }
     }
   }
 
   proof survey.nothing_floats_if_covered(ground, sand)
+  prove every x in 0..sand.width {
+    every y in 0..grid.height {
+      (ground.owner(x, y) is not none) == is_grounded(old sand, x, y)
+    }
+  } by {
+    survey.finds_exactly_the_grounded(ground, old sand, x, y)
+  }
 }
 
 fn is_adrift(sand: Grid, ground: Survey, x: Line, y: Line) -> Bool {
@@ -70,7 +94,7 @@ fn lift(edit sand: Grid, ground: Survey, x: Line, y: Line) -> Chunk {
   proved require ground.is_true_of(sand) and is_adrift(sand, ground, x, y)
   claim ground.is_true_of(sand)
   claim sand.total.grains + grains_of(result.pieces) == old sand.total.grains
-  claim has_no_new_solids(sand, old sand)
+  claim is_dug_from(sand, old sand)
   claim not sand.is_solid(x, y)
 
   var pieces: List<Piece> = [dig_piece(edit sand, x, y)], edges: List<(Line, Line)> = [(x, y)]
@@ -83,7 +107,7 @@ fn lift(edit sand: Grid, ground: Survey, x: Line, y: Line) -> Chunk {
       (at_x, at_y + 1),
     ] {
       invariant sand.total.grains + grains_of(pieces) == old sand.total.grains
-      invariant has_no_new_solids(sand, first_dug) and ground.is_true_of(sand)
+      invariant is_dug_from(sand, first_dug) and ground.is_true_of(sand)
 
       if is_adrift(sand, ground, next_x, next_y) {
         pieces.push(dig_piece(edit sand, next_x, next_y))
@@ -99,7 +123,7 @@ fn lift(edit sand: Grid, ground: Survey, x: Line, y: Line) -> Chunk {
 fn dig_piece(edit sand: Grid, x: Line, y: Line) -> Piece {
   proved require sand.has(x, y)
   claim sand.total.grains + result.load.grains == old sand.total.grains
-  claim sand.width == old sand.width and not sand.is_solid(x, y)
+  claim sand.width == old sand.width and sand.at(x, y).grains == 0
   claim every i, each in sand.cells { i == grid.index(x, y) or each == (old sand.cells)[i] }
 
   var load = Load {}

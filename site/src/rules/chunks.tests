@@ -38,16 +38,15 @@ test "rubble that's flung past the end of the beach still lands on it" {
   expect chunks.is_empty() and falling.is_empty()
 }
 
-// A slow model, which grows the ground by one cell at a time until nothing more joins it.
-fn connected_cells(sand: Grid, rows: Int) -> Set<(Int, Int)> {
+// A slow model, which grows a piece by one cell at a time until nothing more joins it.
+fn grown_from(sand: Grid, rows: Int, is_seed: fn(Int, Int) -> Bool) -> Set<(Int, Int)> {
   var found = Set<(Int, Int)>()
   loop {
     before = found.size
     for x in 0..sand.width {
       for y in 0..rows {
-        touches =
-          y == 0 or [(x - 1, y), (x + 1, y), (x, y - 1), (x, y + 1)].any(at => found.has(at))
-        if touches and sand.is_solid(x, y) { found.add((x, y)) }
+        touches = [(x - 1, y), (x + 1, y), (x, y - 1), (x, y + 1)].any(at => found.has(at))
+        if (touches or is_seed(x, y)) and sand.is_solid(x, y) { found.add((x, y)) }
       }
     }
 
@@ -55,16 +54,29 @@ fn connected_cells(sand: Grid, rows: Int) -> Set<(Int, Int)> {
   }
 }
 
-test "exactly the sand that's cut off from the ground falls" (rows: [u8; 8]) {
-  var sand = Grid(8, (x, y) => if ((rows.get(y) else 0) >> x) & 1 == 0 and y < 8 {
+fn drawn_by(rows: [u8]) -> Grid {
+  Grid(8, (x, y) => if ((rows.get(y) else 0) >> x) & 1 == 0 and y < 8 {
     packed(40)
   } else {
     sandbox.air
   })
+}
 
-  connected = connected_cells(sand, 8)
+test "exactly the sand that's cut off from the ground falls" (rows: [u8; 8]) {
+  var sand = drawn_by(rows)
+  connected = grown_from(sand, 8, (_, y) => y == 0)
   _ = released_from(edit sand)
   for x in 0..8 {
     for y in 0..8 { expect sand.is_solid(x, y) == connected.has((x, y)) }
+  }
+}
+
+test "each piece that's cut off is lifted whole, and from just where it was" (rows: [u8; 8]) {
+  before = drawn_by(rows)
+  var sand = copy before
+  for chunk in released_from(edit sand) {
+    places = chunk.pieces.map(piece => chunk.body.at + piece.offset)
+    cells: List<(Int, Int)> = places.map(at => (Int(line(at.x)), Int(line(at.y))))
+    expect cells.sorted() == grown_from(before, 8, (x, y) => (x, y) == cells[0]).keys().sorted()
   }
 }

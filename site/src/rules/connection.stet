@@ -3,7 +3,7 @@ import ./grid { Grid, Line }
 
 // Whether at most this many steps up, down or sideways lead from a cell to the bedrock, through
 // nothing but solid sand.
-spec fn reaches_bedrock(sand: Grid, x: Line, y: Line, steps: Int) -> Bool {
+pub spec fn reaches_bedrock(sand: Grid, x: Line, y: Line, steps: Int) -> Bool {
   decreases steps
 
   if steps <= 0 or not sand.has(x, y) or not sand.is_solid(x, y) { return false }
@@ -14,7 +14,7 @@ spec fn reaches_bedrock(sand: Grid, x: Line, y: Line, steps: Int) -> Bool {
     or reaches_bedrock(sand, x, y + 1, steps - 1)
 }
 
-spec data Steps { count: Int }
+pub spec data Steps { count: Int }
 
 pub spec fn is_grounded(sand: Grid, x: Line, y: Line) -> Bool {
   any steps: Steps { reaches_bedrock(sand, x, y, steps.count) }

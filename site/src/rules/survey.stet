@@ -1,5 +1,5 @@
 // Finds the sand that's connected to the ground.
-import ./connection { is_grounded, nothing_floats }
+import ./connection { Steps, is_grounded, nothing_floats, reaches_bedrock }
 import ./grid { Grid, Line, index }
 
 // An unbroken run of solid cells in one column, from `bottom` to `top`, including both. Unless it
@@ -23,23 +23,33 @@ pub type Survey { pub readonly stacks: List<Stack>, owners: List<i32>, width: gr
     stack.bottom == 0 or (stack.parent < position and stack.touches(@stacks[stack.parent]))
   }
   // The cells that have owners are exactly those of the stacks.
-  claim every stack in @stacks {
+  claim every position, stack in @stacks {
     0 <= stack.x < @width
-      and every y in stack.bottom..=stack.top { @owners[index(stack.x, y)] >= 0 }
+      and every y in stack.bottom..=stack.top { @owners[index(stack.x, y)] == position }
   }
   claim every i, owner in @owners {
-    owner < 0 or (owner < @stacks.size and @stacks[owner].has(i / grid.height, i % grid.height))
+    owner == unreached or (0 <= owner < @stacks.size and @stacks[owner].has(i / grid.height, i % grid.height))
   }
 
 pub fn Survey.new(sand: Grid) -> Survey {
-  claim result.is_true_of(sand)
+  claim result.is_true_of(sand) and result.is_complete(sand)
 
   owners = List.filled(sand.cells.size, unreached)
   var survey = Survey { stacks: [], owners, width: sand.width }
-  for x in 0..sand.width { survey.reach(sand, x, 0, 0) }
+  for x in 0..sand.width {
+    invariant survey.is_true_of(sand) and survey.has_whole_stacks(sand)
+    invariant every done in 0..x { survey.accounts_for(sand, done, 0) }
+
+    survey.reach(sand, x, 0, 0)
+  }
 
   var next: Size = 0
   while next < survey.stacks.size {
+    invariant survey.is_true_of(sand) and survey.has_whole_stacks(sand)
+    invariant every x in 0..sand.width { survey.accounts_for(sand, x, 0) }
+    invariant next <= survey.stacks.size
+    invariant every done in 0..next { survey.has_spread_from(sand, survey.stacks[done]) }
+
     survey.spread_from(sand, next)
     next += 1
   }
@@ -72,22 +82,28 @@ pub fn Survey.neighbors(self, position: Size) -> List<Size> {
 }
 
 fn Survey.spread_from(edit self, sand: Grid, parent: Size) {
-  proved require @is_true_of(sand) and parent < @stacks.size
-  claim @is_true_of(sand)
+  proved require @is_true_of(sand) and @has_whole_stacks(sand) and parent < @stacks.size
+  claim @is_true_of(sand) and @has_whole_stacks(sand) and @extends(old self)
+  claim @has_spread_from(sand, (old @stacks)[parent])
 
   stack = copy @stacks[parent]
   for y in stack.bottom..=stack.top {
+    invariant @is_true_of(sand) and @has_whole_stacks(sand) and @extends(old self)
+    invariant every done in stack.bottom..y {
+      @accounts_for(sand, stack.x - 1, done) and @accounts_for(sand, stack.x + 1, done)
+    }
+
     @reach(sand, stack.x - 1, y, parent)
     @reach(sand, stack.x + 1, y, parent)
   }
 }
 
 fn Survey.reach(edit self, sand: Grid, x: Line, y: Line, parent: Size) {
-  proved require @is_true_of(sand)
+  proved require @is_true_of(sand) and @has_whole_stacks(sand)
   proved require y == 0
     or (parent < @stacks.size and (@stacks[parent].has(x - 1, y) or @stacks[parent].has(x + 1, y)))
-  claim @is_true_of(sand)
-  claim if parent < old @stacks.size { @stacks.get(parent) == (old @stacks)[parent] }
+  claim @is_true_of(sand) and @has_whole_stacks(sand) and @extends(old self)
+  claim @accounts_for(sand, x, y)
 
   if not sand.has(x, y) or @owners[index(x, y)] != unreached or not sand.is_solid(x, y) { return }
   stack = stack_through(sand, x, y, parent)
@@ -97,7 +113,7 @@ fn Survey.reach(edit self, sand: Grid, x: Line, y: Line, parent: Size) {
 
 fn stack_through(sand: Grid, x: Line, y: Line, parent: Size) -> Stack {
   proved require sand.has(x, y) and sand.is_solid(x, y)
-  claim result.has(x, y) and result.parent == parent
+  claim result.has(x, y) and result.parent == parent and result.is_whole(sand)
   claim every i in index(x, result.bottom)..=index(x, result.top) { sand.cells[i].is_solid() }
 
   var bottom = y, top = y
@@ -154,4 +170,66 @@ proof fn stack_is_grounded(survey: Survey, sand: Grid, position: Size, y: Line) 
     // The path crosses from the parent on that row, and then runs along this stack.
     connection.column_grounds(sand, stack.x, shared_row, y)
   }
+}
+
+// ## Why it reaches all that's connected to the ground
+
+// Whether there's no more solid sand just over a stack, or just under it.
+pub spec fn Stack.is_whole(self, sand: Grid) -> Bool {
+  0 <= @x < sand.width
+    and not sand.is_solid(@x, @top + 1)
+    and (@bottom == 0 or not sand.is_solid(@x, @bottom - 1))
+}
+
+pub spec fn Survey.has_whole_stacks(self, sand: Grid) -> Bool {
+  every stack in @stacks { stack.is_whole(sand) }
+}
+
+// Whether the survey reached this cell, if it's solid.
+spec fn Survey.accounts_for(self, sand: Grid, x: Line, y: Line) -> Bool {
+  if @width == sand.width and sand.has(x, y) and sand.is_solid(x, y) { @owners[index(x, y)] >= 0 }
+}
+
+spec fn Survey.has_spread_from(self, sand: Grid, stack: Stack) -> Bool {
+  0 <= stack.x < sand.width and every y in stack.bottom..=stack.top {
+    @accounts_for(sand, stack.x - 1, y) and @accounts_for(sand, stack.x + 1, y)
+  }
+}
+
+spec fn Survey.extends(self, earlier: Survey) -> Bool {
+  @width == earlier.width
+    and @stacks.size >= earlier.stacks.size
+    and (every position, stack in earlier.stacks { @stacks[position] == stack })
+    and every i, owner in earlier.owners { owner < 0 or @owners[i] == owner }
+}
+
+// Whether it reached the sand on the bedrock, and all that touches any sand that it reached.
+pub spec fn Survey.is_complete(self, sand: Grid) -> Bool {
+  @has_whole_stacks(sand)
+    and (every x in 0..sand.width { @accounts_for(sand, x, 0) })
+    and every stack in @stacks { @has_spread_from(sand, stack) }
+}
+
+pub proof fn finds_exactly_the_grounded(survey: Survey, sand: Grid, x: Line, y: Line) {
+  require survey.is_true_of(sand) and survey.is_complete(sand)
+  claim (survey.owner(x, y) is not none) == is_grounded(sand, x, y)
+
+  if survey.owner(x, y) is some(position) { stack_is_grounded(survey, sand, position, y) }
+  prove every steps: Steps {
+    if reaches_bedrock(sand, x, y, steps.count) { survey.owner(x, y) is not none }
+  } by {
+    follows_path(survey, sand, x, y, steps.count)
+  }
+}
+
+proof fn follows_path(survey: Survey, sand: Grid, x: Line, y: Line, steps: Int) {
+  require survey.is_true_of(sand) and survey.is_complete(sand)
+  decreases steps
+  claim if reaches_bedrock(sand, x, y, steps) { survey.owner(x, y) is not none }
+
+  if steps <= 0 or not sand.has(x, y) { return }
+  follows_path(survey, sand, x - 1, y, steps - 1)
+  follows_path(survey, sand, x + 1, y, steps - 1)
+  follows_path(survey, sand, x, y - 1, steps - 1)
+  follows_path(survey, sand, x, y + 1, steps - 1)
 }
