@@ -1,6 +1,7 @@
 // Works out whether each overhang can carry its weight. An overhang is treated as a beam that's
 // made of stacks, each of which hangs by its side from the stacks that are nearer the ground.
 import shading { vec2 }
+import ./beams
 import ./cell
 import ./clods { Clod, grains_in }
 import ./dice { Dice }
@@ -29,8 +30,8 @@ pub data Joint {
 // each grain's distance from the joint.
 data Burden { weight: Int = 0, bending: Int = 0, is_in_arch: Bool = false }
 
-// One cell's hold on the cell beside it, which is part of the stack `support`.
-data Grip { y: Line, is_on_left: Bool, support: Size, bond: cell.Bond }
+// A stack's hold on a cell beside it, which is part of the stack `support`.
+pub data Grip { x: Line, y: Line, support: Size }
 
 // The bending that a joint of this many cells can bear.
 pub fn strength(bond: cell.Bond, depth: Size, is_in_arch: Bool) -> Int {
@@ -51,37 +52,128 @@ pub proof fn better_sand_bears_more(
 }
 
 pub fn joints(sand: Grid, ground: Survey) -> List<Joint> {
-  var burdens = List.filled(ground.stacks.size, Burden {}), found = List<Joint>()
-  for position, stack in reverse ground.stacks {
-    if stack.bottom == 0 { continue }
-    grips = grips_of(sand, ground, position)
-    weight = burdens[position].weight + weight_of(sand, stack)
-    bending = burdens[position].bending + weight
-    is_in_arch = burdens[position].is_in_arch or is_keystone(grips)
-    for grip in grips {
-      edit passed = burdens[grip.support]
-      passed.weight += weight / grips.size
-      passed.bending += bending / grips.size
-      passed.is_in_arch = passed.is_in_arch or is_in_arch
-    }
+  proved require ground.is_true_of(sand)
 
-    limit = strength(grips.sum(grip => grip.bond) / grips.size, grips.size, is_in_arch)
-    strain = bending * 100 / max(limit, 1)
-    found.push(Joint { x: stack.x, bottom: grips[0].y, top: grips[grips.size - 1].y, strain })
+  beam_joints(sand, ground) + necks.joints(sand, ground)
+}
+
+// Whether this joint is where the stack at `position` hangs, and has that stack's strain.
+pub spec fn Joint.is_of_beam(self, sand: Grid, ground: Survey, position: Int) -> Bool {
+  beams.is_overhang(ground, position)
+    and ground.stacks[position].has(@x, @bottom)
+    and ground.stacks[position].has(@x, @top)
+    and @bottom <= @top
+    and @strain == beams.strain(sand, ground, position)
+}
+
+fn beam_joints(sand: Grid, ground: Survey) -> List<Joint> {
+  proved require ground.is_true_of(sand)
+  claim every position in 0..ground.stacks.size {
+    if beams.is_overhang(ground, position) {
+      any joint in result { joint.is_of_beam(sand, ground, position) }
+    }
   }
 
-  found + necks.joints(sand, ground)
+  claim every joint in result {
+    any position in 0..ground.stacks.size { joint.is_of_beam(sand, ground, position) }
+  }
+
+  var burdens = List.filled(ground.stacks.size, Burden {}), found = List<Joint>()
+  for position, stack in reverse ground.stacks {
+    invariant burdens.size == ground.stacks.size
+    invariant every support in 0..position {
+      burdens[support].is_from(sand, ground, support, position)
+    }
+
+    invariant every done in position..ground.stacks.size {
+      if beams.is_overhang(ground, done) {
+        any joint in found { joint.is_of_beam(sand, ground, done) }
+      }
+    }
+
+    invariant every joint in found {
+      any done in 0..ground.stacks.size { joint.is_of_beam(sand, ground, done) }
+    }
+
+    if stack.bottom == 0 { continue }
+    grips = grips_of(ground, position)
+    weight = burdens[position].weight + weight_of(sand, stack)
+    bending = burdens[position].bending + weight
+    is_in_arch = burdens[position].is_in_arch or is_keystone(stack, grips)
+    prove weight == beams.load(sand, ground, position)
+    prove bending == beams.bending(sand, ground, position)
+    prove is_in_arch == beams.is_in_arch(ground, position)
+    pass_on(edit burdens, grips, Burden { weight, bending, is_in_arch })
+
+    bond = grips.sum(grip => min(sand.at(stack.x, grip.y).bond(), sand.at(grip.x, grip.y).bond()))
+    limit = strength(bond / grips.size, grips.size, is_in_arch)
+    strain = bending * 100 / max(limit, 1)
+    prove strain == beams.strain(sand, ground, position)
+    found.push(Joint { x: stack.x, bottom: grips[0].y, top: grips[grips.size - 1].y, strain })
+    prove found[found.size - 1].is_of_beam(sand, ground, position)
+  }
+
+  found
+}
+
+// Whether this is what the stacks from `first` onward have passed to the one at `support`.
+spec fn Burden.is_from(self, sand: Grid, ground: Survey, support: Int, first: Size) -> Bool {
+  @weight == beams.load_from(sand, ground, support, first)
+    and @bending == beams.bending_from(sand, ground, support, first)
+    and @is_in_arch == any each in first..ground.stacks.size {
+      beams.grips_on(ground, each, support) > 0 and beams.is_in_arch(ground, each)
+    }
+}
+
+// Shares a stack's burden equally among its grips.
+fn pass_on(edit burdens: List<Burden>, grips: [Grip], burden: Burden) {
+  claim burdens.size == old burdens.size
+  claim every support, each in burdens {
+    each.has_shares(
+      (old burdens)[support],
+      burden,
+      grips.count(grip => grip.support == support),
+      grips.size,
+    )
+  }
+
+  for at, grip in grips {
+    invariant burdens.size == old burdens.size
+    invariant every support, each in burdens {
+      each.has_shares(
+        (old burdens)[support],
+        burden,
+        grips[..at].count(done => done.support == support),
+        grips.size,
+      )
+    }
+
+    edit passed = burdens[grip.support]
+    passed.weight += burden.weight / grips.size
+    passed.bending += burden.bending / grips.size
+    passed.is_in_arch = passed.is_in_arch or burden.is_in_arch
+  }
+}
+
+spec fn Burden.has_shares(self, before: Burden, shared: Burden, shares: Int, out_of: Int) -> Bool {
+  @weight == before.weight + shares * (shared.weight / max(out_of, 1))
+    and @bending == before.bending + shares * (shared.bending / max(out_of, 1))
+    and @is_in_arch == (before.is_in_arch or (shares > 0 and shared.is_in_arch))
 }
 
 // A stack's holds on the stacks that the survey reached before it, from the bottom up.
-fn grips_of(sand: Grid, ground: Survey, position: Size) -> List<Grip> {
+fn grips_of(ground: Survey, position: Size) -> List<Grip> {
+  proved require beams.is_overhang(ground, position)
+  claim result == beams.grips(ground, position)
+
   stack = ground.stacks[position]
   var grips = List<Grip>()
   for y in stack.bottom..=stack.top {
-    for side in [stack.x - 1, stack.x + 1] {
-      if ground.owner(side, y) is some(support) and support < position {
-        bond = min(sand.at(stack.x, y).bond(), sand.at(side, y).bond())
-        grips.push(Grip { y, is_on_left: side < stack.x, support, bond })
+    invariant grips == beams.grips_below(ground, position, y)
+
+    for x in [stack.x - 1, stack.x + 1] {
+      if ground.owner(x, y) is some(support) and support < position {
+        grips.push(Grip { x, y, support })
       }
     }
   }
@@ -89,14 +181,16 @@ fn grips_of(sand: Grid, ground: Survey, position: Size) -> List<Grip> {
   grips
 }
 
-fn is_keystone(grips: [Grip]) -> Bool {
-  grips.any(grip => grip.is_on_left) and grips.any(grip => not grip.is_on_left)
+fn is_keystone(stack: Stack, grips: [Grip]) -> Bool {
+  grips.any(grip => grip.x < stack.x) and grips.any(grip => grip.x > stack.x)
 }
 
 // Quartz is two and a half times as dense as water.
 const drops_per_grain = cell.grain_volume * 5 / 2
 
 pub fn weight_of(sand: Grid, stack: Stack) -> Int {
+  claim result == beams.weight(sand, stack)
+
   var weight = 0
   for y in stack.bottom..=stack.top {
     weight += sand.at(stack.x, y).grains + sand.at(stack.x, y).water / drops_per_grain

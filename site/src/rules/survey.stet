@@ -7,7 +7,7 @@ import ./grid { Grid, Line, index }
 pub data Stack { x: Line, bottom: Line, top: Line, parent: Size }
   where 0 <= bottom <= top < grid.height
 
-spec fn Stack.has(self, x: Int, y: Int) -> Bool { x == @x and @bottom <= y <= @top }
+pub spec fn Stack.has(self, x: Int, y: Int) -> Bool { x == @x and @bottom <= y <= @top }
 
 spec fn Stack.touches(self, other: Stack) -> Bool {
   (@x - other.x).abs() == 1 and @bottom <= other.top and other.bottom <= @top
@@ -28,7 +28,8 @@ pub type Survey { pub readonly stacks: List<Stack>, owners: List<i32>, width: gr
       and every y in stack.bottom..=stack.top { @owners[index(stack.x, y)] == position }
   }
   claim every i, owner in @owners {
-    owner == unreached or (0 <= owner < @stacks.size and @stacks[owner].has(i / grid.height, i % grid.height))
+    owner == unreached
+      or (0 <= owner < @stacks.size and @stacks[owner].has(i / grid.height, i % grid.height))
   }
 
 pub fn Survey.new(sand: Grid) -> Survey {
