@@ -59,14 +59,17 @@ pub spec fn grips_on(ground: Survey, position: Int, support: Int) -> Int {
   grips(ground, position).count(grip => grip.support == support)
 }
 
-// A grip is as good as the worse of its two cells.
+// A grip from column x is as good as the worse of its two cells.
+spec fn grip_bond(sand: Grid, x: Line, grip: Grip) -> Int {
+  min(sand.at(x, grip.y).bond(), sand.at(grip.x, grip.y).bond())
+}
+
 pub spec fn total_bond(sand: Grid, ground: Survey, position: Int) -> Int {
   require is_overhang(ground, position)
   claim 0 <= result <= cell.best_bond * grips(ground, position).size
 
   x = ground.stacks[position].x
-  grips(ground, position)
-    .sum(grip => min(sand.at(x, grip.y).bond(), sand.at(grip.x, grip.y).bond()))
+  grips(ground, position).sum(grip => grip_bond(sand, x, grip))
 }
 
 pub spec fn is_keystone(ground: Survey, position: Int) -> Bool {
@@ -91,6 +94,8 @@ pub spec fn is_in_arch(ground: Survey, position: Int) -> Bool {
 
 // What a stack passes on is shared equally among its grips.
 pub spec fn share(ground: Survey, position: Int, support: Int, amount: Int) -> Int {
+  claim if amount >= 0 { result >= 0 }
+
   grips_on(ground, position, support) * (amount / max(grips(ground, position).size, 1))
 }
 
@@ -98,6 +103,7 @@ pub spec fn share(ground: Survey, position: Int, support: Int, amount: Int) -> I
 pub spec fn load(sand: Grid, ground: Survey, position: Int) -> Int {
   require 0 <= position < ground.stacks.size
   decreases (ground.stacks.size - position, 0)
+  claim result >= 0
 
   weight(sand, ground.stacks[position]) + load_from(sand, ground, position, position + 1)
 }
@@ -106,6 +112,7 @@ pub spec fn load(sand: Grid, ground: Survey, position: Int) -> Int {
 pub spec fn load_from(sand: Grid, ground: Survey, support: Int, first: Int) -> Int {
   require 0 <= first <= ground.stacks.size
   decreases (ground.stacks.size - first, 1)
+  claim result >= 0
 
   if first == ground.stacks.size { return 0 }
   share(ground, first, support, load(sand, ground, first))
@@ -116,6 +123,7 @@ pub spec fn load_from(sand: Grid, ground: Survey, support: Int, first: Int) -> I
 pub spec fn bending(sand: Grid, ground: Survey, position: Int) -> Int {
   require 0 <= position < ground.stacks.size
   decreases (ground.stacks.size - position, 0)
+  claim result >= 0
 
   load(sand, ground, position) + bending_from(sand, ground, position, position + 1)
 }
@@ -123,6 +131,7 @@ pub spec fn bending(sand: Grid, ground: Survey, position: Int) -> Int {
 pub spec fn bending_from(sand: Grid, ground: Survey, support: Int, first: Int) -> Int {
   require 0 <= first <= ground.stacks.size
   decreases (ground.stacks.size - first, 1)
+  claim result >= 0
 
   if first == ground.stacks.size { return 0 }
   share(ground, first, support, bending(sand, ground, first))
@@ -141,4 +150,195 @@ pub spec fn strain(sand: Grid, ground: Survey, position: Int) -> Int {
   require is_overhang(ground, position)
 
   bending(sand, ground, position) * 100 / max(limit(sand, ground, position), 1)
+}
+
+// ## What follows
+
+// Dry sand and soaked sand can't hang from anything, even with nothing on them.
+pub proof fn unbound_sand_never_hangs(sand: Grid, ground: Survey, position: Size) {
+  require ground.is_true_of(sand) and is_overhang(ground, position)
+  require every y in ground.stacks[position].bottom..=ground.stacks[position].top {
+    sand.at(ground.stacks[position].x, y).wetness() is 0..=5 | 90..=100
+  }
+
+  claim strain(sand, ground, position) > 100
+
+  full_cells_are_heavy(sand, ground, position)
+  prove total_bond(sand, ground, position) == 0
+}
+
+proof fn full_cells_are_heavy(sand: Grid, ground: Survey, position: Size) {
+  require ground.is_true_of(sand) and position < ground.stacks.size
+  claim weight(sand, ground.stacks[position])
+    >= cell.loose_grains * (ground.stacks[position].top + 1 - ground.stacks[position].bottom)
+}
+
+// Whether no cell of `worse` binds better than the same cell of `better`, or weighs less.
+pub spec fn is_no_better(worse: Grid, better: Grid) -> Bool {
+  every x: Line {
+    every y: Line {
+      worse.at(x, y).bond() <= better.at(x, y).bond()
+        and cell_weight(worse.at(x, y)) >= cell_weight(better.at(x, y))
+    }
+  }
+}
+
+// In a castle of the same shape, neither weaker sand nor heavier sand ever eases any strain.
+pub proof fn worse_sand_never_helps(worse: Grid, better: Grid, ground: Survey, position: Size) {
+  require is_no_better(worse, better) and is_overhang(ground, position)
+  claim strain(worse, ground, position) >= strain(better, ground, position)
+
+  heavier_sand_passes_more(worse, better, ground, position, position + 1)
+  heavier_stack(worse, better, ground.stacks[position])
+  x = ground.stacks[position].x
+  sum_le(
+    grips(ground, position),
+    grip => grip_bond(worse, x, grip),
+    grip => grip_bond(better, x, grip),
+  )
+  prove limit(worse, ground, position) <= limit(better, ground, position)
+  prove bending(worse, ground, position) >= bending(better, ground, position)
+}
+
+pub proof fn heavier_stack(worse: Grid, better: Grid, stack: Stack) {
+  require is_no_better(worse, better)
+  claim weight(worse, stack) >= weight(better, stack)
+}
+
+proof fn heavier_sand_passes_more(
+  worse: Grid,
+  better: Grid,
+  ground: Survey,
+  support: Int,
+  first: Int,
+) {
+  require is_no_better(worse, better) and 0 <= first <= ground.stacks.size
+  decreases ground.stacks.size - first
+  claim load_from(worse, ground, support, first) >= load_from(better, ground, support, first)
+  claim bending_from(worse, ground, support, first) >= bending_from(better, ground, support, first)
+
+  if first == ground.stacks.size { return }
+  heavier_sand_passes_more(worse, better, ground, support, first + 1)
+  heavier_sand_passes_more(worse, better, ground, first, first + 1)
+  heavier_stack(worse, better, ground.stacks[first])
+}
+
+// Whether each of these stacks hangs from the one before it, and from nothing else.
+spec fn is_ledge(ground: Survey, ledge: [Size]) -> Bool {
+  ledge.size > 0 and every at, position in ledge {
+    is_overhang(ground, position)
+      and (at == 0 or every grip in grips(ground, position) { grip.support == ledge[at - 1] })
+  }
+}
+
+// Whether nothing else hangs from them.
+spec fn is_bare(ground: Survey, ledge: [Size]) -> Bool {
+  every at, position in ledge {
+    every outer in 0..ground.stacks.size {
+      grips_on(ground, outer, position) == 0 or (at + 1 < ledge.size and outer == ledge[at + 1])
+    }
+  }
+}
+
+spec fn ledge_weight(sand: Grid, ground: Survey, ledge: [Size]) -> Int {
+  ledge.sum(position => if position < ground.stacks.size {
+    weight(sand, ground.stacks[position])
+  } else {
+    0
+  })
+}
+
+// The first stack's weight, plus twice the second's, three times the third's, and so on.
+spec fn leverage(sand: Grid, ground: Survey, ledge: [Size]) -> Int {
+  if ledge.is_empty() { return 0 }
+  ledge_weight(sand, ground, ledge) + leverage(sand, ground, ledge[1..])
+}
+
+// The law of the lever. Shares are rounded down, but that never loses more than a twentieth.
+pub proof fn a_ledge_is_a_lever(sand: Grid, ground: Survey, ledge: [Size]) {
+  require ground.is_true_of(sand) and is_ledge(ground, ledge)
+  claim 20 * bending(sand, ground, ledge[0]) >= 19 * leverage(sand, ground, ledge)
+  claim if is_bare(ground, ledge) {
+    bending(sand, ground, ledge[0]) <= leverage(sand, ground, ledge)
+  }
+
+  lever_by_stacks(sand, ground, ledge)
+}
+
+proof fn lever_by_stacks(sand: Grid, ground: Survey, ledge: [Size]) {
+  require ground.is_true_of(sand) and is_ledge(ground, ledge)
+  decreases ledge.size
+  claim 20 * load(sand, ground, ledge[0])
+    >= 19 * ledge_weight(sand, ground, ledge) + weight(sand, ground.stacks[ledge[0]])
+  claim 20 * bending(sand, ground, ledge[0])
+    >= 19 * leverage(sand, ground, ledge) + weight(sand, ground.stacks[ledge[0]])
+  claim if is_bare(ground, ledge) {
+    load(sand, ground, ledge[0]) <= ledge_weight(sand, ground, ledge)
+      and bending(sand, ground, ledge[0]) <= leverage(sand, ground, ledge)
+  }
+
+  root = ledge[0]
+  prove ledge_weight(sand, ground, ledge)
+    == weight(sand, ground.stacks[root]) + ledge_weight(sand, ground, ledge[1..])
+  if ledge.size == 1 {
+    passed_by_one(sand, ground, root, root + 1, root)
+    return
+  }
+
+  next = ledge[1]
+  prove is_ledge(ground, ledge[1..])
+  prove if is_bare(ground, ledge) { is_bare(ground, ledge[1..]) }
+  lever_by_stacks(sand, ground, ledge[1..])
+  overhang_has_grips(ground, next)
+  full_cells_are_heavy(sand, ground, next)
+  prove root < next and grips_on(ground, next, root) == grips(ground, next).size
+  prove 20 * grips(ground, next).size <= weight(sand, ground.stacks[next])
+  passed_by_one(sand, ground, root, root + 1, next)
+  sole_share(ground, next, root, load(sand, ground, next))
+  sole_share(ground, next, root, bending(sand, ground, next))
+}
+
+proof fn sole_share(ground: Survey, position: Size, support: Size, amount: Int) {
+  require amount >= 0 and grips_on(ground, position, support) == grips(ground, position).size > 0
+  claim amount - grips(ground, position).size <= share(ground, position, support, amount) <= amount
+}
+
+// A stack gets at least its share from `outer`, and no more if nothing else hangs from it.
+proof fn passed_by_one(sand: Grid, ground: Survey, support: Size, first: Int, outer: Size) {
+  require 0 <= first <= ground.stacks.size and outer < ground.stacks.size
+  decreases ground.stacks.size - first
+
+  spec its_load = if outer < first {
+    0
+  } else {
+    share(ground, outer, support, load(sand, ground, outer))
+  }
+
+  spec its_bending = if outer < first {
+    0
+  } else {
+    share(ground, outer, support, bending(sand, ground, outer))
+  }
+
+  claim load_from(sand, ground, support, first) >= its_load
+  claim bending_from(sand, ground, support, first) >= its_bending
+  claim if every other in first..ground.stacks.size {
+    other == outer or grips_on(ground, other, support) == 0
+  } {
+    load_from(sand, ground, support, first) == its_load
+      and bending_from(sand, ground, support, first) == its_bending
+  }
+
+  if first < ground.stacks.size { passed_by_one(sand, ground, support, first + 1, outer) }
+}
+
+proof fn overhang_has_grips(ground: Survey, position: Size) {
+  require is_overhang(ground, position)
+  claim grips(ground, position).size > 0
+
+  stack = ground.stacks[position]
+  parent = ground.stacks[stack.parent]
+  row = max(stack.bottom, parent.bottom)
+  prove ground.owner(parent.x, row) == stack.parent
+  prove every end in row + 1..=stack.top + 1 { grips_below(ground, position, end).size > 0 }
 }

@@ -91,6 +91,21 @@ pub proof fn damp_packed_sand_binds_best(wetness: Percent, looser: Percent, tigh
   claim bond_of(wetness, tighter) <= bond_of(40, tighter)
 }
 
+// The same of whole cells, and that both dampness and packing really make a difference.
+pub proof fn a_cell_binds_by_its_dampness_and_packing(worse: Cell, better: Cell) {
+  require worse.is_solid() and better.is_solid()
+
+  spec is_damp = 20 <= better.wetness() <= 65
+  claim if worse.grains <= better.grains and (is_damp or worse.wetness() == better.wetness()) {
+    worse.bond() <= better.bond()
+  }
+
+  claim if is_damp and worse.grains < better.grains { worse.bond() < better.bond() }
+  claim if is_damp and worse.grains == better.grains and not (20 <= worse.wetness() <= 65) {
+    worse.bond() < better.bond()
+  }
+}
+
 // Sand and water that aren't in a cell, such as what's in the pail or in the air.
 pub data Load { grains: Size = 0, water: Size = 0 }
 

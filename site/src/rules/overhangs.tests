@@ -59,3 +59,34 @@ test "a crack cuts a ledge off from the ground" (seed: u32) {
   crack(edit sand, edit falling, edit dice, Joint { x: 4, bottom: 10, top: 15, strain: 200 })
   expect sand.is_solid(20, 12) and Survey(sand).owner(20, 12) is none
 }
+
+type Packed = Int where 40 <= it <= 50
+type Depth = Int where 1 <= it <= 10
+type Pile = Int where 0 <= it <= 6
+
+// One column of a ledge, which may have more of the same sand piled on it.
+data Slice { grains: Packed, wetness: cell.Percent, pile: Pile }
+
+// A slow model. Each cell bends the root by its weight times how far out it is. Every other column
+// has a pile, so that all of the joints are equally deep.
+test "a ledge's root is strained by its sand and by what it carries, to either side" (
+  slices: [Slice; 9],
+  depth: Depth,
+  is_leftward: Bool,
+) {
+  var blocks: List<Block> = [block(30, 0, 10, 10 + depth, packed(40))], leverage = 0
+  for out, slice in slices {
+    (of, rows) = (Cell.sand(slice.grains, slice.wetness), depth + out % 2 * slice.pile)
+    blocks.push(block(if is_leftward { 29 - out } else { 40 + out }, 10, 1, rows, of))
+    leverage += (out + 1) * rows * (of.grains + of.water / 150)
+  }
+
+  sand = sandbox(70, blocks)
+  root = joints(sand, Survey(sand)).first_where(joint => joint.x == blocks[1].x)
+  limit = max(blocks[1].of.bond() * min(depth, 8).pow(2), 1)
+
+  // Each column rounds down the weight and the bending that it passes on, by less than its depth.
+  rounding = (36 + 8) * (depth - 1)
+  expect root.map(joint => (joint.bottom, joint.top)) == (10, 9 + depth)
+  expect (leverage - rounding) * 100 / limit <= (root?.strain else 0) <= leverage * 100 / limit
+}
