@@ -66,6 +66,17 @@ test "a tower that's cut almost through from the left falls, with or without a w
   expect world.beach.sand.at(72, 80).grains == 0
 }
 
+test "a tower that's cut almost through falls, even against the end of the beach" {
+  set_time_limit(10m)
+  var world = World.empty()
+  world.click(:tower, 2, 110)
+  expect world.beach.sand.is_solid(8, 68)
+  world.carve(vec2(14, 58.5), vec2(2, 58.5))
+  expect world.beach.sand.at(1, 58).grains == 0
+  world.leave(3)
+  expect world.beach.sand.at(8, 68).grains == 0
+}
+
 test "a tower with a modest notch stands, with or without a window below" {
   set_time_limit(10m)
   var world = tower_on_wall(window: each(none, 74))

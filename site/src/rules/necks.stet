@@ -20,7 +20,7 @@ data Piece { stacks: Set<Size>, is_held: Bool }
 // grows thinner still, until it snaps.
 pub fn joints(sand: Grid, ground: Survey) -> List<Joint> {
   var found = List<Joint>()
-  for neck in all_necks(sand, ground) {
+  for neck in all_necks(ground) {
     branches = neck.branches(ground)
     if not branches.any(branch => branch.is_above) { continue }
     bendings = neck.bendings(sand, ground, branches)
@@ -40,7 +40,7 @@ pub fn joints(sand: Grid, ground: Survey) -> List<Joint> {
   found
 }
 
-fn all_necks(sand: Grid, ground: Survey) -> List<Neck> {
+fn all_necks(ground: Survey) -> List<Neck> {
   var necks = List<Neck>()
   for stack in ground.stacks {
     var y = stack.bottom
@@ -48,13 +48,13 @@ fn all_necks(sand: Grid, ground: Survey) -> List<Neck> {
       // Most of the beach is skipped here, a stack at a time.
       if ground.owner(stack.x - 1, y) is some(beside) {
         y = ground.stacks[beside].top
-      } else if thin_width(sand, stack.x, y) is some(width) {
+      } else if thin_width(ground, stack.x, y) is some(width) {
         columns = List.filled_by(width, across => {
           ground.owner(stack.x + across, y) else panic("sand beside a stack is in a stack")
         })
 
         var neck = Neck { left: stack.x, bottom: y, top: y, columns }
-        while neck.top < stack.top and thin_width(sand, stack.x, neck.top + 1) == width {
+        while neck.top < stack.top and thin_width(ground, stack.x, neck.top + 1) == width {
           neck.top += 1
         }
 
@@ -70,10 +70,11 @@ fn all_necks(sand: Grid, ground: Survey) -> List<Neck> {
 }
 
 // How wide the sand is, if this solid cell is at the left end of a row that's thin enough to snap.
-fn thin_width(sand: Grid, x: Line, y: Line) -> Size? {
-  if sand.is_solid(x - 1, y) { return none }
+// The ends of the beach hold nothing up, so they count as open air.
+fn thin_width(ground: Survey, x: Line, y: Line) -> Size? {
+  if ground.owner(x - 1, y) is not none { return none }
   for width in 1..deepest_beam {
-    if not sand.is_solid(x + width, y) { return width }
+    if ground.owner(x + width, y) is none { return width }
   }
 
   none

@@ -163,3 +163,10 @@ test "an arch doesn't bend its piers, however thin they are" {
   arch = [block(5, 0, 1, 16, firm), block(6, 10, 30, 6, firm), block(36, 0, 1, 16, firm)]
   expect (strain_at(arch, 5, 3), strain_at(arch, 36, 3)) == (0, 0)
 }
+
+// The ends of the beach don't hold sand up, so they can't stiffen a neck either.
+test "a neck is strained just the same against either end of the beach" {
+  expect strain_at([block(20, 0, 3, 10, firm), block(20, 10, 8, 4, firm)], 22, 5) == 36
+  expect strain_at([block(0, 0, 3, 10, firm), block(0, 10, 8, 4, firm)], 2, 5) == 36
+  expect strain_at([block(57, 0, 3, 10, firm), block(52, 10, 8, 4, firm)], 57, 5) == 36
+}

@@ -6,12 +6,13 @@ fn weakest(blocks: [Block]) -> Joint? {
   failing(joints(sand, Survey(sand)))
 }
 
-const pier = block(0, 0, 4, 16, packed(40))
+// It's too wide to be a neck.
+const pier = block(0, 0, 8, 16, packed(40))
 
 // The longest ledge of this sand, six cells deep, that can stand out from the pier.
 fn longest_ledge(of: Cell) -> Int {
   var length = 0
-  while weakest([pier, block(4, 10, length + 1, 6, of)]) is none { length += 1 }
+  while weakest([pier, block(8, 10, length + 1, 6, of)]) is none { length += 1 }
   length
 }
 
@@ -26,21 +27,21 @@ test "a ledge reaches farther the harder it's packed" {
 }
 
 test "a weight breaks a ledge at its root, unless it's put close to the wall" {
-  ledge = block(4, 10, 12, 6, packed(40))
-  expect weakest([pier, ledge, block(5, 16, 3, 8, loose(40))]) is none
-  expect weakest([pier, ledge, block(13, 16, 3, 8, loose(40))])?.x == 4
+  ledge = block(8, 10, 12, 6, packed(40))
+  expect weakest([pier, ledge, block(9, 16, 3, 8, loose(40))]) is none
+  expect weakest([pier, ledge, block(17, 16, 3, 8, loose(40))])?.x == 8
 }
 
 test "an arch spans more than two ledges could, but not any distance" {
-  expect weakest([pier, block(4, 10, 44, 6, packed(40)), block(48, 0, 4, 16, packed(40))]) is none
-  expect weakest([pier, block(4, 10, 56, 6, packed(40)), block(60, 0, 4, 16, packed(40))])
+  expect weakest([pier, block(8, 10, 44, 6, packed(40)), block(52, 0, 4, 16, packed(40))]) is none
+  expect weakest([pier, block(8, 10, 56, 6, packed(40)), block(64, 0, 4, 16, packed(40))])
     is not none
 }
 
 test "a ledge snaps a pillar that's been carved thin" {
-  ledge = block(4, 10, 10, 6, packed(40))
+  ledge = block(8, 10, 10, 6, packed(40))
   expect weakest([pier, ledge]) is none
-  expect weakest([pier, ledge, block(0, 5, 2, 1, air)]).map(joint => (joint.x, joint.top)) == (3, 5)
+  expect weakest([pier, ledge, block(0, 5, 6, 1, air)]).map(joint => (joint.x, joint.top)) == (7, 5)
 }
 
 test "a window above a neck doesn't save it" {
@@ -50,14 +51,14 @@ test "a window above a neck doesn't save it" {
 }
 
 test "a ledge cracks where it has dried out" {
-  expect weakest([pier, block(4, 10, 10, 6, packed(40)), block(9, 10, 1, 6, packed(6))])?.x == 9
+  expect weakest([pier, block(8, 10, 10, 6, packed(40)), block(13, 10, 1, 6, packed(6))])?.x == 13
 }
 
 test "a crack cuts a ledge off from the ground" (seed: u32) {
-  var sand = sandbox(30, [pier, block(4, 10, 20, 6, packed(40))])
+  var sand = sandbox(30, [pier, block(8, 10, 20, 6, packed(40))])
   var falling = List<Clod>(), dice = Dice(seed)
-  crack(edit sand, edit falling, edit dice, Joint { x: 4, bottom: 10, top: 15, strain: 200 })
-  expect sand.is_solid(20, 12) and Survey(sand).owner(20, 12) is none
+  crack(edit sand, edit falling, edit dice, Joint { x: 8, bottom: 10, top: 15, strain: 200 })
+  expect sand.is_solid(24, 12) and Survey(sand).owner(24, 12) is none
 }
 
 type Packed = Int where 40 <= it <= 50
