@@ -2,12 +2,14 @@
 // piece of sand. What's under it only decides whether it stands on anything, so that it's strained
 // alike on the beach, over a window or on a bridge.
 import ./grid { Grid, Line }
+import ./leaning { hangs, is_branch, is_held_at, is_lower_branch, moment }
 import ./overhangs { Joint, deepest_beam, strength, weight_of }
+import ./paths { are_joined, are_linked, has_another_way }
 import ./survey { Stack, Survey }
 
 // Rows of sand that have open air at both ends, and are narrower than the deepest beam. `columns`
 // has the positions of the stacks that run through them, from left to right.
-data Neck { left: Line, bottom: Line, top: Line, columns: List<Size> }
+pub data Neck { left: Line, bottom: Line, top: Line, columns: List<Size> }
 
 // Where the stack at `position` touches one of a neck's columns, either above the neck or below it.
 data Branch { position: Size, x: Line, is_above: Bool }
@@ -80,11 +82,60 @@ fn thin_width(ground: Survey, x: Line, y: Line) -> Size? {
   none
 }
 
-// These are in order from left to right.
+spec fn Neck.has_branch(self, ground: Survey, branch: Branch) -> Bool {
+  is_branch(ground, self, branch.position, branch.x - @left)
+    and branch.is_above == (ground.stacks[branch.position].bottom > @top)
+}
+
+spec fn are_left_to_right(branches: [Branch]) -> Bool {
+  every later in 0..branches.size {
+    every earlier in 0..later { branches[earlier].x <= branches[later].x }
+  }
+}
+
+spec fn Neck.has_just(self, ground: Survey, branches: [Branch]) -> Bool {
+  are_left_to_right(branches)
+    and (every branch in branches { @has_branch(ground, branch) })
+    and every across in 0..@columns.size {
+      every position: Size {
+        if is_branch(ground, self, position, across) {
+          any branch in branches { branch.position == position and branch.x == @left + across }
+        }
+      }
+    }
+}
+
 fn Neck.branches(self, ground: Survey) -> List<Branch> {
+  claim @has_just(ground, result)
+
   var branches = List<Branch>()
   for across, column in @columns {
-    for position in ground.neighbors(column) {
+    invariant are_left_to_right(branches)
+    invariant every branch in branches { @has_branch(ground, branch) and branch.x < @left + across }
+    invariant every done in 0..across {
+      every position: Size {
+        if is_branch(ground, self, position, done) {
+          any branch in branches { branch.position == position and branch.x == @left + done }
+        }
+      }
+    }
+
+    neighbors = ground.neighbors(column)
+    for at, position in neighbors {
+      invariant are_left_to_right(branches)
+      invariant every branch in branches {
+        @has_branch(ground, branch) and branch.x <= @left + across
+      }
+
+      invariant every done in 0..=across {
+        every other: Size {
+          if is_branch(ground, self, other, done)
+              and (done < across or neighbors[..at].has(other)) {
+            any branch in branches { branch.position == other and branch.x == @left + done }
+          }
+        }
+      }
+
       if @columns.has(position) { continue }
       is_above = ground.stacks[position].bottom > @top
       branches.push(Branch { position, x: @left + across, is_above })
@@ -96,49 +147,268 @@ fn Neck.branches(self, ground: Survey) -> List<Branch> {
 
 // Whether it's held up from below. One that only dangles from a ledge doesn't carry that ledge.
 fn Neck.is_standing(self, ground: Survey, branches: [Branch]) -> Bool {
-  @columns.any(column => ground.stacks[column].bottom == 0)
-    or branches.any(branch => not branch.is_above and @piece_from(ground, branch, Set()).is_held)
+  proved require @has_just(ground, branches)
+  claim result == leaning.is_standing(ground, self)
+
+  if @columns.any(column => ground.stacks[column].bottom == 0) { return true }
+  for at, branch in branches {
+    invariant every done in branches[..at] {
+      done.is_above or not has_another_way(ground, @columns, done.position)
+    }
+
+    if not branch.is_above and @piece_from(ground, branch, Set()).is_held { return true }
+  }
+
+  false
 }
 
 // How much each column is bent by the pieces that hang from the neck and from nothing else. So an
 // arch doesn't bend its piers. Each stack of a piece bends the nearest place where that's held.
 fn Neck.bendings(self, sand: Grid, ground: Survey, branches: [Branch]) -> List<Int> {
+  proved require @has_just(ground, branches)
+  claim result.size == @columns.size
+  claim every across, bending in result { bending == leaning.bending(sand, ground, self, across) }
+
   var bendings = List.filled(@columns.size, 0)
 
   // A piece that's also joined on below the neck doesn't hang from it. Nor does one that runs into
   // an earlier piece, since the search of that one can only have stopped short because it's held.
   var met = Set.of(branches.filter(each => not each.is_above).map(each => each.position))
-  for branch in branches {
+  spec var counted = List<Size>()
+  for at, branch in branches {
+    invariant bendings.size == @columns.size
+    invariant every across, bending in bendings {
+      bending == counted.sum(each => moment(sand, ground, self, each, across))
+    }
+
+    invariant every done in branches[..at] { met.has(done.position) }
+    invariant counted.all_distinct(each => each)
+    invariant @has_met(ground, met, counted)
+
     if met.has(branch.position) { continue }
     piece = @piece_from(ground, branch, met)
+    proof @meets_piece(ground, met, counted, branch.position)
+    spec earlier = met
     met.add_all(piece.stacks)
-    if piece.is_held { continue }
-    holds = branches.filter(other => piece.stacks.has(other.position))
-    for position in piece.stacks {
-      stack = ground.stacks[position]
-      held_at = stack.x.clamp(holds[0].x, holds[holds.size - 1].x)
-      bendings[held_at - @left] += weight_of(sand, stack) * (stack.x - held_at).abs()
+    if piece.is_held {
+      prove @has_met(ground, met, counted)
+      continue
     }
+
+    holds = branches.filter(other => piece.stacks.has(other.position))
+    (first, last) = (holds[0].x, holds[holds.size - 1].x)
+    prove every hold in holds { first <= hold.x <= last }
+    prove @is_held_between(ground, branch.position, first - @left, last - @left)
+    @bend(edit bendings, sand, ground, piece.stacks, first, last)
+    spec counted = counted + piece.stacks.keys()
+  }
+
+  prove every across in 0..@columns.size {
+    counted.sum(each => moment(sand, ground, self, each, across))
+      == leaning.bending(sand, ground, self, across)
+  } by {
+    prove every position in 0..ground.stacks.size {
+      if hangs(ground, self, position) and is_held_at(ground, self, position, across) {
+        counted.has(position)
+      }
+    } by {
+      @misses_nothing(ground, branches, met, counted, position, across)
+    }
+
+    leaning.adds_up(sand, ground, self, counted, across)
   }
 
   bendings
 }
 
+// Whether `met` has all the lower branches, and `counted` has just those of its stacks that hang,
+// along with all that's joined to them.
+spec fn Neck.has_met(self, ground: Survey, met: Set<Size>, counted: [Size]) -> Bool {
+  (every each: Size {
+    if is_lower_branch(ground, self, each) { met.has(each) }
+  })
+    and (every each: Size {
+      counted.has(each) == (met.has(each) and hangs(ground, self, each))
+    })
+    and every each: Size {
+      every other: Size {
+        if counted.has(each) and are_joined(ground, @columns, each, other) { counted.has(other) }
+      }
+    }
+}
+
+proof fn Neck.meets_piece(self, ground: Survey, met: Set<Size>, counted: [Size], start: Size) {
+  require @has_met(ground, met, counted) and not met.has(start)
+  claim every each: Size {
+    if are_joined(ground, @columns, start, each) {
+      hangs(ground, self, each) == hangs(ground, self, start)
+        and not counted.has(each)
+        and (every other: Size {
+          are_joined(ground, @columns, start, other) == are_joined(ground, @columns, each, other)
+        })
+    }
+  }
+
+  prove every each: Size {
+    if are_joined(ground, @columns, start, each) {
+      hangs(ground, self, each) == hangs(ground, self, start)
+        and not counted.has(each)
+        and (every other: Size {
+          are_joined(ground, @columns, start, other) == are_joined(ground, @columns, each, other)
+        })
+    }
+  } by {
+    paths.joined_alike(ground, @columns, start, each)
+  }
+}
+
+proof fn Neck.misses_nothing(
+  self,
+  ground: Survey,
+  branches: [Branch],
+  met: Set<Size>,
+  counted: [Size],
+  position: Size,
+  across: Int,
+) {
+  require @has_just(ground, branches) and @has_met(ground, met, counted)
+  require every branch in branches { met.has(branch.position) }
+  require hangs(ground, self, position) and is_held_at(ground, self, position, across)
+  claim counted.has(position)
+
+  prove every other: Size {
+    if are_joined(ground, @columns, position, other) and is_branch(ground, self, other, across) {
+      counted.has(position)
+    }
+  } by {
+    paths.joined_alike(ground, @columns, position, other)
+    prove met.has(other) and hangs(ground, self, other)
+  }
+}
+
+// Whether a stack hangs, and these are the outermost columns that hold it.
+spec fn Neck.is_held_between(self, ground: Survey, position: Size, first: Int, last: Int) -> Bool {
+  position < ground.stacks.size
+    and hangs(ground, self, position)
+    and is_held_at(ground, self, position, first)
+    and is_held_at(ground, self, position, last)
+    and every across in 0..@columns.size {
+      if is_held_at(ground, self, position, across) { first <= across <= last }
+    }
+}
+
+fn Neck.bend(
+  self,
+  edit bendings: List<Int>,
+  sand: Grid,
+  ground: Survey,
+  piece: Set<Size>,
+  first: Line,
+  last: Line,
+) {
+  proved require every position in piece {
+    @is_held_between(ground, position, first - @left, last - @left)
+  }
+
+  proved require bendings.size == @columns.size
+  claim bendings.size == old bendings.size
+  claim every across, bending in bendings {
+    bending
+      == (old bendings)[across] + piece.keys().sum(each => moment(sand, ground, self, each, across))
+  }
+
+  for at in 0..piece.size {
+    invariant bendings.size == old bendings.size
+    invariant every across, bending in bendings {
+      bending
+        == (old bendings)[across]
+          + piece.keys()[..at].sum(each => moment(sand, ground, self, each, across))
+    }
+
+    position = piece.key_at(at)
+    stack = ground.stacks[position]
+    held_at = stack.x.clamp(first, last)
+    prove @is_held_between(ground, position, first - @left, last - @left)
+    prove every across in 0..@columns.size {
+      leaning.lever(ground, self, position, across)
+        == if across == held_at - @left { (stack.x - held_at).abs() } else { 0 }
+    }
+
+    bendings[held_at - @left] += weight_of(sand, stack) * (stack.x - held_at).abs()
+  }
+}
+
 // It's held if it leads to the bedrock, or to one of `supports`.
 fn Neck.piece_from(self, ground: Survey, branch: Branch, supports: Set<Size>) -> Piece {
+  proved require paths.is_left(ground, @columns, branch.position)
+  claim result.stacks.has(branch.position)
+  claim every each: Size {
+    if result.stacks.has(each) { are_joined(ground, @columns, branch.position, each) }
+  }
+
+  claim result.is_held
+    == (has_another_way(ground, @columns, branch.position) or any each: Size {
+      supports.has(each) and are_joined(ground, @columns, branch.position, each)
+    })
+
+  claim result.is_held or every each: Size {
+    result.stacks.has(each) == are_joined(ground, @columns, branch.position, each)
+  }
+
+  proof paths.joins_itself(ground, @columns, branch.position)
   var stacks = Set.of([branch.position]), next: Size = 0
   while next < stacks.size {
+    invariant next <= stacks.size and stacks.has(branch.position)
+    invariant every each: Size {
+      if stacks.has(each) { are_joined(ground, @columns, branch.position, each) }
+    }
+
+    invariant every done in 0..next {
+      not paths.is_on_bedrock(ground, stacks.key_at(done))
+        and not supports.has(stacks.key_at(done))
+        and every each: Size {
+          if are_linked(ground, @columns, stacks.key_at(done), each) { stacks.has(each) }
+        }
+    }
+
     position = stacks.key_at(next)
+    proof paths.joined_alike(ground, @columns, branch.position, position)
+    prove if @columns.all(column => position < column) {
+      has_another_way(ground, @columns, position)
+    } by {
+      paths.earlier_stacks_have_another_way(ground, @columns, position)
+    }
 
     // The survey can't have come through the columns to a stack that it reached before them.
     is_grounded = ground.stacks[position].bottom == 0 or @columns.all(column => position < column)
     if is_grounded or supports.has(position) { return Piece { stacks, is_held: true } }
-    for neighbor in ground.neighbors(position) {
-      if not @columns.has(neighbor) { stacks.add(neighbor) }
+    prove every each: Size {
+      if are_linked(ground, @columns, position, each) {
+        are_joined(ground, @columns, branch.position, each)
+      }
+    } by {
+      paths.link_joins(ground, @columns, branch.position, position, each)
     }
+
+    @add_neighbors(ground, position, edit stacks)
 
     next += 1
   }
 
+  proof paths.no_path_leaves(ground, @columns, stacks, branch.position)
   Piece { stacks, is_held: false }
+}
+
+fn Neck.add_neighbors(self, ground: Survey, position: Size, edit stacks: Set<Size>) {
+  proved require paths.is_left(ground, @columns, position)
+  claim every each: Size {
+    stacks.has(each) == ((old stacks).has(each) or are_linked(ground, @columns, position, each))
+  }
+
+  claim stacks.size >= old stacks.size
+  claim every at in 0..old stacks.size { stacks.key_at(at) == (old stacks).key_at(at) }
+
+  for neighbor in ground.neighbors(position) {
+    if not @columns.has(neighbor) { stacks.add(neighbor) }
+  }
 }

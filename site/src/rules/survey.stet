@@ -63,13 +63,27 @@ pub fn Survey.owner(self, x: Line, y: Line) -> Size? {
   if 0 <= x < @width and 0 <= y < grid.height { Size.of(@owners[index(x, y)]) } else { none }
 }
 
+pub spec fn Survey.are_touching(self, one: Size, other: Size) -> Bool {
+  one < @stacks.size and other < @stacks.size and @stacks[one].touches(@stacks[other])
+}
+
 // The positions of the stacks that touch the one at `position`.
 pub fn Survey.neighbors(self, position: Size) -> List<Size> {
+  claim every other: Size { result.has(other) == @are_touching(position, other) }
+
   stack = @stacks[position]
   var found = List<Size>()
   for side in [stack.x - 1, stack.x + 1] {
     var y = stack.bottom
     while y <= stack.top {
+      invariant y >= stack.bottom
+      invariant every other: Size {
+        found.has(other)
+          == (@are_touching(position, other)
+            and (@stacks[other].x < side
+              or (@stacks[other].x == side and y > stack.bottom and @stacks[other].bottom < y)))
+      }
+
       if @owner(side, y) is some(neighbor) {
         found.push(neighbor)
         y = @stacks[neighbor].top

@@ -1,0 +1,132 @@
+// What the strain on a neck is, and what follows from that. This file is only for proofs. A neck's
+// columns are counted `across` it, from the left.
+import ./beams { weight }
+import ./grid { Grid, Line }
+import ./necks { Neck }
+import ./overhangs { strength }
+import ./paths { are_joined, has_another_way }
+import ./survey { Survey }
+
+// Whether each of its rows is under eight cells wide, with no sand at either end.
+pub spec fn is_neck(ground: Survey, neck: Neck) -> Bool {
+  0 <= neck.left < grid.max_width
+    and 0 <= neck.bottom <= neck.top < grid.height
+    and 0 < neck.columns.size < 8
+    and every y in neck.bottom..=neck.top { is_row_of(ground, neck.left, neck.columns, y) }
+}
+
+pub spec fn is_row_of(ground: Survey, left: Line, columns: [Size], y: Line) -> Bool {
+  require 0 <= left < grid.max_width and columns.size < 8
+
+  ground.owner(left - 1, y) is none
+    and ground.owner(left + columns.size, y) is none
+    and every across, column in columns { ground.owner(left + across, y) == column }
+}
+
+// Whether a stack touches one of the columns, and isn't one itself.
+pub spec fn is_branch(ground: Survey, neck: Neck, position: Size, across: Int) -> Bool {
+  0 <= across < neck.columns.size
+    and ground.are_touching(neck.columns[across], position)
+    and not neck.columns.has(position)
+}
+
+pub spec fn is_lower_branch(ground: Survey, neck: Neck, position: Size) -> Bool {
+  (any across in 0..neck.columns.size { is_branch(ground, neck, position, across) })
+    and ground.stacks[position].bottom <= neck.top
+}
+
+// Whether it's held up from below, and doesn't just dangle.
+pub spec fn is_standing(ground: Survey, neck: Neck) -> Bool {
+  (any column in neck.columns { paths.is_on_bedrock(ground, column) }) or any lower: Size {
+    is_lower_branch(ground, neck, lower) and has_another_way(ground, neck.columns, lower)
+  }
+}
+
+// Whether a stack would come away without the columns, and is only joined to them above the neck.
+pub spec fn hangs(ground: Survey, neck: Neck, position: Size) -> Bool {
+  not has_another_way(ground, neck.columns, position) and every other: Size {
+    if are_joined(ground, neck.columns, position, other) {
+      not is_lower_branch(ground, neck, other)
+    }
+  }
+}
+
+// Whether the piece that a stack is part of touches this column.
+pub spec fn is_held_at(ground: Survey, neck: Neck, position: Size, across: Int) -> Bool {
+  any other: Size {
+    are_joined(ground, neck.columns, position, other) and is_branch(ground, neck, other, across)
+  }
+}
+
+// A hanging stack bends the outermost column that holds it, by how far it leans out beyond that.
+pub spec fn lever(ground: Survey, neck: Neck, position: Size, across: Int) -> Int {
+  require position < ground.stacks.size
+  claim result >= 0
+
+  if not hangs(ground, neck, position) or not is_held_at(ground, neck, position, across) {
+    return 0
+  }
+
+  lean = ground.stacks[position].x - (neck.left + across)
+  is_outermost = every other in 0..neck.columns.size {
+    if is_held_at(ground, neck, position, other) {
+      if lean > 0 { other <= across } else { other >= across }
+    }
+  }
+
+  if is_outermost { max(lean, -lean) } else { 0 }
+}
+
+pub spec fn moment(sand: Grid, ground: Survey, neck: Neck, position: Int, across: Int) -> Int {
+  claim result >= 0
+
+  if not (0 <= position < ground.stacks.size) { return 0 }
+  weight(sand, ground.stacks[position]) * lever(ground, neck, position, across)
+}
+
+pub spec fn bending(sand: Grid, ground: Survey, neck: Neck, across: Int) -> Int {
+  claim result >= 0
+
+  range_list(0, ground.stacks.size).sum(position => moment(sand, ground, neck, position, across))
+}
+
+// The bending on one cell's column, as a percentage of what that cell can bear in a neck so wide.
+pub spec fn strain(sand: Grid, ground: Survey, neck: Neck, x: Line, y: Line) -> Int {
+  if not is_standing(ground, neck) { return 0 }
+  limit = strength(sand.at(x, y).bond(), neck.columns.size, false)
+  bending(sand, ground, neck, x - neck.left) * 100 / max(limit, 1)
+}
+
+// ## Adding it up a piece at a time
+
+pub proof fn adds_up(sand: Grid, ground: Survey, neck: Neck, counted: [Size], across: Int) {
+  require counted.all_distinct(each => each)
+  require every position in 0..ground.stacks.size {
+    counted.has(position) or moment(sand, ground, neck, position, across) == 0
+  }
+
+  claim counted.sum(each => moment(sand, ground, neck, each, across))
+    == bending(sand, ground, neck, across)
+
+  sum_in_any_order(sand, ground, neck, counted, across)
+}
+
+proof fn sum_in_any_order(sand: Grid, ground: Survey, neck: Neck, counted: [Size], across: Int) {
+  require counted.all_distinct(each => each)
+  decreases counted.size
+  claim counted.sum(each => moment(sand, ground, neck, each, across))
+    == range_list(0, ground.stacks.size)
+      .sum(each => if counted.has(each) { moment(sand, ground, neck, each, across) } else { 0 })
+
+  last = counted.last() else return
+  earlier = counted[..counted.size - 1]
+  sum_in_any_order(sand, ground, neck, earlier, across)
+  if last < ground.stacks.size {
+    sum_differs_at(
+      range_list(0, ground.stacks.size),
+      last,
+      each => if counted.has(each) { moment(sand, ground, neck, each, across) } else { 0 },
+      each => if earlier.has(each) { moment(sand, ground, neck, each, across) } else { 0 },
+    )
+  }
+}
