@@ -130,3 +130,55 @@ proof fn sum_in_any_order(sand: Grid, ground: Survey, neck: Neck, counted: [Size
     )
   }
 }
+
+// ## It doesn't matter how thin rows are grouped into necks
+
+pub proof fn rows_are_strained_alike(
+  sand: Grid,
+  ground: Survey,
+  one: Neck,
+  other: Neck,
+  x: Line,
+  y: Line,
+) {
+  require is_neck(ground, one) and is_neck(ground, other) and one.left == other.left
+  require one.bottom <= y <= one.top and other.bottom <= y <= other.top
+  claim one.columns == other.columns
+  claim strain(sand, ground, one, x, y) == strain(sand, ground, other, x, y)
+
+  prove is_row_of(ground, one.left, one.columns, y)
+    and is_row_of(ground, one.left, other.columns, y)
+  prove one.columns.size == other.columns.size
+  prove identical(one.columns, other.columns)
+  prove every position: Size {
+    is_lower_branch(ground, one, position) == is_lower_branch(ground, other, position)
+  } by {
+    lower_branch_is_under(ground, one, position, y)
+    lower_branch_is_under(ground, other, position, y)
+  }
+
+  prove is_standing(ground, one) == is_standing(ground, other)
+
+  across = x - one.left
+  prove every position in 0..ground.stacks.size {
+    lever(ground, one, position, across) == lever(ground, other, position, across)
+  }
+
+  prove bending(sand, ground, one, across) == bending(sand, ground, other, across)
+}
+
+// No branch starts beside a neck's own rows.
+proof fn lower_branch_is_under(ground: Survey, neck: Neck, position: Size, y: Line) {
+  require is_neck(ground, neck) and neck.bottom <= y <= neck.top
+  claim if is_lower_branch(ground, neck, position) { ground.stacks[position].bottom < y }
+
+  if not is_lower_branch(ground, neck, position) { return }
+  stack = ground.stacks[position]
+  if stack.bottom < y { return }
+  prove is_row_of(ground, neck.left, neck.columns, stack.bottom)
+  prove ground.owner(stack.x, stack.bottom) == position
+  prove neck.left - 1 <= stack.x <= neck.left + neck.columns.size
+  prove if 0 <= stack.x - neck.left < neck.columns.size {
+    neck.columns[stack.x - neck.left] == position
+  }
+}

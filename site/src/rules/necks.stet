@@ -2,7 +2,7 @@
 // piece of sand. What's under it only decides whether it stands on anything, so that it's strained
 // alike on the beach, over a window or on a bridge.
 import ./grid { Grid, Line }
-import ./leaning { hangs, is_branch, is_held_at, is_lower_branch, moment }
+import ./leaning { hangs, is_branch, is_held_at, is_lower_branch, is_neck, moment }
 import ./overhangs { Joint, deepest_beam, strength, weight_of }
 import ./paths { are_joined, are_linked, has_another_way }
 import ./survey { Stack, Survey }
@@ -18,23 +18,98 @@ data Branch { position: Size, x: Line, is_above: Bool }
 // holds them up, it lists only those that were met in finding that out.
 data Piece { stacks: Set<Size>, is_held: Bool }
 
+pub spec fn Neck.has(self, x: Int, y: Int) -> Bool {
+  @left <= x < @left + @columns.size and @bottom <= y <= @top
+}
+
+// Whether a joint is one cell of this neck, and has that cell's strain.
+pub spec fn Neck.has_joint(self, sand: Grid, ground: Survey, joint: Joint) -> Bool {
+  is_neck(ground, self)
+    and @has(joint.x, joint.bottom)
+    and joint.top == joint.bottom
+    and joint.strain == leaning.strain(sand, ground, self, joint.x, joint.bottom)
+}
+
+// Whether each of its cells is among these joints, unless that has no strain.
+pub spec fn Neck.is_among(self, sand: Grid, ground: Survey, found: [Joint]) -> Bool {
+  every x: Line {
+    every y: Line {
+      if @has(x, y) and leaning.strain(sand, ground, self, x, y) > 0 {
+        any joint in found {
+          joint.x == x and joint.bottom == y and @has_joint(sand, ground, joint)
+        }
+      }
+    }
+  }
+}
+
 // Each strained cell of a neck is a joint. An overloaded neck loses one of them at a time, and so
 // grows thinner still, until it snaps.
 pub fn joints(sand: Grid, ground: Survey) -> List<Joint> {
+  proved require ground.is_true_of(sand) and ground.has_whole_stacks(sand)
+  claim every neck: Neck {
+    if is_neck(ground, neck) { neck.is_among(sand, ground, result) }
+  }
+
+  claim every joint in result {
+    any neck: Neck { neck.has_joint(sand, ground, joint) }
+  }
+
   var found = List<Joint>()
-  for neck in all_necks(ground) {
-    branches = neck.branches(ground)
-    if not branches.any(branch => branch.is_above) { continue }
-    bendings = neck.bendings(sand, ground, branches)
-    if bendings.all(bending => bending == 0) or not neck.is_standing(ground, branches) { continue }
-    for across, bending in bendings {
-      x = neck.left + across
-      (more_on_left, more_on_right) = (across, neck.columns.size - 1 - across)
-      for y in neck.bottom..=neck.top {
-        strain = bending * 100 / max(strength(sand.at(x, y).bond(), neck.columns.size, false), 1)
-        if strain > 0 {
-          found.push(Joint { x, bottom: y, top: y, strain, more_on_left, more_on_right })
-        }
+  necks = all_necks(sand, ground)
+  for at, neck in necks {
+    invariant every done in necks[..at] { done.is_among(sand, ground, found) }
+    invariant every joint in found {
+      any done: Neck { done.has_joint(sand, ground, joint) }
+    }
+
+    found.append(neck.joints(sand, ground))
+  }
+
+  prove every neck: Neck {
+    if is_neck(ground, neck) { neck.is_among(sand, ground, found) }
+  } by {
+    neck.is_among_by_rows(sand, ground, necks, found)
+  }
+
+  found
+}
+
+fn Neck.joints(self, sand: Grid, ground: Survey) -> List<Joint> {
+  proved require is_neck(ground, self)
+  claim @is_among(sand, ground, result)
+  claim every joint in result { @has_joint(sand, ground, joint) }
+
+  var found = List<Joint>()
+  branches = @branches(ground)
+  if not branches.any(branch => branch.is_above) {
+    prove every across in 0..@columns.size { leaning.bending(sand, ground, self, across) == 0 } by {
+      prove every position: Size {
+        not (hangs(ground, self, position) and is_held_at(ground, self, position, across))
+      }
+
+      leaning.adds_up(sand, ground, self, [], across)
+    }
+
+    return found
+  }
+
+  bendings = @bendings(sand, ground, branches)
+  if bendings.all(bending => bending == 0) or not @is_standing(ground, branches) { return found }
+  for across, bending in bendings {
+    invariant every joint in found { @has_joint(sand, ground, joint) }
+    invariant @is_among_before(sand, ground, found, @left + across, @bottom)
+
+    x = @left + across
+    (more_on_left, more_on_right) = (across, @columns.size - 1 - across)
+    for y in @bottom..@top + 1 {
+      invariant every joint in found { @has_joint(sand, ground, joint) }
+      invariant @is_among_before(sand, ground, found, x, y)
+
+      strain = bending * 100 / max(strength(sand.at(x, y).bond(), @columns.size, false), 1)
+      prove strain == leaning.strain(sand, ground, self, x, y)
+      if strain > 0 {
+        found.push(Joint { x, bottom: y, top: y, strain, more_on_left, more_on_right })
       }
     }
   }
@@ -42,24 +117,93 @@ pub fn joints(sand: Grid, ground: Survey) -> List<Joint> {
   found
 }
 
-fn all_necks(ground: Survey) -> List<Neck> {
+spec fn Neck.is_among_before(
+  self,
+  sand: Grid,
+  ground: Survey,
+  found: [Joint],
+  end_x: Int,
+  end_y: Int,
+) -> Bool {
+  every x: Line {
+    every y: Line {
+      if @has(x, y)
+          and (x < end_x or (x == end_x and y < end_y))
+          and leaning.strain(sand, ground, self, x, y) > 0 {
+        any joint in found { joint.x == x and joint.bottom == y }
+      }
+    }
+  }
+}
+
+// Whether one of these necks starts at this cell, if a thin row does.
+spec fn covers(ground: Survey, necks: [Neck], x: Line, y: Line) -> Bool {
+  if 0 <= x < grid.max_width
+      and ground.owner(x, y) is not none
+      and thin_width(ground, x, y) is not none {
+    any neck in necks { neck.left == x and neck.bottom <= y <= neck.top }
+  }
+}
+
+proof fn Neck.is_among_by_rows(self, sand: Grid, ground: Survey, necks: [Neck], found: [Joint]) {
+  require is_neck(ground, self)
+  require every neck in necks { is_neck(ground, neck) and neck.is_among(sand, ground, found) }
+  require every stack in ground.stacks {
+    every y in stack.bottom..=stack.top { covers(ground, necks, stack.x, y) }
+  }
+
+  claim @is_among(sand, ground, found)
+
+  prove every x: Line {
+    every y: Line {
+      if @has(x, y) and leaning.strain(sand, ground, self, x, y) > 0 {
+        any joint in found {
+          joint.x == x and joint.bottom == y and @has_joint(sand, ground, joint)
+        }
+      }
+    }
+  } by {
+    prove leaning.is_row_of(ground, @left, @columns, y)
+    prove ground.stacks[@columns[0]].has(@left, y)
+    prove covers(ground, necks, @left, y)
+    prove thin_width(ground, @left, y) is not none
+    if necks.first_where(neck => neck.left == @left and neck.bottom <= y <= neck.top)
+        is some(neck) {
+      leaning.rows_are_strained_alike(sand, ground, self, neck, x, y)
+      prove neck.has(x, y) and neck.is_among(sand, ground, found)
+    }
+  }
+}
+
+fn all_necks(sand: Grid, ground: Survey) -> List<Neck> {
+  proved require ground.is_true_of(sand) and ground.has_whole_stacks(sand)
+  claim every neck in result { is_neck(ground, neck) }
+  claim every stack in ground.stacks {
+    every y in stack.bottom..=stack.top { covers(ground, result, stack.x, y) }
+  }
+
   var necks = List<Neck>()
-  for stack in ground.stacks {
+  for at, stack in ground.stacks {
+    invariant every neck in necks { is_neck(ground, neck) }
+    invariant every done in ground.stacks[..at] {
+      every y in done.bottom..=done.top { covers(ground, necks, done.x, y) }
+    }
+
     var y = stack.bottom
     while y <= stack.top {
+      invariant y >= stack.bottom
+      invariant every neck in necks { is_neck(ground, neck) }
+      invariant every done in ground.stacks[..at] {
+        every row in done.bottom..=done.top { covers(ground, necks, done.x, row) }
+      }
+
+      invariant every row in stack.bottom..y { covers(ground, necks, stack.x, row) }
+
       // Most of the beach is skipped here, a stack at a time.
       if ground.owner(stack.x - 1, y) is some(beside) {
         y = ground.stacks[beside].top
       } else if thin_width(ground, stack.x, y) is some(width) {
-        columns = List.filled_by(width, across => {
-          ground.owner(stack.x + across, y) else panic("sand beside a stack is in a stack")
-        })
-
-        var neck = Neck { left: stack.x, bottom: y, top: y, columns }
-        while neck.top < stack.top and thin_width(ground, stack.x, neck.top + 1) == width {
-          neck.top += 1
-        }
-
+        neck = neck_from(sand, ground, stack, y, width)
         y = neck.top
         necks.push(neck)
       }
@@ -71,9 +215,45 @@ fn all_necks(ground: Survey) -> List<Neck> {
   necks
 }
 
+// A thin row, and those over it that are just as wide.
+fn neck_from(sand: Grid, ground: Survey, stack: Stack, y: Line, width: Size) -> Neck {
+  proved require ground.is_true_of(sand) and ground.has_whole_stacks(sand)
+  proved require ground.stacks.has(stack) and stack.bottom <= y <= stack.top
+  proved require thin_width(ground, stack.x, y) == width
+  claim is_neck(ground, result) and result.left == stack.x and result.bottom == y
+
+  columns = List.filled_by(width, across => {
+    ground.owner(stack.x + across, y) else panic("sand beside a stack is in a stack")
+  })
+
+  var neck = Neck { left: stack.x, bottom: y, top: y, columns }
+  while neck.top < stack.top and thin_width(ground, stack.x, neck.top + 1) == width {
+    invariant is_neck(ground, neck)
+      and neck.left == stack.x
+      and neck.bottom == y
+      and neck.columns.size == width
+
+    prove leaning.is_row_of(ground, neck.left, neck.columns, neck.top)
+    prove every across, column in neck.columns {
+      ground.owner(neck.left + across, neck.top + 1) == column
+    } by {
+      prove ground.stacks[column].has(neck.left + across, neck.top)
+        and sand.is_solid(neck.left + across, neck.top + 1)
+      prove ground.stacks[column].is_whole(sand)
+    }
+
+    neck.top += 1
+  }
+
+  neck
+}
+
 // How wide the sand is, if this solid cell is at the left end of a row that's thin enough to snap.
 // The ends of the beach hold nothing up, so they count as open air.
 fn thin_width(ground: Survey, x: Line, y: Line) -> Size? {
+  require 0 <= x < grid.max_width
+  claim never panics
+
   if ground.owner(x - 1, y) is not none { return none }
   for width in 1..deepest_beam {
     if ground.owner(x + width, y) is none { return width }

@@ -52,7 +52,7 @@ pub proof fn better_sand_bears_more(
 }
 
 pub fn joints(sand: Grid, ground: Survey) -> List<Joint> {
-  proved require ground.is_true_of(sand)
+  proved require ground.is_true_of(sand) and ground.has_whole_stacks(sand)
 
   beam_joints(sand, ground) + necks.joints(sand, ground)
 }
