@@ -65,6 +65,7 @@ pub fn World.with_castle() -> World {
 pub fn World.step(edit self, hand: Hand?) {
   claim @beach.supply == old @beach.supply
   claim nothing_floats(@beach.sand)
+  claim Beach.step.calls.size == 1
 
   @take_turns(is_person_working: hand?.is_pressed == true)
   @person.work(hand, edit @beach, edit @dice)

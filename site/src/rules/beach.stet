@@ -78,6 +78,7 @@ pub fn Beach.moisten(edit self, spot: Spot, most: Drops) {
 pub fn Beach.step(edit self) {
   claim @supply == old @supply
   claim nothing_floats(@sand)
+  claim Beach.break_off.calls.size == 1
 
   @steps += 1
   @move_water()
@@ -105,9 +106,26 @@ fn Beach.break_off(edit self) {
   claim @supply == old @supply
   claim nothing_floats(@sand)
 
+  // If every overhang can carry its load, only the sand that was already cut off comes away.
+  // Otherwise the worst joint is cracked open.
+  claim if Survey(old @sand) returns before {
+    if overhangs.all_hold(old @sand, before) {
+      chunks.is_what_stood(@sand, old @sand)
+    } else {
+      any worst in @joints {
+        worst.strain > 100
+          and worst.is_true_of(old @sand, before)
+          and (every joint in @joints { joint.strain <= worst.strain })
+          and (old @sand).is_solid(worst.x, worst.bottom)
+          and @sand.at(worst.x, worst.bottom).grains == 0
+      }
+    }
+  }
+
   var ground = Survey(@sand)
   @joints = overhangs.joints(@sand, ground)
   if overhangs.failing(@joints) is some(joint) {
+    proof joint.starts_in_solid_sand(@sand, ground)
     overhangs.crack(edit @sand, edit @falling, edit @dice, joint)
     ground = Survey(@sand)
   }

@@ -167,7 +167,7 @@ pub proof fn unbound_sand_never_hangs(sand: Grid, ground: Survey, position: Size
   prove total_bond(sand, ground, position) == 0
 }
 
-proof fn full_cells_are_heavy(sand: Grid, ground: Survey, position: Size) {
+pub proof fn full_cells_are_heavy(sand: Grid, ground: Survey, position: Size) {
   require ground.is_true_of(sand) and position < ground.stacks.size
   claim weight(sand, ground.stacks[position])
     >= cell.loose_grains * (ground.stacks[position].top + 1 - ground.stacks[position].bottom)

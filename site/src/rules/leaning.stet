@@ -97,6 +97,96 @@ pub spec fn strain(sand: Grid, ground: Survey, neck: Neck, x: Line, y: Line) -> 
   bending(sand, ground, neck, x - neck.left) * 100 / max(limit, 1)
 }
 
+// ## What follows
+
+// Whatever leans out beyond a standing neck bends some column of it, by at least its weight times
+// how far out it is. If that column has dried out or is soaked, it's past its limit.
+pub proof fn nothing_leans_for_free(sand: Grid, ground: Survey, neck: Neck, position: Size) {
+  require ground.is_true_of(sand) and is_neck(ground, neck) and is_standing(ground, neck)
+  require paths.is_left(ground, neck.columns, position) and hangs(ground, neck, position)
+
+  spec stack = ground.stacks[position]
+  spec beyond = max(neck.left - stack.x, stack.x - (neck.left + neck.columns.size - 1))
+
+  require beyond > 0
+
+  claim any x in neck.left..neck.left + neck.columns.size {
+    bending(sand, ground, neck, x - neck.left) >= weight(sand, stack) * beyond
+      and every y in neck.bottom..=neck.top {
+        if sand.at(x, y).bond() == 0 { strain(sand, ground, neck, x, y) > 100 }
+      }
+  }
+
+  is_held_somewhere(ground, neck, position)
+  beams.full_cells_are_heavy(sand, ground, position)
+  spec columns = range_list(0, neck.columns.size)
+  spec outermost = if stack.x < neck.left {
+    columns.first_where(across => is_held_at(ground, neck, position, across))
+  } else {
+    columns.last_where(across => is_held_at(ground, neck, position, across))
+  }
+
+  prove outermost is not none
+  if outermost is some(across) {
+    prove lever(ground, neck, position, across) >= beyond
+    prove bending(sand, ground, neck, across) >= moment(sand, ground, neck, position, across)
+    prove moment(sand, ground, neck, position, across) >= weight(sand, stack) * beyond >= 40
+    x = neck.left + across
+    prove bending(sand, ground, neck, x - neck.left) >= weight(sand, stack) * beyond
+      and every y in neck.bottom..=neck.top {
+        if sand.at(x, y).bond() == 0 { strain(sand, ground, neck, x, y) > 100 }
+      }
+  }
+}
+
+// Sand with no other way to the ground must be joined to the columns.
+proof fn is_held_somewhere(ground: Survey, neck: Neck, position: Size) {
+  require paths.is_left(ground, neck.columns, position)
+  decreases position
+  claim has_another_way(ground, neck.columns, position)
+    or any across in 0..neck.columns.size { is_held_at(ground, neck, position, across) }
+
+  paths.joins_itself(ground, neck.columns, position)
+  if ground.stacks[position].bottom == 0 { return }
+  parent = ground.stacks[position].parent
+  if neck.columns.find(parent) is some(across) {
+    prove is_held_at(ground, neck, position, across)
+  } else {
+    is_held_somewhere(ground, neck, parent)
+    paths.link_joins(ground, neck.columns, position, position, parent)
+    paths.joined_alike(ground, neck.columns, position, parent)
+  }
+}
+
+// In a castle of the same shape, neither weaker sand nor heavier sand ever eases a neck.
+pub proof fn worse_sand_never_helps(
+  worse: Grid,
+  better: Grid,
+  ground: Survey,
+  neck: Neck,
+  x: Line,
+  y: Line,
+) {
+  require beams.is_no_better(worse, better)
+  claim strain(worse, ground, neck, x, y) >= strain(better, ground, neck, x, y)
+
+  across = x - neck.left
+  prove every position in 0..ground.stacks.size {
+    moment(better, ground, neck, position, across) <= moment(worse, ground, neck, position, across)
+  } by {
+    beams.heavier_stack(worse, better, ground.stacks[position])
+  }
+
+  sum_le(
+    range_list(0, ground.stacks.size),
+    position => moment(better, ground, neck, position, across),
+    position => moment(worse, ground, neck, position, across),
+  )
+  prove bending(worse, ground, neck, across) >= bending(better, ground, neck, across)
+  prove strength(worse.at(x, y).bond(), neck.columns.size, false)
+    <= strength(better.at(x, y).bond(), neck.columns.size, false)
+}
+
 // ## Adding it up a piece at a time
 
 pub proof fn adds_up(sand: Grid, ground: Survey, neck: Neck, counted: [Size], across: Int) {
