@@ -6,6 +6,7 @@ import ./clods { Clod }
 import ./connection { nothing_floats }
 import ./currents { Currents }
 import ./day { Weather }
+import ./descent
 import ./dice { Dice }
 import ./grid { Grid }
 import ./handling { Spot }
@@ -30,6 +31,7 @@ pub type Beach {
 }
   // No grain is ever created or lost.
   claim clods.grains_in(@sand, @falling) + chunks.grains_in(@tumbling) + @pail.grains == @supply
+  claim every chunk in @tumbling { descent.is_in_flight(chunk) }
 
 // `steps` is the time since the first noon.
 pub fn Beach.new(take sand: Grid, pail: Load = Load {}, steps: Size = 0) -> Beach {
@@ -78,7 +80,15 @@ pub fn Beach.moisten(edit self, spot: Spot, most: Drops) {
 pub fn Beach.step(edit self) {
   claim @supply == old @supply
   claim nothing_floats(@sand)
-  claim Beach.break_off.calls.size == 1
+  claim Beach.break_off.calls.size == 1 and clods.fly.calls.size == 1
+
+  // Every chunk falls in every step, and what crumbles off it can only end up on the beach.
+  claim every chunk in @tumbling {
+    descent.is_just_lifted(chunk.body)
+      or any earlier in old @tumbling { descent.follows(chunk, earlier) }
+  }
+
+  claim @pail.grains == old @pail.grains
 
   @steps += 1
   @move_water()
@@ -105,6 +115,7 @@ fn Beach.move_water(edit self) {
 fn Beach.break_off(edit self) {
   claim @supply == old @supply
   claim nothing_floats(@sand)
+  claim descent.has_only_gained(@tumbling, old @tumbling)
 
   // If every overhang can carry its load, only the sand that was already cut off comes away.
   // Otherwise the worst joint is cracked open.

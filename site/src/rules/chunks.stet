@@ -4,6 +4,7 @@ import shading { Vec2, direction, vec2 }
 import ./cell { Load }
 import ./clods { Clod }
 import ./connection { is_grounded, nothing_floats }
+import ./descent
 import ./dice { Dice }
 import ./grid { Grid, Line }
 import ./places { center, line }
@@ -11,7 +12,7 @@ import ./survey { Survey }
 
 // A chunk crumbles once the ground has changed its speed by this much in all. That's one fall of
 // twenty cells, or about a second of lying still.
-const toughness: F32 = 0.9
+pub const toughness: F32 = 0.9
 
 // Anything smaller than this is only crumbs.
 const fewest_pieces = 5
@@ -61,15 +62,16 @@ pub fn release(edit sand: Grid, edit chunks: List<Chunk>, ground: Survey) {
   claim sand.total.grains + grains_in(chunks) == old (sand.total.grains + grains_in(chunks))
   claim nothing_floats(sand)
   claim is_what_stood(sand, old sand)
+  claim descent.has_only_gained(chunks, old chunks)
 
   for x in 0..sand.width {
     invariant sand.total.grains + grains_in(chunks) == old (sand.total.grains + grains_in(chunks))
-    invariant is_dug_from(sand, old sand)
+    invariant is_dug_from(sand, old sand) and descent.has_only_gained(chunks, old chunks)
 
     for y in 0..grid.height {
       invariant sand.total.grains + grains_in(chunks) == old (sand.total.grains + grains_in(chunks))
       invariant ground.is_true_of(sand) and ground.covers(sand, grid.index(x, y))
-      invariant is_dug_from(sand, old sand)
+      invariant is_dug_from(sand, old sand) and descent.has_only_gained(chunks, old chunks)
 
       if is_adrift(sand, ground, x, y) { chunks.push(lift(edit sand, ground, x, y)) }
     }
@@ -96,6 +98,7 @@ fn lift(edit sand: Grid, ground: Survey, x: Line, y: Line) -> Chunk {
   claim sand.total.grains + grains_of(result.pieces) == old sand.total.grains
   claim is_dug_from(sand, old sand)
   claim not sand.is_solid(x, y)
+  claim descent.is_just_lifted(result.body) and descent.is_in_flight(result)
 
   var pieces: List<Piece> = [dig_piece(edit sand, x, y)], edges: List<(Line, Line)> = [(x, y)]
   spec first_dug = sand
@@ -108,6 +111,9 @@ fn lift(edit sand: Grid, ground: Survey, x: Line, y: Line) -> Chunk {
     ] {
       invariant sand.total.grains + grains_of(pieces) == old sand.total.grains
       invariant is_dug_from(sand, first_dug) and ground.is_true_of(sand)
+      invariant pieces.size > 0 and every piece in pieces {
+        piece.load.grains >= cell.loose_grains and 0 <= piece.offset.y <= 120
+      }
 
       if is_adrift(sand, ground, next_x, next_y) {
         pieces.push(dig_piece(edit sand, next_x, next_y))
@@ -116,6 +122,8 @@ fn lift(edit sand: Grid, ground: Survey, x: Line, y: Line) -> Chunk {
     }
   }
 
+  prove old sand.total.grains <= cell.packed_grains * old sand.cells.size
+  prove grains_of(pieces) >= cell.loose_grains * pieces.size
   body = Body(pieces, sand)
   Chunk { body, pieces: pieces.map(piece => Piece { ..piece, offset: piece.offset - body.at }) }
 }
@@ -123,6 +131,7 @@ fn lift(edit sand: Grid, ground: Survey, x: Line, y: Line) -> Chunk {
 fn dig_piece(edit sand: Grid, x: Line, y: Line) -> Piece {
   proved require sand.has(x, y)
   claim sand.total.grains + result.load.grains == old sand.total.grains
+  claim 0 <= result.offset.y <= 120 and result.load.grains == old sand.at(x, y).grains
   claim sand.width == old sand.width and sand.at(x, y).grains == 0
   claim every i, each in sand.cells { i == grid.index(x, y) or each == (old sand.cells)[i] }
 
@@ -133,9 +142,23 @@ fn dig_piece(edit sand: Grid, x: Line, y: Line) -> Piece {
 
 // A new chunk starts to tip away from the wall that it has cracked off.
 fn Body.new(pieces: [Piece], sand: Grid) -> Body {
+  proved require 0 < pieces.size <= descent.most_pieces
+    and every piece in pieces { 0 <= piece.offset.y <= 120 }
+  claim descent.is_just_lifted(result)
+
   var at = Vec2.zero(), inertia: F32 = 1, lean: F32 = 0
-  for piece in pieces { at += piece.offset / F32(pieces.size) }
+  for done, piece in pieces {
+    invariant 0 <= at.y and F64(at.y) <= F64(done) * (120.1 / F64(pieces.size) + 1e-5)
+
+    proof descent.average_stays_low(at.y, piece.offset.y, done, pieces.size)
+    at += piece.offset / F32(pieces.size)
+  }
+
+  proof descent.average_stays_low(at.y, 0, pieces.size, pieces.size)
   for piece in pieces {
+    invariant not (inertia < 1)
+
+    proof descent.spread_is_not_negative(piece.offset - at, pieces.size, inertia)
     inertia += (piece.offset - at).length_squared() / F32(pieces.size)
     (x, y) = (line(piece.offset.x), line(piece.offset.y))
     lean += solidity(sand, x - 2, y) - solidity(sand, x + 2, y)
@@ -151,31 +174,63 @@ fn solidity(sand: Grid, x: Line, y: Line) -> F32 {
 
 // Moves every chunk on by a step, and turns those that break into clods.
 pub fn tumble(sand: Grid, edit chunks: List<Chunk>, edit falling: List<Clod>, edit dice: Dice) {
+  proved require every chunk in chunks { descent.is_in_flight(chunk) }
+  claim descent.all_follow(chunks, old chunks)
   claim grains_in(chunks) + clods.grains_in(sand, falling)
     == old (grains_in(chunks) + clods.grains_in(sand, falling))
 
   for i in reverse 0..chunks.size {
+    invariant i <= chunks.size and every at in 0..i { identical(chunks[at], (old chunks)[at]) }
+    invariant every at in i..chunks.size {
+      any earlier in old chunks { descent.follows(chunks[at], earlier) }
+    }
+
+    invariant grains_in(chunks) + clods.grains_in(sand, falling)
+      == old (grains_in(chunks) + clods.grains_in(sand, falling))
+
     chunks[i].fall(sand)
     if chunks[i].is_broken() { crumble(chunks.remove(i), edit falling, edit dice) }
   }
 }
 
-fn Chunk.is_broken(self) -> Bool { @body.damage > toughness or @pieces.size < fewest_pieces }
+fn Chunk.is_broken(self) -> Bool {
+  not (@body.damage <= toughness) or @pieces.size < fewest_pieces
+}
 
 fn Chunk.fall(edit self, sand: Grid) {
+  proved require descent.is_in_flight(self)
+  claim identical(@pieces, old @pieces)
+  claim if @body.damage <= toughness { descent.follows(self, old self) }
+
   @body.velocity.y = max(@body.velocity.y - clods.gravity, -clods.top_speed)
   @body.at += @body.velocity
   @body.angle += @body.spin
 
+  spec dropped = @body
+  prove -0.95 <= dropped.velocity.y <= 0.91
+  prove F64(dropped.velocity.y) <= 1.01 * F64(dropped.damage) - 0.01
   turn = direction(@body.angle)
-  for piece in @pieces {
+  for knocks, piece in @pieces {
+    invariant identical(@body.at, dropped.at) and not (@body.inertia < 1)
+    invariant if @body.damage <= toughness { descent.is_knocked_from(@body, dropped, knocks) }
+
+    spec before = @body
     arm = piece.offset.rotate(turn)
     (x, y) = (line(@body.at.x + arm.x), line(@body.at.y + arm.y))
     if sand.is_solid(x, y) { @body.strike(arm, way_out(sand, x, y)) }
+    prove if @body.damage <= toughness { descent.is_knocked_from(@body, dropped, knocks + 1) } by {
+      descent.knocks_add_up(@body, before, dropped, knocks)
+      prove descent.is_one_knock(before.velocity.y, before.damage, @body.velocity.y, @body.damage)
+    }
   }
+
+  prove 0 <= F64(@pieces.size) <= 36000
+  prove if @body.damage <= toughness { -1.9 <= @body.velocity.y <= 1.9 }
 }
 
 fn way_out(sand: Grid, x: Line, y: Line) -> Vec2 {
+  claim result.y.abs() <= 1.001
+
   sideways = solidity(sand, x - 1, y) - solidity(sand, x + 1, y)
   upward = solidity(sand, x, y - 1) - solidity(sand, x, y + 1)
   vec2(sideways, upward).normalize() else vec2(0, 1)
@@ -185,10 +240,24 @@ fn Body.velocity_at(self, arm: Vec2) -> Vec2 { @velocity + vec2(-arm.y, arm.x) *
 
 // Stops the point at `arm` from moving any farther into the sand. Sand doesn't bounce.
 fn Body.strike(edit self, arm: Vec2, normal: Vec2) {
+  proved require normal.y.abs() <= 1.001 and not (@inertia < 1)
+  claim identical(@at, old @at) and identical(@inertia, old @inertia)
+  claim if @damage <= toughness { old @damage <= @damage }
+  claim if @damage <= toughness and old @damage >= 0 and -1.9 <= old @velocity.y <= 1.9 {
+    descent.is_one_knock(old @velocity.y, old @damage, @velocity.y, @damage)
+  }
+
   approach = -@velocity_at(arm).dot(normal)
   if approach <= 0 { return }
   leverage = arm.cross(normal)
   impulse = approach / (1 + leverage * leverage / @inertia)
+  prove not (impulse < 0)
+  prove if @damage + impulse <= toughness and @damage >= 0 and -1.9 <= @velocity.y <= 1.9 {
+    descent.is_one_knock(@velocity.y, @damage, @velocity.y + normal.y * impulse, @damage + impulse)
+  } by {
+    descent.knock_costs_damage(@velocity.y, @damage, normal.y, impulse)
+  }
+
   @velocity += normal * impulse
   @spin += leverage * impulse / @inertia
   @damage += impulse
