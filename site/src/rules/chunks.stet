@@ -176,11 +176,16 @@ fn solidity(sand: Grid, x: Line, y: Line) -> F32 {
 pub fn tumble(sand: Grid, edit chunks: List<Chunk>, edit falling: List<Clod>, edit dice: Dice) {
   proved require every chunk in chunks { descent.is_in_flight(chunk) }
   claim descent.all_follow(chunks, old chunks)
+  claim every chunk in old chunks { descent.is_spared(chunk, sand, chunks) }
   claim grains_in(chunks) + clods.grains_in(sand, falling)
     == old (grains_in(chunks) + clods.grains_in(sand, falling))
 
   for i in reverse 0..chunks.size {
     invariant i <= chunks.size and every at in 0..i { identical(chunks[at], (old chunks)[at]) }
+    invariant every at in i..old chunks.size {
+      descent.is_spared((old chunks)[at], sand, chunks[i..])
+    }
+
     invariant every at in i..chunks.size {
       any earlier in old chunks { descent.follows(chunks[at], earlier) }
     }
@@ -201,6 +206,7 @@ fn Chunk.fall(edit self, sand: Grid) {
   proved require descent.is_in_flight(self)
   claim identical(@pieces, old @pieces)
   claim if @body.damage <= toughness { descent.follows(self, old self) }
+  claim if descent.is_in_the_clear(old self, sand) { @body.damage == old @body.damage }
 
   @body.velocity.y = max(@body.velocity.y - clods.gravity, -clods.top_speed)
   @body.at += @body.velocity
@@ -212,6 +218,7 @@ fn Chunk.fall(edit self, sand: Grid) {
   turn = direction(@body.angle)
   for knocks, piece in @pieces {
     invariant identical(@body.at, dropped.at) and not (@body.inertia < 1)
+    invariant if descent.is_in_the_clear(old self, sand) { @body.damage == dropped.damage }
     invariant if @body.damage <= toughness { descent.is_knocked_from(@body, dropped, knocks) }
 
     spec before = @body

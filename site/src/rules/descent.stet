@@ -1,7 +1,9 @@
 // What it means for a chunk to fall, and why it has to come down. This file is only for proofs.
-import shading { Vec2 }
+import shading { Vec2, direction, vec2 }
 import ./chunks { Body, Chunk, toughness }
 import ./clods { gravity, top_speed }
+import ./grid { Grid }
+import ./places { line }
 
 // All of the sand that a grid can hold wouldn't fill more cells than this.
 pub const most_pieces = 36_000
@@ -29,6 +31,28 @@ pub spec fn follows(after: Chunk, before: Chunk) -> Bool {
     and identical(after.body.at.y, before.body.at.y + speed)
     and after.body.damage >= before.body.damage
     and (F64(after.body.velocity.y) - F64(speed)).abs() <= 1.01 * knocks + 0.0073
+}
+
+// Whether its next move leaves all of its pieces out of solid sand.
+pub spec fn is_in_the_clear(chunk: Chunk, sand: Grid) -> Bool {
+  body = chunk.body
+  at = body.at + vec2(body.velocity.x, max(body.velocity.y - gravity, -top_speed))
+  turn = direction(body.angle + body.spin)
+  every piece in chunk.pieces {
+    not sand.is_solid(
+      line(at.x + piece.offset.rotate(turn).x),
+      line(at.y + piece.offset.rotate(turn).y),
+    )
+  }
+}
+
+// Whether a chunk of five cells or more that strikes nothing is still whole, and undamaged by it.
+pub spec fn is_spared(chunk: Chunk, sand: Grid, after: [Chunk]) -> Bool {
+  if chunk.pieces.size >= 5 and is_in_the_clear(chunk, sand) {
+    any later in after {
+      follows(later, chunk) and later.body.damage == chunk.body.damage
+    }
+  }
 }
 
 // Whether each of these chunks was one of those a step ago.
