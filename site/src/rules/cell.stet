@@ -52,6 +52,14 @@ pub fn Cell.wetness(self) -> Percent {
   if @water >= @pores() { 100 } else { @water * 100 / @pores() }
 }
 
+// Every rule about dampness goes by `wetness`, so this ties it to the drops in a full cell.
+pub proof fn wetness_is_the_share_of_the_pores(here: Cell) {
+  require here.is_solid()
+
+  spec pores = volume - here.grains * grain_volume
+  claim here.wetness() * pores <= 100 * here.water < (here.wetness() + 1) * pores
+}
+
 pub type Dampness = dry | drying | damp | wet | soaked
 
 pub table dampness(wetness: Percent) -> Dampness {

@@ -52,6 +52,13 @@ pub proof fn better_sand_bears_more(
   }
 }
 
+pub proof fn a_better_shape_bears_more(bond: cell.Bond, thinner: Size, thicker: Size) {
+  require bond > 0 and thinner < thicker
+  claim strength(bond, thinner, false) <= strength(bond, thicker, false)
+  claim (strength(bond, thinner, false) < strength(bond, thicker, false)) == (thinner < 8)
+  claim strength(bond, thicker, false) < strength(bond, thicker, true)
+}
+
 // Whether no ledge, arch or neck is strained past its strength.
 pub spec fn all_hold(sand: Grid, ground: Survey) -> Bool {
   (every position in 0..ground.stacks.size {
