@@ -128,6 +128,22 @@ test "the tide eats into a tower's foot, unless a moat stops it" {
   expect foot_after_high_tide(has_moat: true) == 16
 }
 
+test "the silhouette follows a castle as it grows, and not as it's knocked down" {
+  set_time_limit(10m)
+  var world = World.empty()
+  world.click(:tower, 80, 110)
+  world.leave(1)
+  one_tower = world.finest.grandeur
+  world.click(:spire, 80, 110)
+  world.leave(1)
+  expect world.finest.grandeur > one_tower > 0
+
+  finest = copy world.finest
+  world.slash(45, 45)
+  world.leave(3)
+  expect not world.beach.sand.is_solid(80, 80) and world.finest == finest
+}
+
 test "the friend stands back when a person presses, but not when they only point" {
   var world = World.with_castle()
   world.step(Hand { tool: :spray, at: vec2(200, 100), is_pressed: false })
