@@ -164,7 +164,6 @@ pub proof fn unbound_sand_never_hangs(sand: Grid, ground: Survey, position: Size
   claim strain(sand, ground, position) > 100
 
   full_cells_are_heavy(sand, ground, position)
-  prove total_bond(sand, ground, position) == 0
 }
 
 pub proof fn full_cells_are_heavy(sand: Grid, ground: Survey, position: Size) {
@@ -189,7 +188,6 @@ pub proof fn worse_sand_never_helps(worse: Grid, better: Grid, ground: Survey, p
   claim strain(worse, ground, position) >= strain(better, ground, position)
 
   heavier_sand_passes_more(worse, better, ground, position, position + 1)
-  heavier_stack(worse, better, ground.stacks[position])
   x = ground.stacks[position].x
   sum_le(
     grips(ground, position),
@@ -278,15 +276,12 @@ proof fn lever_by_stacks(sand: Grid, ground: Survey, ledge: [Size]) {
   }
 
   root = ledge[0]
-  prove ledge_weight(sand, ground, ledge)
-    == weight(sand, ground.stacks[root]) + ledge_weight(sand, ground, ledge[1..])
   if ledge.size == 1 {
     passed_by_one(sand, ground, root, root + 1, root)
     return
   }
 
   next = ledge[1]
-  prove is_ledge(ground, ledge[1..])
   prove if is_bare(ground, ledge) { is_bare(ground, ledge[1..]) }
   lever_by_stacks(sand, ground, ledge[1..])
   overhang_has_grips(ground, next)
@@ -294,13 +289,6 @@ proof fn lever_by_stacks(sand: Grid, ground: Survey, ledge: [Size]) {
   prove root < next and grips_on(ground, next, root) == grips(ground, next).size
   prove 20 * grips(ground, next).size <= weight(sand, ground.stacks[next])
   passed_by_one(sand, ground, root, root + 1, next)
-  sole_share(ground, next, root, load(sand, ground, next))
-  sole_share(ground, next, root, bending(sand, ground, next))
-}
-
-proof fn sole_share(ground: Survey, position: Size, support: Size, amount: Int) {
-  require amount >= 0 and grips_on(ground, position, support) == grips(ground, position).size > 0
-  claim amount - grips(ground, position).size <= share(ground, position, support, amount) <= amount
 }
 
 // A stack gets at least its share from `outer`, and no more if nothing else hangs from it.
@@ -335,10 +323,4 @@ proof fn passed_by_one(sand: Grid, ground: Survey, support: Size, first: Int, ou
 proof fn overhang_has_grips(ground: Survey, position: Size) {
   require is_overhang(ground, position)
   claim grips(ground, position).size > 0
-
-  stack = ground.stacks[position]
-  parent = ground.stacks[stack.parent]
-  row = max(stack.bottom, parent.bottom)
-  prove ground.owner(parent.x, row) == stack.parent
-  prove every end in row + 1..=stack.top + 1 { grips_below(ground, position, end).size > 0 }
 }

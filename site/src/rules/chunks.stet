@@ -71,7 +71,6 @@ pub fn release(edit sand: Grid, edit chunks: List<Chunk>, ground: Survey) {
     for y in 0..grid.height {
       invariant sand.total.grains + grains_in(chunks) == old (sand.total.grains + grains_in(chunks))
       invariant ground.is_true_of(sand) and ground.covers(sand, grid.index(x, y))
-      invariant is_dug_from(sand, old sand) and descent.has_only_gained(chunks, old chunks)
 
       if is_adrift(sand, ground, x, y) { chunks.push(lift(edit sand, ground, x, y)) }
     }
@@ -122,7 +121,6 @@ fn lift(edit sand: Grid, ground: Survey, x: Line, y: Line) -> Chunk {
     }
   }
 
-  prove old sand.total.grains <= cell.packed_grains * old sand.cells.size
   prove grains_of(pieces) >= cell.loose_grains * pieces.size
   body = Body(pieces, sand)
   Chunk { body, pieces: pieces.map(piece => Piece { ..piece, offset: piece.offset - body.at }) }
@@ -148,16 +146,14 @@ fn Body.new(pieces: [Piece], sand: Grid) -> Body {
 
   var at = Vec2.zero(), inertia: F32 = 1, lean: F32 = 0
   for done, piece in pieces {
+    // Each piece adds its share of at most the height of the sky, and a little rounding.
     invariant 0 <= at.y and F64(at.y) <= F64(done) * (120.1 / F64(pieces.size) + 1e-5)
 
     proof descent.average_stays_low(at.y, piece.offset.y, done, pieces.size)
     at += piece.offset / F32(pieces.size)
   }
 
-  proof descent.average_stays_low(at.y, 0, pieces.size, pieces.size)
   for piece in pieces {
-    invariant not (inertia < 1)
-
     proof descent.spread_is_not_negative(piece.offset - at, pieces.size, inertia)
     inertia += (piece.offset - at).length_squared() / F32(pieces.size)
     (x, y) = (line(piece.offset.x), line(piece.offset.y))
@@ -186,10 +182,6 @@ pub fn tumble(sand: Grid, edit chunks: List<Chunk>, edit falling: List<Clod>, ed
       descent.is_spared((old chunks)[at], sand, chunks[i..])
     }
 
-    invariant every at in i..chunks.size {
-      any earlier in old chunks { descent.follows(chunks[at], earlier) }
-    }
-
     invariant grains_in(chunks) + clods.grains_in(sand, falling)
       == old (grains_in(chunks) + clods.grains_in(sand, falling))
 
@@ -198,6 +190,7 @@ pub fn tumble(sand: Grid, edit chunks: List<Chunk>, edit falling: List<Clod>, ed
   }
 }
 
+// Damage that isn't a number would never pass the limit, so it counts as too much.
 fn Chunk.is_broken(self) -> Bool {
   not (@body.damage <= toughness) or @pieces.size < fewest_pieces
 }

@@ -140,13 +140,6 @@ pub proof fn knock_costs_damage(speed: F32, damage: F32, upward: F32, impulse: F
   require -1.9 <= speed <= 1.9 and 0 <= damage <= toughness and -1.001 <= upward <= 1.001
   require 0 <= impulse <= 1 and damage + impulse <= toughness
   claim is_one_knock(speed, damage, speed + upward * impulse, damage + impulse)
-
-  push = upward * impulse
-  prove F64(push) <= 1.002 * F64(impulse) + 1e-12
-  prove F64(push) >= -1.002 * F64(impulse) - 1e-12
-  prove F64(damage + impulse) - F64(damage) >= F64(impulse) - 6e-8
-  prove F64(speed + push) - F64(speed) <= 1.003 * F64(impulse) + 1.2e-7
-  prove F64(speed + push) - F64(speed) >= -1.003 * F64(impulse) - 1.2e-7
 }
 
 pub proof fn knocks_add_up(after: Body, before: Body, first: Body, knocks: Size) {
@@ -193,7 +186,4 @@ pub proof fn spread_is_not_negative(arm: Vec2, count: Size, inertia: F32) {
   claim not (inertia + arm.length_squared() / F32(count) < 1)
 
   prove 1 <= F32(count) <= 36000
-  prove not (arm.x * arm.x < 0) and not (arm.y * arm.y < 0)
-  prove not (arm.length_squared() < 0)
-  prove not (arm.length_squared() / F32(count) < 0)
 }

@@ -126,16 +126,10 @@ pub proof fn nothing_leans_for_free(sand: Grid, ground: Survey, neck: Neck, posi
     columns.last_where(across => is_held_at(ground, neck, position, across))
   }
 
-  prove outermost is not none
   if outermost is some(across) {
+    // That column takes this stack's whole moment, and its lever is no shorter than from the edge.
     prove lever(ground, neck, position, across) >= beyond
     prove bending(sand, ground, neck, across) >= moment(sand, ground, neck, position, across)
-    prove moment(sand, ground, neck, position, across) >= weight(sand, stack) * beyond >= 40
-    x = neck.left + across
-    prove bending(sand, ground, neck, x - neck.left) >= weight(sand, stack) * beyond
-      and every y in neck.bottom..=neck.top {
-        if sand.at(x, y).bond() == 0 { strain(sand, ground, neck, x, y) > 100 }
-      }
   }
 }
 
@@ -149,9 +143,7 @@ proof fn is_held_somewhere(ground: Survey, neck: Neck, position: Size) {
   paths.joins_itself(ground, neck.columns, position)
   if ground.stacks[position].bottom == 0 { return }
   parent = ground.stacks[position].parent
-  if neck.columns.find(parent) is some(across) {
-    prove is_held_at(ground, neck, position, across)
-  } else {
+  if neck.columns.find(parent) is none {
     is_held_somewhere(ground, neck, parent)
     paths.link_joins(ground, neck.columns, position, position, parent)
     paths.joined_alike(ground, neck.columns, position, parent)
@@ -171,18 +163,12 @@ pub proof fn worse_sand_never_helps(
   claim strain(worse, ground, neck, x, y) >= strain(better, ground, neck, x, y)
 
   across = x - neck.left
-  prove every position in 0..ground.stacks.size {
-    moment(better, ground, neck, position, across) <= moment(worse, ground, neck, position, across)
-  } by {
-    beams.heavier_stack(worse, better, ground.stacks[position])
-  }
 
   sum_le(
     range_list(0, ground.stacks.size),
     position => moment(better, ground, neck, position, across),
     position => moment(worse, ground, neck, position, across),
   )
-  prove bending(worse, ground, neck, across) >= bending(better, ground, neck, across)
   prove strength(worse.at(x, y).bond(), neck.columns.size, false)
     <= strength(better.at(x, y).bond(), neck.columns.size, false)
 }
@@ -238,7 +224,6 @@ pub proof fn rows_are_strained_alike(
 
   prove is_row_of(ground, one.left, one.columns, y)
     and is_row_of(ground, one.left, other.columns, y)
-  prove one.columns.size == other.columns.size
   prove identical(one.columns, other.columns)
   prove every position: Size {
     is_lower_branch(ground, one, position) == is_lower_branch(ground, other, position)
@@ -246,8 +231,6 @@ pub proof fn rows_are_strained_alike(
     lower_branch_is_under(ground, one, position, y)
     lower_branch_is_under(ground, other, position, y)
   }
-
-  prove is_standing(ground, one) == is_standing(ground, other)
 
   across = x - one.left
   prove every position in 0..ground.stacks.size {
@@ -267,8 +250,4 @@ proof fn lower_branch_is_under(ground: Survey, neck: Neck, position: Size, y: Li
   if stack.bottom < y { return }
   prove is_row_of(ground, neck.left, neck.columns, stack.bottom)
   prove ground.owner(stack.x, stack.bottom) == position
-  prove neck.left - 1 <= stack.x <= neck.left + neck.columns.size
-  prove if 0 <= stack.x - neck.left < neck.columns.size {
-    neck.columns[stack.x - neck.left] == position
-  }
 }

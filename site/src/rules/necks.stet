@@ -57,14 +57,7 @@ pub fn joints(sand: Grid, ground: Survey) -> List<Joint> {
 
   var found = List<Joint>()
   necks = all_necks(sand, ground)
-  for at, neck in necks {
-    invariant every done in necks[..at] { done.is_among(sand, ground, found) }
-    invariant every joint in found {
-      any done: Neck { done.has_joint(sand, ground, joint) }
-    }
-
-    found.append(neck.joints(sand, ground))
-  }
+  for neck in necks { found.append(neck.joints(sand, ground)) }
 
   prove every neck: Neck {
     if is_neck(ground, neck) { neck.is_among(sand, ground, found) }
@@ -87,8 +80,6 @@ fn Neck.joints(self, sand: Grid, ground: Survey) -> List<Joint> {
       prove every position: Size {
         not (hangs(ground, self, position) and is_held_at(ground, self, position, across))
       }
-
-      leaning.adds_up(sand, ground, self, [], across)
     }
 
     return found
@@ -102,12 +93,10 @@ fn Neck.joints(self, sand: Grid, ground: Survey) -> List<Joint> {
 
     x = @left + across
     (more_on_left, more_on_right) = (across, @columns.size - 1 - across)
-    for y in @bottom..@top + 1 {
-      invariant every joint in found { @has_joint(sand, ground, joint) }
+    for y in @bottom..=@top {
       invariant @is_among_before(sand, ground, found, x, y)
 
       strain = bending * 100 / max(strength(sand.at(x, y).bond(), @columns.size, false), 1)
-      prove strain == leaning.strain(sand, ground, self, x, y)
       if strain > 0 {
         found.push(Joint { x, bottom: y, top: y, strain, more_on_left, more_on_right })
       }
@@ -165,7 +154,6 @@ proof fn Neck.is_among_by_rows(self, sand: Grid, ground: Survey, necks: [Neck], 
   } by {
     prove leaning.is_row_of(ground, @left, @columns, y)
     prove ground.stacks[@columns[0]].has(@left, y)
-    prove covers(ground, necks, @left, y)
     prove thin_width(ground, @left, y) is not none
     if necks.first_where(neck => neck.left == @left and neck.bottom <= y <= neck.top)
         is some(neck) {
@@ -184,15 +172,9 @@ fn all_necks(sand: Grid, ground: Survey) -> List<Neck> {
 
   var necks = List<Neck>()
   for at, stack in ground.stacks {
-    invariant every neck in necks { is_neck(ground, neck) }
-    invariant every done in ground.stacks[..at] {
-      every y in done.bottom..=done.top { covers(ground, necks, done.x, y) }
-    }
-
     var y = stack.bottom
     while y <= stack.top {
       invariant y >= stack.bottom
-      invariant every neck in necks { is_neck(ground, neck) }
       invariant every done in ground.stacks[..at] {
         every row in done.bottom..=done.top { covers(ground, necks, done.x, row) }
       }
@@ -228,20 +210,6 @@ fn neck_from(sand: Grid, ground: Survey, stack: Stack, y: Line, width: Size) -> 
 
   var neck = Neck { left: stack.x, bottom: y, top: y, columns }
   while neck.top < stack.top and thin_width(ground, stack.x, neck.top + 1) == width {
-    invariant is_neck(ground, neck)
-      and neck.left == stack.x
-      and neck.bottom == y
-      and neck.columns.size == width
-
-    prove leaning.is_row_of(ground, neck.left, neck.columns, neck.top)
-    prove every across, column in neck.columns {
-      ground.owner(neck.left + across, neck.top + 1) == column
-    } by {
-      prove ground.stacks[column].has(neck.left + across, neck.top)
-        and sand.is_solid(neck.left + across, neck.top + 1)
-      prove ground.stacks[column].is_whole(sand)
-    }
-
     neck.top += 1
   }
 
@@ -290,8 +258,6 @@ fn Neck.branches(self, ground: Survey) -> List<Branch> {
 
   var branches = List<Branch>()
   for across, column in @columns {
-    invariant are_left_to_right(branches)
-    invariant every branch in branches { @has_branch(ground, branch) and branch.x < @left + across }
     invariant every done in 0..across {
       every position: Size {
         if is_branch(ground, self, position, done) {
@@ -302,7 +268,6 @@ fn Neck.branches(self, ground: Survey) -> List<Branch> {
 
     neighbors = ground.neighbors(column)
     for at, position in neighbors {
-      invariant are_left_to_right(branches)
       invariant every branch in branches {
         @has_branch(ground, branch) and branch.x <= @left + across
       }
@@ -354,6 +319,8 @@ fn Neck.bendings(self, sand: Grid, ground: Survey, branches: [Branch]) -> List<I
   // A piece that's also joined on below the neck doesn't hang from it. Nor does one that runs into
   // an earlier piece, since the search of that one can only have stopped short because it's held.
   var met = Set.of(branches.filter(each => not each.is_above).map(each => each.position))
+
+  // The stacks whose weight has been added so far.
   spec var counted = List<Size>()
   for at, branch in branches {
     invariant bendings.size == @columns.size
@@ -368,7 +335,6 @@ fn Neck.bendings(self, sand: Grid, ground: Survey, branches: [Branch]) -> List<I
     if met.has(branch.position) { continue }
     piece = @piece_from(ground, branch, met)
     proof @meets_piece(ground, met, counted, branch.position)
-    spec earlier = met
     met.add_all(piece.stacks)
     if piece.is_held {
       prove @has_met(ground, met, counted)
@@ -462,7 +428,6 @@ proof fn Neck.misses_nothing(
     }
   } by {
     paths.joined_alike(ground, @columns, position, other)
-    prove met.has(other) and hangs(ground, self, other)
   }
 }
 
@@ -498,7 +463,6 @@ fn Neck.bend(
   }
 
   for at in 0..piece.size {
-    invariant bendings.size == old bendings.size
     invariant every across, bending in bendings {
       bending
         == (old bendings)[across]
@@ -508,7 +472,6 @@ fn Neck.bend(
     position = piece.key_at(at)
     stack = ground.stacks[position]
     held_at = stack.x.clamp(first, last)
-    prove @is_held_between(ground, position, first - @left, last - @left)
     prove every across in 0..@columns.size {
       leaning.lever(ground, self, position, across)
         == if across == held_at - @left { (stack.x - held_at).abs() } else { 0 }
@@ -535,10 +498,8 @@ fn Neck.piece_from(self, ground: Survey, branch: Branch, supports: Set<Size>) ->
     result.stacks.has(each) == are_joined(ground, @columns, branch.position, each)
   }
 
-  proof paths.joins_itself(ground, @columns, branch.position)
   var stacks = Set.of([branch.position]), next: Size = 0
   while next < stacks.size {
-    invariant next <= stacks.size and stacks.has(branch.position)
     invariant every each: Size {
       if stacks.has(each) { are_joined(ground, @columns, branch.position, each) }
     }
@@ -571,7 +532,6 @@ fn Neck.piece_from(self, ground: Survey, branch: Branch, supports: Set<Size>) ->
     }
 
     @add_neighbors(ground, position, edit stacks)
-
     next += 1
   }
 

@@ -97,7 +97,6 @@ pub proof fn Joint.starts_in_solid_sand(self, sand: Grid, ground: Survey) {
     if neck.has_joint(sand, ground, self) { ground.owner(@x, @bottom) is not none }
   } by {
     prove leaning.is_row_of(ground, neck.left, neck.columns, @bottom)
-    prove ground.owner(@x, @bottom) == neck.columns[@x - neck.left]
   }
 }
 
@@ -182,7 +181,6 @@ fn pass_on(edit burdens: List<Burden>, grips: [Grip], burden: Burden) {
   }
 
   for at, grip in grips {
-    invariant burdens.size == old burdens.size
     invariant every support, each in burdens {
       each.has_shares(
         (old burdens)[support],
@@ -213,8 +211,6 @@ fn grips_of(ground: Survey, position: Size) -> List<Grip> {
   stack = ground.stacks[position]
   var grips = List<Grip>()
   for y in stack.bottom..=stack.top {
-    invariant grips == beams.grips_below(ground, position, y)
-
     for x in [stack.x - 1, stack.x + 1] {
       if ground.owner(x, y) is some(support) and support < position {
         grips.push(Grip { x, y, support })

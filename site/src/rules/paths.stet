@@ -43,8 +43,6 @@ proof fn path_joins(ground: Survey, cut: [Size], from: Size, to: Size, steps: St
 
 pub proof fn joins_itself(ground: Survey, cut: [Size], position: Size) {
   claim if is_left(ground, cut, position) { are_joined(ground, cut, position, position) }
-
-  path_joins(ground, cut, position, position, Steps { count: 0 })
 }
 
 pub proof fn link_joins(ground: Survey, cut: [Size], from: Size, via: Size, to: Size) {
@@ -82,7 +80,6 @@ pub proof fn joined_alike(ground: Survey, cut: [Size], one: Size, other: Size) {
     are_joined(ground, cut, one, third) == are_joined(ground, cut, other, third)
   } by {
     joins_on(ground, cut, one, other, third)
-    joins_on(ground, cut, other, one, third)
   }
 }
 
@@ -135,7 +132,6 @@ proof fn path_joins_back(ground: Survey, cut: [Size], from: Size, to: Size, step
     and is_left(ground, cut, from)
     and is_left(ground, cut, to)
 
-  joins_itself(ground, cut, to)
   if from == to { return }
   prove every last: Size {
     if are_linked(ground, cut, last, to) and leads(ground, cut, from, last, steps - 1) {
@@ -143,7 +139,6 @@ proof fn path_joins_back(ground: Survey, cut: [Size], from: Size, to: Size, step
     }
   } by {
     path_joins_back(ground, cut, from, last, steps - 1)
-    link_joins(ground, cut, to, to, last)
     joins_on(ground, cut, to, last, from)
   }
 }
@@ -202,7 +197,6 @@ pub proof fn earlier_stacks_have_another_way(ground: Survey, cut: [Size], positi
   decreases position
   claim has_another_way(ground, cut, position)
 
-  joins_itself(ground, cut, position)
   if ground.stacks[position].bottom == 0 { return }
   parent = ground.stacks[position].parent
   earlier_stacks_have_another_way(ground, cut, parent)

@@ -38,7 +38,6 @@ pub fn Survey.new(sand: Grid) -> Survey {
   owners = List.filled(sand.cells.size, unreached)
   var survey = Survey { stacks: [], owners, width: sand.width }
   for x in 0..sand.width {
-    invariant survey.is_true_of(sand) and survey.has_whole_stacks(sand)
     invariant every done in 0..x { survey.accounts_for(sand, done, 0) }
 
     survey.reach(sand, x, 0, 0)
@@ -46,9 +45,6 @@ pub fn Survey.new(sand: Grid) -> Survey {
 
   var next: Size = 0
   while next < survey.stacks.size {
-    invariant survey.is_true_of(sand) and survey.has_whole_stacks(sand)
-    invariant every x in 0..sand.width { survey.accounts_for(sand, x, 0) }
-    invariant next <= survey.stacks.size
     invariant every done in 0..next { survey.has_spread_from(sand, survey.stacks[done]) }
 
     survey.spread_from(sand, next)
@@ -76,7 +72,6 @@ pub fn Survey.neighbors(self, position: Size) -> List<Size> {
   for side in [stack.x - 1, stack.x + 1] {
     var y = stack.bottom
     while y <= stack.top {
-      invariant y >= stack.bottom
       invariant every other: Size {
         found.has(other)
           == (@are_touching(position, other)
@@ -103,7 +98,6 @@ fn Survey.spread_from(edit self, sand: Grid, parent: Size) {
 
   stack = copy @stacks[parent]
   for y in stack.bottom..=stack.top {
-    invariant @is_true_of(sand) and @has_whole_stacks(sand) and @extends(old self)
     invariant every done in stack.bottom..y {
       @accounts_for(sand, stack.x - 1, done) and @accounts_for(sand, stack.x + 1, done)
     }
