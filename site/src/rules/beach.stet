@@ -80,9 +80,11 @@ pub fn Beach.moisten(edit self, spot: Spot, most: Drops) {
 pub fn Beach.step(edit self) {
   claim @supply == old @supply
   claim nothing_floats(@sand)
-  claim Beach.break_off.calls.size == 1 and clods.fly.calls.size == 1
+  claim Beach.break_off.calls.size == 1
 
-  // Every chunk falls in every step, and what crumbles off it can only end up on the beach.
+  // Every chunk falls in every step, and what crumbles off it can only end up on the beach. Without
+  // the count of calls, a chunk that was never moved would pass as one that had just been lifted.
+  claim chunks.tumble.calls.size == 1 and clods.fly.calls.size == 1
   claim every chunk in @tumbling {
     descent.is_just_lifted(chunk.body)
       or any earlier in old @tumbling { descent.follows(chunk, earlier) }
