@@ -7,6 +7,8 @@ import ./overhangs { Joint, deepest_beam, strength, weight_of }
 import ./paths { are_joined, are_linked, has_another_way }
 import ./survey { Stack, Survey }
 
+part proofs/necks
+
 // Rows of sand that have open air at both ends, and are narrower than the deepest beam. `columns`
 // has the positions of the stacks that run through them, from left to right.
 pub data Neck { left: Line, bottom: Line, top: Line, columns: List<Size> }
@@ -106,63 +108,6 @@ fn Neck.joints(self, sand: Grid, ground: Survey) -> List<Joint> {
   found
 }
 
-spec fn Neck.is_among_before(
-  self,
-  sand: Grid,
-  ground: Survey,
-  found: [Joint],
-  end_x: Int,
-  end_y: Int,
-) -> Bool {
-  every x: Line {
-    every y: Line {
-      if @has(x, y)
-          and (x < end_x or (x == end_x and y < end_y))
-          and leaning.strain(sand, ground, self, x, y) > 0 {
-        any joint in found { joint.x == x and joint.bottom == y }
-      }
-    }
-  }
-}
-
-// Whether one of these necks starts at this cell, if a thin row does.
-spec fn covers(ground: Survey, necks: [Neck], x: Line, y: Line) -> Bool {
-  if 0 <= x < grid.max_width
-      and ground.owner(x, y) is not none
-      and thin_width(ground, x, y) is not none {
-    any neck in necks { neck.left == x and neck.bottom <= y <= neck.top }
-  }
-}
-
-proof fn Neck.is_among_by_rows(self, sand: Grid, ground: Survey, necks: [Neck], found: [Joint]) {
-  require is_neck(ground, self)
-  require every neck in necks { is_neck(ground, neck) and neck.is_among(sand, ground, found) }
-  require every stack in ground.stacks {
-    every y in stack.bottom..=stack.top { covers(ground, necks, stack.x, y) }
-  }
-
-  claim @is_among(sand, ground, found)
-
-  prove every x: Line {
-    every y: Line {
-      if @has(x, y) and leaning.strain(sand, ground, self, x, y) > 0 {
-        any joint in found {
-          joint.x == x and joint.bottom == y and @has_joint(sand, ground, joint)
-        }
-      }
-    }
-  } by {
-    prove leaning.is_row_of(ground, @left, @columns, y)
-    prove ground.stacks[@columns[0]].has(@left, y)
-    prove thin_width(ground, @left, y) is not none
-    if necks.first_where(neck => neck.left == @left and neck.bottom <= y <= neck.top)
-        is some(neck) {
-      leaning.rows_are_strained_alike(sand, ground, self, neck, x, y)
-      prove neck.has(x, y) and neck.is_among(sand, ground, found)
-    }
-  }
-}
-
 fn all_necks(sand: Grid, ground: Survey) -> List<Neck> {
   proved require ground.is_true_of(sand) and ground.has_whole_stacks(sand)
   claim every neck in result { is_neck(ground, neck) }
@@ -228,29 +173,6 @@ fn thin_width(ground: Survey, x: Line, y: Line) -> Size? {
   }
 
   none
-}
-
-spec fn Neck.has_branch(self, ground: Survey, branch: Branch) -> Bool {
-  is_branch(ground, self, branch.position, branch.x - @left)
-    and branch.is_above == (ground.stacks[branch.position].bottom > @top)
-}
-
-spec fn are_left_to_right(branches: [Branch]) -> Bool {
-  every later in 0..branches.size {
-    every earlier in 0..later { branches[earlier].x <= branches[later].x }
-  }
-}
-
-spec fn Neck.has_just(self, ground: Survey, branches: [Branch]) -> Bool {
-  are_left_to_right(branches)
-    and (every branch in branches { @has_branch(ground, branch) })
-    and every across in 0..@columns.size {
-      every position: Size {
-        if is_branch(ground, self, position, across) {
-          any branch in branches { branch.position == position and branch.x == @left + across }
-        }
-      }
-    }
 }
 
 fn Neck.branches(self, ground: Survey) -> List<Branch> {
@@ -365,81 +287,6 @@ fn Neck.bendings(self, sand: Grid, ground: Survey, branches: [Branch]) -> List<I
   }
 
   bendings
-}
-
-// Whether `met` has all the lower branches, and `counted` has just those of its stacks that hang,
-// along with all that's joined to them.
-spec fn Neck.has_met(self, ground: Survey, met: Set<Size>, counted: [Size]) -> Bool {
-  (every each: Size {
-    if is_lower_branch(ground, self, each) { met.has(each) }
-  })
-    and (every each: Size {
-      counted.has(each) == (met.has(each) and hangs(ground, self, each))
-    })
-    and every each: Size {
-      every other: Size {
-        if counted.has(each) and are_joined(ground, @columns, each, other) { counted.has(other) }
-      }
-    }
-}
-
-proof fn Neck.meets_piece(self, ground: Survey, met: Set<Size>, counted: [Size], start: Size) {
-  require @has_met(ground, met, counted) and not met.has(start)
-  claim every each: Size {
-    if are_joined(ground, @columns, start, each) {
-      hangs(ground, self, each) == hangs(ground, self, start)
-        and not counted.has(each)
-        and (every other: Size {
-          are_joined(ground, @columns, start, other) == are_joined(ground, @columns, each, other)
-        })
-    }
-  }
-
-  prove every each: Size {
-    if are_joined(ground, @columns, start, each) {
-      hangs(ground, self, each) == hangs(ground, self, start)
-        and not counted.has(each)
-        and (every other: Size {
-          are_joined(ground, @columns, start, other) == are_joined(ground, @columns, each, other)
-        })
-    }
-  } by {
-    paths.joined_alike(ground, @columns, start, each)
-  }
-}
-
-proof fn Neck.misses_nothing(
-  self,
-  ground: Survey,
-  branches: [Branch],
-  met: Set<Size>,
-  counted: [Size],
-  position: Size,
-  across: Int,
-) {
-  require @has_just(ground, branches) and @has_met(ground, met, counted)
-  require every branch in branches { met.has(branch.position) }
-  require hangs(ground, self, position) and is_held_at(ground, self, position, across)
-  claim counted.has(position)
-
-  prove every other: Size {
-    if are_joined(ground, @columns, position, other) and is_branch(ground, self, other, across) {
-      counted.has(position)
-    }
-  } by {
-    paths.joined_alike(ground, @columns, position, other)
-  }
-}
-
-// Whether a stack hangs, and these are the outermost columns that hold it.
-spec fn Neck.is_held_between(self, ground: Survey, position: Size, first: Int, last: Int) -> Bool {
-  position < ground.stacks.size
-    and hangs(ground, self, position)
-    and is_held_at(ground, self, position, first)
-    and is_held_at(ground, self, position, last)
-    and every across in 0..@columns.size {
-      if is_held_at(ground, self, position, across) { first <= across <= last }
-    }
 }
 
 fn Neck.bend(
