@@ -131,6 +131,53 @@ fn slash(tab: BrowserTab, from_x: F64, to_x: F64, y: F64) {
   tab.pointer_up()
 }
 
+// The friend has stood back, so only what a test does changes the pail.
+fn open_with_knife() -> BrowserTab {
+  tab = open_beach()
+  use_tool(tab, "Carve", 175, 90)
+  tab
+}
+
+fn touch(tab: BrowserTab, x: F64, y: F64, finger: Int) {
+  (left, top) = in_window(x, y)
+  tab.finger_down(css("#beach"), left, top, finger: finger)
+}
+
+test "two thumbs that take turns on either side of the castle don't cut through it" {
+  set_time_limit(10m)
+  tab = open_with_knife()
+  before = grains_in_pail(tab)
+  for finger, x in [30.0, 140.0] {
+    touch(tab, x, 62, finger + 1)
+    wait(100ms)
+    tab.finger_up(finger + 1)
+  }
+
+  wait(100ms)
+  expect grains_in_pail(tab) == before
+}
+
+test "a click or a flick that's over before the next frame cuts where it was made" {
+  set_time_limit(10m)
+  tab = open_with_knife()
+  before = grains_in_pail(tab)
+  point(tab, 118.5, 42.5)
+  tab.pointer_down()
+  tab.pointer_up()
+  point(tab, 175, 90)
+  wait(100ms)
+  expect grains_in_pail(tab) == before + 250
+
+  // It crosses the tallest tower, which is 14 cells wide, and takes three rows of that.
+  point(tab, 62, 62.5)
+  tab.pointer_down()
+  wait(100ms)
+  point(tab, 90, 62.5)
+  tab.pointer_up()
+  wait(100ms)
+  expect grains_in_pail(tab) == before + 250 + 14 * 3 * 50
+}
+
 test "a tower that's cut through is seen to fall, and the postcard keeps it as it was" {
   set_time_limit(10m)
   tab = open_beach()
