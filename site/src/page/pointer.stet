@@ -9,8 +9,8 @@ pub type Pointer {
   has_left: Bool = true,
   // Only one finger works at a time, or the knife would slash from one to the other.
   pressed_by: Int? = none,
-  // A click can begin and end between two steps, and it still has to count.
-  has_new_press: Bool = false,
+  // A drag can begin or end between two steps, so its ends wait here until a step has seen each.
+  unseen: Deque<Touch> = Deque(),
 }
 
 pub fn Pointer.new() -> Pointer { Pointer {} }
@@ -24,18 +24,21 @@ pub fn Pointer.move(edit self, finger: Int, to: Vec2) {
 pub fn Pointer.press(edit self, finger: Int, at: Vec2) {
   if @is_second(finger) { return }
   @move(finger, at)
-  (@pressed_by, @has_new_press) = (finger, true)
+  @pressed_by = finger
+  @unseen.push_back(Touch { at, is_pressed: true })
 }
 
 pub fn Pointer.release(edit self, finger: Int) {
-  if not @is_second(finger) { @pressed_by = none }
+  if @pressed_by != finger { return }
+  @pressed_by = none
+  @unseen.push_back(Touch { at: @at, is_pressed: true })
+  @unseen.push_back(Touch { at: @at, is_pressed: false })
 }
 
 pub fn Pointer.leave(edit self) { @has_left = @pressed_by is none }
 
 // What the next step sees, unless the pointer is off the beach.
 pub fn Pointer.next_touch(edit self) -> Touch? {
-  was_clicked = replace(edit @has_new_press, false)
-  if @has_left and not was_clicked { return none }
-  Touch { at: @at, is_pressed: @pressed_by is not none or was_clicked }
+  touch = @unseen.pop_front() else Touch { at: @at, is_pressed: @pressed_by is not none }
+  if @has_left and not touch.is_pressed { none } else { touch }
 }
