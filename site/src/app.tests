@@ -288,6 +288,41 @@ test "pausing stops the tools, and an empty beach has all the sand back in the p
   expect not is_sand(color(tab, 122, 55)) and not tab.is_visible("Finest moment")
 }
 
+// The knife is pressed in the air to the left of the castle, and is then moved past it.
+fn cut_while_stopped(tab: BrowserTab, stop: fn(), go_on: fn()) -> Int {
+  before = grains_in_pail(tab)
+  point(tab, 30, 62)
+  tab.pointer_down()
+  wait(100ms)
+  stop()
+  wait(100ms)
+  point(tab, 140, 62)
+  wait(100ms)
+  go_on()
+  wait(100ms)
+  grains_in_pail(tab) - before
+}
+
+test "a knife that's moved while the beach is paused, or has no GPU, cuts nothing afterward" {
+  set_time_limit(10m)
+  tab = open_with_knife()
+  paused = cut_while_stopped(tab, () => tab.press("p"), () => tab.press("p"))
+  tab.pointer_up()
+  unseen = cut_while_stopped(tab, () => tab.lose_gpu(missing_for: 1s), () => wait(2.5s))
+  expect (paused, unseen) == (0, 0)
+}
+
+test "the panel feels the sand that's under the pointer while the beach is paused" {
+  set_time_limit(10m)
+  tab = open_with_knife()
+  point(tab, 20, 15)
+  wait(40ms)
+  tab.press("p")
+  point(tab, 122, 55)
+  wait(40ms)
+  expect readings(tab)[3].starts_with("Packed and damp")
+}
+
 test "the castle outlasts the loss of the GPU" {
   set_time_limit(10m)
   tab = open_beach()
