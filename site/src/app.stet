@@ -50,6 +50,7 @@ task play {
     // A hidden tab gets no frames, and a slow machine can't catch up, so the gap is limited.
     unspent = min(unspent + now - last_frame, 3.25 * step_ms)
     last_frame = now
+    if @has_gpu != true or options.is_paused { controls.let_go() }
     if @has_gpu != true { continue }
 
     graphics.resize_to_display(canvas, most_pixels: 2_500_000)
@@ -66,8 +67,7 @@ task play {
 }
 
 fn step(edit world: World, hand: Hand?) {
-  if options.is_paused { return }
-  world.step(hand)
+  if options.is_paused { world.point(hand) } else { world.step(hand) }
   if world.person.outcome == :needs_sand { ask_for_sand() }
 }
 

@@ -80,6 +80,9 @@ pub fn World.step(edit self, hand: Hand?) {
   }
 }
 
+// Moves the person's hand while time stands still, which does nothing to the sand.
+pub fn World.point(edit self, hand: Hand?) { @person = Builder { hand } }
+
 fn World.let_friend_work(edit self) {
   claim @beach.supply == old @beach.supply
 

@@ -24,6 +24,9 @@ pub fn press(event: PointerEvent) {
 
 pub fn release(event: PointerEvent) { @followed.release(event.id) }
 
+// Nothing that's done while the world stands still may reach the sand once it goes on.
+pub fn let_go() { @followed.let_go() }
+
 pub fn leave() { @followed.leave() }
 
 // Returns the hand for the next step, so each step calls this just once.

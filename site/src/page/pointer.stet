@@ -35,6 +35,13 @@ pub fn Pointer.release(edit self, finger: Int) {
   @unseen.push_back(Touch { at: @at, is_pressed: false })
 }
 
+// Ends any drag where the last step saw it, and forgets what no step has seen.
+pub fn Pointer.let_go(edit self) {
+  @pressed_by = none
+  @unseen.clear()
+  @unseen.push_back(Touch { at: @at, is_pressed: false })
+}
+
 pub fn Pointer.leave(edit self) { @has_left = @pressed_by is none }
 
 // What the next step sees, unless the pointer is off the beach.

@@ -56,3 +56,19 @@ test "each drag reaches the world, from its press to its release, however the st
   expect witness.drags == drags.map(drag => (drag.from.place(), drag.to.place()))
   expect witness.hand is none
 }
+
+test "a drag that's let go of goes no farther, and isn't joined to the next" (
+  from: Stop,
+  to: Stop,
+  next: Drag,
+) {
+  var pointer = Pointer(), witness = Witness {}
+  pointer.press(1, from.place())
+  witness.watch(edit pointer, 1)
+  pointer.move(1, to.place())
+  pointer.let_go()
+  witness.watch(edit pointer, to.steps)
+  witness.watch_drag(edit pointer, next)
+  witness.watch(edit pointer, 10)
+  expect witness.drags == [(from.place(), from.place()), (next.from.place(), next.to.place())]
+}
