@@ -85,6 +85,19 @@ test "a tower with a modest notch stands, with or without a window below" {
   expect world.beach.sand.is_solid(87, 80)
 }
 
+test "a slab that hangs in a gateway falls from a thread of sand, but not from a thick stem" {
+  set_time_limit(10m)
+  is_thick = each(false, true)
+  var world = World.empty()
+  world.click(:wall, 80, 110)
+  world.carve(vec2(72.5, 36.5), vec2(72.5, 45.5))
+  world.carve(vec2(87.5, 36.5), vec2(87.5, 45.5))
+  world.carve(vec2(87.5, 45.5), vec2(if is_thick { 81.5 } else { 76.5 }, 45.5))
+  world.carve(vec2(72.5, 36.5), vec2(87.5, 36.5))
+  world.leave(3)
+  expect (world.beach.sand.at(85, 43).packing() > 0) == is_thick
+}
+
 test "the opening castle's tallest spire loses its cap to a deep cut, but not to a shallow one" {
   set_time_limit(10m)
   var shallow = World.with_castle()
