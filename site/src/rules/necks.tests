@@ -83,6 +83,15 @@ test "a neck's strain comes from its own width and sand, and what it carries" (f
   }
 }
 
+// It hangs in rows 30 to 33, from the top of a frame that's clear of its head.
+test "a neck that hangs is strained just as it would be if it stood" (figure: Figure) {
+  frame: List<Block> = [block(0, 0, 60, 42, firm), block(4, 0, 52, 34, air)]
+  upside_down = figure.blocks().map(each => Block { ..each, y: 54 - each.y - each.height })
+  found = all_joints(sandbox(60, frame + upside_down))
+  in_neck = found.filter(joint => 30 <= joint.bottom and joint.top < 34)
+  expect (in_neck.map(joint => joint.strain).max() else 0) == figure.expected_strain()
+}
+
 // ## Any castle, over any openings
 
 type Height = Int where 0 <= it <= 10
