@@ -42,12 +42,17 @@ pub spec fn is_standing(ground: Survey, neck: Neck) -> Bool {
   }
 }
 
-// Whether a stack would come away without the columns, and is only joined to them above the neck.
+// Whether a branch is on the side that holds the neck up: below one that stands, or above one that
+// dangles.
+pub spec fn is_root(ground: Survey, neck: Neck, position: Size) -> Bool {
+  (any across in 0..neck.columns.size { is_branch(ground, neck, position, across) })
+    and is_lower_branch(ground, neck, position) == is_standing(ground, neck)
+}
+
+// Whether a stack would come away without the columns, and is only joined to them beyond the neck.
 pub spec fn hangs(ground: Survey, neck: Neck, position: Size) -> Bool {
   not has_another_way(ground, neck.columns, position) and every other: Size {
-    if are_joined(ground, neck.columns, position, other) {
-      not is_lower_branch(ground, neck, other)
-    }
+    if are_joined(ground, neck.columns, position, other) { not is_root(ground, neck, other) }
   }
 }
 
@@ -92,17 +97,16 @@ pub spec fn bending(sand: Grid, ground: Survey, neck: Neck, across: Int) -> Int 
 
 // The bending on one cell's column, as a percentage of what that cell can bear in a neck so wide.
 pub spec fn strain(sand: Grid, ground: Survey, neck: Neck, x: Line, y: Line) -> Int {
-  if not is_standing(ground, neck) { return 0 }
   limit = strength(sand.at(x, y).bond(), neck.columns.size, false)
   bending(sand, ground, neck, x - neck.left) * 100 / max(limit, 1)
 }
 
 // ## What follows
 
-// Whatever leans out beyond a standing neck bends some column of it, by at least its weight times
-// how far out it is. If that column has dried out or is soaked, it's past its limit.
+// Whatever leans out beyond a neck bends some column of it, by at least its weight times how far
+// out it is. If that column has dried out or is soaked, it's past its limit.
 pub proof fn nothing_leans_for_free(sand: Grid, ground: Survey, neck: Neck, position: Size) {
-  require ground.is_true_of(sand) and is_neck(ground, neck) and is_standing(ground, neck)
+  require ground.is_true_of(sand) and is_neck(ground, neck)
   require paths.is_left(ground, neck.columns, position) and hangs(ground, neck, position)
 
   spec stack = ground.stacks[position]

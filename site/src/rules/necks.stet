@@ -1,8 +1,8 @@
 // Works out whether each neck can carry what leans from it. A neck is any thin place in an upright
-// piece of sand. What's under it only decides whether it stands on anything, so that it's strained
+// piece of sand. What's under it only decides whether it stands or dangles, so that it's strained
 // alike on the beach, over a window or on a bridge.
 import ./grid { Grid, Line }
-import ./leaning { hangs, is_branch, is_held_at, is_lower_branch, is_neck, moment }
+import ./leaning { hangs, is_branch, is_held_at, is_neck, is_root, moment }
 import ./overhangs { Joint, deepest_beam, strength, weight_of }
 import ./paths { are_joined, are_linked, has_another_way }
 import ./survey { Stack, Survey }
@@ -76,19 +76,8 @@ fn Neck.joints(self, sand: Grid, ground: Survey) -> List<Joint> {
   claim every joint in result { @has_joint(sand, ground, joint) }
 
   var found = List<Joint>()
-  branches = @branches(ground)
-  if not branches.any(branch => branch.is_above) {
-    prove every across in 0..@columns.size { leaning.bending(sand, ground, self, across) == 0 } by {
-      prove every position: Size {
-        not (hangs(ground, self, position) and is_held_at(ground, self, position, across))
-      }
-    }
-
-    return found
-  }
-
-  bendings = @bendings(sand, ground, branches)
-  if bendings.all(bending => bending == 0) or not @is_standing(ground, branches) { return found }
+  bendings = @bendings(sand, ground, @branches(ground))
+  if bendings.all(bending => bending == 0) { return found }
   for across, bending in bendings {
     invariant every joint in found { @has_joint(sand, ground, joint) }
     invariant @is_among_before(sand, ground, found, @left + across, @bottom)
@@ -229,6 +218,15 @@ fn Neck.is_standing(self, ground: Survey, branches: [Branch]) -> Bool {
   false
 }
 
+// The branches on the side that holds it up.
+fn Neck.roots(self, ground: Survey, branches: [Branch]) -> Set<Size> {
+  proved require @has_just(ground, branches)
+  claim every each: Size { result.has(each) == is_root(ground, self, each) }
+
+  is_standing = @is_standing(ground, branches)
+  Set.of(branches.filter(each => each.is_above != is_standing).map(each => each.position))
+}
+
 // How much each column is bent by the pieces that hang from the neck and from nothing else. So an
 // arch doesn't bend its piers. Each stack of a piece bends the nearest place where that's held.
 fn Neck.bendings(self, sand: Grid, ground: Survey, branches: [Branch]) -> List<Int> {
@@ -238,9 +236,9 @@ fn Neck.bendings(self, sand: Grid, ground: Survey, branches: [Branch]) -> List<I
 
   var bendings = List.filled(@columns.size, 0)
 
-  // A piece that's also joined on below the neck doesn't hang from it. Nor does one that runs into
-  // an earlier piece, since the search of that one can only have stopped short because it's held.
-  var met = Set.of(branches.filter(each => not each.is_above).map(each => each.position))
+  // A piece that's also joined to a root doesn't hang from the neck. Nor does one that runs into an
+  // earlier piece, since the search of that one can only have stopped short because it's held.
+  var met = @roots(ground, branches)
 
   // The stacks whose weight has been added so far.
   spec var counted = List<Size>()

@@ -81,11 +81,11 @@ spec fn Neck.has_just(self, ground: Survey, branches: [Branch]) -> Bool {
     }
 }
 
-// Whether `met` has all the lower branches, and `counted` has just those of its stacks that hang,
+// Whether `met` has all the roots, and `counted` has just those of its stacks that hang,
 // along with all that's joined to them.
 spec fn Neck.has_met(self, ground: Survey, met: Set<Size>, counted: [Size]) -> Bool {
   (every each: Size {
-    if is_lower_branch(ground, self, each) { met.has(each) }
+    if is_root(ground, self, each) { met.has(each) }
   })
     and (every each: Size {
       counted.has(each) == (met.has(each) and hangs(ground, self, each))
