@@ -85,6 +85,19 @@ test "a tower with a modest notch stands, with or without a window below" {
   expect world.beach.sand.is_solid(87, 80)
 }
 
+test "a tower that's cut almost through from both sides falls, even if the cuts aren't level" {
+  set_time_limit(10m)
+  var world = World.empty()
+  world.click(:tower, 80, 110)
+  world.carve(vec2(60, 51.5), vec2(78.5, 51.5))
+  world.leave(1)
+  expect world.beach.sand.is_solid(87, 62)
+  higher = 51.5 + F32(each(0, 3, 4))
+  world.carve(vec2(100, higher), vec2(82.5, higher))
+  world.leave(3)
+  expect world.beach.sand.at(87, 62).grains == 0
+}
+
 test "a slab that hangs in a gateway falls from a thread of sand, but not from a thick stem" {
   set_time_limit(10m)
   is_thick = each(false, true)
