@@ -92,6 +92,63 @@ test "a neck that hangs is strained just as it would be if it stood" (figure: Fi
   expect (in_neck.map(joint => joint.strain).max() else 0) == figure.expected_strain()
 }
 
+// ## Two cuts that almost meet
+
+// A block of 20 by 20 stands on a base, hangs from a frame, or sticks out from a pier on its left.
+type Mounting = standing | hanging | sticking_out
+
+type Tip = Int where 26 <= it <= 28
+type Rise = Int where 0 <= it <= 6
+
+// Two slits come into the block from opposite faces. One ends in row `y`, and the other `rise` rows
+// higher, with `width` columns from `x` on left between them.
+data Slits { mounting: Mounting, x: Tip, y: Tip, width: Thinness, rise: Rise, is_left_higher: Bool }
+
+fn Slits.blocks(self) -> List<Block> {
+  (left, right) = (@x - 1, @x + @width)
+  (left_y, right_y) = if @is_left_higher { (@y + @rise, @y) } else { (@y, @y + @rise) }
+  across = [block(20, left_y, @x - 20, 1, air), block(right, right_y, 40 - right, 1, air)]
+  (low_x, high_x) = if @is_left_higher { (right, left) } else { (left, right) }
+  upright = [block(low_x, 20, 1, @y - 19, air), block(high_x, @y + @rise, 1, 20, air)]
+  body = block(20, 20, 20, 20, firm)
+  match @mounting {
+    :standing => [block(10, 0, 40, 20, firm), body] + across
+    :hanging => [block(0, 0, 60, 50, firm), block(10, 0, 40, 40, air), body] + across
+    :sticking_out => [block(0, 0, 20, 40, firm), body] + upright
+  }
+}
+
+// How many faces of cells would have to part, to join one slit to the other.
+fn Slits.faces(self) -> Int { @width + max(@rise - 1, 0) }
+
+// A slow model, whose load is all that falls if the sand between the slits is taken away.
+fn Slits.expected_strain(self) -> Int {
+  sand = sandbox(60, @blocks() + [block(@x, @y, @width, @rise + 1, air)])
+  ground = Survey(sand)
+  var leftward = 0, rightward = 0
+  for x in 20..40 {
+    for y in 20..40 {
+      if not sand.is_solid(x, y) or ground.owner(x, y) is not none { continue }
+      leftward += 54 * max(@x - x, 0)
+      rightward += 54 * max(x - (@x + @width - 1), 0)
+    }
+  }
+
+  bending = if @width == 1 { leftward + rightward } else { max(leftward, rightward) }
+  bending * 100 / (firm.bond() * @faces() * @faces())
+}
+
+test "the sand that's left between two cuts is strained by how thin it is, at any slant" (
+  slits: Slits,
+) {
+  between = all_joints(sandbox(60, slits.blocks())).filter(joint => {
+    slits.x <= joint.x < slits.x + slits.width and (joint.bottom, joint.top) == (slits.y, slits.y)
+  })
+
+  strain = between.map(joint => joint.strain).max() else 0
+  expect strain == if slits.faces() < 8 { slits.expected_strain() } else { 0 }
+}
+
 // ## Any castle, over any openings
 
 type Height = Int where 0 <= it <= 10
