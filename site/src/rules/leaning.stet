@@ -7,12 +7,38 @@ import ./overhangs { strength }
 import ./paths { are_joined, has_another_way }
 import ./survey { Survey }
 
-// Whether each of its rows is under eight cells wide, with no sand at either end.
+// How many faces of cells would have to part to snap it: the tops of one of its rows, and the sides
+// from there up to the higher gap.
+pub spec fn width(neck: Neck) -> Int { neck.columns.size + max(neck.rise - 1, 0) }
+
+// Whether it's under eight cells wide, from a gap on its left to a gap on its right.
 pub spec fn is_neck(ground: Survey, neck: Neck) -> Bool {
   0 <= neck.left < grid.max_width
     and 0 <= neck.bottom <= neck.top < grid.height
-    and 0 < neck.columns.size < 8
-    and every y in neck.bottom..=neck.top { is_row_of(ground, neck.left, neck.columns, y) }
+    and 0 < neck.columns.size <= width(neck) < 8
+    and if neck.rise == 0 {
+      every y in neck.bottom..=neck.top { is_row_of(ground, neck.left, neck.columns, y) }
+    } else {
+      neck.bottom == neck.top and is_slanted(ground, neck)
+    }
+}
+
+spec fn is_slanted(ground: Survey, neck: Neck) -> Bool {
+  require 0 <= neck.left < grid.max_width and 0 < neck.columns.size < 8
+
+  (right, y) = (neck.left + neck.columns.size - 1, neck.bottom)
+  (every across, column in neck.columns { ground.owner(neck.left + across, y) == column })
+    and ((ground.owner(neck.left - 1, y) is none
+        and has_gap(ground, right, right + 1, y, neck.rise))
+      or (ground.owner(right + 1, y) is none
+        and has_gap(ground, neck.left, neck.left - 1, y, neck.rise)))
+}
+
+// Whether the sand beside column x goes up from row y for just `rise` rows, and the column goes on.
+pub spec fn has_gap(ground: Survey, x: Line, beside_x: Line, y: Line, rise: Int) -> Bool {
+  ground.owner(x, y) is some(column)
+    and ground.owner(beside_x, y) is some(beside)
+    and ground.stacks[beside].top + 1 == y + rise <= ground.stacks[column].top
 }
 
 pub spec fn is_row_of(ground: Survey, left: Line, columns: [Size], y: Line) -> Bool {
@@ -56,6 +82,21 @@ pub spec fn hangs(ground: Survey, neck: Neck, position: Size) -> Bool {
   }
 }
 
+// Whether any of the sand beyond it is held up in another way too.
+pub spec fn is_bypassed(ground: Survey, neck: Neck) -> Bool {
+  any position: Size {
+    (any across in 0..neck.columns.size { is_branch(ground, neck, position, across) })
+      and not is_root(ground, neck, position)
+      and not hangs(ground, neck, position)
+  }
+}
+
+// A slanted neck is only strained where it's all that holds the sand beyond it. Otherwise the sand
+// between each corner of a window and the nearest edge would count as one.
+pub spec fn is_spared(ground: Survey, neck: Neck) -> Bool {
+  neck.rise > 0 and is_bypassed(ground, neck)
+}
+
 // Whether the piece that a stack is part of touches this column.
 pub spec fn is_held_at(ground: Survey, neck: Neck, position: Size, across: Int) -> Bool {
   any other: Size {
@@ -97,7 +138,8 @@ pub spec fn bending(sand: Grid, ground: Survey, neck: Neck, across: Int) -> Int 
 
 // The bending on one cell's column, as a percentage of what that cell can bear in a neck so wide.
 pub spec fn strain(sand: Grid, ground: Survey, neck: Neck, x: Line, y: Line) -> Int {
-  limit = strength(sand.at(x, y).bond(), neck.columns.size, false)
+  if is_spared(ground, neck) { return 0 }
+  limit = strength(sand.at(x, y).bond(), Size(width(neck)), false)
   bending(sand, ground, neck, x - neck.left) * 100 / max(limit, 1)
 }
 
@@ -106,7 +148,7 @@ pub spec fn strain(sand: Grid, ground: Survey, neck: Neck, x: Line, y: Line) -> 
 // Whatever leans out beyond a neck bends some column of it, by at least its weight times how far
 // out it is. If that column has dried out or is soaked, it's past its limit.
 pub proof fn nothing_leans_for_free(sand: Grid, ground: Survey, neck: Neck, position: Size) {
-  require ground.is_true_of(sand) and is_neck(ground, neck)
+  require ground.is_true_of(sand) and is_neck(ground, neck) and not is_spared(ground, neck)
   require paths.is_left(ground, neck.columns, position) and hangs(ground, neck, position)
 
   spec stack = ground.stacks[position]
@@ -173,8 +215,8 @@ pub proof fn worse_sand_never_helps(
     position => moment(better, ground, neck, position, across),
     position => moment(worse, ground, neck, position, across),
   )
-  prove strength(worse.at(x, y).bond(), neck.columns.size, false)
-    <= strength(better.at(x, y).bond(), neck.columns.size, false)
+  prove strength(worse.at(x, y).bond(), Size(width(neck)), false)
+    <= strength(better.at(x, y).bond(), Size(width(neck)), false)
 }
 
 // ## Adding it up a piece at a time
@@ -222,6 +264,7 @@ pub proof fn rows_are_strained_alike(
   y: Line,
 ) {
   require is_neck(ground, one) and is_neck(ground, other) and one.left == other.left
+  require one.rise == 0 and other.rise == 0
   require one.bottom <= y <= one.top and other.bottom <= y <= other.top
   claim one.columns == other.columns
   claim strain(sand, ground, one, x, y) == strain(sand, ground, other, x, y)
@@ -246,7 +289,7 @@ pub proof fn rows_are_strained_alike(
 
 // No branch starts beside a neck's own rows.
 proof fn lower_branch_is_under(ground: Survey, neck: Neck, position: Size, y: Line) {
-  require is_neck(ground, neck) and neck.bottom <= y <= neck.top
+  require is_neck(ground, neck) and neck.rise == 0 and neck.bottom <= y <= neck.top
   claim if is_lower_branch(ground, neck, position) { ground.stacks[position].bottom < y }
 
   if not is_lower_branch(ground, neck, position) { return }

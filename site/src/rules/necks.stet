@@ -10,8 +10,13 @@ import ./survey { Stack, Survey }
 part proofs/necks
 
 // Rows of sand that have open air at both ends, and are narrower than the deepest beam. `columns`
-// has the positions of the stacks that run through them, from left to right.
-pub data Neck { left: Line, bottom: Line, top: Line, columns: List<Size> }
+// has the positions of the stacks that run through them, from left to right. A slanted neck is one
+// row, at one end of which the open air is `rise` rows higher, as between cuts that aren't level.
+pub data Neck { left: Line, bottom: Line, top: Line, columns: List<Size>, rise: Rise = 0 }
+
+pub type Rise = Int where 0 <= it < deepest_beam
+
+fn Neck.width(self) -> Size { @columns.size + max(@rise - 1, 0) }
 
 // Where the stack at `position` touches one of a neck's columns, either above the neck or below it.
 data Branch { position: Size, x: Line, is_above: Bool }
@@ -58,13 +63,13 @@ pub fn joints(sand: Grid, ground: Survey) -> List<Joint> {
   }
 
   var found = List<Joint>()
-  necks = all_necks(sand, ground)
+  necks = level_necks(sand, ground) + slanted_necks(ground)
   for neck in necks { found.append(neck.joints(sand, ground)) }
 
   prove every neck: Neck {
     if is_neck(ground, neck) { neck.is_among(sand, ground, found) }
   } by {
-    neck.is_among_by_rows(sand, ground, necks, found)
+    if neck.rise == 0 { neck.is_among_by_rows(sand, ground, necks, found) }
   }
 
   found
@@ -76,7 +81,9 @@ fn Neck.joints(self, sand: Grid, ground: Survey) -> List<Joint> {
   claim every joint in result { @has_joint(sand, ground, joint) }
 
   var found = List<Joint>()
-  bendings = @bendings(sand, ground, @branches(ground))
+  branches = @branches(ground)
+  if @rise > 0 and @is_bypassed(ground, branches) { return found }
+  bendings = @bendings(sand, ground, branches)
   if bendings.all(bending => bending == 0) { return found }
   for across, bending in bendings {
     invariant every joint in found { @has_joint(sand, ground, joint) }
@@ -87,7 +94,7 @@ fn Neck.joints(self, sand: Grid, ground: Survey) -> List<Joint> {
     for y in @bottom..=@top {
       invariant @is_among_before(sand, ground, found, x, y)
 
-      strain = bending * 100 / max(strength(sand.at(x, y).bond(), @columns.size, false), 1)
+      strain = bending * 100 / max(strength(sand.at(x, y).bond(), @width(), false), 1)
       if strain > 0 {
         found.push(Joint { x, bottom: y, top: y, strain, more_on_left, more_on_right })
       }
@@ -97,9 +104,9 @@ fn Neck.joints(self, sand: Grid, ground: Survey) -> List<Joint> {
   found
 }
 
-fn all_necks(sand: Grid, ground: Survey) -> List<Neck> {
+fn level_necks(sand: Grid, ground: Survey) -> List<Neck> {
   proved require ground.is_true_of(sand) and ground.has_whole_stacks(sand)
-  claim every neck in result { is_neck(ground, neck) }
+  claim every neck in result { is_neck(ground, neck) and neck.rise == 0 }
   claim every stack in ground.stacks {
     every y in stack.bottom..=stack.top { covers(ground, result, stack.x, y) }
   }
@@ -137,6 +144,7 @@ fn neck_from(sand: Grid, ground: Survey, stack: Stack, y: Line, width: Size) -> 
   proved require ground.stacks.has(stack) and stack.bottom <= y <= stack.top
   proved require thin_width(ground, stack.x, y) == width
   claim is_neck(ground, result) and result.left == stack.x and result.bottom == y
+  claim result.rise == 0
 
   columns = List.filled_by(width, across => {
     ground.owner(stack.x + across, y) else panic("sand beside a stack is in a stack")
@@ -162,6 +170,66 @@ fn thin_width(ground: Survey, x: Line, y: Line) -> Size? {
   }
 
   none
+}
+
+fn slanted_necks(ground: Survey) -> List<Neck> {
+  claim every neck in result { is_neck(ground, neck) }
+  claim every neck: Neck {
+    if is_neck(ground, neck) and neck.rise > 0 { result.has(neck) }
+  }
+
+  var necks = List<Neck>()
+  for at, stack in ground.stacks {
+    invariant has_slanted_before(ground, necks, at, 0)
+
+    for y in stack.bottom..=stack.top {
+      invariant has_slanted_before(ground, necks, at, y)
+
+      if gap_beside(ground, stack, stack.x - 1, y) is some(rise) {
+        necks.append(slanted_necks_from(ground, stack.x, y, rise))
+      }
+    }
+  }
+
+  necks
+}
+
+// Those that start at this cell, which has open air `left_rise` rows up on its left.
+fn slanted_necks_from(ground: Survey, left: Line, y: Line, left_rise: Rise) -> List<Neck> {
+  proved require 0 <= left < grid.max_width
+  proved require ground.owner(left, y) is some(first)
+    and gap_beside(ground, ground.stacks[first], left - 1, y) == left_rise
+  claim every neck in result { is_neck(ground, neck) }
+  claim every neck: Neck {
+    if neck.is_slanted_from(ground, left, y) { result.has(neck) }
+  }
+
+  var necks = List<Neck>(), columns = List<Size>()
+  for x in left..left + deepest_beam - 1 {
+    invariant columns.size == x - left
+    invariant every across, column in columns { ground.owner(left + across, y) == column }
+    invariant every neck in necks { is_neck(ground, neck) }
+    invariant every neck: Neck {
+      if neck.is_slanted_from(ground, left, y) and neck.columns.size <= columns.size {
+        necks.has(neck)
+      }
+    }
+
+    column = ground.owner(x, y) else break
+    columns.push(column)
+    right_rise = gap_beside(ground, ground.stacks[column], x + 1, y) else continue
+    neck = Neck { left, bottom: y, top: y, columns, rise: max(left_rise, right_rise) }
+    if (left_rise == 0) != (right_rise == 0) and neck.width() < deepest_beam { necks.push(neck) }
+  }
+
+  necks
+}
+
+// How many rows up from y the stack has open air beside it in column x, if that's only a few.
+fn gap_beside(ground: Survey, stack: Stack, x: Line, y: Line) -> Rise? {
+  beside = ground.owner(x, y) else return 0
+  top = ground.stacks[beside].top
+  if top < stack.top { Rise.of(top + 1 - y) } else { none }
 }
 
 fn Neck.branches(self, ground: Survey) -> List<Branch> {
@@ -225,6 +293,14 @@ fn Neck.roots(self, ground: Survey, branches: [Branch]) -> Set<Size> {
 
   is_standing = @is_standing(ground, branches)
   Set.of(branches.filter(each => each.is_above != is_standing).map(each => each.position))
+}
+
+fn Neck.is_bypassed(self, ground: Survey, branches: [Branch]) -> Bool {
+  proved require @has_just(ground, branches)
+  claim result == leaning.is_bypassed(ground, self)
+
+  roots = @roots(ground, branches)
+  branches.any(each => not roots.has(each.position) and @piece_from(ground, each, roots).is_held)
 }
 
 // How much each column is bent by the pieces that hang from the neck and from nothing else. So an

@@ -98,7 +98,6 @@ test "a neck that hangs is strained just as it would be if it stood" (figure: Fi
 type Mounting = standing | hanging | sticking_out
 
 type Tip = Int where 26 <= it <= 28
-type Rise = Int where 0 <= it <= 6
 
 // Two slits come into the block from opposite faces. One ends in row `y`, and the other `rise` rows
 // higher, with `width` columns from `x` on left between them.

@@ -6,7 +6,25 @@ spec fn covers(ground: Survey, necks: [Neck], x: Line, y: Line) -> Bool {
   if 0 <= x < grid.max_width
       and ground.owner(x, y) is not none
       and thin_width(ground, x, y) is not none {
-    any neck in necks { neck.left == x and neck.bottom <= y <= neck.top }
+    any neck in necks {
+      neck.rise == 0 and neck.left == x and neck.bottom <= y <= neck.top
+    }
+  }
+}
+
+spec fn Neck.is_slanted_from(self, ground: Survey, left: Int, y: Int) -> Bool {
+  is_neck(ground, self) and @rise > 0 and @left == left and @bottom == y
+}
+
+// Whether these are necks, and have each slanted one that starts in a stack before `end`, or in
+// that stack below `end_y`.
+spec fn has_slanted_before(ground: Survey, necks: [Neck], end: Int, end_y: Int) -> Bool {
+  (every neck in necks { is_neck(ground, neck) }) and every neck: Neck {
+    if is_neck(ground, neck)
+        and neck.rise > 0
+        and (neck.columns[0] < end or (neck.columns[0] == end and neck.bottom < end_y)) {
+      necks.has(neck)
+    }
   }
 }
 
@@ -30,7 +48,7 @@ spec fn Neck.is_among_before(
 }
 
 proof fn Neck.is_among_by_rows(self, sand: Grid, ground: Survey, necks: [Neck], found: [Joint]) {
-  require is_neck(ground, self)
+  require is_neck(ground, self) and @rise == 0
   require every neck in necks { is_neck(ground, neck) and neck.is_among(sand, ground, found) }
   require every stack in ground.stacks {
     every y in stack.bottom..=stack.top { covers(ground, necks, stack.x, y) }
@@ -50,8 +68,9 @@ proof fn Neck.is_among_by_rows(self, sand: Grid, ground: Survey, necks: [Neck], 
     prove leaning.is_row_of(ground, @left, @columns, y)
     prove ground.stacks[@columns[0]].has(@left, y)
     prove thin_width(ground, @left, y) is not none
-    if necks.first_where(neck => neck.left == @left and neck.bottom <= y <= neck.top)
-        is some(neck) {
+    if necks.first_where(
+      neck => neck.rise == 0 and neck.left == @left and neck.bottom <= y <= neck.top
+    ) is some(neck) {
       leaning.rows_are_strained_alike(sand, ground, self, neck, x, y)
       prove neck.has(x, y) and neck.is_among(sand, ground, found)
     }
