@@ -51,6 +51,13 @@ test "a ledge that stands would fall if it were drier, wetter, looser or loaded"
   expect not stands_a_second(with_ledge(packed(40), extra: [block(20, 64, 4, 6, packed(40))]))
 }
 
+test "a ledge that's too long isn't saved by piling loose sand on it, dry or damp" {
+  longer = block(24, 58, 3, 6, packed(40))
+  expect not stands_a_second(with_ledge(packed(40), extra: [longer]))
+  pile = block(10, 64, 13, 2, loose(each(0, 40)))
+  expect not stands_a_second(with_ledge(packed(40), extra: [longer, pile]))
+}
+
 test "the sun dries a ledge until it falls, unless it's night or the ledge is misted" {
   set_time_limit(120s)
   var sunlit = with_ledge(packed(21)), moonlit = with_ledge(packed(21), second: day.sunset_second)
