@@ -91,3 +91,24 @@ test "a ledge's root is strained by its sand and by what it carries, to either s
   expect root.map(joint => (joint.bottom, joint.top)) == (10, 9 + depth)
   expect (leverage - rounding) * 100 / limit <= (root?.strain else 0) <= leverage * 100 / limit
 }
+
+// Even a damp cell that's loose has a fiftieth of the best bond. So it may add that much of what a
+// good cell would, and dry or soaked sand may add nothing.
+test "sand that's piled on a ledge adds no more strength than its own bond can give" (
+  depth: Depth,
+  piles: [Pile; 9],
+  wetness: cell.Percent,
+) {
+  rubble = loose(wetness)
+  var blocks: List<Block> = [block(0, 0, 10, 30, packed(40)), block(10, 10, 9, depth, packed(40))]
+  for out, pile in piles { blocks.push(block(10 + out, 10 + depth, 1, pile, rubble)) }
+
+  (bare, piled) = (sandbox(30, blocks[..2]), sandbox(30, blocks))
+  before = joints(bare, Survey(bare))
+  own = cell.best_bond * min(depth, 8).pow(2)
+  most = own + rubble.bond() * (64 - min(depth, 8).pow(2))
+  for joint in joints(piled, Survey(piled)) {
+    was = before.first_where(each => each.x == joint.x)?.strain else 0
+    expect joint.strain >= was * own / most
+  }
+}
