@@ -1,9 +1,9 @@
 // What the strain on a ledge or an arch is, and what follows from that. This file is only for
 // proofs. Stacks are named by their positions in the survey, where those that are nearer the ground
 // come first.
-import ./cell { Cell }
+import ./cell { Bond, Cell }
 import ./grid { Grid, Line }
-import ./overhangs { Grip, strength }
+import ./overhangs { Grip, deepest_beam, strength }
 import ./survey { Stack, Survey }
 
 // ## Weight
@@ -60,16 +60,14 @@ pub spec fn grips_on(ground: Survey, position: Int, support: Int) -> Int {
 }
 
 // A grip from column x is as good as the worse of its two cells.
-spec fn grip_bond(sand: Grid, x: Line, grip: Grip) -> Int {
+spec fn grip_bond(sand: Grid, x: Line, grip: Grip) -> Bond {
   min(sand.at(x, grip.y).bond(), sand.at(grip.x, grip.y).bond())
 }
 
-pub spec fn total_bond(sand: Grid, ground: Survey, position: Int) -> Int {
+spec fn bonds(sand: Grid, ground: Survey, position: Int) -> [Bond] {
   require is_overhang(ground, position)
-  claim 0 <= result <= cell.best_bond * grips(ground, position).size
 
-  x = ground.stacks[position].x
-  grips(ground, position).sum(grip => grip_bond(sand, x, grip))
+  grips(ground, position).map(grip => grip_bond(sand, ground.stacks[position].x, grip))
 }
 
 pub spec fn is_keystone(ground: Survey, position: Int) -> Bool {
@@ -138,11 +136,21 @@ pub spec fn bending_from(sand: Grid, ground: Survey, support: Int, first: Int) -
     + bending_from(sand, ground, support, first + 1)
 }
 
+// What grips with these bonds can bear. Each unit of bond, as far as `most`, counts as a beam
+// that's as deep as the number of grips that have it.
+pub spec fn bearing(all: [Bond], most: Bond, is_arch: Bool) -> Int {
+  decreases most
+  claim result >= 0
+
+  if most == 0 { return 0 }
+  depth = min(all.count(bond => bond >= most), deepest_beam)
+  bearing(all, most - 1, is_arch) + strength(1, depth, is_arch)
+}
+
 pub spec fn limit(sand: Grid, ground: Survey, position: Int) -> Int {
   require is_overhang(ground, position)
 
-  depth = grips(ground, position).size
-  strength(total_bond(sand, ground, position) / max(depth, 1), depth, is_in_arch(ground, position))
+  bearing(bonds(sand, ground, position), cell.best_bond, is_in_arch(ground, position))
 }
 
 // The bending, as a percentage of what the stack's grips can bear.
@@ -154,6 +162,42 @@ pub spec fn strain(sand: Grid, ground: Survey, position: Int) -> Int {
 
 // ## What follows
 
+// From one bond up to another, if the same number of grips have each, they bear as a plain beam.
+pub proof fn bears_evenly(all: [Bond], least: Bond, most: Bond, depth: Size, is_arch: Bool) {
+  require least <= most
+  require every level in least + 1..=most { all.count(bond => bond >= level) == depth }
+  decreases most
+  claim bearing(all, most, is_arch)
+    == bearing(all, least, is_arch) + strength(most - least, depth, is_arch)
+
+  if least < most { bears_evenly(all, least, most - 1, depth, is_arch) }
+}
+
+// A joint of even sand has just the strength of its bond and its depth.
+pub proof fn even_sand_bears_by_its_bond(all: [Bond], even: Bond, is_arch: Bool) {
+  require every bond in all { bond == even }
+  claim bearing(all, cell.best_bond, is_arch) == strength(even, all.size, is_arch)
+
+  bears_evenly(all, 0, even, all.size, is_arch)
+  bears_evenly(all, even, cell.best_bond, 0, is_arch)
+}
+
+// A joint would be just as strong without the grips that are dry or soaked.
+pub proof fn unbound_sand_adds_no_strength(all: [Bond], most: Bond, is_arch: Bool) {
+  decreases most
+  claim bearing(all, most, is_arch) == bearing(all.filter(bond => bond > 0), most, is_arch)
+
+  if most > 0 { unbound_sand_adds_no_strength(all, most - 1, is_arch) }
+}
+
+proof fn weaker_grips_bear_less(weaker: [Bond], stronger: [Bond], most: Bond, is_arch: Bool) {
+  require weaker.size == stronger.size and every at, bond in weaker { bond <= stronger[at] }
+  decreases most
+  claim bearing(weaker, most, is_arch) <= bearing(stronger, most, is_arch)
+
+  if most > 0 { weaker_grips_bear_less(weaker, stronger, most - 1, is_arch) }
+}
+
 // Dry sand and soaked sand can't hang from anything, even with nothing on them.
 pub proof fn unbound_sand_never_hangs(sand: Grid, ground: Survey, position: Size) {
   require ground.is_true_of(sand) and is_overhang(ground, position)
@@ -163,6 +207,7 @@ pub proof fn unbound_sand_never_hangs(sand: Grid, ground: Survey, position: Size
 
   claim strain(sand, ground, position) > 100
 
+  even_sand_bears_by_its_bond(bonds(sand, ground, position), 0, is_in_arch(ground, position))
   full_cells_are_heavy(sand, ground, position)
 }
 
@@ -188,11 +233,11 @@ pub proof fn worse_sand_never_helps(worse: Grid, better: Grid, ground: Survey, p
   claim strain(worse, ground, position) >= strain(better, ground, position)
 
   heavier_sand_passes_more(worse, better, ground, position, position + 1)
-  x = ground.stacks[position].x
-  sum_le(
-    grips(ground, position),
-    grip => grip_bond(worse, x, grip),
-    grip => grip_bond(better, x, grip),
+  weaker_grips_bear_less(
+    bonds(worse, ground, position),
+    bonds(better, ground, position),
+    cell.best_bond,
+    is_in_arch(ground, position),
   )
   prove limit(worse, ground, position) <= limit(better, ground, position)
   prove bending(worse, ground, position) >= bending(better, ground, position)

@@ -40,6 +40,34 @@ pub fn strength(bond: cell.Bond, depth: Size, is_in_arch: Bool) -> Int {
   bond * beam * beam * (if is_in_arch { arch_advantage } else { 1 })
 }
 
+// The same for a joint whose cells differ. All of them share the weakest one's bond, and what each
+// has over that is shared only by those that are as good. So weak sand can't deepen a strong beam.
+fn mixed_strength(bonds: [cell.Bond], is_in_arch: Bool) -> Int {
+  claim result == beams.bearing(bonds, cell.best_bond, is_in_arch)
+
+  rising = bonds.sorted()
+  var total = 0, shared: cell.Bond = 0
+  for weaker, bond in rising {
+    invariant total == beams.bearing(bonds, shared, is_in_arch)
+    invariant shared == if weaker == 0 { 0 } else { rising[weaker - 1] }
+
+    prove every level in shared + 1..=bond {
+      bonds.count(each => each >= level) == rising.size - weaker
+    } by {
+      prove rising[..weaker].count(each => each >= level) == 0
+      prove rising[weaker..].count(each => each >= level) == rising.size - weaker
+      prove rising.count(each => each >= level) == rising.size - weaker
+    }
+
+    proof beams.bears_evenly(bonds, shared, bond, rising.size - weaker, is_in_arch)
+    total += strength(bond - shared, rising.size - weaker, is_in_arch)
+    shared = bond
+  }
+
+  proof beams.bears_evenly(bonds, shared, cell.best_bond, 0, is_in_arch)
+  total
+}
+
 pub proof fn better_sand_bears_more(
   weaker: cell.Bond,
   stronger: cell.Bond,
@@ -148,9 +176,9 @@ fn beam_joints(sand: Grid, ground: Survey) -> List<Joint> {
     prove is_in_arch == beams.is_in_arch(ground, position)
     pass_on(edit burdens, grips, Burden { weight, bending, is_in_arch })
 
-    bond = grips.sum(grip => min(sand.at(stack.x, grip.y).bond(), sand.at(grip.x, grip.y).bond()))
-    limit = strength(bond / grips.size, grips.size, is_in_arch)
-    strain = bending * 100 / max(limit, 1)
+    bonds: List<cell.Bond> =
+      grips.map(grip => min(sand.at(stack.x, grip.y).bond(), sand.at(grip.x, grip.y).bond()))
+    strain = bending * 100 / max(mixed_strength(bonds, is_in_arch), 1)
     prove strain == beams.strain(sand, ground, position)
     found.push(Joint { x: stack.x, bottom: grips[0].y, top: grips[grips.size - 1].y, strain })
     prove found[found.size - 1].is_of_beam(sand, ground, position)
