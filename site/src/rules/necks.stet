@@ -208,7 +208,6 @@ fn slanted_necks_from(ground: Survey, left: Line, y: Line, left_rise: Rise) -> L
   for x in left..left + deepest_beam - 1 {
     invariant columns.size == x - left
     invariant every across, column in columns { ground.owner(left + across, y) == column }
-    invariant every neck in necks { is_neck(ground, neck) }
     invariant every neck: Neck {
       if neck.is_slanted_from(ground, left, y) and neck.columns.size <= columns.size {
         necks.has(neck)

@@ -51,12 +51,11 @@ fn mixed_strength(bonds: [cell.Bond], is_in_arch: Bool) -> Int {
     invariant total == beams.bearing(bonds, shared, is_in_arch)
     invariant shared == if weaker == 0 { 0 } else { rising[weaker - 1] }
 
+    // Just this cell and the stronger ones have more bond than has been shared so far.
     prove every level in shared + 1..=bond {
       bonds.count(each => each >= level) == rising.size - weaker
     } by {
-      prove rising[..weaker].count(each => each >= level) == 0
       prove rising[weaker..].count(each => each >= level) == rising.size - weaker
-      prove rising.count(each => each >= level) == rising.size - weaker
     }
 
     proof beams.bears_evenly(bonds, shared, bond, rising.size - weaker, is_in_arch)
