@@ -188,6 +188,23 @@ test "at sunrise the friend clears a beach that's been abandoned, but not one th
   expect (world.beach.sand.floor_at(60, grid.height) < 37) == is_abandoned
 }
 
+test "a tower that's left through two sunrises keeps its flag and its postcard" {
+  set_time_limit(20m)
+  var world = World.empty()
+  world.click(:tower, 60, 110)
+  world.click(:flag, 60, 110)
+  world.leave(1)
+  postcard = copy world.finest
+  expect postcard.grandeur > 80
+  while day.number(world.beach.steps) < 3 {
+    world.step(none)
+    expect world.helper.hand is none
+  }
+
+  world.leave(1)
+  expect world.helper.hand is none and world.flags.size == 1 and world.finest == postcard
+}
+
 // ## What's cut off comes down
 
 type Across = Int where -5 <= it <= 245
