@@ -34,6 +34,7 @@ fn Builder.work(edit self, hand: Hand?, edit beach: Beach, edit dice: Dice) {
   if stroke is some(made) { @outcome = tools.apply(edit beach, edit dice, made) }
 }
 
+// `is_claimed` is true once a person has pressed any tool on this beach.
 pub type World {
   pub readonly beach: Beach,
   pub readonly person: Builder = Builder {},
@@ -43,6 +44,7 @@ pub type World {
   pub readonly motes: Motes = Motes(),
   pub readonly crab: Crab = Crab { at: vec2(135, shore.height_at(135)) },
   friend: Friend = Friend(),
+  is_claimed: Bool = false,
   idle_steps: Size = 0,
   dice: Dice = Dice(2),
 }
@@ -67,6 +69,15 @@ pub fn World.step(edit self, hand: Hand?) {
   claim nothing_floats(@beach.sand)
   claim Beach.step.calls.size == 1
 
+  // From a person's first press on, no tool but theirs touches the beach, and their flags stay.
+  spec is_pressed = hand?.is_pressed == true
+  claim @is_claimed == (old @is_claimed or is_pressed)
+  claim if @is_claimed {
+    @helper.hand is none and tools.apply.calls.size == if is_pressed { 1 } else { 0 }
+  }
+
+  claim if @is_claimed and not is_pressed { @flags.size == old @flags.size }
+
   @take_turns(is_person_working: hand?.is_pressed == true)
   @person.work(hand, edit @beach, edit @dice)
   @follow_through(copy @person)
@@ -81,7 +92,11 @@ pub fn World.step(edit self, hand: Hand?) {
 }
 
 // Moves the person's hand while time stands still, which does nothing to the sand.
-pub fn World.point(edit self, hand: Hand?) { @person = Builder { hand } }
+pub fn World.point(edit self, hand: Hand?) {
+  claim @is_claimed == old @is_claimed
+
+  @person = Builder { hand }
+}
 
 fn World.let_friend_work(edit self) {
   claim @beach.supply == old @beach.supply
@@ -100,6 +115,7 @@ fn World.follow_through(edit self, builder: Builder) {
 
 fn World.take_turns(edit self, is_person_working: Bool = false) {
   @idle_steps = if is_person_working { 0 } else { @idle_steps + 1 }
+  if is_person_working { @is_claimed = true }
   if is_person_working { @friend.stand_back() }
   if day.is_at(@beach.steps, day.sunrise_second) and @idle_steps > patience {
     @flags.clear()
