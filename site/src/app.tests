@@ -323,6 +323,30 @@ test "the panel feels the sand that's under the pointer while the beach is pause
   expect readings(tab)[3].starts_with("Packed and damp")
 }
 
+// The friend has three gates left to carve in the opening castle, and takes most of a second to get
+// to the first. What they carve goes into the pail.
+test "the friend works on through all that a person does, until they press on the beach" {
+  set_time_limit(10m)
+  tab = open_beach()
+  point(tab, 100, 30)
+  wait(40ms)
+  tab.click("Show moisture")
+  tab.click("Pause")
+  use_tool(tab, "Scoop", 100, 30, hold: 100ms)
+  tab.click("Pause")
+  tab.click("Finest moment")
+  tab.press("escape")
+  wait(40ms)
+  before = grains_in_pail(tab)
+  wait(1s)
+  expect grains_in_pail(tab) > before
+
+  use_tool(tab, "Carve", 175, 90)
+  after = grains_in_pail(tab)
+  wait(1s)
+  expect grains_in_pail(tab) == after
+}
+
 test "the castle outlasts the loss of the GPU" {
   set_time_limit(10m)
   tab = open_beach()

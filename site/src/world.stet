@@ -17,9 +17,6 @@ import ./rules/shore
 // This is enough for the first castle, with a few towers to spare.
 const first_pail = 210_000
 
-// The friend only comes back to a beach that nobody has touched for this long.
-const patience = 240 * day.steps_per_second
-
 const moves_left_to_watch = 18
 const steps_between_tracings = 30
 
@@ -45,7 +42,6 @@ pub type World {
   pub readonly crab: Crab = Crab { at: vec2(135, shore.height_at(135)) },
   friend: Friend = Friend(),
   is_claimed: Bool = false,
-  idle_steps: Size = 0,
   dice: Dice = Dice(2),
 }
 
@@ -78,7 +74,8 @@ pub fn World.step(edit self, hand: Hand?) {
 
   claim if @is_claimed and not is_pressed { @flags.size == old @flags.size }
 
-  @take_turns(is_person_working: hand?.is_pressed == true)
+  if hand?.is_pressed == true { @is_claimed = true }
+  if not @is_claimed and day.is_at(@beach.steps, day.sunrise_second) { @call_friend() }
   @person.work(hand, edit @beach, edit @dice)
   @follow_through(copy @person)
   @let_friend_work()
@@ -101,7 +98,7 @@ pub fn World.point(edit self, hand: Hand?) {
 fn World.let_friend_work(edit self) {
   claim @beach.supply == old @beach.supply
 
-  hand = @friend.next_hand(@beach)
+  hand = if @is_claimed { none } else { @friend.next_hand(@beach) }
   @helper.work(hand, edit @beach, edit @dice)
   @follow_through(copy @helper)
 }
@@ -113,12 +110,7 @@ fn World.follow_through(edit self, builder: Builder) {
   if stroke.tool == :flag and stroke.is_new { flags.plant(edit @flags, @beach.sand, stroke.to) }
 }
 
-fn World.take_turns(edit self, is_person_working: Bool = false) {
-  @idle_steps = if is_person_working { 0 } else { @idle_steps + 1 }
-  if is_person_working { @is_claimed = true }
-  if is_person_working { @friend.stand_back() }
-  if day.is_at(@beach.steps, day.sunrise_second) and @idle_steps > patience {
-    @flags.clear()
-    @friend.start_over(Castle.all[(day.number(@beach.steps) - 1) % Castle.all.size])
-  }
+fn World.call_friend(edit self) {
+  @flags.clear()
+  @friend.start_over(Castle.all[(day.number(@beach.steps) - 1) % Castle.all.size])
 }

@@ -178,14 +178,36 @@ test "the friend stands back when a person presses, but not when they only point
   expect world.helper.hand is none
 }
 
-test "at sunrise the friend clears a beach that's been abandoned, but not one that's in use" {
+test "at sunrise the friend clears their own castle, unless a person has pressed on the beach" {
   set_time_limit(10m)
-  is_abandoned = each(false, true)
+  has_pressed = each(false, true)
   var world = empty_at(day.sunrise_second - 1)
-  world.click(:wall, 60, 50)
-  if is_abandoned { world.idle_steps = patience }
+  wall = Hand { tool: :wall, at: vec2(60, 50), is_pressed: true }
+  world.helper.work(wall, edit world.beach, edit world.dice)
+  if has_pressed { world.click(:spray, 200, 100) }
   world.leave(9)
-  expect (world.beach.sand.floor_at(60, grid.height) < 37) == is_abandoned
+  expect (world.beach.sand.floor_at(60, grid.height) < 37) == not has_pressed
+}
+
+test "one press of any tool keeps the friend away, even if it moves no sand" {
+  set_time_limit(10m)
+  var world = empty_at(day.sunrise_second - 1)
+  world.click(tools.Tool.all[each(0..tools.Tool.all.size)], 20, 110)
+  world.leave(2)
+  expect world.helper.hand is none
+}
+
+test "the friend comes and builds on a beach that's only been pointed at, or pressed in a pause" {
+  set_time_limit(10m)
+  var world = empty_at(day.sunrise_second - 1)
+  for tool in tools.Tool.all {
+    world.step(Hand { tool, at: vec2(60, 30), is_pressed: false })
+  }
+
+  world.point(Hand { tool: :tower, at: vec2(60, 30), is_pressed: true })
+  expect world.helper.hand is none
+  world.leave(30)
+  expect world.helper.hand is not none and world.finest.grandeur > 200
 }
 
 test "a tower that's left through two sunrises keeps its flag and its postcard" {

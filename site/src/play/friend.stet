@@ -1,4 +1,4 @@
-// A friend who builds when nobody else does. They have only the tools that a person has.
+// A friend who builds until somebody else does. They have only the tools that a person has.
 import shading { vec2 }
 import ../rules/beach { Beach }
 import ../rules/day
@@ -23,8 +23,6 @@ pub fn Friend.new() -> Friend { Friend {} }
 pub fn Friend.build(edit self, castle: Castle) {
   (@chore, @castle, @moves, @progress) = (:building, castle, castle.moves(), 0)
 }
-
-pub fn Friend.stand_back(edit self) { self = Friend {} }
 
 // They level what's left of yesterday's castle, and then build this one.
 pub fn Friend.start_over(edit self, castle: Castle) { self = Friend { chore: :clearing, castle } }
