@@ -98,6 +98,53 @@ test "a tower that's cut almost through from both sides falls, even if the cuts 
   expect world.beach.sand.at(87, 62).grains == 0
 }
 
+// An arrow slit and a cut that ends at `cut_to` leave it on two legs, with its head leaning right.
+// In a mirror, it leans left.
+fn two_legged_tower(cut_to: F32, has_window: Bool, is_mirrored: Bool) -> World {
+  var world = World.empty()
+  world.click(:tower, 80, 110)
+  var cuts: List<(Vec2, Vec2)> = [
+    (vec2(76.5, 49.5), vec2(76.5, 51.5)),
+    (vec2(95, 50.5), vec2(cut_to, 50.5)),
+  ]
+  if has_window { cuts.insert(0, (vec2(78.5, 56.5), vec2(78.5, 57.5))) }
+  for (from, to) in cuts {
+    if is_mirrored {
+      world.carve(vec2(160 - from.x, from.y), vec2(160 - to.x, to.y))
+    } else {
+      world.carve(from, to)
+    }
+  }
+
+  world
+}
+
+test "a head that leans far out from two thin legs falls, with or without a window over them" {
+  set_time_limit(10m)
+  is_mirrored = each(false, true)
+  var world = two_legged_tower(cut_to: each(80.5, 82.5), has_window: each(false, true), is_mirrored)
+  world.leave(3)
+  expect world.beach.sand.at(if is_mirrored { 72 } else { 87 }, 62).packing() == 0
+}
+
+test "a head that leans a little way out from two legs stands, with or without a window" {
+  set_time_limit(10m)
+  var world = two_legged_tower(cut_to: 84.5, has_window: each(false, true), is_mirrored: false)
+  world.leave(10)
+  expect world.beach.sand.at(87, 62).packing() > 0
+}
+
+test "a wide gate stands on thin piers that have windows over them" {
+  set_time_limit(10m)
+  var world = World.empty()
+  world.click(:wall, 80, 110)
+  world.carve(vec2(70.5, 45.5), vec2(70.5, 46.5))
+  world.carve(vec2(89.5, 45.5), vec2(89.5, 46.5))
+  world.carve(vec2(71.5, 38.5), vec2(88.5, 38.5))
+  world.leave(10)
+  expect world.beach.sand.at(80, 51).packing() > 0
+}
+
 test "a slab that hangs in a gateway falls from a thread of sand, but not from a thick stem" {
   set_time_limit(10m)
   is_thick = each(false, true)

@@ -20,3 +20,19 @@ test "hairline cracks warn of a neck in the same way, whatever it stands over" {
     expect [18, 19, 20, 21, 22].map(x => drawn_strain(beach, x, y)) == [0, 84, 84, 84, 0]
   }
 }
+
+// The same head and neck, with a second leg behind them.
+test "hairline cracks warn of the outer of two legs, with or without a window over it" {
+  window = each(block(0, 0, 0, 0, air), block(19, 59, 3, 2, air))
+  var beach = Beach(sandbox(44, [
+    block(0, 0, 44, 54, packed(40)),
+    block(14, 54, 3, 4, packed(40)),
+    block(19, 54, 3, 4, packed(40)),
+    block(14, 58, 15, 5, packed(40)),
+    window,
+  ]))
+  beach.step()
+  for y in 54..58 {
+    expect [14, 15, 16, 19, 20, 21].map(x => drawn_strain(beach, x, y)) == [0, 0, 0, 84, 84, 84]
+  }
+}
