@@ -92,6 +92,91 @@ test "a neck that hangs is strained just as it would be if it stood" (figure: Fi
   expect (in_neck.map(joint => joint.strain).max() else 0) == figure.expected_strain()
 }
 
+// ## Several legs, under a head with holes in it
+
+type Gap = Int where 1 <= it <= 3
+type Plinth = Int where 0 <= it <= 3
+type HoleColumn = Int where 0 <= it <= 30
+type HoleRow = Int where 25 <= it <= 32
+
+// One that's behind the outermost. It's thin or thick, and may have a wider foot.
+data Leg { gap: Gap, width: Span, plinth: Plinth }
+
+// Its right end is `back` columns in from the tip of the head, so at 0 it's a slot that's open.
+data Hole { back: HoleColumn, y: HoleRow, width: Span, height: Gap }
+
+// The outermost leg ends at column 40, and the head reaches out to the right of that. The head's
+// bottom row is always whole, so that it joins all the legs.
+data Stilts { width: Thinness, second: Leg, third: Leg?, reach: Reach, holes: [Hole; 2] }
+
+fn Stilts.blocks(self) -> List<Block> {
+  var left = 41 - @width, blocks: List<Block> = [block(41 - @width, 20, @width, 4, firm)]
+  for each in [some(@second), @third] {
+    leg = each else continue
+    left -= leg.gap + leg.width
+    blocks.push(block(left, 20, leg.width, 4, firm))
+    blocks.push(block(left - 1, 20, 1, leg.plinth, firm))
+  }
+
+  tip = 40 + @reach
+  blocks.push(block(left, 24, tip + 1 - left, 12, firm))
+  for hole in @holes {
+    x = max(tip + 1 - hole.back - hole.width, left + 1)
+    blocks.push(block(x, hole.y, tip + 1 - hole.back - x, hole.height, air))
+  }
+
+  blocks
+}
+
+// A slow model. Each cell of the head that's beyond the outermost leg bends it, by its weight times
+// how far out it is.
+fn Stilts.expected_strain(self) -> Int {
+  sand = sandbox(60, @blocks())
+  var bending = 0
+  for x in 41..60 {
+    for y in 24..36 {
+      if sand.is_solid(x, y) { bending += 54 * (x - 40) }
+    }
+  }
+
+  bending * 100 / (firm.bond() * @width * @width)
+}
+
+fn mirrored(blocks: [Block]) -> List<Block> {
+  blocks.map(each => Block { ..each, x: 60 - each.x - each.width })
+}
+
+// The worst strain in a column between two rows, both as it's built and in a mirror.
+fn strains_both_ways(blocks: [Block], x: Int, bottom: Int, top: Int) -> List<Int> {
+  [(sandbox(60, blocks), x), (sandbox(60, mirrored(blocks)), 59 - x)].map(((sand, column)) => {
+    all_joints(sand)
+        .filter(joint => joint.x == column and bottom <= joint.bottom and joint.top <= top)
+        .map(joint => joint.strain)
+        .max()
+      else 0
+  })
+}
+
+test "no hole spares the outermost leg from what leans out beyond it, on any footing" (
+  stilts: Stilts,
+  footing: Footing,
+) {
+  expected = stilts.expected_strain()
+  castle = footing.blocks(under: 40) + stilts.blocks()
+  expect strains_both_ways(castle, 40, 20, 23) == [expected, expected]
+}
+
+// They hang in rows 36 to 39, from a beam that's held at its left end, its right end or both.
+test "legs that hang are strained just as they would be if they stood" (stilts: Stilts) {
+  (left_post, right_post) = (block(0, 0, 1, 48, firm), block(59, 0, 1, 48, firm))
+  upside_down = stilts.blocks().map(each => Block { ..each, y: 60 - each.y - each.height })
+  expected = stilts.expected_strain()
+  for (one, other) in [(left_post, left_post), (right_post, right_post), (left_post, right_post)] {
+    castle = [one, other, block(1, 40, 58, 8, firm)] + upside_down
+    expect strains_both_ways(castle, 40, 36, 39) == [expected, expected]
+  }
+}
+
 // ## Two cuts that almost meet
 
 // A block of 20 by 20 stands on a base, hangs from a frame, or sticks out from a pier on its left.
