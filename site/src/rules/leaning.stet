@@ -63,7 +63,7 @@ pub spec fn is_lower_branch(ground: Survey, neck: Neck, position: Size) -> Bool 
 
 // Whether it's held up from below, and doesn't just dangle.
 pub spec fn is_standing(ground: Survey, neck: Neck) -> Bool {
-  (any column in neck.columns { paths.is_on_bedrock(ground, column) }) or any lower: Size {
+  (any column in neck.columns { ground.is_on_bedrock(column) }) or any lower: Size {
     is_lower_branch(ground, neck, lower) and has_another_way(ground, neck.columns, lower)
   }
 }

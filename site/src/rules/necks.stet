@@ -4,7 +4,8 @@
 import ./grid { Grid, Line }
 import ./leaning { hangs, is_branch, is_held_at, is_neck, is_root, moment }
 import ./overhangs { Joint, deepest_beam, strength, weight_of }
-import ./paths { are_joined, are_linked, has_another_way }
+import ./paths { are_joined, has_another_way }
+import ./pieces { Piece, Zone }
 import ./survey { Stack, Survey }
 
 part proofs/necks
@@ -20,10 +21,6 @@ fn Neck.width(self) -> Size { @columns.size + max(@rise - 1, 0) }
 
 // Where the stack at `position` touches one of a neck's columns, either above the neck or below it.
 data Branch { position: Size, x: Line, is_above: Bool }
-
-// The positions of stacks that are joined to each other without a neck's columns. If something else
-// holds them up, it lists only those that were met in finding that out.
-data Piece { stacks: Set<Size>, is_held: Bool }
 
 pub spec fn Neck.has(self, x: Int, y: Int) -> Bool {
   @left <= x < @left + @columns.size and @bottom <= y <= @top
@@ -401,7 +398,8 @@ fn Neck.bend(
   }
 }
 
-// It's held if it leads to the bedrock, or to one of `supports`.
+// What's joined to a branch without the columns. It's held if it leads to the bedrock, or to one of
+// `supports`.
 fn Neck.piece_from(self, ground: Survey, branch: Branch, supports: Set<Size>) -> Piece {
   proved require paths.is_left(ground, @columns, branch.position)
   claim result.stacks.has(branch.position)
@@ -418,57 +416,18 @@ fn Neck.piece_from(self, ground: Survey, branch: Branch, supports: Set<Size>) ->
     result.stacks.has(each) == are_joined(ground, @columns, branch.position, each)
   }
 
-  var stacks = Set.of([branch.position]), next: Size = 0
-  while next < stacks.size {
-    invariant every each: Size {
-      if stacks.has(each) { are_joined(ground, @columns, branch.position, each) }
+  prove every each: Size {
+    if are_joined(ground, @columns, branch.position, each)
+        and @columns.all(column => each < column) {
+      has_another_way(ground, @columns, branch.position)
     }
-
-    invariant every done in 0..next {
-      not paths.is_on_bedrock(ground, stacks.key_at(done))
-        and not supports.has(stacks.key_at(done))
-        and every each: Size {
-          if are_linked(ground, @columns, stacks.key_at(done), each) { stacks.has(each) }
-        }
-    }
-
-    position = stacks.key_at(next)
-    proof paths.joined_alike(ground, @columns, branch.position, position)
-    prove if @columns.all(column => position < column) {
-      has_another_way(ground, @columns, position)
-    } by {
-      paths.earlier_stacks_have_another_way(ground, @columns, position)
-    }
-
-    // The survey can't have come through the columns to a stack that it reached before them.
-    is_grounded = ground.stacks[position].bottom == 0 or @columns.all(column => position < column)
-    if is_grounded or supports.has(position) { return Piece { stacks, is_held: true } }
-    prove every each: Size {
-      if are_linked(ground, @columns, position, each) {
-        are_joined(ground, @columns, branch.position, each)
-      }
-    } by {
-      paths.link_joins(ground, @columns, branch.position, position, each)
-    }
-
-    @add_neighbors(ground, position, edit stacks)
-    next += 1
+  } by {
+    paths.joined_alike(ground, @columns, branch.position, each)
+    paths.earlier_stacks_have_another_way(ground, @columns, each)
   }
 
-  proof paths.no_path_leaves(ground, @columns, stacks, branch.position)
-  Piece { stacks, is_held: false }
-}
-
-fn Neck.add_neighbors(self, ground: Survey, position: Size, edit stacks: Set<Size>) {
-  proved require paths.is_left(ground, @columns, position)
-  claim every each: Size {
-    stacks.has(each) == ((old stacks).has(each) or are_linked(ground, @columns, position, each))
-  }
-
-  claim stacks.size >= old stacks.size
-  claim every at in 0..old stacks.size { stacks.key_at(at) == (old stacks).key_at(at) }
-
-  for neighbor in ground.neighbors(position) {
-    if not @columns.has(neighbor) { stacks.add(neighbor) }
-  }
+  // The survey can't have come through the columns to a stack that it reached before them.
+  Zone.all_but(@columns).piece(ground, branch.position, each => {
+    ground.is_on_bedrock(each) or @columns.all(column => each < column) or supports.has(each)
+  })
 }

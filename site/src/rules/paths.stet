@@ -26,14 +26,10 @@ pub spec fn are_joined(ground: Survey, cut: [Size], from: Size, to: Size) -> Boo
   any steps: Steps { leads(ground, cut, from, to, steps.count) }
 }
 
-pub spec fn is_on_bedrock(ground: Survey, position: Size) -> Bool {
-  position < ground.stacks.size and ground.stacks[position].bottom == 0
-}
-
 // Whether a stack has a way to the bedrock that doesn't need the cut ones.
 pub spec fn has_another_way(ground: Survey, cut: [Size], position: Size) -> Bool {
   any foot: Size {
-    are_joined(ground, cut, position, foot) and is_on_bedrock(ground, foot)
+    are_joined(ground, cut, position, foot) and ground.is_on_bedrock(foot)
   }
 }
 

@@ -59,6 +59,10 @@ pub fn Survey.owner(self, x: Line, y: Line) -> Size? {
   if 0 <= x < @width and 0 <= y < grid.height { Size.of(@owners[index(x, y)]) } else { none }
 }
 
+pub fn Survey.is_on_bedrock(self, position: Size) -> Bool {
+  position < @stacks.size and @stacks[position].bottom == 0
+}
+
 pub spec fn Survey.are_touching(self, one: Size, other: Size) -> Bool {
   one < @stacks.size and other < @stacks.size and @stacks[one].touches(@stacks[other])
 }
