@@ -17,6 +17,14 @@ pub spec fn weight(sand: Grid, stack: Stack) -> Int {
   range_list(stack.bottom, stack.top + 1).sum(y => cell_weight(sand.at(stack.x, y)))
 }
 
+// A stack's weight, times how far it is from column x.
+pub spec fn moment(sand: Grid, ground: Survey, position: Int, x: Int) -> Int {
+  claim result >= 0
+
+  if not (0 <= position < ground.stacks.size) { return 0 }
+  weight(sand, ground.stacks[position]) * (ground.stacks[position].x - x).abs()
+}
+
 // ## How a stack hangs
 
 pub spec fn is_overhang(ground: Survey, position: Int) -> Bool {

@@ -5,6 +5,8 @@ import ./grid { Grid, Line }
 import ./necks { Neck }
 import ./overhangs { strength }
 import ./paths { are_joined, has_another_way }
+import ./pieces { Side, Zone }
+import ./reaching
 import ./survey { Survey }
 
 // How many faces of cells would have to part to snap it: the tops of one of its rows, and the sides
@@ -61,9 +63,26 @@ pub spec fn is_lower_branch(ground: Survey, neck: Neck, position: Size) -> Bool 
     and ground.stacks[position].bottom <= neck.top
 }
 
+// Whether the sand under it has no way down to the bedrock, and the survey reached the sand over it
+// first.
+pub spec fn is_slung(ground: Survey, neck: Neck) -> Bool {
+  column = neck.columns.first() else return false
+  (under, over) = (Zone.below(neck.bottom), Zone.above(neck.top))
+  (every lower: Size {
+    if under.joins(ground, column, lower) { not ground.is_on_bedrock(lower) }
+  })
+    and any upper: Size {
+      over.joins(ground, column, upper) and every lower: Size {
+        if under.joins(ground, column, lower) { upper < lower }
+      }
+    }
+}
+
 // Whether it's held up from below, and doesn't just dangle.
 pub spec fn is_standing(ground: Survey, neck: Neck) -> Bool {
-  (any column in neck.columns { ground.is_on_bedrock(column) }) or any lower: Size {
+  if any column in neck.columns { ground.is_on_bedrock(column) } { return true }
+  if neck.rise == 0 and is_slung(ground, neck) { return false }
+  any lower: Size {
     is_lower_branch(ground, neck, lower) and has_another_way(ground, neck.columns, lower)
   }
 }
@@ -136,11 +155,36 @@ pub spec fn bending(sand: Grid, ground: Survey, neck: Neck, across: Int) -> Int 
   range_list(0, ground.stacks.size).sum(position => moment(sand, ground, neck, position, across))
 }
 
+// Whether a column touches any of the sand that's beyond the neck.
+pub spec fn is_loaded(ground: Survey, neck: Neck, across: Int) -> Bool {
+  any position: Size {
+    is_branch(ground, neck, position, across) and not is_root(ground, neck, position)
+  }
+}
+
+// All that leans out beyond a level neck on one side bends its outermost loaded column.
+pub spec fn side_bending(sand: Grid, ground: Survey, neck: Neck, across: Int, side: Side) -> Int {
+  claim result >= 0
+
+  is_outermost = is_loaded(ground, neck, across) and every other in 0..neck.columns.size {
+    if is_loaded(ground, neck, other) { (other - across) * side.step <= 0 }
+  }
+
+  if not is_neck(ground, neck) or neck.rise > 0 or not is_outermost { return 0 }
+  reaching.bending(sand, ground, neck.corner(across, side, is_standing(ground, neck)))
+}
+
+pub spec fn leg_bending(sand: Grid, ground: Survey, neck: Neck, across: Int) -> Int {
+  side_bending(sand, ground, neck, across, :left) + side_bending(sand, ground, neck, across, :right)
+}
+
 // The bending on one cell's column, as a percentage of what that cell can bear in a neck so wide.
 pub spec fn strain(sand: Grid, ground: Survey, neck: Neck, x: Line, y: Line) -> Int {
   if is_spared(ground, neck) { return 0 }
   limit = strength(sand.at(x, y).bond(), Size(width(neck)), false)
-  bending(sand, ground, neck, x - neck.left) * 100 / max(limit, 1)
+  across = x - neck.left
+  worst = max(bending(sand, ground, neck, across), leg_bending(sand, ground, neck, across))
+  worst * 100 / max(limit, 1)
 }
 
 // ## What follows

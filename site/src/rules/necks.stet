@@ -3,9 +3,10 @@
 // alike on the beach, over a window or on a bridge.
 import ./grid { Grid, Line }
 import ./leaning { hangs, is_branch, is_held_at, is_neck, is_root, moment }
+import ./legs { Corner }
 import ./overhangs { Joint, deepest_beam, strength, weight_of }
 import ./paths { are_joined, has_another_way }
-import ./pieces { Piece, Zone }
+import ./pieces { Piece, Side, Zone }
 import ./survey { Stack, Survey }
 
 part proofs/necks
@@ -79,8 +80,12 @@ fn Neck.joints(self, sand: Grid, ground: Survey) -> List<Joint> {
 
   var found = List<Joint>()
   branches = @branches(ground)
-  if @rise > 0 and @is_bypassed(ground, branches) { return found }
-  bendings = @bendings(sand, ground, branches)
+  is_standing = @is_standing(ground, branches)
+  roots = @roots(ground, branches, is_standing)
+  if @rise > 0 and @is_bypassed(ground, branches, roots) { return found }
+  alone = @bendings(sand, ground, branches, roots)
+  as_leg = @leg_bendings(sand, ground, branches, is_standing)
+  bendings = List.filled_by(@columns.size, across => max(alone[across], as_leg[across]))
   if bendings.all(bending => bending == 0) { return found }
   for across, bending in bendings {
     invariant every joint in found { @has_joint(sand, ground, joint) }
@@ -267,10 +272,11 @@ fn Neck.branches(self, ground: Survey) -> List<Branch> {
 
 // Whether it's held up from below. One that only dangles from a ledge doesn't carry that ledge.
 fn Neck.is_standing(self, ground: Survey, branches: [Branch]) -> Bool {
-  proved require @has_just(ground, branches)
+  proved require is_neck(ground, self) and @has_just(ground, branches)
   claim result == leaning.is_standing(ground, self)
 
   if @columns.any(column => ground.stacks[column].bottom == 0) { return true }
+  if @rise == 0 and @is_slung(ground) { return false }
   for at, branch in branches {
     invariant every done in branches[..at] {
       done.is_above or not has_another_way(ground, @columns, done.position)
@@ -282,27 +288,74 @@ fn Neck.is_standing(self, ground: Survey, branches: [Branch]) -> Bool {
   false
 }
 
+// Whether the sand under it hangs from the sand over it, however many necks there are between them.
+fn Neck.is_slung(self, ground: Survey) -> Bool {
+  proved require is_neck(ground, self)
+  claim result == leaning.is_slung(ground, self)
+
+  under = Zone.below(@bottom).piece(ground, @columns[0], each => ground.is_on_bedrock(each))
+  if under.is_held { return false }
+  Zone.above(@top)
+    .piece(ground, @columns[0], each => under.stacks.all(lower => each < lower)).is_held
+}
+
 // The branches on the side that holds it up.
-fn Neck.roots(self, ground: Survey, branches: [Branch]) -> Set<Size> {
-  proved require @has_just(ground, branches)
+fn Neck.roots(self, ground: Survey, branches: [Branch], is_standing: Bool) -> Set<Size> {
+  proved require @has_just(ground, branches) and is_standing == leaning.is_standing(ground, self)
   claim every each: Size { result.has(each) == is_root(ground, self, each) }
 
-  is_standing = @is_standing(ground, branches)
   Set.of(branches.filter(each => each.is_above != is_standing).map(each => each.position))
 }
 
-fn Neck.is_bypassed(self, ground: Survey, branches: [Branch]) -> Bool {
+fn Neck.is_bypassed(self, ground: Survey, branches: [Branch], roots: Set<Size>) -> Bool {
   proved require @has_just(ground, branches)
+  proved require every each: Size { roots.has(each) == is_root(ground, self, each) }
   claim result == leaning.is_bypassed(ground, self)
 
-  roots = @roots(ground, branches)
   branches.any(each => not roots.has(each.position) and @piece_from(ground, each, roots).is_held)
+}
+
+// How much each column is bent by what leans out beyond a level neck, whatever holds that up from
+// behind. On each side, that bends the outermost column that has any load on it.
+fn Neck.leg_bendings(
+  self,
+  sand: Grid,
+  ground: Survey,
+  branches: [Branch],
+  is_standing: Bool,
+) -> List<Int> {
+  proved require is_neck(ground, self) and @has_just(ground, branches)
+  proved require is_standing == leaning.is_standing(ground, self)
+  claim result.size == @columns.size
+  claim every across, bending in result {
+    bending == leaning.leg_bending(sand, ground, self, across)
+  }
+
+  var bendings = List.filled(@columns.size, 0)
+  loads = branches.filter(each => each.is_above == is_standing)
+  if @rise > 0 or loads.is_empty() { return bendings }
+  (first, last) = (loads[0].x - @left, loads[loads.size - 1].x - @left)
+  bendings[first] += @corner(first, :left, is_standing).bending(sand, ground)
+  bendings[last] += @corner(last, :right, is_standing).bending(sand, ground)
+  bendings
+}
+
+pub fn Neck.corner(self, across: Int, side: Side, is_standing: Bool) -> Corner {
+  y = if is_standing { @top } else { @bottom }
+  Corner { x: @left + across, y, column: @columns[across], side, is_standing }
 }
 
 // How much each column is bent by the pieces that hang from the neck and from nothing else. So an
 // arch doesn't bend its piers. Each stack of a piece bends the nearest place where that's held.
-fn Neck.bendings(self, sand: Grid, ground: Survey, branches: [Branch]) -> List<Int> {
+fn Neck.bendings(
+  self,
+  sand: Grid,
+  ground: Survey,
+  branches: [Branch],
+  roots: Set<Size>,
+) -> List<Int> {
   proved require @has_just(ground, branches)
+  proved require every each: Size { roots.has(each) == is_root(ground, self, each) }
   claim result.size == @columns.size
   claim every across, bending in result { bending == leaning.bending(sand, ground, self, across) }
 
@@ -310,7 +363,7 @@ fn Neck.bendings(self, sand: Grid, ground: Survey, branches: [Branch]) -> List<I
 
   // A piece that's also joined to a root doesn't hang from the neck. Nor does one that runs into an
   // earlier piece, since the search of that one can only have stopped short because it's held.
-  var met = @roots(ground, branches)
+  var met = copy roots
 
   // The stacks whose weight has been added so far.
   spec var counted = List<Size>()

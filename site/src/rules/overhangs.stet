@@ -266,6 +266,20 @@ pub fn weight_of(sand: Grid, stack: Stack) -> Int {
   weight
 }
 
+// How much these stacks bend column x, by their weights and how far out they are.
+pub fn leverage(sand: Grid, ground: Survey, stacks: Set<Size>, x: Line) -> Int {
+  claim result == range_list(0, ground.stacks.size)
+    .sum(each => if stacks.has(Size(each)) { beams.moment(sand, ground, each, x) } else { 0 })
+
+  if stacks.is_empty() { return 0 }
+  var total = 0
+  for position, stack in ground.stacks {
+    if stacks.has(position) { total += weight_of(sand, stack) * (stack.x - x).abs() }
+  }
+
+  total
+}
+
 // The joint that gives way first, if any is strained past its strength.
 pub fn failing(all: [Joint]) -> Joint? {
   claim (result is none) == (every joint in all { joint.strain <= 100 })

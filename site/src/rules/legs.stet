@@ -1,0 +1,75 @@
+// Finds the sand that reaches out beyond a leg, which is a level neck that may share its load with
+// others. It goes by which way the sand can get to the ground, so holes make no difference.
+import ./grid { Grid, Line }
+import ./overhangs { leverage }
+import ./pieces { Side, Zone }
+import ./reaching
+import ./survey { Stack, Survey }
+
+// The outermost cell of a leg on one side, at the end where its load is. That's the top of a leg
+// that stands, and the bottom of one that hangs. `column` is the position of the cell's stack.
+pub data Corner { x: Line, y: Line, column: Size, side: Side, is_standing: Bool }
+  where 0 <= x < grid.max_width and 0 <= y < grid.height
+
+// The first column that's beyond it.
+pub fn Corner.outer_x(self) -> Line { @x + @side.step }
+
+pub fn Corner.beyond(self) -> Zone { :from_column(@outer_x(), @side) }
+
+pub fn Corner.load_side(self) -> Zone {
+  if @is_standing { :above(@y) } else { :below(@y) }
+}
+
+// How many rows a stack is over the corner, or under it if the leg hangs.
+pub fn Corner.clearance(self, stack: Stack) -> Int {
+  if @is_standing { stack.bottom - @y } else { @y - stack.top }
+}
+
+// How much the leg is bent by the sand that it carries beyond this corner.
+pub fn Corner.bending(self, sand: Grid, ground: Survey) -> Int {
+  proved require reaching.is_corner(ground, self)
+  claim result == reaching.bending(sand, ground, self)
+
+  leverage(sand, ground, @overhang(ground), @x)
+}
+
+// Takes the pieces that jut out past the corner in turn, until one spans across to another support.
+// That one, and all that's over it, is between two supports.
+fn Corner.overhang(self, ground: Survey) -> Set<Size> {
+  proved require reaching.is_corner(ground, self)
+  claim every each: Size {
+    result.has(each) == reaching.leans_beyond(ground, self, each)
+  }
+
+  var stacks = Set<Size>()
+  for rows in 1..(if @is_standing { grid.height - @y } else { @y + 1 }) {
+    root = ground.owner(@outer_x(), if @is_standing { @y + rows } else { @y - rows }) else continue
+    if @clearance(ground.stacks[root]) != rows or not @carries(ground, root) { continue }
+    piece = @beyond().piece(ground, root, each => @is_footing(ground, each))
+    if piece.is_held { break }
+    stacks.add_all(piece.stacks)
+  }
+
+  stacks
+}
+
+// Whether a stack is joined to the leg on the side of its load.
+fn Corner.carries(self, ground: Survey, position: Size) -> Bool {
+  proved require position < ground.stacks.size and @load_side().has(ground, position)
+  claim result == @load_side().joins(ground, position, @column)
+
+  @load_side().piece(ground, position, each => each == @column).is_held
+}
+
+// Whether a stack that's beyond the corner is on the bedrock, or is part of what the leg is held
+// by.
+fn Corner.is_footing(self, ground: Survey, position: Size) -> Bool {
+  require position < ground.stacks.size
+  claim result == reaching.is_footing(ground, self, position)
+
+  stack = ground.stacks[position]
+  stack.bottom == 0
+    or (stack.x == @outer_x()
+      and @clearance(stack) <= 0
+      and ground.neighbors(position).any(other => ground.stacks[other].x == @x))
+}
