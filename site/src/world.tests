@@ -145,6 +145,37 @@ test "a wide gate stands on thin piers that have windows over them" {
   expect world.beach.sand.at(80, 51).packing() > 0
 }
 
+test "a balcony that's too long falls, with or without a slot in it" {
+  set_time_limit(10m)
+  var world = World.empty()
+  world.click(:wall, 80, 110)
+  if each(false, true) { world.carve(vec2(89.5, 45.5), vec2(78.5, 45.5)) }
+  world.carve(vec2(100, 38.5), vec2(82.5, 38.5))
+  world.leave(3)
+  expect world.beach.sand.at(92, 51).packing() == 0
+}
+
+test "a shorter balcony stands" {
+  set_time_limit(10m)
+  var world = World.empty()
+  world.click(:wall, 80, 110)
+  world.carve(vec2(100, 38.5), vec2(84.5, 38.5))
+  world.leave(10)
+  expect world.beach.sand.at(92, 51).packing() > 0
+}
+
+test "a tall balcony that's too long falls, even if a slot splits it into two deep beams" {
+  set_time_limit(10m)
+  var world = World.empty()
+  world.click(:wall, 80, 110)
+  world.click(:wall, 81, 110)
+  if each(false, true) { world.carve(vec2(89.5, 55.5), vec2(81.5, 55.5)) }
+  expect world.beach.sand.at(92, 65).packing() > 0
+  world.carve(vec2(100, 38.5), vec2(85.5, 38.5))
+  world.leave(3)
+  expect world.beach.sand.at(92, 65).packing() == 0
+}
+
 test "a slab that hangs in a gateway falls from a thread of sand, but not from a thick stem" {
   set_time_limit(10m)
   is_thick = each(false, true)
