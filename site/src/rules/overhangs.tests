@@ -112,3 +112,58 @@ test "sand that's piled on a ledge adds no more strength than its own bond can g
     expect joint.strain >= was * own / most
   }
 }
+
+// ## Holes
+
+type Reach = Int where 1 <= it <= 14
+type Rows = Int where 3 <= it <= 30
+type Inward = Int where 1 <= it <= 24
+
+// It's `back` columns in from the balcony's tip, and `up` rows over its underside.
+data Hole { back: Inward, up: Rows, width: Inward, height: Depth }
+
+// It reaches out from column 30 and row 10. Its holes may run back into the wall, but never break
+// through its top, its tip or its underside.
+data Balcony { reach: Reach, depth: Rows, holes: [Hole; 3], is_leftward: Bool }
+
+fn Balcony.column(self, out: Int) -> Int {
+  if @is_leftward { 29 - out } else { 30 + out }
+}
+
+fn Balcony.sand(self) -> Grid {
+  var blocks: List<Block> = [
+    block(2, 0, 28, 10 + @depth, packed(40)),
+    block(30, 10, @reach, @depth, packed(40)),
+  ]
+  for hole in @holes {
+    (end, bottom) = (30 + @reach - hole.back, 8 + hole.up)
+    left = max(end - hole.width, 4)
+    blocks.push(block(left, bottom, end - left, min(hole.height, 9 + @depth - bottom), air))
+  }
+
+  mirrored = blocks.map(each => Block { ..each, x: 60 - each.x - each.width })
+  sandbox(60, if @is_leftward { mirrored } else { blocks })
+}
+
+// A slow model. A hole makes it lighter, but no column of it can bear more than a solid ledge
+// could.
+test "no hole in a balcony or behind it gives it more than a ledge's strength" (balcony: Balcony) {
+  sand = balcony.sand()
+  ground = Survey(sand)
+  found = beam_joints(sand, ground)
+  for out in 0..balcony.reach {
+    var bending = 0
+    for farther in out..balcony.reach {
+      for y in 10..40 {
+        if ground.owner(balcony.column(farther), y) is not none {
+          bending += 54 * (farther + 1 - out)
+        }
+      }
+    }
+
+    // Rounding takes off a twentieth at most.
+    least = bending * 95 / (cell.best_bond * min(balcony.depth, 8).pow(2))
+    strains = found.filter(joint => joint.x == balcony.column(out)).map(joint => joint.strain)
+    expect (strains.max() else 0) >= least
+  }
+}
