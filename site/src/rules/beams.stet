@@ -4,6 +4,7 @@
 import ./cell { Bond, Cell }
 import ./grid { Grid, Line }
 import ./overhangs { Grip, deepest_beam, strength }
+import ./pieces { Side, Zone }
 import ./survey { Stack, Survey }
 
 // ## Weight
@@ -86,11 +87,29 @@ pub spec fn is_keystone(ground: Survey, position: Int) -> Bool {
     and any grip in grips(ground, position) { grip.x > x }
 }
 
-// An arch is a keystone, and all that it hangs from.
+// Whether `other` is joined to a stack by sand that's all in its column, or to one side of that.
+pub spec fn is_in_reach(ground: Survey, position: Size, side: Side, other: Size) -> Bool {
+  position < ground.stacks.size
+    and Zone.from_column(ground.stacks[position].x, side).joins(ground, position, other)
+}
+
+// Whether a stack has a support on that side. If not, it's beyond the outermost one that holds it.
+pub spec fn is_held_on(ground: Survey, position: Size, side: Side) -> Bool {
+  any foot: Size {
+    is_in_reach(ground, position, side, foot) and ground.is_on_bedrock(foot)
+  }
+}
+
+pub spec fn is_between_supports(ground: Survey, position: Size) -> Bool {
+  is_held_on(ground, position, :left) and is_held_on(ground, position, :right)
+}
+
+// An arch is a keystone, and all that it hangs from, as far as that has a support on each side.
 pub spec fn is_in_arch(ground: Survey, position: Int) -> Bool {
   decreases ground.stacks.size - position
 
   is_overhang(ground, position)
+    and is_between_supports(ground, Size(position))
     and (is_keystone(ground, position) or any outer in position + 1..ground.stacks.size {
       grips_on(ground, outer, position) > 0 and is_in_arch(ground, outer)
     })
@@ -162,10 +181,85 @@ pub spec fn limit(sand: Grid, ground: Survey, position: Int) -> Int {
 }
 
 // The bending, as a percentage of what the stack's grips can bear.
-pub spec fn strain(sand: Grid, ground: Survey, position: Int) -> Int {
+pub spec fn own_strain(sand: Grid, ground: Survey, position: Int) -> Int {
   require is_overhang(ground, position)
 
   bending(sand, ground, position) * 100 / max(limit(sand, ground, position), 1)
+}
+
+// ## A ledge with holes in it
+
+// Whether the sand that reaches out from a stack's column grips the column behind, in row y.
+pub spec fn is_rooted(ground: Survey, position: Size, side: Side, y: Line) -> Bool {
+  require is_overhang(ground, position)
+
+  x = ground.stacks[position].x
+  ground.owner(x, y) is some(arm)
+    and ground.owner(x - side.step, y) is some(support)
+    and support < arm
+    and is_in_reach(ground, position, side, arm)
+}
+
+// Whether a stack is one of several arms by which the same ledge grips the column behind it.
+pub spec fn is_arm(ground: Survey, position: Size, side: Side) -> Bool {
+  require is_overhang(ground, position)
+
+  x = ground.stacks[position].x
+  not is_held_on(ground, position, side)
+    and (any grip in grips(ground, position) { grip.x == x - side.step })
+    and any y in 0..grid.height {
+      is_rooted(ground, position, side, y) and ground.owner(x, y) != position
+    }
+}
+
+// The bonds of those grips, in the rows below `end`.
+pub spec fn root_bonds(
+  sand: Grid,
+  ground: Survey,
+  position: Size,
+  side: Side,
+  end: Line,
+) -> [Bond] {
+  require is_overhang(ground, position)
+  decreases end
+
+  if end <= 0 { return [] }
+  (x, y) = (ground.stacks[position].x, end - 1)
+  lower = root_bonds(sand, ground, position, side, y)
+  if not is_rooted(ground, position, side, y) { return lower }
+  lower + [min(sand.at(x, y).bond(), sand.at(x - side.step, y).bond())]
+}
+
+// The weight of all that reaches out from a stack's column, times how far out it is.
+pub spec fn reach_bending(sand: Grid, ground: Survey, position: Size, side: Side) -> Int {
+  require is_overhang(ground, position)
+  claim result >= 0
+
+  behind = ground.stacks[position].x - side.step
+  range_list(0, ground.stacks.size).sum(each => {
+    if is_in_reach(ground, position, side, Size(each)) {
+      moment(sand, ground, each, behind)
+    } else {
+      0
+    }
+  })
+}
+
+// Arms have only one ledge's strength between them.
+pub spec fn shared_strain(sand: Grid, ground: Survey, position: Size, side: Side) -> Int {
+  require is_overhang(ground, position)
+
+  if not is_arm(ground, position, side) { return 0 }
+  all = root_bonds(sand, ground, position, side, grid.height)
+  reach_bending(sand, ground, position, side) * 100 / max(bearing(all, cell.best_bond, false), 1)
+}
+
+pub spec fn strain(sand: Grid, ground: Survey, position: Int) -> Int {
+  require is_overhang(ground, position)
+
+  leftward = shared_strain(sand, ground, Size(position), :left)
+  rightward = shared_strain(sand, ground, Size(position), :right)
+  max(own_strain(sand, ground, position), max(leftward, rightward))
 }
 
 // ## What follows

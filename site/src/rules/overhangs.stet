@@ -8,6 +8,7 @@ import ./dice { Dice }
 import ./grid { Grid, Line }
 import ./leaning
 import ./necks { Neck }
+import ./pieces { Piece, Side, Zone }
 import ./survey { Stack, Survey }
 
 // Only this many cells of a beam's depth add to its strength. The rest is just weight.
@@ -169,7 +170,8 @@ fn beam_joints(sand: Grid, ground: Survey) -> List<Joint> {
     grips = grips_of(ground, position)
     weight = burdens[position].weight + weight_of(sand, stack)
     bending = burdens[position].bending + weight
-    is_in_arch = burdens[position].is_in_arch or is_keystone(stack, grips)
+    is_in_arch = (burdens[position].is_in_arch or is_keystone(stack, grips))
+      and is_between_supports(ground, position)
     prove weight == beams.load(sand, ground, position)
     prove bending == beams.bending(sand, ground, position)
     prove is_in_arch == beams.is_in_arch(ground, position)
@@ -177,7 +179,10 @@ fn beam_joints(sand: Grid, ground: Survey) -> List<Joint> {
 
     bonds: List<cell.Bond> =
       grips.map(grip => min(sand.at(stack.x, grip.y).bond(), sand.at(grip.x, grip.y).bond()))
-    strain = bending * 100 / max(mixed_strength(bonds, is_in_arch), 1)
+    own_strain = bending * 100 / max(mixed_strength(bonds, is_in_arch), 1)
+    leftward = shared_strain(sand, ground, position, grips, :left)
+    rightward = shared_strain(sand, ground, position, grips, :right)
+    strain = max(own_strain, max(leftward, rightward))
     prove strain == beams.strain(sand, ground, position)
     found.push(Joint { x: stack.x, bottom: grips[0].y, top: grips[grips.size - 1].y, strain })
     prove found[found.size - 1].is_of_beam(sand, ground, position)
@@ -250,6 +255,49 @@ fn grips_of(ground: Survey, position: Size) -> List<Grip> {
 
 fn is_keystone(stack: Stack, grips: [Grip]) -> Bool {
   grips.any(grip => grip.x < stack.x) and grips.any(grip => grip.x > stack.x)
+}
+
+// A stack, and what's joined to it on one side. It's held if it leads down to the bedrock there.
+fn reach_from(ground: Survey, position: Size, side: Side) -> Piece {
+  proved require position < ground.stacks.size
+  claim result.is_held == beams.is_held_on(ground, position, side)
+  claim result.is_held or every each: Size {
+    result.stacks.has(each) == beams.is_in_reach(ground, position, side, each)
+  }
+
+  zone = Zone.from_column(ground.stacks[position].x, side)
+  zone.piece(ground, position, each => ground.is_on_bedrock(each))
+}
+
+fn is_between_supports(ground: Survey, position: Size) -> Bool {
+  proved require position < ground.stacks.size
+  claim result == beams.is_between_supports(ground, position)
+
+  reach_from(ground, position, :left).is_held and reach_from(ground, position, :right).is_held
+}
+
+// The strain on a ledge that reaches out to one side, if holes split it into arms here. The arms
+// bear it as one ledge, or two deep ones would be twice as strong as they were with no hole.
+fn shared_strain(sand: Grid, ground: Survey, position: Size, grips: [Grip], side: Side) -> Int {
+  proved require beams.is_overhang(ground, position) and grips == beams.grips(ground, position)
+  claim result == beams.shared_strain(sand, ground, position, side)
+
+  stack = ground.stacks[position]
+  behind = stack.x - side.step
+  if not grips.any(grip => grip.x == behind) { return 0 }
+  ledge = reach_from(ground, position, side)
+  if ledge.is_held { return 0 }
+  var bonds = List<cell.Bond>(), is_split = false
+  for y in 0..grid.height {
+    arm = ground.owner(stack.x, y) else continue
+    if ground.owner(behind, y) is some(support) and support < arm and ledge.stacks.has(arm) {
+      bonds.push(min(sand.at(stack.x, y).bond(), sand.at(behind, y).bond()))
+      is_split = is_split or arm != position
+    }
+  }
+
+  if not is_split { return 0 }
+  leverage(sand, ground, ledge.stacks, behind) * 100 / max(mixed_strength(bonds, false), 1)
 }
 
 // Quartz is two and a half times as dense as water.

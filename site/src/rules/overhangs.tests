@@ -167,3 +167,26 @@ test "no hole in a balcony or behind it gives it more than a ledge's strength" (
     expect (strains.max() else 0) >= least
   }
 }
+
+// The worst strain at the root of each arm, from the bottom up.
+fn strains_in(blocks: [Block], x: Int) -> List<Int> {
+  sand = sandbox(70, blocks)
+  in_column = beam_joints(sand, Survey(sand)).filter(joint => joint.x == x)
+  in_column.sorted_by(joint => joint.bottom).map(joint => joint.strain)
+}
+
+// It's 20 cells deep, and bends its root by 54 * 20 * 55. The slot takes off 54 * 2 * 21.
+test "two deep arms bear only what one ledge would" {
+  balcony = [block(0, 0, 10, 30, packed(40)), block(10, 10, 10, 20, packed(40))]
+  expect strains_in(balcony, 10) == [92]
+  expect strains_in(balcony + [block(6, 19, 10, 2, air)], 10) == [89, 89]
+}
+
+// Each half bends its root by 324 * 55, and half of the keystone adds 162 * 11. An arch of this
+// depth can bear 108,000.
+test "an arch has its extra strength on the bedrock, over a tunnel, and on another arch" {
+  opening = each(block(0, 0, 0, 0, air), block(18, 4, 33, 4, air), block(6, 0, 57, 10, air))
+  base: List<Block> = [block(0, 0, 69, 20, packed(40)), opening]
+  gate = base + [block(20, 20, 29, 12, packed(40)), block(24, 20, 21, 6, air)]
+  expect [24, 44].map(x => strains_in(gate, x).last() else 0) == [18, 18]
+}
