@@ -265,8 +265,22 @@ fn reach_from(ground: Survey, position: Size, side: Side) -> Piece {
     result.stacks.has(each) == beams.is_in_reach(ground, position, side, each)
   }
 
+  if walks_to_bedrock(ground, position, side) { return Piece { stacks: Set(), is_held: true } }
   zone = Zone.from_column(ground.stacks[position].x, side)
   zone.piece(ground, position, each => ground.is_on_bedrock(each))
+}
+
+// Most lintels and bridges are found to be held just by following their undersides, with no search.
+fn walks_to_bedrock(ground: Survey, start: Size, side: Side) -> Bool {
+  proved require start < ground.stacks.size
+  claim if result { beams.is_held_on(ground, start, side) }
+
+  var position = start
+  while not ground.is_on_bedrock(position) {
+    position = ground.lowest_neighbor(position, side.step) else return false
+  }
+
+  true
 }
 
 fn is_between_supports(ground: Survey, position: Size) -> Bool {
@@ -284,7 +298,7 @@ fn shared_strain(sand: Grid, ground: Survey, position: Size, grips: [Grip], side
 
   stack = ground.stacks[position]
   behind = stack.x - side.step
-  if not grips.any(grip => grip.x == behind) { return 0 }
+  if not grips.any(grip => grip.x == behind) or not shares_column(ground, position) { return 0 }
   ledge = reach_from(ground, position, side)
   if ledge.is_held { return 0 }
   var bonds = List<cell.Bond>(), is_split = false
@@ -298,6 +312,16 @@ fn shared_strain(sand: Grid, ground: Survey, position: Size, grips: [Grip], side
 
   if not is_split { return 0 }
   leverage(sand, ground, ledge.stacks, behind) * 100 / max(mixed_strength(bonds, false), 1)
+}
+
+// Whether any other overhang is in a stack's column.
+fn shares_column(ground: Survey, position: Size) -> Bool {
+  for y in 1..grid.height {
+    other = ground.owner(ground.stacks[position].x, y) else continue
+    if other != position and not ground.is_on_bedrock(other) { return true }
+  }
+
+  false
 }
 
 // Quartz is two and a half times as dense as water.

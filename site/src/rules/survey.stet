@@ -95,6 +95,16 @@ pub fn Survey.neighbors(self, position: Size) -> List<Size> {
   found
 }
 
+// The lowest of them in the column that's `step` to its right.
+pub fn Survey.lowest_neighbor(self, position: Size, step: Int) -> Size? {
+  stack = @stacks[position]
+  for y in stack.bottom..=stack.top {
+    if @owner(stack.x + step, y) is some(neighbor) { return neighbor }
+  }
+
+  none
+}
+
 fn Survey.spread_from(edit self, sand: Grid, parent: Size) {
   proved require @is_true_of(sand) and @has_whole_stacks(sand) and parent < @stacks.size
   claim @is_true_of(sand) and @has_whole_stacks(sand) and @extends(old self)
