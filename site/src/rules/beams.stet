@@ -343,6 +343,58 @@ pub proof fn worse_sand_never_helps(worse: Grid, better: Grid, ground: Survey, p
   )
   prove limit(worse, ground, position) <= limit(better, ground, position)
   prove bending(worse, ground, position) >= bending(better, ground, position)
+  prove own_strain(worse, ground, position) >= own_strain(better, ground, position)
+  worse_arms(worse, better, ground, position, :left)
+  worse_arms(worse, better, ground, position, :right)
+}
+
+proof fn worse_arms(worse: Grid, better: Grid, ground: Survey, position: Size, side: Side) {
+  require is_no_better(worse, better) and is_overhang(ground, position)
+  claim shared_strain(worse, ground, position, side)
+    >= shared_strain(better, ground, position, side)
+
+  weaker_roots(worse, better, ground, position, side, grid.height)
+  weaker_grips_bear_less(
+    root_bonds(worse, ground, position, side, grid.height),
+    root_bonds(better, ground, position, side, grid.height),
+    cell.best_bond,
+    false,
+  )
+
+  behind = ground.stacks[position].x - side.step
+  sum_le(
+    range_list(0, ground.stacks.size),
+    each => if is_in_reach(ground, position, side, Size(each)) {
+      moment(better, ground, each, behind)
+    } else {
+      0
+    },
+    each => if is_in_reach(ground, position, side, Size(each)) {
+      moment(worse, ground, each, behind)
+    } else {
+      0
+    },
+  )
+  prove reach_bending(worse, ground, position, side)
+    >= reach_bending(better, ground, position, side)
+}
+
+proof fn weaker_roots(
+  worse: Grid,
+  better: Grid,
+  ground: Survey,
+  position: Size,
+  side: Side,
+  end: Line,
+) {
+  require is_no_better(worse, better) and is_overhang(ground, position)
+  decreases end
+
+  spec weaker = root_bonds(worse, ground, position, side, end)
+  spec stronger = root_bonds(better, ground, position, side, end)
+  claim weaker.size == stronger.size and every at, bond in weaker { bond <= stronger[at] }
+
+  if end > 0 { weaker_roots(worse, better, ground, position, side, end - 1) }
 }
 
 pub proof fn heavier_stack(worse: Grid, better: Grid, stack: Stack) {

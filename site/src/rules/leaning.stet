@@ -13,13 +13,16 @@ import ./survey { Survey }
 // from there up to the higher gap.
 pub spec fn width(neck: Neck) -> Int { neck.columns.size + max(neck.rise - 1, 0) }
 
-// Whether it's under eight cells wide, from a gap on its left to a gap on its right.
+// Whether it's under eight cells wide, from a gap on its left to a gap on its right. A level one
+// has all of the rows that are just as wide.
 pub spec fn is_neck(ground: Survey, neck: Neck) -> Bool {
   0 <= neck.left < grid.max_width
     and 0 <= neck.bottom <= neck.top < grid.height
     and 0 < neck.columns.size <= width(neck) < 8
     and if neck.rise == 0 {
-      every y in neck.bottom..=neck.top { is_row_of(ground, neck.left, neck.columns, y) }
+      (every y in neck.bottom..=neck.top { is_row_of(ground, neck.left, neck.columns, y) })
+        and not is_row_of(ground, neck.left, neck.columns, neck.bottom - 1)
+        and not is_row_of(ground, neck.left, neck.columns, neck.top + 1)
     } else {
       neck.bottom == neck.top and is_slanted(ground, neck)
     }
@@ -259,6 +262,13 @@ pub proof fn worse_sand_never_helps(
     position => moment(better, ground, neck, position, across),
     position => moment(worse, ground, neck, position, across),
   )
+  if is_neck(ground, neck) and 0 <= across < neck.columns.size {
+    is_up = is_standing(ground, neck)
+    reaching.heavier_sand_bends_more(worse, better, ground, neck.corner(across, :left, is_up))
+    reaching.heavier_sand_bends_more(worse, better, ground, neck.corner(across, :right, is_up))
+  }
+
+  prove leg_bending(worse, ground, neck, across) >= leg_bending(better, ground, neck, across)
   prove strength(worse.at(x, y).bond(), Size(width(neck)), false)
     <= strength(better.at(x, y).bond(), Size(width(neck)), false)
 }
@@ -297,48 +307,15 @@ proof fn sum_in_any_order(sand: Grid, ground: Survey, neck: Neck, counted: [Size
   }
 }
 
-// ## It doesn't matter how thin rows are grouped into necks
+// ## Each thin row is in just one neck
 
-pub proof fn rows_are_strained_alike(
-  sand: Grid,
-  ground: Survey,
-  one: Neck,
-  other: Neck,
-  x: Line,
-  y: Line,
-) {
+pub proof fn level_necks_never_overlap(ground: Survey, one: Neck, other: Neck, y: Line) {
   require is_neck(ground, one) and is_neck(ground, other) and one.left == other.left
   require one.rise == 0 and other.rise == 0
   require one.bottom <= y <= one.top and other.bottom <= y <= other.top
-  claim one.columns == other.columns
-  claim strain(sand, ground, one, x, y) == strain(sand, ground, other, x, y)
+  claim identical(one, other)
 
   prove is_row_of(ground, one.left, one.columns, y)
     and is_row_of(ground, one.left, other.columns, y)
   prove identical(one.columns, other.columns)
-  prove every position: Size {
-    is_lower_branch(ground, one, position) == is_lower_branch(ground, other, position)
-  } by {
-    lower_branch_is_under(ground, one, position, y)
-    lower_branch_is_under(ground, other, position, y)
-  }
-
-  across = x - one.left
-  prove every position in 0..ground.stacks.size {
-    lever(ground, one, position, across) == lever(ground, other, position, across)
-  }
-
-  prove bending(sand, ground, one, across) == bending(sand, ground, other, across)
-}
-
-// No branch starts beside a neck's own rows.
-proof fn lower_branch_is_under(ground: Survey, neck: Neck, position: Size, y: Line) {
-  require is_neck(ground, neck) and neck.rise == 0 and neck.bottom <= y <= neck.top
-  claim if is_lower_branch(ground, neck, position) { ground.stacks[position].bottom < y }
-
-  if not is_lower_branch(ground, neck, position) { return }
-  stack = ground.stacks[position]
-  if stack.bottom < y { return }
-  prove is_row_of(ground, neck.left, neck.columns, stack.bottom)
-  prove ground.owner(stack.x, stack.bottom) == position
 }

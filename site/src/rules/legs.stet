@@ -43,10 +43,24 @@ fn Corner.overhang(self, ground: Survey) -> Set<Size> {
 
   var stacks = Set<Size>()
   for rows in 1..(if @is_standing { grid.height - @y } else { @y + 1 }) {
+    invariant every span: Size {
+      if reaching.is_span(ground, self, span) { @clearance(ground.stacks[span]) >= rows }
+    }
+
+    invariant every each: Size {
+      stacks.has(each) == any near: Size {
+        reaching.is_unspanned(ground, self, near)
+          and @clearance(ground.stacks[near]) < rows
+          and @beyond().joins(ground, near, each)
+      }
+    }
+
     root = ground.owner(@outer_x(), if @is_standing { @y + rows } else { @y - rows }) else continue
     if @clearance(ground.stacks[root]) != rows or not @carries(ground, root) { continue }
     piece = @beyond().piece(ground, root, each => @is_footing(ground, each))
+    prove piece.is_held == reaching.is_span(ground, self, root)
     if piece.is_held { break }
+    prove reaching.is_unspanned(ground, self, root)
     stacks.add_all(piece.stacks)
   }
 
@@ -64,12 +78,12 @@ fn Corner.carries(self, ground: Survey, position: Size) -> Bool {
 // Whether a stack that's beyond the corner is on the bedrock, or is part of what the leg is held
 // by.
 fn Corner.is_footing(self, ground: Survey, position: Size) -> Bool {
-  require position < ground.stacks.size
   claim result == reaching.is_footing(ground, self, position)
+  claim never panics
 
-  stack = ground.stacks[position]
+  stack = ground.stacks.get(position) else return false
   stack.bottom == 0
     or (stack.x == @outer_x()
       and @clearance(stack) <= 0
-      and ground.neighbors(position).any(other => ground.stacks[other].x == @x))
+      and ground.lowest_neighbor(position, -@side.step) is not none)
 }

@@ -62,12 +62,19 @@ pub fn joints(sand: Grid, ground: Survey) -> List<Joint> {
 
   var found = List<Joint>()
   necks = level_necks(sand, ground) + slanted_necks(ground)
-  for neck in necks { found.append(neck.joints(sand, ground)) }
+  for at, neck in necks {
+    invariant every done in necks[..at] { done.is_among(sand, ground, found) }
+    invariant every joint in found {
+      any each: Neck { each.has_joint(sand, ground, joint) }
+    }
+
+    found.append(neck.joints(sand, ground))
+  }
 
   prove every neck: Neck {
     if is_neck(ground, neck) { neck.is_among(sand, ground, found) }
   } by {
-    if neck.rise == 0 { neck.is_among_by_rows(sand, ground, necks, found) }
+    if neck.rise == 0 { neck.is_covered(ground, necks) }
   }
 
   found
@@ -118,6 +125,7 @@ fn level_necks(sand: Grid, ground: Survey) -> List<Neck> {
     var y = stack.bottom
     while y <= stack.top {
       invariant y >= stack.bottom
+      invariant y > stack.top or is_first_row(ground, stack, y)
       invariant every done in ground.stacks[..at] {
         every row in done.bottom..=done.top { covers(ground, necks, done.x, row) }
       }
@@ -144,9 +152,10 @@ fn level_necks(sand: Grid, ground: Survey) -> List<Neck> {
 fn neck_from(sand: Grid, ground: Survey, stack: Stack, y: Line, width: Size) -> Neck {
   proved require ground.is_true_of(sand) and ground.has_whole_stacks(sand)
   proved require ground.stacks.has(stack) and stack.bottom <= y <= stack.top
-  proved require thin_width(ground, stack.x, y) == width
+  proved require thin_width(ground, stack.x, y) == width and is_first_row(ground, stack, y)
   claim is_neck(ground, result) and result.left == stack.x and result.bottom == y
   claim result.rise == 0
+  claim result.top >= stack.top or is_first_row(ground, stack, result.top + 1)
 
   columns = List.filled_by(width, across => {
     ground.owner(stack.x + across, y) else panic("sand beside a stack is in a stack")
@@ -335,6 +344,12 @@ fn Neck.leg_bendings(
   loads = branches.filter(each => each.is_above == is_standing)
   if @rise > 0 or loads.is_empty() { return bendings }
   (first, last) = (loads[0].x - @left, loads[loads.size - 1].x - @left)
+  prove every load in loads { first <= load.x - @left <= last }
+  prove leaning.is_loaded(ground, self, first) and leaning.is_loaded(ground, self, last)
+  prove every across in 0..@columns.size {
+    if leaning.is_loaded(ground, self, across) { first <= across <= last }
+  }
+
   bendings[first] += @corner(first, :left, is_standing).bending(sand, ground)
   bendings[last] += @corner(last, :right, is_standing).bending(sand, ground)
   bendings

@@ -8,6 +8,7 @@ import ./dice { Dice }
 import ./grid { Grid, Line }
 import ./leaning
 import ./necks { Neck }
+import ./paths
 import ./pieces { Piece, Side, Zone }
 import ./survey { Stack, Survey }
 
@@ -275,9 +276,20 @@ fn walks_to_bedrock(ground: Survey, start: Size, side: Side) -> Bool {
   proved require start < ground.stacks.size
   claim if result { beams.is_held_on(ground, start, side) }
 
+  proof paths.joins_itself(
+    ground,
+    Zone.from_column(ground.stacks[start].x, side).cut(ground),
+    start,
+  )
   var position = start
   while not ground.is_on_bedrock(position) {
-    position = ground.lowest_neighbor(position, side.step) else return false
+    invariant beams.is_in_reach(ground, start, side, position)
+
+    next = ground.lowest_neighbor(position, side.step) else return false
+    spec cut = Zone.from_column(ground.stacks[start].x, side).cut(ground)
+    proof paths.joined_alike(ground, cut, start, position)
+    proof paths.link_joins(ground, cut, start, position, next)
+    position = next
   }
 
   true
@@ -303,6 +315,11 @@ fn shared_strain(sand: Grid, ground: Survey, position: Size, grips: [Grip], side
   if ledge.is_held { return 0 }
   var bonds = List<cell.Bond>(), is_split = false
   for y in 0..grid.height {
+    invariant bonds == beams.root_bonds(sand, ground, position, side, y)
+    invariant is_split == any done in 0..y {
+      beams.is_rooted(ground, position, side, done) and ground.owner(stack.x, done) != position
+    }
+
     arm = ground.owner(stack.x, y) else continue
     if ground.owner(behind, y) is some(support) and support < arm and ledge.stacks.has(arm) {
       bonds.push(min(sand.at(stack.x, y).bond(), sand.at(behind, y).bond()))
@@ -311,7 +328,10 @@ fn shared_strain(sand: Grid, ground: Survey, position: Size, grips: [Grip], side
   }
 
   if not is_split { return 0 }
-  leverage(sand, ground, ledge.stacks, behind) * 100 / max(mixed_strength(bonds, false), 1)
+  prove beams.is_arm(ground, position, side)
+  bending = leverage(sand, ground, ledge.stacks, behind)
+  prove bending == beams.reach_bending(sand, ground, position, side)
+  bending * 100 / max(mixed_strength(bonds, false), 1)
 }
 
 // Whether any other overhang is in a stack's column.

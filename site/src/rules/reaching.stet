@@ -49,6 +49,25 @@ pub spec fn leans_beyond(ground: Survey, corner: Corner, position: Size) -> Bool
   }
 }
 
+pub proof fn heavier_sand_bends_more(worse: Grid, better: Grid, ground: Survey, corner: Corner) {
+  require beams.is_no_better(worse, better)
+  claim bending(worse, ground, corner) >= bending(better, ground, corner)
+
+  sum_le(
+    range_list(0, ground.stacks.size),
+    each => if leans_beyond(ground, corner, Size(each)) {
+      beams.moment(better, ground, each, corner.x)
+    } else {
+      0
+    },
+    each => if leans_beyond(ground, corner, Size(each)) {
+      beams.moment(worse, ground, each, corner.x)
+    } else {
+      0
+    },
+  )
+}
+
 pub spec fn bending(sand: Grid, ground: Survey, corner: Corner) -> Int {
   claim result >= 0
 

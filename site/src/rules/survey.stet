@@ -97,6 +97,15 @@ pub fn Survey.neighbors(self, position: Size) -> List<Size> {
 
 // The lowest of them in the column that's `step` to its right.
 pub fn Survey.lowest_neighbor(self, position: Size, step: Int) -> Size? {
+  require position < @stacks.size and step.abs() == 1
+  claim if result is some(other) {
+    @are_touching(position, other) and @stacks[other].x == @stacks[position].x + step
+  } else {
+    every other: Size {
+      if @are_touching(position, other) { @stacks[other].x != @stacks[position].x + step }
+    }
+  }
+
   stack = @stacks[position]
   for y in stack.bottom..=stack.top {
     if @owner(stack.x + step, y) is some(neighbor) { return neighbor }

@@ -12,6 +12,14 @@ spec fn covers(ground: Survey, necks: [Neck], x: Line, y: Line) -> Bool {
   }
 }
 
+// Whether no neck runs up into this row of a stack from the row under it.
+spec fn is_first_row(ground: Survey, stack: Stack, y: Line) -> Bool {
+  if 0 <= stack.x < grid.max_width and y > stack.bottom {
+    thin_width(ground, stack.x, y) is none
+      or thin_width(ground, stack.x, y - 1) != thin_width(ground, stack.x, y)
+  }
+}
+
 spec fn Neck.is_slanted_from(self, ground: Survey, left: Int, y: Int) -> Bool {
   is_neck(ground, self) and @rise > 0 and @left == left and @bottom == y
 }
@@ -47,33 +55,23 @@ spec fn Neck.is_among_before(
   }
 }
 
-proof fn Neck.is_among_by_rows(self, sand: Grid, ground: Survey, necks: [Neck], found: [Joint]) {
+proof fn Neck.is_covered(self, ground: Survey, necks: [Neck]) {
   require is_neck(ground, self) and @rise == 0
-  require every neck in necks { is_neck(ground, neck) and neck.is_among(sand, ground, found) }
+  require every neck in necks { is_neck(ground, neck) }
   require every stack in ground.stacks {
     every y in stack.bottom..=stack.top { covers(ground, necks, stack.x, y) }
   }
 
-  claim @is_among(sand, ground, found)
+  claim any neck in necks { identical(neck, self) }
 
-  prove every x: Line {
-    every y: Line {
-      if @has(x, y) and leaning.strain(sand, ground, self, x, y) > 0 {
-        any joint in found {
-          joint.x == x and joint.bottom == y and @has_joint(sand, ground, joint)
-        }
-      }
-    }
-  } by {
-    prove leaning.is_row_of(ground, @left, @columns, y)
-    prove ground.stacks[@columns[0]].has(@left, y)
-    prove thin_width(ground, @left, y) is not none
-    if necks.first_where(
-      neck => neck.rise == 0 and neck.left == @left and neck.bottom <= y <= neck.top
-    ) is some(neck) {
-      leaning.rows_are_strained_alike(sand, ground, self, neck, x, y)
-      prove neck.has(x, y) and neck.is_among(sand, ground, found)
-    }
+  prove leaning.is_row_of(ground, @left, @columns, @bottom)
+  prove ground.stacks[@columns[0]].has(@left, @bottom)
+  prove thin_width(ground, @left, @bottom) is not none
+
+  if necks.first_where(
+    neck => neck.rise == 0 and neck.left == @left and neck.bottom <= @bottom <= neck.top
+  ) is some(neck) {
+    leaning.level_necks_never_overlap(ground, self, neck, @bottom)
   }
 }
 
