@@ -313,6 +313,26 @@ pub proof fn unbound_sand_never_hangs(sand: Grid, ground: Survey, position: Size
   full_cells_are_heavy(sand, ground, position)
 }
 
+// Whatever holes it has, sand that's beyond its outermost support has no arch's strength. If it's
+// in several arms, they can't bear more between them than the deepest ledge of the best sand.
+pub proof fn an_overhang_is_only_a_ledge(sand: Grid, ground: Survey, position: Size, side: Side) {
+  require is_overhang(ground, position) and not is_held_on(ground, position, side)
+  claim limit(sand, ground, position)
+    == bearing(bonds(sand, ground, position), cell.best_bond, false)
+  claim if is_arm(ground, position, side) {
+    strain(sand, ground, position) >= reach_bending(sand, ground, position, side) * 100 / 64_000
+  }
+
+  no_ledge_bears_more(root_bonds(sand, ground, position, side, grid.height), cell.best_bond)
+}
+
+proof fn no_ledge_bears_more(all: [Bond], most: Bond) {
+  decreases most
+  claim bearing(all, most, false) <= 64 * most
+
+  if most > 0 { no_ledge_bears_more(all, most - 1) }
+}
+
 pub proof fn full_cells_are_heavy(sand: Grid, ground: Survey, position: Size) {
   require ground.is_true_of(sand) and position < ground.stacks.size
   claim weight(sand, ground.stacks[position])

@@ -136,13 +136,13 @@ pub spec fn lever(ground: Survey, neck: Neck, position: Size, across: Int) -> In
   }
 
   lean = ground.stacks[position].x - (neck.left + across)
-  is_outermost = every other in 0..neck.columns.size {
+  is_last_hold = every other in 0..neck.columns.size {
     if is_held_at(ground, neck, position, other) {
       if lean > 0 { other <= across } else { other >= across }
     }
   }
 
-  if is_outermost { max(lean, -lean) } else { 0 }
+  if is_last_hold { max(lean, -lean) } else { 0 }
 }
 
 pub spec fn moment(sand: Grid, ground: Survey, neck: Neck, position: Int, across: Int) -> Int {
@@ -165,15 +165,18 @@ pub spec fn is_loaded(ground: Survey, neck: Neck, across: Int) -> Bool {
   }
 }
 
+pub spec fn is_outermost(ground: Survey, neck: Neck, across: Int, side: Side) -> Bool {
+  is_loaded(ground, neck, across) and every other in 0..neck.columns.size {
+    if is_loaded(ground, neck, other) { (other - across) * side.step <= 0 }
+  }
+}
+
 // All that leans out beyond a level neck on one side bends its outermost loaded column.
 pub spec fn side_bending(sand: Grid, ground: Survey, neck: Neck, across: Int, side: Side) -> Int {
   claim result >= 0
 
-  is_outermost = is_loaded(ground, neck, across) and every other in 0..neck.columns.size {
-    if is_loaded(ground, neck, other) { (other - across) * side.step <= 0 }
-  }
-
-  if not is_neck(ground, neck) or neck.rise > 0 or not is_outermost { return 0 }
+  if not is_neck(ground, neck) or neck.rise > 0 { return 0 }
+  if not is_outermost(ground, neck, across, side) { return 0 }
   reaching.bending(sand, ground, neck.corner(across, side, is_standing(ground, neck)))
 }
 

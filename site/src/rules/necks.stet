@@ -356,6 +356,8 @@ fn Neck.leg_bendings(
 }
 
 pub fn Neck.corner(self, across: Int, side: Side, is_standing: Bool) -> Corner {
+  require 0 <= across < @columns.size
+
   y = if is_standing { @top } else { @bottom }
   Corner { x: @left + across, y, column: @columns[across], side, is_standing }
 }

@@ -139,8 +139,8 @@ proof fn path_joins_back(ground: Survey, cut: [Size], from: Size, to: Size, step
   }
 }
 
-// Whether no link leads out of a set of stacks.
-pub spec fn is_closed(ground: Survey, cut: [Size], stacks: Set<Size>) -> Bool {
+// Whether no link leads out of some stacks.
+pub spec fn is_closed(ground: Survey, cut: [Size], stacks: [Size]) -> Bool {
   every inside: Size {
     every next: Size {
       if stacks.has(inside) and are_linked(ground, cut, inside, next) { stacks.has(next) }
@@ -148,7 +148,7 @@ pub spec fn is_closed(ground: Survey, cut: [Size], stacks: Set<Size>) -> Bool {
   }
 }
 
-pub proof fn no_path_leaves(ground: Survey, cut: [Size], stacks: Set<Size>, from: Size) {
+pub proof fn no_path_leaves(ground: Survey, cut: [Size], stacks: [Size], from: Size) {
   require is_closed(ground, cut, stacks) and stacks.has(from)
   claim every to: Size {
     if are_joined(ground, cut, from, to) { stacks.has(to) }
@@ -163,14 +163,7 @@ pub proof fn no_path_leaves(ground: Survey, cut: [Size], stacks: Set<Size>, from
   }
 }
 
-proof fn path_stays(
-  ground: Survey,
-  cut: [Size],
-  stacks: Set<Size>,
-  from: Size,
-  to: Size,
-  steps: Int,
-) {
+proof fn path_stays(ground: Survey, cut: [Size], stacks: [Size], from: Size, to: Size, steps: Int) {
   require is_closed(ground, cut, stacks)
     and stacks.has(from)
     and leads(ground, cut, from, to, steps)

@@ -75,7 +75,7 @@ pub fn Zone.piece(self, ground: Survey, start: Size, is_support: fn(Size) -> Boo
     next += 1
   }
 
-  proof paths.no_path_leaves(ground, cut, stacks, start)
+  proof paths.no_path_leaves(ground, cut, stacks.keys(), start)
   Piece { stacks, is_held: false }
 }
 

@@ -1,7 +1,11 @@
-// What it means for sand to reach out beyond a leg. This file is only for proofs.
+// What it means for sand to reach out beyond a leg, and what follows from that. This file is only
+// for proofs.
 import ./beams
-import ./grid { Grid }
+import ./grid { Grid, Line }
+import ./leaning
 import ./legs { Corner }
+import ./necks { Neck }
+import ./paths
 import ./survey { Survey }
 
 pub spec fn is_corner(ground: Survey, corner: Corner) -> Bool {
@@ -76,4 +80,156 @@ pub spec fn bending(sand: Grid, ground: Survey, corner: Corner) -> Int {
   } else {
     0
   })
+}
+
+// ## No hole spares a leg
+
+// Whether a corner is the outermost loaded one of a level neck, and nothing that the neck carries
+// has a support farther out.
+spec fn is_last_support(ground: Survey, neck: Neck, corner: Corner) -> Bool {
+  leaning.is_neck(ground, neck)
+    and neck.rise == 0
+    and leaning.is_outermost(ground, neck, corner.x - neck.left, corner.side)
+    and corner.column == neck.columns[corner.x - neck.left]
+    and corner.is_standing == leaning.is_standing(ground, neck)
+    and corner.y == (if corner.is_standing { neck.top } else { neck.bottom })
+    and every position: Size { not is_span(ground, corner, position) }
+}
+
+// Any path on the side of the load will do, round any hole and across any other leg.
+spec fn is_carried_beyond(ground: Survey, neck: Neck, corner: Corner, position: Size) -> Bool {
+  position < ground.stacks.size
+    and corner.load_side().joins(ground, corner.column, position)
+    and corner.beyond().has(ground, position)
+    and not neck.columns.has(position)
+}
+
+// The outermost leg is strained by the weight of all that it carries beyond it, times how far out
+// that is.
+pub proof fn no_hole_spares_a_leg(sand: Grid, ground: Survey, neck: Neck, corner: Corner, y: Line) {
+  require is_last_support(ground, neck, corner)
+
+  spec leverage = range_list(0, ground.stacks.size).sum(each => {
+    if is_carried_beyond(ground, neck, corner, Size(each)) {
+      beams.moment(sand, ground, each, corner.x)
+    } else {
+      0
+    }
+  })
+
+  spec limit = sand.at(corner.x, y).bond() * neck.columns.size * neck.columns.size
+  claim leaning.strain(sand, ground, neck, corner.x, y) >= leverage * 100 / max(limit, 1)
+
+  all_that_is_carried_leans(ground, neck, corner)
+  sum_le(
+    range_list(0, ground.stacks.size),
+    each => if is_carried_beyond(ground, neck, corner, Size(each)) {
+      beams.moment(sand, ground, each, corner.x)
+    } else {
+      0
+    },
+    each => if leans_beyond(ground, corner, Size(each)) {
+      beams.moment(sand, ground, each, corner.x)
+    } else {
+      0
+    },
+  )
+
+  across = corner.x - neck.left
+  prove leaning.side_bending(sand, ground, neck, across, corner.side)
+    == bending(sand, ground, corner)
+  prove leaning.leg_bending(sand, ground, neck, across) >= leverage
+}
+
+spec fn is_accounted_for(ground: Survey, neck: Neck, corner: Corner, position: Size) -> Bool {
+  position < ground.stacks.size
+    and corner.load_side().joins(ground, corner.column, position)
+    and if is_carried_beyond(ground, neck, corner, position) {
+      leans_beyond(ground, corner, position)
+    }
+}
+
+spec fn accounted_for(ground: Survey, neck: Neck, corner: Corner) -> [Size] {
+  claim every each: Size {
+    result.has(each) == is_accounted_for(ground, neck, corner, each)
+  }
+
+  range_list(0, ground.stacks.size)
+    .filter(each => is_accounted_for(ground, neck, corner, Size(each)))
+    .map(each => Size(each))
+}
+
+proof fn all_that_is_carried_leans(ground: Survey, neck: Neck, corner: Corner) {
+  require is_last_support(ground, neck, corner)
+  claim every each: Size {
+    if is_carried_beyond(ground, neck, corner, each) { leans_beyond(ground, corner, each) }
+  }
+
+  cut = corner.load_side().cut(ground)
+  prove every inside: Size {
+    every next: Size {
+      if is_accounted_for(ground, neck, corner, inside)
+          and paths.are_linked(ground, cut, inside, next) {
+        is_accounted_for(ground, neck, corner, next)
+      }
+    }
+  } by {
+    link_is_accounted_for(ground, neck, corner, inside, next)
+  }
+
+  prove leaning.is_row_of(ground, neck.left, neck.columns, corner.y)
+  paths.joins_itself(ground, cut, corner.column)
+  paths.no_path_leaves(ground, cut, accounted_for(ground, neck, corner), corner.column)
+}
+
+// A path from the leg can only get beyond it by way of a stack that juts out.
+proof fn link_is_accounted_for(
+  ground: Survey,
+  neck: Neck,
+  corner: Corner,
+  inside: Size,
+  next: Size,
+) {
+  require is_last_support(ground, neck, corner) and is_accounted_for(ground, neck, corner, inside)
+  require paths.are_linked(ground, corner.load_side().cut(ground), inside, next)
+  claim is_accounted_for(ground, neck, corner, next)
+
+  cut = corner.load_side().cut(ground)
+  paths.link_joins(ground, cut, corner.column, inside, next)
+  paths.joined_alike(ground, cut, corner.column, next)
+  if not is_carried_beyond(ground, neck, corner, next) { return }
+  behind = corner.beyond().cut(ground)
+  prove leaning.is_row_of(ground, neck.left, neck.columns, corner.y)
+  row_has_only_columns(ground, neck, corner.y, next)
+  if not corner.beyond().has(ground, inside) {
+    prove is_unspanned(ground, corner, next)
+    paths.joins_itself(ground, behind, next)
+  } else if neck.columns.find(inside) is some(outer) {
+    // That column would be loaded, and farther out than the corner.
+    prove ground.stacks[inside].x == neck.left + outer
+    prove corner.clearance(ground.stacks[next]) > 0
+    prove leaning.is_branch(ground, neck, next, outer) and not leaning.is_root(ground, neck, next)
+    prove leaning.is_loaded(ground, neck, outer)
+  } else {
+    prove every root: Size {
+      if corner.beyond().joins(ground, root, inside) { corner.beyond().joins(ground, root, next) }
+    } by {
+      paths.link_joins(ground, behind, root, inside, next)
+    }
+  }
+}
+
+proof fn row_has_only_columns(ground: Survey, neck: Neck, y: Line, position: Size) {
+  require leaning.is_neck(ground, neck) and leaning.is_row_of(ground, neck.left, neck.columns, y)
+  require position < ground.stacks.size
+
+  spec stack = ground.stacks[position]
+  claim if neck.left - 1 <= stack.x <= neck.left + neck.columns.size and stack.has(stack.x, y) {
+    neck.columns.has(position)
+  }
+
+  if not stack.has(stack.x, y) { return }
+  prove ground.owner(stack.x, y) == position
+  across = stack.x - neck.left
+  if 0 <= across < neck.columns.size { prove neck.columns[across] == position }
 }
