@@ -320,3 +320,52 @@ test "a neck is strained just the same against either end of the beach" {
   expect strain_at([block(0, 0, 3, 10, firm), block(0, 10, 8, 4, firm)], 2, 5) == 36
   expect strain_at([block(57, 0, 3, 10, firm), block(52, 10, 8, 4, firm)], 57, 5) == 36
 }
+
+// ## Odd legs
+
+// This bends a leg in columns 20 and 21 by 3,240, and that can bear 4,000.
+const ledge = block(22, 20, 5, 4, firm)
+const window_over_leg = block(19, 21, 3, 2, air)
+
+fn leg_strains(blocks: List<Block>) -> List<Int> {
+  [blocks, blocks + [window_over_leg]].map(castle => strain_at(castle, 21, 14))
+}
+
+test "a window doesn't spare a leg whose neighbor is higher or lower than it" {
+  frame: List<Block> = [block(0, 0, 30, 12, firm), block(10, 12, 12, 12, firm), ledge]
+  (slit, row) = (block(18, 14, 2, 1, air), each(13, 15))
+  neighbor = [block(10, row, 2, 1, air), block(14, row, 5, 1, air)]
+  expect leg_strains(frame + [slit] + neighbor) == [81, 81]
+}
+
+// The lintel is joined to the leg's inner column, which the high ledge passes by six cells.
+test "a leg is bent by what leans out beyond it from a thick pier behind it" {
+  gate = [block(0, 0, 10, 24, firm), block(10, 16, 12, 2, firm), block(20, 0, 2, 16, firm)]
+  expect strain_at(gate + [block(10, 22, 17, 1, firm)], 20, 14) == 54 * 21 * 100 / 4000
+}
+
+test "a window doesn't spare a leg from its own ledge, in a gateway that has another pier" {
+  legs: List<Block> = [block(14, 0, 2, 18, firm), block(20, 0, 2, 18, firm), ledge]
+  gateway = [block(14, 18, 8, 10, firm), block(14, 28, 26, 6, firm), block(38, 0, 2, 28, firm)]
+  expect leg_strains(legs + gateway) == [81, 81]
+}
+
+test "a ledge that's over a bridge bends none of its piers" {
+  piers = List.filled_by(3, i => block(4 + 16 * i, 0, 2, 16, firm))
+  castle = piers + [block(4, 16, 34, 2, firm), block(8, 18, 8, 6, firm), block(16, 20, 11, 4, firm)]
+  expect [4, 5, 20, 21, 36, 37].map(x => strain_at(castle, x, 14)) == [0, 0, 0, 0, 0, 0]
+}
+
+test "legs that stand on a hanging slab carry their own head, and not the slab" {
+  gallows: List<Block> = [block(50, 0, 10, 40, firm), block(2, 32, 48, 8, firm)]
+  slab = [block(2, 12, 8, 20, firm), block(2, 8, 30, 4, firm)]
+  figure = [block(14, 12, 2, 6, firm), block(20, 12, 2, 6, firm), block(14, 18, 8, 6, firm), ledge]
+  expect leg_strains(gallows + slab + figure) == [81, 81]
+}
+
+// The ledge is one column farther from the only column that's left to hold it.
+test "a hole right on top of a leg's outer column leaves the next one to be bent" {
+  legs: List<Block> = [block(14, 0, 2, 18, firm), block(19, 0, 3, 18, firm), ledge]
+  head = [block(14, 18, 8, 6, firm), block(21, 18, 1, 2, air), block(19, 21, 2, 2, air)]
+  expect [20, 21].map(x => strain_at(legs + head, x, 14)) == [(216 + 3240 + 1080) * 100 / 9000, 0]
+}

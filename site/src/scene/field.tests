@@ -36,3 +36,14 @@ test "hairline cracks warn of the outer of two legs, with or without a window ov
     expect [14, 15, 16, 19, 20, 21].map(x => drawn_strain(beach, x, y)) == [0, 0, 0, 84, 84, 84]
   }
 }
+
+// The balcony bends its root by 57,132, and its two arms can bear 64,000 between them.
+test "hairline cracks warn of both arms of a balcony that has a slot in it" {
+  var beach = Beach(sandbox(44, [
+    block(0, 0, 10, 70, packed(40)),
+    block(10, 50, 10, 20, packed(40)),
+    block(6, 59, 10, 2, air),
+  ]))
+  beach.step()
+  expect [52, 66].map(y => drawn_strain(beach, 10, y)) == [89, 89]
+}
