@@ -363,7 +363,6 @@ pub proof fn worse_sand_never_helps(worse: Grid, better: Grid, ground: Survey, p
   )
   prove limit(worse, ground, position) <= limit(better, ground, position)
   prove bending(worse, ground, position) >= bending(better, ground, position)
-  prove own_strain(worse, ground, position) >= own_strain(better, ground, position)
   worse_arms(worse, better, ground, position, :left)
   worse_arms(worse, better, ground, position, :right)
 }

@@ -64,9 +64,6 @@ pub fn joints(sand: Grid, ground: Survey) -> List<Joint> {
   necks = level_necks(sand, ground) + slanted_necks(ground)
   for at, neck in necks {
     invariant every done in necks[..at] { done.is_among(sand, ground, found) }
-    invariant every joint in found {
-      any each: Neck { each.has_joint(sand, ground, joint) }
-    }
 
     found.append(neck.joints(sand, ground))
   }

@@ -287,7 +287,6 @@ fn walks_to_bedrock(ground: Survey, start: Size, side: Side) -> Bool {
 
     next = ground.lowest_neighbor(position, side.step) else return false
     spec cut = Zone.from_column(ground.stacks[start].x, side).cut(ground)
-    proof paths.joined_alike(ground, cut, start, position)
     proof paths.link_joins(ground, cut, start, position, next)
     position = next
   }

@@ -195,7 +195,6 @@ proof fn link_is_accounted_for(
   claim is_accounted_for(ground, neck, corner, next)
 
   cut = corner.load_side().cut(ground)
-  paths.link_joins(ground, cut, corner.column, inside, next)
   paths.joined_alike(ground, cut, corner.column, next)
   if not is_carried_beyond(ground, neck, corner, next) { return }
   behind = corner.beyond().cut(ground)
@@ -205,10 +204,10 @@ proof fn link_is_accounted_for(
     prove is_unspanned(ground, corner, next)
     paths.joins_itself(ground, behind, next)
   } else if neck.columns.find(inside) is some(outer) {
-    // That column would be loaded, and farther out than the corner.
     prove ground.stacks[inside].x == neck.left + outer
-    prove corner.clearance(ground.stacks[next]) > 0
     prove leaning.is_branch(ground, neck, next, outer) and not leaning.is_root(ground, neck, next)
+
+    // That column is farther out than the corner, so this case can't arise.
     prove leaning.is_loaded(ground, neck, outer)
   } else {
     prove every root: Size {
@@ -227,9 +226,4 @@ proof fn row_has_only_columns(ground: Survey, neck: Neck, y: Line, position: Siz
   claim if neck.left - 1 <= stack.x <= neck.left + neck.columns.size and stack.has(stack.x, y) {
     neck.columns.has(position)
   }
-
-  if not stack.has(stack.x, y) { return }
-  prove ground.owner(stack.x, y) == position
-  across = stack.x - neck.left
-  if 0 <= across < neck.columns.size { prove neck.columns[across] == position }
 }

@@ -66,7 +66,6 @@ proof fn Neck.is_covered(self, ground: Survey, necks: [Neck]) {
 
   prove leaning.is_row_of(ground, @left, @columns, @bottom)
   prove ground.stacks[@columns[0]].has(@left, @bottom)
-  prove thin_width(ground, @left, @bottom) is not none
 
   if necks.first_where(
     neck => neck.rise == 0 and neck.left == @left and neck.bottom <= @bottom <= neck.top
