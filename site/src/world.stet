@@ -13,6 +13,7 @@ import ./rules/day { Weather }
 import ./rules/dice { Dice }
 import ./rules/handling
 import ./rules/shore
+import ./snapshot { Snapshot }
 
 // This is enough for the first castle, with a few towers to spare.
 const first_pail = 210_000
@@ -31,7 +32,7 @@ fn Builder.work(edit self, hand: Hand?, edit beach: Beach, edit dice: Dice) {
   if stroke is some(made) { @outcome = tools.apply(edit beach, edit dice, made) }
 }
 
-// `is_claimed` is true once a person has pressed any tool on this beach.
+// `is_claimed` is true once a person has pressed any tool on this beach, or brought it back.
 pub type World {
   pub readonly beach: Beach,
   pub readonly person: Builder = Builder {},
@@ -40,8 +41,8 @@ pub type World {
   pub readonly flags: List<Flag> = [],
   pub readonly motes: Motes = Motes(),
   pub readonly crab: Crab = Crab { at: vec2(135, shore.height_at(135)) },
+  pub readonly is_claimed: Bool = false,
   friend: Friend = Friend(),
-  is_claimed: Bool = false,
   dice: Dice = Dice(2),
 }
 
@@ -93,6 +94,23 @@ pub fn World.point(edit self, hand: Hand?) {
   claim @is_claimed == old @is_claimed
 
   @person = Builder { hand }
+}
+
+pub fn World.snapshot(self) -> Snapshot { Snapshot { beach: @beach, flags: @flags, finest: @finest } }
+
+// The crab stays where it is, but the dust and the hands of the moment that's left go with it.
+pub fn World.bring_back(edit self, take moment: Snapshot) {
+  Snapshot { beach, flags, finest } = take moment
+  self = World { beach, flags, finest, crab: @crab, dice: @dice, is_claimed: true }
+}
+
+// Whether the person's hand would change the beach or its flags in the next step. It's tried on a
+// copy, since a tool can touch sand and change nothing, or change things without touching any.
+pub fn World.is_changed_by(self, hand: Hand) -> Bool {
+  var trial = copy self
+  trial.person.work(hand, edit trial.beach, edit trial.dice)
+  trial.follow_through(copy trial.person)
+  trial.beach != @beach or trial.flags != @flags
 }
 
 fn World.let_friend_work(edit self) {

@@ -1,0 +1,164 @@
+import shading { Vec2, vec2 }
+import ./play/tools { Tool }
+import ./rules/day
+
+fn empty_game() -> Game { Game(World.empty()) }
+
+fn Game.leave(edit self, seconds: Int) {
+  for _ in 0..seconds * day.steps_per_second { @step(none) }
+}
+
+fn Game.press(edit self, tool: Tool, at: Vec2) { @step(Hand { tool, at, is_pressed: true }) }
+
+fn Game.click(edit self, tool: Tool, x: F32, y: F32) {
+  @press(tool, vec2(x, y))
+  @step(none)
+}
+
+// One drag of the knife, which lasts for half a second, and isn't released.
+fn Game.cut(edit self, from: Vec2, to: Vec2) {
+  for step in 0..=30 { @press(:carve, from.mix(to, F32(step) / 30)) }
+}
+
+// It drops the head of a tower at x = 80.
+fn Game.slip(edit self) {
+  @cut(vec2(95, 50.5), vec2(76, 50.5))
+  @step(none)
+}
+
+fn Game.cut_the_sky(edit self) { @cut(vec2(150, 100), vec2(160, 100)) }
+
+fn Game.now(self) -> Snapshot { @world.snapshot() }
+
+// A failed `expect` would print every cell of both.
+fn Game.is_at(self, moment: Snapshot) -> Bool { @now() == moment }
+
+fn Game.has_head(self) -> Bool { @world.beach.sand.at(87, 62).packing() > 0 }
+
+test "a slip, a flag and a tower are taken back one at a time, and redone" {
+  set_time_limit(10m)
+  var game = empty_game()
+  game.click(:tower, 80, 110)
+  game.click(:flag, 80, 110)
+  game.leave(1)
+  before_slip = game.now()
+  game.slip()
+  game.leave(10)
+  ruin = game.now()
+  expect not game.has_head()
+
+  game.undo()
+  expect game.is_at(before_slip) and game.world.flags.map(flag => flag.foot.y > 60) == [true]
+  game.leave(10)
+  expect game.has_head()
+  game.undo()
+  expect game.has_head() and game.world.flags.is_empty()
+  game.undo()
+  expect game.is_at(World.empty().snapshot()) and not game.history.can_undo()
+  expect game.world.beach.pail.grains == 210_000 and game.world.finest.grandeur == 0
+
+  for _ in 0..3 { game.redo() }
+  expect game.is_at(ruin) and not game.history.can_redo()
+  game.leave(1)
+  game.undo()
+  expect game.is_at(before_slip)
+  game.cut_the_sky()
+  game.step(none)
+  expect game.history.can_redo()
+  game.click(:flag, 40, 110)
+  expect not game.history.can_redo()
+}
+
+test "the last 30 of 35 flags can be taken back" {
+  set_time_limit(10m)
+  var game = empty_game(), undos = 0
+  for number in 0..35 { game.click(:flag, F32(40 + 2 * number), 110) }
+  expect game.world.flags.size == 12
+  while game.history.can_undo() {
+    game.undo()
+    undos += 1
+  }
+
+  expect undos == 30 and game.world.flags.map(flag => flag.foot.x) == [40, 42, 44, 46, 48]
+}
+
+// The beach has a new tower at x = 80, which is packed hard.
+fn is_remembered(tool: Tool, x: F32, y: F32) -> Bool {
+  var game = empty_game()
+  game.click(:tower, 80, 110)
+  game.click(tool, x, y)
+  game.history.past.size == 2
+}
+
+test is_remembered {
+  :carve, 150, 100 => false
+  :scoop, 150, 100 => false
+  :spray, 150, 100 => false
+  :pack, 150, 100  => false
+  :pack, 80, 50    => false
+  :spray, 40, 5    => false
+  :heap, 40, 10    => false
+  :heap, 150, 100  => true
+  :flag, 150, 100  => true
+  :pack, 40, 20    => true
+  :spray, 80, 50   => true
+  :carve, 80, 50   => true
+}
+
+test "a mold that there's too little sand for isn't remembered" {
+  var game = empty_game(), turned_out = 0
+  while game.world.person.outcome != :needs_sand {
+    game.step(none)
+    game.press(:tower, vec2(F32(20 + 20 * turned_out), 110))
+    if game.world.person.outcome == :worked { turned_out += 1 }
+  }
+
+  expect game.history.past.size == turned_out
+}
+
+test "a drag is one press, even if the tool changes, and can be taken back before it ends" {
+  var game = empty_game()
+  game.click(:tower, 80, 110)
+  before = game.now()
+  game.cut(vec2(95, 50.5), vec2(84, 50.5))
+  game.press(:flag, vec2(84, 50.5))
+  game.undo()
+  expect game.is_at(before) and game.history.past.size == 1
+}
+
+test "taking back a drag that has changed nothing leaves the press before it" {
+  var game = empty_game()
+  game.click(:tower, 80, 110)
+  game.cut_the_sky()
+  game.undo()
+  expect game.has_head() and not game.history.can_redo()
+  game.undo()
+  expect not game.has_head()
+}
+
+test "a moment that's brought back in mid-fall goes on just as it did" {
+  set_time_limit(10m)
+  var game = empty_game()
+  game.click(:tower, 80, 110)
+  game.slip()
+  expect not game.world.beach.tumbling.is_empty()
+  var untouched = copy game
+  untouched.leave(3)
+  game.click(:heap, 60, 60)
+  game.leave(1)
+  game.undo()
+  game.leave(3)
+  expect game.is_at(untouched.now())
+}
+
+test "the friend doesn't come back when the first press on their castle is undone" {
+  var game = Game(World.with_castle())
+  game.step(none)
+  expect game.world.helper.hand is not none
+  before = game.now()
+  game.click(:flag, 20, 110)
+  game.undo()
+  expect game.is_at(before) and game.world.helper.hand is none
+  game.leave(2)
+  expect game.world.helper.hand is none and game.world.beach.pail.grains == before.beach.pail.grains
+}
