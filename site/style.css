@@ -19,17 +19,20 @@ html, body { margin: 0; height: 100%; overflow: hidden; background: #7db4e6; }
   position: fixed;
   inset: auto 6px 10px;
   display: grid;
-  justify-items: center;
+  grid-template: "hint hint" "tools history" / minmax(0, 36rem) auto;
+  place-content: center;
+  align-items: end;
   gap: 6px;
   pointer-events: none;
   user-select: none;
 }
 
-.hint { margin: 0; color: #fff6e3; font-size: 0.9rem; text-align: center; text-shadow: 0 1px 4px #2a1a0c; }
+.hint { grid-area: hint; margin: 0; color: #fff6e3; font-size: 0.9rem; text-align: center; text-shadow: 0 1px 4px #2a1a0c; }
 
-.tools { display: flex; width: min(100%, 36rem); padding: 5px; }
-.tools button { flex: 1; flex-direction: column; gap: 2px; min-width: 0; height: auto; padding: 7px 0 4px; color: inherit; font-size: 0.75rem; }
-.tools svg { width: 22px; height: 22px; }
+.tools { grid-area: tools; display: flex; padding: 5px; }
+.history { grid-area: history; display: flex; width: 7rem; padding: 5px; }
+:is(.tools, .history) button { flex: 1; flex-direction: column; gap: 2px; min-width: 0; height: auto; padding: 7px 0 4px; color: inherit; font-size: 0.75rem; }
+:is(.tools, .history) svg { width: 22px; height: 22px; }
 .panel button[aria-pressed="true"] { background: var(--primary); color: var(--primary-foreground); }
 
 .toasts { --toasts-inset: auto 1rem 7.5rem auto; }
@@ -74,6 +77,11 @@ html, body { margin: 0; height: 100%; overflow: hidden; background: #7db4e6; }
   .conditions ul, .postcard, .hint { font-size: 0.7rem; }
   .corner { top: 6px; right: 6px; }
   .postcard { width: 8rem; }
-  .tools button { padding-top: 4px; font-size: 0.65rem; }
-  .tools svg { width: 18px; height: 18px; }
+  :is(.tools, .history) button { padding-top: 4px; font-size: 0.65rem; }
+  :is(.tools, .history) svg { width: 18px; height: 18px; }
+}
+
+@media (width < 640px) {
+  .dock { grid-template: "hint history" "tools tools" / minmax(0, 1fr) auto; }
+  .toasts { --toasts-inset: auto 1rem 9rem auto; }
 }

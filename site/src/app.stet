@@ -5,13 +5,14 @@ import graphics
 import widgets/dialog
 import widgets/toasts
 import widgets/tooltips
+import ./game { Game }
 import ./page/controls
 import ./page/options { Options }
 import ./page/postcard { Postcard }
+import ./page/requests { Request }
 import ./page/status { Status, StatusPanel }
-import ./page/toolbar { Toolbar }
+import ./page/toolbar { Hint, Toolbar, UndoButtons }
 import ./play/silhouette { Silhouette }
-import ./play/tools { Hand }
 import ./rules/day
 import ./scene/picture
 import ./scene/view
@@ -23,6 +24,8 @@ var screen: HTMLCanvasElement? = none
 var has_gpu: Bool? = none
 var conditions = Status {}
 var finest = Silhouette {}
+var can_undo = false
+var can_redo = false
 
 // A browser may take its GPU away, as after a long sleep, and then have none for a while.
 task find_gpu {
@@ -42,10 +45,11 @@ task play {
   run while @screen is some(canvas)
   restart on options.fresh_beaches
 
-  var world = if options.fresh_beaches == 0 { World.with_castle() } else { World.empty() }
+  var game = Game(if options.fresh_beaches == 0 { World.with_castle() } else { World.empty() })
   var last_frame = await Window.next_frame(), unspent = step_ms / 4.0
   loop {
     now = await Window.next_frame()
+    for request in requests.take_all() { answer(edit game, request, canvas) }
 
     // A hidden tab gets no frames, and a slow machine can't catch up, so the gap is limited.
     unspent = min(unspent + now - last_frame, 3.25 * step_ms)
@@ -54,26 +58,42 @@ task play {
     if @has_gpu != true { continue }
 
     graphics.resize_to_display(canvas, most_pixels: 2_500_000)
-    camera = view.camera(F32(canvas.width) / F32(max(canvas.height, 1)))
     while unspent >= step_ms {
-      step(edit world, controls.next_hand(camera))
+      step(edit game, canvas)
       unspent -= step_ms
     }
 
     overlays = picture.Overlays { moisture: options.shows_moisture, ghost: postcard.is_pointed_at }
-    picture.draw(world, canvas, overlays)
-    report(world)
+    picture.draw(game.world, canvas, overlays)
+    report(game)
   }
 }
 
-fn step(edit world: World, hand: Hand?) {
-  if options.is_paused { world.point(hand) } else { world.step(hand) }
-  if world.person.outcome == :needs_sand { ask_for_sand() }
+fn step(edit game: Game, canvas: HTMLCanvasElement) {
+  hand = controls.next_hand(view.camera(F32(canvas.width) / F32(max(canvas.height, 1))))
+  if options.is_paused { game.point(hand) } else { game.step(hand) }
+  if game.world.person.outcome == :needs_sand { ask_for_sand() }
 }
 
-fn report(world: World) {
-  @conditions = Status.of(world.beach, world.person.hand)
-  if world.finest.step != @finest.step { @finest = world.finest }
+fn answer(edit game: Game, request: Request, canvas: HTMLCanvasElement) {
+  match request {
+    :undo => {
+      // A click that was made just before this is the one to take back.
+      while @has_gpu == true and controls.is_ahead() { step(edit game, canvas) }
+      controls.let_go()
+      game.undo()
+    }
+    :redo => if game.history.can_redo() {
+      controls.let_go()
+      game.redo()
+    }
+  }
+}
+
+fn report(game: Game) {
+  @conditions = Status.of(game.world.beach, game.world.person.hand)
+  if game.world.finest != @finest { @finest = game.world.finest }
+  (@can_undo, @can_redo) = (game.history.can_undo(), game.history.can_redo())
 }
 
 // This waits for its toast to go, so that a held button doesn't pile up more.
@@ -102,7 +122,11 @@ view Page() {
       if @finest.grandeur > 0 { <Postcard finest={@finest}/> }
       <Options/>
     </aside>
-    <Toolbar/>
+    <footer class="dock">
+      <Hint/>
+      <Toolbar/>
+      <UndoButtons can_undo={@can_undo} can_redo={@can_redo}/>
+    </footer>
     if @has_gpu == false {
       <p class="panel notice">"This page needs a browser that has WebGPU."</p>
     }

@@ -1,50 +1,7 @@
-import test_tabs { BrowserTab, TestColor, becomes_true, css, open_blank_tab, open_tab, wait }
+import test_tabs { BrowserTab, becomes_true, css, open_tab, wait }
+import ./page/driving { color, grains_in_pail, in_window, is_red, is_sand, is_sky, look, open_beach, point, readings, use_tool }
 
 with test_tabs
-
-const window_width = 720
-const window_height = 450
-
-// Drawing is slow without a real GPU, so it's only on while a test looks.
-fn open_beach() -> BrowserTab {
-  tab = open_blank_tab()
-  tab.add_gpu()
-  tab.resize(window_width, window_height)
-  tab.set_gpu_drawing(false)
-  tab.visit("/")
-  tab
-}
-
-fn look(tab: BrowserTab) {
-  tab.set_gpu_drawing(true)
-  wait(40ms)
-  tab.set_gpu_drawing(false)
-}
-
-// Where a place on the beach is in the window, which shows 240 by 150 cells at 3 pixels each.
-fn in_window(x: F64, y: F64) -> (F64, F64) { (x * 3.0, (137.5 - y) * 3.0) }
-
-fn color(tab: BrowserTab, x: F64, y: F64) -> TestColor {
-  (left, top) = in_window(x, y)
-  tab.color_at(css("#beach"), left, top)
-}
-
-fn point(tab: BrowserTab, x: F64, y: F64) {
-  (left, top) = in_window(x, y)
-  tab.point_at(css("#beach"), left, top)
-}
-
-fn use_tool(tab: BrowserTab, tool: Str, x: F64, y: F64, hold: Duration = 0s) {
-  tab.click(tool)
-  point(tab, x, y)
-  tab.pointer_down()
-  wait(hold)
-  tab.pointer_up()
-  wait(40ms)
-}
-
-fn is_sky(color: TestColor) -> Bool { color.b > 200 and Int(color.b) > Int(color.r) + 40 }
-fn is_sand(color: TestColor) -> Bool { color.r > 125 and Int(color.r) > Int(color.b) + 35 }
 
 test "a browser with no GPU is told so" {
   expect open_tab("/").is_visible("This page needs a browser that has WebGPU.")
@@ -96,12 +53,6 @@ test "sand that's let go in the air is seen falling" {
   use_tool(tab, "Heap", 175, 90, hold: 600ms)
   look(tab)
   expect is_sand(color(tab, 175, 88)) and is_sky(color(tab, 175, 96))
-}
-
-fn readings(tab: BrowserTab) -> List<Text> { tab.texts(css(".conditions li")) }
-
-fn grains_in_pail(tab: BrowserTab) -> Int {
-  readings(tab)[2].cut(' ').0.replace(",", "").to_int() else panic("the pail is empty")
 }
 
 test "the panel tells the time, counts the pail, and feels the sand under the pointer" {
@@ -219,8 +170,6 @@ test "a spire that's cut almost through, above its window, is seen to lose its c
   look(tab)
   expect not is_sand(color(tab, 76, 101))
 }
-
-fn is_red(color: TestColor) -> Bool { color.r > 170 and color.g < 110 and color.b < 110 }
 
 test "a flag flies where it's planted, and the tool in hand is drawn at the pointer" {
   set_time_limit(10m)

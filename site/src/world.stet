@@ -96,7 +96,9 @@ pub fn World.point(edit self, hand: Hand?) {
   @person = Builder { hand }
 }
 
-pub fn World.snapshot(self) -> Snapshot { Snapshot { beach: @beach, flags: @flags, finest: @finest } }
+pub fn World.snapshot(self) -> Snapshot {
+  Snapshot { beach: @beach, flags: @flags, finest: @finest }
+}
 
 // The crab stays where it is, but the dust and the hands of the moment that's left go with it.
 pub fn World.bring_back(edit self, take moment: Snapshot) {

@@ -27,6 +27,8 @@ pub fn release(event: PointerEvent) { @followed.release(event.id) }
 // Nothing that's done while the world stands still may reach the sand once it goes on.
 pub fn let_go() { @followed.let_go() }
 
+pub fn is_ahead() -> Bool { @followed.is_ahead() }
+
 pub fn leave() { @followed.leave() }
 
 // Returns the hand for the next step, so each step calls this just once.

@@ -4,6 +4,7 @@ import widgets/dialog
 import widgets/shortcuts { Command }
 import ../play/tools { Tool }
 import ./controls
+import ./requests
 import ./toolbar
 
 pub var shows_moisture = false
@@ -12,7 +13,7 @@ pub var is_paused = false
 // The world starts over whenever this changes.
 pub var fresh_beaches = 0
 
-type Shortcut = choose(Tool) | moisture | pause
+type Shortcut = choose(Tool) | moisture | pause | undo | redo
 
 var listener = shortcuts.Listener()
 
@@ -25,6 +26,8 @@ fn commands() -> List<Command<Shortcut>> {
 
   all.push(Command { id: :moisture, label: "Show moisture", keys: "m" })
   all.push(Command { id: :pause, label: "Pause", keys: "p" })
+  all.push(Command { id: :undo, label: "Undo", keys: "mod+z" })
+  all.push(Command { id: :redo, label: "Redo", keys: "mod+shift+z" })
   all
 }
 
@@ -34,6 +37,8 @@ pub fn hear(event: KeyEvent) {
     :choose(tool) => controls.choose(tool)
     :moisture => @shows_moisture = not @shows_moisture
     :pause => @is_paused = not @is_paused
+    :undo => requests.send(:undo)
+    :redo => requests.send(:redo)
   }
 }
 

@@ -42,6 +42,9 @@ pub fn Pointer.let_go(edit self) {
   @unseen.push_back(Touch { at: @at, is_pressed: false })
 }
 
+// Whether a drag has begun or ended since the last that a step saw of it.
+pub fn Pointer.is_ahead(self) -> Bool { not @unseen.is_empty() }
+
 pub fn Pointer.leave(edit self) { @has_left = @pressed_by is none }
 
 // What the next step sees, unless the pointer is off the beach.

@@ -55,7 +55,7 @@ action save() {
 
 view Picture(finest: Silhouette, ...canvas) {
   <canvas
-    key={finest.step}
+    key={finest}
     width={grid.max_width * scale}
     height={height * scale}
     on.mount={paint(element, finest)}
@@ -65,6 +65,12 @@ view Picture(finest: Silhouette, ...canvas) {
 
 pub view Postcard(finest: Silhouette) {
   var is_open = false
+
+  // Undo can take the postcard from under the pointer, which is then never heard to leave it.
+  task forget_pointer {
+    on_exit(() => @is_pointed_at = false)
+    await until false
+  }
 
   <button
     class="plain postcard"

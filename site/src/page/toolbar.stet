@@ -1,7 +1,9 @@
-// The row of tools along the bottom of the window.
+// The row of tools along the bottom of the window, with Undo and Redo.
+import browser
 import icons { Icon }
 import ../play/tools { Tool }
 import ./controls
+import ./requests
 
 pub table label(tool: Tool) -> Str {
   :scoop => "Scoop"
@@ -41,22 +43,45 @@ table icon(tool: Tool) -> icons.Drawing {
 
 pub fn key_for(tool: Tool) -> Text { "{Int(tool) + 1}" }
 
+var modifier = if navigator.user_agent.contains("Mac") { "Cmd" } else { "Ctrl" }
+
+pub view Hint() {
+  <p class="hint">{hint(controls.tool)}</p>
+}
+
 pub view Toolbar() {
-  <footer class="dock">
-    <p class="hint">{hint(controls.tool)}</p>
-    <div class="panel tools" role="group" aria-label="Tools">
-      for tool in Tool.all {
-        <button
-          class="ghost"
-          data-tip={label(tool)}
-          data-tip-keys={key_for(tool)}
-          aria-pressed={tool == controls.tool}
-          on.click={controls.choose(tool)}
-        >
-          <Icon name={icon(tool)}/>
-          <span>{label(tool)}</span>
-        </button>
-      }
-    </div>
-  </footer>
+  <div class="panel tools" role="group" aria-label="Tools">
+    for tool in Tool.all {
+      <DockButton
+        label={label(tool)}
+        icon={icon(tool)}
+        data-tip-keys={key_for(tool)}
+        aria-pressed={tool == controls.tool}
+        on.click={controls.choose(tool)}
+      />
+    }
+  </div>
+}
+
+pub view UndoButtons(can_undo: Bool, can_redo: Bool) {
+  <div class="panel history">
+    <DockButton
+      label="Undo"
+      icon={icons.undo_2}
+      data-tip-keys="{@modifier}+Z"
+      disabled={not can_undo}
+      on.click={requests.send(:undo)}
+    />
+    <DockButton
+      label="Redo"
+      icon={icons.redo_2}
+      data-tip-keys="{@modifier}+Shift+Z"
+      disabled={not can_redo}
+      on.click={requests.send(:redo)}
+    />
+  </div>
+}
+
+view DockButton(label: Str, icon: icons.Drawing, ...button) {
+  <button class="ghost" data-tip={label} ...><Icon name={icon}/><span>{label}</span></button>
 }

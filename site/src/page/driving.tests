@@ -1,0 +1,107 @@
+// How the page's tests play on the beach, and read it back.
+import test_tabs { BrowserTab, TestColor, css, open_blank_tab, wait }
+
+const window_width = 720
+const window_height = 450
+
+// Drawing is slow without a real GPU, so it's only on while a test looks.
+pub fn open_beach() -> BrowserTab {
+  tab = open_blank_tab()
+  tab.add_gpu()
+  tab.resize(window_width, window_height)
+  tab.set_gpu_drawing(false)
+  tab.visit("/")
+  tab
+}
+
+pub fn look(tab: BrowserTab) {
+  tab.set_gpu_drawing(true)
+  wait(40ms)
+  tab.set_gpu_drawing(false)
+}
+
+// Where a place on the beach is in the window, which shows 240 by 150 cells at 3 pixels each.
+pub fn in_window(x: F64, y: F64) -> (F64, F64) { (x * 3.0, (137.5 - y) * 3.0) }
+
+pub fn color(tab: BrowserTab, x: F64, y: F64) -> TestColor {
+  (left, top) = in_window(x, y)
+  tab.color_at(css("#beach"), left, top)
+}
+
+pub fn point(tab: BrowserTab, x: F64, y: F64) {
+  (left, top) = in_window(x, y)
+  tab.point_at(css("#beach"), left, top)
+}
+
+pub fn use_tool(tab: BrowserTab, tool: Str, x: F64, y: F64, hold: Duration = 0s) {
+  tab.click(tool)
+  point(tab, x, y)
+  tab.pointer_down()
+  wait(hold)
+  tab.pointer_up()
+  wait(40ms)
+}
+
+pub fn is_sky(color: TestColor) -> Bool { color.b > 200 and Int(color.b) > Int(color.r) + 40 }
+pub fn is_sand(color: TestColor) -> Bool { color.r > 125 and Int(color.r) > Int(color.b) + 35 }
+
+pub fn readings(tab: BrowserTab) -> List<Text> { tab.texts(css(".conditions li")) }
+
+pub fn grains_in_pail(tab: BrowserTab) -> Int {
+  readings(tab)[2].cut(' ').0.replace(",", "").to_int() else panic("the pail is empty")
+}
+
+pub fn is_red(color: TestColor) -> Bool { color.r > 170 and color.g < 110 and color.b < 110 }
+
+pub fn start_over(tab: BrowserTab) {
+  tab.click("Empty beach")
+  tab.click("Start over")
+  wait(100ms)
+}
+
+// A frame can hold three steps, so the beach keeps its pace at this rate, and long waits are quicker.
+pub fn open_empty_beach() -> BrowserTab {
+  tab = open_beach()
+  tab.set_frame_rate(20)
+  start_over(tab)
+  tab
+}
+
+// Clicks high over column x, and lets the postcard catch up.
+pub fn set_down(tab: BrowserTab, tool: Str, x: F64) {
+  use_tool(tab, tool, x, 90)
+  wait(600ms)
+}
+
+// It drops the head of a tower at x = 80, and takes half a second.
+pub fn slip(tab: BrowserTab) {
+  tab.click("Carve")
+  point(tab, 95, 50.5)
+  tab.pointer_down()
+  for tenth in 1..=10 {
+    wait(50ms)
+    point(tab, 95 - 1.9 * F64(tenth), 50.5)
+  }
+
+  tab.pointer_up()
+}
+
+// Clicks a button, and waits for a frame.
+pub fn ask(tab: BrowserTab, button: Str) {
+  tab.click(button)
+  wait(60ms)
+}
+
+pub fn is_paused(tab: BrowserTab) -> Bool {
+  tab.attribute(css("[aria-label=Pause]"), "aria-pressed") == "true"
+}
+
+// The clock, the tide, the pail, and the postcard if there is one.
+pub fn figures(tab: BrowserTab) -> List<Text> { readings(tab)[..3] + tab.texts(css(".postcard")) }
+
+// The panel feels the sand, which is far quicker than drawing it.
+pub fn is_packed(tab: BrowserTab, x: F64, y: F64) -> Bool {
+  point(tab, x, y)
+  wait(60ms)
+  readings(tab)[3].starts_with("Packed")
+}
