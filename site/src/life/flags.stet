@@ -5,7 +5,7 @@ import ../rules/places { ground_under }
 import ../rules/grid { Grid }
 
 // There are only this many, so planting another pulls up the oldest.
-const in_packet = 12
+pub const in_packet = 12
 
 // `number` counts the flags that came before, and chooses this one's color.
 pub data Flag { number: Size, foot: Vec2, speed: F32 = 0, tilt: F32 = 0 }

@@ -4,7 +4,7 @@ import ./cell { Drops, Grains, Load }
 import ./chunks { Chunk }
 import ./clods { Clod }
 import ./connection { nothing_floats }
-import ./currents { Currents }
+import ./currents { Currents, Stream }
 import ./day { Weather }
 import ./descent
 import ./dice { Dice }
@@ -27,7 +27,7 @@ pub type Beach {
   pub readonly joints: List<Joint> = [],
   pub readonly steps: Size,
   pub readonly supply: Size,
-  dice: Dice,
+  pub readonly dice: Dice,
 }
   // No grain is ever created or lost.
   claim clods.grains_in(@sand, @falling) + chunks.grains_in(@tumbling) + @pail.grains == @supply
@@ -37,6 +37,27 @@ pub type Beach {
 pub fn Beach.new(take sand: Grid, pail: Load = Load {}, steps: Size = 0) -> Beach {
   supply = sand.total.grains + pail.grains
   Beach { water: Currents(sand), sand, pail, supply, steps, dice: Dice(1) }
+}
+
+// A beach that was put away in the middle of things.
+pub fn Beach.resume(
+  take sand: Grid,
+  pail: Load,
+  take falling: List<Clod>,
+  take tumbling: List<Chunk>,
+  take streams: List<Stream>,
+  take joints: List<Joint>,
+  steps: Size,
+  dice: Dice,
+) -> Beach {
+  proved require every chunk in tumbling { descent.is_in_flight(chunk) }
+
+  supply = sand.total.grains
+    + pail.grains
+    + falling.sum(clod => clod.load.grains)
+    + tumbling.sum(chunk => chunk.pieces.sum(piece => piece.load.grains))
+  water = Currents.resume(sand, streams)
+  Beach { sand, pail, falling, tumbling, water, joints, steps, supply, dice }
 }
 
 pub fn Beach.weather(self) -> Weather { Weather.at(@steps) }

@@ -8,7 +8,7 @@ import ./grid { Grid, Line, index }
 // This is weaker than the sand's gravity, so that no wave crosses a whole cell in a step.
 pub const gravity: F32 = 0.009
 
-const top_speed: F32 = 0.45
+pub const top_speed: F32 = 0.45
 const bed_friction: F32 = 0.005
 
 // Moving water wears the sand down to this slope, in grains from one column to the next.
@@ -23,6 +23,12 @@ pub type Currents { pub readonly streams: List<Stream> = [], speeds: List<F32> }
 
 pub fn Currents.new(sand: Grid) -> Currents {
   Currents { speeds: List.filled(sand.cells.size, F32(0)) }
+}
+
+pub fn Currents.resume(sand: Grid, take streams: List<Stream>) -> Currents {
+  var water = Currents { ..Currents(sand), streams }
+  water.note_speeds()
+  water
 }
 
 pub fn Currents.flow(edit self, edit sand: Grid, edit dice: Dice) {
@@ -79,7 +85,11 @@ fn Currents.accelerate(edit self, sand: Grid) {
     }
   }
 
-  // The rows above and below get the speed too, so that it survives a small shift of the bed.
+  @note_speeds()
+}
+
+// The rows above and below get the speed too, so that it survives a small shift of the bed.
+fn Currents.note_speeds(edit self) {
   @speeds.fill(0)
   for stream in @streams {
     for y in max(stream.y - 1, 0)..min(stream.y + 2, grid.height) {

@@ -1,9 +1,11 @@
 // Random numbers that a seed repeats. The beach rolls thousands in a step, so this is a 32-bit
 // xorshift, which needs none of the 64-bit arithmetic that's slow in a browser.
+import bytes { Bytes }
 
 pub type Sides = Int where 1 <= it <= 65_536
 
 pub type Dice { state: u32 }
+pub Dice is Bytes
 
 pub fn Dice.new(seed: u32) -> Dice { Dice { state: (seed *% 2_654_435_761) | 1 } }
 

@@ -5,6 +5,7 @@ import ./cell { Cell, Drops, Grains, Load }
 
 pub const height = 120
 pub const max_width = 240
+pub const most_cells = max_width * height
 
 pub type Width = Int where 1 <= it <= max_width
 

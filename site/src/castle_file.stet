@@ -1,0 +1,123 @@
+// A moment as bytes, for a file or for the browser to keep. They're a signature, a checksum of the
+// rest, and then the contents.
+import bytes { Bytes }
+import crc
+import ./life/flags { Flag }
+import ./play/silhouette { Silhouette }
+import ./plausible
+import ./rules/beach { Beach }
+import ./rules/cell { Cell, Drops, Grains, Load }
+import ./rules/chunks { Chunk }
+import ./rules/clods { Clod }
+import ./rules/currents { Stream }
+import ./rules/dice { Dice }
+import ./rules/grid { Grid }
+import ./rules/overhangs { Joint }
+import ./snapshot { Snapshot }
+
+pub type Flaw = not_a_castle | damaged | too_many_grains | too_few_grains | too_intricate
+
+const signature = "Just Damp Enough castle\n"
+
+// The busiest beach takes far fewer bytes than this.
+pub const largest = 4_000_000
+
+// Like cells that follow each other. Most of a beach is air, sea or soaked sand, so this makes it
+// small enough to write between two frames.
+data Run { grains: Grains, water: Drops, count: Int }
+  where grains * cell.grain_volume + water <= cell.volume and 1 <= count <= grid.most_cells
+
+data Contents is Bytes {
+  runs: List<Run>,
+  pail: Load,
+  falling: List<Clod>,
+  tumbling: List<Chunk>,
+  streams: List<Stream>,
+  joints: List<Joint>,
+  steps: Size,
+  dice: Dice,
+  flags: List<Flag>,
+  finest: Silhouette,
+}
+
+fn Contents.of(moment: Snapshot) -> Contents {
+  beach = moment.beach
+  Contents {
+    runs: runs_of(beach.sand.cells),
+    pail: beach.pail,
+    falling: beach.falling,
+    tumbling: beach.tumbling,
+    streams: beach.water.streams,
+    joints: beach.joints,
+    steps: beach.steps,
+    dice: beach.dice,
+    flags: moment.flags,
+    finest: moment.finest,
+  }
+}
+
+fn runs_of(cells: [Cell]) -> List<Run> {
+  var runs = List<Run>(), start = 0
+  for end in 1..=cells.size {
+    if end < cells.size and cells[end] == cells[start] { continue }
+    runs.push(Run { grains: cells[start].grains, water: cells[start].water, count: end - start })
+    start = end
+  }
+
+  runs
+}
+
+pub fn write(moment: Snapshot) -> List<u8> { seal(bytes.encode(Contents.of(moment))) }
+
+fn seal(body: [u8]) -> List<u8> {
+  var file: List<u8> = signature.bytes
+  file.put_le32(crc.crc32(0, body))
+  file.extend(body)
+  file
+}
+
+// `supply` is how many grains a new beach has.
+pub fn read(file: [u8], supply: Size) -> Snapshot {
+  moment = unpack(unseal(file))
+  if moment.beach.supply > supply { fail Flaw.too_many_grains }
+  if moment.beach.supply < supply { fail Flaw.too_few_grains }
+  moment
+}
+
+// The same for a file from elsewhere, whose sand may not have been shaped by playing.
+pub fn read_foreign(file: [u8], supply: Size) -> Snapshot {
+  moment = read(file, supply)
+  if not plausible.shape(moment.beach.sand) { fail Flaw.too_intricate }
+  moment
+}
+
+fn unseal(file: [u8]) -> Contents {
+  sealed = file.strip_prefix(signature) else fail Flaw.not_a_castle
+  checksum = sealed.le32(0) else fail Flaw.damaged
+  if file.size > largest or checksum != crc.crc32(0, sealed[4..]) { fail Flaw.damaged }
+  bytes.try_decode<Contents>(sealed[4..]) else fail Flaw.damaged
+}
+
+fn unpack(take contents: Contents) -> Snapshot {
+  if not contents.is_plausible() { fail Flaw.damaged }
+  Contents { runs, pail, falling, tumbling, streams, joints, steps, dice, flags, finest } =
+    take contents
+  cells =
+    runs.flat_map(run => List.filled(run.count, Cell { grains: run.grains, water: run.water }))
+  sand = Grid(grid.max_width, (x, y) => cells[grid.index(x, y)])
+  beach = Beach.resume(sand, pail, falling, tumbling, streams, joints, steps, dice)
+  Snapshot { beach, flags, finest }
+}
+
+// A checksum only shows up accidents, since anyone can work out a new one.
+fn Contents.is_plausible(self) -> Bool {
+  @runs.sum(run => run.count) == grid.most_cells
+    and plausible.pail(@pail)
+    and plausible.clods(@falling)
+    and plausible.chunks(@tumbling)
+    and plausible.streams(@streams)
+    and plausible.joints(@joints)
+    and plausible.count(@steps)
+    and plausible.flags(@flags)
+    and plausible.silhouette(@finest)
+}

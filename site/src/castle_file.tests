@@ -1,0 +1,264 @@
+import shading { Vec2, vec2 }
+import ./play/tools { Hand, Tool }
+import ./rules/day
+import ./world { World }
+
+const supply = World.empty().beach.supply
+
+fn drag(edit world: World, tool: Tool, from: Vec2, to: Vec2, steps: Int) {
+  for step in 0..=steps {
+    world.step(Hand { tool, at: from.mix(to, F32(step) / F32(max(steps, 1))), is_pressed: true })
+  }
+
+  world.step(none)
+}
+
+// A tower's head is falling, with a flag on it, and another tower is strained by a notch. So it has
+// some of everything that a file holds.
+fn busy_world() -> World {
+  var world = World.empty()
+  for (tool, x) in [(Tool.tower, F32(50)), (:tower, 80), (:flag, 80)] {
+    drag(edit world, tool, vec2(x, 110), vec2(x, 110), 0)
+  }
+
+  drag(edit world, :carve, vec2(65, 50.5), vec2(50, 50.5), 30)
+  drag(edit world, :carve, vec2(95, 50.5), vec2(76, 50.5), 30)
+  world
+}
+
+fn opened(file: [u8]) -> World {
+  var world = World.empty()
+  world.bring_back(read_foreign(file, supply))
+  world
+}
+
+fn flaw_of(file: [u8]) -> Flaw? {
+  _ = read_foreign(file, supply) catch flaw { return flaw }
+  none
+}
+
+fn sealed(contents: Contents) -> List<u8> { seal(bytes.encode(contents)) }
+
+// As someone who knew the format would edit it, with a checksum to match.
+pub fn with_more_in_pail(file: [u8], grains: Int) -> List<u8> {
+  var contents = unseal(file)
+  contents.pail.grains += grains
+  sealed(contents)
+}
+
+test "a head that's saved as it falls comes back just where it was, and goes on just as it did" {
+  set_time_limit(10m)
+  var world = busy_world()
+  beach = copy world.beach
+  expect [beach.tumbling.size, beach.falling.size, beach.joints.size, beach.water.streams.size].all(
+    size => size > 0
+  )
+  expect world.flags.size == 1 and world.finest.grandeur > 0
+
+  var back = opened(write(world.snapshot()))
+  is_same = back.snapshot() == world.snapshot()
+  for _ in 0..10 * day.steps_per_second {
+    world.step(none)
+    back.step(none)
+  }
+
+  is_still_same = back.snapshot() == world.snapshot()
+  expect is_same and is_still_same
+}
+
+fn reads_back(world: World) -> Bool {
+  read_foreign(write(world.snapshot()), supply) == world.snapshot()
+}
+
+// A window of an odd shape shows far more than the grid.
+type Across = Int where -300 <= it <= 245
+type Up = Int where -100 <= it <= 400
+type Steps = Int where 0 <= it <= 3
+data Gesture { tool: Tool, x: Across, y: Up, to_x: Across, to_y: Up, steps: Steps }
+
+test "whatever play leads to reads back as it was" (gestures: [Gesture; 5], cut: Up) {
+  set_time_limit(10m)
+  var world = World.empty()
+  drag(edit world, :tower, vec2(80, 110), vec2(80, 110), 0)
+  drag(edit world, :carve, vec2(-5, F32(cut)), vec2(245, F32(cut)), 1)
+  for it in gestures {
+    (from, to) = (vec2(F32(it.x), F32(it.y)), vec2(F32(it.to_x), F32(it.to_y)))
+    drag(edit world, it.tool, from, to, it.steps)
+    expect reads_back(world)
+  }
+}
+
+test "the whole beach reads back all through its fall, when it's cut off the bedrock" {
+  set_time_limit(10m)
+  var world = World.with_castle()
+  expect reads_back(world)
+  drag(edit world, :carve, vec2(-5, 2), vec2(245, 2), 1)
+  var most_clods = 0
+  for _ in 0..60 {
+    world.step(none)
+    most_clods = max(most_clods, world.beach.falling.size)
+    expect reads_back(world)
+  }
+
+  expect most_clods > 7000
+}
+
+test "a file is refused if it's empty, of another kind, cut short, too long, or a grain out" {
+  file = write(busy_world().snapshot())
+  expect flaw_of(file) is none
+  expect flaw_of([]) == :not_a_castle
+  expect flaw_of([0x89, 'P', 'N', 'G', '\r', '\n', 0x1a, '\n']) == :not_a_castle
+  expect flaw_of(signature) == :damaged
+  expect flaw_of(file[..file.size / 2]) == :damaged
+  expect flaw_of(file + [0]) == :damaged
+  expect flaw_of(with_more_in_pail(file, 1)) == :too_many_grains
+  expect flaw_of(with_more_in_pail(file, -1)) == :too_few_grains
+}
+
+const still_beach = write(World.empty().snapshot())
+
+type Bit = Int where 0 <= it < 8
+
+test "a file is refused if any bit of it has changed" (at: u32, bit: Bit) {
+  var file = copy still_beach
+  file[at % still_beach.size] ^= u8(1) << bit
+  expect flaw_of(file) is some(:damaged | :not_a_castle)
+}
+
+type Edit =
+  | short_grid
+  | long_grid
+  | flooded_pail
+  | lost_clod
+  | clod_in_orbit
+  | cloud_of_clods
+  | rising_chunk
+  | weightless_chunk
+  | empty_chunk
+  | overfull_piece
+  | stream_off_the_beach
+  | joint_off_the_beach
+  | endless_joint
+  | negative_strain
+  | end_of_time
+  | too_many_flags
+  | last_flag
+  | postcard_off_the_beach
+
+fn Contents.spoil(edit self, how: Edit) {
+  match how {
+    :short_grid => _ = @runs.pop()
+    :long_grid => @runs.grow_by(100_000, Run { grains: 0, water: 0, count: grid.most_cells })
+    :flooded_pail => @pail.water = 1 << 56
+    :lost_clod => @falling[0].at.x = F32.nan()
+    :clod_in_orbit => @falling[0].at.y = 1e30
+    :cloud_of_clods => @falling.grow_by(60_000, Clod { ..@falling[0], load: Load {} })
+    :rising_chunk => @tumbling[0].body.velocity.y = 0.95
+    :weightless_chunk => @tumbling[0].body.inertia = 0
+    :empty_chunk => @tumbling.push(Chunk { ..@tumbling[0], pieces: [] })
+    :overfull_piece => @tumbling[0].pieces[0].load.water = cell.volume
+    :stream_off_the_beach => @streams[0].x = grid.max_width
+    :joint_off_the_beach => @joints[0].bottom = -1
+    :endless_joint => @joints[0].more_on_right = 1 << 56
+    :negative_strain => @joints[0].strain = -1
+    :end_of_time => @steps = 1 << 56
+    :too_many_flags => @flags.grow_by(12, copy @flags[0])
+    :last_flag => @flags[0].number = 1 << 56
+    :postcard_off_the_beach => @finest.stacks[0].x = -1
+  }
+}
+
+test "a file that's been edited into something that play can't lead to is refused" {
+  set_time_limit(10m)
+  busy = Contents.of(busy_world().snapshot())
+  for how in Edit.all {
+    var contents = copy busy
+    contents.spoil(how)
+    expect (how, flaw_of(sealed(contents))) == (how, some(Flaw.damaged))
+  }
+}
+
+// A beach of these cells, with the rest of the sand in the pail.
+fn drawn(cell_at: fn(grid.Line, grid.Line) -> Cell) -> Contents {
+  sand = Grid(grid.max_width, cell_at)
+  beach = Beach(sand, pail: Load { grains: supply - sand.total.grains })
+  Contents.of(Snapshot { beach, flags: [], finest: Silhouette {} })
+}
+
+test "a lattice so fine that it would stop the page is refused, even if it has yet to settle" {
+  bar = Cell.sand(each(50, 39), 40)
+  file = sealed(drawn((x, y) => if y < 80 and (x % 4 == 0 or y % 4 == 0) { bar } else { Cell {} }))
+  expect flaw_of(file) == :too_intricate
+}
+
+test "a wall with 250 windows isn't too intricate" {
+  contents = drawn((x, y) => {
+    is_window = x % 4 > 0 and y % 4 > 1
+    if x < 100 and y < 41 and not is_window { Cell.sand(50, 40) } else { Cell {} }
+  })
+
+  expect flaw_of(sealed(contents)) is none
+}
+
+test "sand that a file leaves in the air falls" {
+  var world = opened(sealed(drawn((x, y) => Cell.sand(if x < 9 and y > 99 { 50 } else { 0 }, 40))))
+  world.step(none)
+  expect world.beach.sand.total.grains == 0 and world.beach.tumbling.size == 1
+}
+
+// A share of the largest size that a file may give.
+table Reach | share: F32 {
+  least     | -1
+  low       | -0.01
+  zero      | 0
+  high      | 0.01
+  most      | 1
+}
+
+type Column = Int where 0 <= it < grid.max_width
+type Row = Int where 0 <= it < grid.height
+type Span = Int where 1 <= it <= 25
+data Patch { x: Column, y: Row, width: Span, height: Int, of: Cell }
+
+// A file with every number about as far from the usual as it may be.
+fn far_fetched(patches: [Patch; 3], reaches: [Reach; 8]) -> List<u8> {
+  [a, b, c, d, e, f, g, h] = reaches.map(reach => reach.share) else panic("there are eight")
+  var contents = drawn((x, y) => {
+    patches.first_where(it => it.x <= x < it.x + it.width and (y - it.y).abs() <= it.height)?.of
+      else Cell {}
+  })
+
+  lump = Load { grains: 50, water: 1800 }
+  body = chunks.Body {
+    at: vec2(a, b) * 1000,
+    inertia: 1 + c.abs() * 999_999,
+    velocity: vec2(d * 100, -e.abs() * 1.9),
+    angle: f * 100_000,
+    spin: g * 100,
+  }
+
+  pieces = List.filled_by(5, i => chunks.Piece { offset: vec2(h, c) * F32(250 * i), load: lump })
+  contents.tumbling = [Chunk { body, pieces }]
+  contents.falling = [Clod { at: vec2(h, g) * 100_000, velocity: vec2(f, e) * 100, load: lump }]
+  contents.pail = Load { grains: contents.pail.grains - 300, water: 138_240_000 }
+  contents.streams = [Stream { x: 239, y: 119, speed: d * 0.45, depth: a.abs() * 100_000 }]
+  contents.joints = [Joint { x: 232, bottom: 0, top: 119, strain: 1 << 45, more_on_right: 7 }]
+  contents.flags = [Flag { number: 1 << 45, foot: vec2(b, d) * 100_000, speed: h.abs() * 100 }]
+  contents.steps = 1 << 45
+  sealed(contents)
+}
+
+test "a file that's been edited right up to the limits can be played, and keeps its grains" (
+  patches: [Patch; 3],
+  reaches: [Reach; 8],
+  tool: Tool,
+) {
+  set_time_limit(10m)
+  var world = opened(far_fetched(patches, reaches))
+  drag(edit world, tool, vec2(F32(patches[0].x), F32(patches[0].y)), vec2(239, 119), 5)
+  expect Contents.of(world.snapshot()).runs.sum(run => run.grains * run.count)
+      + world.beach.falling.sum(clod => clod.load.grains)
+      + world.beach.tumbling.sum(chunk => chunk.pieces.sum(piece => piece.load.grains))
+      + world.beach.pail.grains
+    == supply
+}
