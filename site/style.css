@@ -29,6 +29,10 @@ html, body { margin: 0; height: 100%; overflow: hidden; background: #7db4e6; }
 
 .hint { grid-area: hint; margin: 0; color: #fff6e3; font-size: 0.9rem; text-align: center; text-shadow: 0 1px 4px #2a1a0c; }
 
+.note { grid-area: hint; justify-self: center; display: flex; align-items: center; gap: 12px; padding: 5px 5px 5px 14px; font-size: 0.9rem; }
+.note p { margin: 0; }
+.note button { flex: none; }
+
 .tools { grid-area: tools; display: flex; padding: 5px; }
 .history { grid-area: history; display: flex; width: 7rem; padding: 5px; }
 :is(.tools, .history) button { flex: 1; flex-direction: column; gap: 2px; min-width: 0; height: auto; padding: 7px 0 4px; color: inherit; font-size: 0.75rem; }
@@ -45,6 +49,7 @@ html, body { margin: 0; height: 100%; overflow: hidden; background: #7db4e6; }
 
 .corner { position: fixed; top: 12px; right: 12px; display: grid; justify-items: end; gap: 10px; pointer-events: none; user-select: none; }
 
+.buttons { display: flex; gap: 6px; }
 .options { display: flex; gap: 2px; padding: 4px; }
 .options button { color: inherit; }
 
@@ -74,7 +79,7 @@ html, body { margin: 0; height: 100%; overflow: hidden; background: #7db4e6; }
 @media (width < 640px), (height < 500px) {
   .conditions { top: 6px; left: 6px; width: auto; padding: 6px 10px; }
   .conditions h1 { margin: 0; font-size: 0.9rem; }
-  .conditions ul, .postcard, .hint { font-size: 0.7rem; }
+  .conditions ul, .postcard, .hint, .note { font-size: 0.7rem; }
   .corner { top: 6px; right: 6px; }
   .postcard { width: 8rem; }
   :is(.tools, .history) button { padding-top: 4px; font-size: 0.65rem; }
@@ -84,4 +89,11 @@ html, body { margin: 0; height: 100%; overflow: hidden; background: #7db4e6; }
 @media (width < 640px) {
   .dock { grid-template: "hint history" "tools tools" / minmax(0, 1fr) auto; }
   .toasts { --toasts-inset: auto 1rem 9rem auto; }
+  .buttons { flex-direction: column; align-items: end; }
+}
+
+/* A finger needs this much room. */
+@media (width < 640px), (pointer: coarse) {
+  .options { gap: 0; padding: 2px; }
+  :is(.options, .history, .note) button { min-width: 44px; min-height: 44px; }
 }

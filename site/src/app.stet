@@ -7,7 +7,8 @@ import widgets/toasts
 import widgets/tooltips
 import ./game { Game }
 import ./page/controls
-import ./page/options { Options }
+import ./page/files
+import ./page/options { Options, PauseNote }
 import ./page/postcard { Postcard }
 import ./page/requests { Request }
 import ./page/status { Status, StatusPanel }
@@ -87,6 +88,11 @@ fn answer(edit game: Game, request: Request, canvas: HTMLCanvasElement) {
       controls.let_go()
       game.redo()
     }
+    :save => files.download(game.world.snapshot())
+    :open(file) => {
+      game.open(file) catch flaw { return files.refuse(flaw) }
+      options.welcome_back()
+    }
   }
 }
 
@@ -123,7 +129,7 @@ view Page() {
       <Options/>
     </aside>
     <footer class="dock">
-      <Hint/>
+      if options.is_just_back { <PauseNote/> } else { <Hint/> }
       <Toolbar/>
       <UndoButtons can_undo={@can_undo} can_redo={@can_redo}/>
     </footer>

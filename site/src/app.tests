@@ -1,5 +1,8 @@
 import test_tabs { BrowserTab, becomes_true, css, open_tab, wait }
-import ./page/driving { color, grains_in_pail, in_window, is_red, is_sand, is_sky, look, open_beach, point, readings, use_tool }
+import ./page/driving {
+  color, grains_in_pail, in_window, is_red, is_sand, is_sky, look, open_beach, point, readings,
+  use_tool,
+}
 
 with test_tabs
 
@@ -312,4 +315,28 @@ test "the tools fit a phone" {
   tab.resize(360, 740)
   tools = tab.bounding_box(css(".tools"))
   expect tools.width <= 360 and not tab.overflows_horizontally(css(".tools"))
+}
+
+// On any upright phone, the opening castle is 124 cells wide. Its right half is below row 70, its
+// spires are left of column 90, and its foot is on row 32.
+test "the buttons are large enough for a finger on a phone, and clear of the opening castle" {
+  set_time_limit(10m)
+  (width, height) = each((320, 520), (390, 800))
+  tab = open_beach()
+  tab.resize(width, height)
+  wait(100ms)
+  expect tab.is_visible("Finest moment")
+  camera = view.camera(F32(width) / F32(height))
+  cell = F64(width) / 124
+  (spires, walls, foot) = (
+    (90 - F64(camera.top_left.x)) * cell,
+    (F64(camera.top_left.y) - 70) * cell,
+    (F64(camera.top_left.y) - 32) * cell,
+  )
+
+  for label in ["Undo", "Redo", "Save castle", "Open castle"] {
+    box = tab.bounding_box(label)
+    expect box.width >= 44 and box.height >= 44 and box.x + box.width <= F64(width)
+    expect box.y > foot or (box.x > spires and box.y + box.height < walls)
+  }
 }

@@ -262,3 +262,9 @@ test "a file that's been edited right up to the limits can be played, and keeps 
       + world.beach.pail.grains
     == supply
 }
+
+pub fn far_fetched_files() -> List<List<u8>> {
+  column = Patch { x: 0, y: 0, width: 25, height: 119, of: Cell.sand(50, 100) }
+  patches = [column, Patch { ..column, x: 230 }, Patch { ..column, x: 99, of: Cell.sand(0, 0) }]
+  Reach.all.map(reach => far_fetched(patches, [reach; 8]))
+}

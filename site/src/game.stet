@@ -1,4 +1,5 @@
 // The world, and the moments in it that a person can go back to.
+import ./castle_file
 import ./history { History }
 import ./play/tools { Hand }
 import ./snapshot { Snapshot }
@@ -44,6 +45,13 @@ pub fn Game.undo(edit self) {
 
 pub fn Game.redo(edit self) {
   if @history.redo() is some(moment) { @go_to(moment) }
+}
+
+// Brings back the castle in a file, which is remembered like a press.
+pub fn Game.open(edit self, file: [u8]) {
+  moment = castle_file.read_foreign(file, @world.beach.supply)
+  @history.remember(@world.snapshot())
+  @go_to(moment)
 }
 
 fn Game.go_to(edit self, take moment: Snapshot) {

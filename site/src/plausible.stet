@@ -27,11 +27,15 @@ const highest_count = 60_000_000_000_000
 pub fn count(number: Int) -> Bool { 0 <= number <= highest_count }
 
 // This is false of anything that isn't a number, too.
-fn is_within(vector: Vec2, limit: F32) -> Bool { vector.x.abs() <= limit and vector.y.abs() <= limit }
+fn is_within(vector: Vec2, limit: F32) -> Bool {
+  vector.x.abs() <= limit and vector.y.abs() <= limit
+}
 
 fn is_in_grid(x: Int, y: Int) -> Bool { 0 <= x < grid.max_width and 0 <= y < grid.height }
 
-pub fn pail(load: Load) -> Bool { count(load.grains) and load.water <= most_cells * cell.volume }
+pub fn pail(load: Load) -> Bool {
+  count(load.grains) and load.water <= most_cells * cell.volume
+}
 
 pub fn clods(all: [Clod]) -> Bool { all.size <= most_clods and all.all(clod) }
 
@@ -88,12 +92,17 @@ fn joint(it: Joint) -> Bool {
     and count(it.strain)
 }
 
-fn area(it: Joint) -> Int { (it.more_on_left + 1 + it.more_on_right) * (it.top + 1 - it.bottom) }
+fn area(it: Joint) -> Int {
+  (it.more_on_left + 1 + it.more_on_right) * (it.top + 1 - it.bottom)
+}
 
 pub fn flags(all: [Flag]) -> Bool { all.size <= in_packet and all.all(flag) }
 
 fn flag(it: Flag) -> Bool {
-  count(it.number) and is_within(it.foot, farthest) and 0 <= it.speed <= fastest and it.tilt.abs() <= 1
+  count(it.number)
+    and is_within(it.foot, farthest)
+    and 0 <= it.speed <= fastest
+    and it.tilt.abs() <= 1
 }
 
 pub fn silhouette(it: Silhouette) -> Bool {

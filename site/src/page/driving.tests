@@ -1,5 +1,5 @@
 // How the page's tests play on the beach, and read it back.
-import test_tabs { BrowserTab, TestColor, css, open_blank_tab, wait }
+import test_tabs { BrowserTab, TestColor, becomes_true, css, open_blank_tab, wait }
 
 const window_width = 720
 const window_height = 450
@@ -59,7 +59,8 @@ pub fn start_over(tab: BrowserTab) {
   wait(100ms)
 }
 
-// A frame can hold three steps, so the beach keeps its pace at this rate, and long waits are quicker.
+// A frame can hold three steps, so the beach keeps its pace at this rate, and long waits are
+// quicker.
 pub fn open_empty_beach() -> BrowserTab {
   tab = open_beach()
   tab.set_frame_rate(20)
@@ -104,4 +105,25 @@ pub fn is_packed(tab: BrowserTab, x: F64, y: F64) -> Bool {
   point(tab, x, y)
   wait(60ms)
   readings(tab)[3].starts_with("Packed")
+}
+
+pub const note = "Your beach is back, and it's paused."
+
+pub fn save(tab: BrowserTab) -> List<u8> {
+  count = tab.downloads().size
+  tab.click("Save castle")
+  expect becomes_true(5s, () => tab.downloads().size > count)
+  tab.downloads()[count].body
+}
+
+pub fn open_file(tab: BrowserTab, contents: [u8]) {
+  tab.add_file("chosen", "application/octet-stream", contents)
+  tab.type(css("input[type=file]"), "chosen")
+  wait(200ms)
+}
+
+pub fn take_toasts(tab: BrowserTab) -> List<Text> {
+  said = tab.texts(css(".toast")).map(text => Text(text.replace("×", "").trim()))
+  for _ in said { tab.click(css(".toast:first-of-type button")) }
+  said
 }

@@ -1,14 +1,19 @@
 // The buttons in the corner, and the keyboard.
 import icons { Icon }
+import uploads
 import widgets/dialog
 import widgets/shortcuts { Command }
 import ../play/tools { Tool }
 import ./controls
+import ./files
 import ./requests
 import ./toolbar
 
 pub var shows_moisture = false
 pub var is_paused = false
+
+// Whether the pause is the one that a beach is brought back in, which has a note.
+pub var is_just_back = false
 
 // The world starts over whenever this changes.
 pub var fresh_beaches = 0
@@ -36,11 +41,15 @@ pub fn hear(event: KeyEvent) {
   match shortcut {
     :choose(tool) => controls.choose(tool)
     :moisture => @shows_moisture = not @shows_moisture
-    :pause => @is_paused = not @is_paused
+    :pause => set_paused(not @is_paused)
     :undo => requests.send(:undo)
     :redo => requests.send(:redo)
   }
 }
+
+fn set_paused(is_on: Bool) { (@is_paused, @is_just_back) = (is_on, false) }
+
+pub fn welcome_back() { (@is_paused, @is_just_back) = (true, true) }
 
 action ask_for_fresh_beach() {
   skip if running
@@ -48,27 +57,41 @@ action ask_for_fresh_beach() {
   detail = "It will be noon again, and this castle and its postcard will be gone."
   if await dialog.confirm("Start on an empty beach?", detail: detail, accept: "Start over") {
     @fresh_beaches += 1
-    @is_paused = false
+    set_paused(false)
   }
 }
 
 pub view Options() {
-  <div class="panel options">
-    <IconButton
-      label="Show moisture"
-      icon={icons.droplets}
-      data-tip-keys="M"
-      aria-pressed={@shows_moisture}
-      on.click={@shows_moisture = not @shows_moisture}
-    />
-    <IconButton
-      label="Pause"
-      icon={icons.pause}
-      data-tip-keys="P"
-      aria-pressed={@is_paused}
-      on.click={@is_paused = not @is_paused}
-    />
-    <IconButton label="Empty beach" icon={icons.rotate_ccw} on.click={ask_for_fresh_beach()}/>
+  <div class="buttons">
+    <div class="panel options">
+      <IconButton
+        label="Show moisture"
+        icon={icons.droplets}
+        data-tip-keys="M"
+        aria-pressed={@shows_moisture}
+        on.click={@shows_moisture = not @shows_moisture}
+      />
+      <IconButton
+        label="Pause"
+        icon={icons.pause}
+        data-tip-keys="P"
+        aria-pressed={@is_paused}
+        on.click={set_paused(not @is_paused)}
+      />
+      <IconButton label="Empty beach" icon={icons.rotate_ccw} on.click={ask_for_fresh_beach()}/>
+    </div>
+    <div class="panel options">
+      <IconButton label="Save castle" icon={icons.download} on.click={requests.send(:save)}/>
+      <uploads.FileButton
+        class="ghost icon"
+        aria-label="Open castle"
+        data-tip="Open castle"
+        multiple={false}
+        on.files={for file in value { files.load(file) }}
+      >
+        <Icon name={icons.folder_open}/>
+      </uploads.FileButton>
+    </div>
   </div>
   if @shows_moisture {
     <ul class="panel legend">
@@ -77,6 +100,13 @@ pub view Options() {
       <li class="soaked">"Too wet"</li>
     </ul>
   }
+}
+
+pub view PauseNote() {
+  <div class="panel note">
+    <p role="status">"Your beach is back, and it's paused."</p>
+    <button class="primary" on.click={set_paused(false)}>"Go on"</button>
+  </div>
 }
 
 view IconButton(label: Str, icon: icons.Drawing, ...button) {

@@ -1,0 +1,34 @@
+// Castles that are saved as files, and opened again.
+import browser
+import widgets/toasts
+import ../castle_file { Flaw }
+import ../snapshot { Snapshot }
+import ./requests
+
+pub fn download(moment: Snapshot) {
+  contents = castle_file.write(moment)
+  Files.download(Files.from_bytes("my-beach.sandcastle", "application/octet-stream", contents))
+}
+
+// It reads just enough to tell that a file is too long, since a whole film might not fit in memory.
+pub action load(file: File) {
+  queue if running
+
+  if await Files.read_bytes(Files.slice(file, 0, castle_file.largest + 1)) is some(contents) {
+    requests.send(:open(contents))
+  } else {
+    toasts.show("That file couldn't be read. Your beach hasn't changed.", kind: :error)
+  }
+}
+
+pub table describe(flaw: Flaw) -> Str {
+  :not_a_castle    => "isn't a castle"
+  :damaged         => "is damaged"
+  :too_many_grains => "has more grains of sand than a beach has"
+  :too_few_grains  => "has fewer grains of sand than a beach has"
+  :too_intricate   => "has sand that's cut too finely to play with"
+}
+
+pub fn refuse(flaw: Flaw) {
+  toasts.show("That file {describe(flaw)}. Your beach hasn't changed.", kind: :error, duration: 8s)
+}

@@ -1,0 +1,86 @@
+import test_tabs { BrowserTab, becomes_true, css, wait }
+import ./driving {
+  ask, figures, is_packed, is_paused, look, note, open_beach, open_empty_beach, open_file, save,
+  set_down, start_over, take_toasts,
+}
+
+with test_tabs
+
+// Whether the postcard's picture has sand in this cell.
+fn is_on_postcard(tab: BrowserTab, x: F64, y: F64) -> Bool {
+  cell = tab.bounding_box(css(".postcard canvas")).width / 240.0
+  tab.color_at(css(".postcard canvas"), x * cell, (126 - y) * cell).r < 50
+}
+
+// The tower and the wall are traced at the same time of day, which can't tell their postcards
+// apart.
+test "an opened castle replaces the beach and its postcard, and is undone like a press" {
+  set_time_limit(10m)
+  tab = open_empty_beach()
+  set_down(tab, "Tower", 60)
+  with_tower = figures(tab)
+  file = save(tab)
+  expect not is_paused(tab) and figures(tab) == with_tower
+  expect tab.downloads().map(each => each.name) == ["my-beach.sandcastle"]
+
+  start_over(tab)
+  set_down(tab, "Wall", 80)
+  with_wall = figures(tab)
+  expect is_on_postcard(tab, 85, 45) and not is_on_postcard(tab, 60, 55)
+  open_file(tab, file)
+  expect is_packed(tab, 60, 55) and not is_packed(tab, 85, 45) and figures(tab) == with_tower
+  expect is_on_postcard(tab, 60, 55) and not is_on_postcard(tab, 85, 45)
+  expect is_paused(tab) and tab.is_visible(note)
+
+  ask(tab, "Undo")
+  expect is_packed(tab, 85, 45) and not is_packed(tab, 60, 55) and figures(tab) == with_wall
+  ask(tab, "Undo")
+  expect figures(tab)[2..] == ["210,000 grains, damp"] and tab.is_disabled("Undo")
+  expect is_paused(tab)
+  ask(tab, "Go on")
+  expect not is_paused(tab) and not tab.is_visible(note)
+}
+
+test "a flawed file is refused with a message, and changes nothing" {
+  set_time_limit(10m)
+  tab = open_empty_beach()
+  set_down(tab, "Tower", 80)
+  ask(tab, "Pause")
+  tab.click("Finest moment")
+  tab.click("Save the picture")
+  expect becomes_true(10s, () => tab.downloads().size == 1)
+  tab.click("Back to the beach")
+  file = save(tab)
+  flawed: List<(List<u8>, Text)> = [
+    ([], "isn't a castle"),
+    (tab.downloads()[0].body, "isn't a castle"),
+    (file[..file.size / 2], "is damaged"),
+    (castle_file.with_more_in_pail(file, 1), "has more grains of sand than a beach has"),
+    (castle_file.with_more_in_pail(file, -1), "has fewer grains of sand than a beach has"),
+    (castle_file.with_more_in_pail(file, 1 << 55), "is damaged"),
+  ]
+
+  for (contents, flaw) in flawed {
+    open_file(tab, contents)
+    expect take_toasts(tab) == ["That file {flaw}. Your beach hasn't changed."]
+  }
+
+  is_untouched = save(tab) == file
+  expect is_untouched and is_packed(tab, 80, 55) and not tab.is_visible(note)
+  ask(tab, "Undo")
+  expect not is_packed(tab, 80, 55) and tab.is_disabled("Undo")
+}
+
+test "a file that's been edited right up to the limits is drawn and played" {
+  set_time_limit(10m)
+  tab = open_beach()
+  for file in castle_file.far_fetched_files() {
+    open_file(tab, file)
+    wait(40ms)
+    ask(tab, "Go on")
+    wait(200ms)
+  }
+
+  look(tab)
+  expect figures(tab)[0].starts_with("Day 1724724123,")
+}
