@@ -8,6 +8,7 @@ import widgets/tooltips
 import ./game { Game }
 import ./page/controls
 import ./page/files
+import ./page/keeping
 import ./page/options { Options, PauseNote }
 import ./page/postcard { Postcard }
 import ./page/requests { Request }
@@ -20,6 +21,9 @@ import ./scene/view
 import ./world { World }
 
 const step_ms = 1000.0 / day.steps_per_second
+
+// How often the beach is kept while it plays.
+const keeping_ms = 3000.0
 
 var screen: HTMLCanvasElement? = none
 var has_gpu: Bool? = none
@@ -46,15 +50,23 @@ task play {
   run while @screen is some(canvas)
   restart on options.fresh_beaches
 
-  var game = Game(if options.fresh_beaches == 0 { World.with_castle() } else { World.empty() })
-  var last_frame = await Window.next_frame(), unspent = step_ms / 4.0
+  var game = first_game()
+  var last_frame = await Window.next_frame(), unspent = step_ms / 4.0, last_kept = last_frame
   loop {
-    now = await Window.next_frame()
-    for request in requests.take_all() { answer(edit game, request, canvas) }
+    now = await requests.next_frame() else {
+      for request in requests.take_all() { answer(edit game, request, canvas) }
+      report(game)
+      continue
+    }
 
     // A hidden tab gets no frames, and a slow machine can't catch up, so the gap is limited.
     unspent = min(unspent + now - last_frame, 3.25 * step_ms)
     last_frame = now
+    if not options.is_paused and now - last_kept >= keeping_ms {
+      keeping.keep(game.world)
+      last_kept = now
+    }
+
     if @has_gpu != true or options.is_paused { controls.let_go() }
     if @has_gpu != true { continue }
 
@@ -70,30 +82,56 @@ task play {
   }
 }
 
+task keep_on_leaving {
+  loop {
+    await Window.wait_for(["visibilitychange", "pagehide"])
+    requests.send(:keep)
+  }
+}
+
+fn first_game() -> Game {
+  if options.fresh_beaches > 0 {
+    keeping.forget()
+    return Game(World.empty())
+  }
+
+  kept = keeping.bring_back() else return Game(World.with_castle())
+  options.welcome_back()
+  kept
+}
+
 fn step(edit game: Game, canvas: HTMLCanvasElement) {
   hand = controls.next_hand(view.camera(F32(canvas.width) / F32(max(canvas.height, 1))))
   if options.is_paused { game.point(hand) } else { game.step(hand) }
+  if game.world.person.stroke is not none { keeping.take_over() }
   if game.world.person.outcome == :needs_sand { ask_for_sand() }
 }
 
 fn answer(edit game: Game, request: Request, canvas: HTMLCanvasElement) {
   match request {
+    :save => return files.download(game.world.snapshot())
+    :keep => return keeping.keep(game.world)
     :undo => {
       // A click that was made just before this is the one to take back.
       while @has_gpu == true and controls.is_ahead() { step(edit game, canvas) }
       controls.let_go()
       game.undo()
     }
-    :redo => if game.history.can_redo() {
+    :redo => {
+      if not game.history.can_redo() { return }
       controls.let_go()
       game.redo()
     }
-    :save => files.download(game.world.snapshot())
     :open(file) => {
       game.open(file) catch flaw { return files.refuse(flaw) }
       options.welcome_back()
     }
+    :note_pause => {}
   }
+
+  // The beach has been used, and if it's paused then nothing else will keep it.
+  if game.world.is_claimed { keeping.take_over() }
+  keeping.keep(game.world)
 }
 
 fn report(game: Game) {

@@ -17,6 +17,13 @@ pub type Game {
 
 pub fn Game.new(take world: World) -> Game { Game { world } }
 
+// The game that goes on from a beach that was kept, with nothing to undo.
+pub fn Game.resume(file: [u8]) -> Game {
+  var world = World.empty()
+  world.bring_back(castle_file.read(file, world.beach.supply))
+  Game(world)
+}
+
 // Moves the world on by a step.
 pub fn Game.step(edit self, hand: Hand?) {
   if hand is some(held) and held.is_pressed { @follow_drag(held) } else { @drag = :lifted }

@@ -5,8 +5,8 @@ const window_width = 720
 const window_height = 450
 
 // Drawing is slow without a real GPU, so it's only on while a test looks.
-pub fn open_beach() -> BrowserTab {
-  tab = open_blank_tab()
+pub fn open_beach(browser: Str = "tab") -> BrowserTab {
+  tab = open_blank_tab(browser: browser)
   tab.add_gpu()
   tab.resize(window_width, window_height)
   tab.set_gpu_drawing(false)

@@ -41,23 +41,26 @@ pub fn hear(event: KeyEvent) {
   match shortcut {
     :choose(tool) => controls.choose(tool)
     :moisture => @shows_moisture = not @shows_moisture
-    :pause => set_paused(not @is_paused)
+    :pause => toggle_pause()
     :undo => requests.send(:undo)
     :redo => requests.send(:redo)
   }
 }
 
-fn set_paused(is_on: Bool) { (@is_paused, @is_just_back) = (is_on, false) }
+fn toggle_pause() {
+  (@is_paused, @is_just_back) = (not @is_paused, false)
+  requests.send(:note_pause)
+}
 
 pub fn welcome_back() { (@is_paused, @is_just_back) = (true, true) }
 
 action ask_for_fresh_beach() {
   skip if running
 
-  detail = "It will be noon again, and this castle and its postcard will be gone."
+  detail = "It will be noon again, and this castle and its postcard will be gone for good."
   if await dialog.confirm("Start on an empty beach?", detail: detail, accept: "Start over") {
     @fresh_beaches += 1
-    set_paused(false)
+    (@is_paused, @is_just_back) = (false, false)
   }
 }
 
@@ -76,7 +79,7 @@ pub view Options() {
         icon={icons.pause}
         data-tip-keys="P"
         aria-pressed={@is_paused}
-        on.click={set_paused(not @is_paused)}
+        on.click={toggle_pause()}
       />
       <IconButton label="Empty beach" icon={icons.rotate_ccw} on.click={ask_for_fresh_beach()}/>
     </div>
@@ -105,7 +108,7 @@ pub view Options() {
 pub view PauseNote() {
   <div class="panel note">
     <p role="status">"Your beach is back, and it's paused."</p>
-    <button class="primary" on.click={set_paused(false)}>"Go on"</button>
+    <button class="primary" on.click={toggle_pause()}>"Go on"</button>
   </div>
 }
 

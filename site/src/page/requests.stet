@@ -1,12 +1,23 @@
 // What the buttons ask of the game. It's too large to keep in a var, where each step would copy
 // what it changed, so these wait here for the task that plays it.
 
-pub type Request = undo | redo | save | open(file: List<u8>)
+// `note_pause` says that a pause has begun or ended, and `keep` that the page may be about to go.
+pub type Request = undo | redo | save | open(file: List<u8>) | note_pause | keep
 
 var waiting = List<Request>()
 
 pub fn send(request: Request) { @waiting.push(request) }
 
-pub fn take_all() -> List<Request> {
-  if @waiting.is_empty() { [] } else { replace(edit @waiting, []) }
+pub fn take_all() -> List<Request> { replace(edit @waiting, []) }
+
+// Waits for the time of the next frame, or gives none as soon as there's a request. That can't wait
+// for a frame, since a page that's hidden or closing gets no more.
+pub fn next_frame() -> F64? {
+  await race(
+    () => some(await Window.next_frame()),
+    () => {
+      await until not @waiting.is_empty()
+      none
+    },
+  )
 }

@@ -1,0 +1,196 @@
+import test_tabs { BrowserTab, wait }
+import ../rules/day
+import ../snapshot { Snapshot }
+import ./driving {
+  ask, figures, grains_in_pail, is_packed, is_paused, note, open_beach, open_empty_beach, open_file,
+  point, save, set_down, slip, start_over, take_toasts, use_tool,
+}
+
+with test_tabs
+
+const supply = World.empty().beach.supply
+
+fn moment_in(file: [u8]) -> Snapshot { castle_file.read(file, supply) }
+
+fn kept(tab: BrowserTab) -> List<u8>? { codec.from_base64(try tab.stored(:local, beach_key)) }
+
+fn reload(tab: BrowserTab) {
+  tab.reload()
+  wait(200ms)
+}
+
+// The friend has gates left to carve in the opening castle, and what they carve goes into the pail.
+fn is_first_visit(tab: BrowserTab) -> Bool {
+  before = grains_in_pail(tab)
+  wait(2s)
+  before < grains_in_pail(tab) < 100_000 and not is_paused(tab) and not tab.is_visible(note)
+}
+
+// Plays for ten seconds, and compares that with a beach that went on natively from the same moment.
+fn goes_on_from(tab: BrowserTab, file: [u8]) -> Bool {
+  ask(tab, "Go on")
+  wait(10s)
+  played = moment_in(save(tab))
+  var untouched = Game.resume(file)
+  expect played.beach.steps >= untouched.world.beach.steps + 10 * day.steps_per_second
+  while untouched.world.beach.steps < played.beach.steps { untouched.step(none) }
+  played == untouched.world.snapshot()
+}
+
+test "a falling head is just where it was after a reload, or in another browser, and goes on alike" {
+  set_time_limit(10m)
+  tab = open_empty_beach()
+  set_down(tab, "Tower", 80)
+  slip(tab)
+  wait(100ms)
+  tab.click("Pause")
+  file = save(tab)
+  shown = figures(tab)
+  expect moment_in(file).beach.tumbling.any(chunk => chunk.pieces.size > 100)
+
+  reload(tab)
+  wait(1s)
+  is_same = save(tab) == file
+  expect is_same and figures(tab) == shown
+  expect is_paused(tab) and tab.is_visible(note) and tab.is_disabled("Undo")
+  expect goes_on_from(tab, file)
+  tab.close()
+
+  other = open_beach(browser: "other")
+  other.set_frame_rate(20)
+  expect kept(other) is none
+  open_file(other, file)
+  expect figures(other) == shown and goes_on_from(other, file)
+}
+
+test "the friend stays away from a beach that's undone and reloaded, until it's emptied" {
+  set_time_limit(30m)
+  tab = open_empty_beach()
+  set_down(tab, "Tower", 60)
+  ask(tab, "Undo")
+  tab.click("Pause")
+  reload(tab)
+
+  // The afternoon and the night pass natively, which is far quicker, and the page has the sunrise.
+  var before_dawn = Game.resume(kept(tab) else panic("nothing was kept"))
+  expect before_dawn.world.beach.pail.grains == 210_000 and tab.is_visible(note)
+  while not day.is_at(before_dawn.world.beach.steps, day.sunrise_second - 1) {
+    before_dawn.step(none)
+    expect before_dawn.world.helper.hand is none
+  }
+
+  tab.store(:local, beach_key, codec.base64(castle_file.write(before_dawn.world.snapshot())))
+  reload(tab)
+  ask(tab, "Go on")
+  wait(10s)
+  expect figures(tab)[0].starts_with("Day 2, 6:") and figures(tab)[2..] == ["210,000 grains, damp"]
+
+  start_over(tab)
+  reload(tab)
+  expect is_first_visit(tab)
+}
+
+test "a beach is kept from the first press, within five seconds, and exactly as the page goes" {
+  set_time_limit(10m)
+  tab = open_beach()
+  tab.set_frame_rate(20)
+  wait(100ms)
+  for button in ["Pause", "Pause", "Save castle"] { ask(tab, button) }
+  wait(4s)
+  expect tab.stored_keys(:local).is_empty()
+
+  use_tool(tab, "Carve", 175, 90)
+  wait(4s)
+  for _ in 0..4 {
+    wait(1s)
+    kept_steps = moment_in(kept(tab) else panic("nothing was kept")).beach.steps
+    expect moment_in(save(tab)).beach.steps - kept_steps <= 5 * day.steps_per_second
+  }
+
+  set_down(tab, "Spire", 20)
+  reload(tab)
+  expect is_packed(tab, 20, 45) and is_paused(tab)
+}
+
+test "a pause is kept at once, and so is whatever is undone, redone or opened in it" {
+  set_time_limit(10m)
+  tab = open_empty_beach()
+  empty = save(tab)
+  set_down(tab, "Tower", 80)
+  for button in ["Pause", "Undo", "Redo"] {
+    tab.click(button)
+    is_kept = kept(tab) == save(tab)
+    expect is_kept
+  }
+
+  open_file(tab, empty)
+  is_kept = kept(tab) == empty
+  expect is_kept
+}
+
+fn has_tower_and_wall(tab: BrowserTab) -> (Bool, Bool) {
+  (is_packed(tab, 60, 55), is_packed(tab, 85, 45))
+}
+
+test "each tab plays its own beach, and the one that was used last is kept" {
+  set_time_limit(20m)
+  (first, second) = (open_empty_beach(), open_empty_beach())
+  set_down(first, "Tower", 60)
+  set_down(second, "Wall", 80)
+  wait(10s)
+  first.hide()
+  first.show()
+  third = open_beach()
+  third.set_frame_rate(20)
+  wait(200ms)
+  expect has_tower_and_wall(third) == (false, true) and has_tower_and_wall(first) == (true, false)
+
+  ask(first, "Pause")
+  wait(4s)
+  reload(third)
+  expect has_tower_and_wall(third) == (true, false) and has_tower_and_wall(second) == (false, true)
+
+  // The second tab is still playing, and doesn't put its wall back.
+  start_over(third)
+  wait(4s)
+  expect kept(third) is none
+}
+
+test "a browser that won't keep the beach says so once, and play goes on" {
+  set_time_limit(10m)
+  tab = open_empty_beach()
+  if each(false, true) { set_down(tab, "Flag", 20) }
+  tab.set_storage_full(true)
+  set_down(tab, "Tower", 60)
+  wait(3s)
+  warning = "This browser won't keep your beach. To keep it yourself, use Save castle."
+  expect take_toasts(tab) == [warning]
+  set_down(tab, "Wall", 80)
+  wait(3s)
+  ask(tab, "Pause")
+  expect take_toasts(tab).is_empty() and has_tower_and_wall(tab) == (true, true)
+}
+
+test "a kept beach that has a flaw is owned up to, and the page opens as on a first visit" {
+  set_time_limit(10m)
+  file = castle_file.write(World.empty().snapshot())
+  tab = open_beach()
+  flawed: List<(Text, Text)> = [
+    ("?!", "is damaged"),
+    ("", "isn't a castle"),
+    (codec.base64(file[..file.size / 2]), "is damaged"),
+    (
+      codec.base64(castle_file.with_more_in_pail(file, 1)),
+      "has more grains of sand than a beach has",
+    ),
+  ]
+
+  for (text, flaw) in flawed {
+    tab.store(:local, beach_key, text)
+    reload(tab)
+    expect take_toasts(tab) == ["The beach that this browser kept {flaw}, so here's a new one."]
+    expect kept(tab) is none and not is_paused(tab)
+  }
+
+  expect is_first_visit(tab)
+}
