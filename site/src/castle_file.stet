@@ -2,16 +2,16 @@
 // rest, and then the contents.
 import bytes { Bytes }
 import crc
+import ./cell_runs { Runs }
 import ./life/flags { Flag }
 import ./play/silhouette { Silhouette }
 import ./plausible
 import ./rules/beach { Beach }
-import ./rules/cell { Cell, Drops, Grains, Load }
+import ./rules/cell { Load }
 import ./rules/chunks { Chunk }
 import ./rules/clods { Clod }
 import ./rules/currents { Stream }
 import ./rules/dice { Dice }
-import ./rules/grid { Grid }
 import ./rules/overhangs { Joint }
 import ./snapshot { Snapshot }
 
@@ -22,13 +22,8 @@ const signature = "Just Damp Enough castle\n"
 // The busiest beach takes far fewer bytes than this.
 pub const largest = 4_000_000
 
-// Like cells that follow each other. Most of a beach is air, sea or soaked sand, so this makes it
-// small enough to write between two frames.
-data Run { grains: Grains, water: Drops, count: Int }
-  where grains * cell.grain_volume + water <= cell.volume and 1 <= count <= grid.most_cells
-
 data Contents is Bytes {
-  runs: List<Run>,
+  runs: Runs,
   pail: Load,
   falling: List<Clod>,
   tumbling: List<Chunk>,
@@ -43,7 +38,7 @@ data Contents is Bytes {
 fn Contents.of(moment: Snapshot) -> Contents {
   beach = moment.beach
   Contents {
-    runs: runs_of(beach.sand.cells),
+    runs: Runs.of(beach.sand),
     pail: beach.pail,
     falling: beach.falling,
     tumbling: beach.tumbling,
@@ -54,17 +49,6 @@ fn Contents.of(moment: Snapshot) -> Contents {
     flags: moment.flags,
     finest: moment.finest,
   }
-}
-
-fn runs_of(cells: [Cell]) -> List<Run> {
-  var runs = List<Run>(), start = 0
-  for end in 1..=cells.size {
-    if end < cells.size and cells[end] == cells[start] { continue }
-    runs.push(Run { grains: cells[start].grains, water: cells[start].water, count: end - start })
-    start = end
-  }
-
-  runs
 }
 
 pub fn write(moment: Snapshot) -> List<u8> { seal(bytes.encode(Contents.of(moment))) }
@@ -102,17 +86,14 @@ fn unpack(take contents: Contents) -> Snapshot {
   if not contents.is_plausible() { fail Flaw.damaged }
   Contents { runs, pail, falling, tumbling, streams, joints, steps, dice, flags, finest } =
     take contents
-  cells =
-    runs.flat_map(run => List.filled(run.count, Cell { grains: run.grains, water: run.water }))
-  sand = Grid(grid.max_width, (x, y) => cells[grid.index(x, y)])
+  sand = runs.grid() else fail Flaw.damaged
   beach = Beach.resume(sand, pail, falling, tumbling, streams, joints, steps, dice)
   Snapshot { beach, flags, finest }
 }
 
 // A checksum only shows up accidents, since anyone can work out a new one.
 fn Contents.is_plausible(self) -> Bool {
-  @runs.sum(run => run.count) == grid.most_cells
-    and plausible.pail(@pail)
+  plausible.pail(@pail)
     and plausible.clods(@falling)
     and plausible.chunks(@tumbling)
     and plausible.streams(@streams)

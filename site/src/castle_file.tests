@@ -1,6 +1,8 @@
 import shading { Vec2, vec2 }
 import ./play/tools { Hand, Tool }
+import ./rules/cell { Cell }
 import ./rules/day
+import ./rules/grid { Grid }
 import ./world { World }
 
 const supply = World.empty().beach.supply
@@ -128,6 +130,9 @@ test "a file is refused if any bit of it has changed" (at: u32, bit: Bit) {
 type Edit =
   | short_grid
   | long_grid
+  | uneven_runs
+  | overfull_cell
+  | flooded_cell
   | flooded_pail
   | lost_clod
   | clod_in_orbit
@@ -147,8 +152,11 @@ type Edit =
 
 fn Contents.spoil(edit self, how: Edit) {
   match how {
-    :short_grid => _ = @runs.pop()
-    :long_grid => @runs.grow_by(100_000, Run { grains: 0, water: 0, count: grid.most_cells })
+    :short_grid => @runs.counts[0] -= 1
+    :long_grid => @runs.counts.fill(65_535)
+    :uneven_runs => _ = @runs.water.pop()
+    :overfull_cell => (@runs.grains[0], @runs.water[0]) = (51, 0)
+    :flooded_cell => @runs.water[0] += 1
     :flooded_pail => @pail.water = 1 << 56
     :lost_clod => @falling[0].at.x = F32.nan()
     :clod_in_orbit => @falling[0].at.y = 1e30
@@ -256,7 +264,7 @@ test "a file that's been edited right up to the limits can be played, and keeps 
   set_time_limit(10m)
   var world = opened(far_fetched(patches, reaches))
   drag(edit world, tool, vec2(F32(patches[0].x), F32(patches[0].y)), vec2(239, 119), 5)
-  expect Contents.of(world.snapshot()).runs.sum(run => run.grains * run.count)
+  expect world.beach.sand.cells.sum(here => here.grains)
       + world.beach.falling.sum(clod => clod.load.grains)
       + world.beach.tumbling.sum(chunk => chunk.pieces.sum(piece => piece.load.grains))
       + world.beach.pail.grains
