@@ -51,6 +51,7 @@ task play {
   restart on options.fresh_beaches
 
   var game = first_game()
+  keeping.warm_up(game.world)
   var last_frame = await Window.next_frame(), unspent = step_ms / 4.0, last_kept = last_frame
   loop {
     now = await requests.next_frame() else {

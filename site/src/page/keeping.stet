@@ -23,10 +23,13 @@ pub fn take_over() {
 }
 
 pub fn keep(world: World) {
-  if world.is_claimed and is_keeper() {
-    store(beach_key, codec.base64(castle_file.write(world.snapshot())))
-  }
+  if world.is_claimed and is_keeper() { store(beach_key, as_text(world)) }
 }
+
+fn as_text(world: World) -> Text { codec.base64(castle_file.write(world.snapshot())) }
+
+// The first time takes a browser a whole frame, which would be a stutter once play has begun.
+pub fn warm_up(world: World) { _ = as_text(world) }
 
 fn store(key: Str, text: Str) {
   if Storage.set(:local, key, text) or @has_warned { return }
