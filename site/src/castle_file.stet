@@ -62,6 +62,10 @@ fn seal(body: [u8]) -> List<u8> {
 
 // `supply` is how many grains a new beach has.
 pub fn read(file: [u8], supply: Size) -> Snapshot {
+  claim if succeeds { result.beach.supply == supply }
+  claim never panics
+  claim terminates
+
   moment = unpack(unseal(file))
   if moment.beach.supply > supply { fail Flaw.too_many_grains }
   if moment.beach.supply < supply { fail Flaw.too_few_grains }
@@ -70,6 +74,10 @@ pub fn read(file: [u8], supply: Size) -> Snapshot {
 
 // The same for a file from elsewhere, whose sand may not have been shaped by playing.
 pub fn read_foreign(file: [u8], supply: Size) -> Snapshot {
+  claim if succeeds { result.beach.supply == supply }
+  claim never panics
+  claim terminates
+
   moment = read(file, supply)
   if not plausible.shape(moment.beach.sand) { fail Flaw.too_intricate }
   moment

@@ -1,5 +1,5 @@
-// A grid's cells as runs of like ones. Most of a beach is air, sea or soaked sand, and lists of plain
-// numbers are the quickest thing to encode, so a beach can be kept between two frames.
+// A grid's cells as runs of like ones. Most of a beach is air, sea or soaked sand, and lists of
+// plain numbers are the quickest thing to encode, so a beach can be kept between two frames.
 import ./rules/cell { Cell }
 import ./rules/grid { Grid, most_cells }
 

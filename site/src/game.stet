@@ -2,6 +2,7 @@
 import ./castle_file
 import ./history { History }
 import ./play/tools { Hand }
+import ./rules/connection { nothing_floats }
 import ./snapshot { Snapshot }
 import ./world { World }
 
@@ -14,11 +15,32 @@ pub type Game {
   pub readonly history: History<Snapshot> = History.new(),
   drag: Drag = :lifted,
 }
+  // Going back creates no grain, and loses none.
+  claim every moment in @history.past { moment.beach.supply == @world.beach.supply }
+  claim every trip in @history.undone {
+    trip.left.beach.supply == @world.beach.supply
+      and trip.reached.beach.supply == @world.beach.supply
+  }
+  claim if @drag is :harmless(before) { before.beach.supply == @world.beach.supply }
+
+// Whether a game still has all of its sand, and is still the person's if it was before.
+spec fn Game.carries_on(self, before: Game) -> Bool {
+  @world.beach.supply == before.world.beach.supply
+    and (@world.is_claimed or not before.world.is_claimed)
+}
 
 pub fn Game.new(take world: World) -> Game { Game { world } }
 
 // The game that goes on from a beach that was kept, with nothing to undo.
 pub fn Game.resume(file: [u8]) -> Game {
+  claim if succeeds {
+    result.world.is_claimed and not result.history.can_undo() and not result.history.can_redo()
+  }
+
+  claim before castle_file.read(_, supply) {
+    last World.empty returned fresh and fresh.beach.supply == supply
+  }
+
   var world = World.empty()
   world.bring_back(castle_file.read(file, world.beach.supply))
   Game(world)
@@ -26,8 +48,31 @@ pub fn Game.resume(file: [u8]) -> Game {
 
 // Moves the world on by a step.
 pub fn Game.step(edit self, hand: Hand?) {
+  claim @carries_on(old self) and nothing_floats(@world.beach.sand)
+  claim World.step.calls.size == 1
+
+  // Only the moment just before a drag is remembered, and only once.
+  spec is_pressed = hand?.is_pressed == true
+  claim if is_pressed { @world.is_claimed } else { @drag is :lifted }
+  claim if @drag is :harmless(before) { (old self).began_drag_at(before) }
+  claim if @drag is :remembered and old @drag is not :remembered {
+    @history.past.last() is some(before)
+      and (old self).began_drag_at(before)
+      and not @history.can_redo()
+  } else {
+    identical(@history, old @history)
+  }
+
   if hand is some(held) and held.is_pressed { @follow_drag(held) } else { @drag = :lifted }
   @world.step(hand)
+}
+
+spec fn Game.began_drag_at(self, moment: Snapshot) -> Bool {
+  match @drag {
+    :lifted => @world.is_at(moment)
+    :harmless(before) => identical(before, moment)
+    :remembered => false
+  }
 }
 
 fn Game.follow_drag(edit self, hand: Hand) {
@@ -40,28 +85,60 @@ fn Game.follow_drag(edit self, hand: Hand) {
 
 // Moves the person's hand while time stands still, which ends any drag.
 pub fn Game.point(edit self, hand: Hand?) {
+  claim @carries_on(old self) and identical(@history, old @history)
+
   @drag = :lifted
   @world.point(hand)
 }
 
 // A drag that has changed nothing is taken back just by ending it.
 pub fn Game.undo(edit self) {
+  claim @carries_on(old self)
+  claim if old @drag is not :harmless(_) and (old @history).past.last() is some(moment) {
+    @world.is_at(moment)
+      and @world.is_claimed
+      and @history.undone.last() is some(trip)
+      and (old @world).is_at(trip.left)
+      and identical(trip.reached, moment)
+  } else {
+    @world.is_at(old @world.snapshot()) and identical(@history, old @history)
+  }
+
   if @drag is :harmless(_) { return @point(none) }
   if @history.undo(@world.snapshot()) is some(moment) { @go_to(moment) }
 }
 
 pub fn Game.redo(edit self) {
+  claim @carries_on(old self)
+  claim if (old @history).undone.last() is some(trip) {
+    @world.is_at(trip.left)
+      and @world.is_claimed
+      and @history.past.last() is some(next)
+      and identical(next, trip.reached)
+  } else {
+    identical(self, old self)
+  }
+
   if @history.redo() is some(moment) { @go_to(moment) }
 }
 
 // Brings back the castle in a file, which is remembered like a press.
 pub fn Game.open(edit self, file: [u8]) {
+  claim @carries_on(old self)
+  claim if fails {
+    identical(self, old self)
+  } else {
+    @world.is_claimed and @history.past.last() is some(moment) and (old @world).is_at(moment)
+  }
+
   moment = castle_file.read_foreign(file, @world.beach.supply)
   @history.remember(@world.snapshot())
   @go_to(moment)
 }
 
 fn Game.go_to(edit self, take moment: Snapshot) {
+  proved require moment.beach.supply == @world.beach.supply
+
   @drag = :lifted
   @world.bring_back(moment)
 }

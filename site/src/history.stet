@@ -17,6 +17,9 @@ pub fn History.can_undo(self) -> Bool { not @past.is_empty() }
 pub fn History.can_redo(self) -> Bool { not @undone.is_empty() }
 
 pub fn History.remember(edit self, take moment: T) {
+  spec first_kept = max(old @past.size + 1 - 30, 0)
+  claim identical(@past, (old @past)[first_kept..] + [old moment]) and @undone.is_empty()
+
   @undone.clear()
   if @past.size == most_remembered { _ = @past.remove(0) }
   @past.push(moment)
@@ -24,12 +27,26 @@ pub fn History.remember(edit self, take moment: T) {
 
 // Each of these returns the moment to go to, if there is one.
 pub fn History.undo<T: Copy>(edit self, take present: T) -> T? {
+  claim if result is some(moment) {
+    identical(old @past, @past + [moment])
+      and identical(@undone, old @undone + [Trip { left: old present, reached: moment }])
+  } else {
+    old @past.is_empty() and identical(self, old self)
+  }
+
   reached = try @past.pop()
   @undone.push(Trip { left: present, reached })
   reached
 }
 
 pub fn History.redo(edit self) -> T? {
+  claim if result is some(moment) {
+    identical(old @undone, @undone + [Trip { left: moment, reached: @past[@past.size - 1] }])
+      and identical(@past[..@past.size - 1], old @past)
+  } else {
+    old @undone.is_empty() and identical(self, old self)
+  }
+
   Trip { left, reached } = try @undone.pop()
   @past.push(reached)
   left

@@ -47,7 +47,7 @@ fn clod(it: Clod) -> Bool {
     and it.load.water <= 2 * cell.volume
 }
 
-pub fn chunks(all: [Chunk]) -> Bool { all.all(chunk) }
+pub fn chunks(all: [Chunk]) -> Bool { all.size <= most_cells and all.all(chunk) }
 
 fn chunk(it: Chunk) -> Bool {
   1 <= it.pieces.size <= most_cells and body(it.body) and it.pieces.all(piece)

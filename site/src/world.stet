@@ -91,17 +91,27 @@ pub fn World.step(edit self, hand: Hand?) {
 
 // Moves the person's hand while time stands still, which does nothing to the sand.
 pub fn World.point(edit self, hand: Hand?) {
-  claim @is_claimed == old @is_claimed
+  claim @is_claimed == old @is_claimed and @is_at(old @snapshot())
 
   @person = Builder { hand }
 }
 
+pub spec fn World.is_at(self, moment: Snapshot) -> Bool {
+  identical(@beach, moment.beach)
+    and identical(@flags, moment.flags)
+    and identical(@finest, moment.finest)
+}
+
 pub fn World.snapshot(self) -> Snapshot {
+  claim @is_at(result)
+
   Snapshot { beach: @beach, flags: @flags, finest: @finest }
 }
 
 // The crab stays where it is, but the dust and the hands of the moment that's left go with it.
 pub fn World.bring_back(edit self, take moment: Snapshot) {
+  claim @is_at(old moment) and @is_claimed and @helper.hand is none
+
   Snapshot { beach, flags, finest } = take moment
   self = World { beach, flags, finest, crab: @crab, dice: @dice, is_claimed: true }
 }

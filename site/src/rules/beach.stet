@@ -51,7 +51,26 @@ pub fn Beach.resume(
   dice: Dice,
 ) -> Beach {
   proved require every chunk in tumbling { descent.is_in_flight(chunk) }
+  proved require every stream in streams { sand.has(stream.x, stream.y) }
 
+  // These keep the count of grains from overflowing.
+  proved require pail.grains <= 1 << 50 and falling.size <= 1 << 20 and tumbling.size <= 1 << 20
+  proved require every clod in falling { clod.load.grains <= cell.packed_grains }
+  proved require every chunk in tumbling {
+    every piece in chunk.pieces { piece.load.grains <= cell.packed_grains }
+  }
+
+  claim never panics
+
+  proof sum_bounds(sand.cells, each => each.grains, 0, cell.packed_grains)
+  proof sum_bounds(falling, clod => clod.load.grains, 0, cell.packed_grains)
+  prove every chunk in tumbling {
+    0 <= chunk.pieces.sum(piece => piece.load.grains) <= 1 << 21
+  } by {
+    sum_bounds(chunk.pieces, piece => piece.load.grains, 0, cell.packed_grains)
+  }
+
+  proof sum_bounds(tumbling, chunk => chunk.pieces.sum(piece => piece.load.grains), 0, 1 << 21)
   supply = sand.total.grains
     + pail.grains
     + falling.sum(clod => clod.load.grains)

@@ -26,6 +26,9 @@ pub fn Currents.new(sand: Grid) -> Currents {
 }
 
 pub fn Currents.resume(sand: Grid, take streams: List<Stream>) -> Currents {
+  proved require every stream in streams { sand.has(stream.x, stream.y) }
+  claim never panics
+
   var water = Currents { ..Currents(sand), streams }
   water.note_speeds()
   water
