@@ -58,7 +58,7 @@ pub fn Game.step(edit self, hand: Hand?) {
   claim if @drag is :remembered and old @drag is not :remembered {
     @history.past.last() is some(before)
       and (old self).began_drag_at(before)
-      and not @history.can_redo()
+      and @history.has_remembered(old @history, before)
   } else {
     identical(@history, old @history)
   }
@@ -99,7 +99,7 @@ pub fn Game.undo(edit self) {
       and @world.is_claimed
       and @history.undone.last() is some(trip)
       and (old @world).is_at(trip.left)
-      and identical(trip.reached, moment)
+      and @history.has_undone(old @history, trip)
   } else {
     @world.is_at(old @world.snapshot()) and identical(@history, old @history)
   }
@@ -111,10 +111,7 @@ pub fn Game.undo(edit self) {
 pub fn Game.redo(edit self) {
   claim @carries_on(old self)
   claim if (old @history).undone.last() is some(trip) {
-    @world.is_at(trip.left)
-      and @world.is_claimed
-      and @history.past.last() is some(next)
-      and identical(next, trip.reached)
+    @world.is_at(trip.left) and @world.is_claimed and (old @history).has_undone(@history, trip)
   } else {
     identical(self, old self)
   }
@@ -128,7 +125,10 @@ pub fn Game.open(edit self, file: [u8]) {
   claim if fails {
     identical(self, old self)
   } else {
-    @world.is_claimed and @history.past.last() is some(moment) and (old @world).is_at(moment)
+    @world.is_claimed
+      and @history.past.last() is some(moment)
+      and (old @world).is_at(moment)
+      and @history.has_remembered(old @history, moment)
   }
 
   moment = castle_file.read_foreign(file, @world.beach.supply)

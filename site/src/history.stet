@@ -16,9 +16,19 @@ pub fn History.can_undo(self) -> Bool { not @past.is_empty() }
 
 pub fn History.can_redo(self) -> Bool { not @undone.is_empty() }
 
+// Whether the only change is that `moment` is the latest of the last 30, with nothing to redo.
+pub spec fn History.has_remembered(self, before: History<T>, moment: T) -> Bool {
+  identical(@past, before.past[max(before.past.size + 1 - 30, 0)..] + [moment])
+    and @undone.is_empty()
+}
+
+// Whether the only change is that the latest moment has been undone, by this trip.
+pub spec fn History.has_undone(self, before: History<T>, trip: Trip<T>) -> Bool {
+  identical(@past + [trip.reached], before.past) and identical(@undone, before.undone + [trip])
+}
+
 pub fn History.remember(edit self, take moment: T) {
-  spec first_kept = max(old @past.size + 1 - 30, 0)
-  claim identical(@past, (old @past)[first_kept..] + [old moment]) and @undone.is_empty()
+  claim @has_remembered(old self, old moment)
 
   @undone.clear()
   if @past.size == most_remembered { _ = @past.remove(0) }
@@ -28,8 +38,7 @@ pub fn History.remember(edit self, take moment: T) {
 // Each of these returns the moment to go to, if there is one.
 pub fn History.undo<T: Copy>(edit self, take present: T) -> T? {
   claim if result is some(moment) {
-    identical(old @past, @past + [moment])
-      and identical(@undone, old @undone + [Trip { left: old present, reached: moment }])
+    @has_undone(old self, Trip { left: old present, reached: moment })
   } else {
     old @past.is_empty() and identical(self, old self)
   }
@@ -39,12 +48,12 @@ pub fn History.undo<T: Copy>(edit self, take present: T) -> T? {
   reached
 }
 
+// It's exactly the reverse of an undo.
 pub fn History.redo(edit self) -> T? {
-  claim if result is some(moment) {
-    identical(old @undone, @undone + [Trip { left: moment, reached: @past[@past.size - 1] }])
-      and identical(@past[..@past.size - 1], old @past)
+  claim if (old @undone).last() is some(trip) {
+    (old self).has_undone(self, trip) and result is some(moment) and identical(moment, trip.left)
   } else {
-    old @undone.is_empty() and identical(self, old self)
+    result is none and identical(self, old self)
   }
 
   Trip { left, reached } = try @undone.pop()
