@@ -76,7 +76,7 @@ pub fn World.step(edit self, hand: Hand?) {
   claim if @is_claimed and not is_pressed { @flags.size == old @flags.size }
 
   if hand?.is_pressed == true { @is_claimed = true }
-  if not @is_claimed and day.is_at(@beach.steps, day.sunrise_second) { @call_friend() }
+  if not @is_claimed and @is_sun_rising() { @call_friend() }
   @person.work(hand, edit @beach, edit @dice)
   @follow_through(copy @person)
   @let_friend_work()
@@ -84,10 +84,18 @@ pub fn World.step(edit self, hand: Hand?) {
   @motes.step(@beach)
   @crab.step(@beach.sand, edit @dice)
   for edit flag in @flags { flag.settle(@beach.sand) }
-  if @beach.steps % steps_between_tracings == 1 {
+  if @beach.age() % steps_between_tracings == 1 {
     @finest.keep_finer(Silhouette.of(@beach.sand, @beach.steps))
   }
 }
+
+// A day that's held on the very step of sunrise would otherwise have a sunrise in every step.
+fn World.is_sun_rising(self) -> Bool {
+  day.is_at(@beach.steps, day.sunrise_second) and not @beach.is_day_held
+}
+
+// Holds the day, or lets it go on.
+pub fn World.toggle_hold(edit self) { @beach.toggle_hold() }
 
 // Moves the person's hand while time stands still, which does nothing to the sand.
 pub fn World.point(edit self, hand: Hand?) {

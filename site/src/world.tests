@@ -1,6 +1,7 @@
 import shading { Vec2 }
 import ./rules/grid
 import ./rules/landing
+import ./rules/sandbox { block, packed, sandbox }
 
 fn World.leave(edit self, seconds: Int) {
   for _ in 0..seconds * day.steps_per_second { @step(none) }
@@ -356,4 +357,129 @@ test "the whole beach comes down, castle and all, when it's cut off the bedrock"
   world.slash(2, 2)
   expect world.beach.tumbling.any(chunk => chunk.pieces.size > 7000)
   landing.expect_all_to_land(edit world.beach)
+}
+
+// ## Holding the day
+
+fn held_at(second: Size) -> World {
+  var world = empty_at(second)
+  world.toggle_hold()
+  world
+}
+
+fn World.wetness_at(self, x: grid.Line, y: grid.Line) -> Int { @beach.sand.at(x, y).wetness() }
+
+test "a tower only drains while the day is held, and dries once it goes on" {
+  set_time_limit(10m)
+  var world = held_at(0)
+  world.click(:tower, 80, 110)
+  expect world.beach.pail.grains == 186_581
+  world.leave(1)
+  expect world.finest.grandeur == 91 and world.finest.step == 0
+  world.leave(59)
+  expect world.beach.steps == 0 and world.wetness_at(80, 61) is 43..=47
+
+  world.toggle_hold()
+  world.leave(60)
+  expect world.beach.steps == 60 * day.steps_per_second and world.wetness_at(80, 61) < 30
+}
+
+test "a head that's cut almost off falls and lands while the day is held" {
+  set_time_limit(10m)
+  var world = held_at(0)
+  world.click(:tower, 80, 110)
+  world.carve(vec2(95, 50.5), vec2(76, 50.5))
+  expect world.beach.tumbling.any(chunk => chunk.pieces.size > 100)
+  world.leave(10)
+  expect world.beach.sand.at(80, 60).grains == 0
+  expect world.beach.tumbling.is_empty() and world.beach.falling.is_empty()
+}
+
+test "the waves bring down a tower while the day is held at high tide" {
+  set_time_limit(10m)
+  var world = World.empty()
+  world.leave(136)
+  world.toggle_hold()
+  world.click(:tower, 140, 110)
+  expect world.beach.sand.at(140, 50).packing() == 100
+  world.leave(30)
+  expect world.beach.sand.at(140, 50).packing() == 0
+  expect world.beach.steps == 136 * day.steps_per_second
+}
+
+test "the friend finishes the opening castle while the day is held" {
+  set_time_limit(10m)
+  var world = World.with_castle()
+  world.toggle_hold()
+  world.leave(30)
+  expect (world.finest.grandeur, world.beach.pail.grains, world.beach.steps) == (890, 65_301, 0)
+  expect not world.is_claimed
+}
+
+// They look once a second, and the day is held between two looks.
+test "a friend who defends their castle still mists dry sand while the day is held" {
+  set_time_limit(10m)
+  var world = World.empty()
+  world.friend.build(:twin_towers)
+  while world.friend.moves_left() > 0 { world.let_friend_work() }
+  world.step(none)
+  world.toggle_hold()
+  world.leave(5)
+  expect world.helper.hand is none
+
+  world.beach = Beach(sandbox(240, [block(60, 0, 12, 50, packed(15))]), steps: 1)
+  world.toggle_hold()
+  world.leave(2)
+  expect world.helper.hand?.tool == :spray
+}
+
+// Their first job is to scrape the beach level, which puts sand in the pail.
+test "the friend starts once on the next castle, even if the day is held right at sunrise" {
+  set_time_limit(10m)
+  var world = held_at(day.sunrise_second)
+  world.leave(2)
+  expect world.helper.hand is none
+  world.toggle_hold()
+  world.step(none)
+  world.toggle_hold()
+  world.leave(5)
+  expect world.helper.hand is not none and world.beach.pail.grains > first_pail
+}
+
+test "whatever is cut off comes down while the day is held, at any time of day" (
+  second: Second,
+  keep: Across,
+  gestures: [Gesture; 4],
+  cut: (Up, Up),
+) {
+  set_time_limit(10m)
+  var world = held_at(second)
+  world.raise_keep(keep)
+  for gesture in gestures { world.drag(gesture) }
+  world.slash(cut.0, cut.1)
+  landing.expect_all_to_land(edit world.beach)
+  expect world.beach.steps == second * day.steps_per_second
+}
+
+// It's all but sure to change if a grain or a drop is anywhere else, or the postcard is another.
+fn World.fingerprint(self) -> u32 {
+  var numbers =
+    [@beach.pail.grains, @beach.pail.water, @finest.grandeur, @finest.step].map(it => Int(it))
+  for here in @beach.sand.cells { numbers.extend([here.grains, here.water]) }
+  var hash: u32 = 0
+  for number in numbers { hash = hash *% 16_777_619 +% u32(number) }
+  hash
+}
+
+// These were recorded before the day could be held. They run on past the friend's return at
+// sunrise, and only a change to how the beach plays should alter them.
+test "a beach whose day is never held plays just as it always has" {
+  set_time_limit(20m)
+  var world = World.with_castle(), found = List<u32>()
+  for _ in 0..4 {
+    world.leave(75)
+    found.push(world.fingerprint())
+  }
+
+  expect found == [1_671_139_512, 3_293_969_923, 4_100_088_794, 683_580_957]
 }

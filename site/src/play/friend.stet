@@ -61,7 +61,7 @@ fn Friend.find_work(edit self, beach: Beach) {
     :building if @castle.has_keeper => (@chore, @moves) = (:keeping, plans.moat())
     :building => @chore = :resting
     :keeping => {
-      is_time_to_look = beach.steps % day.steps_per_second == 0
+      is_time_to_look = beach.age() % day.steps_per_second == 0
       if is_time_to_look and plans.rescue(beach.sand) is some(move) { @moves.push(move) }
     }
     :resting => {}

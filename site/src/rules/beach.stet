@@ -17,7 +17,8 @@ import ./sliding
 import ./survey { Survey }
 
 // `supply` is the number of grains that the beach began with, and every method claims to
-// leave it alone.
+// leave it alone. `steps` is the day's clock, which counts from the first noon. A step that's taken
+// while the day is held counts in `held_steps` instead.
 pub type Beach {
   pub readonly sand: Grid,
   pub readonly pail: Load,
@@ -26,6 +27,8 @@ pub type Beach {
   pub readonly water: Currents,
   pub readonly joints: List<Joint> = [],
   pub readonly steps: Size,
+  pub readonly held_steps: Size = 0,
+  pub readonly is_day_held: Bool = false,
   pub readonly supply: Size,
   pub readonly dice: Dice,
 }
@@ -33,7 +36,6 @@ pub type Beach {
   claim clods.grains_in(@sand, @falling) + chunks.grains_in(@tumbling) + @pail.grains == @supply
   claim every chunk in @tumbling { descent.is_in_flight(chunk) }
 
-// `steps` is the time since the first noon.
 pub fn Beach.new(take sand: Grid, pail: Load = Load {}, steps: Size = 0) -> Beach {
   supply = sand.total.grains + pail.grains
   Beach { water: Currents(sand), sand, pail, supply, steps, dice: Dice(1) }
@@ -80,6 +82,11 @@ pub fn Beach.resume(
 }
 
 pub fn Beach.weather(self) -> Weather { Weather.at(@steps) }
+
+// Every step that it has taken. Whatever carries on while the day is held keeps time by this.
+pub fn Beach.age(self) -> Size { @steps + @held_steps }
+
+pub fn Beach.toggle_hold(edit self) { @is_day_held = not @is_day_held }
 
 // ## What a builder does
 
@@ -132,7 +139,7 @@ pub fn Beach.step(edit self) {
 
   claim @pail.grains == old @pail.grains
 
-  @steps += 1
+  if @is_day_held { @held_steps += 1 } else { @steps += 1 }
   @move_water()
   sliding.slide(edit @sand, edit @falling, edit @dice)
   chunks.tumble(@sand, edit @tumbling, edit @falling, edit @dice)
@@ -141,14 +148,14 @@ pub fn Beach.step(edit self) {
 }
 
 fn Beach.move_water(edit self) {
-  (weather, turn) = (@weather(), @steps % moisture.turns)
-  sea.surge(edit @sand, weather, @steps)
+  (weather, turn) = (@weather(), @age() % moisture.turns)
+  sea.surge(edit @sand, weather, @age())
   @water.flow(edit @sand, edit @dice)
   sea.undertow(edit @sand, @water.streams)
   sea.seep(edit @sand, turn, weather.tide)
   sea.drain_moats(edit @sand, turn, weather.tide)
   moisture.wick(edit @sand, turn)
-  moisture.evaporate(edit @sand, @steps, weather.sunshine())
+  if not @is_day_held { moisture.evaporate(edit @sand, @steps, weather.sunshine()) }
   handling.drip(edit @pail)
 }
 

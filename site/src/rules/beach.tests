@@ -80,3 +80,71 @@ test "soaked sand in the pail drains as time passes, and keeps its grains" {
   beach.run(50)
   expect (beach.pail.grains, beach.pail.wetness()) == (5000, 32)
 }
+
+// ## Holding the day
+
+test "a ledge that the sun would bring down stands for as long as the day is held" {
+  set_time_limit(120s)
+  var beach = with_ledge(packed(21))
+  beach.toggle_hold()
+  beach.run(60)
+  expect beach.has_ledge()
+  beach.toggle_hold()
+  beach.run(30)
+  expect not beach.has_ledge()
+}
+
+// A bed of dry sand keeps the sea from this for a few seconds, so only drying changes its water.
+fn out_of_reach(step: Size) -> Beach {
+  sand = sandbox(30, [
+    block(0, 0, 30, 50, packed(0)), block(0, 50, 30, 20, packed(40)),
+    block(5, 70, 20, 20, packed(40)),
+  ])
+  Beach(sand, steps: step)
+}
+
+fn Beach.drops(self) -> Size { @sand.total.water }
+
+type StepOfDay = Int where 0 <= it < day.steps_per_day
+type Spell = Int where 0 <= it <= 60
+
+test "however the day is held and let go, the sun dries just what it would have" (
+  start: StepOfDay,
+  spells: [(Spell, Spell); 3],
+) {
+  set_time_limit(120s)
+  var beach = out_of_reach(start), unheld = out_of_reach(start)
+  for (held, running) in spells {
+    (weather, drops) = (beach.weather(), beach.drops())
+    beach.toggle_hold()
+    for _ in 0..held { beach.step() }
+    expect beach.weather() == weather and beach.drops() == drops
+
+    beach.toggle_hold()
+    for _ in 0..running {
+      beach.step()
+      unheld.step()
+    }
+
+    expect beach.weather() == unheld.weather() and beach.drops() == unheld.drops()
+  }
+}
+
+fn Beach.sea_level(self) -> F32 { currents.level_over(@sand, @sand.width - 1, 0) }
+
+// The tide and the swell stand still for the last of the afternoon. The two seas only differ by the
+// little that the sun takes from one.
+test "waves roll in just as large while the day is held" {
+  set_time_limit(120s)
+  var running = Beach(sandbox(60, [block(0, 0, 60, 32, water)]), steps: 140 * day.steps_per_second)
+  var held = copy running, lowest: F32 = 32, highest: F32 = 32
+  held.toggle_hold()
+  for _ in 0..9 * day.steps_per_second {
+    running.step()
+    held.step()
+    expect (held.sea_level() - running.sea_level()).abs() < 0.05
+    (lowest, highest) = (min(lowest, held.sea_level()), max(highest, held.sea_level()))
+  }
+
+  expect highest - lowest > 4
+}

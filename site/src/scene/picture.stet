@@ -28,7 +28,7 @@ pub data Overlays { moisture: Bool, ghost: Bool }
 pub fn draw(world: World, canvas: HTMLCanvasElement, overlays: Overlays) {
   var frame = Frame.new(canvas)
   camera = view.camera(F32(frame.width) / F32(frame.height))
-  seconds = F32(world.beach.steps % clock_period) / day.steps_per_second
+  seconds = F32(world.beach.age() % clock_period) / day.steps_per_second
   light = Light(world.beach.weather(), seconds, camera.size.x / F32(frame.width))
   field = Field(edit frame, world.beach, light)
   tracing = memory.trace(edit frame, world.finest)
