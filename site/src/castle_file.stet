@@ -30,6 +30,8 @@ data Contents is Bytes {
   streams: List<Stream>,
   joints: List<Joint>,
   steps: Size,
+  held_steps: Size = 0,
+  is_day_held: Bool = false,
   dice: Dice,
   flags: List<Flag>,
   finest: Silhouette,
@@ -45,6 +47,8 @@ fn Contents.of(moment: Snapshot) -> Contents {
     streams: beach.water.streams,
     joints: beach.joints,
     steps: beach.steps,
+    held_steps: beach.held_steps,
+    is_day_held: beach.is_day_held,
     dice: beach.dice,
     flags: moment.flags,
     finest: moment.finest,
@@ -92,10 +96,25 @@ fn unseal(file: [u8]) -> Contents {
 
 fn unpack(take contents: Contents) -> Snapshot {
   if not contents.is_plausible() { fail Flaw.damaged }
-  Contents { runs, pail, falling, tumbling, streams, joints, steps, dice, flags, finest } =
-    take contents
+  Contents {
+    runs,
+    pail,
+    falling,
+    tumbling,
+    streams,
+    joints,
+    steps,
+    held_steps,
+    is_day_held,
+    dice,
+    flags,
+    finest,
+  } = take contents
+
   sand = runs.grid() else fail Flaw.damaged
-  beach = Beach.resume(sand, pail, falling, tumbling, streams, joints, steps, dice)
+  beach = Beach.resume(
+    sand, pail, falling, tumbling, streams, joints, steps, held_steps, is_day_held, dice,
+  )
   Snapshot { beach, flags, finest }
 }
 
@@ -107,6 +126,7 @@ fn Contents.is_plausible(self) -> Bool {
     and plausible.streams(@streams)
     and plausible.joints(@joints)
     and plausible.count(@steps)
+    and plausible.count(@held_steps)
     and plausible.flags(@flags)
     and plausible.silhouette(@finest)
 }

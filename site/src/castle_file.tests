@@ -72,6 +72,33 @@ fn reads_back(world: World) -> Bool {
   read_foreign(write(world.snapshot()), supply) == world.snapshot()
 }
 
+test "a day that's held, or has been, comes back so, and its waves go on just as they did" {
+  set_time_limit(10m)
+  var world = busy_world()
+  world.toggle_hold()
+  for _ in 0..100 { world.step(none) }
+  if each(false, true) { world.toggle_hold() }
+  expect reads_back(world)
+
+  var back = opened(write(world.snapshot()))
+  for _ in 0..day.steps_per_second {
+    world.step(none)
+    back.step(none)
+  }
+
+  is_same = back.snapshot() == world.snapshot()
+  expect is_same
+}
+
+// It was saved before the day could be held, 32 seconds after a tower was turned out at x = 80.
+pub const older_file: [u8] = embed "samples/before-holding.sandcastle"
+
+test "a castle from before the day could be held opens as it was, with the day running" {
+  beach = opened(older_file).beach
+  expect (beach.steps, beach.age(), beach.is_day_held) == (1920, 1920, false)
+  expect beach.pail.grains == 186_581 and beach.sand.at(80, 50).packing() == 100
+}
+
 // A window of an odd shape shows far more than the grid.
 type Across = Int where -300 <= it <= 245
 type Up = Int where -100 <= it <= 400
@@ -146,6 +173,7 @@ type Edit =
   | endless_joint
   | negative_strain
   | end_of_time
+  | endless_hold
   | too_many_flags
   | last_flag
   | postcard_off_the_beach
@@ -170,6 +198,7 @@ fn Contents.spoil(edit self, how: Edit) {
     :endless_joint => @joints[0].more_on_right = 1 << 56
     :negative_strain => @joints[0].strain = -1
     :end_of_time => @steps = 1 << 56
+    :endless_hold => @held_steps = 1 << 56
     :too_many_flags => @flags.grow_by(12, copy @flags[0])
     :last_flag => @flags[0].number = 1 << 56
     :postcard_off_the_beach => @finest.stacks[0].x = -1
@@ -252,7 +281,7 @@ fn far_fetched(patches: [Patch; 3], reaches: [Reach; 8]) -> List<u8> {
   contents.streams = [Stream { x: 239, y: 119, speed: d * 0.45, depth: a.abs() * 100_000 }]
   contents.joints = [Joint { x: 232, bottom: 0, top: 119, strain: 1 << 45, more_on_right: 7 }]
   contents.flags = [Flag { number: 1 << 45, foot: vec2(b, d) * 100_000, speed: h.abs() * 100 }]
-  contents.steps = 1 << 45
+  (contents.steps, contents.held_steps) = (1 << 45, 1 << 45)
   sealed(contents)
 }
 

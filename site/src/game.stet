@@ -91,6 +91,9 @@ pub fn Game.point(edit self, hand: Hand?) {
   @world.point(hand)
 }
 
+// Holds the day, or lets it go on. It isn't a press, so it's not remembered and ends no drag.
+pub fn Game.toggle_hold(edit self) { @world.toggle_hold() }
+
 // A drag that has changed nothing is taken back just by ending it.
 pub fn Game.undo(edit self) {
   claim @carries_on(old self)

@@ -162,3 +162,42 @@ test "the friend doesn't come back when the first press on their castle is undon
   game.leave(2)
   expect game.world.helper.hand is none and game.world.beach.pail.grains == before.beach.pail.grains
 }
+
+fn Game.is_held(self) -> Bool { @world.beach.is_day_held }
+
+test "holding the day isn't remembered, forgets nothing to redo, and ends no drag" {
+  var game = empty_game()
+  game.toggle_hold()
+  expect game.is_held() and not game.history.can_undo() and not game.world.is_claimed
+  game.click(:tower, 80, 110)
+  game.undo()
+  game.toggle_hold()
+  expect game.history.can_redo()
+
+  game.redo()
+  game.cut(vec2(95, 50.5), vec2(86, 50.5))
+  game.toggle_hold()
+  game.cut(vec2(86, 50.5), vec2(84, 50.5))
+  expect game.history.past.size == 2
+}
+
+test "Undo and Redo bring back a day that was held as held, and one that was running as running" {
+  set_time_limit(10m)
+  var game = empty_game()
+  game.click(:tower, 80, 110)
+  game.toggle_hold()
+  game.leave(1)
+  before_flag = game.now()
+  game.click(:flag, 80, 110)
+  game.toggle_hold()
+  game.leave(1)
+
+  game.undo()
+  expect game.is_at(before_flag) and game.is_held()
+  game.undo()
+  expect not game.is_held()
+  game.redo()
+  expect game.is_held()
+  game.redo()
+  expect not game.is_held()
+}

@@ -50,6 +50,8 @@ pub fn Beach.resume(
   take streams: List<Stream>,
   take joints: List<Joint>,
   steps: Size,
+  held_steps: Size,
+  is_day_held: Bool,
   dice: Dice,
 ) -> Beach {
   proved require every chunk in tumbling { descent.is_in_flight(chunk) }
@@ -78,7 +80,7 @@ pub fn Beach.resume(
     + falling.sum(clod => clod.load.grains)
     + tumbling.sum(chunk => chunk.pieces.sum(piece => piece.load.grains))
   water = Currents.resume(sand, streams)
-  Beach { sand, pail, falling, tumbling, water, joints, steps, supply, dice }
+  Beach { sand, pail, falling, tumbling, water, joints, steps, held_steps, is_day_held, supply, dice }
 }
 
 pub fn Beach.weather(self) -> Weather { Weather.at(@steps) }
