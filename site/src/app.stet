@@ -31,6 +31,7 @@ var conditions = Status {}
 var finest = Silhouette {}
 var can_undo = false
 var can_redo = false
+var is_day_held = false
 
 // A browser may take its GPU away, as after a long sleep, and then have none for a while.
 task find_gpu {
@@ -51,6 +52,7 @@ task play {
   restart on options.fresh_beaches
 
   var game = first_game()
+  report(game)
   keeping.warm_up(game.world)
   var last_frame = await Window.next_frame(), unspent = step_ms / 4.0, last_kept = last_frame
   loop {
@@ -127,6 +129,7 @@ fn answer(edit game: Game, request: Request, canvas: HTMLCanvasElement) {
       game.open(file) catch flaw { return files.refuse(flaw) }
       options.welcome_back()
     }
+    :toggle_hold => game.toggle_hold()
     :note_pause => {}
   }
 
@@ -139,6 +142,7 @@ fn report(game: Game) {
   @conditions = Status.of(game.world.beach, game.world.person.hand)
   if game.world.finest != @finest { @finest = game.world.finest }
   (@can_undo, @can_redo) = (game.history.can_undo(), game.history.can_redo())
+  @is_day_held = game.world.beach.is_day_held
 }
 
 // This waits for its toast to go, so that a held button doesn't pile up more.
@@ -165,7 +169,7 @@ view Page() {
     <StatusPanel status={@conditions}/>
     <aside class="corner">
       if @finest.grandeur > 0 { <Postcard finest={@finest}/> }
-      <Options/>
+      <Options is_day_held={@is_day_held}/>
     </aside>
     <footer class="dock">
       if options.is_just_back { <PauseNote/> } else { <Hint/> }

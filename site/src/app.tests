@@ -334,7 +334,7 @@ test "the buttons are large enough for a finger on a phone, and clear of the ope
     (F64(camera.top_left.y) - 32) * cell,
   )
 
-  for label in ["Undo", "Redo", "Save castle", "Open castle"] {
+  for label in ["Undo", "Redo", "Hold the day", "Empty beach", "Save castle", "Open castle"] {
     box = tab.bounding_box(label)
     expect box.width >= 44 and box.height >= 44 and box.x + box.width <= F64(width)
     expect box.y > foot or (box.x > spires and box.y + box.height < walls)

@@ -97,6 +97,10 @@ pub fn is_paused(tab: BrowserTab) -> Bool {
   tab.attribute(css("[aria-label=Pause]"), "aria-pressed") == "true"
 }
 
+pub fn is_held(tab: BrowserTab) -> Bool {
+  tab.attribute(css(`[aria-label="Hold the day"]`), "aria-pressed") == "true"
+}
+
 // The clock, the tide, the pail, and the postcard if there is one.
 pub fn figures(tab: BrowserTab) -> List<Text> { readings(tab)[..3] + tab.texts(css(".postcard")) }
 

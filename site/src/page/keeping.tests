@@ -2,8 +2,8 @@ import test_tabs { BrowserTab, wait }
 import ../rules/day
 import ../snapshot { Snapshot }
 import ./driving {
-  ask, figures, grains_in_pail, is_packed, is_paused, note, open_beach, open_empty_beach, open_file,
-  point, save, set_down, slip, start_over, take_toasts, use_tool,
+  ask, figures, grains_in_pail, is_held, is_packed, is_paused, note, open_beach, open_empty_beach,
+  open_file, point, save, set_down, slip, start_over, take_toasts, use_tool,
 }
 
 with test_tabs
@@ -126,6 +126,20 @@ test "a pause is kept at once, and so is whatever is undone, redone or opened in
   open_file(tab, empty)
   is_kept = kept(tab) == empty
   expect is_kept
+}
+
+test "a hold that begins or ends in a pause is kept at once, even just after a reload" {
+  set_time_limit(10m)
+  tab = open_empty_beach()
+  set_down(tab, "Tower", 80)
+  ask(tab, "Pause")
+  for should_hold in [true, false] {
+    tab.click("Hold the day")
+    is_kept = kept(tab) == save(tab)
+    expect is_kept
+    reload(tab)
+    expect is_paused(tab) and is_held(tab) == should_hold
+  }
 }
 
 fn has_tower_and_wall(tab: BrowserTab) -> (Bool, Bool) {

@@ -18,7 +18,7 @@ pub var is_just_back = false
 // The world starts over whenever this changes.
 pub var fresh_beaches = 0
 
-type Shortcut = choose(Tool) | moisture | pause | undo | redo
+type Shortcut = choose(Tool) | moisture | pause | hold | undo | redo
 
 var listener = shortcuts.Listener()
 
@@ -31,6 +31,7 @@ fn commands() -> List<Command<Shortcut>> {
 
   all.push(Command { id: :moisture, label: "Show moisture", keys: "m" })
   all.push(Command { id: :pause, label: "Pause", keys: "p" })
+  all.push(Command { id: :hold, label: "Hold the day", keys: "h" })
   all.push(Command { id: :undo, label: "Undo", keys: "mod+z" })
   all.push(Command { id: :redo, label: "Redo", keys: "mod+shift+z" })
   all
@@ -42,6 +43,7 @@ pub fn hear(event: KeyEvent) {
     :choose(tool) => controls.choose(tool)
     :moisture => @shows_moisture = not @shows_moisture
     :pause => toggle_pause()
+    :hold => requests.send(:toggle_hold)
     :undo => requests.send(:undo)
     :redo => requests.send(:redo)
   }
@@ -64,7 +66,7 @@ action ask_for_fresh_beach() {
   }
 }
 
-pub view Options() {
+pub view Options(is_day_held: Bool) {
   <div class="buttons">
     <div class="panel options">
       <IconButton
@@ -81,9 +83,16 @@ pub view Options() {
         aria-pressed={@is_paused}
         on.click={toggle_pause()}
       />
-      <IconButton label="Empty beach" icon={icons.rotate_ccw} on.click={ask_for_fresh_beach()}/>
+      <IconButton
+        label="Hold the day"
+        icon={icons.hourglass}
+        data-tip-keys="H"
+        aria-pressed={is_day_held}
+        on.click={requests.send(:toggle_hold)}
+      />
     </div>
     <div class="panel options">
+      <IconButton label="Empty beach" icon={icons.rotate_ccw} on.click={ask_for_fresh_beach()}/>
       <IconButton label="Save castle" icon={icons.download} on.click={requests.send(:save)}/>
       <uploads.FileButton
         class="ghost icon"

@@ -2,7 +2,7 @@
 // what it changed, so these wait here for the task that plays it.
 
 // `note_pause` says that a pause has begun or ended, and `keep` that the page may be about to go.
-pub type Request = undo | redo | save | open(file: List<u8>) | note_pause | keep
+pub type Request = undo | redo | save | open(file: List<u8>) | toggle_hold | note_pause | keep
 
 var waiting = List<Request>()
 

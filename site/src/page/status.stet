@@ -12,7 +12,7 @@ pub fn Status.of(beach: Beach, hand: Hand?) -> Status {
   under_hand = hand.map(it => cell_under(beach, it)) else Cell {}
   Status {
     time: describe_time(beach.steps),
-    tide: describe_tide(beach.steps),
+    tide: if beach.is_day_held { "Tide held" } else { describe_tide(beach.steps) },
     pail: describe_pail(beach.pail),
     feel: describe_cell(under_hand),
   }

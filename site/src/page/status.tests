@@ -1,3 +1,5 @@
+import ../rules/sandbox { sandbox }
+
 test "the clock and the tide are told through a whole day" {
   steps = [0, 75, 150, 238, 265, 340].map(second => second * day.steps_per_second)
   expect steps.map(step => "{describe_time(step)}. {describe_tide(step)}") == [
@@ -8,6 +10,16 @@ test "the clock and the tide are told through a whole day" {
     "Day 2, 6:00 am. Low tide",
     "Day 2, 12:00 pm. Tide rising",
   ]
+}
+
+test "a held day keeps its hour, and says that its tide is held" {
+  var beach = Beach(sandbox(2, []), steps: 136 * day.steps_per_second)
+  running = Status.of(beach, none)
+  beach.toggle_hold()
+  for _ in 0..30 * day.steps_per_second { beach.step() }
+  held = Status.of(beach, none)
+  expect (running.time, running.tide) == ("Day 1, 4:30 pm", "High tide")
+  expect (held.time, held.tide) == ("Day 1, 4:30 pm", "Tide held")
 }
 
 expect describe_pail(Load {}) == "Your pail is empty"
