@@ -49,7 +49,7 @@ pub fn Game.resume(file: [u8]) -> Game {
 // Moves the world on by a step.
 pub fn Game.step(edit self, hand: Hand?) {
   claim @carries_on(old self) and nothing_floats(@world.beach.sand)
-  claim World.step.calls.size == 1
+  claim World.step.calls.size == 1 and @world.beach.is_a_step_after(old @world.beach)
 
   // Only the moment just before a drag is remembered, and only once.
   spec is_pressed = hand?.is_pressed == true
@@ -92,7 +92,12 @@ pub fn Game.point(edit self, hand: Hand?) {
 }
 
 // Holds the day, or lets it go on. It isn't a press, so it's not remembered and ends no drag.
-pub fn Game.toggle_hold(edit self) { @world.toggle_hold() }
+pub fn Game.toggle_hold(edit self) {
+  claim @carries_on(old self) and @world.is_toggled_from(old @world)
+  claim identical(@history, old @history) and identical(@drag, old @drag)
+
+  @world.toggle_hold()
+}
 
 // A drag that has changed nothing is taken back just by ending it.
 pub fn Game.undo(edit self) {

@@ -12,6 +12,7 @@ import ./rules/connection { nothing_floats }
 import ./rules/day { Weather }
 import ./rules/dice { Dice }
 import ./rules/handling
+import ./rules/moisture
 import ./rules/shore
 import ./snapshot { Snapshot }
 
@@ -66,6 +67,10 @@ pub fn World.step(edit self, hand: Hand?) {
   claim nothing_floats(@beach.sand)
   claim Beach.step.calls.size == 1
 
+  // No tool moves the day's clock, ends a hold, or dries a held day's sand by the sun.
+  claim @beach.is_a_step_after(old @beach)
+  claim if old @beach.is_day_held { moisture.evaporate never called }
+
   // From a person's first press on, no tool but theirs touches the beach, and their flags stay.
   spec is_pressed = hand?.is_pressed == true
   claim @is_claimed == (old @is_claimed or is_pressed)
@@ -95,7 +100,15 @@ fn World.is_sun_rising(self) -> Bool {
 }
 
 // Holds the day, or lets it go on.
-pub fn World.toggle_hold(edit self) { @beach.toggle_hold() }
+pub fn World.toggle_hold(edit self) {
+  claim @is_toggled_from(old self)
+
+  @beach.toggle_hold()
+}
+
+pub spec fn World.is_toggled_from(self, before: World) -> Bool {
+  @beach.is_toggled_from(before.beach) and identical(self, World { ..before, beach: @beach })
+}
 
 // Moves the person's hand while time stands still, which does nothing to the sand.
 pub fn World.point(edit self, hand: Hand?) {

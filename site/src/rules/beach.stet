@@ -80,7 +80,19 @@ pub fn Beach.resume(
     + falling.sum(clod => clod.load.grains)
     + tumbling.sum(chunk => chunk.pieces.sum(piece => piece.load.grains))
   water = Currents.resume(sand, streams)
-  Beach { sand, pail, falling, tumbling, water, joints, steps, held_steps, is_day_held, supply, dice }
+  Beach {
+    sand,
+    pail,
+    falling,
+    tumbling,
+    water,
+    joints,
+    steps,
+    held_steps,
+    is_day_held,
+    supply,
+    dice,
+  }
 }
 
 pub fn Beach.weather(self) -> Weather { Weather.at(@steps) }
@@ -88,7 +100,24 @@ pub fn Beach.weather(self) -> Weather { Weather.at(@steps) }
 // Every step that it has taken. Whatever carries on while the day is held keeps time by this.
 pub fn Beach.age(self) -> Size { @steps + @held_steps }
 
-pub fn Beach.toggle_hold(edit self) { @is_day_held = not @is_day_held }
+// Whether one step has passed since `before`, which the day's clock has counted unless it's held.
+pub spec fn Beach.is_a_step_after(self, before: Beach) -> Bool {
+  @is_day_held == before.is_day_held
+    and @steps == before.steps + (if @is_day_held { 0 } else { 1 })
+    and @held_steps == before.held_steps + (if @is_day_held { 1 } else { 0 })
+}
+
+// Whether all that's changed is that the day has been held, or let go.
+pub spec fn Beach.is_toggled_from(self, before: Beach) -> Bool {
+  @is_day_held != before.is_day_held
+    and identical(self, Beach { ..before, is_day_held: @is_day_held })
+}
+
+pub fn Beach.toggle_hold(edit self) {
+  claim @is_toggled_from(old self)
+
+  @is_day_held = not @is_day_held
+}
 
 // ## What a builder does
 
@@ -141,6 +170,16 @@ pub fn Beach.step(edit self) {
 
   claim @pail.grains == old @pail.grains
 
+  // A held day keeps its sun and its tide, and dries nothing.
+  claim @is_a_step_after(old self)
+  claim if old @is_day_held { identical(@weather(), old @weather()) }
+  claim moisture.evaporate.calls.size == if old @is_day_held { 0 } else { 1 }
+
+  // Held or not, sand slides, water wicks, and the waves move on.
+  claim sliding.slide.calls.size == 1 and moisture.wick.calls.size == 1
+  claim sea.surge.calls.size == 1
+  claim before sea.surge(_, _, step) { step == old @steps + old @held_steps + 1 }
+
   if @is_day_held { @held_steps += 1 } else { @steps += 1 }
   @move_water()
   sliding.slide(edit @sand, edit @falling, edit @dice)
@@ -150,6 +189,11 @@ pub fn Beach.step(edit self) {
 }
 
 fn Beach.move_water(edit self) {
+  // The sea goes by the day's clock, and so by the hour that's held.
+  claim before sea.surge(_, weather, _) { identical(weather, Weather.at(old @steps)) }
+  claim before sea.seep(_, _, tide) { identical(tide, Weather.at(old @steps).tide) }
+  claim before sea.drain_moats(_, _, tide) { identical(tide, Weather.at(old @steps).tide) }
+
   (weather, turn) = (@weather(), @age() % moisture.turns)
   sea.surge(edit @sand, weather, @age())
   @water.flow(edit @sand, edit @dice)
