@@ -55,3 +55,40 @@ These four slips were planted together in a copy, and all 306 claims were still 
 - Standing water doesn't flow while the day is held, so no wave travels.
 - No sand ever trickles or slumps.
 - Open castle refuses every file.
+
+## 2027-01-08, again, of 38e2013
+
+This looked where the review above didn't: the picture at the edges of the beach, the limits that it left untried, and input that's interrupted. The code hasn't changed since, so its three bugs are still open. The page was again tried in Chromium with a software GPU, and not on a real GPU or phone.
+
+### Bugs, worst first
+
+Neither loses any work.
+
+**1. A tower that reaches the top of the beach is drawn as going up for ever.**
+
+- *Input:* in a window of 720 by 450, start an empty beach, and click Tower three times at (90, 130). Plant a flag there, and carve right across at y = 129.
+- *Right answer:* the picture shows the sand that's there, which ends at row 120, with sky over it and the flag on top. The postcard shows that tower.
+- *What it did:* it drew solid masonry from row 120 to the top of the window. At 390 by 800, that's a third of the screen's height. The flag is stuck on the face of this wall, the knife passes through it with no mark, and pointing at it reads "Point at sand to feel it". So three clicks seem to make sand from nothing, which the spec rules out.
+- The review above has the third tower come out "without its top". That's true of the sand, but it isn't what a builder sees.
+
+**2. In a wide window, a tower near the left end grows a ledge that isn't there, and that nothing can bring down.** This takes a window that's more than about 1.94 times as wide as it's high, such as a phone on its side. At 1,920 by 900, the leftmost 178 pixels are beyond the beach, though they're drawn as more dune.
+
+- *Input:* at 1,920 by 900, start an empty beach, and click Tower at pixel (240, 400), which is x = 8. Then carve from pixel (120, 250) to (120, 700).
+- *Right answer:* one tower, as on the postcard. The spec has weight decide whether an overhang stands, and has whatever is cut off fall.
+- *What it did:* it drew the tower's head as a ledge, about 25 cells long, that runs off the left of the window with nothing under it and no cracks. Its foot is drawn out in the same way. The knife went through both, and through the dune under them, with no mark and no change to the pail.
+- A click on that strip of dune doesn't build where it's made, either. At 1,200 by 540, Tower at pixel (140, 250) makes half a tower at x = 0, which is drawn as a wall over 40 cells wide. At 1,920 by 900, Spire at pixel (60, 400) makes half a spire there, which falls at once.
+
+### For the owner to decide
+
+- **A second cut can save a head that one cut brings down.** Turn out a wall at x = 80 and a tower on it, and cut from (60, 42.5) to (77.5, 42.5). The head, at (74, 70), falls. Notch the tower first, from (65, 56.5) to (77.5, 56.5), and after the same cut it still stands ten seconds later. This is README.md's limit on deep ledges that are cut in two, so it looks deliberate. But the ticket on holes complained of just this, that "weakening it makes it stand".
+- **Windows slow the game long before the limit of 2,000 strips.** Six walls, two high, with 112 small windows have 578 strips. Ten seconds of their play took 10 to 16 seconds in the tests' Chromium, with no drawing, against 5 to 6 with no windows. The timings are rough, so it's worth a look on a real phone. README.md only warns of a lattice that's near the limit.
+
+### What else was tried, with nothing found
+
+- About 336,000 random windows and notches, in castles that one or two cuts had overloaded. Only 26 kept a large piece up. Those look like the deep ledge above, but weren't checked one by one.
+- A ledge over a gate with a one-cell pier, at four lengths. A window over that pier never changed whether it stood.
+- Whether the friend's castles go up whole on a worn beach. Through day 10, nothing of ten cells or more fell while they built.
+- A block that's cut loose inside a wall, a shaft down to the bedrock, towers against the sea's end of the beach, and a tower from a pail that had just been used under water.
+- A drag that ends over the toolbar, a second finger, a canceled touch, and a window that changes shape in mid-drag.
+- Keys while a dialog is open, Undo, Redo, Save and Open while the GPU is lost, storage that fills and then has room again, saving the postcard's picture, and the picture at night.
+- A key just after a click. With no time at all between them, a tool's key changes what the click does, and P drops the click. That couldn't be brought about with 30 ms between them, even at ten frames a second, so it isn't counted.
