@@ -3,6 +3,7 @@ import ./play/tools { Hand, Tool }
 import ./rules/cell { Cell }
 import ./rules/day
 import ./rules/grid { Grid }
+import ./rules/survey { Survey }
 import ./world { World }
 
 const supply = World.empty().beach.supply
@@ -130,6 +131,36 @@ test "the whole beach reads back all through its fall, when it's cut off the bed
   }
 
   expect most_clods > 7000
+}
+
+fn carve_slots(edit world: World, y: Int) {
+  for x in 11..=131 by 15 {
+    drag(edit world, :carve, vec2(F32(x), F32(y)), vec2(F32(x + 10), F32(y)), 20)
+  }
+}
+
+// Much of the beach is scooped up, turned out as walls four high, and carved with 189 slots.
+pub fn slotted_wall() -> World {
+  var world = World.empty()
+  world.toggle_hold()
+  for y in [F32(38), 34, 31] { drag(edit world, :scoop, vec2(0, y), vec2(150, y), 400) }
+  for y in [F32(26), 22, 18] { drag(edit world, :scoop, vec2(175, y), vec2(225, y), 200) }
+  for _ in 0..30 * day.steps_per_second { world.step(none) }
+  for level in 0..4 {
+    for x in [F32(21), 49, 77, 105, 133] { drag(edit world, :wall, vec2(x, 115), vec2(x, 115), 0) }
+    for row in [12, 9, 6, 3, 0] { carve_slots(edit world, 28 + 18 * level + row) }
+  }
+
+  carve_slots(edit world, 43)
+  for _ in 0..5 * day.steps_per_second { world.step(none) }
+  world
+}
+
+test "a wall that's carved with 189 slots reads back as it was" {
+  set_time_limit(20m)
+  world = slotted_wall()
+  expect Survey(world.beach.sand).stacks.size > 2000 and world.finest.grandeur > 2500
+  expect reads_back(world)
 }
 
 test "a file is refused if it's empty, of another kind, cut short, too long, or a grain out" {
