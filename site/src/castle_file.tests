@@ -253,6 +253,53 @@ fn drawn(cell_at: fn(grid.Line, grid.Line) -> Cell) -> Contents {
   Contents.of(Snapshot { beach, flags: [], finest: Silhouette {} })
 }
 
+type Bar = Int where 1 <= it <= 3
+type Hole = Int where 1 <= it <= 12
+type Fill = Int where 39 <= it <= cell.packed_grains
+
+// Posts and shelves, with holes between them. Each row of holes is moved along by `shift`.
+data Lattice { post: Bar, shelf: Bar, width: Hole, height: Bar, shift: Hole, grains: Fill }
+
+fn Lattice.has(self, x: Int, y: Int) -> Bool {
+  (across, up) = (@post + @width, @shelf + @height)
+  y % up < @shelf or (x + y / up * @shift) % across < @post
+}
+
+// It runs from end to end, and as high as the sand lasts.
+fn Lattice.moment(self) -> Snapshot {
+  var rows = 0, left = supply
+  while rows < grid.height and left >= grid.max_width * @grains {
+    for x in 0..grid.max_width {
+      if @has(x, rows) { left -= @grains }
+    }
+
+    rows += 1
+  }
+
+  unpack(drawn((x, y) => Cell.sand(if y < rows and @has(x, y) { @grains } else { 0 }, 40)))
+}
+
+test "sand reads back as it was, however finely it's cut" (lattice: Lattice) {
+  set_time_limit(10m)
+  var world = World.empty()
+  world.bring_back(lattice.moment())
+  expect reads_back(world)
+}
+
+// These have the most strips, necks and strained joints, which a file has to hold too.
+test "the finest lattices read back as they strain and start to fall" {
+  set_time_limit(20m)
+  (post, shelf, width) = each((1, 1, 1), (1, 1, 12), (1, 3, 1), (3, 3, 2))
+  var world = World.empty()
+  world.bring_back(
+    Lattice { post, shelf, width, height: 1, shift: 1, grains: each(40, 50) }.moment()
+  )
+  for _ in 0..2 {
+    world.step(none)
+    expect reads_back(world)
+  }
+}
+
 test "a lattice so fine that it would stop the page is refused, even if it has yet to settle" {
   bar = Cell.sand(each(50, 39), 40)
   file = sealed(drawn((x, y) => if y < 80 and (x % 4 == 0 or y % 4 == 0) { bar } else { Cell {} }))

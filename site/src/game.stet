@@ -139,6 +139,9 @@ pub fn Game.open(edit self, file: [u8]) {
       and @history.has_remembered(old @history, moment)
   }
 
+  // No file is refused that would have come back as a kept beach.
+  claim if fails { castle_file.read failed _ }
+
   moment = castle_file.read_foreign(file, @world.beach.supply)
   @history.remember(@world.snapshot())
   @go_to(moment)
