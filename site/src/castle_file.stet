@@ -3,6 +3,7 @@
 import bytes { Bytes }
 import crc
 import ./cell_runs { Runs }
+import ./intricacy
 import ./life/flags { Flag }
 import ./play/silhouette { Silhouette }
 import ./plausible
@@ -15,7 +16,7 @@ import ./rules/dice { Dice }
 import ./rules/overhangs { Joint }
 import ./snapshot { Snapshot }
 
-pub type Flaw = not_a_castle | damaged | too_many_grains | too_few_grains | too_intricate
+pub type Flaw = not_a_castle | damaged | too_many_grains | too_few_grains
 
 const signature = "Just Damp Enough castle\n"
 
@@ -76,15 +77,13 @@ pub fn read(file: [u8], supply: Size) -> Snapshot {
   moment
 }
 
-// The same for a file from elsewhere, whose sand may not have been shaped by playing.
-pub fn read_foreign(file: [u8], supply: Size) -> Snapshot {
-  claim if succeeds { result.beach.supply == supply }
+// Whether a file has a castle that may play very slowly. One with a flaw has no castle.
+pub fn is_intricate(file: [u8], supply: Size) -> Bool {
   claim never panics
   claim terminates
 
-  moment = read(file, supply)
-  if not plausible.shape(moment.beach.sand) { fail Flaw.too_intricate }
-  moment
+  moment = read(file, supply) catch _ { return false }
+  intricacy.is_intricate(moment.beach.sand)
 }
 
 fn unseal(file: [u8]) -> Contents {

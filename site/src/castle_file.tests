@@ -31,12 +31,12 @@ fn busy_world() -> World {
 
 fn opened(file: [u8]) -> World {
   var world = World.empty()
-  world.bring_back(read_foreign(file, supply))
+  world.bring_back(read(file, supply))
   world
 }
 
 fn flaw_of(file: [u8]) -> Flaw? {
-  _ = read_foreign(file, supply) catch flaw { return flaw }
+  _ = read(file, supply) catch flaw { return flaw }
   none
 }
 
@@ -69,9 +69,7 @@ test "a head that's saved as it falls comes back just where it was, and goes on 
   expect is_same and is_still_same
 }
 
-fn reads_back(world: World) -> Bool {
-  read_foreign(write(world.snapshot()), supply) == world.snapshot()
-}
+fn reads_back(world: World) -> Bool { read(write(world.snapshot()), supply) == world.snapshot() }
 
 test "a day that's held, or has been, comes back so, and its waves go on just as they did" {
   set_time_limit(10m)
@@ -279,6 +277,15 @@ fn Lattice.moment(self) -> Snapshot {
   unpack(drawn((x, y) => Cell.sand(if y < rows and @has(x, y) { @grains } else { 0 }, 40)))
 }
 
+pub fn finest_lattice() -> Snapshot {
+  var world = World.empty()
+  world.bring_back(
+    Lattice { post: 1, shelf: 1, width: 12, height: 1, shift: 6, grains: 50 }.moment()
+  )
+  world.step(none)
+  world.snapshot()
+}
+
 test "sand reads back as it was, however finely it's cut" (lattice: Lattice) {
   set_time_limit(10m)
   var world = World.empty()
@@ -300,19 +307,27 @@ test "the finest lattices read back as they strain and start to fall" {
   }
 }
 
-test "a lattice so fine that it would stop the page is refused, even if it has yet to settle" {
+test "a lattice so fine that it would slow the page is intricate, even if it has yet to settle" {
   bar = Cell.sand(each(50, 39), 40)
   file = sealed(drawn((x, y) => if y < 80 and (x % 4 == 0 or y % 4 == 0) { bar } else { Cell {} }))
-  expect flaw_of(file) == :too_intricate
+  expect is_intricate(file, supply) and flaw_of(file) is none
+  expect not is_intricate(with_more_in_pail(file, 1), supply)
 }
 
-test "a wall with 250 windows isn't too intricate" {
+test "a castle is intricate from its 2,001st strip" {
+  strips = each(2000, 2001)
+  contents =
+    drawn((x, y) => Cell.sand(if y % 2 == 0 and y / 2 * 240 + x < strips { 50 } else { 0 }, 40))
+  expect is_intricate(sealed(contents), supply) == (strips == 2001)
+}
+
+test "a wall with 250 small windows isn't too intricate" {
   contents = drawn((x, y) => {
     is_window = x % 4 > 0 and y % 4 > 1
     if x < 100 and y < 41 and not is_window { Cell.sand(50, 40) } else { Cell {} }
   })
 
-  expect flaw_of(sealed(contents)) is none
+  expect flaw_of(sealed(contents)) is none and not is_intricate(sealed(contents), supply)
 }
 
 test "sand that a file leaves in the air falls" {

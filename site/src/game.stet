@@ -142,7 +142,7 @@ pub fn Game.open(edit self, file: [u8]) {
   // No file is refused that would have come back as a kept beach.
   claim if fails { castle_file.read failed _ }
 
-  moment = castle_file.read_foreign(file, @world.beach.supply)
+  moment = castle_file.read(file, @world.beach.supply)
   @history.remember(@world.snapshot())
   @go_to(moment)
 }

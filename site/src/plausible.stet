@@ -3,11 +3,11 @@
 import shading { Vec2 }
 import ./life/flags { Flag, in_packet }
 import ./play/silhouette { Silhouette }
-import ./rules/cell { Cell, Load }
+import ./rules/cell { Load }
 import ./rules/chunks { Body, Chunk, Piece, toughness }
 import ./rules/clods { Clod }
 import ./rules/currents { Stream }
-import ./rules/grid { Grid, most_cells }
+import ./rules/grid { most_cells }
 import ./rules/overhangs { Joint, deepest_beam }
 
 // A window of an odd shape lets a person drop sand or plant a flag far outside the grid.
@@ -110,23 +110,4 @@ pub fn silhouette(it: Silhouette) -> Bool {
     and it.stacks.sum(stack => stack.top + 1 - stack.bottom) <= most_cells
     and 0 <= it.grandeur <= most_cells * grid.height
     and count(it.step)
-}
-
-// The time that a step takes grows with the square of the number of stacks, and a fine lattice
-// would stop the page for seconds. The friend's castles have about 300, and a window adds a few.
-const most_stacks = 2000
-
-// Partly filled cells are counted too, since they can settle into full ones.
-pub fn shape(sand: Grid) -> Bool {
-  stacks(sand, each => each.is_solid()) <= most_stacks
-    and stacks(sand, each => each.grains > 0) <= most_stacks
-}
-
-fn stacks(sand: Grid, is_in_one: fn(Cell) -> Bool) -> Int {
-  var found = 0
-  for i, each in sand.cells {
-    if is_in_one(each) and (i % grid.height == 0 or not is_in_one(sand.cells[i - 1])) { found += 1 }
-  }
-
-  found
 }

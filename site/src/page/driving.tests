@@ -126,6 +126,11 @@ pub fn open_file(tab: BrowserTab, contents: [u8]) {
   wait(200ms)
 }
 
+// All that the browser keeps: the beach, and which tab may replace it.
+pub fn all_stored(tab: BrowserTab) -> List<Text?> {
+  tab.stored_keys(:local).sorted().map(key => tab.stored(:local, key))
+}
+
 pub fn take_toasts(tab: BrowserTab) -> List<Text> {
   said = tab.texts(css(".toast")).map(text => Text(text.replace("×", "").trim()))
   for _ in said { tab.click(css(".toast:first-of-type button")) }

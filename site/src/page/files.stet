@@ -1,9 +1,15 @@
 // Castles that are saved as files, and opened again.
 import browser
+import widgets/dialog
 import widgets/toasts
 import ../castle_file { Flaw }
 import ../snapshot { Snapshot }
+import ../world { World }
 import ./requests
+
+const supply = World.empty().beach.supply
+
+const question = "This castle is carved so finely that it may play very slowly. Open it anyway?"
 
 pub fn download(moment: Snapshot) {
   contents = castle_file.write(moment)
@@ -15,6 +21,10 @@ pub action load(file: File) {
   queue if running
 
   if await Files.read_bytes(Files.slice(file, 0, castle_file.largest + 1)) is some(contents) {
+    if castle_file.is_intricate(contents, supply) {
+      if not await dialog.confirm(question, accept: "Open it") { return }
+    }
+
     requests.send(:open(contents))
   } else {
     toasts.show("That file couldn't be read. Your beach hasn't changed.", kind: :error)
@@ -26,7 +36,6 @@ pub table describe(flaw: Flaw) -> Str {
   :damaged         => "is damaged"
   :too_many_grains => "has more grains of sand than a beach has"
   :too_few_grains  => "has fewer grains of sand than a beach has"
-  :too_intricate   => "has sand that's cut too finely to play with"
 }
 
 pub fn refuse(flaw: Flaw) {

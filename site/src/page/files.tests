@@ -1,7 +1,8 @@
+import codec
 import test_tabs { BrowserTab, becomes_true, css, wait }
 import ./driving {
-  ask, figures, is_packed, is_paused, look, note, open_beach, open_empty_beach, open_file, save,
-  set_down, start_over, take_toasts,
+  all_stored, ask, figures, grains_in_pail, is_held, is_packed, is_paused, look, note, open_beach,
+  open_empty_beach, open_file, save, set_down, start_over, take_toasts,
 }
 
 with test_tabs
@@ -69,6 +70,70 @@ test "a flawed file is refused with a message, and changes nothing" {
   expect is_untouched and is_packed(tab, 80, 55) and not tab.is_visible(note)
   ask(tab, "Undo")
   expect not is_packed(tab, 80, 55) and tab.is_disabled("Undo")
+}
+
+const asked = "This castle is carved so finely that it may play very slowly. Open it anyway?"
+
+test "a wall of 189 slots that's saved opens exactly, once the question is agreed to" {
+  set_time_limit(20m)
+  tab = open_beach()
+  carved = castle_file.write(castle_file.slotted_wall().snapshot())
+  tab.store(:local, "just-damp-enough.beach", codec.base64(carved))
+  tab.reload()
+  wait(200ms)
+  (file, shown) = (save(tab), figures(tab))
+  start_over(tab)
+  open_file(tab, file)
+  expect tab.is_visible(asked)
+
+  ask(tab, "Open it")
+  is_same = file == carved and save(tab) == file
+  expect is_same and figures(tab) == shown and is_paused(tab) and is_held(tab)
+  expect tab.is_visible(note) and not tab.is_visible(asked)
+  ask(tab, "Undo")
+  expect figures(tab)[2..] == ["210,000 grains, damp"]
+}
+
+test "declining a fine castle changes nothing, and no other file is asked about" {
+  set_time_limit(20m)
+  lattice = castle_file.write(castle_file.finest_lattice())
+  tab = open_empty_beach()
+  for x in [80.0, 40.0] { set_down(tab, "Tower", x) }
+  for button in ["Pause", "Undo"] { ask(tab, button) }
+  tab.store(:local, "just-damp-enough.keeper", "another tab")
+  (tower, stored) = (save(tab), all_stored(tab))
+  for is_by_key in [false, true] {
+    open_file(tab, lattice)
+    expect tab.is_visible(asked)
+    if is_by_key { tab.press("escape") } else { tab.click("Cancel") }
+  }
+
+  open_file(tab, castle_file.with_more_in_pail(lattice, 1))
+  expect not tab.is_visible(asked)
+  expect take_toasts(tab)
+    == ["That file has more grains of sand than a beach has. Your beach hasn't changed."]
+  is_untouched = save(tab) == tower and all_stored(tab) == stored
+  expect is_untouched and not tab.is_visible(note) and tab.is_enabled("Redo")
+  ask(tab, "Undo")
+  expect grains_in_pail(tab) == 210_000 and tab.is_disabled("Undo")
+
+  open_file(tab, tower)
+  expect not tab.is_visible(asked) and tab.is_visible(note) and is_packed(tab, 80, 55)
+}
+
+test "the finest lattice takes no step while it's paused, and can be undone or started over from" {
+  set_time_limit(20m)
+  lattice = castle_file.write(castle_file.finest_lattice())
+  tab = open_empty_beach()
+  open_file(tab, lattice)
+  for button in ["Open it", "Undo"] { ask(tab, button) }
+  expect grains_in_pail(tab) == 210_000
+  ask(tab, "Redo")
+  set_down(tab, "Carve", 80)
+  is_same = save(tab) == lattice
+  expect is_same
+  start_over(tab)
+  expect grains_in_pail(tab) == 210_000
 }
 
 test "a file that's been edited right up to the limits is drawn and played" {
