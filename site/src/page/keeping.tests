@@ -170,6 +170,24 @@ test "each tab plays its own beach, and the one that was used last is kept" {
   expect kept(third) is none
 }
 
+test "Ctrl+Z with nothing to undo doesn't put an older beach in place of a newer one" {
+  set_time_limit(10m)
+  newer = open_empty_beach()
+  set_down(newer, "Tower", 60)
+  ask(newer, "Pause")
+  older = open_beach()
+  older.set_frame_rate(20)
+  ask(newer, "Pause")
+  set_down(newer, "Wall", 80)
+  ask(newer, "Pause")
+  newer.close()
+
+  expect has_tower_and_wall(older) == (true, false)
+  older.press("ctrl+z")
+  reload(older)
+  expect has_tower_and_wall(older) == (true, true)
+}
+
 test "a browser that won't keep the beach says so once, and play goes on" {
   set_time_limit(10m)
   tab = open_empty_beach()
