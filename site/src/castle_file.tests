@@ -175,6 +175,8 @@ test "a file is refused if it's empty, of another kind, cut short, too long, or 
 
 const still_beach = write(World.empty().snapshot())
 
+pub fn still_beach_at(steps: Size) -> List<u8> { sealed(Contents { ..unseal(still_beach), steps }) }
+
 type Bit = Int where 0 <= it < 8
 
 test "a file is refused if any bit of it has changed" (at: u32, bit: Bit) {

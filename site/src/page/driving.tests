@@ -1,5 +1,5 @@
 // How the page's tests play on the beach, and read it back.
-import test_tabs { BrowserTab, TestColor, becomes_true, css, open_blank_tab, wait }
+import test_tabs { BrowserTab, TestColor, becomes_true, css, open_blank_tab, role, wait }
 
 const window_width = 720
 const window_height = 450
@@ -115,7 +115,7 @@ pub const note = "Your beach is back, and it's paused."
 
 pub fn save(tab: BrowserTab) -> List<u8> {
   count = tab.downloads().size
-  tab.click("Save castle")
+  tab.click(role(:button, "Save castle"))
   expect becomes_true(5s, () => tab.downloads().size > count)
   tab.downloads()[count].body
 }

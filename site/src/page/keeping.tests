@@ -1,9 +1,9 @@
-import test_tabs { BrowserTab, wait }
+import test_tabs { BrowserTab, open_tab, wait }
 import ../rules/day
 import ../snapshot { Snapshot }
 import ./driving {
-  ask, figures, grains_in_pail, is_held, is_packed, is_paused, note, open_beach, open_empty_beach,
-  open_file, point, save, set_down, slip, start_over, take_toasts, use_tool,
+  all_stored, ask, figures, grains_in_pail, is_held, is_packed, is_paused, note, open_beach,
+  open_empty_beach, open_file, point, save, set_down, slip, start_over, take_toasts, use_tool,
 }
 
 with test_tabs
@@ -186,6 +186,56 @@ test "Ctrl+Z with nothing to undo doesn't put an older beach in place of a newer
   older.press("ctrl+z")
   reload(older)
   expect has_tower_and_wall(older) == (true, true)
+}
+
+table Key  | keys: Str {
+  undo     | "ctrl+z"
+  redo     | "ctrl+shift+z"
+  pause    | "p"
+  hold     | "h"
+  moisture | "m"
+  tool     | "7"
+}
+
+type Deed = press(Key) | open_castle | open_junk | decline_empty_beach | leave_and_return
+
+// Each turn opens a different castle, so that opening, undoing or redoing it shows.
+fn Deed.perform(self, tab: BrowserTab, turn: Size) {
+  match self {
+    :press(key) => tab.press(key.keys)
+    :open_castle => open_file(tab, castle_file.still_beach_at(turn + 1))
+    :open_junk => open_file(tab, "junk")
+    :decline_empty_beach => for button in ["Empty beach", "Cancel"] { tab.click(button) }
+    :leave_and_return => {
+      tab.hide()
+      tab.show()
+    }
+  }
+}
+
+// A deed that changes none of this has done nothing to the beach.
+fn state_of(tab: BrowserTab) -> (List<u8>, Bool, Bool, Bool) {
+  (save(tab), is_paused(tab), tab.is_enabled("Undo"), tab.is_enabled("Redo"))
+}
+
+// With no GPU, the beach only changes by what's done to it. Another tab has always just been used.
+test "a key or a button replaces the kept beach if it does something, and never otherwise" (
+  deeds: [Deed; 4],
+) {
+  set_time_limit(10m)
+  newer = codec.base64(castle_file.older_file)
+  tab = open_tab("/")
+  tab.store(:local, beach_key, codec.base64(castle_file.still_beach_at(0)))
+  tab.reload()
+  for turn, deed in deeds {
+    tab.store(:local, beach_key, newer)
+    tab.store(:local, keeper_key, "another tab")
+    (before, stored) = (state_of(tab), all_stored(tab))
+    deed.perform(tab, turn)
+    after = state_of(tab)
+    is_right = if after == before { all_stored(tab) == stored } else { kept(tab) == after.0 }
+    expect is_right
+  }
 }
 
 test "a browser that won't keep the beach says so once, and play goes on" {
