@@ -118,7 +118,7 @@ fn answer(edit game: Game, request: Request, canvas: HTMLCanvasElement) {
       // A click that was made just before this is the one to take back.
       while @has_gpu == true and controls.is_ahead() { step(edit game, canvas) }
       controls.let_go()
-      game.undo()
+      if not game.undo() { return }
     }
     :redo => {
       if not game.history.can_redo() { return }

@@ -99,9 +99,10 @@ pub fn Game.toggle_hold(edit self) {
   @world.toggle_hold()
 }
 
-// A drag that has changed nothing is taken back just by ending it.
-pub fn Game.undo(edit self) {
+// Returns whether it went back to a moment. A drag that has changed nothing is only ended.
+pub fn Game.undo(edit self) -> Bool {
   claim @carries_on(old self)
+  claim result == (@history.past.size < old @history.past.size)
   claim if old @drag is not :harmless(_) and (old @history).past.last() is some(moment) {
     @world.is_at(moment)
       and @world.is_claimed
@@ -112,8 +113,14 @@ pub fn Game.undo(edit self) {
     @world.is_at(old @world.snapshot()) and identical(@history, old @history)
   }
 
-  if @drag is :harmless(_) { return @point(none) }
-  if @history.undo(@world.snapshot()) is some(moment) { @go_to(moment) }
+  if @drag is :harmless(_) {
+    @point(none)
+    return false
+  }
+
+  moment = @history.undo(@world.snapshot()) else return false
+  @go_to(moment)
+  true
 }
 
 pub fn Game.redo(edit self) {

@@ -47,20 +47,20 @@ test "a slip, a flag and a tower are taken back one at a time, and redone" {
   ruin = game.now()
   expect not game.has_head()
 
-  game.undo()
+  expect game.undo()
   expect game.is_at(before_slip) and game.world.flags.map(flag => flag.foot.y > 60) == [true]
   game.leave(10)
   expect game.has_head()
-  game.undo()
+  expect game.undo()
   expect game.has_head() and game.world.flags.is_empty()
-  game.undo()
+  expect game.undo()
   expect game.is_at(World.empty().snapshot()) and not game.history.can_undo()
   expect game.world.beach.pail.grains == 210_000 and game.world.finest.grandeur == 0
 
   for _ in 0..3 { game.redo() }
   expect game.is_at(ruin) and not game.history.can_redo()
   game.leave(1)
-  game.undo()
+  expect game.undo()
   expect game.is_at(before_slip)
   game.cut_the_sky()
   game.step(none)
@@ -75,7 +75,7 @@ test "the last 30 of 35 flags can be taken back" {
   for number in 0..35 { game.click(:flag, F32(40 + 2 * number), 110) }
   expect game.world.flags.size == 12
   while game.history.can_undo() {
-    game.undo()
+    expect game.undo()
     undos += 1
   }
 
@@ -122,7 +122,7 @@ test "a drag is one press, even if the tool changes, and can be taken back befor
   before = game.now()
   game.cut(vec2(95, 50.5), vec2(84, 50.5))
   game.press(:flag, vec2(84, 50.5))
-  game.undo()
+  expect game.undo()
   expect game.is_at(before) and game.history.past.size == 1
 }
 
@@ -130,9 +130,9 @@ test "taking back a drag that has changed nothing leaves the press before it" {
   var game = empty_game()
   game.click(:tower, 80, 110)
   game.cut_the_sky()
-  game.undo()
+  expect not game.undo()
   expect game.has_head() and not game.history.can_redo()
-  game.undo()
+  expect game.undo()
   expect not game.has_head()
 }
 
@@ -146,7 +146,7 @@ test "a moment that's brought back in mid-fall goes on just as it did" {
   untouched.leave(3)
   game.click(:heap, 60, 60)
   game.leave(1)
-  game.undo()
+  expect game.undo()
   game.leave(3)
   expect game.is_at(untouched.now())
 }
@@ -157,7 +157,7 @@ test "the friend doesn't come back when the first press on their castle is undon
   expect game.world.helper.hand is not none
   before = game.now()
   game.click(:flag, 20, 110)
-  game.undo()
+  expect game.undo()
   expect game.is_at(before) and game.world.helper.hand is none
   game.leave(2)
   expect game.world.helper.hand is none and game.world.beach.pail.grains == before.beach.pail.grains
@@ -170,7 +170,7 @@ test "holding the day isn't remembered, forgets nothing to redo, and ends no dra
   game.toggle_hold()
   expect game.is_held() and not game.history.can_undo() and not game.world.is_claimed
   game.click(:tower, 80, 110)
-  game.undo()
+  expect game.undo()
   game.toggle_hold()
   expect game.history.can_redo()
 
@@ -192,9 +192,9 @@ test "Undo and Redo bring back a day that was held as held, and one that was run
   game.toggle_hold()
   game.leave(1)
 
-  game.undo()
+  expect game.undo()
   expect game.is_at(before_flag) and game.is_held()
-  game.undo()
+  expect game.undo()
   expect not game.is_held()
   game.redo()
   expect game.is_held()
