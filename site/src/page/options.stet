@@ -39,6 +39,7 @@ fn commands() -> List<Command<Shortcut>> {
 
 pub fn hear(event: KeyEvent) {
   shortcut = @listener.press(event, commands()) else return
+  if event.repeat and shortcut is not (:undo | :redo) { return }
   match shortcut {
     :choose(tool) => controls.choose(tool)
     :moisture => @shows_moisture = not @shows_moisture
