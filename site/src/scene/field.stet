@@ -6,6 +6,7 @@ import shading { Quad, Rgba, Vec2, direction, rgba, saturate, transparent, vec2 
 import ../rules/beach { Beach }
 import ../rules/cell { Cell, Load }
 import ../rules/grid { index }
+import ../rules/shore
 import ./light { Light }
 
 // `sand` has each cell's fullness, and then its wetness, packing and strain, scaled by that.
@@ -13,9 +14,16 @@ import ./light { Light }
 // `bulk` has how much sand is near a cell, how much is around it, and how much light reaches it.
 pub data Field { sand: Texture, water: Texture, bulk: Texture }
 
-pub fn look_up(texture: Texture, at: Vec2) -> Rgba {
+// What's at a place, which is nothing if that's outside the grid.
+pub fn look_up(texture: Texture, at: Vec2) -> Rgba { look_up_nearest(texture, at) * in_grid(at) }
+
+// This carries the grid's edges on for ever, so it may shade a thing, but not say where it is.
+pub fn look_up_nearest(texture: Texture, at: Vec2) -> Rgba {
   texture.sample(at / vec2(grid.max_width, grid.height))
 }
+
+// It's 1 in the grid and 0 outside, and fades at the top and bottom as one row does into the next.
+pub fn in_grid(at: Vec2) -> F32 { saturate(min(at.y, grid.height - at.y) + 0.5) }
 
 pub fn Field.new(edit frame: Frame, beach: Beach, light: Light) -> Field {
   sand = frame.render_to_texture(grid.max_width, grid.height, transparent, (edit pass) => {
@@ -139,6 +147,12 @@ fn as_cell(load: Load) -> Rgba {
   rgba(1, F32(lifted.wetness()) / 100, F32(lifted.packing()) / 100, 0)
 }
 
+// The ground is lit as if it went on beyond the grid, but what stands on it isn't.
+fn solidity(sand: Texture, at: Vec2) -> F32 {
+  share: F32 = if at.y < shore.height_at(at.x) { 1 } else { in_grid(at) }
+  saturate(look_up_nearest(sand, at).r) * share
+}
+
 const samples = 32
 
 // Turning by this much each time spreads samples evenly around a point.
@@ -148,7 +162,7 @@ fn sand_around(sand: Texture, at: Vec2, radius: F32) -> F32 {
   var sum: F32 = 0
   for k in 0..samples {
     offset = direction(F32(k) * golden_angle) * (radius * (F32(k) + 0.5) / samples)
-    sum += saturate(look_up(sand, at + offset).r) + saturate(look_up(sand, at - offset).r)
+    sum += solidity(sand, at + offset) + solidity(sand, at - offset)
   }
 
   sum / (2 * samples)
@@ -159,7 +173,7 @@ fn exposure(sand: Texture, at: Vec2, light: Light) -> F32 {
   stride = light.toward.xy().normalize_or_zero() * 1.2
   var in_the_open: F32 = 0, blocked: F32 = 0
   for k in 0..samples {
-    full = saturate(look_up(sand, at + stride * F32(k)).r)
+    full = solidity(sand, at + stride * F32(k))
     in_the_open = max(in_the_open, (1 - full) * saturate(1.5 - F32(k) / 5))
     blocked += full * in_the_open
   }

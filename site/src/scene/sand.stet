@@ -1,9 +1,9 @@
 // How sand looks. Dry sand is pale, damp sand is golden, and soaked sand is dark and shiny.
 import shading {
-  Rgb, Rgba, Vec2, Vec3, abs, floor, fract, noise, rgb, saturate, smoothstep, transparent, vec2,
+  Rgb, Rgba, Vec2, Vec3, abs, floor, fract, mix, noise, rgb, rgba, saturate, smoothstep, transparent, vec2,
 }
 import ../rules/shore
-import ./field { Field, look_up }
+import ./field { Field, in_grid, look_up, look_up_nearest }
 import ./light { Light }
 
 pub fn tint(wetness: F32) -> Rgb {
@@ -20,8 +20,11 @@ fn gauge(wetness: F32) -> Rgb {
     .mix(rgb(0.03, 0.08, 0.48), smoothstep(0.6, 0.92, wetness))
 }
 
+// The bedrock under the grid looks like loose, soaked sand, whatever stands on it.
+const bedrock = rgba(1, 1, 0, 0)
+
 pub fn color_at(at: Vec2, field: Field, light: Light, shows_moisture: Bool) -> Rgba {
-  here = look_up(field.sand, at)
+  here = look_up(field.sand, at) + bedrock * saturate(0.5 - at.y)
   if here.r < 0.05 { return transparent }
   (wetness, packing, strain) = (wetness_at(at, here, field), here.b / here.r, here.a / here.r)
 
@@ -36,7 +39,7 @@ pub fn color_at(at: Vec2, field: Field, light: Light, shows_moisture: Bool) -> R
   color = tint(wetness + blotches) * ((1 + grain) * marks)
 
   normal = normal_at(at, field)
-  exposure = look_up(field.bulk, at).b
+  exposure = mix(1, look_up_nearest(field.bulk, at).b, in_grid(at))
   sheen = saturate(normal.xy().dot(light.toward.xy())).powi(3) * smoothstep(0.7, 1, wetness) * 0.5
   (light.on(with_pebbles(color, at), normal, exposure: exposure) + light.direct * sheen).with_alpha(
     coverage
@@ -53,10 +56,10 @@ fn wetness_at(at: Vec2, here: Rgba, field: Field) -> F32 {
 
 // The slice is flat, but it's lit as if it curved away at its edges, so towers look round.
 fn normal_at(at: Vec2, field: Field) -> Vec3 {
-  across = look_up(field.bulk, at - vec2(0.7, 0)) - look_up(field.bulk, at + vec2(0.7, 0))
-  upward = look_up(field.bulk, at - vec2(0, 0.7)) - look_up(field.bulk, at + vec2(0, 0.7))
+  across = look_up_nearest(field.bulk, at - vec2(0.7, 0)) - look_up_nearest(field.bulk, at + vec2(0.7, 0))
+  upward = look_up_nearest(field.bulk, at - vec2(0, 0.7)) - look_up_nearest(field.bulk, at + vec2(0, 0.7))
   slope = vec2(across.r + across.g * 5, upward.r * 1.6 + upward.g * 2.5)
-  Vec3.of(slope, 1).normalize_or_zero()
+  Vec3.of(slope * in_grid(at), 1).normalize_or_zero()
 }
 
 // The beach was laid down in thin layers, and darkens toward the bedrock.

@@ -3,13 +3,13 @@ import shading {
   Rgba, Vec2, abs, exp, noise, rgb, saturate, sin, smoothstep, transparent, vec2, white,
 }
 import ../rules/shore
-import ./field { Field, deepest, look_up }
+import ./field { Field, deepest, in_grid, look_up_nearest }
 import ./light { Light }
 
 pub fn color_at(at: Vec2, field: Field, light: Light) -> Rgba {
   source = disturbed(at, field, light)
-  here = look_up(field.water, source)
-  coverage = light.coverage(0.5 - here.r) * smoothstep(0.005, 0.06, here.g)
+  here = look_up_nearest(field.water, source)
+  coverage = light.coverage(0.5 - here.r) * smoothstep(0.005, 0.06, here.g) * in_grid(at)
   if coverage == 0 { return transparent }
 
   depth = here.a * deepest
@@ -18,7 +18,7 @@ pub fn color_at(at: Vec2, field: Field, light: Light) -> Rgba {
 
   // The face of a breaking wave has air just ahead of it, and is as white as its crest.
   on_face = 1
-    - (look_up(field.water, source - vec2(1.5, 0)).r + look_up(field.water, source - vec2(4, 0)).r)
+    - (look_up_nearest(field.water, source - vec2(1.5, 0)).r + look_up_nearest(field.water, source - vec2(4, 0)).r)
       / 2
   foam = foam_at(at, depth * (1 - on_face), max(here.b, on_face), light.time)
 
@@ -31,11 +31,11 @@ pub fn color_at(at: Vec2, field: Field, light: Light) -> Rgba {
 // of a crest as it breaks.
 fn disturbed(at: Vec2, field: Field, light: Light) -> Vec2 {
   ripple = sin(at.x * 0.7 + light.time * 3.1) + sin(at.x * 0.31 - light.time * 1.9) * 1.3
-  water_below = look_up(field.water, at - vec2(0, 1.5)).g
+  water_below = look_up_nearest(field.water, at - vec2(0, 1.5)).g
   offshore = smoothstep(0, 3, light.tide - shore.height_at(at.x))
   crest = (at.y - light.tide).clamp(-2, 6)
   curl = ((crest - 1.5).powi(2) * 0.22 + noise(at * 0.6 + light.time * 3) * 1.5) * offshore
-  at + vec2(curl * (1 - saturate(look_up(field.bulk, at).g * 5)), ripple * 0.15 * water_below)
+  at + vec2(curl * (1 - saturate(look_up_nearest(field.bulk, at).g * 5)), ripple * 0.15 * water_below)
 }
 
 fn beams(at: Vec2, depth: F32, light: Light) -> F32 {
