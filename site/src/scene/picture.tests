@@ -45,6 +45,58 @@ test "a tower that reaches the top has sky over it, and its flag stands against 
   expect is_red(color(tab, 88.8, 126.3)) and is_sky(color(tab, 93, 126.3))
 }
 
+fn click_pixel(tab: BrowserTab, tool: Str, left: F64, top: F64) {
+  tab.click(tool)
+  tab.point_at(css("#beach"), left, top)
+  tab.pointer_down()
+  tab.pointer_up()
+  wait(600ms)
+}
+
+fn pixels(tab: BrowserTab, places: [(F64, F64)]) -> List<TestColor> {
+  look(tab)
+  places.map(((left, top)) => tab.color_at(css("#beach"), left, top))
+}
+
+// The light changes a little from one second to the next.
+fn are_alike(before: [TestColor], after: [TestColor]) -> List<Bool> {
+  List.filled_by(before.size, i => {
+    (a, b) = (before[i], after[i])
+    (a.r - b.r).abs() + (a.g - b.g).abs() + (a.b - b.b).abs() <= 6
+  })
+}
+
+test "a tower near the left end has no ledge or foot beyond it, in a wide window" {
+  set_time_limit(10m)
+  tab = open_empty_beach()
+  tab.resize(1920, 900)
+  places = [(120.0, 370.0), (120.0, 560.0), (240.0, 400.0)]
+  before = pixels(tab, places)
+  click_pixel(tab, "Tower", 240, 400)
+  expect figures(tab)[2..] == ["187,079 grains, damp", "Finest moment: 84"]
+  expect are_alike(before, pixels(tab, places)) == [true, true, false]
+}
+
+test "a click beyond the left end builds nothing, and one just inside it builds half a tower" {
+  set_time_limit(10m)
+  tab = open_empty_beach()
+  tab.resize(1200, 540)
+
+  // These are where a flag's pole and pennant would be, and then a tower at the end.
+  places = [(60.0, 250.0), (55.0, 222.0), (55.0, 300.0), (165.0, 250.0)]
+  before = pixels(tab, places)
+  for (tool, left) in [("Tower", 140.0), ("Wall", 140.0), ("Spire", 140.0), ("Flag", 60.0)] {
+    click_pixel(tab, tool, left, 250)
+    expect figures(tab)[2..] == ["210,000 grains, damp"] and tab.is_disabled("Undo")
+    expect are_alike(before, pixels(tab, places)) == [true; 4]
+  }
+
+  expect tab.stored_keys(:local).is_empty()
+  click_pixel(tab, "Tower", 157, 250)
+  expect figures(tab)[2] == "197,808 grains, damp"
+  expect are_alike(before, pixels(tab, places)) == [true, true, true, false]
+}
+
 // It has masonry, open air and water against each edge of the grid.
 fn worked_to_the_edges(untouched: Grid) -> Grid {
   Grid(grid.max_width, (x, y) => {
