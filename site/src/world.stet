@@ -80,6 +80,10 @@ pub fn World.step(edit self, hand: Hand?) {
 
   claim if @is_claimed and not is_pressed { @flags.size == old @flags.size }
 
+  // Neither a mold nor a flag is ever set down from beyond an end of the beach.
+  claim before tools.turn_out(_, _, at) { 0 <= at.x <= 240 }
+  claim before flags.plant(_, _, at) { 0 <= at.x <= 240 }
+
   if hand?.is_pressed == true { @is_claimed = true }
   if not @is_claimed and @is_sun_rising() { @call_friend() }
   @person.work(hand, edit @beach, edit @dice)

@@ -1,6 +1,7 @@
 import shading { vec2 }
 import test_tabs { BrowserTab, TestColor, css, wait }
 import ../castle_file
+import ../life/flags { Flag }
 import ../page/driving {
   figures, is_red, is_sand, is_sky, open_empty_beach, open_file, take_toasts, use_tool,
 }
@@ -109,11 +110,14 @@ fn worked_to_the_edges(untouched: Grid) -> Grid {
   })
 }
 
+// An older castle may have one like it. Its pennant would cover (-30, 72).
+const stray_flag = Flag { number: 0, foot: vec2(-28.8, 65.7) }
+
 // An opened castle is paused, so two that are opened at the same second have the same scenery.
-fn show(tab: BrowserTab, sand: Grid, second: Size) {
+fn show(tab: BrowserTab, sand: Grid, flags: [Flag], second: Size) {
   pail = Load { grains: World.empty().beach.supply - sand.total.grains }
   beach = Beach(sand, pail: pail, steps: second * day.steps_per_second)
-  open_file(tab, castle_file.write(Snapshot { beach, flags: [], finest: Silhouette.of(sand, 0) }))
+  open_file(tab, castle_file.write(Snapshot { beach, flags, finest: Silhouette.of(sand, 0) }))
   expect take_toasts(tab).is_empty()
   look(tab)
 }
@@ -135,7 +139,7 @@ fn places_outside(aspect: F32) -> List<Vec2> {
 
 test "nothing that's built or dug shows outside the beach, by day, at night or in false colors" {
   set_time_limit(20m)
-  (width, height) = each((480, 300), (240, 500))
+  (width, height) = each((480, 300), (240, 500), (720, 200))
   tab = open_empty_beach()
   tab.resize(width, height)
   places = places_outside(F32(width) / F32(height))
@@ -143,10 +147,10 @@ test "nothing that's built or dug shows outside the beach, by day, at night or i
   untouched = World.empty().beach.sand
   for (second, shows_moisture) in [(Size(0), false), (240, false), (0, true)] {
     if shows_moisture { tab.press("m") }
-    show(tab, untouched, second)
+    show(tab, untouched, [], second)
     scenery = places.map(at => color(tab, at.x, at.y))
     inside = color(tab, 88, 116)
-    show(tab, worked_to_the_edges(untouched), second)
+    show(tab, worked_to_the_edges(untouched), [stray_flag], second)
     expect color(tab, 88, 116) != inside
     for i, at in places { expect (at, color(tab, at.x, at.y)) == (at, scenery[i]) }
   }
