@@ -3,7 +3,8 @@ import ./rules/cell { Cell }
 import ./rules/grid { Grid }
 
 // The time that a step takes grows with the square of the number of stacks, and a fine lattice
-// takes seconds. The friend's castles have about 300, and a window adds one for each of its columns.
+// takes seconds. The friend's castles have about 300, and a window adds one for each of its
+// columns.
 const most_stacks = 2000
 
 // Partly filled cells are counted too, since they can settle into full ones.

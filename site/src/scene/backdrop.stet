@@ -7,7 +7,9 @@ import ./view { horizon }
 
 pub fn color_at(at: Vec2, light: Light) -> Rgb {
   if at.y >= horizon { return with_headland(sky.color_at(at, light), at, light) }
-  depth = shore.height_at(at.x) - at.y
+
+  // Nothing can be dug beyond the end, so a gap in the rocks there shows the far shore.
+  depth = if at.x < 0 { 0 } else { shore.height_at(at.x) - at.y }
   if depth > 0.6 { return wall_of_hole(at, depth, light) }
   bay(at, light).mix(wall_of_hole(at, 0.6, light), smoothstep(0, 0.6, depth))
 }

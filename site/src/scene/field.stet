@@ -23,7 +23,9 @@ pub fn look_up_nearest(texture: Texture, at: Vec2) -> Rgba {
 }
 
 // It's 1 in the grid and 0 outside, and fades at the top and bottom as one row does into the next.
-pub fn in_grid(at: Vec2) -> F32 { saturate(min(at.y, grid.height - at.y) + 0.5) }
+pub fn in_grid(at: Vec2) -> F32 {
+  if 0 <= at.x <= grid.max_width { saturate(min(at.y, grid.height - at.y) + 0.5) } else { 0 }
+}
 
 pub fn Field.new(edit frame: Frame, beach: Beach, light: Light) -> Field {
   sand = frame.render_to_texture(grid.max_width, grid.height, transparent, (edit pass) => {

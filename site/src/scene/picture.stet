@@ -4,6 +4,7 @@ import graphics { Frame, RenderPass }
 import shading { Rgb, Vec2, black, exp }
 import ../life/flags
 import ../rules/day
+import ../rules/places { is_between_ends }
 import ../world { World }
 import ./backdrop
 import ./cursor
@@ -11,6 +12,7 @@ import ./field { Field }
 import ./light { Light }
 import ./memory
 import ./props
+import ./rocks
 import ./sand
 import ./seaside
 import ./shapes { Sketch }
@@ -46,6 +48,10 @@ pub fn draw(world: World, canvas: HTMLCanvasElement, overlays: Overlays) {
     }
 
     draw_slice(edit pass, field, light, overlays.moisture)
+    if camera.top_left.x < 0 {
+      pass.fill_with_alpha(:alpha, pixel => rocks.color_at(pixel.position_2d(), light))
+    }
+
     draw_small_things(edit pass, world, light)
   })
 
@@ -70,7 +76,12 @@ fn draw_small_things(edit pass: RenderPass, world: World, light: Light) {
   seaside.shells(edit sketch, world.beach.sand)
   seaside.minnows(edit sketch, world.beach.sand, light)
   seaside.crab(edit sketch, world.crab, light.time)
-  for flag in world.flags { props.flag(edit sketch, flag, light.time) }
+
+  // An older castle may have a flag beyond the end, where there's nothing for it to stand on.
+  for flag in world.flags {
+    if is_between_ends(flag.foot) { props.flag(edit sketch, flag, light.time) }
+  }
+
   for builder in [world.helper, world.person] {
     hand = builder.hand else continue
     cursor.draw(edit pass, hand, world.beach, light)

@@ -1,6 +1,7 @@
 // How sand looks. Dry sand is pale, damp sand is golden, and soaked sand is dark and shiny.
 import shading {
-  Rgb, Rgba, Vec2, Vec3, abs, floor, fract, mix, noise, rgb, rgba, saturate, smoothstep, transparent, vec2,
+  Rgb, Rgba, Vec2, Vec3, abs, floor, fract, mix, noise, rgb, rgba, saturate, smoothstep,
+  transparent, vec2,
 }
 import ../rules/shore
 import ./field { Field, in_grid, look_up, look_up_nearest }
@@ -56,8 +57,10 @@ fn wetness_at(at: Vec2, here: Rgba, field: Field) -> F32 {
 
 // The slice is flat, but it's lit as if it curved away at its edges, so towers look round.
 fn normal_at(at: Vec2, field: Field) -> Vec3 {
-  across = look_up_nearest(field.bulk, at - vec2(0.7, 0)) - look_up_nearest(field.bulk, at + vec2(0.7, 0))
-  upward = look_up_nearest(field.bulk, at - vec2(0, 0.7)) - look_up_nearest(field.bulk, at + vec2(0, 0.7))
+  across =
+    look_up_nearest(field.bulk, at - vec2(0.7, 0)) - look_up_nearest(field.bulk, at + vec2(0.7, 0))
+  upward =
+    look_up_nearest(field.bulk, at - vec2(0, 0.7)) - look_up_nearest(field.bulk, at + vec2(0, 0.7))
   slope = vec2(across.r + across.g * 5, upward.r * 1.6 + upward.g * 2.5)
   Vec3.of(slope * in_grid(at), 1).normalize_or_zero()
 }

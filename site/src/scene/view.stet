@@ -19,7 +19,7 @@ pub fn camera(aspect: F32) -> Camera2d {
   width = height * aspect
   spare = grid.max_width - width
 
-  // A very wide window shows more of the dune, since there are no waves beyond the grid.
+  // A very wide window shows rocks on the left, since there are no waves beyond the grid.
   left = if spare < 0 { spare } else { (middle - width / 2).clamp(0, spare) }
   bottom = lowest - (height - least_height) * 0.25
   Camera2d { top_left: vec2(left, bottom + height), size: vec2(width, -height) }

@@ -18,8 +18,10 @@ pub fn color_at(at: Vec2, field: Field, light: Light) -> Rgba {
 
   // The face of a breaking wave has air just ahead of it, and is as white as its crest.
   on_face = 1
-    - (look_up_nearest(field.water, source - vec2(1.5, 0)).r + look_up_nearest(field.water, source - vec2(4, 0)).r)
-      / 2
+    - (
+      look_up_nearest(field.water, source - vec2(1.5, 0)).r
+        + look_up_nearest(field.water, source - vec2(4, 0)).r
+    ) / 2
   foam = foam_at(at, depth * (1 - on_face), max(here.b, on_face), light.time)
 
   // At night, plankton light up the breaking water.
@@ -35,7 +37,10 @@ fn disturbed(at: Vec2, field: Field, light: Light) -> Vec2 {
   offshore = smoothstep(0, 3, light.tide - shore.height_at(at.x))
   crest = (at.y - light.tide).clamp(-2, 6)
   curl = ((crest - 1.5).powi(2) * 0.22 + noise(at * 0.6 + light.time * 3) * 1.5) * offshore
-  at + vec2(curl * (1 - saturate(look_up_nearest(field.bulk, at).g * 5)), ripple * 0.15 * water_below)
+  at + vec2(
+    curl * (1 - saturate(look_up_nearest(field.bulk, at).g * 5)),
+    ripple * 0.15 * water_below,
+  )
 }
 
 fn beams(at: Vec2, depth: F32, light: Light) -> F32 {
