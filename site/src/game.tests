@@ -98,11 +98,29 @@ test is_remembered {
   :pack, 80, 50    => false
   :spray, 40, 5    => false
   :heap, 40, 10    => false
+  :tower, -0.1, 60 => false
+  :wall, -3, 60    => false
+  :spire, -3, 20   => false
+  :flag, -20, 60   => false
+  :tower, 0, 60    => true
+  :flag, 0, 60     => true
+  :scoop, -3, 40   => true
+  :carve, -0.5, 40 => true
+  :pack, -3, 40    => true
+  :spray, -3, 40   => true
+  :heap, -20, 60   => true
   :heap, 150, 100  => true
   :flag, 150, 100  => true
   :pack, 40, 20    => true
   :spray, 80, 50   => true
   :carve, 80, 50   => true
+}
+
+test "a mold or a flag that's pressed beyond the end isn't set down by dragging it onto the beach" {
+  var game = empty_game()
+  tool = each(Tool.tower, Tool.flag)
+  for x in [F32(-5), 5, 20] { game.press(tool, vec2(x, 60)) }
+  expect not game.history.can_undo()
 }
 
 test "a mold that there's too little sand for isn't remembered" {

@@ -73,9 +73,10 @@ pub fn World.step(edit self, hand: Hand?) {
 
   // From a person's first press on, no tool but theirs touches the beach, and their flags stay.
   spec is_pressed = hand?.is_pressed == true
+  spec is_acting = hand is some(held) and held.is_pressed and held.can_act()
   claim @is_claimed == (old @is_claimed or is_pressed)
   claim if @is_claimed {
-    @helper.hand is none and tools.apply.calls.size == if is_pressed { 1 } else { 0 }
+    @helper.hand is none and tools.apply.calls.size == if is_acting { 1 } else { 0 }
   }
 
   claim if @is_claimed and not is_pressed { @flags.size == old @flags.size }

@@ -325,7 +325,7 @@ fn World.slash(edit self, y: Up, to_y: Up) {
 }
 
 fn World.raise_keep(edit self, x: Across) {
-  for tool in [tools.Tool.tower, :tower, :spire] { @click(tool, F32(x), 119) }
+  for tool in [tools.Tool.tower, :tower, :spire] { @click(tool, F32(x.clamp(0, 239)), 119) }
 }
 
 test "whatever is cut off comes down, anywhere on the real beach and at any time of day" (

@@ -2,7 +2,7 @@
 import shading { Vec2, vec2 }
 import ../rules/beach { Beach }
 import ../rules/cell
-import ../rules/places { center, line }
+import ../rules/places { center, is_between_ends, line }
 import ../rules/dice { Dice }
 import ../rules/grid { Grid }
 import ../rules/handling { Spot }
@@ -22,12 +22,15 @@ pub table Tool | radius: F32 | mold: Mold? {
 
 pub data Hand { tool: Tool, at: Vec2, is_pressed: Bool }
 
+// A mold or a flag has nothing to stand on beyond the ends of the beach.
+pub fn Hand.can_act(self) -> Bool { is_between_ends(@at) or (@tool.mold is none and @tool != :flag) }
+
 // One step's worth of a drag. `is_new` is true in the step when the tool is first pressed.
 pub data Stroke { tool: Tool, from: Vec2, to: Vec2, is_new: Bool }
 
 pub fn Stroke.between(before: Hand?, after: Hand?) -> Stroke? {
   hand = try after
-  if not hand.is_pressed { return none }
+  if not hand.is_pressed or not hand.can_act() { return none }
   if before is some(last) and last.is_pressed and last.tool == hand.tool {
     return Stroke { tool: hand.tool, from: last.at, to: hand.at, is_new: false }
   }

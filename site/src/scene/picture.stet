@@ -84,6 +84,7 @@ fn draw_small_things(edit pass: RenderPass, world: World, light: Light) {
 
   for builder in [world.helper, world.person] {
     hand = builder.hand else continue
+    if not hand.can_act() { continue }
     cursor.draw(edit pass, hand, world.beach, light)
     props.tool(edit sketch, hand, light.time)
     if hand.tool == :flag and not hand.is_pressed {
