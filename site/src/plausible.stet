@@ -10,7 +10,8 @@ import ./rules/currents { Stream }
 import ./rules/grid { most_cells }
 import ./rules/overhangs { Joint, deepest_beam }
 
-// A window of an odd shape lets a person drop sand or plant a flag far outside the grid.
+// A window of an odd shape lets a person drop sand far outside the grid, and an older castle may
+// have a flag there.
 const farthest: F32 = 100_000
 
 // A chunk is lifted from inside the grid, and soon crumbles.

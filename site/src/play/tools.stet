@@ -23,7 +23,9 @@ pub table Tool | radius: F32 | mold: Mold? {
 pub data Hand { tool: Tool, at: Vec2, is_pressed: Bool }
 
 // A mold or a flag has nothing to stand on beyond the ends of the beach.
-pub fn Hand.can_act(self) -> Bool { is_between_ends(@at) or (@tool.mold is none and @tool != :flag) }
+pub fn Hand.can_act(self) -> Bool {
+  is_between_ends(@at) or (@tool.mold is none and @tool != :flag)
+}
 
 // One step's worth of a drag. `is_new` is true in the step when the tool is first pressed.
 pub data Stroke { tool: Tool, from: Vec2, to: Vec2, is_new: Bool }
