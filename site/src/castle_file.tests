@@ -1,31 +1,21 @@
-import shading { Vec2, vec2 }
-import ./play/tools { Hand, Tool }
+import shading { vec2 }
+import ./gestures { Gesture, Playable, Up }
+import ./play/tools { Tool }
 import ./rules/cell { Cell }
-import ./rules/day
 import ./rules/grid { Grid }
 import ./rules/survey { Survey }
 import ./world { World }
 
 const supply = World.empty().beach.supply
 
-fn drag(edit world: World, tool: Tool, from: Vec2, to: Vec2, steps: Int) {
-  for step in 0..=steps {
-    world.step(Hand { tool, at: from.mix(to, F32(step) / F32(max(steps, 1))), is_pressed: true })
-  }
-
-  world.step(none)
-}
-
 // A tower's head is falling, with a flag on it, and another tower is strained by a notch. So it has
 // some of everything that a file holds.
 fn busy_world() -> World {
   var world = World.empty()
-  for (tool, x) in [(Tool.tower, F32(50)), (:tower, 80), (:flag, 80)] {
-    drag(edit world, tool, vec2(x, 110), vec2(x, 110), 0)
-  }
+  for (tool, x) in [(Tool.tower, F32(50)), (:tower, 80), (:flag, 80)] { world.click(tool, x, 110) }
 
-  drag(edit world, :carve, vec2(65, 50.5), vec2(50, 50.5), 30)
-  drag(edit world, :carve, vec2(95, 50.5), vec2(76, 50.5), 30)
+  world.carve(vec2(65, 50.5), vec2(50, 50.5))
+  world.carve(vec2(95, 50.5), vec2(76, 50.5))
   world
 }
 
@@ -60,11 +50,8 @@ test "a head that's saved as it falls comes back just where it was, and goes on 
 
   var back = opened(write(world.snapshot()))
   is_same = back.snapshot() == world.snapshot()
-  for _ in 0..10 * day.steps_per_second {
-    world.step(none)
-    back.step(none)
-  }
-
+  world.leave(10)
+  back.leave(10)
   is_still_same = back.snapshot() == world.snapshot()
   expect is_same and is_still_same
 }
@@ -80,11 +67,8 @@ test "a day that's held, or has been, comes back so, and its waves go on just as
   expect reads_back(world)
 
   var back = opened(write(world.snapshot()))
-  for _ in 0..day.steps_per_second {
-    world.step(none)
-    back.step(none)
-  }
-
+  world.leave(1)
+  back.leave(1)
   is_same = back.snapshot() == world.snapshot()
   expect is_same
 }
@@ -98,20 +82,15 @@ test "a castle from before the day could be held opens as it was, with the day r
   expect beach.pail.grains == 186_581 and beach.sand.at(80, 50).packing() == 100
 }
 
-// A window of an odd shape shows far more than the grid.
-type Across = Int where -300 <= it <= 245
-type Up = Int where -100 <= it <= 400
 type Steps = Int where 0 <= it <= 3
-data Gesture { tool: Tool, x: Across, y: Up, to_x: Across, to_y: Up, steps: Steps }
 
-test "whatever play leads to reads back as it was" (gestures: [Gesture; 5], cut: Up) {
+test "whatever play leads to reads back as it was" (gestures: [(Gesture, Steps); 5], cut: Up) {
   set_time_limit(10m)
   var world = World.empty()
-  drag(edit world, :tower, vec2(80, 110), vec2(80, 110), 0)
-  drag(edit world, :carve, vec2(-5, F32(cut)), vec2(245, F32(cut)), 1)
-  for it in gestures {
-    (from, to) = (vec2(F32(it.x), F32(it.y)), vec2(F32(it.to_x), F32(it.to_y)))
-    drag(edit world, it.tool, from, to, it.steps)
+  world.click(:tower, 80, 110)
+  world.slash(cut, cut)
+  for (gesture, steps) in gestures {
+    world.perform(gesture, steps)
     expect reads_back(world)
   }
 }
@@ -120,7 +99,7 @@ test "the whole beach reads back all through its fall, when it's cut off the bed
   set_time_limit(10m)
   var world = World.with_castle()
   expect reads_back(world)
-  drag(edit world, :carve, vec2(-5, 2), vec2(245, 2), 1)
+  world.slash(2, 2)
   var most_clods = 0
   for _ in 0..60 {
     world.step(none)
@@ -133,7 +112,7 @@ test "the whole beach reads back all through its fall, when it's cut off the bed
 
 fn carve_slots(edit world: World, y: Int) {
   for x in 11..=131 by 15 {
-    drag(edit world, :carve, vec2(F32(x), F32(y)), vec2(F32(x + 10), F32(y)), 20)
+    world.drag(:carve, vec2(F32(x), F32(y)), vec2(F32(x + 10), F32(y)), steps: 20)
   }
 }
 
@@ -141,16 +120,16 @@ fn carve_slots(edit world: World, y: Int) {
 pub fn slotted_wall() -> World {
   var world = World.empty()
   world.toggle_hold()
-  for y in [F32(38), 34, 31] { drag(edit world, :scoop, vec2(0, y), vec2(150, y), 400) }
-  for y in [F32(26), 22, 18] { drag(edit world, :scoop, vec2(175, y), vec2(225, y), 200) }
-  for _ in 0..30 * day.steps_per_second { world.step(none) }
+  for y in [F32(38), 34, 31] { world.drag(:scoop, vec2(0, y), vec2(150, y), steps: 400) }
+  for y in [F32(26), 22, 18] { world.drag(:scoop, vec2(175, y), vec2(225, y), steps: 200) }
+  world.leave(30)
   for level in 0..4 {
-    for x in [F32(21), 49, 77, 105, 133] { drag(edit world, :wall, vec2(x, 115), vec2(x, 115), 0) }
+    for x in [F32(21), 49, 77, 105, 133] { world.click(:wall, x, 115) }
     for row in [12, 9, 6, 3, 0] { carve_slots(edit world, 28 + 18 * level + row) }
   }
 
   carve_slots(edit world, 43)
-  for _ in 0..5 * day.steps_per_second { world.step(none) }
+  world.leave(5)
   world
 }
 
@@ -387,7 +366,7 @@ test "a file that's been edited right up to the limits can be played, and keeps 
 ) {
   set_time_limit(10m)
   var world = opened(far_fetched(patches, reaches))
-  drag(edit world, tool, vec2(F32(patches[0].x), F32(patches[0].y)), vec2(239, 119), 5)
+  world.drag(tool, vec2(F32(patches[0].x), F32(patches[0].y)), vec2(239, 119), steps: 5)
   expect world.beach.sand.cells.sum(here => here.grains)
       + world.beach.falling.sum(clod => clod.load.grains)
       + world.beach.tumbling.sum(chunk => chunk.pieces.sum(piece => piece.load.grains))

@@ -1,32 +1,13 @@
-import shading { Vec2, vec2 }
+import shading { vec2 }
+import ./gestures { Playable }
 import ./play/tools { Tool }
-import ./rules/day
 
 fn empty_game() -> Game { Game(World.empty()) }
 
-fn Game.leave(edit self, seconds: Int) {
-  for _ in 0..seconds * day.steps_per_second { @step(none) }
-}
-
-fn Game.press(edit self, tool: Tool, at: Vec2) { @step(Hand { tool, at, is_pressed: true }) }
-
-fn Game.click(edit self, tool: Tool, x: F32, y: F32) {
-  @press(tool, vec2(x, y))
-  @step(none)
-}
-
-// One drag of the knife, which lasts for half a second, and isn't released.
-fn Game.cut(edit self, from: Vec2, to: Vec2) {
-  for step in 0..=30 { @press(:carve, from.mix(to, F32(step) / 30)) }
-}
-
 // It drops the head of a tower at x = 80.
-fn Game.slip(edit self) {
-  @cut(vec2(95, 50.5), vec2(76, 50.5))
-  @step(none)
-}
+fn Game.slip(edit self) { @carve(vec2(95, 50.5), vec2(76, 50.5)) }
 
-fn Game.cut_the_sky(edit self) { @cut(vec2(150, 100), vec2(160, 100)) }
+fn Game.press_along_the_sky(edit self) { @press_along(:carve, vec2(150, 100), vec2(160, 100)) }
 
 fn Game.now(self) -> Snapshot { @world.snapshot() }
 
@@ -62,8 +43,8 @@ test "a slip, a flag and a tower are taken back one at a time, and redone" {
   game.leave(1)
   expect game.undo()
   expect game.is_at(before_slip)
-  game.cut_the_sky()
-  game.step(none)
+  game.press_along_the_sky()
+  game.release()
   expect game.history.can_redo()
   game.click(:flag, 40, 110)
   expect not game.history.can_redo()
@@ -126,7 +107,7 @@ test "a mold or a flag that's pressed beyond the end isn't set down by dragging 
 test "a mold that there's too little sand for isn't remembered" {
   var game = empty_game(), turned_out = 0
   while game.world.person.outcome != :needs_sand {
-    game.step(none)
+    game.release()
     game.press(:tower, vec2(F32(20 + 20 * turned_out), 110))
     if game.world.person.outcome == :worked { turned_out += 1 }
   }
@@ -138,7 +119,7 @@ test "a drag is one press, even if the tool changes, and can be taken back befor
   var game = empty_game()
   game.click(:tower, 80, 110)
   before = game.now()
-  game.cut(vec2(95, 50.5), vec2(84, 50.5))
+  game.press_along(:carve, vec2(95, 50.5), vec2(84, 50.5))
   game.press(:flag, vec2(84, 50.5))
   expect game.undo()
   expect game.is_at(before) and game.history.past.size == 1
@@ -147,7 +128,7 @@ test "a drag is one press, even if the tool changes, and can be taken back befor
 test "taking back a drag that has changed nothing leaves the press before it" {
   var game = empty_game()
   game.click(:tower, 80, 110)
-  game.cut_the_sky()
+  game.press_along_the_sky()
   expect not game.undo()
   expect game.has_head() and not game.history.can_redo()
   expect game.undo()
@@ -193,9 +174,9 @@ test "holding the day isn't remembered, forgets nothing to redo, and ends no dra
   expect game.history.can_redo()
 
   game.redo()
-  game.cut(vec2(95, 50.5), vec2(86, 50.5))
+  game.press_along(:carve, vec2(95, 50.5), vec2(86, 50.5))
   game.toggle_hold()
-  game.cut(vec2(86, 50.5), vec2(84, 50.5))
+  game.press_along(:carve, vec2(86, 50.5), vec2(84, 50.5))
   expect game.history.past.size == 2
 }
 

@@ -1,30 +1,15 @@
 import shading { Vec2 }
+import ./gestures { Gesture, Playable }
 import ./rules/grid
 import ./rules/landing
 import ./rules/sandbox { block, packed, sandbox }
 
-fn World.leave(edit self, seconds: Int) {
-  for _ in 0..seconds * day.steps_per_second { @step(none) }
-}
+pub fn world_on(take beach: Beach) -> World { World { beach } }
 
 fn empty_at(second: Size) -> World {
   steps = second * day.steps_per_second
   sand = shore.untouched(Weather.at(steps).tide)
-  World { beach: Beach(sand, pail: handling.damp_sand(first_pail), steps: steps) }
-}
-
-fn World.click(edit self, tool: tools.Tool, x: F32, y: F32) {
-  @step(Hand { tool, at: vec2(x, y), is_pressed: true })
-  @step(none)
-}
-
-// One drag of the knife, which lasts for half a second.
-fn World.carve(edit self, from: Vec2, to: Vec2) {
-  for step in 0..=30 {
-    @step(Hand { tool: :carve, at: from.mix(to, F32(step) / 30), is_pressed: true })
-  }
-
-  @step(none)
+  world_on(Beach(sand, pail: handling.damp_sand(first_pail), steps: steps))
 }
 
 test "each of the friend's castles goes up without a collapse" {
@@ -216,9 +201,7 @@ fn foot_after_high_tide(has_moat: Bool) -> Int {
   var world = empty_at(140)
   world.click(:tower, 100, 50)
   if has_moat {
-    for step in 0..60 {
-      world.step(Hand { tool: :scoop, at: vec2(120 + F32(step) / 4, 35), is_pressed: true })
-    }
+    world.drag(:scoop, vec2(120, 35), vec2(134.75, 35), steps: 59)
   }
 
   world.leave(30)
@@ -308,37 +291,33 @@ test "a tower that's left through two sunrises keeps its flag and its postcard" 
 
 // ## What's cut off comes down
 
-type Across = Int where -5 <= it <= 245
+type Column = Int where 0 <= it < grid.max_width
 type Up = Int where -5 <= it <= 125
 type Second = Int where 0 <= it < day.seconds_per_day
-data Gesture { tool: tools.Tool, x: Across, y: Up, to_x: Across, to_y: Up }
 
-fn World.drag(edit self, gesture: Gesture) {
-  (from, to) = (vec2(F32(gesture.x), F32(gesture.y)), vec2(F32(gesture.to_x), F32(gesture.to_y)))
-  @step(none)
-  for at in [from, to] { @step(Hand { tool: gesture.tool, at, is_pressed: true }) }
+fn World.raise_keep(edit self, x: Column) {
+  for tool in [tools.Tool.tower, :tower, :spire] { @click(tool, F32(x), 119) }
 }
 
-// One slash from end to end, which cuts off all that's above it.
-fn World.slash(edit self, y: Up, to_y: Up) {
-  @drag(Gesture { tool: :carve, x: -5, y, to_x: 245, to_y })
-}
+// Builds, plays the gestures on the beach or just off it, and cuts off the top of what's left.
+fn World.wreck(edit self, keep: Column, drawn: [Gesture], cut: (Up, Up)) {
+  @raise_keep(keep)
+  for gesture in drawn {
+    @perform(gesture.within(across: (-5, 245), up: (-5, 125)), steps: 1)
+  }
 
-fn World.raise_keep(edit self, x: Across) {
-  for tool in [tools.Tool.tower, :tower, :spire] { @click(tool, F32(x.clamp(0, 239)), 119) }
+  @slash(cut.0, cut.1)
 }
 
 test "whatever is cut off comes down, anywhere on the real beach and at any time of day" (
   second: Second,
-  keep: Across,
+  keep: Column,
   gestures: [Gesture; 4],
   cut: (Up, Up),
 ) {
   set_time_limit(10m)
   var world = empty_at(second)
-  world.raise_keep(keep)
-  for gesture in gestures { world.drag(gesture) }
-  world.slash(cut.0, cut.1)
+  world.wreck(keep, gestures, cut)
   landing.expect_all_to_land(edit world.beach)
 }
 
@@ -448,15 +427,13 @@ test "the friend starts once on the next castle, even if the day is held right a
 
 test "whatever is cut off comes down while the day is held, at any time of day" (
   second: Second,
-  keep: Across,
+  keep: Column,
   gestures: [Gesture; 4],
   cut: (Up, Up),
 ) {
   set_time_limit(10m)
   var world = held_at(second)
-  world.raise_keep(keep)
-  for gesture in gestures { world.drag(gesture) }
-  world.slash(cut.0, cut.1)
+  world.wreck(keep, gestures, cut)
   landing.expect_all_to_land(edit world.beach)
   expect world.beach.steps == second * day.steps_per_second
 }

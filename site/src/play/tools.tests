@@ -1,6 +1,8 @@
+import ../gestures { Gesture, Playable }
 import ../rules/cell { Load }
 import ../rules/landing
 import ../rules/sandbox { block, loose, sandbox }
+import ../world { World, world_on }
 
 const ground = 34
 
@@ -9,41 +11,25 @@ fn flat_beach(pail: Size = 60_000, wetness: Int = 30) -> Beach {
   Beach(sand, pail: Load { grains: pail, water: pail * cell.grain_volume * wetness / 100 })
 }
 
-fn drag(edit beach: Beach, tool: Tool, from: Vec2, to: Vec2, steps: Int) {
-  var dice = Dice(1)
-  for step in 0..steps {
-    (before, after) =
-      (from.mix(to, F32(step) / F32(steps)), from.mix(to, F32(step + 1) / F32(steps)))
-    _ = apply(edit beach, edit dice, Stroke { tool, from: before, to: after, is_new: step == 0 })
-    beach.step()
-  }
-}
+fn height(world: World, x: Int) -> Int { world.beach.sand.floor_at(x, grid.height) - ground }
 
-fn click(edit beach: Beach, tool: Tool, at: Vec2) { drag(edit beach, tool, at, at, 1) }
-
-fn leave(edit beach: Beach, seconds: Int) {
-  for _ in 0..seconds * 60 { beach.step() }
-}
-
-fn height(beach: Beach, x: Int) -> Int { beach.sand.floor_at(x, grid.height) - ground }
-
-fn with_tower(wetness: Int = 30) -> Beach {
-  var beach = flat_beach(wetness: wetness)
-  click(edit beach, :tower, vec2(12, 90))
-  beach
+fn with_tower(wetness: Int = 30) -> World {
+  var world = world_on(flat_beach(wetness: wetness))
+  world.click(:tower, 12, 90)
+  world
 }
 
 test "molds stack, and stand" {
-  var beach = with_tower()
-  click(edit beach, :spire, vec2(10, 90))
-  leave(edit beach, 3)
-  expect (height(beach, 10), height(beach, 19)) == (32 + 26, 32)
+  var world = with_tower()
+  world.click(:spire, 10, 90)
+  world.leave(3)
+  expect (height(world, 10), height(world, 19)) == (32 + 26, 32)
 }
 
 test "a tower of dry sand or of soaked sand loses its shape" {
-  var beach = with_tower(wetness: each(0, 100))
-  leave(edit beach, 3)
-  expect height(beach, 20) < 15
+  var world = with_tower(wetness: each(0, 100))
+  world.leave(3)
+  expect height(world, 20) < 15
 }
 
 test "a mold isn't turned out unless the pail can fill it" {
@@ -54,53 +40,47 @@ test "a mold isn't turned out unless the pail can fill it" {
 }
 
 test "one quick slash of the knife drops the top of a tower" {
-  var beach = with_tower()
-  drag(edit beach, :carve, vec2(0, 45), vec2(30, 52), 1)
-  expect beach.tumbling.size == 1 and beach.tumbling[0].pieces.size > 200
+  var world = with_tower()
+  world.drag(:carve, vec2(0, 45), vec2(30, 52), steps: 1)
+  expect world.beach.tumbling.size == 1 and world.beach.tumbling[0].pieces.size > 200
 }
 
 test "a ledge that's heaped out from a tower stands if it's short, and falls if it's long" {
-  var beach = with_tower()
-  drag(edit beach, :heap, vec2(17, 50), vec2(22, 50), 20)
-  leave(edit beach, 1)
-  expect beach.sand.is_solid(23, 50)
-  drag(edit beach, :heap, vec2(22, 50), vec2(34, 50), 40)
-  expect not beach.sand.is_solid(23, 50)
+  var world = with_tower()
+  world.drag(:heap, vec2(17, 50), vec2(22, 50), steps: 20)
+  world.leave(1)
+  expect world.beach.sand.is_solid(23, 50)
+  world.drag(:heap, vec2(22, 50), vec2(34, 50), steps: 40)
+  expect not world.beach.sand.is_solid(23, 50)
 }
 
 test "sand that's let go in the air falls in a heap, which can be scooped up again" {
-  var beach = flat_beach(pail: 2000)
-  drag(edit beach, :heap, vec2(25, 60), vec2(25, 60), 30)
-  leave(edit beach, 3)
-  expect beach.pail.grains == 0 and height(beach, 25) is 4..=7
-  drag(edit beach, :scoop, vec2(25, 46), vec2(25, 38), 30)
-  expect beach.pail.grains > 1200 and height(beach, 25) <= 0
+  var world = world_on(flat_beach(pail: 2000))
+  world.drag(:heap, vec2(25, 60), vec2(25, 60), steps: 30)
+  world.leave(3)
+  expect world.beach.pail.grains == 0 and height(world, 25) is 4..=7
+  world.drag(:scoop, vec2(25, 46), vec2(25, 38), steps: 30)
+  expect world.beach.pail.grains > 1200 and height(world, 25) <= 0
 }
 
 test "a short spray saves a drying tower, and a long one soaks it" {
-  var beach = with_tower(wetness: 9)
-  drag(edit beach, :spray, vec2(12, 55), vec2(12, 55), 60)
-  expect cell.dampness(beach.sand.at(12, 55).wetness()) == :damp
-  drag(edit beach, :spray, vec2(12, 55), vec2(12, 55), 300)
-  expect cell.dampness(beach.sand.at(12, 55).wetness()) == :soaked
+  var world = with_tower(wetness: 9)
+  world.drag(:spray, vec2(12, 55), vec2(12, 55), steps: 60)
+  expect cell.dampness(world.beach.sand.at(12, 55).wetness()) == :damp
+  world.drag(:spray, vec2(12, 55), vec2(12, 55), steps: 300)
+  expect cell.dampness(world.beach.sand.at(12, 55).wetness()) == :soaked
 }
-
-type Reach = Int where -10 <= it <= 130
-data Gesture { tool: Tool, x: Reach, y: Reach, to_x: Reach, to_y: Reach }
 
 test "whatever is done with the tools, the falling sand all comes down" (gestures: [Gesture; 6]) {
   set_time_limit(120s)
-  var beach = with_tower()
-  for each in gestures {
-    drag(
-      edit beach,
-      each.tool,
-      vec2(F32(each.x) / 2, F32(each.y)),
-      vec2(F32(each.to_x) / 2, F32(each.to_y)),
-      4,
-    )
+  var world = with_tower()
+  for drawn in gestures {
+    // This beach is narrow, so these go by half a cell across it.
+    gesture = drawn.within(across: (-10, 130), up: (-10, 130))
+    world.drag(gesture.tool, gesture.from() * vec2(0.5, 1), gesture.to() * vec2(0.5, 1), steps: 4)
   }
 
+  var beach = copy world.beach
   landing.expect_all_to_land(edit beach)
 
   in_the_air = beach.falling.sum(clod => clod.load.grains)

@@ -1,7 +1,7 @@
 import ./cell { Cell }
 import ./sandbox { Block, air, block, loose, packed, sandbox, water }
 
-fn Beach.run(edit self, seconds: Int) {
+fn Beach.leave(edit self, seconds: Int) {
   for _ in 0..seconds * day.steps_per_second { @step() }
 }
 
@@ -13,7 +13,7 @@ test "a ledge that's too long cracks off whole, and ends as rubble with every gr
   beach.step()
   expect beach.tumbling.size == 1 and beach.tumbling[0].pieces.size > 100
 
-  beach.run(5)
+  beach.leave(5)
   expect beach.sand.floor_at(4, grid.height) == 64
   expect beach.sand.floor_at(22, grid.height) is 36..=42
   expect beach.sand.cells.sum(each => each.grains) == 40 * 34 * 40 + 300 * 50
@@ -21,7 +21,7 @@ test "a ledge that's too long cracks off whole, and ends as rubble with every gr
 
 test "a hole that's dug below the water table fills up to it" {
   var beach = Beach(sandbox(40, [block(0, 0, 40, 26, packed(40)), block(0, 21, 36, 5, air)]))
-  beach.run(8)
+  beach.leave(8)
   expect beach.sand.at(2, 21) == water and beach.sand.at(2, 22) == water
   expect beach.sand.at(2, 24) == air
 }
@@ -41,7 +41,7 @@ fn with_ledge(of: Cell, second: Size = 0, extra: [Block] = []) -> Beach {
 fn Beach.has_ledge(self) -> Bool { @sand.is_solid(20, 61) }
 
 fn stands_a_second(take beach: Beach) -> Bool {
-  beach.run(1)
+  beach.leave(1)
   beach.has_ledge()
 }
 
@@ -61,7 +61,7 @@ test "a ledge that's too long isn't saved by piling loose sand on it, dry or dam
 test "the sun dries a ledge until it falls, unless it's night or the ledge is misted" {
   set_time_limit(120s)
   var sunlit = with_ledge(packed(21)), moonlit = with_ledge(packed(21), second: day.sunset_second)
-  sunlit.run(10)
+  sunlit.leave(10)
   expect sunlit.has_ledge()
 
   var misted = copy sunlit
@@ -69,15 +69,15 @@ test "the sun dries a ledge until it falls, unless it's night or the ledge is mi
     for y in 40..64 { misted.moisten(Spot { x, y }, 300) }
   }
 
-  sunlit.run(20)
-  misted.run(20)
-  moonlit.run(30)
+  sunlit.leave(20)
+  misted.leave(20)
+  moonlit.leave(30)
   expect (sunlit.has_ledge(), misted.has_ledge(), moonlit.has_ledge()) == (false, true, true)
 }
 
 test "soaked sand in the pail drains as time passes, and keeps its grains" {
   var beach = Beach(sandbox(2, []), pail: Load { grains: 5000, water: 300_000 })
-  beach.run(50)
+  beach.leave(50)
   expect (beach.pail.grains, beach.pail.wetness()) == (5000, 32)
 }
 
@@ -87,10 +87,10 @@ test "a ledge that the sun would bring down stands for as long as the day is hel
   set_time_limit(120s)
   var beach = with_ledge(packed(21))
   beach.toggle_hold()
-  beach.run(60)
+  beach.leave(60)
   expect beach.has_ledge()
   beach.toggle_hold()
-  beach.run(30)
+  beach.leave(30)
   expect not beach.has_ledge()
 }
 
