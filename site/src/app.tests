@@ -10,6 +10,13 @@ test "a browser with no GPU is told so" {
   expect open_tab("/").is_visible("This page needs a browser that has WebGPU.")
 }
 
+// The tests find places by the page's own camera, so this holds that to what they were written for.
+test "a window of 720 by 450 shows the beach from end to end, at three pixels to a cell" {
+  set_time_limit(10m)
+  tab = open_beach()
+  expect in_window(tab, 0, 137.5) == (0.0, 0.0) and in_window(tab, 240, -12.5) == (720.0, 450.0)
+}
+
 test "the first screen shows a castle and the bay at noon" {
   set_time_limit(10m)
   tab = open_beach()
@@ -93,7 +100,7 @@ fn open_with_knife() -> BrowserTab {
 }
 
 fn touch(tab: BrowserTab, x: F64, y: F64, finger: Int) {
-  (left, top) = in_window(x, y)
+  (left, top) = in_window(tab, x, y)
   tab.finger_down(css("#beach"), left, top, finger: finger)
 }
 

@@ -1,5 +1,7 @@
 // How the page's tests play on the beach, and read it back.
+import codec
 import test_tabs { BrowserTab, TestColor, becomes_true, css, open_blank_tab, role, wait }
+import ../scene/view
 
 const window_width = 720
 const window_height = 450
@@ -14,22 +16,31 @@ pub fn open_beach(browser: Str = "tab") -> BrowserTab {
   tab
 }
 
-pub fn look(tab: BrowserTab) {
+// Draws for this long, which has to cover two frames.
+pub fn look(tab: BrowserTab, time: Duration = 40ms) {
   tab.set_gpu_drawing(true)
-  wait(40ms)
+  wait(time)
   tab.set_gpu_drawing(false)
 }
 
-// Where a place on the beach is in the window, which shows 240 by 150 cells at 3 pixels each.
-pub fn in_window(x: F64, y: F64) -> (F64, F64) { (x * 3.0, (137.5 - y) * 3.0) }
+// Two frames, at the rate that `open_empty_beach` sets.
+pub const two_slow_frames = 100ms
+
+// The pixel that shows a place on the beach, in a window of any shape.
+pub fn in_window(tab: BrowserTab, x: F64, y: F64) -> (F64, F64) {
+  window = tab.bounding_box(css("#beach"))
+  camera = view.camera(F32(window.width / window.height))
+  cell = window.width / F64(camera.size.x)
+  ((x - F64(camera.top_left.x)) * cell, (F64(camera.top_left.y) - y) * cell)
+}
 
 pub fn color(tab: BrowserTab, x: F64, y: F64) -> TestColor {
-  (left, top) = in_window(x, y)
+  (left, top) = in_window(tab, x, y)
   tab.color_at(css("#beach"), left, top)
 }
 
 pub fn point(tab: BrowserTab, x: F64, y: F64) {
-  (left, top) = in_window(x, y)
+  (left, top) = in_window(tab, x, y)
   tab.point_at(css("#beach"), left, top)
 }
 
@@ -123,6 +134,25 @@ pub fn save(tab: BrowserTab) -> List<u8> {
 pub fn open_file(tab: BrowserTab, contents: [u8]) {
   tab.add_file("chosen", "application/octet-stream", contents)
   tab.type(css("input[type=file]"), "chosen")
+  wait(200ms)
+}
+
+// Beaches are already kept under these keys, so the tests don't take them from keeping.stet.
+pub const stored_beach = "just-damp-enough.beach"
+const stored_keeper = "just-damp-enough.keeper"
+
+pub fn kept(tab: BrowserTab) -> List<u8>? {
+  codec.from_base64(try tab.stored(:local, stored_beach))
+}
+
+pub fn store_beach(tab: BrowserTab, file: [u8]) {
+  tab.store(:local, stored_beach, codec.base64(file))
+}
+
+pub fn use_another_tab(tab: BrowserTab) { tab.store(:local, stored_keeper, "another tab") }
+
+pub fn reload(tab: BrowserTab) {
+  tab.reload()
   wait(200ms)
 }
 

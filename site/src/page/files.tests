@@ -1,8 +1,8 @@
-import codec
 import test_tabs { BrowserTab, becomes_true, css, wait }
 import ./driving {
   all_stored, ask, figures, grains_in_pail, is_held, is_packed, is_paused, look, note, open_beach,
-  open_empty_beach, open_file, save, set_down, start_over, take_toasts,
+  open_empty_beach, open_file, reload, save, set_down, start_over, store_beach, take_toasts,
+  use_another_tab,
 }
 
 with test_tabs
@@ -78,9 +78,8 @@ test "a wall of 189 slots that's saved opens exactly, once the question is agree
   set_time_limit(20m)
   tab = open_beach()
   carved = castle_file.write(castle_file.slotted_wall().snapshot())
-  tab.store(:local, "just-damp-enough.beach", codec.base64(carved))
-  tab.reload()
-  wait(200ms)
+  store_beach(tab, carved)
+  reload(tab)
   (file, shown) = (save(tab), figures(tab))
   start_over(tab)
   open_file(tab, file)
@@ -100,7 +99,7 @@ test "declining a fine castle changes nothing, and no other file is asked about"
   tab = open_empty_beach()
   for x in [80.0, 40.0] { set_down(tab, "Tower", x) }
   for button in ["Pause", "Undo"] { ask(tab, button) }
-  tab.store(:local, "just-damp-enough.keeper", "another tab")
+  use_another_tab(tab)
   (tower, stored) = (save(tab), all_stored(tab))
   for is_by_key in [false, true] {
     open_file(tab, lattice)

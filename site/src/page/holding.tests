@@ -2,7 +2,7 @@ import test_tabs { BrowserTab, css, open_tab, wait }
 import ../castle_file
 import ./driving {
   ask, color, figures, is_held, is_paused, look, open_beach, open_empty_beach, open_file, point,
-  readings, save, set_down, start_over,
+  readings, save, set_down, start_over, two_slow_frames,
 }
 
 with test_tabs
@@ -81,10 +81,10 @@ test "the sun stays put in the picture while the day is held, and the scenery mo
   set_time_limit(10m)
   tab = open_empty_beach()
   ask(tab, "Hold the day")
-  look(tab)
+  look(tab, two_slow_frames)
   sail = color(tab, 203.5, 59.5)
   wait(20s)
-  look(tab)
+  look(tab, two_slow_frames)
   sun = color(tab, 103, 111.5)
   expect sun.r > 230 and sun.g > 230
   expect sail.r > 200 and color(tab, 203.5, 59.5).r < 150

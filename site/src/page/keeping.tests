@@ -2,8 +2,9 @@ import test_tabs { BrowserTab, open_tab, wait }
 import ../rules/day
 import ../snapshot { Snapshot }
 import ./driving {
-  all_stored, ask, figures, grains_in_pail, is_held, is_packed, is_paused, note, open_beach,
-  open_empty_beach, open_file, point, save, set_down, slip, start_over, take_toasts, use_tool,
+  all_stored, ask, figures, grains_in_pail, is_held, is_packed, is_paused, kept, note, open_beach,
+  open_empty_beach, open_file, point, reload, save, set_down, slip, start_over, store_beach,
+  stored_beach, take_toasts, use_another_tab, use_tool,
 }
 
 with test_tabs
@@ -11,13 +12,6 @@ with test_tabs
 const supply = World.empty().beach.supply
 
 fn moment_in(file: [u8]) -> Snapshot { castle_file.read(file, supply) }
-
-fn kept(tab: BrowserTab) -> List<u8>? { codec.from_base64(try tab.stored(:local, beach_key)) }
-
-fn reload(tab: BrowserTab) {
-  tab.reload()
-  wait(200ms)
-}
 
 // The friend has gates left to carve in the opening castle, and what they carve goes into the pail.
 fn is_first_visit(tab: BrowserTab) -> Bool {
@@ -79,7 +73,7 @@ test "the friend stays away from a beach that's undone and reloaded, until it's 
     expect before_dawn.world.helper.hand is none
   }
 
-  tab.store(:local, beach_key, codec.base64(castle_file.write(before_dawn.world.snapshot())))
+  store_beach(tab, castle_file.write(before_dawn.world.snapshot()))
   reload(tab)
   ask(tab, "Go on")
   wait(10s)
@@ -223,13 +217,12 @@ test "a key or a button replaces the kept beach if it does something, and never 
   deeds: [Deed; 4],
 ) {
   set_time_limit(10m)
-  newer = codec.base64(castle_file.older_file)
   tab = open_tab("/")
-  tab.store(:local, beach_key, codec.base64(castle_file.still_beach_at(0)))
+  store_beach(tab, castle_file.still_beach_at(0))
   tab.reload()
   for turn, deed in deeds {
-    tab.store(:local, beach_key, newer)
-    tab.store(:local, keeper_key, "another tab")
+    store_beach(tab, castle_file.older_file)
+    use_another_tab(tab)
     (before, stored) = (state_of(tab), all_stored(tab))
     deed.perform(tab, turn)
     after = state_of(tab)
@@ -268,7 +261,7 @@ test "a kept beach that has a flaw is owned up to, and the page opens as on a fi
   ]
 
   for (text, flaw) in flawed {
-    tab.store(:local, beach_key, text)
+    tab.store(:local, stored_beach, text)
     reload(tab)
     expect take_toasts(tab) == ["The beach that this browser kept {flaw}, so here's a new one."]
     expect kept(tab) is none and not is_paused(tab)

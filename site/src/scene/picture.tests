@@ -3,7 +3,8 @@ import test_tabs { BrowserTab, TestColor, css, wait }
 import ../castle_file
 import ../life/flags { Flag }
 import ../page/driving {
-  figures, is_red, is_sand, is_sky, open_empty_beach, open_file, take_toasts, use_tool,
+  color, figures, is_red, is_sand, is_sky, look, open_empty_beach, open_file, take_toasts,
+  two_slow_frames, use_tool,
 }
 import ../play/silhouette { Silhouette }
 import ../rules/beach { Beach }
@@ -13,35 +14,20 @@ import ../snapshot { Snapshot }
 
 with test_tabs
 
-// It draws two frames, at the rate of an empty beach's tab.
-fn look(tab: BrowserTab) {
-  tab.set_gpu_drawing(true)
-  wait(100ms)
-  tab.set_gpu_drawing(false)
-}
-
-// The color of a place on the beach, in a window of any shape.
-fn color(tab: BrowserTab, x: F32, y: F32) -> TestColor {
-  window = tab.bounding_box(css("#beach"))
-  camera = view.camera(F32(window.width / window.height))
-  uv = (vec2(x, y) - camera.top_left) / camera.size
-  tab.color_at(css("#beach"), F64(uv.x) * window.width, F64(uv.y) * window.height)
-}
-
 test "a tower that reaches the top has sky over it, and its flag stands against that" {
   set_time_limit(10m)
   tab = open_empty_beach()
   for _ in 0..3 { use_tool(tab, "Tower", 90, 130) }
   wait(600ms)
   expect figures(tab)[2..] == ["145,155 grains, damp", "Finest moment: 699"]
-  look(tab)
+  look(tab, two_slow_frames)
   expect is_sand(color(tab, 90, 115))
   expect is_sky(color(tab, 90, 125)) and is_sky(color(tab, 90, 135))
 
   use_tool(tab, "Flag", 90, 135)
   tab.click("Carve")
   tab.resize(390, 800)
-  look(tab)
+  look(tab, two_slow_frames)
   expect is_sand(color(tab, 90, 115)) and is_sky(color(tab, 90, 180))
   expect is_red(color(tab, 88.8, 126.3)) and is_sky(color(tab, 93, 126.3))
 }
@@ -55,7 +41,7 @@ fn click_pixel(tab: BrowserTab, tool: Str, left: F64, top: F64) {
 }
 
 fn pixels(tab: BrowserTab, places: [(F64, F64)]) -> List<TestColor> {
-  look(tab)
+  look(tab, two_slow_frames)
   places.map(((left, top)) => tab.color_at(css("#beach"), left, top))
 }
 
@@ -119,7 +105,7 @@ fn show(tab: BrowserTab, sand: Grid, flags: [Flag], second: Size) {
   beach = Beach(sand, pail: pail, steps: second * day.steps_per_second)
   open_file(tab, castle_file.write(Snapshot { beach, flags, finest: Silhouette.of(sand, 0) }))
   expect take_toasts(tab).is_empty()
-  look(tab)
+  look(tab, two_slow_frames)
 }
 
 // Places all over the window that are outside the grid, from just beyond its edges to far away.
@@ -148,10 +134,12 @@ test "nothing that's built or dug shows outside the beach, by day, at night or i
   for (second, shows_moisture) in [(Size(0), false), (240, false), (0, true)] {
     if shows_moisture { tab.press("m") }
     show(tab, untouched, [], second)
-    scenery = places.map(at => color(tab, at.x, at.y))
+    scenery = places.map(at => color(tab, F64(at.x), F64(at.y)))
     inside = color(tab, 88, 116)
     show(tab, worked_to_the_edges(untouched), [stray_flag], second)
     expect color(tab, 88, 116) != inside
-    for i, at in places { expect (at, color(tab, at.x, at.y)) == (at, scenery[i]) }
+    for i, at in places {
+      expect (at, color(tab, F64(at.x), F64(at.y))) == (at, scenery[i])
+    }
   }
 }
