@@ -1,7 +1,7 @@
 import test_tabs { BrowserTab, becomes_true, css, open_tab, wait }
 import ./page/driving {
-  color, grains_in_pail, in_window, is_red, is_sand, is_sky, look, open_beach, point, readings,
-  use_tool,
+  ask, color, grains_in_pail, in_window, is_red, is_sand, is_sky, look, open_beach,
+  open_empty_beach, point, readings, take_toasts, two_slow_frames, use_tool,
 }
 
 with test_tabs
@@ -55,6 +55,27 @@ test "a mold shows its ghost, turns out a tower, and asks for sand when the pail
   expect not tab.is_visible(plea)
   for x in [200.0, 220.0] { use_tool(tab, "Tower", x, 80) }
   expect tab.is_visible(plea)
+}
+
+test "a mold's preview turns red when the pail can't fill it, and an empty pail is told of once" {
+  set_time_limit(10m)
+  tab = open_empty_beach()
+  ask(tab, "Hold the day")
+  for x in 15..=155 by 20 { use_tool(tab, "Tower", F64(x), 90) }
+  point(tab, 210, 90)
+  look(tab, two_slow_frames)
+  pale = color(tab, 210, 35)
+  expect grains_in_pail(tab) == 25_635 and pale.g > pale.r > 120
+
+  use_tool(tab, "Tower", 175, 90)
+  point(tab, 210, 90)
+  look(tab, two_slow_frames)
+  red = color(tab, 210, 35)
+  expect grains_in_pail(tab) == 2828 and red.r > red.g and red.r > red.b
+
+  use_tool(tab, "Heap", 210, 90, hold: 2s)
+  expect readings(tab)[2] == "Your pail is empty"
+  expect take_toasts(tab) == ["There's too little sand in your pail. Scoop up some more."]
 }
 
 test "sand that's let go in the air is seen falling" {

@@ -56,6 +56,13 @@ test "a head that's saved as it falls comes back just where it was, and goes on 
   expect is_same and is_still_same
 }
 
+// A file names its fields, so renaming one in the code could change this, though play hadn't.
+test "a castle is written as the same bytes that it always has been" {
+  set_time_limit(10m)
+  file = write(busy_world().snapshot())
+  expect (file.size, crc.crc32(0, file)) == (19_733, 3_031_244_929)
+}
+
 fn reads_back(world: World) -> Bool { read(write(world.snapshot()), supply) == world.snapshot() }
 
 test "a day that's held, or has been, comes back so, and its waves go on just as they did" {

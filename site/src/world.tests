@@ -114,6 +114,21 @@ test "the friend comes and builds on a beach that's only been pointed at, or pre
   expect world.helper.hand is not none and world.finest.grandeur > 200
 }
 
+// How many flags there are, the postcard's grandeur, and whether there's a moat.
+fn built_at_dawn_of(number: Size) -> (Int, Int, Bool) {
+  var world = empty_at((number - 2) * day.seconds_per_day + day.sunrise_second - 1)
+  level = world.beach.sand.floor_at(126, grid.height)
+  world.leave(45)
+  (world.flags.size, world.finest.grandeur, world.beach.sand.floor_at(126, grid.height) < level - 1)
+}
+
+test "the friend builds twin towers with a moat on day 2, then the viaduct, and then the citadel" {
+  set_time_limit(10m)
+  expect built_at_dawn_of(2) == (2, 1012, true)
+  expect built_at_dawn_of(3) == (3, 877, false)
+  expect built_at_dawn_of(4) == (4, 890, false)
+}
+
 test "a tower that's left through two sunrises keeps its flag and its postcard" {
   set_time_limit(20m)
   var world = World.empty()

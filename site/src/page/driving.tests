@@ -3,14 +3,11 @@ import codec
 import test_tabs { BrowserTab, TestColor, becomes_true, css, open_blank_tab, role, wait }
 import ../scene/view
 
-const window_width = 720
-const window_height = 450
-
 // Drawing is slow without a real GPU, so it's only on while a test looks.
-pub fn open_beach(browser: Str = "tab") -> BrowserTab {
+pub fn open_beach(browser: Str = "tab", width: Int = 720, height: Int = 450) -> BrowserTab {
   tab = open_blank_tab(browser: browser)
   tab.add_gpu()
-  tab.resize(window_width, window_height)
+  tab.resize(width, height)
   tab.set_gpu_drawing(false)
   tab.visit("/")
   tab

@@ -72,6 +72,20 @@ test "a flawed file is refused with a message, and changes nothing" {
   expect not is_packed(tab, 80, 55) and tab.is_disabled("Undo")
 }
 
+test "a file that's far too long is refused, whether or not it begins as a castle" {
+  set_time_limit(10m)
+  tab = open_empty_beach()
+  set_down(tab, "Tower", 80)
+  ask(tab, "Pause")
+  (file, zeros) = (save(tab), List.filled(5_000_000, u8(0)))
+  open_file(tab, file + zeros)
+  expect take_toasts(tab) == ["That file is damaged. Your beach hasn't changed."]
+  open_file(tab, zeros)
+  expect take_toasts(tab) == ["That file isn't a castle. Your beach hasn't changed."]
+  is_untouched = save(tab) == file
+  expect is_untouched
+}
+
 const asked = "This castle is carved so finely that it may play very slowly. Open it anyway?"
 
 test "a wall of 189 slots that's saved opens exactly, once the question is agreed to" {

@@ -1,4 +1,4 @@
-import test_tabs { BrowserTab, open_tab, wait }
+import test_tabs { BrowserTab, css, open_tab, wait }
 import ../rules/day
 import ../snapshot { Snapshot }
 import ./driving {
@@ -104,6 +104,23 @@ test "a beach is kept from the first press, within five seconds, and exactly as 
   set_down(tab, "Spire", 20)
   reload(tab)
   expect is_packed(tab, 20, 45) and is_paused(tab)
+}
+
+// With no click, they go on to finish the castle.
+test "a click on the rocks sends the friend away, but leaves nothing to undo or to keep" {
+  set_time_limit(10m)
+  has_clicked = each(false, true)
+  tab = open_beach(width: 1200, height: 540)
+  wait(100ms)
+  if has_clicked {
+    tab.point_at(css("#beach"), 60, 250)
+    tab.pointer_down()
+    tab.pointer_up()
+  }
+
+  wait(10s)
+  expect grains_in_pail(tab) == if has_clicked { 68_501 } else { 65_301 }
+  expect tab.is_disabled("Undo") and tab.stored_keys(:local).is_empty()
 }
 
 test "a pause is kept at once, and so is whatever is undone, redone or opened in it" {

@@ -1,7 +1,7 @@
 import test_tabs { css, wait }
 import ./driving {
-  ask, color, figures, grains_in_pail, is_packed, is_paused, is_red, open_beach, open_empty_beach,
-  point, set_down, slip, start_over, use_tool,
+  ask, color, figures, grains_in_pail, is_packed, is_paused, is_red, is_sky, look, open_beach,
+  open_empty_beach, point, set_down, slip, start_over, two_slow_frames, use_tool,
 }
 
 with test_tabs
@@ -50,10 +50,10 @@ test "the keys undo and redo a flag, even once the button that had the focus is 
   tab = open_beach()
   use_tool(tab, "Flag", 125.5, 90)
   ask(tab, "Undo")
-  driving.look(tab)
+  look(tab)
   expect not is_red(color(tab, 124.3, 71.3))
   tab.press("ctrl+shift+z")
-  driving.look(tab)
+  look(tab)
   expect is_red(color(tab, 124.3, 71.3))
   for (keys, is_undone) in [("ctrl+z", true), ("meta+shift+z", false), ("meta+z", true)] {
     tab.press(keys)
@@ -93,6 +93,29 @@ test "Undo just after a click takes back that click, even if no frame came betwe
   expect is_packed(tab, 80, 50) and not is_packed(tab, 40, 50)
   ask(tab, "Redo")
   expect is_packed(tab, 40, 50)
+}
+
+test "the outline goes when Undo takes the postcard from under the pointer" {
+  set_time_limit(10m)
+  tab = open_empty_beach()
+  set_down(tab, "Tower", 80)
+  slip(tab)
+  wait(5s)
+  ask(tab, "Pause")
+  look(tab, two_slow_frames)
+  sky = color(tab, 80, 63)
+  expect is_sky(sky)
+  tab.hover("Finest moment")
+  look(tab, two_slow_frames)
+  expect color(tab, 80, 63).r > sky.r + 10
+
+  for _ in 0..2 { tab.press("ctrl+z") }
+  wait(60ms)
+  expect not tab.is_visible("Finest moment")
+  point(tab, 200, 100)
+  for _ in 0..2 { tab.press("ctrl+shift+z") }
+  look(tab, two_slow_frames)
+  expect tab.is_visible("Finest moment") and color(tab, 80, 63) == sky
 }
 
 test "an empty beach has nothing to undo or redo" {

@@ -1,5 +1,5 @@
 import ../gestures { Gesture, Playable }
-import ../rules/cell { Load }
+import ../rules/cell { Cell, Load }
 import ../rules/landing
 import ../rules/sandbox { block, loose, sandbox }
 import ../world { World, world_on }
@@ -69,6 +69,35 @@ test "a short spray saves a drying tower, and a long one soaks it" {
   expect cell.dampness(world.beach.sand.at(12, 55).wetness()) == :damp
   world.drag(:spray, vec2(12, 55), vec2(12, 55), steps: 300)
   expect cell.dampness(world.beach.sand.at(12, 55).wetness()) == :soaked
+}
+
+fn held_beach() -> World {
+  var world = World.empty()
+  world.toggle_hold()
+  world
+}
+
+// The cells of a pit that's dug down to `depth`, once a tower has been turned out over it.
+fn pit_under_tower(depth: F32) -> List<Cell> {
+  var world = held_beach()
+  world.drag(:carve, vec2(86.5, 36.5), vec2(86.5, depth), steps: 1)
+  world.click(:tower, 80, 110)
+  expect world.beach.sand.at(86, 34).packing() == 100
+  List.filled_by(5, up => copy world.beach.sand.at(86, 29 + up))
+}
+
+test "a mold fills a pit that's five cells deep, and bridges one that's six" {
+  expect pit_under_tower(depth: 30.5).map(here => here.packing()) == [100; 5]
+  expect pit_under_tower(depth: 29.5).map(here => here.grains) == [0; 5]
+}
+
+test "packing makes loose sand hard and settles it, and takes none from the pail" {
+  var world = held_beach()
+  expect world.beach.sand.at(80, 30).packing() == 0
+  expect world.beach.sand.floor_at(80, grid.height) == 34
+  world.drag(:pack, vec2(80, 32), vec2(80, 32), steps: 59)
+  expect world.beach.sand.at(80, 30).packing() == 100
+  expect world.beach.sand.floor_at(80, grid.height) == 32 and world.beach.pail.grains == 210_000
 }
 
 test "whatever is done with the tools, the falling sand all comes down" (gestures: [Gesture; 6]) {
