@@ -184,7 +184,7 @@ type Edit =
   | rising_chunk
   | weightless_chunk
   | empty_chunk
-  | overfull_piece
+  | overfull_lump
   | stream_off_the_beach
   | joint_off_the_beach
   | endless_joint
@@ -208,8 +208,8 @@ fn Contents.spoil(edit self, how: Edit) {
     :cloud_of_clods => @falling.grow_by(60_000, Clod { ..@falling[0], load: Load {} })
     :rising_chunk => @tumbling[0].body.velocity.y = 0.95
     :weightless_chunk => @tumbling[0].body.inertia = 0
-    :empty_chunk => @tumbling.push(Chunk { ..@tumbling[0], pieces: [] })
-    :overfull_piece => @tumbling[0].pieces[0].load.water = cell.volume
+    :empty_chunk => @tumbling.push(Chunk { ..@tumbling[0], lumps: [] })
+    :overfull_lump => @tumbling[0].lumps[0].load.water = cell.volume
     :stream_off_the_beach => @streams[0].x = grid.max_width
     :joint_off_the_beach => @joints[0].bottom = -1
     :endless_joint => @joints[0].more_on_right = 1 << 56
@@ -346,7 +346,7 @@ fn far_fetched(patches: [Patch; 3], reaches: [Reach; 8]) -> List<u8> {
       else Cell {}
   })
 
-  lump = Load { grains: 50, water: 1800 }
+  load = Load { grains: 50, water: 1800 }
   body = chunks.Body {
     at: vec2(a, b) * 1000,
     inertia: 1 + c.abs() * 999_999,
@@ -355,9 +355,9 @@ fn far_fetched(patches: [Patch; 3], reaches: [Reach; 8]) -> List<u8> {
     spin: g * 100,
   }
 
-  pieces = List.filled_by(5, i => chunks.Piece { offset: vec2(h, c) * F32(250 * i), load: lump })
-  contents.tumbling = [Chunk { body, pieces }]
-  contents.falling = [Clod { at: vec2(h, g) * 100_000, velocity: vec2(f, e) * 100, load: lump }]
+  lumps = List.filled_by(5, i => chunks.Lump { offset: vec2(h, c) * F32(250 * i), load })
+  contents.tumbling = [Chunk { body, lumps }]
+  contents.falling = [Clod { at: vec2(h, g) * 100_000, velocity: vec2(f, e) * 100, load }]
   contents.pail = Load { grains: contents.pail.grains - 300, water: 138_240_000 }
   contents.streams = [Stream { x: 239, y: 119, speed: d * 0.45, depth: a.abs() * 100_000 }]
   contents.joints = [Joint { x: 232, bottom: 0, top: 119, strain: 1 << 45, more_on_right: 7 }]
@@ -376,7 +376,7 @@ test "a file that's been edited right up to the limits can be played, and keeps 
   world.drag(tool, vec2(F32(patches[0].x), F32(patches[0].y)), vec2(239, 119), steps: 5)
   expect world.beach.sand.cells.sum(here => here.grains)
       + world.beach.falling.sum(clod => clod.load.grains)
-      + world.beach.tumbling.sum(chunk => chunk.pieces.sum(piece => piece.load.grains))
+      + world.beach.tumbling.sum(chunk => chunk.lumps.sum(lump => lump.load.grains))
       + world.beach.pail.grains
     == supply
 }

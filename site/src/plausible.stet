@@ -4,7 +4,7 @@ import shading { Vec2 }
 import ./life/flags { Flag, in_packet }
 import ./play/silhouette { Silhouette }
 import ./rules/cell { Load }
-import ./rules/chunks { Body, Chunk, Piece, toughness }
+import ./rules/chunks { Body, Chunk, Lump, toughness }
 import ./rules/clods { Clod }
 import ./rules/currents { Stream }
 import ./rules/grid { most_cells }
@@ -51,7 +51,7 @@ fn clod(it: Clod) -> Bool {
 pub fn chunks(all: [Chunk]) -> Bool { all.size <= most_cells and all.all(chunk) }
 
 fn chunk(it: Chunk) -> Bool {
-  1 <= it.pieces.size <= most_cells and body(it.body) and it.pieces.all(piece)
+  1 <= it.lumps.size <= most_cells and body(it.body) and it.lumps.all(lump)
 }
 
 fn body(it: Body) -> Bool {
@@ -66,7 +66,7 @@ fn body(it: Body) -> Bool {
 }
 
 // It was a full cell.
-fn piece(it: Piece) -> Bool {
+fn lump(it: Lump) -> Bool {
   is_within(it.offset, farthest_chunk)
     and cell.loose_grains <= it.load.grains <= cell.packed_grains
     and it.load.water <= cell.volume - it.load.grains * cell.grain_volume

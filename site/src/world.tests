@@ -60,7 +60,7 @@ test "each of the friend's castles goes up without a collapse" {
   world.friend.build(each(:citadel, :twin_towers, :viaduct))
   while world.friend.moves_left() > 0 {
     world.step(none)
-    expect world.beach.tumbling.all(chunk => chunk.pieces.size < 5)
+    expect world.beach.tumbling.all(chunk => chunk.lumps.size < 5)
     expect world.helper.outcome != :needs_sand
   }
 
@@ -183,7 +183,7 @@ test "a keep that's cut off comes down, at either end of the beach and in the se
   var world = empty_at(150)
   world.raise_keep(each(0, 100, 200, 239))
   world.slash(60, 60)
-  expect world.beach.tumbling.any(chunk => chunk.pieces.size > 60)
+  expect world.beach.tumbling.any(chunk => chunk.lumps.size > 60)
   landing.expect_all_to_land(edit world.beach)
 }
 
@@ -191,7 +191,7 @@ test "the whole beach comes down, castle and all, when it's cut off the bedrock"
   set_time_limit(10m)
   var world = World.with_castle()
   world.slash(2, 2)
-  expect world.beach.tumbling.any(chunk => chunk.pieces.size > 7000)
+  expect world.beach.tumbling.any(chunk => chunk.lumps.size > 7000)
   landing.expect_all_to_land(edit world.beach)
 }
 
@@ -225,7 +225,7 @@ test "a head that's cut almost off falls and lands while the day is held" {
   var world = held_at(0)
   world.click(:tower, 80, 110)
   world.carve(vec2(95, 50.5), vec2(76, 50.5))
-  expect world.beach.tumbling.any(chunk => chunk.pieces.size > 100)
+  expect world.beach.tumbling.any(chunk => chunk.lumps.size > 100)
   world.leave(10)
   expect world.beach.sand.at(80, 60).grains == 0
   expect world.beach.tumbling.is_empty() and world.beach.falling.is_empty()

@@ -40,7 +40,7 @@ test "a falling head is just where it was after a reload, or in another browser,
   tab.click("Pause")
   file = save(tab)
   shown = figures(tab)
-  expect moment_in(file).beach.tumbling.any(chunk => chunk.pieces.size > 100)
+  expect moment_in(file).beach.tumbling.any(chunk => chunk.lumps.size > 100)
 
   reload(tab)
   wait(1s)

@@ -42,7 +42,7 @@ test "a mold isn't turned out unless the pail can fill it" {
 test "one quick slash of the knife drops the top of a tower" {
   var world = with_tower()
   world.drag(:carve, vec2(0, 45), vec2(30, 52), steps: 1)
-  expect world.beach.tumbling.size == 1 and world.beach.tumbling[0].pieces.size > 200
+  expect world.beach.tumbling.size == 1 and world.beach.tumbling[0].lumps.size > 200
 }
 
 test "a ledge that's heaped out from a tower stands if it's short, and falls if it's long" {
@@ -113,7 +113,7 @@ test "whatever is done with the tools, the falling sand all comes down" (gesture
   landing.expect_all_to_land(edit beach)
 
   in_the_air = beach.falling.sum(clod => clod.load.grains)
-    + beach.tumbling.sum(chunk => chunk.pieces.sum(piece => piece.load.grains))
+    + beach.tumbling.sum(chunk => chunk.lumps.sum(lump => lump.load.grains))
   expect beach.sand.cells.sum(each => each.grains) + in_the_air + beach.pail.grains
     == 50 * ground * 40 + 60_000
 }

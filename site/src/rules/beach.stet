@@ -61,24 +61,22 @@ pub fn Beach.resume(
   proved require pail.grains <= 1 << 50 and falling.size <= 1 << 20 and tumbling.size <= 1 << 20
   proved require every clod in falling { clod.load.grains <= cell.packed_grains }
   proved require every chunk in tumbling {
-    every piece in chunk.pieces { piece.load.grains <= cell.packed_grains }
+    every lump in chunk.lumps { lump.load.grains <= cell.packed_grains }
   }
 
   claim never panics
 
   proof sum_bounds(sand.cells, each => each.grains, 0, cell.packed_grains)
   proof sum_bounds(falling, clod => clod.load.grains, 0, cell.packed_grains)
-  prove every chunk in tumbling {
-    0 <= chunk.pieces.sum(piece => piece.load.grains) <= 1 << 21
-  } by {
-    sum_bounds(chunk.pieces, piece => piece.load.grains, 0, cell.packed_grains)
+  prove every chunk in tumbling { 0 <= chunk.lumps.sum(lump => lump.load.grains) <= 1 << 21 } by {
+    sum_bounds(chunk.lumps, lump => lump.load.grains, 0, cell.packed_grains)
   }
 
-  proof sum_bounds(tumbling, chunk => chunk.pieces.sum(piece => piece.load.grains), 0, 1 << 21)
+  proof sum_bounds(tumbling, chunk => chunk.lumps.sum(lump => lump.load.grains), 0, 1 << 21)
   supply = sand.total.grains
     + pail.grains
     + falling.sum(clod => clod.load.grains)
-    + tumbling.sum(chunk => chunk.pieces.sum(piece => piece.load.grains))
+    + tumbling.sum(chunk => chunk.lumps.sum(lump => lump.load.grains))
   water = Currents.resume(sand, streams)
   Beach {
     sand,

@@ -11,7 +11,7 @@ test "a ledge that's too long cracks off whole, and ends as rubble with every gr
     block(8, 58, 20, 6, packed(40)),
   ]))
   beach.step()
-  expect beach.tumbling.size == 1 and beach.tumbling[0].pieces.size > 100
+  expect beach.tumbling.size == 1 and beach.tumbling[0].lumps.size > 100
 
   beach.leave(5)
   expect beach.sand.floor_at(4, grid.height) == 64

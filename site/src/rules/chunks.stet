@@ -1,5 +1,6 @@
 // Sand that has lost its connection to the ground. It falls and tumbles as one rigid body, until
 // the knocks that it has taken break it into clods.
+import bytes { Bytes }
 import shading { Vec2, direction, vec2 }
 import ./cell { Load }
 import ./clods { Clod }
@@ -15,10 +16,10 @@ import ./survey { Survey }
 pub const toughness: F32 = 0.9
 
 // Anything smaller than this is only crumbs.
-const fewest_pieces = 5
+const fewest_lumps = 5
 
 // One cell of a chunk. `offset` is its place before the chunk turned, measured from the center.
-pub data Piece { offset: Vec2, load: Load }
+pub data Lump { offset: Vec2, load: Load }
 
 pub data Body {
   at: Vec2,
@@ -29,11 +30,14 @@ pub data Body {
   damage: F32 = 0,
 }
 
-pub data Chunk { body: Body, pieces: List<Piece> }
+pub data Chunk { body: Body, lumps: List<Lump> }
 
-spec fn grains_of(pieces: [Piece]) -> Int { pieces.sum(piece => piece.load.grains) }
+// Castle files have the name that the field had at first.
+pub Chunk is Bytes { lumps as "pieces" }
 
-pub spec fn grains_in(chunks: [Chunk]) -> Int { chunks.sum(chunk => grains_of(chunk.pieces)) }
+spec fn grains_of(lumps: [Lump]) -> Int { lumps.sum(lump => lump.load.grains) }
+
+pub spec fn grains_in(chunks: [Chunk]) -> Int { chunks.sum(chunk => grains_of(chunk.lumps)) }
 
 // Whether the cells that were cut off from the ground have lost all of their sand, and no other
 // cell has changed at all.
@@ -94,12 +98,12 @@ fn is_adrift(sand: Grid, ground: Survey, x: Line, y: Line) -> Bool {
 fn lift(edit sand: Grid, ground: Survey, x: Line, y: Line) -> Chunk {
   proved require ground.is_true_of(sand) and is_adrift(sand, ground, x, y)
   claim ground.is_true_of(sand)
-  claim sand.total.grains + grains_of(result.pieces) == old sand.total.grains
+  claim sand.total.grains + grains_of(result.lumps) == old sand.total.grains
   claim is_dug_from(sand, old sand)
   claim not sand.is_solid(x, y)
   claim descent.is_just_lifted(result.body) and descent.is_in_flight(result)
 
-  var pieces: List<Piece> = [dig_piece(edit sand, x, y)], edges: List<(Line, Line)> = [(x, y)]
+  var lumps: List<Lump> = [dig_lump(edit sand, x, y)], edges: List<(Line, Line)> = [(x, y)]
   spec first_dug = sand
   while edges.pop() is some((at_x, at_y)) {
     for (next_x, next_y) in [
@@ -108,25 +112,25 @@ fn lift(edit sand: Grid, ground: Survey, x: Line, y: Line) -> Chunk {
       (at_x, at_y - 1),
       (at_x, at_y + 1),
     ] {
-      invariant sand.total.grains + grains_of(pieces) == old sand.total.grains
+      invariant sand.total.grains + grains_of(lumps) == old sand.total.grains
       invariant is_dug_from(sand, first_dug) and ground.is_true_of(sand)
-      invariant pieces.size > 0 and every piece in pieces {
-        piece.load.grains >= cell.loose_grains and 0 <= piece.offset.y <= 120
+      invariant lumps.size > 0 and every lump in lumps {
+        lump.load.grains >= cell.loose_grains and 0 <= lump.offset.y <= 120
       }
 
       if is_adrift(sand, ground, next_x, next_y) {
-        pieces.push(dig_piece(edit sand, next_x, next_y))
+        lumps.push(dig_lump(edit sand, next_x, next_y))
         edges.push((next_x, next_y))
       }
     }
   }
 
-  prove grains_of(pieces) >= cell.loose_grains * pieces.size
-  body = Body(pieces, sand)
-  Chunk { body, pieces: pieces.map(piece => Piece { ..piece, offset: piece.offset - body.at }) }
+  prove grains_of(lumps) >= cell.loose_grains * lumps.size
+  body = Body(lumps, sand)
+  Chunk { body, lumps: lumps.map(lump => Lump { ..lump, offset: lump.offset - body.at }) }
 }
 
-fn dig_piece(edit sand: Grid, x: Line, y: Line) -> Piece {
+fn dig_lump(edit sand: Grid, x: Line, y: Line) -> Lump {
   proved require sand.has(x, y)
   claim sand.total.grains + result.load.grains == old sand.total.grains
   claim 0 <= result.offset.y <= 120 and result.load.grains == old sand.at(x, y).grains
@@ -135,28 +139,28 @@ fn dig_piece(edit sand: Grid, x: Line, y: Line) -> Piece {
 
   var load = Load {}
   sand.dig(x, y, cell.packed_grains, edit load)
-  Piece { offset: center(x, y), load }
+  Lump { offset: center(x, y), load }
 }
 
 // A new chunk starts to tip away from the wall that it has cracked off.
-fn Body.new(pieces: [Piece], sand: Grid) -> Body {
-  proved require 0 < pieces.size <= descent.most_pieces
-    and every piece in pieces { 0 <= piece.offset.y <= 120 }
+fn Body.new(lumps: [Lump], sand: Grid) -> Body {
+  proved require 0 < lumps.size <= descent.most_lumps
+    and every lump in lumps { 0 <= lump.offset.y <= 120 }
   claim descent.is_just_lifted(result)
 
   var at = Vec2.zero(), inertia: F32 = 1, lean: F32 = 0
-  for done, piece in pieces {
-    // Each piece adds its share of at most the height of the sky, and a little rounding.
-    invariant 0 <= at.y and F64(at.y) <= F64(done) * (120.1 / F64(pieces.size) + 1e-5)
+  for done, lump in lumps {
+    // Each lump adds its share of at most the height of the sky, and a little rounding.
+    invariant 0 <= at.y and F64(at.y) <= F64(done) * (120.1 / F64(lumps.size) + 1e-5)
 
-    proof descent.average_stays_low(at.y, piece.offset.y, done, pieces.size)
-    at += piece.offset / F32(pieces.size)
+    proof descent.average_stays_low(at.y, lump.offset.y, done, lumps.size)
+    at += lump.offset / F32(lumps.size)
   }
 
-  for piece in pieces {
-    proof descent.spread_is_not_negative(piece.offset - at, pieces.size, inertia)
-    inertia += (piece.offset - at).length_squared() / F32(pieces.size)
-    (x, y) = (line(piece.offset.x), line(piece.offset.y))
+  for lump in lumps {
+    proof descent.spread_is_not_negative(lump.offset - at, lumps.size, inertia)
+    inertia += (lump.offset - at).length_squared() / F32(lumps.size)
+    (x, y) = (line(lump.offset.x), line(lump.offset.y))
     lean += solidity(sand, x - 2, y) - solidity(sand, x + 2, y)
   }
 
@@ -192,12 +196,12 @@ pub fn tumble(sand: Grid, edit chunks: List<Chunk>, edit falling: List<Clod>, ed
 
 // Damage that isn't a number would never pass the limit, so it counts as too much.
 fn Chunk.is_broken(self) -> Bool {
-  not (@body.damage <= toughness) or @pieces.size < fewest_pieces
+  not (@body.damage <= toughness) or @lumps.size < fewest_lumps
 }
 
 fn Chunk.fall(edit self, sand: Grid) {
   proved require descent.is_in_flight(self)
-  claim identical(@pieces, old @pieces)
+  claim identical(@lumps, old @lumps)
   claim if @body.damage <= toughness { descent.follows(self, old self) }
   claim if descent.is_in_the_clear(old self, sand) { @body.damage == old @body.damage }
 
@@ -209,13 +213,13 @@ fn Chunk.fall(edit self, sand: Grid) {
   prove -0.95 <= dropped.velocity.y <= 0.91
   prove F64(dropped.velocity.y) <= 1.01 * F64(dropped.damage) - 0.01
   turn = direction(@body.angle)
-  for knocks, piece in @pieces {
+  for knocks, lump in @lumps {
     invariant identical(@body.at, dropped.at) and not (@body.inertia < 1)
     invariant if descent.is_in_the_clear(old self, sand) { @body.damage == dropped.damage }
     invariant if @body.damage <= toughness { descent.is_knocked_from(@body, dropped, knocks) }
 
     spec before = @body
-    arm = piece.offset.rotate(turn)
+    arm = lump.offset.rotate(turn)
     (x, y) = (line(@body.at.x + arm.x), line(@body.at.y + arm.y))
     if sand.is_solid(x, y) { @body.strike(arm, way_out(sand, x, y)) }
     prove if @body.damage <= toughness { descent.is_knocked_from(@body, dropped, knocks + 1) } by {
@@ -224,7 +228,7 @@ fn Chunk.fall(edit self, sand: Grid) {
     }
   }
 
-  prove 0 <= F64(@pieces.size) <= 36000
+  prove 0 <= F64(@lumps.size) <= 36000
   prove if @body.damage <= toughness { -1.9 <= @body.velocity.y <= 1.9 }
 }
 
@@ -265,13 +269,13 @@ fn Body.strike(edit self, arm: Vec2, normal: Vec2) {
 
 fn crumble(chunk: Chunk, edit falling: List<Clod>, edit dice: Dice) {
   claim falling.sum(clod => clod.load.grains)
-    == (old falling).sum(clod => clod.load.grains) + grains_of(chunk.pieces)
+    == (old falling).sum(clod => clod.load.grains) + grains_of(chunk.lumps)
 
   turn = direction(chunk.body.angle)
-  for piece in chunk.pieces {
-    arm = piece.offset.rotate(turn)
+  for lump in chunk.lumps {
+    arm = lump.offset.rotate(turn)
     scatter = vec2(dice.between(-0.2, 0.2), dice.between(0, 0.25))
     velocity = chunk.body.velocity_at(arm) + scatter
-    falling.push(Clod { at: chunk.body.at + arm, velocity, load: piece.load })
+    falling.push(Clod { at: chunk.body.at + arm, velocity, load: lump.load })
   }
 }

@@ -13,7 +13,7 @@ test "a chunk falls whole, and only crumbles once it has hit the ground" {
   expect sand.total.grains == 0
 
   for _ in 0..50 { tumble(sand, edit chunks, edit falling, edit dice) }
-  expect falling.is_empty() and chunks.map(chunk => chunk.pieces.size) == [48]
+  expect falling.is_empty() and chunks.map(chunk => chunk.lumps.size) == [48]
   expect 15 < chunks[0].body.at.y < 20
 
   for _ in 0..20 { tumble(sand, edit chunks, edit falling, edit dice) }
@@ -75,7 +75,7 @@ test "each piece that's cut off is lifted whole, and from just where it was" (ro
   before = drawn_by(rows)
   var sand = copy before
   for chunk in released_from(edit sand) {
-    places = chunk.pieces.map(piece => chunk.body.at + piece.offset)
+    places = chunk.lumps.map(lump => chunk.body.at + lump.offset)
     cells: List<(Int, Int)> = places.map(at => (Int(line(at.x)), Int(line(at.y))))
     expect cells.sorted() == grown_from(before, 8, (x, y) => (x, y) == cells[0]).keys().sorted()
   }

@@ -6,7 +6,7 @@ import ./grid { Grid }
 import ./places { line }
 
 // All of the sand that a grid can hold wouldn't fill more cells than this.
-pub const most_pieces = 36_000
+pub const most_lumps = 36_000
 
 pub spec fn is_just_lifted(body: Body) -> Bool {
   0 <= body.at.y <= 125 and body.velocity.y == 0 and body.damage == 0 and not (body.inertia < 1)
@@ -14,7 +14,7 @@ pub spec fn is_just_lifted(body: Body) -> Bool {
 
 // What's true of a chunk for as long as it's whole. Only a knock can send it upward.
 pub spec fn is_in_flight(chunk: Chunk) -> Bool {
-  chunk.pieces.size <= most_pieces
+  chunk.lumps.size <= most_lumps
     and not (chunk.body.inertia < 1)
     and 0 <= chunk.body.damage <= toughness
     and -1.9 <= chunk.body.velocity.y
@@ -26,29 +26,29 @@ pub spec fn is_in_flight(chunk: Chunk) -> Bool {
 pub spec fn follows(after: Chunk, before: Chunk) -> Bool {
   speed = max(before.body.velocity.y - gravity, -top_speed)
   knocks = F64(after.body.damage) - F64(before.body.damage)
-  identical(after.pieces, before.pieces)
+  identical(after.lumps, before.lumps)
     and is_in_flight(after)
     and identical(after.body.at.y, before.body.at.y + speed)
     and after.body.damage >= before.body.damage
     and (F64(after.body.velocity.y) - F64(speed)).abs() <= 1.01 * knocks + 0.0073
 }
 
-// Whether its next move leaves all of its pieces out of solid sand.
+// Whether its next move leaves all of its lumps out of solid sand.
 pub spec fn is_in_the_clear(chunk: Chunk, sand: Grid) -> Bool {
   body = chunk.body
   at = body.at + vec2(body.velocity.x, max(body.velocity.y - gravity, -top_speed))
   turn = direction(body.angle + body.spin)
-  every piece in chunk.pieces {
+  every lump in chunk.lumps {
     not sand.is_solid(
-      line(at.x + piece.offset.rotate(turn).x),
-      line(at.y + piece.offset.rotate(turn).y),
+      line(at.x + lump.offset.rotate(turn).x),
+      line(at.y + lump.offset.rotate(turn).y),
     )
   }
 }
 
 // Whether a chunk of five cells or more that strikes nothing is still whole, and undamaged by it.
 pub spec fn is_spared(chunk: Chunk, sand: Grid, after: [Chunk]) -> Bool {
-  if chunk.pieces.size >= 5 and is_in_the_clear(chunk, sand) {
+  if chunk.lumps.size >= 5 and is_in_the_clear(chunk, sand) {
     any later in after {
       follows(later, chunk) and later.body.damage == chunk.body.damage
     }
@@ -143,7 +143,7 @@ pub proof fn knock_costs_damage(speed: F32, damage: F32, upward: F32, impulse: F
 }
 
 pub proof fn knocks_add_up(after: Body, before: Body, first: Body, knocks: Size) {
-  require knocks < most_pieces and -0.95 <= first.velocity.y <= 0.91
+  require knocks < most_lumps and -0.95 <= first.velocity.y <= 0.91
   require 0 <= first.damage <= before.damage <= after.damage <= toughness
   require is_knocked_from(before, first, knocks)
   claim -1.9 <= before.velocity.y <= 1.9
@@ -162,7 +162,7 @@ pub proof fn knocks_add_up(after: Body, before: Body, first: Body, knocks: Size)
 // ## Why it starts no higher than the sky
 
 pub proof fn average_stays_low(average: F32, height: F32, done: Size, count: Size) {
-  require done <= count and 0 < count <= most_pieces and 0 <= height <= 120
+  require done <= count and 0 < count <= most_lumps and 0 <= height <= 120
   require 0 <= average and F64(average) <= F64(done) * (120.1 / F64(count) + 1e-5)
   claim average <= 125
   claim 0 <= average + height / F32(count)
@@ -182,7 +182,7 @@ pub proof fn average_stays_low(average: F32, height: F32, done: Size, count: Siz
 }
 
 pub proof fn spread_is_not_negative(arm: Vec2, count: Size, inertia: F32) {
-  require 0 < count <= most_pieces and not (inertia < 1)
+  require 0 < count <= most_lumps and not (inertia < 1)
   claim not (inertia + arm.length_squared() / F32(count) < 1)
 
   prove 1 <= F32(count) <= 36000

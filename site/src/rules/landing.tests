@@ -18,13 +18,13 @@ pub fn expect_all_to_land(edit beach: Beach) {
   follow_clods(edit beach)
 }
 
-// A chunk is known by its pieces, which don't change while it's whole.
+// A chunk is known by its lumps, which don't change while it's whole.
 fn follow_chunks(edit beach: Beach) {
   var followed = copy beach.tumbling
   for _ in 0..longest_tumble {
     if followed.is_empty() { break }
     beach.step()
-    followed.retain(chunk => beach.tumbling.any(each => each.pieces == chunk.pieces))
+    followed.retain(chunk => beach.tumbling.any(each => each.lumps == chunk.lumps))
   }
 
   expect followed.map(chunk => chunk.body).is_empty()

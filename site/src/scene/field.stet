@@ -119,17 +119,14 @@ fn froth_by_column(beach: Beach) -> List<Int> {
 
 data Splat { at: Vec2, value: Rgba }
 
-// Each piece of a falling chunk is shared among the cells around it, so that the chunk is shaded
+// Each lump of a falling chunk is shared among the cells around it, so that the chunk is shaded
 // just as it was while it stood.
 fn add_chunks(edit pass: RenderPass, beach: Beach) {
   var splats = List<Splat>()
   for chunk in beach.tumbling {
     turn = direction(chunk.body.angle)
-    for piece in chunk.pieces {
-      splats.push(Splat {
-        at: chunk.body.at + piece.offset.rotate(turn),
-        value: as_cell(piece.load),
-      })
+    for lump in chunk.lumps {
+      splats.push(Splat { at: chunk.body.at + lump.offset.rotate(turn), value: as_cell(lump.load) })
     }
   }
 
