@@ -1,5 +1,5 @@
-// A moment as bytes, for a file or for the browser to keep. They're a signature, a checksum of the
-// rest, and then the contents.
+// A snapshot as bytes, for a file or for the browser to keep. They're a signature, a checksum of
+// the rest, and then the contents.
 import bytes { Bytes }
 import crc
 import ./cell_runs { Runs }
@@ -38,8 +38,8 @@ data Contents is Bytes {
   finest: Silhouette,
 }
 
-fn Contents.of(moment: Snapshot) -> Contents {
-  beach = moment.beach
+fn Contents.of(snapshot: Snapshot) -> Contents {
+  beach = snapshot.beach
   Contents {
     runs: Runs.of(beach.sand),
     pail: beach.pail,
@@ -51,12 +51,12 @@ fn Contents.of(moment: Snapshot) -> Contents {
     held_steps: beach.held_steps,
     is_day_held: beach.is_day_held,
     dice: beach.dice,
-    flags: moment.flags,
-    finest: moment.finest,
+    flags: snapshot.flags,
+    finest: snapshot.finest,
   }
 }
 
-pub fn write(moment: Snapshot) -> List<u8> { seal(bytes.encode(Contents.of(moment))) }
+pub fn write(snapshot: Snapshot) -> List<u8> { seal(bytes.encode(Contents.of(snapshot))) }
 
 fn seal(body: [u8]) -> List<u8> {
   var file: List<u8> = signature.bytes
@@ -71,10 +71,10 @@ pub fn read(file: [u8], supply: Size) -> Snapshot {
   claim never panics
   claim terminates
 
-  moment = unpack(unseal(file))
-  if moment.beach.supply > supply { fail Flaw.too_many_grains }
-  if moment.beach.supply < supply { fail Flaw.too_few_grains }
-  moment
+  snapshot = unpack(unseal(file))
+  if snapshot.beach.supply > supply { fail Flaw.too_many_grains }
+  if snapshot.beach.supply < supply { fail Flaw.too_few_grains }
+  snapshot
 }
 
 // Whether a file has a castle that may play very slowly. One with a flaw has no castle.
@@ -82,8 +82,8 @@ pub fn is_intricate(file: [u8], supply: Size) -> Bool {
   claim never panics
   claim terminates
 
-  moment = read(file, supply) catch _ { return false }
-  intricacy.is_intricate(moment.beach.sand)
+  snapshot = read(file, supply) catch _ { return false }
+  intricacy.is_intricate(snapshot.beach.sand)
 }
 
 fn unseal(file: [u8]) -> Contents {

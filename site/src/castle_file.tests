@@ -252,7 +252,7 @@ fn Lattice.has(self, x: Int, y: Int) -> Bool {
 }
 
 // It runs from end to end, and as high as the sand lasts.
-fn Lattice.moment(self) -> Snapshot {
+fn Lattice.snapshot(self) -> Snapshot {
   var rows = 0, left = supply
   while rows < grid.height and left >= grid.max_width * @grains {
     for x in 0..grid.max_width {
@@ -268,7 +268,7 @@ fn Lattice.moment(self) -> Snapshot {
 pub fn finest_lattice() -> Snapshot {
   var world = World.empty()
   world.bring_back(
-    Lattice { post: 1, shelf: 1, width: 12, height: 1, shift: 6, grains: 50 }.moment()
+    Lattice { post: 1, shelf: 1, width: 12, height: 1, shift: 6, grains: 50 }.snapshot()
   )
   world.step(none)
   world.snapshot()
@@ -277,7 +277,7 @@ pub fn finest_lattice() -> Snapshot {
 test "sand reads back as it was, however finely it's cut" (lattice: Lattice) {
   set_time_limit(10m)
   var world = World.empty()
-  world.bring_back(lattice.moment())
+  world.bring_back(lattice.snapshot())
   expect reads_back(world)
 }
 
@@ -287,7 +287,7 @@ test "the finest lattices read back as they strain and start to fall" {
   (post, shelf, width) = each((1, 1, 1), (1, 1, 12), (1, 3, 1), (3, 3, 2))
   var world = World.empty()
   world.bring_back(
-    Lattice { post, shelf, width, height: 1, shift: 1, grains: each(40, 50) }.moment()
+    Lattice { post, shelf, width, height: 1, shift: 1, grains: each(40, 50) }.snapshot()
   )
   for _ in 0..2 {
     world.step(none)

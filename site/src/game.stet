@@ -1,4 +1,4 @@
-// The world, and the moments in it that a person can go back to.
+// The world, and the snapshots of it that a person can go back to.
 import ./castle_file
 import ./history { History }
 import ./play/tools { Hand }
@@ -6,8 +6,8 @@ import ./rules/connection { nothing_floats }
 import ./snapshot { Snapshot }
 import ./world { World }
 
-// A click or a drag isn't remembered until it changes something, so the moment before it waits
-// here.
+// A click or a drag isn't remembered until it changes something, so the snapshot from before it
+// waits here.
 type Drag = lifted | harmless(before: Snapshot) | remembered
 
 pub type Game {
@@ -16,7 +16,7 @@ pub type Game {
   drag: Drag = :lifted,
 }
   // Going back creates no grain, and loses none.
-  claim every moment in @history.past { moment.beach.supply == @world.beach.supply }
+  claim every snapshot in @history.past { snapshot.beach.supply == @world.beach.supply }
   claim every trip in @history.undone {
     trip.left.beach.supply == @world.beach.supply
       and trip.reached.beach.supply == @world.beach.supply
@@ -51,7 +51,7 @@ pub fn Game.step(edit self, hand: Hand?) {
   claim @carries_on(old self) and nothing_floats(@world.beach.sand)
   claim World.step.calls.size == 1 and @world.beach.is_a_step_after(old @world.beach)
 
-  // Only the moment just before a drag is remembered, and only once.
+  // Only the snapshot from just before a drag is remembered, and only once.
   spec is_pressed = hand?.is_pressed == true
   claim if is_pressed { @world.is_claimed } else { @drag is :lifted }
   claim if @drag is :harmless(before) { (old self).began_drag_at(before) }
@@ -67,10 +67,10 @@ pub fn Game.step(edit self, hand: Hand?) {
   @world.step(hand)
 }
 
-spec fn Game.began_drag_at(self, moment: Snapshot) -> Bool {
+spec fn Game.began_drag_at(self, snapshot: Snapshot) -> Bool {
   match @drag {
-    :lifted => @world.is_at(moment)
-    :harmless(before) => identical(before, moment)
+    :lifted => @world.is_at(snapshot)
+    :harmless(before) => identical(before, snapshot)
     :remembered => false
   }
 }
@@ -99,12 +99,12 @@ pub fn Game.toggle_hold(edit self) {
   @world.toggle_hold()
 }
 
-// Returns whether it went back to a moment. A drag that has changed nothing is only ended.
+// Returns whether it went back to a snapshot. A drag that has changed nothing is only ended.
 pub fn Game.undo(edit self) -> Bool {
   claim @carries_on(old self)
   claim result == (@history.past.size < old @history.past.size)
-  claim if old @drag is not :harmless(_) and (old @history).past.last() is some(moment) {
-    @world.is_at(moment)
+  claim if old @drag is not :harmless(_) and (old @history).past.last() is some(snapshot) {
+    @world.is_at(snapshot)
       and @world.is_claimed
       and @history.undone.last() is some(trip)
       and (old @world).is_at(trip.left)
@@ -118,8 +118,8 @@ pub fn Game.undo(edit self) -> Bool {
     return false
   }
 
-  moment = @history.undo(@world.snapshot()) else return false
-  @go_to(moment)
+  snapshot = @history.undo(@world.snapshot()) else return false
+  @go_to(snapshot)
   true
 }
 
@@ -131,7 +131,7 @@ pub fn Game.redo(edit self) {
     identical(self, old self)
   }
 
-  if @history.redo() is some(moment) { @go_to(moment) }
+  if @history.redo() is some(snapshot) { @go_to(snapshot) }
 }
 
 // Brings back the castle in a file, which is remembered like a press.
@@ -141,22 +141,22 @@ pub fn Game.open(edit self, file: [u8]) {
     identical(self, old self)
   } else {
     @world.is_claimed
-      and @history.past.last() is some(moment)
-      and (old @world).is_at(moment)
-      and @history.has_remembered(old @history, moment)
+      and @history.past.last() is some(snapshot)
+      and (old @world).is_at(snapshot)
+      and @history.has_remembered(old @history, snapshot)
   }
 
   // No file is refused that would have come back as a kept beach.
   claim if fails { castle_file.read failed _ }
 
-  moment = castle_file.read(file, @world.beach.supply)
+  snapshot = castle_file.read(file, @world.beach.supply)
   @history.remember(@world.snapshot())
-  @go_to(moment)
+  @go_to(snapshot)
 }
 
-fn Game.go_to(edit self, take moment: Snapshot) {
-  proved require moment.beach.supply == @world.beach.supply
+fn Game.go_to(edit self, take snapshot: Snapshot) {
+  proved require snapshot.beach.supply == @world.beach.supply
 
   @drag = :lifted
-  @world.bring_back(moment)
+  @world.bring_back(snapshot)
 }

@@ -12,7 +12,7 @@ fn Game.press_along_the_sky(edit self) { @press_along(:carve, vec2(150, 100), ve
 fn Game.now(self) -> Snapshot { @world.snapshot() }
 
 // A failed `expect` would print every cell of both.
-fn Game.is_at(self, moment: Snapshot) -> Bool { @now() == moment }
+fn Game.is_at(self, snapshot: Snapshot) -> Bool { @now() == snapshot }
 
 fn Game.has_head(self) -> Bool { @world.beach.sand.at(87, 62).packing() > 0 }
 
@@ -135,7 +135,7 @@ test "taking back a drag that has changed nothing leaves the press before it" {
   expect not game.has_head()
 }
 
-test "a moment that's brought back in mid-fall goes on just as it did" {
+test "a snapshot that's brought back in mid-fall goes on just as it did" {
   set_time_limit(10m)
   var game = empty_game()
   game.click(:tower, 80, 110)

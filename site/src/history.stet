@@ -1,5 +1,5 @@
-// The moments that Undo and Redo lead to. Time runs on after either, and Undo still has to go where
-// it went before, so Redo can't just trade the present for a moment as Undo does.
+// The snapshots that Undo and Redo lead to. Time runs on after either, and Undo still has to go
+// where it went before, so Redo can't just trade the present for a snapshot as Undo does.
 
 pub const most_remembered = 30
 
@@ -16,29 +16,29 @@ pub fn History.can_undo(self) -> Bool { not @past.is_empty() }
 
 pub fn History.can_redo(self) -> Bool { not @undone.is_empty() }
 
-// Whether the only change is that `moment` is the latest of the last 30, with nothing to redo.
-pub spec fn History.has_remembered(self, before: History<T>, moment: T) -> Bool {
-  identical(@past, before.past[max(before.past.size + 1 - 30, 0)..] + [moment])
+// Whether the only change is that `snapshot` is the latest of the last 30, with nothing to redo.
+pub spec fn History.has_remembered(self, before: History<T>, snapshot: T) -> Bool {
+  identical(@past, before.past[max(before.past.size + 1 - 30, 0)..] + [snapshot])
     and @undone.is_empty()
 }
 
-// Whether the only change is that the latest moment has been undone, by this trip.
+// Whether the only change is that the latest snapshot has been undone, by this trip.
 pub spec fn History.has_undone(self, before: History<T>, trip: Trip<T>) -> Bool {
   identical(@past + [trip.reached], before.past) and identical(@undone, before.undone + [trip])
 }
 
-pub fn History.remember(edit self, take moment: T) {
-  claim @has_remembered(old self, old moment)
+pub fn History.remember(edit self, take snapshot: T) {
+  claim @has_remembered(old self, old snapshot)
 
   @undone.clear()
   if @past.size == most_remembered { _ = @past.remove(0) }
-  @past.push(moment)
+  @past.push(snapshot)
 }
 
-// Each of these returns the moment to go to, if there is one.
+// Each of these returns the snapshot to go to, if there is one.
 pub fn History.undo<T: Copy>(edit self, take present: T) -> T? {
-  claim if result is some(moment) {
-    @has_undone(old self, Trip { left: old present, reached: moment })
+  claim if result is some(snapshot) {
+    @has_undone(old self, Trip { left: old present, reached: snapshot })
   } else {
     old @past.is_empty() and identical(self, old self)
   }
@@ -51,7 +51,9 @@ pub fn History.undo<T: Copy>(edit self, take present: T) -> T? {
 // It's exactly the reverse of an undo.
 pub fn History.redo(edit self) -> T? {
   claim if (old @undone).last() is some(trip) {
-    (old self).has_undone(self, trip) and result is some(moment) and identical(moment, trip.left)
+    (old self).has_undone(self, trip)
+      and result is some(snapshot)
+      and identical(snapshot, trip.left)
   } else {
     result is none and identical(self, old self)
   }

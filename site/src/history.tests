@@ -1,6 +1,6 @@
 type Move = press | undo | redo
 
-// A line of presses, each with the moment before it and the one in which it was last undone. The
+// A line of presses, each with the snapshot before it and the one in which it was last undone. The
 // first `done` of them stand.
 data Model { before: List<Int> = [], left: List<Int> = [], done: Int = 0 }
 
@@ -48,7 +48,7 @@ test "a history agrees with a plain line of presses, while time runs on" (
   }
 }
 
-test "after a redo, undo goes where it went before, and redo to the moment that it last left" {
+test "after a redo, undo goes where it went before, and redo to the snapshot that it last left" {
   var history = History<Text>.new()
   history.remember("tower")
   expect history.undo("ruin") == "tower"

@@ -1,5 +1,5 @@
-// What the parts of a moment can be. The rules and the picture take all this for granted, so a file
-// that's been edited is held to it. Each limit is well beyond anything that play leads to.
+// What the parts of a snapshot can be. The rules and the picture take all this for granted, so a
+// file that's been edited is held to it. Each limit is well beyond anything that play leads to.
 import shading { Vec2 }
 import ./life/flags { Flag, in_packet }
 import ./play/silhouette { Silhouette }

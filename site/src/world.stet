@@ -122,10 +122,10 @@ pub fn World.point(edit self, hand: Hand?) {
   @person = Builder { hand }
 }
 
-pub spec fn World.is_at(self, moment: Snapshot) -> Bool {
-  identical(@beach, moment.beach)
-    and identical(@flags, moment.flags)
-    and identical(@finest, moment.finest)
+pub spec fn World.is_at(self, snapshot: Snapshot) -> Bool {
+  identical(@beach, snapshot.beach)
+    and identical(@flags, snapshot.flags)
+    and identical(@finest, snapshot.finest)
 }
 
 pub fn World.snapshot(self) -> Snapshot {
@@ -134,11 +134,11 @@ pub fn World.snapshot(self) -> Snapshot {
   Snapshot { beach: @beach, flags: @flags, finest: @finest }
 }
 
-// The crab stays where it is, but the dust and the hands of the moment that's left go with it.
-pub fn World.bring_back(edit self, take moment: Snapshot) {
-  claim @is_at(old moment) and @is_claimed and @helper.hand is none
+// The crab stays where it is, but the dust and the hands of the beach that's left go with it.
+pub fn World.bring_back(edit self, take snapshot: Snapshot) {
+  claim @is_at(old snapshot) and @is_claimed and @helper.hand is none
 
-  Snapshot { beach, flags, finest } = take moment
+  Snapshot { beach, flags, finest } = take snapshot
   self = World { beach, flags, finest, crab: @crab, dice: @dice, is_claimed: true }
 }
 

@@ -11,8 +11,8 @@ const supply = World.empty().beach.supply
 
 const question = "This castle is carved so finely that it may play very slowly. Open it anyway?"
 
-pub fn download(moment: Snapshot) {
-  contents = castle_file.write(moment)
+pub fn download(snapshot: Snapshot) {
+  contents = castle_file.write(snapshot)
   Files.download(Files.from_bytes("my-beach.sandcastle", "application/octet-stream", contents))
 }
 

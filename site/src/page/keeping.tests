@@ -11,7 +11,7 @@ with test_tabs
 
 const supply = World.empty().beach.supply
 
-fn moment_in(file: [u8]) -> Snapshot { castle_file.read(file, supply) }
+fn snapshot_in(file: [u8]) -> Snapshot { castle_file.read(file, supply) }
 
 // The friend has gates left to carve in the opening castle, and what they carve goes into the pail.
 fn is_first_visit(tab: BrowserTab) -> Bool {
@@ -20,11 +20,12 @@ fn is_first_visit(tab: BrowserTab) -> Bool {
   before < grains_in_pail(tab) < 100_000 and not is_paused(tab) and not tab.is_visible(note)
 }
 
-// Plays for ten seconds, and compares that with a beach that went on natively from the same moment.
+// Plays for ten seconds, and compares that with a beach that went on natively from the same
+// snapshot.
 fn goes_on_from(tab: BrowserTab, file: [u8]) -> Bool {
   ask(tab, "Go on")
   wait(10s)
-  played = moment_in(save(tab))
+  played = snapshot_in(save(tab))
   var untouched = Game.resume(file)
   expect played.beach.steps >= untouched.world.beach.steps + 10 * day.steps_per_second
   while untouched.world.beach.steps < played.beach.steps { untouched.step(none) }
@@ -40,7 +41,7 @@ test "a falling head is just where it was after a reload, or in another browser,
   tab.click("Pause")
   file = save(tab)
   shown = figures(tab)
-  expect moment_in(file).beach.tumbling.any(chunk => chunk.lumps.size > 100)
+  expect snapshot_in(file).beach.tumbling.any(chunk => chunk.lumps.size > 100)
 
   reload(tab)
   wait(1s)
@@ -97,8 +98,8 @@ test "a beach is kept from the first press, within five seconds, and exactly as 
   wait(4s)
   for _ in 0..4 {
     wait(1s)
-    kept_steps = moment_in(kept(tab) else panic("nothing was kept")).beach.steps
-    expect moment_in(save(tab)).beach.steps - kept_steps <= 5 * day.steps_per_second
+    kept_steps = snapshot_in(kept(tab) else panic("nothing was kept")).beach.steps
+    expect snapshot_in(save(tab)).beach.steps - kept_steps <= 5 * day.steps_per_second
   }
 
   set_down(tab, "Spire", 20)

@@ -19,7 +19,7 @@ pub spec fn weight(sand: Grid, stack: Stack) -> Int {
 }
 
 // A stack's weight, times how far it is from column x.
-pub spec fn moment(sand: Grid, ground: Survey, position: Int, x: Int) -> Int {
+pub spec fn torque(sand: Grid, ground: Survey, position: Int, x: Int) -> Int {
   claim result >= 0
 
   if not (0 <= position < ground.stacks.size) { return 0 }
@@ -238,7 +238,7 @@ pub spec fn reach_bending(sand: Grid, ground: Survey, position: Size, side: Side
   behind = ground.stacks[position].x - side.step
   range_list(0, ground.stacks.size).sum(each => {
     if is_in_reach(ground, position, side, Size(each)) {
-      moment(sand, ground, each, behind)
+      torque(sand, ground, each, behind)
     } else {
       0
     }
@@ -384,12 +384,12 @@ proof fn worse_arms(worse: Grid, better: Grid, ground: Survey, position: Size, s
   sum_le(
     range_list(0, ground.stacks.size),
     each => if is_in_reach(ground, position, side, Size(each)) {
-      moment(better, ground, each, behind)
+      torque(better, ground, each, behind)
     } else {
       0
     },
     each => if is_in_reach(ground, position, side, Size(each)) {
-      moment(worse, ground, each, behind)
+      torque(worse, ground, each, behind)
     } else {
       0
     },

@@ -145,7 +145,7 @@ pub spec fn lever(ground: Survey, neck: Neck, position: Size, across: Int) -> In
   if is_last_hold { max(lean, -lean) } else { 0 }
 }
 
-pub spec fn moment(sand: Grid, ground: Survey, neck: Neck, position: Int, across: Int) -> Int {
+pub spec fn torque(sand: Grid, ground: Survey, neck: Neck, position: Int, across: Int) -> Int {
   claim result >= 0
 
   if not (0 <= position < ground.stacks.size) { return 0 }
@@ -155,7 +155,7 @@ pub spec fn moment(sand: Grid, ground: Survey, neck: Neck, position: Int, across
 pub spec fn bending(sand: Grid, ground: Survey, neck: Neck, across: Int) -> Int {
   claim result >= 0
 
-  range_list(0, ground.stacks.size).sum(position => moment(sand, ground, neck, position, across))
+  range_list(0, ground.stacks.size).sum(position => torque(sand, ground, neck, position, across))
 }
 
 // Whether a column touches any of the sand that's beyond the neck.
@@ -223,9 +223,9 @@ pub proof fn nothing_leans_for_free(sand: Grid, ground: Survey, neck: Neck, posi
   }
 
   if outermost is some(across) {
-    // That column takes this stack's whole moment, and its lever is no shorter than from the edge.
+    // That column takes this stack's whole torque, and its lever is no shorter than from the edge.
     prove lever(ground, neck, position, across) >= beyond
-    prove bending(sand, ground, neck, across) >= moment(sand, ground, neck, position, across)
+    prove bending(sand, ground, neck, across) >= torque(sand, ground, neck, position, across)
   }
 }
 
@@ -262,8 +262,8 @@ pub proof fn worse_sand_never_helps(
 
   sum_le(
     range_list(0, ground.stacks.size),
-    position => moment(better, ground, neck, position, across),
-    position => moment(worse, ground, neck, position, across),
+    position => torque(better, ground, neck, position, across),
+    position => torque(worse, ground, neck, position, across),
   )
   if is_neck(ground, neck) and 0 <= across < neck.columns.size {
     is_up = is_standing(ground, neck)
@@ -281,10 +281,10 @@ pub proof fn worse_sand_never_helps(
 pub proof fn adds_up(sand: Grid, ground: Survey, neck: Neck, counted: [Size], across: Int) {
   require counted.all_distinct(each => each)
   require every position in 0..ground.stacks.size {
-    counted.has(position) or moment(sand, ground, neck, position, across) == 0
+    counted.has(position) or torque(sand, ground, neck, position, across) == 0
   }
 
-  claim counted.sum(each => moment(sand, ground, neck, each, across))
+  claim counted.sum(each => torque(sand, ground, neck, each, across))
     == bending(sand, ground, neck, across)
 
   sum_in_any_order(sand, ground, neck, counted, across)
@@ -293,9 +293,9 @@ pub proof fn adds_up(sand: Grid, ground: Survey, neck: Neck, counted: [Size], ac
 proof fn sum_in_any_order(sand: Grid, ground: Survey, neck: Neck, counted: [Size], across: Int) {
   require counted.all_distinct(each => each)
   decreases counted.size
-  claim counted.sum(each => moment(sand, ground, neck, each, across))
+  claim counted.sum(each => torque(sand, ground, neck, each, across))
     == range_list(0, ground.stacks.size)
-      .sum(each => if counted.has(each) { moment(sand, ground, neck, each, across) } else { 0 })
+      .sum(each => if counted.has(each) { torque(sand, ground, neck, each, across) } else { 0 })
 
   last = counted.last() else return
   earlier = counted[..counted.size - 1]
@@ -304,8 +304,8 @@ proof fn sum_in_any_order(sand: Grid, ground: Survey, neck: Neck, counted: [Size
     sum_differs_at(
       range_list(0, ground.stacks.size),
       last,
-      each => if counted.has(each) { moment(sand, ground, neck, each, across) } else { 0 },
-      each => if earlier.has(each) { moment(sand, ground, neck, each, across) } else { 0 },
+      each => if counted.has(each) { torque(sand, ground, neck, each, across) } else { 0 },
+      each => if earlier.has(each) { torque(sand, ground, neck, each, across) } else { 0 },
     )
   }
 }

@@ -2,7 +2,7 @@
 // piece of sand. What's under it only decides whether it stands or dangles, so that it's strained
 // alike on the beach, over a window or on a bridge.
 import ./grid { Grid, Line }
-import ./leaning { hangs, is_branch, is_held_at, is_neck, is_root, moment }
+import ./leaning { hangs, is_branch, is_held_at, is_neck, is_root, torque }
 import ./legs { Corner }
 import ./overhangs { Joint, deepest_beam, strength, weight_of }
 import ./paths { are_joined, has_another_way }
@@ -384,7 +384,7 @@ fn Neck.bendings(
   for at, branch in branches {
     invariant bendings.size == @columns.size
     invariant every across, bending in bendings {
-      bending == counted.sum(each => moment(sand, ground, self, each, across))
+      bending == counted.sum(each => torque(sand, ground, self, each, across))
     }
 
     invariant every done in branches[..at] { met.has(done.position) }
@@ -409,7 +409,7 @@ fn Neck.bendings(
   }
 
   prove every across in 0..@columns.size {
-    counted.sum(each => moment(sand, ground, self, each, across))
+    counted.sum(each => torque(sand, ground, self, each, across))
       == leaning.bending(sand, ground, self, across)
   } by {
     prove every position in 0..ground.stacks.size {
@@ -443,14 +443,14 @@ fn Neck.bend(
   claim bendings.size == old bendings.size
   claim every across, bending in bendings {
     bending
-      == (old bendings)[across] + piece.keys().sum(each => moment(sand, ground, self, each, across))
+      == (old bendings)[across] + piece.keys().sum(each => torque(sand, ground, self, each, across))
   }
 
   for at in 0..piece.size {
     invariant every across, bending in bendings {
       bending
         == (old bendings)[across]
-          + piece.keys()[..at].sum(each => moment(sand, ground, self, each, across))
+          + piece.keys()[..at].sum(each => torque(sand, ground, self, each, across))
     }
 
     position = piece.key_at(at)

@@ -360,7 +360,7 @@ pub fn weight_of(sand: Grid, stack: Stack) -> Int {
 // How much these stacks bend column x, by their weights and how far out they are.
 pub fn leverage(sand: Grid, ground: Survey, stacks: Set<Size>, x: Line) -> Int {
   claim result == range_list(0, ground.stacks.size)
-    .sum(each => if stacks.has(Size(each)) { beams.moment(sand, ground, each, x) } else { 0 })
+    .sum(each => if stacks.has(Size(each)) { beams.torque(sand, ground, each, x) } else { 0 })
 
   if stacks.is_empty() { return 0 }
   var total = 0

@@ -60,12 +60,12 @@ pub proof fn heavier_sand_bends_more(worse: Grid, better: Grid, ground: Survey, 
   sum_le(
     range_list(0, ground.stacks.size),
     each => if leans_beyond(ground, corner, Size(each)) {
-      beams.moment(better, ground, each, corner.x)
+      beams.torque(better, ground, each, corner.x)
     } else {
       0
     },
     each => if leans_beyond(ground, corner, Size(each)) {
-      beams.moment(worse, ground, each, corner.x)
+      beams.torque(worse, ground, each, corner.x)
     } else {
       0
     },
@@ -76,7 +76,7 @@ pub spec fn bending(sand: Grid, ground: Survey, corner: Corner) -> Int {
   claim result >= 0
 
   range_list(0, ground.stacks.size).sum(each => if leans_beyond(ground, corner, Size(each)) {
-    beams.moment(sand, ground, each, corner.x)
+    beams.torque(sand, ground, each, corner.x)
   } else {
     0
   })
@@ -111,7 +111,7 @@ pub proof fn no_hole_spares_a_leg(sand: Grid, ground: Survey, neck: Neck, corner
 
   spec leverage = range_list(0, ground.stacks.size).sum(each => {
     if is_carried_beyond(ground, neck, corner, Size(each)) {
-      beams.moment(sand, ground, each, corner.x)
+      beams.torque(sand, ground, each, corner.x)
     } else {
       0
     }
@@ -124,12 +124,12 @@ pub proof fn no_hole_spares_a_leg(sand: Grid, ground: Survey, neck: Neck, corner
   sum_le(
     range_list(0, ground.stacks.size),
     each => if is_carried_beyond(ground, neck, corner, Size(each)) {
-      beams.moment(sand, ground, each, corner.x)
+      beams.torque(sand, ground, each, corner.x)
     } else {
       0
     },
     each => if leans_beyond(ground, corner, Size(each)) {
-      beams.moment(sand, ground, each, corner.x)
+      beams.torque(sand, ground, each, corner.x)
     } else {
       0
     },

@@ -11,7 +11,7 @@ import ./field { look_up }
 pub fn trace(edit frame: Frame, finest: Silhouette) -> Texture {
   frame.render_to_texture(grid.max_width, grid.height, transparent, (edit pass) => {
     pass.draw_quads(
-      Buffer.of(finest.stacks.map(strip)),
+      Buffer.of(finest.stacks.map(quad_of)),
       :replace,
       quad => quad,
       (_, _) => white.opaque(),
@@ -19,7 +19,7 @@ pub fn trace(edit frame: Frame, finest: Silhouette) -> Texture {
   })
 }
 
-fn strip(stack: Stack) -> Quad {
+fn quad_of(stack: Stack) -> Quad {
   size = vec2(1, F32(stack.top + 1 - stack.bottom))
   Quad.rectangle(vec2(F32(stack.x), F32(stack.bottom)) + size / 2, size, 0)
 }

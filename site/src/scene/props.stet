@@ -10,9 +10,9 @@ const flag_colors = [red, yellow, blue]
 pub fn flag(edit sketch: Sketch, flag: Flag, time: F32) {
   sketch.move_to(flag.foot, angle: flag.tilt)
 
-  // The pennant is a row of upright strips, which shorten and flutter more toward its tip.
-  for strip in 0..24 {
-    along = F32(strip) / 24
+  // The pennant is a row of upright lines, which shorten and flutter more toward its tip.
+  for line in 0..24 {
+    along = F32(line) / 24
     flutter = along * 6 - time * 7 + F32(flag.number)
     middle = vec2(-0.2 - along * 6, 6.3 + sin(flutter) * along * 0.7)
     half = vec2(0, 1.5 * (1 - along))
