@@ -79,7 +79,11 @@ task play {
       unspent -= step_ms
     }
 
-    overlays = picture.Overlays { moisture: options.shows_moisture, ghost: postcard.is_pointed_at }
+    overlays = picture.Overlays {
+      moisture: options.shows_moisture,
+      outline: postcard.is_pointed_at,
+    }
+
     picture.draw(game.world, canvas, overlays)
     report(game)
   }
@@ -134,7 +138,7 @@ fn answer(edit game: Game, request: Request, canvas: HTMLCanvasElement) {
   }
 
   // The beach has been used, and if it's paused then nothing else will keep it.
-  if game.world.is_claimed { keeping.take_over() }
+  if game.world.belongs_to_person { keeping.take_over() }
   keeping.keep(game.world)
 }
 

@@ -38,7 +38,7 @@ test "the slice shows damp sand over soaked sand, and the sea beside them" {
   expect sea.r < 70 and sea.b > 110
 }
 
-test "a mold shows its ghost, turns out a tower, and asks for sand when the pail runs low" {
+test "a mold shows its preview, turns out a tower, and asks for sand when the pail runs low" {
   set_time_limit(10m)
   tab = open_beach()
   look(tab)

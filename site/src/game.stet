@@ -26,7 +26,7 @@ pub type Game {
 // Whether a game still has all of its sand, and is still the person's if it was before.
 spec fn Game.carries_on(self, before: Game) -> Bool {
   @world.beach.supply == before.world.beach.supply
-    and (@world.is_claimed or not before.world.is_claimed)
+    and (@world.belongs_to_person or not before.world.belongs_to_person)
 }
 
 pub fn Game.new(take world: World) -> Game { Game { world } }
@@ -34,7 +34,9 @@ pub fn Game.new(take world: World) -> Game { Game { world } }
 // The game that goes on from a beach that was kept, with nothing to undo.
 pub fn Game.resume(file: [u8]) -> Game {
   claim if succeeds {
-    result.world.is_claimed and not result.history.can_undo() and not result.history.can_redo()
+    result.world.belongs_to_person
+      and not result.history.can_undo()
+      and not result.history.can_redo()
   }
 
   claim before castle_file.read(_, supply) {
@@ -53,7 +55,7 @@ pub fn Game.step(edit self, hand: Hand?) {
 
   // Only the snapshot from just before a drag is remembered, and only once.
   spec is_pressed = hand?.is_pressed == true
-  claim if is_pressed { @world.is_claimed } else { @drag is :lifted }
+  claim if is_pressed { @world.belongs_to_person } else { @drag is :lifted }
   claim if @drag is :harmless(before) { (old self).began_drag_at(before) }
   claim if @drag is :remembered and old @drag is not :remembered {
     @history.past.last() is some(before)
@@ -105,7 +107,7 @@ pub fn Game.undo(edit self) -> Bool {
   claim result == (@history.past.size < old @history.past.size)
   claim if old @drag is not :harmless(_) and (old @history).past.last() is some(snapshot) {
     @world.is_at(snapshot)
-      and @world.is_claimed
+      and @world.belongs_to_person
       and @history.undone.last() is some(trip)
       and (old @world).is_at(trip.left)
       and @history.has_undone(old @history, trip)
@@ -126,7 +128,9 @@ pub fn Game.undo(edit self) -> Bool {
 pub fn Game.redo(edit self) {
   claim @carries_on(old self)
   claim if (old @history).undone.last() is some(trip) {
-    @world.is_at(trip.left) and @world.is_claimed and (old @history).has_undone(@history, trip)
+    @world.is_at(trip.left)
+      and @world.belongs_to_person
+      and (old @history).has_undone(@history, trip)
   } else {
     identical(self, old self)
   }
@@ -140,7 +144,7 @@ pub fn Game.open(edit self, file: [u8]) {
   claim if fails {
     identical(self, old self)
   } else {
-    @world.is_claimed
+    @world.belongs_to_person
       and @history.past.last() is some(snapshot)
       and (old @world).is_at(snapshot)
       and @history.has_remembered(old @history, snapshot)

@@ -153,13 +153,13 @@ test "a snapshot that's brought back in mid-fall goes on just as it did" {
 test "the friend doesn't come back when the first press on their castle is undone" {
   var game = Game(World.with_castle())
   game.step(none)
-  expect game.world.helper.hand is not none
+  expect game.world.friend.hand is not none
   before = game.now()
   game.click(:flag, 20, 110)
   expect game.undo()
-  expect game.is_at(before) and game.world.helper.hand is none
+  expect game.is_at(before) and game.world.friend.hand is none
   game.leave(2)
-  expect game.world.helper.hand is none and game.world.beach.pail.grains == before.beach.pail.grains
+  expect game.world.friend.hand is none and game.world.beach.pail.grains == before.beach.pail.grains
 }
 
 fn Game.is_held(self) -> Bool { @world.beach.is_day_held }
@@ -167,7 +167,7 @@ fn Game.is_held(self) -> Bool { @world.beach.is_day_held }
 test "holding the day isn't remembered, forgets nothing to redo, and ends no drag" {
   var game = empty_game()
   game.toggle_hold()
-  expect game.is_held() and not game.history.can_undo() and not game.world.is_claimed
+  expect game.is_held() and not game.history.can_undo() and not game.world.belongs_to_person
   game.click(:tower, 80, 110)
   expect game.undo()
   game.toggle_hold()

@@ -3,7 +3,7 @@ import shading { vec2 }
 import ./life/crab { Crab }
 import ./life/flags { Flag }
 import ./life/motes { Motes }
-import ./play/friend { Friend }
+import ./play/friend { Agenda }
 import ./play/plans { Castle }
 import ./play/silhouette { Silhouette }
 import ./play/tools { Hand, Outcome, Stroke }
@@ -33,17 +33,18 @@ fn Builder.work(edit self, hand: Hand?, edit beach: Beach, edit dice: Dice) {
   if stroke is some(made) { @outcome = tools.apply(edit beach, edit dice, made) }
 }
 
-// `is_claimed` is true once a person has pressed any tool on this beach, or brought it back.
+// `belongs_to_person` is true once a person has pressed any tool on this beach, or brought it back.
+// The friend works through `agenda` until then.
 pub type World {
   pub readonly beach: Beach,
   pub readonly person: Builder = Builder {},
-  pub readonly helper: Builder = Builder {},
+  pub readonly friend: Builder = Builder {},
   pub readonly finest: Silhouette = Silhouette {},
   pub readonly flags: List<Flag> = [],
   pub readonly motes: Motes = Motes(),
   pub readonly crab: Crab = Crab { at: vec2(135, shore.height_at(135)) },
-  pub readonly is_claimed: Bool = false,
-  friend: Friend = Friend(),
+  pub readonly belongs_to_person: Bool = false,
+  agenda: Agenda = Agenda(),
   dice: Dice = Dice(2),
 }
 
@@ -55,8 +56,8 @@ pub fn World.empty() -> World {
 // The friend has been building all morning, and is just finishing.
 pub fn World.with_castle() -> World {
   var world = World.empty()
-  world.friend.build(:citadel)
-  while world.friend.moves_left() > moves_left_to_watch { world.let_friend_work() }
+  world.agenda.build(:citadel)
+  while world.agenda.moves_left() > moves_left_to_watch { world.let_friend_work() }
   world.motes = Motes()
   world
 }
@@ -74,19 +75,19 @@ pub fn World.step(edit self, hand: Hand?) {
   // From a person's first press on, no tool but theirs touches the beach, and their flags stay.
   spec is_pressed = hand?.is_pressed == true
   spec is_acting = hand is some(held) and held.is_pressed and held.can_act()
-  claim @is_claimed == (old @is_claimed or is_pressed)
-  claim if @is_claimed {
-    @helper.hand is none and tools.apply.calls.size == if is_acting { 1 } else { 0 }
+  claim @belongs_to_person == (old @belongs_to_person or is_pressed)
+  claim if @belongs_to_person {
+    @friend.hand is none and tools.apply.calls.size == if is_acting { 1 } else { 0 }
   }
 
-  claim if @is_claimed and not is_pressed { @flags.size == old @flags.size }
+  claim if @belongs_to_person and not is_pressed { @flags.size == old @flags.size }
 
   // Neither a mold nor a flag is ever set down from beyond an end of the beach.
   claim before tools.turn_out(_, _, at) { 0 <= at.x <= 240 }
   claim before flags.plant(_, _, at) { 0 <= at.x <= 240 }
 
-  if hand?.is_pressed == true { @is_claimed = true }
-  if not @is_claimed and @is_sun_rising() { @call_friend() }
+  if hand?.is_pressed == true { @belongs_to_person = true }
+  if not @belongs_to_person and @is_sun_rising() { @call_friend() }
   @person.work(hand, edit @beach, edit @dice)
   @follow_through(copy @person)
   @let_friend_work()
@@ -117,7 +118,7 @@ pub spec fn World.is_toggled_from(self, before: World) -> Bool {
 
 // Moves the person's hand while time stands still, which does nothing to the sand.
 pub fn World.point(edit self, hand: Hand?) {
-  claim @is_claimed == old @is_claimed and @is_at(old @snapshot())
+  claim @belongs_to_person == old @belongs_to_person and @is_at(old @snapshot())
 
   @person = Builder { hand }
 }
@@ -136,10 +137,10 @@ pub fn World.snapshot(self) -> Snapshot {
 
 // The crab stays where it is, but the dust and the hands of the beach that's left go with it.
 pub fn World.bring_back(edit self, take snapshot: Snapshot) {
-  claim @is_at(old snapshot) and @is_claimed and @helper.hand is none
+  claim @is_at(old snapshot) and @belongs_to_person and @friend.hand is none
 
   Snapshot { beach, flags, finest } = take snapshot
-  self = World { beach, flags, finest, crab: @crab, dice: @dice, is_claimed: true }
+  self = World { beach, flags, finest, crab: @crab, dice: @dice, belongs_to_person: true }
 }
 
 // Whether the person's hand would change the beach or its flags in the next step. It's tried on a
@@ -154,9 +155,9 @@ pub fn World.is_changed_by(self, hand: Hand) -> Bool {
 fn World.let_friend_work(edit self) {
   claim @beach.supply == old @beach.supply
 
-  hand = if @is_claimed { none } else { @friend.next_hand(@beach) }
-  @helper.work(hand, edit @beach, edit @dice)
-  @follow_through(copy @helper)
+  hand = if @belongs_to_person { none } else { @agenda.next_hand(@beach) }
+  @friend.work(hand, edit @beach, edit @dice)
+  @follow_through(copy @friend)
 }
 
 // What a stroke does besides moving sand.
@@ -168,5 +169,5 @@ fn World.follow_through(edit self, builder: Builder) {
 
 fn World.call_friend(edit self) {
   @flags.clear()
-  @friend.start_over(Castle.all[(day.number(@beach.steps) - 1) % Castle.all.size])
+  @agenda.start_over(Castle.all[(day.number(@beach.steps) - 1) % Castle.all.size])
 }

@@ -57,11 +57,11 @@ test "the silhouette follows a castle as it grows, and not as it's knocked down"
 test "each of the friend's castles goes up without a collapse" {
   set_time_limit(10m)
   var world = World.empty()
-  world.friend.build(each(:citadel, :twin_towers, :viaduct))
-  while world.friend.moves_left() > 0 {
+  world.agenda.build(each(:citadel, :twin_towers, :viaduct))
+  while world.agenda.moves_left() > 0 {
     world.step(none)
     expect world.beach.tumbling.all(chunk => chunk.lumps.size < 5)
-    expect world.helper.outcome != :needs_sand
+    expect world.friend.outcome != :needs_sand
   }
 
   expect world.beach.pail.grains < first_pail - 100_000
@@ -77,9 +77,9 @@ test "the opening castle's tallest spire keeps its full height for a minute" {
 test "the friend stands back when a person presses, but not when they only point" {
   var world = World.with_castle()
   world.step(Hand { tool: :spray, at: vec2(200, 100), is_pressed: false })
-  expect world.helper.hand is not none
+  expect world.friend.hand is not none
   world.click(:spray, 200, 100)
-  expect world.helper.hand is none
+  expect world.friend.hand is none
 }
 
 test "at sunrise the friend clears their own castle, unless a person has pressed on the beach" {
@@ -87,7 +87,7 @@ test "at sunrise the friend clears their own castle, unless a person has pressed
   has_pressed = each(false, true)
   var world = empty_at(day.sunrise_second - 1)
   wall = Hand { tool: :wall, at: vec2(60, 50), is_pressed: true }
-  world.helper.work(wall, edit world.beach, edit world.dice)
+  world.friend.work(wall, edit world.beach, edit world.dice)
   if has_pressed { world.click(:spray, 200, 100) }
   world.leave(9)
   expect (world.beach.sand.floor_at(60, grid.height) < 37) == not has_pressed
@@ -98,7 +98,7 @@ test "one press of any tool keeps the friend away, even if it moves no sand" {
   var world = empty_at(day.sunrise_second - 1)
   world.click(tools.Tool.all[each(0..tools.Tool.all.size)], 20, 110)
   world.leave(2)
-  expect world.helper.hand is none
+  expect world.friend.hand is none
 }
 
 test "the friend comes and builds on a beach that's only been pointed at, or pressed in a pause" {
@@ -109,9 +109,9 @@ test "the friend comes and builds on a beach that's only been pointed at, or pre
   }
 
   world.point(Hand { tool: :tower, at: vec2(60, 30), is_pressed: true })
-  expect world.helper.hand is none
+  expect world.friend.hand is none
   world.leave(30)
-  expect world.helper.hand is not none and world.finest.grandeur > 200
+  expect world.friend.hand is not none and world.finest.grandeur > 200
 }
 
 // How many flags there are, the postcard's grandeur, and whether there's a moat.
@@ -139,11 +139,11 @@ test "a tower that's left through two sunrises keeps its flag and its postcard" 
   expect postcard.grandeur > 80
   while day.number(world.beach.steps) < 3 {
     world.step(none)
-    expect world.helper.hand is none
+    expect world.friend.hand is none
   }
 
   world.leave(1)
-  expect world.helper.hand is none and world.flags.size == 1 and world.finest == postcard
+  expect world.friend.hand is none and world.flags.size == 1 and world.finest == postcard
 }
 
 // ## What's cut off comes down
@@ -249,24 +249,24 @@ test "the friend finishes the opening castle while the day is held" {
   world.toggle_hold()
   world.leave(30)
   expect (world.finest.grandeur, world.beach.pail.grains, world.beach.steps) == (890, 65_301, 0)
-  expect not world.is_claimed
+  expect not world.belongs_to_person
 }
 
 // They look once a second, and the day is held between two looks.
 test "a friend who defends their castle still mists dry sand while the day is held" {
   set_time_limit(10m)
   var world = World.empty()
-  world.friend.build(:twin_towers)
-  while world.friend.moves_left() > 0 { world.let_friend_work() }
+  world.agenda.build(:twin_towers)
+  while world.agenda.moves_left() > 0 { world.let_friend_work() }
   world.step(none)
   world.toggle_hold()
   world.leave(5)
-  expect world.helper.hand is none
+  expect world.friend.hand is none
 
   world.beach = Beach(sandbox(240, [block(60, 0, 12, 50, packed(15))]), steps: 1)
   world.toggle_hold()
   world.leave(2)
-  expect world.helper.hand?.tool == :spray
+  expect world.friend.hand?.tool == :spray
 }
 
 // Their first job is to scrape the beach level, which puts sand in the pail.
@@ -274,12 +274,12 @@ test "the friend starts once on the next castle, even if the day is held right a
   set_time_limit(10m)
   var world = held_at(day.sunrise_second)
   world.leave(2)
-  expect world.helper.hand is none
+  expect world.friend.hand is none
   world.toggle_hold()
   world.step(none)
   world.toggle_hold()
   world.leave(5)
-  expect world.helper.hand is not none and world.beach.pail.grains > first_pail
+  expect world.friend.hand is not none and world.beach.pail.grains > first_pail
 }
 
 test "whatever is cut off comes down while the day is held, at any time of day" (

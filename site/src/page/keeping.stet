@@ -23,7 +23,7 @@ pub fn take_over() {
 }
 
 pub fn keep(world: World) {
-  if world.is_claimed and is_keeper() { store(beach_key, as_text(world)) }
+  if world.belongs_to_person and is_keeper() { store(beach_key, as_text(world)) }
 }
 
 fn as_text(world: World) -> Text { codec.base64(castle_file.write(world.snapshot())) }

@@ -71,7 +71,7 @@ test "the friend stays away from a beach that's undone and reloaded, until it's 
   expect before_dawn.world.beach.pail.grains == 210_000 and tab.is_visible(note)
   while not day.is_at(before_dawn.world.beach.steps, day.sunrise_second - 1) {
     before_dawn.step(none)
-    expect before_dawn.world.helper.hand is none
+    expect before_dawn.world.friend.hand is none
   }
 
   store_beach(tab, castle_file.write(before_dawn.world.snapshot()))

@@ -10,7 +10,8 @@ const reach: F32 = 1.2
 
 type Chore = clearing | building | keeping | resting
 
-pub type Friend {
+// What the friend means to do, and how far they've got.
+pub type Agenda {
   chore: Chore = :resting,
   castle: Castle = :citadel,
   moves: List<Move> = [],
@@ -18,19 +19,19 @@ pub type Friend {
   held: Hand = Hand { tool: :scoop, at: vec2(20, 70), is_pressed: false },
 }
 
-pub fn Friend.new() -> Friend { Friend {} }
+pub fn Agenda.new() -> Agenda { Agenda {} }
 
-pub fn Friend.build(edit self, castle: Castle) {
+pub fn Agenda.build(edit self, castle: Castle) {
   (@chore, @castle, @moves, @progress) = (:building, castle, castle.moves(), 0)
 }
 
 // They level what's left of yesterday's castle, and then build this one.
-pub fn Friend.start_over(edit self, castle: Castle) { self = Friend { chore: :clearing, castle } }
+pub fn Agenda.start_over(edit self, castle: Castle) { self = Agenda { chore: :clearing, castle } }
 
-pub fn Friend.moves_left(self) -> Size { @moves.size }
+pub fn Agenda.moves_left(self) -> Size { @moves.size }
 
 // Their hand in the next step, unless they have nothing to do.
-pub fn Friend.next_hand(edit self, beach: Beach) -> Hand? {
+pub fn Agenda.next_hand(edit self, beach: Beach) -> Hand? {
   if @moves.is_empty() { @find_work(beach) }
   move = copy try @moves.first()
   @held.tool = move.tool
@@ -38,14 +39,14 @@ pub fn Friend.next_hand(edit self, beach: Beach) -> Hand? {
   @held
 }
 
-fn Friend.travel_to(edit self, move: Move) {
+fn Agenda.travel_to(edit self, move: Move) {
   way = move.from - @held.at
   @held.is_pressed = false
   @held.at += way.normalize_or_zero() * min(way.length(), reach)
   if way.length() <= reach { @progress = 1 }
 }
 
-fn Friend.carry_out(edit self, move: Move) {
+fn Agenda.carry_out(edit self, move: Move) {
   @held.is_pressed = true
   @held.at = move.from.mix(move.to, F32(@progress - 1) / F32(move.steps))
   @progress += 1
@@ -55,7 +56,7 @@ fn Friend.carry_out(edit self, move: Move) {
   }
 }
 
-fn Friend.find_work(edit self, beach: Beach) {
+fn Agenda.find_work(edit self, beach: Beach) {
   match @chore {
     :clearing => (@chore, @moves) = (:building, plans.clear_ruins(beach.sand) + @castle.moves())
     :building if @castle.has_keeper => (@chore, @moves) = (:keeping, plans.moat())

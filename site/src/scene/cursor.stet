@@ -11,12 +11,12 @@ import ./light { Light }
 pub fn draw(edit pass: RenderPass, hand: Hand, beach: Beach, light: Light) {
   if hand.tool.radius > 0 { draw_ring(edit pass, hand, light) }
   if hand.tool.mold is some(mold) and not hand.is_pressed {
-    draw_ghost(edit pass, mold, hand, beach)
+    draw_preview(edit pass, mold, hand, beach)
   }
 }
 
-// The ghost of a mold is red if there's too little sand in the pail to fill it.
-fn draw_ghost(edit pass: RenderPass, mold: Mold, hand: Hand, beach: Beach) {
+// A mold's preview is red if there's too little sand in the pail to fill it.
+fn draw_preview(edit pass: RenderPass, mold: Mold, hand: Hand, beach: Beach) {
   spots = mold.spots(beach.sand, hand.at)
   color = if tools.can_fill(beach, spots) { rgb(1, 0.92, 0.75) } else { rgb(0.9, 0.06, 0.03) }
   places = Buffer.of(spots.map(spot => center(spot.x, spot.y)))

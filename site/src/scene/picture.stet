@@ -10,7 +10,7 @@ import ./backdrop
 import ./cursor
 import ./field { Field }
 import ./light { Light }
-import ./memory
+import ./outline
 import ./props
 import ./rocks
 import ./sand
@@ -24,8 +24,8 @@ import ./water
 // frame from the next.
 const clock_period = 10 * day.steps_per_day
 
-// The castle's ghost always comes out at night, and `ghost` calls it up by day.
-pub data Overlays { moisture: Bool, ghost: Bool }
+// The castle's outline always comes out at night, and `outline` calls it up by day.
+pub data Overlays { moisture: Bool, outline: Bool }
 
 pub fn draw(world: World, canvas: HTMLCanvasElement, overlays: Overlays) {
   var frame = Frame.new(canvas)
@@ -33,17 +33,17 @@ pub fn draw(world: World, canvas: HTMLCanvasElement, overlays: Overlays) {
   seconds = F32(world.beach.age() % clock_period) / day.steps_per_second
   light = Light(world.beach.weather(), seconds, camera.size.x / F32(frame.width))
   field = Field(edit frame, world.beach, light)
-  tracing = memory.trace(edit frame, world.finest)
-  ghostliness = if overlays.ghost { 1.5 } else { light.night }
+  tracing = outline.trace(edit frame, world.finest)
+  outline_strength = if overlays.outline { 1.5 } else { light.night }
 
   scene = frame.render_to_texture(frame.width, frame.height, black.opaque(), (edit pass) => {
     pass.camera = camera
     pass.fill(pixel => backdrop.color_at(pixel.position_2d(), light))
     seaside.scenery(world.beach.sand, light).draw(edit pass, light)
-    if ghostliness > 0 {
+    if outline_strength > 0 {
       pass.fill_with_alpha(
         :alpha,
-        pixel => memory.color_at(pixel.position_2d(), tracing, ghostliness, seconds),
+        pixel => outline.color_at(pixel.position_2d(), tracing, outline_strength, seconds),
       )
     }
 
@@ -82,7 +82,7 @@ fn draw_small_things(edit pass: RenderPass, world: World, light: Light) {
     if is_between_ends(flag.foot) { props.flag(edit sketch, flag, light.time) }
   }
 
-  for builder in [world.helper, world.person] {
+  for builder in [world.friend, world.person] {
     hand = builder.hand else continue
     if not hand.can_act() { continue }
     cursor.draw(edit pass, hand, world.beach, light)

@@ -1,4 +1,4 @@
-// The castle's finest moment, drawn as a ghost behind what's left of it.
+// The castle's finest moment, drawn as an outline behind what's left of it.
 import gpu { Buffer }
 import graphics { Frame, Texture }
 import shading { Quad, Rgba, Vec2, abs, noise, rgb, smoothstep, transparent, vec2, white }
