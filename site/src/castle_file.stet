@@ -23,20 +23,23 @@ const signature = "Just Damp Enough castle\n"
 // The busiest beach takes far fewer bytes than this.
 pub const largest = 4_000_000
 
-data Contents is Bytes {
+data Contents {
   runs: Runs,
   pail: Load,
   falling: List<Clod>,
   tumbling: List<Chunk>,
   streams: List<Stream>,
   joints: List<Joint>,
-  steps: Size,
+  clock: Size,
   held_steps: Size = 0,
   is_day_held: Bool = false,
   dice: Dice,
   flags: List<Flag>,
   finest: Silhouette,
 }
+
+// Files have the name that the field had at first.
+Contents is Bytes { clock as "steps" }
 
 fn Contents.of(snapshot: Snapshot) -> Contents {
   beach = snapshot.beach
@@ -47,7 +50,7 @@ fn Contents.of(snapshot: Snapshot) -> Contents {
     tumbling: beach.tumbling,
     streams: beach.water.streams,
     joints: beach.joints,
-    steps: beach.steps,
+    clock: beach.clock,
     held_steps: beach.held_steps,
     is_day_held: beach.is_day_held,
     dice: beach.dice,
@@ -102,7 +105,7 @@ fn unpack(take contents: Contents) -> Snapshot {
     tumbling,
     streams,
     joints,
-    steps,
+    clock,
     held_steps,
     is_day_held,
     dice,
@@ -112,7 +115,7 @@ fn unpack(take contents: Contents) -> Snapshot {
 
   sand = runs.grid() else fail Flaw.damaged
   beach = Beach.resume(
-    sand, pail, falling, tumbling, streams, joints, steps, held_steps, is_day_held, dice,
+    sand, pail, falling, tumbling, streams, joints, clock, held_steps, is_day_held, dice,
   )
   Snapshot { beach, flags, finest }
 }
@@ -124,7 +127,7 @@ fn Contents.is_plausible(self) -> Bool {
     and plausible.chunks(@tumbling)
     and plausible.streams(@streams)
     and plausible.joints(@joints)
-    and plausible.count(@steps)
+    and plausible.count(@clock)
     and plausible.count(@held_steps)
     and plausible.flags(@flags)
     and plausible.silhouette(@finest)

@@ -85,7 +85,7 @@ pub const older_file: [u8] = embed "samples/before-holding.sandcastle"
 
 test "a castle from before the day could be held opens as it was, with the day running" {
   beach = opened(older_file).beach
-  expect (beach.steps, beach.age(), beach.is_day_held) == (1920, 1920, false)
+  expect (beach.clock, beach.age(), beach.is_day_held) == (1920, 1920, false)
   expect beach.pail.grains == 186_581 and beach.sand.at(80, 50).packing() == 100
 }
 
@@ -161,7 +161,7 @@ test "a file is refused if it's empty, of another kind, cut short, too long, or 
 
 const still_beach = write(World.empty().snapshot())
 
-pub fn still_beach_at(steps: Size) -> List<u8> { sealed(Contents { ..unseal(still_beach), steps }) }
+pub fn still_beach_at(clock: Size) -> List<u8> { sealed(Contents { ..unseal(still_beach), clock }) }
 
 type Bit = Int where 0 <= it < 8
 
@@ -214,7 +214,7 @@ fn Contents.spoil(edit self, how: Edit) {
     :joint_off_the_beach => @joints[0].bottom = -1
     :endless_joint => @joints[0].more_on_right = 1 << 56
     :negative_strain => @joints[0].strain = -1
-    :end_of_time => @steps = 1 << 56
+    :end_of_time => @clock = 1 << 56
     :endless_hold => @held_steps = 1 << 56
     :too_many_flags => @flags.grow_by(12, copy @flags[0])
     :last_flag => @flags[0].number = 1 << 56
@@ -362,7 +362,7 @@ fn far_fetched(patches: [Patch; 3], reaches: [Reach; 8]) -> List<u8> {
   contents.streams = [Stream { x: 239, y: 119, speed: d * 0.45, depth: a.abs() * 100_000 }]
   contents.joints = [Joint { x: 232, bottom: 0, top: 119, strain: 1 << 45, more_on_right: 7 }]
   contents.flags = [Flag { number: 1 << 45, foot: vec2(b, d) * 100_000, speed: h.abs() * 100 }]
-  (contents.steps, contents.held_steps) = (1 << 45, 1 << 45)
+  (contents.clock, contents.held_steps) = (1 << 45, 1 << 45)
   sealed(contents)
 }
 

@@ -96,13 +96,13 @@ pub fn World.step(edit self, hand: Hand?) {
   @crab.step(@beach.sand, edit @dice)
   for edit flag in @flags { flag.settle(@beach.sand) }
   if @beach.age() % steps_between_tracings == 1 {
-    @finest.keep_finer(Silhouette.of(@beach.sand, @beach.steps))
+    @finest.keep_finer(Silhouette.of(@beach.sand, @beach.clock))
   }
 }
 
 // A day that's held on the very step of sunrise would otherwise have a sunrise in every step.
 fn World.is_sun_rising(self) -> Bool {
-  day.is_at(@beach.steps, day.sunrise_second) and not @beach.is_day_held
+  day.is_at(@beach.clock, day.sunrise_second) and not @beach.is_day_held
 }
 
 // Holds the day, or lets it go on.
@@ -169,5 +169,5 @@ fn World.follow_through(edit self, builder: Builder) {
 
 fn World.call_friend(edit self) {
   @flags.clear()
-  @agenda.start_over(Castle.all[(day.number(@beach.steps) - 1) % Castle.all.size])
+  @agenda.start_over(Castle.all[(day.number(@beach.clock) - 1) % Castle.all.size])
 }

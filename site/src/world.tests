@@ -7,9 +7,9 @@ import ./rules/sandbox { block, packed, sandbox }
 pub fn world_on(take beach: Beach) -> World { World { beach } }
 
 fn empty_at(second: Size) -> World {
-  steps = second * day.steps_per_second
-  sand = shore.untouched(Weather.at(steps).tide)
-  world_on(Beach(sand, pail: handling.damp_sand(first_pail), steps: steps))
+  clock = second * day.steps_per_second
+  sand = shore.untouched(Weather.at(clock).tide)
+  world_on(Beach(sand, pail: handling.damp_sand(first_pail), clock: clock))
 }
 
 // ## The tide
@@ -137,7 +137,7 @@ test "a tower that's left through two sunrises keeps its flag and its postcard" 
   world.leave(1)
   postcard = copy world.finest
   expect postcard.grandeur > 80
-  while day.number(world.beach.steps) < 3 {
+  while day.number(world.beach.clock) < 3 {
     world.step(none)
     expect world.friend.hand is none
   }
@@ -213,11 +213,11 @@ test "a tower only drains while the day is held, and dries once it goes on" {
   world.leave(1)
   expect world.finest.grandeur == 91 and world.finest.step == 0
   world.leave(59)
-  expect world.beach.steps == 0 and world.wetness_at(80, 61) is 43..=47
+  expect world.beach.clock == 0 and world.wetness_at(80, 61) is 43..=47
 
   world.toggle_hold()
   world.leave(60)
-  expect world.beach.steps == 60 * day.steps_per_second and world.wetness_at(80, 61) < 30
+  expect world.beach.clock == 60 * day.steps_per_second and world.wetness_at(80, 61) < 30
 }
 
 test "a head that's cut almost off falls and lands while the day is held" {
@@ -240,7 +240,7 @@ test "the waves bring down a tower while the day is held at high tide" {
   expect world.beach.sand.at(140, 50).packing() == 100
   world.leave(30)
   expect world.beach.sand.at(140, 50).packing() == 0
-  expect world.beach.steps == 136 * day.steps_per_second
+  expect world.beach.clock == 136 * day.steps_per_second
 }
 
 test "the friend finishes the opening castle while the day is held" {
@@ -248,7 +248,7 @@ test "the friend finishes the opening castle while the day is held" {
   var world = World.with_castle()
   world.toggle_hold()
   world.leave(30)
-  expect (world.finest.grandeur, world.beach.pail.grains, world.beach.steps) == (890, 65_301, 0)
+  expect (world.finest.grandeur, world.beach.pail.grains, world.beach.clock) == (890, 65_301, 0)
   expect not world.belongs_to_person
 }
 
@@ -263,7 +263,7 @@ test "a friend who defends their castle still mists dry sand while the day is he
   world.leave(5)
   expect world.friend.hand is none
 
-  world.beach = Beach(sandbox(240, [block(60, 0, 12, 50, packed(15))]), steps: 1)
+  world.beach = Beach(sandbox(240, [block(60, 0, 12, 50, packed(15))]), clock: 1)
   world.toggle_hold()
   world.leave(2)
   expect world.friend.hand?.tool == :spray
@@ -292,7 +292,7 @@ test "whatever is cut off comes down while the day is held, at any time of day" 
   var world = held_at(second)
   world.wreck(keep, gestures, cut)
   landing.expect_all_to_land(edit world.beach)
-  expect world.beach.steps == second * day.steps_per_second
+  expect world.beach.clock == second * day.steps_per_second
 }
 
 // ## A whole visit

@@ -27,8 +27,8 @@ fn goes_on_from(tab: BrowserTab, file: [u8]) -> Bool {
   wait(10s)
   played = snapshot_in(save(tab))
   var untouched = Game.resume(file)
-  expect played.beach.steps >= untouched.world.beach.steps + 10 * day.steps_per_second
-  while untouched.world.beach.steps < played.beach.steps { untouched.step(none) }
+  expect played.beach.clock >= untouched.world.beach.clock + 10 * day.steps_per_second
+  while untouched.world.beach.clock < played.beach.clock { untouched.step(none) }
   played == untouched.world.snapshot()
 }
 
@@ -69,7 +69,7 @@ test "the friend stays away from a beach that's undone and reloaded, until it's 
   // The afternoon and the night pass natively, which is far quicker, and the page has the sunrise.
   var before_dawn = Game.resume(kept(tab) else panic("nothing was kept"))
   expect before_dawn.world.beach.pail.grains == 210_000 and tab.is_visible(note)
-  while not day.is_at(before_dawn.world.beach.steps, day.sunrise_second - 1) {
+  while not day.is_at(before_dawn.world.beach.clock, day.sunrise_second - 1) {
     before_dawn.step(none)
     expect before_dawn.world.friend.hand is none
   }
@@ -98,8 +98,8 @@ test "a beach is kept from the first press, within five seconds, and exactly as 
   wait(4s)
   for _ in 0..4 {
     wait(1s)
-    kept_steps = snapshot_in(kept(tab) else panic("nothing was kept")).beach.steps
-    expect snapshot_in(save(tab)).beach.steps - kept_steps <= 5 * day.steps_per_second
+    kept_clock = snapshot_in(kept(tab) else panic("nothing was kept")).beach.clock
+    expect snapshot_in(save(tab)).beach.clock - kept_clock <= 5 * day.steps_per_second
   }
 
   set_down(tab, "Spire", 20)

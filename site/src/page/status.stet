@@ -11,8 +11,8 @@ pub data Status { time: Text = "", tide: Text = "", pail: Text = "", feel: Text 
 pub fn Status.of(beach: Beach, hand: Hand?) -> Status {
   under_hand = hand.map(it => cell_under(beach, it)) else Cell {}
   Status {
-    time: describe_time(beach.steps),
-    tide: if beach.is_day_held { "Tide held" } else { describe_tide(beach.steps) },
+    time: describe_time(beach.clock),
+    tide: if beach.is_day_held { "Tide held" } else { describe_tide(beach.clock) },
     pail: describe_pail(beach.pail),
     feel: describe_cell(under_hand),
   }

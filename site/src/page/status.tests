@@ -13,7 +13,7 @@ test "the clock and the tide are told through a whole day" {
 }
 
 test "a held day keeps its hour, and says that its tide is held" {
-  var beach = Beach(sandbox(2, []), steps: 136 * day.steps_per_second)
+  var beach = Beach(sandbox(2, []), clock: 136 * day.steps_per_second)
   running = Status.of(beach, none)
   beach.toggle_hold()
   for _ in 0..30 * day.steps_per_second { beach.step() }

@@ -16,9 +16,9 @@ import ./sea
 import ./sliding
 import ./survey { Survey }
 
-// `supply` is the number of grains that the beach began with, and every method claims to
-// leave it alone. `steps` is the day's clock, which counts from the first noon. A step that's taken
-// while the day is held counts in `held_steps` instead.
+// `supply` is the number of grains that the beach began with, and every method claims to leave it
+// alone. `clock` is the time of day, in steps from the first noon. A step that's taken while the
+// day is held counts in `held_steps` instead.
 pub type Beach {
   pub readonly sand: Grid,
   pub readonly pail: Load,
@@ -26,7 +26,7 @@ pub type Beach {
   pub readonly tumbling: List<Chunk> = [],
   pub readonly water: Currents,
   pub readonly joints: List<Joint> = [],
-  pub readonly steps: Size,
+  pub readonly clock: Size,
   pub readonly held_steps: Size = 0,
   pub readonly is_day_held: Bool = false,
   pub readonly supply: Size,
@@ -36,9 +36,9 @@ pub type Beach {
   claim clods.grains_in(@sand, @falling) + chunks.grains_in(@tumbling) + @pail.grains == @supply
   claim every chunk in @tumbling { descent.is_in_flight(chunk) }
 
-pub fn Beach.new(take sand: Grid, pail: Load = Load {}, steps: Size = 0) -> Beach {
+pub fn Beach.new(take sand: Grid, pail: Load = Load {}, clock: Size = 0) -> Beach {
   supply = sand.total.grains + pail.grains
-  Beach { water: Currents(sand), sand, pail, supply, steps, dice: Dice(1) }
+  Beach { water: Currents(sand), sand, pail, supply, clock, dice: Dice(1) }
 }
 
 // A beach that was put away in the middle of things.
@@ -49,7 +49,7 @@ pub fn Beach.resume(
   take tumbling: List<Chunk>,
   take streams: List<Stream>,
   take joints: List<Joint>,
-  steps: Size,
+  clock: Size,
   held_steps: Size,
   is_day_held: Bool,
   dice: Dice,
@@ -85,7 +85,7 @@ pub fn Beach.resume(
     tumbling,
     water,
     joints,
-    steps,
+    clock,
     held_steps,
     is_day_held,
     supply,
@@ -93,15 +93,15 @@ pub fn Beach.resume(
   }
 }
 
-pub fn Beach.weather(self) -> Weather { Weather.at(@steps) }
+pub fn Beach.weather(self) -> Weather { Weather.at(@clock) }
 
 // Every step that it has taken. Whatever carries on while the day is held keeps time by this.
-pub fn Beach.age(self) -> Size { @steps + @held_steps }
+pub fn Beach.age(self) -> Size { @clock + @held_steps }
 
 // Whether one step has passed since `before`, which the day's clock has counted unless it's held.
 pub spec fn Beach.is_a_step_after(self, before: Beach) -> Bool {
   @is_day_held == before.is_day_held
-    and @steps == before.steps + (if @is_day_held { 0 } else { 1 })
+    and @clock == before.clock + (if @is_day_held { 0 } else { 1 })
     and @held_steps == before.held_steps + (if @is_day_held { 1 } else { 0 })
 }
 
@@ -176,9 +176,9 @@ pub fn Beach.step(edit self) {
   // Held or not, sand slides, water wicks, and the waves move on.
   claim sliding.slide.calls.size == 1 and moisture.wick.calls.size == 1
   claim sea.surge.calls.size == 1
-  claim before sea.surge(_, _, step) { step == old @steps + old @held_steps + 1 }
+  claim before sea.surge(_, _, step) { step == old @clock + old @held_steps + 1 }
 
-  if @is_day_held { @held_steps += 1 } else { @steps += 1 }
+  if @is_day_held { @held_steps += 1 } else { @clock += 1 }
   @move_water()
   sliding.slide(edit @sand, edit @falling, edit @dice)
   chunks.tumble(@sand, edit @tumbling, edit @falling, edit @dice)
@@ -188,9 +188,9 @@ pub fn Beach.step(edit self) {
 
 fn Beach.move_water(edit self) {
   // The sea goes by the day's clock, and so by the hour that's held.
-  claim before sea.surge(_, weather, _) { identical(weather, Weather.at(old @steps)) }
-  claim before sea.seep(_, _, tide) { identical(tide, Weather.at(old @steps).tide) }
-  claim before sea.drain_moats(_, _, tide) { identical(tide, Weather.at(old @steps).tide) }
+  claim before sea.surge(_, weather, _) { identical(weather, Weather.at(old @clock)) }
+  claim before sea.seep(_, _, tide) { identical(tide, Weather.at(old @clock).tide) }
+  claim before sea.drain_moats(_, _, tide) { identical(tide, Weather.at(old @clock).tide) }
 
   (weather, turn) = (@weather(), @age() % moisture.turns)
   sea.surge(edit @sand, weather, @age())
@@ -199,7 +199,7 @@ fn Beach.move_water(edit self) {
   sea.seep(edit @sand, turn, weather.tide)
   sea.drain_moats(edit @sand, turn, weather.tide)
   moisture.wick(edit @sand, turn)
-  if not @is_day_held { moisture.evaporate(edit @sand, @steps, weather.sunshine()) }
+  if not @is_day_held { moisture.evaporate(edit @sand, @clock, weather.sunshine()) }
   handling.drip(edit @pail)
 }
 

@@ -35,7 +35,7 @@ fn with_ledge(of: Cell, second: Size = 0, extra: [Block] = []) -> Beach {
     block(2, 40, 10, 24, of),
     block(12, 58, 12, 6, of),
   ]
-  Beach(sandbox(40, castle + extra), steps: second * day.steps_per_second)
+  Beach(sandbox(40, castle + extra), clock: second * day.steps_per_second)
 }
 
 fn Beach.has_ledge(self) -> Bool { @sand.is_solid(20, 61) }
@@ -100,7 +100,7 @@ fn out_of_reach(step: Size) -> Beach {
     block(0, 0, 30, 50, packed(0)), block(0, 50, 30, 20, packed(40)),
     block(5, 70, 20, 20, packed(40)),
   ])
-  Beach(sand, steps: step)
+  Beach(sand, clock: step)
 }
 
 fn Beach.drops(self) -> Size { @sand.total.water }
@@ -136,7 +136,7 @@ fn Beach.sea_level(self) -> F32 { currents.level_over(@sand, @sand.width - 1, 0)
 // little that the sun takes from one.
 test "waves roll in just as large while the day is held" {
   set_time_limit(120s)
-  var running = Beach(sandbox(60, [block(0, 0, 60, 32, water)]), steps: 140 * day.steps_per_second)
+  var running = Beach(sandbox(60, [block(0, 0, 60, 32, water)]), clock: 140 * day.steps_per_second)
   var held = copy running, lowest: F32 = 32, highest: F32 = 32
   held.toggle_hold()
   for _ in 0..9 * day.steps_per_second {

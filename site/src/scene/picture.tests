@@ -102,7 +102,7 @@ const stray_flag = Flag { number: 0, foot: vec2(-28.8, 65.7) }
 // An opened castle is paused, so two that are opened at the same second have the same scenery.
 fn show(tab: BrowserTab, sand: Grid, flags: [Flag], second: Size) {
   pail = Load { grains: World.empty().beach.supply - sand.total.grains }
-  beach = Beach(sand, pail: pail, steps: second * day.steps_per_second)
+  beach = Beach(sand, pail: pail, clock: second * day.steps_per_second)
   open_file(tab, castle_file.write(Snapshot { beach, flags, finest: Silhouette.of(sand, 0) }))
   expect take_toasts(tab).is_empty()
   look(tab, two_slow_frames)
