@@ -2,7 +2,7 @@
 import ./castle_file
 import ./history { History }
 import ./play/tools { Hand }
-import ./rules/connection { nothing_floats }
+import ./rules/proofs/connection { nothing_floats }
 import ./snapshot { Snapshot }
 import ./world { World }
 

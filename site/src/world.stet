@@ -8,11 +8,11 @@ import ./play/plans { Castle }
 import ./play/silhouette { Silhouette }
 import ./play/tools { Hand, Outcome, Stroke }
 import ./rules/beach { Beach }
-import ./rules/connection { nothing_floats }
 import ./rules/day { Weather }
 import ./rules/dice { Dice }
 import ./rules/handling
 import ./rules/moisture
+import ./rules/proofs/connection { nothing_floats }
 import ./rules/shore
 import ./snapshot { Snapshot }
 

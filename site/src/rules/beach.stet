@@ -3,15 +3,15 @@ import shading { Vec2 }
 import ./cell { Drops, Grains, Load }
 import ./chunks { Chunk }
 import ./clods { Clod }
-import ./connection { nothing_floats }
 import ./currents { Currents, Stream }
 import ./day { Weather }
-import ./descent
 import ./dice { Dice }
 import ./grid { Grid }
 import ./handling { Spot }
 import ./moisture
 import ./overhangs { Joint }
+import ./proofs/connection { nothing_floats }
+import ./proofs/descent
 import ./sea
 import ./sliding
 import ./survey { Survey }

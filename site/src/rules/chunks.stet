@@ -4,11 +4,11 @@ import bytes { Bytes }
 import shading { Vec2, direction, vec2 }
 import ./cell { Load }
 import ./clods { Clod }
-import ./connection { is_grounded, nothing_floats }
-import ./descent
 import ./dice { Dice }
 import ./grid { Grid, Line }
 import ./places { center, line }
+import ./proofs/connection { is_grounded, nothing_floats }
+import ./proofs/descent
 import ./survey { Survey }
 
 // A chunk crumbles once the ground has changed its speed by this much in all. That's one fall of

@@ -3,7 +3,7 @@
 import ./grid { Grid, Line }
 import ./overhangs { leverage }
 import ./pieces { Side, Zone }
-import ./reaching
+import ./proofs/legs_spec
 import ./survey { Stack, Survey }
 
 // The outermost cell of a leg on one side, at the end where its load is. That's the top of a leg
@@ -27,8 +27,8 @@ pub fn Corner.clearance(self, stack: Stack) -> Int {
 
 // How much the leg is bent by the sand that it carries beyond this corner.
 pub fn Corner.bending(self, sand: Grid, ground: Survey) -> Int {
-  proved require reaching.is_corner(ground, self)
-  claim result == reaching.bending(sand, ground, self)
+  proved require legs_spec.is_corner(ground, self)
+  claim result == legs_spec.bending(sand, ground, self)
 
   leverage(sand, ground, @overhang(ground), @x)
 }
@@ -36,20 +36,20 @@ pub fn Corner.bending(self, sand: Grid, ground: Survey) -> Int {
 // Takes the pieces that jut out past the corner in turn, until one spans across to another support.
 // That one, and all that's over it, is between two supports.
 fn Corner.overhang(self, ground: Survey) -> Set<Size> {
-  proved require reaching.is_corner(ground, self)
+  proved require legs_spec.is_corner(ground, self)
   claim every each: Size {
-    result.has(each) == reaching.leans_beyond(ground, self, each)
+    result.has(each) == legs_spec.leans_beyond(ground, self, each)
   }
 
   var stacks = Set<Size>()
   for rows in 1..(if @is_standing { grid.height - @y } else { @y + 1 }) {
     invariant every span: Size {
-      if reaching.is_span(ground, self, span) { @clearance(ground.stacks[span]) >= rows }
+      if legs_spec.is_span(ground, self, span) { @clearance(ground.stacks[span]) >= rows }
     }
 
     invariant every each: Size {
       stacks.has(each) == any near: Size {
-        reaching.is_unspanned(ground, self, near)
+        legs_spec.is_unspanned(ground, self, near)
           and @clearance(ground.stacks[near]) < rows
           and @beyond().joins(ground, near, each)
       }
@@ -58,9 +58,9 @@ fn Corner.overhang(self, ground: Survey) -> Set<Size> {
     root = ground.owner(@outer_x(), if @is_standing { @y + rows } else { @y - rows }) else continue
     if @clearance(ground.stacks[root]) != rows or not @carries(ground, root) { continue }
     piece = @beyond().piece(ground, root, each => @is_footing(ground, each))
-    prove piece.is_held == reaching.is_span(ground, self, root)
+    prove piece.is_held == legs_spec.is_span(ground, self, root)
     if piece.is_held { break }
-    prove reaching.is_unspanned(ground, self, root)
+    prove legs_spec.is_unspanned(ground, self, root)
     stacks.add_all(piece.stacks)
   }
 
@@ -78,7 +78,7 @@ fn Corner.carries(self, ground: Survey, position: Size) -> Bool {
 // Whether a stack that's beyond the corner is on the bedrock, or is part of what the leg is held
 // by.
 fn Corner.is_footing(self, ground: Survey, position: Size) -> Bool {
-  claim result == reaching.is_footing(ground, self, position)
+  claim result == legs_spec.is_footing(ground, self, position)
   claim never panics
 
   stack = ground.stacks.get(position) else return false

@@ -2,14 +2,14 @@
 // piece of sand. What's under it only decides whether it stands or dangles, so that it's strained
 // alike on the beach, over a window or on a bridge.
 import ./grid { Grid, Line }
-import ./leaning { hangs, is_branch, is_held_at, is_neck, is_root, torque }
 import ./legs { Corner }
 import ./overhangs { Joint, deepest_beam, strength, weight_of }
-import ./paths { are_joined, has_another_way }
 import ./pieces { Piece, Side, Zone }
+import ./proofs/necks_spec { hangs, is_branch, is_held_at, is_neck, is_root, torque }
+import ./proofs/paths { are_joined, has_another_way }
 import ./survey { Stack, Survey }
 
-part proofs/necks
+part proofs/necks_loops
 
 // Rows of sand that have open air at both ends, and are narrower than the deepest beam. `columns`
 // has the positions of the stacks that run through them, from left to right. A slanted neck is one
@@ -32,14 +32,14 @@ pub spec fn Neck.has_joint(self, sand: Grid, ground: Survey, joint: Joint) -> Bo
   is_neck(ground, self)
     and @has(joint.x, joint.bottom)
     and joint.top == joint.bottom
-    and joint.strain == leaning.strain(sand, ground, self, joint.x, joint.bottom)
+    and joint.strain == necks_spec.strain(sand, ground, self, joint.x, joint.bottom)
 }
 
 // Whether each of its cells is among these joints, unless that has no strain.
 pub spec fn Neck.is_among(self, sand: Grid, ground: Survey, found: [Joint]) -> Bool {
   every x: Line {
     every y: Line {
-      if @has(x, y) and leaning.strain(sand, ground, self, x, y) > 0 {
+      if @has(x, y) and necks_spec.strain(sand, ground, self, x, y) > 0 {
         any joint in found {
           joint.x == x and joint.bottom == y and @has_joint(sand, ground, joint)
         }
@@ -279,7 +279,7 @@ fn Neck.branches(self, ground: Survey) -> List<Branch> {
 // Whether it's held up from below. One that only dangles from a ledge doesn't carry that ledge.
 fn Neck.is_standing(self, ground: Survey, branches: [Branch]) -> Bool {
   proved require is_neck(ground, self) and @has_just(ground, branches)
-  claim result == leaning.is_standing(ground, self)
+  claim result == necks_spec.is_standing(ground, self)
 
   if @columns.any(column => ground.stacks[column].bottom == 0) { return true }
   if @rise == 0 and @is_slung(ground) { return false }
@@ -297,7 +297,7 @@ fn Neck.is_standing(self, ground: Survey, branches: [Branch]) -> Bool {
 // Whether the sand under it hangs from the sand over it, however many necks there are between them.
 fn Neck.is_slung(self, ground: Survey) -> Bool {
   proved require is_neck(ground, self)
-  claim result == leaning.is_slung(ground, self)
+  claim result == necks_spec.is_slung(ground, self)
 
   under = Zone.below(@bottom).piece(ground, @columns[0], each => ground.is_on_bedrock(each))
   if under.is_held { return false }
@@ -307,7 +307,7 @@ fn Neck.is_slung(self, ground: Survey) -> Bool {
 
 // The branches on the side that holds it up.
 fn Neck.roots(self, ground: Survey, branches: [Branch], is_standing: Bool) -> Set<Size> {
-  proved require @has_just(ground, branches) and is_standing == leaning.is_standing(ground, self)
+  proved require @has_just(ground, branches) and is_standing == necks_spec.is_standing(ground, self)
   claim every each: Size { result.has(each) == is_root(ground, self, each) }
 
   Set.of(branches.filter(each => each.is_above != is_standing).map(each => each.position))
@@ -316,7 +316,7 @@ fn Neck.roots(self, ground: Survey, branches: [Branch], is_standing: Bool) -> Se
 fn Neck.is_bypassed(self, ground: Survey, branches: [Branch], roots: Set<Size>) -> Bool {
   proved require @has_just(ground, branches)
   proved require every each: Size { roots.has(each) == is_root(ground, self, each) }
-  claim result == leaning.is_bypassed(ground, self)
+  claim result == necks_spec.is_bypassed(ground, self)
 
   branches.any(each => not roots.has(each.position) and @piece_from(ground, each, roots).is_held)
 }
@@ -331,10 +331,10 @@ fn Neck.leg_bendings(
   is_standing: Bool,
 ) -> List<Int> {
   proved require is_neck(ground, self) and @has_just(ground, branches)
-  proved require is_standing == leaning.is_standing(ground, self)
+  proved require is_standing == necks_spec.is_standing(ground, self)
   claim result.size == @columns.size
   claim every across, bending in result {
-    bending == leaning.leg_bending(sand, ground, self, across)
+    bending == necks_spec.leg_bending(sand, ground, self, across)
   }
 
   var bendings = List.filled(@columns.size, 0)
@@ -342,9 +342,9 @@ fn Neck.leg_bendings(
   if @rise > 0 or loads.is_empty() { return bendings }
   (first, last) = (loads[0].x - @left, loads[loads.size - 1].x - @left)
   prove every load in loads { first <= load.x - @left <= last }
-  prove leaning.is_loaded(ground, self, first) and leaning.is_loaded(ground, self, last)
+  prove necks_spec.is_loaded(ground, self, first) and necks_spec.is_loaded(ground, self, last)
   prove every across in 0..@columns.size {
-    if leaning.is_loaded(ground, self, across) { first <= across <= last }
+    if necks_spec.is_loaded(ground, self, across) { first <= across <= last }
   }
 
   bendings[first] += @corner(first, :left, is_standing).bending(sand, ground)
@@ -371,7 +371,9 @@ fn Neck.bendings(
   proved require @has_just(ground, branches)
   proved require every each: Size { roots.has(each) == is_root(ground, self, each) }
   claim result.size == @columns.size
-  claim every across, bending in result { bending == leaning.bending(sand, ground, self, across) }
+  claim every across, bending in result {
+    bending == necks_spec.bending(sand, ground, self, across)
+  }
 
   var bendings = List.filled(@columns.size, 0)
 
@@ -410,7 +412,7 @@ fn Neck.bendings(
 
   prove every across in 0..@columns.size {
     counted.sum(each => torque(sand, ground, self, each, across))
-      == leaning.bending(sand, ground, self, across)
+      == necks_spec.bending(sand, ground, self, across)
   } by {
     prove every position in 0..ground.stacks.size {
       if hangs(ground, self, position) and is_held_at(ground, self, position, across) {
@@ -420,7 +422,7 @@ fn Neck.bendings(
       @misses_nothing(ground, branches, met, counted, position, across)
     }
 
-    leaning.adds_up(sand, ground, self, counted, across)
+    necks_spec.adds_up(sand, ground, self, counted, across)
   }
 
   bendings
@@ -457,7 +459,7 @@ fn Neck.bend(
     stack = ground.stacks[position]
     held_at = stack.x.clamp(first, last)
     prove every across in 0..@columns.size {
-      leaning.lever(ground, self, position, across)
+      necks_spec.lever(ground, self, position, across)
         == if across == held_at - @left { (stack.x - held_at).abs() } else { 0 }
     }
 

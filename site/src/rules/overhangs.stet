@@ -1,15 +1,15 @@
 // Works out whether each overhang can carry its weight. An overhang is treated as a beam that's
 // made of stacks, each of which hangs by its side from the stacks that are nearer the ground.
 import shading { vec2 }
-import ./beams
 import ./cell
 import ./clods { Clod, grains_in }
 import ./dice { Dice }
 import ./grid { Grid, Line }
-import ./leaning
 import ./necks { Neck }
-import ./paths
 import ./pieces { Piece, Side, Zone }
+import ./proofs/necks_spec
+import ./proofs/overhangs_spec
+import ./proofs/paths
 import ./survey { Stack, Survey }
 
 // Only this many cells of a beam's depth add to its strength. The rest is just weight.
@@ -45,12 +45,12 @@ pub fn strength(bond: cell.Bond, depth: Size, is_in_arch: Bool) -> Int {
 // The same for a joint whose cells differ. All of them share the weakest one's bond, and what each
 // has over that is shared only by those that are as good. So weak sand can't deepen a strong beam.
 fn mixed_strength(bonds: [cell.Bond], is_in_arch: Bool) -> Int {
-  claim result == beams.bearing(bonds, cell.best_bond, is_in_arch)
+  claim result == overhangs_spec.bearing(bonds, cell.best_bond, is_in_arch)
 
   rising = bonds.sorted()
   var total = 0, shared: cell.Bond = 0
   for weaker, bond in rising {
-    invariant total == beams.bearing(bonds, shared, is_in_arch)
+    invariant total == overhangs_spec.bearing(bonds, shared, is_in_arch)
     invariant shared == if weaker == 0 { 0 } else { rising[weaker - 1] }
 
     // Just this cell and the stronger ones have more bond than has been shared so far.
@@ -60,12 +60,12 @@ fn mixed_strength(bonds: [cell.Bond], is_in_arch: Bool) -> Int {
       prove rising[weaker..].count(each => each >= level) == rising.size - weaker
     }
 
-    proof beams.bears_evenly(bonds, shared, bond, rising.size - weaker, is_in_arch)
+    proof overhangs_spec.bears_evenly(bonds, shared, bond, rising.size - weaker, is_in_arch)
     total += strength(bond - shared, rising.size - weaker, is_in_arch)
     shared = bond
   }
 
-  proof beams.bears_evenly(bonds, shared, cell.best_bond, 0, is_in_arch)
+  proof overhangs_spec.bears_evenly(bonds, shared, cell.best_bond, 0, is_in_arch)
   total
 }
 
@@ -91,13 +91,15 @@ pub proof fn a_better_shape_bears_more(bond: cell.Bond, thinner: Size, thicker: 
 // Whether no ledge, arch or neck is strained past its strength.
 pub spec fn all_hold(sand: Grid, ground: Survey) -> Bool {
   (every position in 0..ground.stacks.size {
-    if beams.is_overhang(ground, position) { beams.strain(sand, ground, position) <= 100 }
+    if overhangs_spec.is_overhang(ground, position) {
+      overhangs_spec.strain(sand, ground, position) <= 100
+    }
   })
     and every neck: Neck {
       every x: Line {
         every y: Line {
-          if leaning.is_neck(ground, neck) and neck.has(x, y) {
-            leaning.strain(sand, ground, neck, x, y) <= 100
+          if necks_spec.is_neck(ground, neck) and neck.has(x, y) {
+            necks_spec.strain(sand, ground, neck, x, y) <= 100
           }
         }
       }
@@ -125,23 +127,23 @@ pub proof fn Joint.starts_in_solid_sand(self, sand: Grid, ground: Survey) {
   prove every neck: Neck {
     if neck.has_joint(sand, ground, self) { ground.owner(@x, @bottom) is not none }
   } by {
-    prove leaning.is_row_of(ground, neck.left, neck.columns, @bottom)
+    prove necks_spec.is_row_of(ground, neck.left, neck.columns, @bottom)
   }
 }
 
 // Whether this joint is where the stack at `position` hangs, and has that stack's strain.
 pub spec fn Joint.is_of_beam(self, sand: Grid, ground: Survey, position: Int) -> Bool {
-  beams.is_overhang(ground, position)
+  overhangs_spec.is_overhang(ground, position)
     and ground.stacks[position].has(@x, @bottom)
     and ground.stacks[position].has(@x, @top)
     and @bottom <= @top
-    and @strain == beams.strain(sand, ground, position)
+    and @strain == overhangs_spec.strain(sand, ground, position)
 }
 
 fn beam_joints(sand: Grid, ground: Survey) -> List<Joint> {
   proved require ground.is_true_of(sand)
   claim every position in 0..ground.stacks.size {
-    if beams.is_overhang(ground, position) {
+    if overhangs_spec.is_overhang(ground, position) {
       any joint in result { joint.is_of_beam(sand, ground, position) }
     }
   }
@@ -158,7 +160,7 @@ fn beam_joints(sand: Grid, ground: Survey) -> List<Joint> {
     }
 
     invariant every done in position..ground.stacks.size {
-      if beams.is_overhang(ground, done) {
+      if overhangs_spec.is_overhang(ground, done) {
         any joint in found { joint.is_of_beam(sand, ground, done) }
       }
     }
@@ -173,9 +175,9 @@ fn beam_joints(sand: Grid, ground: Survey) -> List<Joint> {
     bending = burdens[position].bending + weight
     is_in_arch = (burdens[position].is_in_arch or is_keystone(stack, grips))
       and is_between_supports(ground, position)
-    prove weight == beams.load(sand, ground, position)
-    prove bending == beams.bending(sand, ground, position)
-    prove is_in_arch == beams.is_in_arch(ground, position)
+    prove weight == overhangs_spec.load(sand, ground, position)
+    prove bending == overhangs_spec.bending(sand, ground, position)
+    prove is_in_arch == overhangs_spec.is_in_arch(ground, position)
     pass_on(edit burdens, grips, Burden { weight, bending, is_in_arch })
 
     bonds: List<cell.Bond> =
@@ -184,7 +186,7 @@ fn beam_joints(sand: Grid, ground: Survey) -> List<Joint> {
     leftward = shared_strain(sand, ground, position, grips, :left)
     rightward = shared_strain(sand, ground, position, grips, :right)
     strain = max(own_strain, max(leftward, rightward))
-    prove strain == beams.strain(sand, ground, position)
+    prove strain == overhangs_spec.strain(sand, ground, position)
     found.push(Joint { x: stack.x, bottom: grips[0].y, top: grips[grips.size - 1].y, strain })
     prove found[found.size - 1].is_of_beam(sand, ground, position)
   }
@@ -194,10 +196,10 @@ fn beam_joints(sand: Grid, ground: Survey) -> List<Joint> {
 
 // Whether this is what the stacks from `first` onward have passed to the one at `support`.
 spec fn Burden.is_from(self, sand: Grid, ground: Survey, support: Int, first: Size) -> Bool {
-  @weight == beams.load_from(sand, ground, support, first)
-    and @bending == beams.bending_from(sand, ground, support, first)
+  @weight == overhangs_spec.load_from(sand, ground, support, first)
+    and @bending == overhangs_spec.bending_from(sand, ground, support, first)
     and @is_in_arch == any each in first..ground.stacks.size {
-      beams.grips_on(ground, each, support) > 0 and beams.is_in_arch(ground, each)
+      overhangs_spec.grips_on(ground, each, support) > 0 and overhangs_spec.is_in_arch(ground, each)
     }
 }
 
@@ -238,8 +240,8 @@ spec fn Burden.has_shares(self, before: Burden, shared: Burden, shares: Int, out
 
 // A stack's holds on the stacks that the survey reached before it, from the bottom up.
 fn grips_of(ground: Survey, position: Size) -> List<Grip> {
-  proved require beams.is_overhang(ground, position)
-  claim result == beams.grips(ground, position)
+  proved require overhangs_spec.is_overhang(ground, position)
+  claim result == overhangs_spec.grips(ground, position)
 
   stack = ground.stacks[position]
   var grips = List<Grip>()
@@ -261,9 +263,9 @@ fn is_keystone(stack: Stack, grips: [Grip]) -> Bool {
 // A stack, and what's joined to it on one side. It's held if it leads down to the bedrock there.
 fn reach_from(ground: Survey, position: Size, side: Side) -> Piece {
   proved require position < ground.stacks.size
-  claim result.is_held == beams.is_held_on(ground, position, side)
+  claim result.is_held == overhangs_spec.is_held_on(ground, position, side)
   claim result.is_held or every each: Size {
-    result.stacks.has(each) == beams.is_in_reach(ground, position, side, each)
+    result.stacks.has(each) == overhangs_spec.is_in_reach(ground, position, side, each)
   }
 
   if walks_to_bedrock(ground, position, side) { return Piece { stacks: Set(), is_held: true } }
@@ -274,7 +276,7 @@ fn reach_from(ground: Survey, position: Size, side: Side) -> Piece {
 // Most lintels and bridges are found to be held just by following their undersides, with no search.
 fn walks_to_bedrock(ground: Survey, start: Size, side: Side) -> Bool {
   proved require start < ground.stacks.size
-  claim if result { beams.is_held_on(ground, start, side) }
+  claim if result { overhangs_spec.is_held_on(ground, start, side) }
 
   proof paths.joins_itself(
     ground,
@@ -283,7 +285,7 @@ fn walks_to_bedrock(ground: Survey, start: Size, side: Side) -> Bool {
   )
   var position = start
   while not ground.is_on_bedrock(position) {
-    invariant beams.is_in_reach(ground, start, side, position)
+    invariant overhangs_spec.is_in_reach(ground, start, side, position)
 
     next = ground.lowest_neighbor(position, side.step) else return false
     spec cut = Zone.from_column(ground.stacks[start].x, side).cut(ground)
@@ -296,7 +298,7 @@ fn walks_to_bedrock(ground: Survey, start: Size, side: Side) -> Bool {
 
 fn is_between_supports(ground: Survey, position: Size) -> Bool {
   proved require position < ground.stacks.size
-  claim result == beams.is_between_supports(ground, position)
+  claim result == overhangs_spec.is_between_supports(ground, position)
 
   reach_from(ground, position, :left).is_held and reach_from(ground, position, :right).is_held
 }
@@ -304,8 +306,9 @@ fn is_between_supports(ground: Survey, position: Size) -> Bool {
 // The strain on a ledge that reaches out to one side, if holes split it into arms here. The arms
 // bear it as one ledge, or two deep ones would be twice as strong as they were with no hole.
 fn shared_strain(sand: Grid, ground: Survey, position: Size, grips: [Grip], side: Side) -> Int {
-  proved require beams.is_overhang(ground, position) and grips == beams.grips(ground, position)
-  claim result == beams.shared_strain(sand, ground, position, side)
+  proved require overhangs_spec.is_overhang(ground, position)
+    and grips == overhangs_spec.grips(ground, position)
+  claim result == overhangs_spec.shared_strain(sand, ground, position, side)
 
   stack = ground.stacks[position]
   behind = stack.x - side.step
@@ -314,9 +317,10 @@ fn shared_strain(sand: Grid, ground: Survey, position: Size, grips: [Grip], side
   if ledge.is_held { return 0 }
   var bonds = List<cell.Bond>(), is_split = false
   for y in 0..grid.height {
-    invariant bonds == beams.root_bonds(sand, ground, position, side, y)
+    invariant bonds == overhangs_spec.root_bonds(sand, ground, position, side, y)
     invariant is_split == any done in 0..y {
-      beams.is_rooted(ground, position, side, done) and ground.owner(stack.x, done) != position
+      overhangs_spec.is_rooted(ground, position, side, done)
+        and ground.owner(stack.x, done) != position
     }
 
     arm = ground.owner(stack.x, y) else continue
@@ -327,9 +331,9 @@ fn shared_strain(sand: Grid, ground: Survey, position: Size, grips: [Grip], side
   }
 
   if not is_split { return 0 }
-  prove beams.is_arm(ground, position, side)
+  prove overhangs_spec.is_arm(ground, position, side)
   bending = leverage(sand, ground, ledge.stacks, behind)
-  prove bending == beams.reach_bending(sand, ground, position, side)
+  prove bending == overhangs_spec.reach_bending(sand, ground, position, side)
   bending * 100 / max(mixed_strength(bonds, false), 1)
 }
 
@@ -347,7 +351,7 @@ fn shares_column(ground: Survey, position: Size) -> Bool {
 const drops_per_grain = cell.grain_volume * 5 / 2
 
 pub fn weight_of(sand: Grid, stack: Stack) -> Int {
-  claim result == beams.weight(sand, stack)
+  claim result == overhangs_spec.weight(sand, stack)
 
   var weight = 0
   for y in stack.bottom..=stack.top {
@@ -359,8 +363,11 @@ pub fn weight_of(sand: Grid, stack: Stack) -> Int {
 
 // How much these stacks bend column x, by their weights and how far out they are.
 pub fn leverage(sand: Grid, ground: Survey, stacks: Set<Size>, x: Line) -> Int {
-  claim result == range_list(0, ground.stacks.size)
-    .sum(each => if stacks.has(Size(each)) { beams.torque(sand, ground, each, x) } else { 0 })
+  claim result == range_list(0, ground.stacks.size).sum(each => if stacks.has(Size(each)) {
+    overhangs_spec.torque(sand, ground, each, x)
+  } else {
+    0
+  })
 
   if stacks.is_empty() { return 0 }
   var total = 0

@@ -1,6 +1,6 @@
 // Finds the stacks that are joined to each other within one part of the castle.
 import ./grid { Line }
-import ./paths { are_joined, are_linked }
+import ./proofs/paths { are_joined, are_linked }
 import ./survey { Stack, Survey }
 
 pub table Side | step: Int {

@@ -1,6 +1,6 @@
 // Finds the sand that's connected to the ground.
-import ./connection { Steps, is_grounded, nothing_floats, reaches_bedrock }
 import ./grid { Grid, Line, index }
+import ./proofs/connection { Steps, is_grounded, nothing_floats, reaches_bedrock }
 
 // An unbroken run of solid cells in one column, from `bottom` to `top`, including both. Unless it
 // stands on the bedrock, `parent` is the position of the stack from which it was reached.

@@ -1,11 +1,11 @@
-// What the strain on a ledge or an arch is, and what follows from that. This file is only for
-// proofs. Stacks are named by their positions in the survey, where those that are nearer the ground
-// come first.
-import ./cell { Bond, Cell }
-import ./grid { Grid, Line }
-import ./overhangs { Grip, deepest_beam, strength }
-import ./pieces { Side, Zone }
-import ./survey { Stack, Survey }
+// Defines the strain on a ledge or an arch, which overhangs.stet is proved to work out, and shows
+// what follows from that. This file is only for proofs. Stacks are named by their positions in the
+// survey, where those that are nearer the ground come first.
+import ../cell { Bond, Cell }
+import ../grid { Grid, Line }
+import ../overhangs { Grip, deepest_beam, strength }
+import ../pieces { Side, Zone }
+import ../survey { Stack, Survey }
 
 // ## Weight
 

@@ -1,12 +1,12 @@
-// What it means for sand to reach out beyond a leg, and what follows from that. This file is only
-// for proofs.
-import ./beams
-import ./grid { Grid, Line }
-import ./leaning
-import ./legs { Corner }
-import ./necks { Neck }
+// Defines the sand that reaches out beyond a leg, which legs.stet is proved to find, and shows what
+// follows from that. This file is only for proofs.
+import ../grid { Grid, Line }
+import ../legs { Corner }
+import ../necks { Neck }
+import ../survey { Survey }
+import ./necks_spec
+import ./overhangs_spec
 import ./paths
-import ./survey { Survey }
 
 pub spec fn is_corner(ground: Survey, corner: Corner) -> Bool {
   ground.owner(corner.x, corner.y) == corner.column
@@ -54,18 +54,18 @@ pub spec fn leans_beyond(ground: Survey, corner: Corner, position: Size) -> Bool
 }
 
 pub proof fn heavier_sand_bends_more(worse: Grid, better: Grid, ground: Survey, corner: Corner) {
-  require beams.is_no_better(worse, better)
+  require overhangs_spec.is_no_better(worse, better)
   claim bending(worse, ground, corner) >= bending(better, ground, corner)
 
   sum_le(
     range_list(0, ground.stacks.size),
     each => if leans_beyond(ground, corner, Size(each)) {
-      beams.torque(better, ground, each, corner.x)
+      overhangs_spec.torque(better, ground, each, corner.x)
     } else {
       0
     },
     each => if leans_beyond(ground, corner, Size(each)) {
-      beams.torque(worse, ground, each, corner.x)
+      overhangs_spec.torque(worse, ground, each, corner.x)
     } else {
       0
     },
@@ -76,7 +76,7 @@ pub spec fn bending(sand: Grid, ground: Survey, corner: Corner) -> Int {
   claim result >= 0
 
   range_list(0, ground.stacks.size).sum(each => if leans_beyond(ground, corner, Size(each)) {
-    beams.torque(sand, ground, each, corner.x)
+    overhangs_spec.torque(sand, ground, each, corner.x)
   } else {
     0
   })
@@ -87,11 +87,11 @@ pub spec fn bending(sand: Grid, ground: Survey, corner: Corner) -> Int {
 // Whether a corner is the outermost loaded one of a level neck, and nothing that the neck carries
 // has a support farther out.
 spec fn is_last_support(ground: Survey, neck: Neck, corner: Corner) -> Bool {
-  leaning.is_neck(ground, neck)
+  necks_spec.is_neck(ground, neck)
     and neck.rise == 0
-    and leaning.is_outermost(ground, neck, corner.x - neck.left, corner.side)
+    and necks_spec.is_outermost(ground, neck, corner.x - neck.left, corner.side)
     and corner.column == neck.columns[corner.x - neck.left]
-    and corner.is_standing == leaning.is_standing(ground, neck)
+    and corner.is_standing == necks_spec.is_standing(ground, neck)
     and corner.y == (if corner.is_standing { neck.top } else { neck.bottom })
     and every position: Size { not is_span(ground, corner, position) }
 }
@@ -111,34 +111,34 @@ pub proof fn no_hole_spares_a_leg(sand: Grid, ground: Survey, neck: Neck, corner
 
   spec leverage = range_list(0, ground.stacks.size).sum(each => {
     if is_carried_beyond(ground, neck, corner, Size(each)) {
-      beams.torque(sand, ground, each, corner.x)
+      overhangs_spec.torque(sand, ground, each, corner.x)
     } else {
       0
     }
   })
 
   spec limit = sand.at(corner.x, y).bond() * neck.columns.size * neck.columns.size
-  claim leaning.strain(sand, ground, neck, corner.x, y) >= leverage * 100 / max(limit, 1)
+  claim necks_spec.strain(sand, ground, neck, corner.x, y) >= leverage * 100 / max(limit, 1)
 
   all_that_is_carried_leans(ground, neck, corner)
   sum_le(
     range_list(0, ground.stacks.size),
     each => if is_carried_beyond(ground, neck, corner, Size(each)) {
-      beams.torque(sand, ground, each, corner.x)
+      overhangs_spec.torque(sand, ground, each, corner.x)
     } else {
       0
     },
     each => if leans_beyond(ground, corner, Size(each)) {
-      beams.torque(sand, ground, each, corner.x)
+      overhangs_spec.torque(sand, ground, each, corner.x)
     } else {
       0
     },
   )
 
   across = corner.x - neck.left
-  prove leaning.side_bending(sand, ground, neck, across, corner.side)
+  prove necks_spec.side_bending(sand, ground, neck, across, corner.side)
     == bending(sand, ground, corner)
-  prove leaning.leg_bending(sand, ground, neck, across) >= leverage
+  prove necks_spec.leg_bending(sand, ground, neck, across) >= leverage
 }
 
 spec fn is_accounted_for(ground: Survey, neck: Neck, corner: Corner, position: Size) -> Bool {
@@ -177,7 +177,7 @@ proof fn all_that_is_carried_leans(ground: Survey, neck: Neck, corner: Corner) {
     link_is_accounted_for(ground, neck, corner, inside, next)
   }
 
-  prove leaning.is_row_of(ground, neck.left, neck.columns, corner.y)
+  prove necks_spec.is_row_of(ground, neck.left, neck.columns, corner.y)
   paths.joins_itself(ground, cut, corner.column)
   paths.no_path_leaves(ground, cut, accounted_for(ground, neck, corner), corner.column)
 }
@@ -198,17 +198,18 @@ proof fn link_is_accounted_for(
   paths.joined_alike(ground, cut, corner.column, next)
   if not is_carried_beyond(ground, neck, corner, next) { return }
   behind = corner.beyond().cut(ground)
-  prove leaning.is_row_of(ground, neck.left, neck.columns, corner.y)
+  prove necks_spec.is_row_of(ground, neck.left, neck.columns, corner.y)
   row_has_only_columns(ground, neck, corner.y, next)
   if not corner.beyond().has(ground, inside) {
     prove is_unspanned(ground, corner, next)
     paths.joins_itself(ground, behind, next)
   } else if neck.columns.find(inside) is some(outer) {
     prove ground.stacks[inside].x == neck.left + outer
-    prove leaning.is_branch(ground, neck, next, outer) and not leaning.is_root(ground, neck, next)
+    prove necks_spec.is_branch(ground, neck, next, outer)
+      and not necks_spec.is_root(ground, neck, next)
 
     // That column is farther out than the corner, so this case can't arise.
-    prove leaning.is_loaded(ground, neck, outer)
+    prove necks_spec.is_loaded(ground, neck, outer)
   } else {
     prove every root: Size {
       if corner.beyond().joins(ground, root, inside) { corner.beyond().joins(ground, root, next) }
@@ -219,7 +220,8 @@ proof fn link_is_accounted_for(
 }
 
 proof fn row_has_only_columns(ground: Survey, neck: Neck, y: Line, position: Size) {
-  require leaning.is_neck(ground, neck) and leaning.is_row_of(ground, neck.left, neck.columns, y)
+  require necks_spec.is_neck(ground, neck)
+    and necks_spec.is_row_of(ground, neck.left, neck.columns, y)
   require position < ground.stacks.size
 
   spec stack = ground.stacks[position]

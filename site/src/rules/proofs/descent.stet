@@ -1,9 +1,9 @@
 // What it means for a chunk to fall, and why it has to come down. This file is only for proofs.
 import shading { Vec2, direction, vec2 }
-import ./chunks { Body, Chunk, toughness }
-import ./clods { gravity, top_speed }
-import ./grid { Grid }
-import ./places { line }
+import ../chunks { Body, Chunk, toughness }
+import ../clods { gravity, top_speed }
+import ../grid { Grid }
+import ../places { line }
 
 // All of the sand that a grid can hold wouldn't fill more cells than this.
 pub const most_lumps = 36_000

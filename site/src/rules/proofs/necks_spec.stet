@@ -1,13 +1,13 @@
-// What the strain on a neck is, and what follows from that. This file is only for proofs. A neck's
-// columns are counted `across` it, from the left.
-import ./beams { weight }
-import ./grid { Grid, Line }
-import ./necks { Neck }
-import ./overhangs { strength }
+// Defines the strain on a neck, which necks.stet is proved to work out, and shows what follows from
+// that. This file is only for proofs. A neck's columns are counted `across` it, from the left.
+import ../grid { Grid, Line }
+import ../necks { Neck }
+import ../overhangs { strength }
+import ../pieces { Side, Zone }
+import ../survey { Survey }
+import ./legs_spec
+import ./overhangs_spec { weight }
 import ./paths { are_joined, has_another_way }
-import ./pieces { Side, Zone }
-import ./reaching
-import ./survey { Survey }
 
 // How many faces of cells would have to part to snap it: the tops of one of its rows, and the sides
 // from there up to the higher gap.
@@ -177,7 +177,7 @@ pub spec fn side_bending(sand: Grid, ground: Survey, neck: Neck, across: Int, si
 
   if not is_neck(ground, neck) or neck.rise > 0 { return 0 }
   if not is_outermost(ground, neck, across, side) { return 0 }
-  reaching.bending(sand, ground, neck.corner(across, side, is_standing(ground, neck)))
+  legs_spec.bending(sand, ground, neck.corner(across, side, is_standing(ground, neck)))
 }
 
 pub spec fn leg_bending(sand: Grid, ground: Survey, neck: Neck, across: Int) -> Int {
@@ -214,7 +214,7 @@ pub proof fn nothing_leans_for_free(sand: Grid, ground: Survey, neck: Neck, posi
   }
 
   is_held_somewhere(ground, neck, position)
-  beams.full_cells_are_heavy(sand, ground, position)
+  overhangs_spec.full_cells_are_heavy(sand, ground, position)
   spec columns = range_list(0, neck.columns.size)
   spec outermost = if stack.x < neck.left {
     columns.first_where(across => is_held_at(ground, neck, position, across))
@@ -255,7 +255,7 @@ pub proof fn worse_sand_never_helps(
   x: Line,
   y: Line,
 ) {
-  require beams.is_no_better(worse, better)
+  require overhangs_spec.is_no_better(worse, better)
   claim strain(worse, ground, neck, x, y) >= strain(better, ground, neck, x, y)
 
   across = x - neck.left
@@ -267,8 +267,8 @@ pub proof fn worse_sand_never_helps(
   )
   if is_neck(ground, neck) and 0 <= across < neck.columns.size {
     is_up = is_standing(ground, neck)
-    reaching.heavier_sand_bends_more(worse, better, ground, neck.corner(across, :left, is_up))
-    reaching.heavier_sand_bends_more(worse, better, ground, neck.corner(across, :right, is_up))
+    legs_spec.heavier_sand_bends_more(worse, better, ground, neck.corner(across, :left, is_up))
+    legs_spec.heavier_sand_bends_more(worse, better, ground, neck.corner(across, :right, is_up))
   }
 
   prove leg_bending(worse, ground, neck, across) >= leg_bending(better, ground, neck, across)

@@ -48,7 +48,7 @@ spec fn Neck.is_among_before(
     every y: Line {
       if @has(x, y)
           and (x < end_x or (x == end_x and y < end_y))
-          and leaning.strain(sand, ground, self, x, y) > 0 {
+          and necks_spec.strain(sand, ground, self, x, y) > 0 {
         any joint in found { joint.x == x and joint.bottom == y }
       }
     }
@@ -64,13 +64,13 @@ proof fn Neck.is_covered(self, ground: Survey, necks: [Neck]) {
 
   claim any neck in necks { identical(neck, self) }
 
-  prove leaning.is_row_of(ground, @left, @columns, @bottom)
+  prove necks_spec.is_row_of(ground, @left, @columns, @bottom)
   prove ground.stacks[@columns[0]].has(@left, @bottom)
 
   if necks.first_where(
     neck => neck.rise == 0 and neck.left == @left and neck.bottom <= @bottom <= neck.top
   ) is some(neck) {
-    leaning.level_necks_never_overlap(ground, self, neck, @bottom)
+    necks_spec.level_necks_never_overlap(ground, self, neck, @bottom)
   }
 }
 

@@ -1,7 +1,7 @@
 // Which stacks would still be joined to each other if those in `cut` were taken out. This file is
 // only for proofs.
+import ../survey { Survey }
 import ./connection { Steps }
-import ./survey { Survey }
 
 pub spec fn is_left(ground: Survey, cut: [Size], position: Size) -> Bool {
   position < ground.stacks.size and not cut.has(position)

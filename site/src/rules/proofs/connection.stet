@@ -1,5 +1,5 @@
 // What it means for sand to be connected to the ground. This file is only for proofs.
-import ./grid { Grid, Line }
+import ../grid { Grid, Line }
 
 // Whether at most this many steps up, down or sideways lead from a cell to the bedrock, through
 // nothing but solid sand.
