@@ -5,15 +5,15 @@ import crc
 import ./cell_runs { Runs }
 import ./intricacy
 import ./life/flags { Flag }
-import ./play/silhouette { Silhouette }
 import ./plausible
+import ./play/silhouette { Silhouette }
 import ./rules/beach { Beach }
 import ./rules/cell { Load }
 import ./rules/chunks { Chunk }
 import ./rules/clods { Clod }
 import ./rules/currents { Stream }
 import ./rules/dice { Dice }
-import ./rules/overhangs { Joint }
+import ./rules/joints { Joint }
 import ./snapshot { Snapshot }
 
 pub type Flaw = not_a_castle | damaged | too_many_grains | too_few_grains

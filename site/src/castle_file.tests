@@ -3,6 +3,7 @@ import ./gestures { Gesture, Playable, Up }
 import ./play/tools { Tool }
 import ./rules/cell { Cell }
 import ./rules/grid { Grid }
+import ./rules/joints { Joint }
 import ./rules/survey { Survey }
 import ./world { World }
 

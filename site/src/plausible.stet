@@ -8,7 +8,8 @@ import ./rules/chunks { Body, Chunk, Lump, toughness }
 import ./rules/clods { Clod }
 import ./rules/currents { Stream }
 import ./rules/grid { most_cells }
-import ./rules/overhangs { Joint, deepest_beam }
+import ./rules/joints { Joint }
+import ./rules/mechanics { deepest_beam }
 
 // A window of an odd shape lets a person drop sand far outside the grid, and an older castle may
 // have a flag there.

@@ -8,8 +8,8 @@ import ./day { Weather }
 import ./dice { Dice }
 import ./grid { Grid }
 import ./handling { Spot }
+import ./joints { Joint }
 import ./moisture
-import ./overhangs { Joint }
 import ./proofs/connection { nothing_floats }
 import ./proofs/descent
 import ./sea
@@ -213,7 +213,7 @@ fn Beach.break_off(edit self) {
   // If every overhang can carry its load, only the sand that was already cut off comes away.
   // Otherwise the worst joint is cracked open.
   claim if Survey(old @sand) returns before {
-    if overhangs.all_hold(old @sand, before) {
+    if joints.all_hold(old @sand, before) {
       chunks.is_what_stood(@sand, old @sand)
     } else {
       any worst in @joints {
@@ -227,10 +227,10 @@ fn Beach.break_off(edit self) {
   }
 
   var ground = Survey(@sand)
-  @joints = overhangs.joints(@sand, ground)
-  if overhangs.failing(@joints) is some(joint) {
+  @joints = joints.find(@sand, ground)
+  if joints.failing(@joints) is some(joint) {
     proof joint.starts_in_solid_sand(@sand, ground)
-    overhangs.crack(edit @sand, edit @falling, edit @dice, joint)
+    joints.crack(edit @sand, edit @falling, edit @dice, joint)
     ground = Survey(@sand)
   }
 

@@ -1,7 +1,7 @@
 // Finds the sand that reaches out beyond a leg, which is a level neck that may share its load with
 // others. It goes by which way the sand can get to the ground, so holes make no difference.
 import ./grid { Grid, Line }
-import ./overhangs { leverage }
+import ./mechanics { leverage }
 import ./pieces { Side, Zone }
 import ./proofs/legs_spec
 import ./survey { Stack, Survey }

@@ -2,8 +2,9 @@
 // piece of sand. What's under it only decides whether it stands or dangles, so that it's strained
 // alike on the beach, over a window or on a bridge.
 import ./grid { Grid, Line }
+import ./joints { Joint }
 import ./legs { Corner }
-import ./overhangs { Joint, deepest_beam, strength, weight_of }
+import ./mechanics { deepest_beam, strength, weight_of }
 import ./pieces { Piece, Side, Zone }
 import ./proofs/necks_spec { hangs, is_branch, is_held_at, is_neck, is_root, torque }
 import ./proofs/paths { are_joined, has_another_way }

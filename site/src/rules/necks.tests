@@ -1,12 +1,12 @@
 import ./cell { Cell }
 import ./grid { Grid }
-import ./overhangs { Joint }
+import ./joints { Joint }
 import ./sandbox { Block, air, block, packed, sandbox }
 import ./survey { Survey }
 
 const firm = packed(40)
 
-fn all_joints(sand: Grid) -> List<Joint> { overhangs.joints(sand, Survey(sand)) }
+fn all_joints(sand: Grid) -> List<Joint> { joints.find(sand, Survey(sand)) }
 
 // ## One neck, on any footing
 

@@ -1,33 +1,13 @@
-// Works out whether each overhang can carry its weight. An overhang is treated as a beam that's
-// made of stacks, each of which hangs by its side from the stacks that are nearer the ground.
-import shading { vec2 }
+// Works out the strain on each ledge and arch. An overhang is treated as a beam that's made of
+// stacks, each of which hangs by its side from the stacks that are nearer the ground.
 import ./cell
-import ./clods { Clod, grains_in }
-import ./dice { Dice }
 import ./grid { Grid, Line }
-import ./necks { Neck }
+import ./joints { Joint }
+import ./mechanics { strength, weight_of, leverage }
 import ./pieces { Piece, Side, Zone }
-import ./proofs/necks_spec
 import ./proofs/overhangs_spec
 import ./proofs/paths
 import ./survey { Stack, Survey }
-
-// Only this many cells of a beam's depth add to its strength. The rest is just weight.
-pub const deepest_beam = 8
-
-// The halves of an arch lean on each other, so it carries this many times what a ledge does.
-const arch_advantage = 3
-
-// Where a stack hangs from its neighbors, or one cell of a neck. `strain` is the bending that it
-// bears, as a percentage of what would crack it. A neck goes on for more cells to each side.
-pub data Joint {
-  x: Line,
-  bottom: Line,
-  top: Line,
-  strain: Int,
-  more_on_left: Size = 0,
-  more_on_right: Size = 0,
-}
 
 // What a stack has to pass on toward the ground. `weight` is in grains, and `bending` is the sum of
 // each grain's distance from the joint.
@@ -36,14 +16,9 @@ data Burden { weight: Int = 0, bending: Int = 0, is_in_arch: Bool = false }
 // A stack's hold on a cell beside it, which is part of the stack `support`.
 pub data Grip { x: Line, y: Line, support: Size }
 
-// The bending that a joint of this many cells can bear.
-pub fn strength(bond: cell.Bond, depth: Size, is_in_arch: Bool) -> Int {
-  beam = min(depth, deepest_beam)
-  bond * beam * beam * (if is_in_arch { arch_advantage } else { 1 })
-}
-
-// The same for a joint whose cells differ. All of them share the weakest one's bond, and what each
-// has over that is shared only by those that are as good. So weak sand can't deepen a strong beam.
+// What a joint can bear if its cells differ. All of them share the weakest one's bond, and what
+// each has over that is shared only by those that are as good. So weak sand can't deepen a strong
+// beam.
 fn mixed_strength(bonds: [cell.Bond], is_in_arch: Bool) -> Int {
   claim result == overhangs_spec.bearing(bonds, cell.best_bond, is_in_arch)
 
@@ -69,78 +44,7 @@ fn mixed_strength(bonds: [cell.Bond], is_in_arch: Bool) -> Int {
   total
 }
 
-pub proof fn better_sand_bears_more(
-  weaker: cell.Bond,
-  stronger: cell.Bond,
-  depth: Size,
-  is_in_arch: Bool,
-) {
-  claim strength(0, depth, is_in_arch) == 0
-  claim if weaker < stronger and depth > 0 {
-    strength(weaker, depth, is_in_arch) < strength(stronger, depth, is_in_arch)
-  }
-}
-
-pub proof fn a_better_shape_bears_more(bond: cell.Bond, thinner: Size, thicker: Size) {
-  require bond > 0 and thinner < thicker
-  claim strength(bond, thinner, false) <= strength(bond, thicker, false)
-  claim (strength(bond, thinner, false) < strength(bond, thicker, false)) == (thinner < 8)
-  claim strength(bond, thicker, false) < strength(bond, thicker, true)
-}
-
-// Whether no ledge, arch or neck is strained past its strength.
-pub spec fn all_hold(sand: Grid, ground: Survey) -> Bool {
-  (every position in 0..ground.stacks.size {
-    if overhangs_spec.is_overhang(ground, position) {
-      overhangs_spec.strain(sand, ground, position) <= 100
-    }
-  })
-    and every neck: Neck {
-      every x: Line {
-        every y: Line {
-          if necks_spec.is_neck(ground, neck) and neck.has(x, y) {
-            necks_spec.strain(sand, ground, neck, x, y) <= 100
-          }
-        }
-      }
-    }
-}
-
-// Whether a joint is in a ledge, an arch or a neck, and has the strain that's due there.
-pub spec fn Joint.is_true_of(self, sand: Grid, ground: Survey) -> Bool {
-  (any position in 0..ground.stacks.size { @is_of_beam(sand, ground, position) })
-    or any neck: Neck { neck.has_joint(sand, ground, self) }
-}
-
 pub fn joints(sand: Grid, ground: Survey) -> List<Joint> {
-  proved require ground.is_true_of(sand) and ground.has_whole_stacks(sand)
-  claim (every joint in result { joint.strain <= 100 }) == all_hold(sand, ground)
-  claim every joint in result { joint.is_true_of(sand, ground) }
-
-  beam_joints(sand, ground) + necks.joints(sand, ground)
-}
-
-pub proof fn Joint.starts_in_solid_sand(self, sand: Grid, ground: Survey) {
-  require ground.is_true_of(sand) and @is_true_of(sand, ground)
-  claim @bottom <= @top and sand.has(@x, @bottom) and sand.is_solid(@x, @bottom)
-
-  prove every neck: Neck {
-    if neck.has_joint(sand, ground, self) { ground.owner(@x, @bottom) is not none }
-  } by {
-    prove necks_spec.is_row_of(ground, neck.left, neck.columns, @bottom)
-  }
-}
-
-// Whether this joint is where the stack at `position` hangs, and has that stack's strain.
-pub spec fn Joint.is_of_beam(self, sand: Grid, ground: Survey, position: Int) -> Bool {
-  overhangs_spec.is_overhang(ground, position)
-    and ground.stacks[position].has(@x, @bottom)
-    and ground.stacks[position].has(@x, @top)
-    and @bottom <= @top
-    and @strain == overhangs_spec.strain(sand, ground, position)
-}
-
-fn beam_joints(sand: Grid, ground: Survey) -> List<Joint> {
   proved require ground.is_true_of(sand)
   claim every position in 0..ground.stacks.size {
     if overhangs_spec.is_overhang(ground, position) {
@@ -188,6 +92,7 @@ fn beam_joints(sand: Grid, ground: Survey) -> List<Joint> {
     strain = max(own_strain, max(leftward, rightward))
     prove strain == overhangs_spec.strain(sand, ground, position)
     found.push(Joint { x: stack.x, bottom: grips[0].y, top: grips[grips.size - 1].y, strain })
+
     prove found[found.size - 1].is_of_beam(sand, ground, position)
   }
 
@@ -345,82 +250,4 @@ fn shares_column(ground: Survey, position: Size) -> Bool {
   }
 
   false
-}
-
-// Quartz is two and a half times as dense as water.
-const drops_per_grain = cell.grain_volume * 5 / 2
-
-pub fn weight_of(sand: Grid, stack: Stack) -> Int {
-  claim result == overhangs_spec.weight(sand, stack)
-
-  var weight = 0
-  for y in stack.bottom..=stack.top {
-    weight += sand.at(stack.x, y).grains + sand.at(stack.x, y).water / drops_per_grain
-  }
-
-  weight
-}
-
-// How much these stacks bend column x, by their weights and how far out they are.
-pub fn leverage(sand: Grid, ground: Survey, stacks: Set<Size>, x: Line) -> Int {
-  claim result == range_list(0, ground.stacks.size).sum(each => if stacks.has(Size(each)) {
-    overhangs_spec.torque(sand, ground, each, x)
-  } else {
-    0
-  })
-
-  if stacks.is_empty() { return 0 }
-  var total = 0
-  for position, stack in ground.stacks {
-    if stacks.has(position) { total += weight_of(sand, stack) * (stack.x - x).abs() }
-  }
-
-  total
-}
-
-// The joint that gives way first, if any is strained past its strength.
-pub fn failing(all: [Joint]) -> Joint? {
-  claim (result is none) == (every joint in all { joint.strain <= 100 })
-  claim if result is some(worst) {
-    all.has(worst) and every joint in all { joint.strain <= worst.strain }
-  }
-
-  worst = try all.max_by(joint => joint.strain)
-  if worst.strain > 100 { worst } else { none }
-}
-
-// Whether the only cells to have changed are in a joint's rows, and within two columns of it.
-pub spec fn Joint.is_all_that_differs(self, after: Grid, before: Grid) -> Bool {
-  after.width == before.width and every i, each in after.cells {
-    each == before.cells[i]
-      or ((i / grid.height - @x).abs() <= 2 and @bottom <= i % grid.height <= @top)
-  }
-}
-
-// Opens a ragged crack up a joint. The sand that was in the crack falls out of it.
-pub fn crack(edit sand: Grid, edit falling: List<Clod>, edit dice: Dice, joint: Joint) {
-  claim grains_in(sand, falling) == old grains_in(sand, falling)
-  claim sand.width == old sand.width
-  claim if joint.bottom <= joint.top and sand.has(joint.x, joint.bottom) {
-    sand.at(joint.x, joint.bottom).grains == 0
-  }
-
-  claim joint.is_all_that_differs(sand, old sand)
-
-  var x = joint.x
-  for y in joint.bottom..=joint.top {
-    invariant grains_in(sand, falling) == old grains_in(sand, falling)
-    invariant (x - joint.x).abs() <= 2 and joint.is_all_that_differs(sand, old sand)
-    invariant if y == joint.bottom {
-      x == joint.x
-    } else if sand.has(joint.x, joint.bottom) {
-      sand.at(joint.x, joint.bottom).grains == 0
-    }
-
-    drift = vec2(dice.between(-0.1, 0.1), dice.between(-0.1, 0.1))
-    clods.knock_loose(edit sand, edit falling, x, y, cell.packed_grains, drift)
-    if dice.one_in(2) {
-      x = (x + Int(dice.below(3)) - 1).clamp(joint.x - 2, joint.x + 2)
-    }
-  }
 }

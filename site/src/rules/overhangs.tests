@@ -1,9 +1,12 @@
 import ./cell { Cell }
+import ./clods { Clod }
+import ./dice { Dice }
+import ./joints { Joint, crack, failing, find }
 import ./sandbox { Block, air, block, loose, packed, sandbox }
 
 fn weakest(blocks: [Block]) -> Joint? {
   sand = sandbox(70, blocks)
-  failing(joints(sand, Survey(sand)))
+  failing(find(sand, Survey(sand)))
 }
 
 // It's too wide to be a neck.
@@ -83,7 +86,7 @@ test "a ledge's root is strained by its sand and by what it carries, to either s
   }
 
   sand = sandbox(70, blocks)
-  root = joints(sand, Survey(sand)).first_where(joint => joint.x == blocks[1].x)
+  root = find(sand, Survey(sand)).first_where(joint => joint.x == blocks[1].x)
   limit = max(blocks[1].of.bond() * min(depth, 8).pow(2), 1)
 
   // Each column rounds down the weight and the bending that it passes on, by less than its depth.
@@ -104,10 +107,10 @@ test "sand that's piled on a ledge adds no more strength than its own bond can g
   for out, pile in piles { blocks.push(block(10 + out, 10 + depth, 1, pile, rubble)) }
 
   (bare, piled) = (sandbox(30, blocks[..2]), sandbox(30, blocks))
-  before = joints(bare, Survey(bare))
+  before = find(bare, Survey(bare))
   own = cell.best_bond * min(depth, 8).pow(2)
   most = own + rubble.bond() * (64 - min(depth, 8).pow(2))
-  for joint in joints(piled, Survey(piled)) {
+  for joint in find(piled, Survey(piled)) {
     was = before.first_where(each => each.x == joint.x)?.strain else 0
     expect joint.strain >= was * own / most
   }
@@ -150,7 +153,7 @@ fn Balcony.sand(self) -> Grid {
 test "no hole in a balcony or behind it gives it more than a ledge's strength" (balcony: Balcony) {
   sand = balcony.sand()
   ground = Survey(sand)
-  found = beam_joints(sand, ground)
+  found = joints(sand, ground)
   for out in 0..balcony.reach {
     var bending = 0
     for farther in out..balcony.reach {
@@ -171,7 +174,7 @@ test "no hole in a balcony or behind it gives it more than a ledge's strength" (
 // The worst strain at the root of each arm, from the bottom up.
 fn strains_in(blocks: [Block], x: Int) -> List<Int> {
   sand = sandbox(70, blocks)
-  in_column = beam_joints(sand, Survey(sand)).filter(joint => joint.x == x)
+  in_column = joints(sand, Survey(sand)).filter(joint => joint.x == x)
   in_column.sorted_by(joint => joint.bottom).map(joint => joint.strain)
 }
 

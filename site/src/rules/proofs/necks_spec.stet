@@ -1,8 +1,8 @@
 // Defines the strain on a neck, which necks.stet is proved to work out, and shows what follows from
 // that. This file is only for proofs. A neck's columns are counted `across` it, from the left.
 import ../grid { Grid, Line }
+import ../mechanics { strength }
 import ../necks { Neck }
-import ../overhangs { strength }
 import ../pieces { Side, Zone }
 import ../survey { Survey }
 import ./legs_spec

@@ -3,7 +3,8 @@
 // survey, where those that are nearer the ground come first.
 import ../cell { Bond, Cell }
 import ../grid { Grid, Line }
-import ../overhangs { Grip, deepest_beam, strength }
+import ../mechanics { deepest_beam, strength }
+import ../overhangs { Grip }
 import ../pieces { Side, Zone }
 import ../survey { Stack, Survey }
 
