@@ -94,6 +94,7 @@ fn bond_of(wetness: Percent, packing: Percent) -> Bond {
   stickiness(wetness) * contact / 100
 }
 
+// The next lemma doesn't cover this one, since a whole cell's packing is always a multiple of ten.
 pub proof fn damp_packed_sand_binds_best(wetness: Percent, looser: Percent, tighter: Percent) {
   claim if looser <= tighter { bond_of(wetness, looser) <= bond_of(wetness, tighter) }
   claim bond_of(wetness, tighter) <= bond_of(40, tighter)
