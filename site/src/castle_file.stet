@@ -7,7 +7,7 @@ import ./intricacy
 import ./life/flags { Flag }
 import ./plausible
 import ./play/silhouette { Silhouette }
-import ./rules/beach { Beach }
+import ./rules/beach { Beach, Parts }
 import ./rules/cell { Load }
 import ./rules/chunks { Chunk }
 import ./rules/clods { Clod }
@@ -98,26 +98,20 @@ fn unseal(file: [u8]) -> Contents {
 
 fn unpack(take contents: Contents) -> Snapshot {
   if not contents.is_plausible() { fail Flaw.damaged }
-  Contents {
-    runs,
-    pail,
-    falling,
-    tumbling,
-    streams,
-    joints,
-    clock,
-    held_steps,
-    is_day_held,
-    dice,
-    flags,
-    finest,
-  } = take contents
+  beach = Beach.resume(Parts {
+    sand: contents.runs.grid() else fail Flaw.damaged,
+    pail: contents.pail,
+    falling: take contents.falling,
+    tumbling: take contents.tumbling,
+    streams: take contents.streams,
+    joints: take contents.joints,
+    clock: contents.clock,
+    held_steps: contents.held_steps,
+    is_day_held: contents.is_day_held,
+    dice: contents.dice,
+  })
 
-  sand = runs.grid() else fail Flaw.damaged
-  beach = Beach.resume(
-    sand, pail, falling, tumbling, streams, joints, clock, held_steps, is_day_held, dice,
-  )
-  Snapshot { beach, flags, finest }
+  Snapshot { beach, flags: take contents.flags, finest: take contents.finest }
 }
 
 // A checksum only shows up accidents, since anyone can work out a new one.

@@ -41,56 +41,70 @@ pub fn Beach.new(take sand: Grid, pail: Load = Load {}, clock: Size = 0) -> Beac
   Beach { water: Currents(sand), sand, pail, supply, clock, dice: Dice(1) }
 }
 
-// A beach that was put away in the middle of things.
-pub fn Beach.resume(
-  take sand: Grid,
+// All that it takes for a beach to go on just as it would have. The rest is worked out from these.
+pub data Parts {
+  sand: Grid,
   pail: Load,
-  take falling: List<Clod>,
-  take tumbling: List<Chunk>,
-  take streams: List<Stream>,
-  take joints: List<Joint>,
+  falling: List<Clod>,
+  tumbling: List<Chunk>,
+  streams: List<Stream>,
+  joints: List<Joint>,
   clock: Size,
   held_steps: Size,
   is_day_held: Bool,
   dice: Dice,
-) -> Beach {
-  proved require every chunk in tumbling { descent.is_in_flight(chunk) }
-  proved require every stream in streams { sand.has(stream.x, stream.y) }
+}
 
-  // These keep the count of grains from overflowing.
-  proved require pail.grains <= 1 << 50 and falling.size <= 1 << 20 and tumbling.size <= 1 << 20
-  proved require every clod in falling { clod.load.grains <= cell.packed_grains }
-  proved require every chunk in tumbling {
-    every lump in chunk.lumps { lump.load.grains <= cell.packed_grains }
-  }
-
+// A beach that was put away in the middle of things.
+pub fn Beach.resume(take parts: Parts) -> Beach {
+  proved require every chunk in parts.tumbling { descent.is_in_flight(chunk) }
+  proved require every stream in parts.streams { parts.sand.has(stream.x, stream.y) }
+  proved require parts.are_countable()
   claim never panics
 
-  proof sum_bounds(sand.cells, each => each.grains, 0, cell.packed_grains)
-  proof sum_bounds(falling, clod => clod.load.grains, 0, cell.packed_grains)
-  prove every chunk in tumbling { 0 <= chunk.lumps.sum(lump => lump.load.grains) <= 1 << 21 } by {
+  Beach {
+    supply: parts.grains(),
+    water: Currents.resume(parts.sand, take parts.streams),
+    sand: take parts.sand,
+    pail: parts.pail,
+    falling: take parts.falling,
+    tumbling: take parts.tumbling,
+    joints: take parts.joints,
+    clock: parts.clock,
+    held_steps: parts.held_steps,
+    is_day_held: parts.is_day_held,
+    dice: parts.dice,
+  }
+}
+
+// Whether there are few enough grains that counting them can't overflow.
+spec fn Parts.are_countable(self) -> Bool {
+  @pail.grains <= 1 << 50
+    and @falling.size <= 1 << 20
+    and @tumbling.size <= 1 << 20
+    and (every clod in @falling { clod.load.grains <= cell.packed_grains })
+    and every chunk in @tumbling {
+      chunk.lumps.size <= descent.most_lumps
+        and every lump in chunk.lumps { lump.load.grains <= cell.packed_grains }
+    }
+}
+
+fn Parts.grains(self) -> Size {
+  proved require @are_countable()
+  claim result == clods.grains_in(@sand, @falling) + chunks.grains_in(@tumbling) + @pail.grains
+  claim never panics
+
+  proof sum_bounds(@sand.cells, each => each.grains, 0, cell.packed_grains)
+  proof sum_bounds(@falling, clod => clod.load.grains, 0, cell.packed_grains)
+  prove every chunk in @tumbling { 0 <= chunk.lumps.sum(lump => lump.load.grains) <= 1 << 21 } by {
     sum_bounds(chunk.lumps, lump => lump.load.grains, 0, cell.packed_grains)
   }
 
-  proof sum_bounds(tumbling, chunk => chunk.lumps.sum(lump => lump.load.grains), 0, 1 << 21)
-  supply = sand.total.grains
-    + pail.grains
-    + falling.sum(clod => clod.load.grains)
-    + tumbling.sum(chunk => chunk.lumps.sum(lump => lump.load.grains))
-  water = Currents.resume(sand, streams)
-  Beach {
-    sand,
-    pail,
-    falling,
-    tumbling,
-    water,
-    joints,
-    clock,
-    held_steps,
-    is_day_held,
-    supply,
-    dice,
-  }
+  proof sum_bounds(@tumbling, chunk => chunk.lumps.sum(lump => lump.load.grains), 0, 1 << 21)
+  @sand.total.grains
+    + @pail.grains
+    + @falling.sum(clod => clod.load.grains)
+    + @tumbling.sum(chunk => chunk.lumps.sum(lump => lump.load.grains))
 }
 
 pub fn Beach.weather(self) -> Weather { Weather.at(@clock) }
