@@ -5,9 +5,7 @@ import ./rules/cell { Cell }
 import ./rules/grid { Grid }
 import ./rules/joints { Joint }
 import ./rules/survey { Survey }
-import ./world { World }
-
-const supply = World.empty().beach.supply
+import ./world { World, full_supply }
 
 // A tower's head is falling, with a flag on it, and another tower is strained by a notch. So it has
 // some of everything that a file holds.
@@ -22,12 +20,12 @@ fn busy_world() -> World {
 
 fn opened(file: [u8]) -> World {
   var world = World.empty()
-  world.bring_back(read(file, supply))
+  world.bring_back(read(file, full_supply))
   world
 }
 
 fn flaw_of(file: [u8]) -> Flaw? {
-  _ = read(file, supply) catch flaw { return flaw }
+  _ = read(file, full_supply) catch flaw { return flaw }
   none
 }
 
@@ -64,7 +62,9 @@ test "a castle is written as the same bytes that it always has been" {
   expect (file.size, crc.crc32(0, file)) == (19_733, 3_031_244_929)
 }
 
-fn reads_back(world: World) -> Bool { read(write(world.snapshot()), supply) == world.snapshot() }
+fn reads_back(world: World) -> Bool {
+  read(write(world.snapshot()), full_supply) == world.snapshot()
+}
 
 test "a day that's held, or has been, comes back so, and its waves go on just as they did" {
   set_time_limit(10m)
@@ -236,7 +236,7 @@ test "a file that's been edited into something that play can't lead to is refuse
 // A beach of these cells, with the rest of the sand in the pail.
 fn drawn(cell_at: fn(grid.Line, grid.Line) -> Cell) -> Contents {
   sand = Grid(grid.max_width, cell_at)
-  beach = Beach(sand, pail: Load { grains: supply - sand.total.grains })
+  beach = Beach(sand, pail: Load { grains: full_supply - sand.total.grains })
   Contents.of(Snapshot { beach, flags: [], finest: Silhouette {} })
 }
 
@@ -254,7 +254,7 @@ fn Lattice.has(self, x: Int, y: Int) -> Bool {
 
 // It runs from end to end, and as high as the sand lasts.
 fn Lattice.snapshot(self) -> Snapshot {
-  var rows = 0, left = supply
+  var rows = 0, left = full_supply
   while rows < grid.height and left >= grid.max_width * @grains {
     for x in 0..grid.max_width {
       if @has(x, rows) { left -= @grains }
@@ -299,15 +299,15 @@ test "the finest lattices read back as they strain and start to fall" {
 test "a lattice so fine that it would slow the page is intricate, even if it has yet to settle" {
   bar = Cell.sand(each(50, 39), 40)
   file = sealed(drawn((x, y) => if y < 80 and (x % 4 == 0 or y % 4 == 0) { bar } else { Cell {} }))
-  expect is_intricate(file, supply) and flaw_of(file) is none
-  expect not is_intricate(with_more_in_pail(file, 1), supply)
+  expect is_intricate(file, full_supply) and flaw_of(file) is none
+  expect not is_intricate(with_more_in_pail(file, 1), full_supply)
 }
 
 test "a castle is intricate from its 2,001st strip" {
   strips = each(2000, 2001)
   contents =
     drawn((x, y) => Cell.sand(if y % 2 == 0 and y / 2 * 240 + x < strips { 50 } else { 0 }, 40))
-  expect is_intricate(sealed(contents), supply) == (strips == 2001)
+  expect is_intricate(sealed(contents), full_supply) == (strips == 2001)
 }
 
 test "a wall with 250 small windows isn't too intricate" {
@@ -316,7 +316,7 @@ test "a wall with 250 small windows isn't too intricate" {
     if x < 100 and y < 41 and not is_window { Cell.sand(50, 40) } else { Cell {} }
   })
 
-  expect flaw_of(sealed(contents)) is none and not is_intricate(sealed(contents), supply)
+  expect flaw_of(sealed(contents)) is none and not is_intricate(sealed(contents), full_supply)
 }
 
 test "sand that a file leaves in the air falls" {
@@ -379,7 +379,7 @@ test "a file that's been edited right up to the limits can be played, and keeps 
       + world.beach.falling.sum(clod => clod.load.grains)
       + world.beach.tumbling.sum(chunk => chunk.lumps.sum(lump => lump.load.grains))
       + world.beach.pail.grains
-    == supply
+    == full_supply
 }
 
 pub fn far_fetched_files() -> List<List<u8>> {

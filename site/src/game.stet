@@ -4,7 +4,7 @@ import ./history { History }
 import ./play/tools { Hand }
 import ./rules/proofs/connection { nothing_floats }
 import ./snapshot { Snapshot }
-import ./world { World }
+import ./world { World, full_supply }
 
 // A click or a drag isn't remembered until it changes something, so the snapshot from before it
 // waits here.
@@ -39,12 +39,11 @@ pub fn Game.resume(file: [u8]) -> Game {
       and not result.history.can_redo()
   }
 
-  claim before castle_file.read(_, supply) {
-    last World.empty returned fresh and fresh.beach.supply == supply
-  }
+  claim if succeeds { result.world.beach.supply == full_supply }
+  claim before castle_file.read(_, supply) { supply == full_supply }
 
   var world = World.empty()
-  world.bring_back(castle_file.read(file, world.beach.supply))
+  world.bring_back(castle_file.read(file, full_supply))
   Game(world)
 }
 

@@ -53,6 +53,9 @@ pub fn World.empty() -> World {
   World { beach: Beach(sand, pail: handling.damp_sand(first_pail)) }
 }
 
+// The grains on every beach, in the air and in the pail, which add up to this whatever is done.
+pub const full_supply = World.empty().beach.supply
+
 // The friend has been building all morning, and is just finishing.
 pub fn World.with_castle() -> World {
   var world = World.empty()

@@ -4,10 +4,8 @@ import widgets/dialog
 import widgets/toasts
 import ../castle_file { Flaw }
 import ../snapshot { Snapshot }
-import ../world { World }
+import ../world { full_supply }
 import ./requests
-
-const supply = World.empty().beach.supply
 
 const question = "This castle is carved so finely that it may play very slowly. Open it anyway?"
 
@@ -21,7 +19,7 @@ pub action load(file: File) {
   queue if running
 
   if await Files.read_bytes(Files.slice(file, 0, castle_file.largest + 1)) is some(contents) {
-    if castle_file.is_intricate(contents, supply) {
+    if castle_file.is_intricate(contents, full_supply) {
       if not await dialog.confirm(question, accept: "Open it") { return }
     }
 

@@ -1,6 +1,7 @@
 import test_tabs { BrowserTab, css, open_tab, wait }
 import ../rules/day
 import ../snapshot { Snapshot }
+import ../world { full_supply }
 import ./driving {
   all_stored, ask, figures, grains_in_pail, is_held, is_packed, is_paused, kept, note, open_beach,
   open_empty_beach, open_file, point, reload, save, set_down, slip, start_over, store_beach,
@@ -9,9 +10,7 @@ import ./driving {
 
 with test_tabs
 
-const supply = World.empty().beach.supply
-
-fn snapshot_in(file: [u8]) -> Snapshot { castle_file.read(file, supply) }
+fn snapshot_in(file: [u8]) -> Snapshot { castle_file.read(file, full_supply) }
 
 // The friend has gates left to carve in the opening castle, and what they carve goes into the pail.
 fn is_first_visit(tab: BrowserTab) -> Bool {

@@ -11,6 +11,7 @@ import ../rules/beach { Beach }
 import ../rules/cell { Cell, Load }
 import ../rules/grid { Grid }
 import ../snapshot { Snapshot }
+import ../world { full_supply }
 
 with test_tabs
 
@@ -101,7 +102,7 @@ const stray_flag = Flag { number: 0, foot: vec2(-28.8, 65.7) }
 
 // An opened castle is paused, so two that are opened at the same second have the same scenery.
 fn show(tab: BrowserTab, sand: Grid, flags: [Flag], second: Size) {
-  pail = Load { grains: World.empty().beach.supply - sand.total.grains }
+  pail = Load { grains: full_supply - sand.total.grains }
   beach = Beach(sand, pail: pail, clock: second * day.steps_per_second)
   open_file(tab, castle_file.write(Snapshot { beach, flags, finest: Silhouette.of(sand, 0) }))
   expect take_toasts(tab).is_empty()
