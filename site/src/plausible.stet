@@ -10,6 +10,7 @@ import ./rules/currents { Stream }
 import ./rules/grid { most_cells }
 import ./rules/joints { Joint }
 import ./rules/mechanics { deepest_beam }
+import ./rules/proofs/descent
 
 // A window of an odd shape lets a person drop sand far outside the grid, and an older castle may
 // have a flag there.
@@ -52,16 +53,23 @@ fn clod(it: Clod) -> Bool {
 pub fn chunks(all: [Chunk]) -> Bool { all.size <= most_cells and all.all(chunk) }
 
 fn chunk(it: Chunk) -> Bool {
+  claim if result { descent.is_in_flight(it) }
+
   1 <= it.lumps.size <= most_cells and body(it.body) and it.lumps.all(lump)
 }
+
+// The proof that a chunk comes down only covers one that's within these. `descent.is_in_flight` has
+// its own copy of each, and the claim on `chunk` holds them together.
+const fastest_fall: F32 = 1.9
+const most_rise_per_damage = 1.01
 
 fn body(it: Body) -> Bool {
   is_within(it.at, farthest_chunk)
     and 1 <= it.inertia <= farthest_chunk * farthest_chunk
     and 0 <= it.damage <= toughness
     and it.velocity.x.abs() <= fastest
-    and -1.9 <= it.velocity.y
-    and F64(it.velocity.y) <= 1.01 * F64(it.damage)
+    and -fastest_fall <= it.velocity.y
+    and F64(it.velocity.y) <= most_rise_per_damage * F64(it.damage)
     and it.spin.abs() <= fastest
     and it.angle.abs() <= farthest
 }
