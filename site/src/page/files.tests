@@ -1,4 +1,5 @@
 import test_tabs { BrowserTab, becomes_true, css, wait }
+import ../samples/castles
 import ./driving {
   all_stored, ask, figures, grains_in_pail, is_held, is_packed, is_paused, look, note, open_beach,
   open_empty_beach, open_file, reload, save, set_down, start_over, store_beach, take_toasts,
@@ -91,7 +92,7 @@ const asked = "This castle is carved so finely that it may play very slowly. Ope
 test "a wall of 189 slots that's saved opens exactly, once the question is agreed to" {
   set_time_limit(20m)
   tab = open_beach()
-  carved = castle_file.write(castle_file.slotted_wall().snapshot())
+  carved = castle_file.write(castles.slotted_wall().snapshot())
   store_beach(tab, carved)
   reload(tab)
   (file, shown) = (save(tab), figures(tab))
@@ -109,7 +110,7 @@ test "a wall of 189 slots that's saved opens exactly, once the question is agree
 
 test "declining a fine castle changes nothing, and no other file is asked about" {
   set_time_limit(20m)
-  lattice = castle_file.write(castle_file.finest_lattice())
+  lattice = castle_file.write(castles.finest_lattice())
   tab = open_empty_beach()
   for x in [80.0, 40.0] { set_down(tab, "Tower", x) }
   for button in ["Pause", "Undo"] { ask(tab, button) }
@@ -136,7 +137,7 @@ test "declining a fine castle changes nothing, and no other file is asked about"
 
 test "the finest lattice takes no step while it's paused, and can be undone or started over from" {
   set_time_limit(20m)
-  lattice = castle_file.write(castle_file.finest_lattice())
+  lattice = castle_file.write(castles.finest_lattice())
   tab = open_empty_beach()
   open_file(tab, lattice)
   for button in ["Open it", "Undo"] { ask(tab, button) }
@@ -152,7 +153,7 @@ test "the finest lattice takes no step while it's paused, and can be undone or s
 test "a file that's been edited right up to the limits is drawn and played" {
   set_time_limit(10m)
   tab = open_beach()
-  for file in castle_file.far_fetched_files() {
+  for file in castles.far_fetched_files() {
     open_file(tab, file)
     wait(40ms)
     ask(tab, "Go on")

@@ -1,5 +1,5 @@
 import test_tabs { BrowserTab, css, open_tab, wait }
-import ../castle_file
+import ../samples/castles
 import ./driving {
   ask, color, figures, is_held, is_paused, look, open_beach, open_empty_beach, open_file, point,
   readings, save, set_down, start_over, two_slow_frames,
@@ -101,7 +101,7 @@ test "the button follows Undo, Redo and an opened castle, old or new" {
   ask(tab, "Redo")
   expect is_held(tab) and readings(tab)[1] == "Tide held"
 
-  open_file(tab, castle_file.older_file)
+  open_file(tab, castles.older_file)
   expect not is_held(tab) and clock_and_tide(tab) == ["Day 1, 1:00 pm", "Tide rising"]
   open_file(tab, held)
   expect is_held(tab) and clock_and_tide(tab) == ["Day 1, 12:00 pm", "Tide held"]

@@ -1,5 +1,6 @@
 import test_tabs { BrowserTab, css, open_tab, wait }
 import ../rules/day
+import ../samples/castles
 import ../snapshot { Snapshot }
 import ../world { full_supply }
 import ./driving {
@@ -214,7 +215,7 @@ type Deed = press(Key) | open_castle | open_junk | decline_empty_beach | leave_a
 fn Deed.perform(self, tab: BrowserTab, turn: Size) {
   match self {
     :press(key) => tab.press(key.keys)
-    :open_castle => open_file(tab, castle_file.still_beach_at(turn + 1))
+    :open_castle => open_file(tab, castles.still_beach_at(turn + 1))
     :open_junk => open_file(tab, "junk")
     :decline_empty_beach => for button in ["Empty beach", "Cancel"] { tab.click(button) }
     :leave_and_return => {
@@ -235,10 +236,10 @@ test "a key or a button replaces the kept beach if it does something, and never 
 ) {
   set_time_limit(10m)
   tab = open_tab("/")
-  store_beach(tab, castle_file.still_beach_at(0))
+  store_beach(tab, castles.still_beach_at(0))
   tab.reload()
   for turn, deed in deeds {
-    store_beach(tab, castle_file.older_file)
+    store_beach(tab, castles.older_file)
     use_another_tab(tab)
     (before, stored) = (state_of(tab), all_stored(tab))
     deed.perform(tab, turn)
