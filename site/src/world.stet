@@ -77,7 +77,7 @@ pub fn World.step(edit self, hand: Hand?) {
 
   // From a person's first press on, no tool but theirs touches the beach, and their flags stay.
   spec is_pressed = hand?.is_pressed == true
-  spec is_acting = hand is some(held) and held.is_pressed and held.can_act()
+  spec is_acting = hand is some(held) and held.is_pressed and not held.is_mold_or_flag_beyond_end()
   claim @belongs_to_person == (old @belongs_to_person or is_pressed)
   claim if @belongs_to_person {
     @friend.hand is none and tools.apply.calls.size == if is_acting { 1 } else { 0 }

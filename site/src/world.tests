@@ -148,6 +148,7 @@ test "a tower that's left through two sunrises keeps its flag and its postcard" 
 
 // ## What's cut off comes down
 
+// A mold does nothing beyond an end, so a keep has to be in one of the grid's columns.
 type Column = Int where 0 <= it < grid.max_width
 type Up = Int where -5 <= it <= 125
 type Second = Int where 0 <= it < day.seconds_per_day

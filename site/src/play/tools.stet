@@ -2,10 +2,10 @@
 import shading { Vec2, vec2 }
 import ../rules/beach { Beach }
 import ../rules/cell
-import ../rules/places { center, is_between_ends, line }
 import ../rules/dice { Dice }
 import ../rules/grid { Grid }
 import ../rules/handling { Spot }
+import ../rules/places { center, is_between_ends, line }
 import ./molds { Mold }
 
 pub table Tool | radius: F32 | mold: Mold? {
@@ -22,9 +22,9 @@ pub table Tool | radius: F32 | mold: Mold? {
 
 pub data Hand { tool: Tool, at: Vec2, is_pressed: Bool }
 
-// A mold or a flag has nothing to stand on beyond the ends of the beach.
-pub fn Hand.can_act(self) -> Bool {
-  is_between_ends(@at) or (@tool.mold is none and @tool != :flag)
+// Those have nothing to stand on out there, so they do nothing. The other tools reach in.
+pub fn Hand.is_mold_or_flag_beyond_end(self) -> Bool {
+  (@tool.mold is not none or @tool == :flag) and not is_between_ends(@at)
 }
 
 // One step's worth of a drag. `is_new` is true in the step when the tool is first pressed.
@@ -32,7 +32,7 @@ pub data Stroke { tool: Tool, from: Vec2, to: Vec2, is_new: Bool }
 
 pub fn Stroke.between(before: Hand?, after: Hand?) -> Stroke? {
   hand = try after
-  if not hand.is_pressed or not hand.can_act() { return none }
+  if not hand.is_pressed or hand.is_mold_or_flag_beyond_end() { return none }
   if before is some(last) and last.is_pressed and last.tool == hand.tool {
     return Stroke { tool: hand.tool, from: last.at, to: hand.at, is_new: false }
   }

@@ -8,6 +8,7 @@ pub fn line(place: F32) -> Line { place.floor().to_int_clamped(-500, 500) }
 
 pub fn center(x: Line, y: Line) -> Vec2 { vec2(F32(x) + 0.5, F32(y) + 0.5) }
 
+// The tools and the picture both go by this, so that they agree on where the beach ends.
 pub fn is_between_ends(at: Vec2) -> Bool { 0 <= at.x <= grid.max_width }
 
 // The height of the sand that something at this place would stand on.

@@ -1,5 +1,6 @@
 // Everything behind the slice of beach that's simulated: the bay, the headland and the sky.
 import shading { Rgb, Vec2, abs, exp, mix, noise, rgb, saturate, sin, smoothstep, vec2, white }
+import ../rules/places { is_between_ends }
 import ../rules/shore
 import ./light { Light, moon_at }
 import ./sky
@@ -9,7 +10,7 @@ pub fn color_at(at: Vec2, light: Light) -> Rgb {
   if at.y >= horizon { return with_headland(sky.color_at(at, light), at, light) }
 
   // Nothing can be dug beyond the end, so a gap in the rocks there shows the far shore.
-  depth = if at.x < 0 { 0 } else { shore.height_at(at.x) - at.y }
+  depth = if is_between_ends(at) { shore.height_at(at.x) - at.y } else { 0 }
   if depth > 0.6 { return wall_of_hole(at, depth, light) }
   bay(at, light).mix(wall_of_hole(at, 0.6, light), smoothstep(0, 0.6, depth))
 }

@@ -7,25 +7,13 @@ import ../rules/beach { Beach }
 import ../rules/cell { Cell, Load }
 import ../rules/grid { index }
 import ../rules/shore
+import ./edges { grid_mask, look_up_or_edge }
 import ./light { Light }
 
 // `sand` has each cell's fullness, and then its wetness, packing and strain, scaled by that.
 // `water` has how full of sand and water together it is, its water alone, its froth and its depth.
 // `bulk` has how much sand is near a cell, how much is around it, and how much light reaches it.
 pub data Field { sand: Texture, water: Texture, bulk: Texture }
-
-// What's at a place, which is nothing if that's outside the grid.
-pub fn look_up(texture: Texture, at: Vec2) -> Rgba { look_up_nearest(texture, at) * in_grid(at) }
-
-// This carries the grid's edges on for ever, so it may shade a thing, but not say where it is.
-pub fn look_up_nearest(texture: Texture, at: Vec2) -> Rgba {
-  texture.sample(at / vec2(grid.max_width, grid.height))
-}
-
-// It's 1 in the grid and 0 outside, and fades at the top and bottom as one row does into the next.
-pub fn in_grid(at: Vec2) -> F32 {
-  if 0 <= at.x <= grid.max_width { saturate(min(at.y, grid.height - at.y) + 0.5) } else { 0 }
-}
 
 pub fn Field.new(edit frame: Frame, beach: Beach, light: Light) -> Field {
   sand = frame.render_to_texture(grid.max_width, grid.height, transparent, (edit pass) => {
@@ -148,8 +136,8 @@ fn as_cell(load: Load) -> Rgba {
 
 // The ground is lit as if it went on beyond the grid, but what stands on it isn't.
 fn solidity(sand: Texture, at: Vec2) -> F32 {
-  share: F32 = if at.y < shore.height_at(at.x) { 1 } else { in_grid(at) }
-  saturate(look_up_nearest(sand, at).r) * share
+  share: F32 = if at.y < shore.height_at(at.x) { 1 } else { grid_mask(at) }
+  saturate(look_up_or_edge(sand, at).r) * share
 }
 
 const samples = 32

@@ -6,7 +6,7 @@ import ../play/silhouette { Silhouette }
 import ../rules/grid
 import ../rules/shore
 import ../rules/survey { Stack }
-import ./field { look_up }
+import ./edges { look_up_or_nothing }
 
 pub fn trace(edit frame: Frame, finest: Silhouette) -> Texture {
   frame.render_to_texture(grid.max_width, grid.height, transparent, (edit pass) => {
@@ -25,7 +25,7 @@ fn quad_of(stack: Stack) -> Quad {
 }
 
 pub fn color_at(at: Vec2, tracing: Texture, strength: F32, time: F32) -> Rgba {
-  inside = look_up(tracing, at).r
+  inside = look_up_or_nothing(tracing, at).r
   shimmer = 0.7 + 0.3 * noise(at * 0.15 - vec2(0, time))
   opacity = smoothstep(0.35, 0, abs(inside - 0.55)) * 0.55 + inside * 0.1
   above_beach = smoothstep(1, 5, at.y - shore.height_at(at.x))

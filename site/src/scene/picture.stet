@@ -48,7 +48,7 @@ pub fn draw(world: World, canvas: HTMLCanvasElement, overlays: Overlays) {
     }
 
     draw_slice(edit pass, field, light, overlays.moisture)
-    if camera.top_left.x < 0 {
+    if not is_between_ends(camera.top_left) {
       pass.fill_with_alpha(:alpha, pixel => rocks.color_at(pixel.position_2d(), light))
     }
 
@@ -84,7 +84,7 @@ fn draw_small_things(edit pass: RenderPass, world: World, light: Light) {
 
   for builder in [world.friend, world.person] {
     hand = builder.hand else continue
-    if not hand.can_act() { continue }
+    if hand.is_mold_or_flag_beyond_end() { continue }
     cursor.draw(edit pass, hand, world.beach, light)
     props.tool(edit sketch, hand, light.time)
     if hand.tool == :flag and not hand.is_pressed {

@@ -4,7 +4,8 @@ import shading {
   transparent, vec2,
 }
 import ../rules/shore
-import ./field { Field, in_grid, look_up, look_up_nearest }
+import ./edges { grid_mask, look_up_or_nothing, look_up_or_edge }
+import ./field { Field }
 import ./light { Light }
 
 pub fn tint(wetness: F32) -> Rgb {
@@ -25,7 +26,7 @@ fn gauge(wetness: F32) -> Rgb {
 const bedrock = rgba(1, 1, 0, 0)
 
 pub fn color_at(at: Vec2, field: Field, light: Light, shows_moisture: Bool) -> Rgba {
-  here = look_up(field.sand, at) + bedrock * saturate(0.5 - at.y)
+  here = look_up_or_nothing(field.sand, at) + bedrock * saturate(0.5 - at.y)
   if here.r < 0.05 { return transparent }
   (wetness, packing, strain) = (wetness_at(at, here, field), here.b / here.r, here.a / here.r)
 
@@ -39,8 +40,9 @@ pub fn color_at(at: Vec2, field: Field, light: Light, shows_moisture: Bool) -> R
   if shows_moisture { return (gauge(wetness) * marks).with_alpha(coverage) }
   color = tint(wetness + blotches) * ((1 + grain) * marks)
 
+  // The only sand outside the grid is the bedrock, which nothing that's built or dug may shade.
   normal = normal_at(at, field)
-  exposure = mix(1, look_up_nearest(field.bulk, at).b, in_grid(at))
+  exposure = mix(1, look_up_or_edge(field.bulk, at).b, grid_mask(at))
   sheen = saturate(normal.xy().dot(light.toward.xy())).powi(3) * smoothstep(0.7, 1, wetness) * 0.5
   (light.on(with_pebbles(color, at), normal, exposure: exposure) + light.direct * sheen).with_alpha(
     coverage
@@ -51,18 +53,20 @@ pub fn color_at(at: Vec2, field: Field, light: Light, shows_moisture: Bool) -> R
 fn wetness_at(at: Vec2, here: Rgba, field: Field) -> F32 {
   wander =
     vec2(noise(at * 0.7), noise(at * vec2(0.12, 0.3)) * 0.6 + noise(at * 0.9 + 5) * 0.4) - 0.5
-  nearby = look_up(field.sand, at + wander * 4 - vec2(0, 1))
+  nearby = look_up_or_nothing(field.sand, at + wander * 4 - vec2(0, 1))
   (here.g + nearby.g) / (here.r + nearby.r)
 }
 
-// The slice is flat, but it's lit as if it curved away at its edges, so towers look round.
+// The slice is flat, but it's lit as if it curved away at its edges, so towers look round. The
+// bedrock is left flat.
 fn normal_at(at: Vec2, field: Field) -> Vec3 {
-  across =
-    look_up_nearest(field.bulk, at - vec2(0.7, 0)) - look_up_nearest(field.bulk, at + vec2(0.7, 0))
-  upward =
-    look_up_nearest(field.bulk, at - vec2(0, 0.7)) - look_up_nearest(field.bulk, at + vec2(0, 0.7))
+  (across, upward) = (fall_off(at, vec2(0.7, 0), field), fall_off(at, vec2(0, 0.7), field))
   slope = vec2(across.r + across.g * 5, upward.r * 1.6 + upward.g * 2.5)
-  Vec3.of(slope * in_grid(at), 1).normalize_or_zero()
+  Vec3.of(slope * grid_mask(at), 1).normalize_or_zero()
+}
+
+fn fall_off(at: Vec2, way: Vec2, field: Field) -> Rgba {
+  look_up_or_edge(field.bulk, at - way) - look_up_or_edge(field.bulk, at + way)
 }
 
 // The beach was laid down in thin layers, and darkens toward the bedrock.

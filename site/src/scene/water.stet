@@ -3,13 +3,15 @@ import shading {
   Rgba, Vec2, abs, exp, noise, rgb, saturate, sin, smoothstep, transparent, vec2, white,
 }
 import ../rules/shore
-import ./field { Field, deepest, in_grid, look_up_nearest }
+import ./edges { grid_mask, look_up_or_edge }
+import ./field { Field, deepest }
 import ./light { Light }
 
 pub fn color_at(at: Vec2, field: Field, light: Light) -> Rgba {
+  // A ripple can move `source` out of the grid, so it's the pixel's own place that's masked.
   source = disturbed(at, field, light)
-  here = look_up_nearest(field.water, source)
-  coverage = light.coverage(0.5 - here.r) * smoothstep(0.005, 0.06, here.g) * in_grid(at)
+  here = look_up_or_edge(field.water, source)
+  coverage = light.coverage(0.5 - here.r) * smoothstep(0.005, 0.06, here.g) * grid_mask(at)
   if coverage == 0 { return transparent }
 
   depth = here.a * deepest
@@ -19,8 +21,8 @@ pub fn color_at(at: Vec2, field: Field, light: Light) -> Rgba {
   // The face of a breaking wave has air just ahead of it, and is as white as its crest.
   on_face = 1
     - (
-      look_up_nearest(field.water, source - vec2(1.5, 0)).r
-        + look_up_nearest(field.water, source - vec2(4, 0)).r
+      look_up_or_edge(field.water, source - vec2(1.5, 0)).r
+        + look_up_or_edge(field.water, source - vec2(4, 0)).r
     ) / 2
   foam = foam_at(at, depth * (1 - on_face), max(here.b, on_face), light.time)
 
@@ -33,12 +35,12 @@ pub fn color_at(at: Vec2, field: Field, light: Light) -> Rgba {
 // of a crest as it breaks.
 fn disturbed(at: Vec2, field: Field, light: Light) -> Vec2 {
   ripple = sin(at.x * 0.7 + light.time * 3.1) + sin(at.x * 0.31 - light.time * 1.9) * 1.3
-  water_below = look_up_nearest(field.water, at - vec2(0, 1.5)).g
+  water_below = look_up_or_edge(field.water, at - vec2(0, 1.5)).g
   offshore = smoothstep(0, 3, light.tide - shore.height_at(at.x))
   crest = (at.y - light.tide).clamp(-2, 6)
   curl = ((crest - 1.5).powi(2) * 0.22 + noise(at * 0.6 + light.time * 3) * 1.5) * offshore
   at + vec2(
-    curl * (1 - saturate(look_up_nearest(field.bulk, at).g * 5)),
+    curl * (1 - saturate(look_up_or_edge(field.bulk, at).g * 5)),
     ripple * 0.15 * water_below,
   )
 }
