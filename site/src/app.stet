@@ -22,9 +22,6 @@ import ./world { World }
 
 const step_ms = 1000.0 / day.steps_per_second
 
-// How often the beach is kept while it plays.
-const keeping_ms = 3000.0
-
 var screen: HTMLCanvasElement? = none
 var has_gpu: Bool? = none
 var conditions = Status {}
@@ -54,7 +51,8 @@ task play {
   var game = first_game()
   report(game)
   keeping.warm_up(game.world)
-  var last_frame = await Window.next_frame(), unspent = step_ms / 4.0, last_kept = last_frame
+  var last_frame = await Window.next_frame(), unspent = step_ms / 4.0
+  keeping.begin_interval(last_frame)
   loop {
     now = await requests.next_frame() else {
       for request in requests.take_all() { answer(edit game, request, canvas) }
@@ -65,11 +63,7 @@ task play {
     // A hidden tab gets no frames, and a slow machine can't catch up, so the gap is limited.
     unspent = min(unspent + now - last_frame, 3.25 * step_ms)
     last_frame = now
-    if not options.is_paused and now - last_kept >= keeping_ms {
-      keeping.keep(game.world)
-      last_kept = now
-    }
-
+    if not options.is_paused { keeping.follow_time(now, game.world) }
     if @has_gpu != true or options.is_paused { controls.let_go() }
     if @has_gpu != true { continue }
 
@@ -89,13 +83,6 @@ task play {
   }
 }
 
-task keep_on_leaving {
-  loop {
-    await Window.wait_for(["visibilitychange", "pagehide"])
-    requests.send(:keep)
-  }
-}
-
 fn first_game() -> Game {
   if options.fresh_beaches > 0 {
     keeping.forget()
@@ -110,36 +97,54 @@ fn first_game() -> Game {
 fn step(edit game: Game, canvas: HTMLCanvasElement) {
   hand = controls.next_hand(view.camera(F32(canvas.width) / F32(max(canvas.height, 1))))
   if options.is_paused { game.point(hand) } else { game.step(hand) }
-  if game.world.person.stroke is not none { keeping.take_over() }
+  if game.world.person.stroke is not none { keeping.follow(:stroke, game.world) }
   if game.world.person.outcome == :needs_sand { ask_for_sand() }
 }
 
 fn answer(edit game: Game, request: Request, canvas: HTMLCanvasElement) {
+  if carry_out(edit game, request, canvas) is some(event) { keeping.follow(event, game.world) }
+}
+
+// Returns what the request means for the kept beach, which is nothing if it changed nothing.
+fn carry_out(edit game: Game, request: Request, canvas: HTMLCanvasElement) -> keeping.Event? {
   match request {
-    :save => return files.download(game.world.snapshot())
-    :keep => return keeping.keep(game.world)
-    :undo => {
-      // A click that was made just before this is the one to take back.
-      while @has_gpu == true and controls.is_ahead() { step(edit game, canvas) }
-      controls.let_go()
-      if not game.undo() { return }
+    :undo => if undo(edit game, canvas) { :change } else { none }
+    :redo => if redo(edit game) { :change } else { none }
+    :open(file) => if open(edit game, file) { :change } else { none }
+    :save => {
+      files.download(game.world.snapshot())
+      none
     }
-    :redo => {
-      if not game.history.can_redo() { return }
-      controls.let_go()
-      game.redo()
+    :toggle_hold => {
+      game.toggle_hold()
+      :change
     }
-    :open(file) => {
-      game.open(file) catch flaw { return files.refuse(flaw) }
-      options.welcome_back()
-    }
-    :toggle_hold => game.toggle_hold()
-    :note_pause => {}
+    :note_pause => :change
+    :note_leaving => :leaving
+  }
+}
+
+fn undo(edit game: Game, canvas: HTMLCanvasElement) -> Bool {
+  // A click that was made just before this is the one to take back.
+  while @has_gpu == true and controls.is_ahead() { step(edit game, canvas) }
+  controls.let_go()
+  game.undo()
+}
+
+fn redo(edit game: Game) -> Bool {
+  is_redone = game.redo()
+  if is_redone { controls.let_go() }
+  is_redone
+}
+
+fn open(edit game: Game, file: [u8]) -> Bool {
+  game.open(file) catch flaw {
+    files.refuse(flaw)
+    return false
   }
 
-  // The beach has been used, and if it's paused then nothing else will keep it.
-  if game.world.belongs_to_person { keeping.take_over() }
-  keeping.keep(game.world)
+  options.welcome_back()
+  true
 }
 
 fn report(game: Game) {

@@ -124,8 +124,10 @@ pub fn Game.undo(edit self) -> Bool {
   true
 }
 
-pub fn Game.redo(edit self) {
+// Returns whether there was anything to redo.
+pub fn Game.redo(edit self) -> Bool {
   claim @carries_on(old self)
+  claim result == (old @history).can_redo()
   claim if (old @history).undone.last() is some(trip) {
     @world.is_at(trip.left)
       and @world.belongs_to_person
@@ -134,7 +136,9 @@ pub fn Game.redo(edit self) {
     identical(self, old self)
   }
 
-  if @history.redo() is some(snapshot) { @go_to(snapshot) }
+  snapshot = @history.redo() else return false
+  @go_to(snapshot)
+  true
 }
 
 // Brings back the castle in a file, which is remembered like a press.

@@ -38,8 +38,9 @@ test "a slip, a flag and a tower are taken back one at a time, and redone" {
   expect game.is_at(World.empty().snapshot()) and not game.history.can_undo()
   expect game.world.beach.pail.grains == 210_000 and game.world.finest.grandeur == 0
 
-  for _ in 0..3 { game.redo() }
+  for _ in 0..3 { expect game.redo() }
   expect game.is_at(ruin) and not game.history.can_redo()
+  expect not game.redo()
   game.leave(1)
   expect game.undo()
   expect game.is_at(before_slip)
@@ -173,7 +174,7 @@ test "holding the day isn't remembered, forgets nothing to redo, and ends no dra
   game.toggle_hold()
   expect game.history.can_redo()
 
-  game.redo()
+  expect game.redo()
   game.press_along(:carve, vec2(95, 50.5), vec2(86, 50.5))
   game.toggle_hold()
   game.press_along(:carve, vec2(86, 50.5), vec2(84, 50.5))
@@ -195,8 +196,8 @@ test "Undo and Redo bring back a day that was held as held, and one that was run
   expect game.is_at(before_flag) and game.is_held()
   expect game.undo()
   expect not game.is_held()
-  game.redo()
+  expect game.redo()
   expect game.is_held()
-  game.redo()
+  expect game.redo()
   expect not game.is_held()
 }

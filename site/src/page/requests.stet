@@ -1,8 +1,16 @@
 // What the buttons ask of the game. It's too large to keep in a var, where each step would copy
 // what it changed, so these wait here for the task that plays it.
 
-// `note_pause` says that a pause has begun or ended, and `keep` that the page may be about to go.
-pub type Request = undo | redo | save | open(file: List<u8>) | toggle_hold | note_pause | keep
+// `note_pause` says that a pause has begun or ended, and `note_leaving` that the page may be about
+// to go.
+pub type Request =
+  | undo
+  | redo
+  | save
+  | open(file: List<u8>)
+  | toggle_hold
+  | note_pause
+  | note_leaving
 
 var waiting = List<Request>()
 
