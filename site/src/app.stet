@@ -6,10 +6,12 @@ import widgets/dialog
 import widgets/toasts
 import widgets/tooltips
 import ./game { Game }
+import ./page/beginning
 import ./page/controls
 import ./page/files
 import ./page/keeping
-import ./page/options { Options, PauseNote }
+import ./page/options { Options }
+import ./page/pause { PauseNote }
 import ./page/postcard { Postcard }
 import ./page/requests { Request }
 import ./page/status { Status, StatusPanel }
@@ -18,7 +20,6 @@ import ./play/silhouette { Silhouette }
 import ./rules/day
 import ./scene/picture
 import ./scene/view
-import ./world { World }
 
 const step_ms = 1000.0 / day.steps_per_second
 
@@ -46,9 +47,9 @@ task find_gpu {
 // The world keeps nothing on the GPU, so if that's lost, the castle just waits for the next one.
 task play {
   run while @screen is some(canvas)
-  restart on options.fresh_beaches
+  restart on beginning.restarts
 
-  var game = first_game()
+  var game = beginning.new_game()
   report(game)
   keeping.warm_up(game.world)
   var last_frame = await Window.next_frame(), unspent = step_ms / 4.0
@@ -63,8 +64,8 @@ task play {
     // A hidden tab gets no frames, and a slow machine can't catch up, so the gap is limited.
     unspent = min(unspent + now - last_frame, 3.25 * step_ms)
     last_frame = now
-    if not options.is_paused { keeping.follow_time(now, game.world) }
-    if @has_gpu != true or options.is_paused { controls.let_go() }
+    if not pause.is_on { keeping.follow_time(now, game.world) }
+    if @has_gpu != true or pause.is_on { controls.let_go() }
     if @has_gpu != true { continue }
 
     graphics.resize_to_display(canvas, most_pixels: 2_500_000)
@@ -83,20 +84,9 @@ task play {
   }
 }
 
-fn first_game() -> Game {
-  if options.fresh_beaches > 0 {
-    keeping.forget()
-    return Game(World.empty())
-  }
-
-  kept = keeping.bring_back() else return Game(World.with_castle())
-  options.welcome_back()
-  kept
-}
-
 fn step(edit game: Game, canvas: HTMLCanvasElement) {
   hand = controls.next_hand(view.camera(F32(canvas.width) / F32(max(canvas.height, 1))))
-  if options.is_paused { game.point(hand) } else { game.step(hand) }
+  if pause.is_on { game.point(hand) } else { game.step(hand) }
   if game.world.person.stroke is not none { keeping.follow(:stroke, game.world) }
   if game.world.person.outcome == :needs_sand { ask_for_sand() }
 }
@@ -143,7 +133,7 @@ fn open(edit game: Game, file: [u8]) -> Bool {
     return false
   }
 
-  options.welcome_back()
+  pause.welcome_back()
   true
 }
 
@@ -181,7 +171,7 @@ view Page() {
       <Options is_day_held={@is_day_held}/>
     </aside>
     <footer class="dock">
-      if options.is_just_back { <PauseNote/> } else { <Hint/> }
+      if pause.has_note { <PauseNote/> } else { <Hint/> }
       <Toolbar/>
       <UndoButtons can_undo={@can_undo} can_redo={@can_redo}/>
     </footer>

@@ -1,22 +1,16 @@
 // The buttons in the corner, and the keyboard.
 import icons { Icon }
 import uploads
-import widgets/dialog
 import widgets/shortcuts { Command }
 import ../play/tools { Tool }
+import ./beginning
 import ./controls
 import ./files
+import ./pause
 import ./requests
 import ./toolbar
 
 pub var shows_moisture = false
-pub var is_paused = false
-
-// Whether the pause is the one that a beach is brought back in, which has a note.
-pub var is_just_back = false
-
-// The world starts over whenever this changes.
-pub var fresh_beaches = 0
 
 type Shortcut = choose(Tool) | moisture | pause | hold | undo | redo
 
@@ -43,27 +37,10 @@ pub fn hear(event: KeyEvent) {
   match shortcut {
     :choose(tool) => controls.choose(tool)
     :moisture => @shows_moisture = not @shows_moisture
-    :pause => toggle_pause()
+    :pause => pause.toggle()
     :hold => requests.send(:toggle_hold)
     :undo => requests.send(:undo)
     :redo => requests.send(:redo)
-  }
-}
-
-fn toggle_pause() {
-  (@is_paused, @is_just_back) = (not @is_paused, false)
-  requests.send(:note_pause)
-}
-
-pub fn welcome_back() { (@is_paused, @is_just_back) = (true, true) }
-
-action ask_for_fresh_beach() {
-  skip if running
-
-  detail = "It will be noon again, and this castle and its postcard will be gone for good."
-  if await dialog.confirm("Start on an empty beach?", detail: detail, accept: "Start over") {
-    @fresh_beaches += 1
-    (@is_paused, @is_just_back) = (false, false)
   }
 }
 
@@ -81,8 +58,8 @@ pub view Options(is_day_held: Bool) {
         label="Pause"
         icon={icons.pause}
         data-tip-keys="P"
-        aria-pressed={@is_paused}
-        on.click={toggle_pause()}
+        aria-pressed={pause.is_on}
+        on.click={pause.toggle()}
       />
       <IconButton
         label="Hold the day"
@@ -93,7 +70,11 @@ pub view Options(is_day_held: Bool) {
       />
     </div>
     <div class="panel options">
-      <IconButton label="Empty beach" icon={icons.rotate_ccw} on.click={ask_for_fresh_beach()}/>
+      <IconButton
+        label="Empty beach"
+        icon={icons.rotate_ccw}
+        on.click={beginning.ask_for_empty_beach()}
+      />
       <IconButton label="Save castle" icon={icons.download} on.click={requests.send(:save)}/>
       <uploads.FileButton
         class="ghost icon"
@@ -113,13 +94,6 @@ pub view Options(is_day_held: Bool) {
       <li class="soaked">"Too wet"</li>
     </ul>
   }
-}
-
-pub view PauseNote() {
-  <div class="panel note">
-    <p role="status">"Your beach is back, and it's paused."</p>
-    <button class="primary" on.click={toggle_pause()}>"Go on"</button>
-  </div>
 }
 
 view IconButton(label: Str, icon: icons.Drawing, ...button) {
