@@ -3,6 +3,7 @@ import ./page/driving {
   ask, color, grains_in_pail, in_window, is_red, is_sand, is_sky, look, open_beach,
   open_empty_beach, point, readings, take_toasts, two_slow_frames, use_tool,
 }
+import ./scene/view
 
 with test_tabs
 
