@@ -1,7 +1,7 @@
 import test_tabs { BrowserTab, becomes_true, css, open_tab, wait }
 import ./page/driving {
-  ask, color, grains_in_pail, in_window, is_red, is_sand, is_sky, look, open_beach,
-  open_empty_beach, point, readings, take_toasts, two_slow_frames, use_tool,
+  ask, carve, color, grains_in_pail, in_window, is_held, is_packed, is_red, is_sand, is_sky, look,
+  open_beach, open_empty_beach, point, readings, take_toasts, two_slow_frames, use_tool,
 }
 import ./scene/view
 
@@ -28,6 +28,28 @@ test "the first screen shows a castle and the bay at noon" {
   expect sun.r > 230 and sun.g > 230
   expect Int(bay.b) > Int(bay.r) + 60 and bay.b < 200
   expect headland.g > headland.r and headland.g > headland.b
+}
+
+test "README.md's first castle goes up, comes down and comes back as it says" {
+  set_time_limit(10m)
+  tab = open_empty_beach()
+  expect grains_in_pail(tab) == 210_000
+  tab.press("h")
+  for tool in ["Wall", "Tower", "Flag"] { use_tool(tab, tool, 80, 110) }
+  before_doorway = grains_in_pail(tab)
+  carve(tab, from: (80, 35), to: (80, 44))
+  wait(1s)
+  expect grains_in_pail(tab) > before_doorway and not is_packed(tab, 80, 40)
+  expect is_packed(tab, 80, 50) and is_packed(tab, 87, 80)
+
+  postcard = tab.texts(css(".postcard"))
+  carve(tab, from: (95, 72.5), to: (76, 72.5))
+  wait(3s)
+  expect not is_packed(tab, 87, 80) and tab.texts(css(".postcard")) == postcard
+  tab.press("ctrl+z")
+  expect is_packed(tab, 87, 80) and is_packed(tab, 80, 72.5) and is_held(tab)
+  tab.press("h")
+  expect not is_held(tab)
 }
 
 test "the slice shows damp sand over soaked sand, and the sea beside them" {

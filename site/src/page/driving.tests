@@ -82,18 +82,22 @@ pub fn set_down(tab: BrowserTab, tool: Str, x: F64) {
   wait(600ms)
 }
 
-// It drops the head of a tower at x = 80, and takes half a second.
-pub fn slip(tab: BrowserTab) {
+// One drag of the knife, which lasts for half a second.
+pub fn carve(tab: BrowserTab, from: (F64, F64), to: (F64, F64)) {
   tab.click("Carve")
-  point(tab, 95, 50.5)
+  point(tab, from.0, from.1)
   tab.pointer_down()
   for tenth in 1..=10 {
     wait(50ms)
-    point(tab, 95 - 1.9 * F64(tenth), 50.5)
+    share = F64(tenth) / 10
+    point(tab, from.0 + (to.0 - from.0) * share, from.1 + (to.1 - from.1) * share)
   }
 
   tab.pointer_up()
 }
+
+// It drops the head of a tower at x = 80.
+pub fn slip(tab: BrowserTab) { carve(tab, from: (95, 50.5), to: (76, 50.5)) }
 
 // Clicks a button, and waits for a frame.
 pub fn ask(tab: BrowserTab, button: Str) {
